@@ -1,0 +1,61 @@
+// What the planners enter. Each `index` is a position in one of the Plan's lists.
+
+// A time or a duration in a plan. The limit, of nearly two years, keeps sums of them small.
+pub type Minutes = Int where 0 <= it <= 1_000_000
+
+pub data Station { index: Size, center: Size }
+pub data Engine { index: Size, kind: Size, home: Station }
+
+// A number of engines, each of which may be of any of these types.
+pub data Need { count: Size, kinds: List<Size> }
+
+// A district is covered while its need is met by the engines at its stations, which all belong to
+// its center.
+pub data District {
+  index: Size,
+  center: Size,
+  need: Need,
+  stations: List<Station>,
+  is_required: Bool,
+}
+
+pub fn District.is_served_by(self, engine: Engine, station: Station) -> Bool {
+  @stations.has(station) and @need.kinds.has(engine.kind)
+}
+
+pub data Road { from: Station, to: Station, minutes: Minutes }
+
+// A fire is `distance` minutes past the station `near`, whose center finds engines for it. It burns
+// from `start` up to, but not including, `end`.
+pub data Fire {
+  index: Size,
+  need: Need,
+  near: Station,
+  distance: Minutes,
+  start: Minutes,
+  end: Minutes,
+}
+
+// Cuts the link between two centers, or all of one center's links if there's no `other`.
+pub data Outage { center: Size, other: Size?, start: Minutes, end: Minutes }
+
+pub data Names {
+  kinds: List<Text> = [],
+  centers: List<Text> = [],
+  stations: List<Text> = [],
+  engines: List<Text> = [],
+  districts: List<Text> = [],
+  fires: List<Text> = [],
+}
+
+pub data Plan {
+  names: Names = Names {},
+  stations: List<Station> = [],
+  engines: List<Engine> = [],
+  districts: List<District> = [],
+  roads: List<Road> = [],
+  fires: List<Fire> = [],
+  outages: List<Outage> = [],
+  longest_move: Minutes = 30,  // the longest drive that an engine makes to give cover
+  longest_chain: Size = 3,     // the most engines that shift to fill one gap
+}

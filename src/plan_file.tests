@@ -1,0 +1,81 @@
+const two_centers: Str = """
+  type pumper
+  type brush
+  center Valley
+  center Hills
+  station Oak in Valley
+  station Pine in Hills  # a comment
+
+  engine E1 brush at Pine
+  """
+
+// What's wrong with this line, if it follows the eight lines above.
+fn problem_with(line: Str) -> Text {
+  _ = parse("{two_centers}\n{line}") catch e { return "{e.line_number}: {e.message}" }
+  "nothing"
+}
+
+test "every statement is read" {
+  plan = parse(
+    two_centers + """
+
+      road Oak to Pine takes 12
+      district Town needs 1 pumper,brush at Pine
+      district Park wants 2 pumper at Oak
+      fire Ridge needs 3 brush at 5 past Oak from 10 to 90
+      outage Hills from 1 to 2
+      outage Hills Valley from 3 to 4
+      longest-move 15
+      longest-chain 2
+      """
+  )
+  oak = Station { index: 0, center: 0 }
+  pine = Station { index: 1, center: 1 }
+  expect plan.stations == [oak, pine] and plan.names.stations == ["Oak", "Pine"]
+  expect plan.engines == [Engine { index: 0, kind: 1, home: pine }]
+  expect plan.roads == [Road { from: oak, to: pine, minutes: 12 }]
+  expect plan.districts[0] == District {
+    index: 0,
+    center: 1,
+    need: Need { count: 1, kinds: [0, 1] },
+    stations: [pine],
+    is_required: true,
+  }
+
+  expect not plan.districts[1].is_required and plan.districts[1].need.count == 2
+  expect plan.fires == [
+    Fire {
+      index: 0,
+      need: Need { count: 3, kinds: [1] },
+      near: oak,
+      distance: 5,
+      start: 10,
+      end: 90,
+    },
+  ]
+  expect plan.outages == [
+    Outage { center: 1, other: none, start: 1, end: 2 },
+    Outage { center: 1, other: 0, start: 3, end: 4 },
+  ]
+  expect plan.longest_move == 15 and plan.longest_chain == 2
+}
+
+test "a plan saved on Windows reads the same" {
+  expect parse("\u{feff}" + two_centers.replace("\n", "\r\n")) == parse(two_centers)
+}
+
+test problem_with {
+  "hydrant Oak"                                  => "9: no statement begins with 'hydrant'"
+  "station Elm"                                  => "9: expected 'station NAME in CENTER'"
+  "station Oak in Hills"                         => "9: station 'Oak' is declared twice"
+  "station Elm in Coast"                         => "9: no center 'Coast' is declared above"
+  "type a,b"                                     => "9: a name can't have a comma in it"
+  "road Oak to Pine takes 0"                     => "9: '0' isn't a whole number from 1 to 1000000"
+  "longest-move 1000001"                         => "9: '1000001' isn't a whole number from 0 to 1000000"
+  "outage Hills from 5 to 5"                     => "9: it must end after it starts"
+  "outage Hills Hills from 5 to 6"               => "9: a link joins two different centers"
+  "district Town needs 1 brush at Pine,"         => "9: no station '' is declared above"
+  "district Town needs 1 brush at Oak,Pine"      => "9: a district's stations must all be in one center"
+  "district Town needs 1 pumper at Pine\ntype x" => "9: Town is uncovered with every engine at home"
+  "district Town needs 1 pumper at Pine\nengine E2 pumper at Pine" => "nothing"
+}
