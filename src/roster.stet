@@ -1,0 +1,90 @@
+// One center's record of the engines that stand in its stations. Only these count as cover, and
+// only these can be given an order.
+import ./plan { District, Engine, Station }
+
+// An engine's time in a station. Its trips are numbered, and `trip` is the one that brought it
+// there, or 0 for where it began.
+pub data Stay { engine: Engine, station: Station, trip: Size }
+
+pub fn Stay.is_at_home(self) -> Bool { @station == @engine.home }
+
+pub type Roster {
+  pub readonly required: List<District>,
+  pub readonly standing: Map<Engine, Stay> = Map(),
+  pub readonly latest_trips: Map<Engine, Size> = Map(),  // remembered after the engine has left
+}
+  claim every engine, stay in @standing {
+    stay.engine == engine and @latest_trips.get(engine) == stay.trip
+  }
+
+pub spec fn Roster.strength(self, district: District) -> Int {
+  @standing.values().count(
+    stay => district.stations.has(stay.station) and district.need.kinds.has(stay.engine.kind)
+  )
+}
+
+// No required district has been left short, and none that was already short has lost an engine.
+pub spec fn keeps_cover(before: Roster, after: Roster) -> Bool {
+  every district in before.required {
+    after.strength(district) >= min(before.strength(district), district.need.count)
+  }
+}
+
+pub fn Roster.new(districts: [District], center: Size) -> Roster {
+  claim result.standing.is_empty() and result.latest_trips.is_empty()
+  claim every district in districts {
+    result.required.has(district) == (district.center == center and district.is_required)
+  }
+
+  Roster {
+    required: districts.filter(district => district.center == center and district.is_required),
+  }
+}
+
+pub fn Roster.engines_for(self, district: District) -> Int {
+  claim result == @strength(district)
+
+  @standing.count((_, stay) => district.is_served_by(stay.engine, stay.station))
+}
+
+pub fn Roster.is_covered(self, district: District) -> Bool {
+  @engines_for(district) >= district.need.count
+}
+
+pub fn Roster.holds(self, stay: Stay) -> Bool { @standing.get(stay.engine) == stay }
+
+// Whether this trip of the engine, or a later one, is known to have ended here.
+pub fn Roster.has_confirmed(self, engine: Engine, trip: Size) -> Bool {
+  @latest_trips.get(engine) is some(latest) and latest >= trip
+}
+
+// Takes a crew's report that it has arrived, and returns whether that was news. A repeated or late
+// report is ignored, since the engine may have left again.
+pub fn Roster.confirm(edit self, stay: Stay) -> Bool {
+  claim result == not (old self).has_confirmed(stay.engine, stay.trip)
+  claim if result { @holds(stay) } else { identical(self, old self) }
+
+  if @has_confirmed(stay.engine, stay.trip) { return false }
+  @latest_trips[stay.engine] = stay.trip
+  @standing[stay.engine] = stay
+  true
+}
+
+pub fn Roster.relies_on(self, stay: Stay, district: District) -> Bool {
+  district.is_served_by(stay.engine, stay.station) and @engines_for(district) <= district.need.count
+}
+
+pub fn Roster.can_spare(self, stay: Stay) -> Bool {
+  @holds(stay) and not @required.any(district => @relies_on(stay, district))
+}
+
+// Lets an engine go, whether or not a district relies on it.
+pub fn Roster.release(edit self, stay: Stay) {
+  proved require @holds(stay)
+  claim not @standing.has(stay.engine)
+
+  // `can_spare` is exact: it allows every departure that keeps the cover, and no other.
+  claim (old self).can_spare(stay) == keeps_cover(old self, self)
+
+  _ = @standing.swap_remove(stay.engine)
+}
