@@ -80,3 +80,7 @@ pub fn Center.publish(edit self, now: Int) -> Frozen<Bulletin> {
   @news.hear(bulletin, now)
   bulletin
 }
+
+pub fn Center.knows_of_requests(self, now: Int) -> Bool {
+  not @news.own_requests().is_empty() or not @news.requests_from_others(now).is_empty()
+}

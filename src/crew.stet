@@ -1,0 +1,71 @@
+// Where an engine really is, which a center only learns when the crew reports.
+import ./messages { Promise }
+import ./plan { Engine, Fire, Station }
+import ./roster { Stay }
+
+pub type Activity =
+  | parked
+  | to_station(station: Station, due: Int)
+  | to_fire(fire: Size, due: Int)
+  | at_fire(fire: Size)
+
+pub type Crew {
+  pub readonly engine: Engine,
+  pub readonly stops: List<Station>,  // where each trip has ended, by the trip's number
+  pub readonly activity: Activity = :parked,
+}
+
+pub fn Crew.new(engine: Engine) -> Crew { Crew { engine, stops: [engine.home] } }
+
+// The stay that the crew is in the middle of, unless it's out.
+pub fn Crew.stay(self) -> Stay? {
+  if @activity is not :parked { return none }
+  station = try @stops.last()
+  Stay { engine: @engine, station, trip: @stops.size - 1 }
+}
+
+pub fn Crew.set_off(edit self, promise: Promise) {
+  require @stay() == promise.stay
+
+  @activity = match promise.job {
+    :fire(fire) => :to_fire(fire, promise.due)
+  }
+}
+
+pub type Progress =
+  | parked
+  | joined(fire: Size)
+  | turned_back(fire: Size)  // the fire was out, or had all the engines that it needed
+  | released(fire: Size)
+
+// Lives through one minute. `joined` has an entry for each engine that has joined each fire, and
+// `minutes_home` is the drive home from one.
+pub fn Crew.advance(
+  edit self,
+  now: Int,
+  fires: [Fire],
+  joined: [List<Int>],
+  minutes_home: fn(Fire) -> Int,
+) -> Progress? {
+  match @activity {
+    :to_station(station, due) if now >= due => {
+      @stops.push(station)
+      @activity = :parked
+      :parked
+    }
+    :to_fire(fire, due) if now >= due => {
+      if now < fires[fire].end and joined[fire].size < fires[fire].need.count {
+        @activity = :at_fire(fire)
+        return :joined(fire)
+      }
+
+      @activity = :to_station(@engine.home, now + minutes_home(fires[fire]))
+      :turned_back(fire)
+    }
+    :at_fire(fire) if now >= fires[fire].end => {
+      @activity = :to_station(@engine.home, now + minutes_home(fires[fire]))
+      :released(fire)
+    }
+    else => none
+  }
+}

@@ -1,0 +1,193 @@
+// Runs a plan minute by minute, and records what happens.
+import ./crew { Progress }
+import ./messages { Message, Promise }
+import ./network { Faults, Network, Traffic }
+import ./plan { Engine, Outage, Plan, Station }
+import ./region { Region }
+import ./roster { Stay }
+import ./travel { TravelTimes }
+
+// A run that hasn't settled this many minutes after the last fire and outage is stopped.
+pub const overtime = 7 * 24 * 60
+
+pub type Place = station(Station) | fire(Size)
+pub type Reason = ordered(Promise) | released | turned_back
+
+pub data Move {
+  engine: Engine,
+  from: Place,
+  to: Place,
+  reason: Reason,
+  left: Int,
+  arrived: Int? = none,
+  confirmed: Int? = none,  // when the station's center heard of the arrival
+}
+
+// From `start` up to, but not including, `end`.
+pub data Period { start: Int, end: Int }
+
+pub data History {
+  moves: List<Move> = [],
+  gaps: List<List<Period>>,  // when each district was uncovered
+  joined: List<List<Int>>,   // when each fire's engines joined it
+  traffic: Traffic = Traffic {},
+  minutes: Int = 0,          // how many were simulated, counting minute 0
+  is_settled: Bool = false,  // whether it ended with every crew at home and confirmed
+}
+
+data Envelope { to: Size, message: Message }
+
+type Simulation {
+  plan: Frozen<Plan>,
+  times: Frozen<TravelTimes>,
+  region: Region,
+  network: Network<Envelope>,
+  latest_moves: Map<Engine, Size> = Map(),  // positions in the history's moves
+  history: History,
+}
+
+pub fn run(plan: Plan, faults: Faults, seed: Int) -> History {
+  last_fire = plan.fires.map(fire => Int(fire.end)).max() else 0
+  last_outage = plan.outages.map(outage => Int(outage.end)).max() else 0
+  var simulation = Simulation.new(plan, faults, seed)
+  for now in 0..=max(last_fire, last_outage) + overtime {
+    simulation.step(now)
+    if now >= last_fire and simulation.is_settled() {
+      simulation.history.is_settled = true
+      break
+    }
+  }
+
+  History { ..simulation.history, traffic: simulation.network.traffic }
+}
+
+// Just before minute 0, every crew has reported and every center has heard from the others.
+fn Simulation.new(entered: Plan, faults: Faults, seed: Int) -> Simulation {
+  plan = Frozen.of(entered)
+  times = Frozen.of(TravelTimes.new(entered))
+  var region = Region.new(plan, times)
+  for engine in plan.engines {
+    region.deliver(engine.home.center, :arrived(Stay { engine, station: engine.home, trip: 0 }), -1)
+  }
+
+  for from in 0..region.centers.size {
+    bulletin = region.publish(from, -1)
+    for to in 0..region.centers.size { region.deliver(to, :bulletin(bulletin), -1) }
+  }
+
+  history = History { gaps: plan.districts.map(_ => []), joined: plan.fires.map(_ => []) }
+  Simulation { plan, times, region, network: network.new(faults, seed), history }
+}
+
+fn Simulation.step(edit self, now: Int) {
+  for fire in @plan.fires {
+    if now == fire.start {
+      @region.deliver(fire.near.center, :fire_started(fire.index), now)
+    }
+
+    if now == fire.end {
+      @region.deliver(fire.near.center, :fire_ended(fire.index), now)
+    }
+  }
+
+  for envelope in @network.deliver(now) { @region.deliver(envelope.to, envelope.message, now) }
+  for index in 0..@plan.engines.size { @run_crew(@plan.engines[index], now) }
+  for center in 0..@region.centers.size { @run_center(center, now) }
+  @record_gaps(now)
+  @history.minutes = now + 1
+}
+
+fn Simulation.run_crew(edit self, engine: Engine, now: Int) {
+  latest = @latest_moves.get(engine) else return
+  if @region.advance(engine, now, @plan.value, @times.value, @history.joined) is some(progress) {
+    @record_progress(engine, latest, progress, now)
+  }
+
+  // A crew radios its arrival every minute, until its center answers by the station's bell.
+  if @region.crews[engine].stay() is some(stay) and @history.moves[latest].confirmed is none {
+    if @region.centers[stay.station.center].roster.holds(stay) {
+      @history.moves[latest].confirmed = now
+    } else {
+      @network.send(Envelope { to: stay.station.center, message: :arrived(stay) }, now)
+    }
+  }
+}
+
+fn Simulation.record_progress(
+  edit self,
+  engine: Engine,
+  latest: Size,
+  progress: Progress,
+  now: Int,
+) {
+  if progress is not :released(_) { @history.moves[latest].arrived = now }
+  home = Place.station(engine.home)
+  match progress {
+    :parked => {}
+    :joined(fire) => @history.joined[fire].push(now)
+    :turned_back(fire) =>
+      @record_move(Move { engine, from: :fire(fire), to: home, reason: :turned_back, left: now })
+    :released(fire) =>
+      @record_move(Move { engine, from: :fire(fire), to: home, reason: :released, left: now })
+  }
+}
+
+fn Simulation.record_move(edit self, move: Move) {
+  @latest_moves[move.engine] = @history.moves.size
+  @history.moves.push(move)
+}
+
+fn Simulation.run_center(edit self, center: Size, now: Int) {
+  @region.decide(center, now)
+  while @region.next_order(center, now) is some(promise) {
+    @record_move(Move {
+      engine: promise.stay.engine,
+      from: :station(promise.stay.station),
+      to: destination(promise),
+      reason: :ordered(promise),
+      left: now,
+    })
+  }
+
+  bulletin = @region.publish(center, now)
+  outages = @plan.outages.filter(outage => outage.start <= now < outage.end)
+  for to in 0..@region.centers.size {
+    if to == center { continue }
+    is_link_down = outages.any(outage => cuts(outage, center, to) or cuts(outage, to, center))
+    @network.send(Envelope { to, message: :bulletin(bulletin) }, now, is_link_down)
+  }
+}
+
+fn destination(promise: Promise) -> Place {
+  match promise.job {
+    :fire(fire) => :fire(fire)
+  }
+}
+
+fn cuts(outage: Outage, one: Size, other: Size) -> Bool {
+  outage.center == one and (outage.other is none or outage.other == other)
+}
+
+fn Simulation.record_gaps(edit self, now: Int) {
+  for district in @plan.districts {
+    if @region.centers[district.center].roster.is_covered(district) { continue }
+    edit gaps = @history.gaps[district.index]
+    if gaps.last()?.end == now {
+      gaps[gaps.size - 1].end += 1
+    } else {
+      gaps.push(Period { start: now, end: now + 1 })
+    }
+  }
+}
+
+// Every crew is at home and confirmed, and no request is left that could send one out again.
+fn Simulation.is_settled(self) -> Bool {
+  @plan.engines.all(
+    engine => @region.centers[engine.home.center].roster.standing.get(engine)?.station
+      == engine.home
+  )
+    and not @region.centers.any(center => center.knows_of_requests(@history.minutes))
+    and not @network.carries_any(
+      envelope => envelope.message is :bulletin(bulletin) and not bulletin.requests.is_empty()
+    )
+}
