@@ -15,3 +15,58 @@ test "a plan that can't be read is refused" with scenarios {
     expect run_command("latin") == refusal("the plan isn't UTF-8")
   })
 }
+
+const one_station: Str = """
+  type pumper
+  center Valley
+  station Oak in Valley
+  engine E1 pumper at Oak
+  district Town needs 1 pumper at Oak
+  fire Ridge needs 2 pumper at 5 past Oak from 10 to 60
+  """
+
+const one_station_report: Str = """
+  Moves
+  engine  from        to          asked  left  arrived  confirmed  purpose
+  E1      Oak         Ridge fire     10    10       15          -  fight the fire
+  E1      Ridge fire  Oak             -    60       65         66  return
+
+  Fires
+  fire   burned  engines  first in  last in
+  Ridge  10-60   1 of 2         15       15
+
+  Districts
+  district  center  required  minutes uncovered  when
+  Town      Valley  yes                      56  10-66
+
+  Required districts were uncovered for 56 minutes in all.
+  Messages: 1 sent, 0 lost, 0 repeated.
+  The run ended at minute 66, with every crew at home.
+
+  """
+
+test "a plan from a file or from standard input is run and reported" with scenarios {
+  with_tool(() => {
+    expected = CommandResult { stdout: one_station_report }
+    scenarios.write_file("plan", one_station)
+    expect run_command("plan --loss 0 --repeats 0 --delay 1") == expected
+    expect run_command("--loss 0 --repeats 0 --delay 1", input: one_station) == expected
+  })
+}
+
+test "a run that never settles says so, and exits with 1" with scenarios {
+  with_tool(() => {
+    run = run_command("--loss 100", input: one_station)
+    expect run.exit_code == 1
+    expect run.stdout.ends_with(
+      "stopped at minute 10140, before every crew was confirmed at home.\n"
+    )
+  })
+}
+
+test "an option that's out of range is refused" with scenarios {
+  with_tool(() => {
+    expect run_command("--loss 101") == refusal("--loss must be 0 to 100 (see --help)")
+    expect run_command("--delay 0") == refusal("--delay must be 1 to 1000000 (see --help)")
+  })
+}

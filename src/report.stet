@@ -1,0 +1,112 @@
+// Lays out a run's history as tables. Every time is a minute of the run.
+import unicode { Align }
+import ./plan { Plan }
+import ./simulation { History, Move, Period, Place }
+
+type Row = List<Text>
+
+pub fn render(plan: Plan, history: History) -> Text {
+  [
+    moves(plan, history),
+    fires(plan, history),
+    districts(plan, history),
+    summary(plan, history),
+  ].join("\n")
+}
+
+// A heading that begins with > is aligned right.
+fn section(title: Str, headings: [Str], rows: [Row]) -> Text {
+  if rows.is_empty() { return "{title}: none\n" }
+  alignments = headings.map(heading => if heading.starts_with(">") { Align.right } else { :left })
+  top: Row = headings.map(heading => copy heading.trim_prefix(">"))
+  "{title}\n{unicode.format_table([top] + rows, alignments)}"
+}
+
+fn minute(time: Int?) -> Text {
+  if time is some(known) { "{known}" } else { "-" }
+}
+
+fn place_name(plan: Plan, place: Place) -> Text {
+  match place {
+    :station(station) => plan.names.stations[station.index]
+    :fire(fire) => "{plan.names.fires[fire]} fire"
+  }
+}
+
+fn purpose(move: Move) -> Text {
+  match move.reason {
+    :ordered(promise) => match promise.job {
+      :fire(_) => "fight the fire"
+    }
+    :released => "return"
+    :turned_back => "return, not needed"
+  }
+}
+
+fn moves(plan: Plan, history: History) -> Text {
+  rows: List<Row> = history.moves.map(move => [
+    plan.names.engines[move.engine.index],
+    place_name(plan, move.from),
+    place_name(plan, move.to),
+    minute(if move.reason is :ordered(promise) { promise.asked } else { none }),
+    minute(move.left),
+    minute(move.arrived),
+    minute(move.confirmed),
+    purpose(move),
+  ])
+  section(
+    "Moves",
+    ["engine", "from", "to", ">asked", ">left", ">arrived", ">confirmed", "purpose"],
+    rows,
+  )
+}
+
+fn fires(plan: Plan, history: History) -> Text {
+  rows: List<Row> = plan.fires.map(fire => {
+    joined = history.joined[fire.index]
+    [
+      plan.names.fires[fire.index],
+      "{fire.start}-{fire.end}",
+      "{joined.size} of {fire.need.count}",
+      minute(joined.first()),
+      minute(joined.last()),
+    ]
+  })
+
+  section("Fires", ["fire", "burned", "engines", ">first in", ">last in"], rows)
+}
+
+fn total(gaps: [Period]) -> Int { gaps.sum(gap => gap.end - gap.start) }
+
+fn districts(plan: Plan, history: History) -> Text {
+  rows: List<Row> = plan.districts.map(district => {
+    gaps = history.gaps[district.index]
+    [
+      plan.names.districts[district.index],
+      plan.names.centers[district.center],
+      if district.is_required { "yes" } else { "no" },
+      "{total(gaps)}",
+      if gaps.is_empty() { "-" } else { gaps.map(gap => "{gap.start}-{gap.end}").join(", ") },
+    ]
+  })
+
+  section("Districts", ["district", "center", "required", ">minutes uncovered", "when"], rows)
+}
+
+fn summary(plan: Plan, history: History) -> Text {
+  required = plan.districts.filter(district => district.is_required)
+  uncovered = required.sum(district => total(history.gaps[district.index]))
+  traffic = history.traffic
+  ending = if history.is_settled {
+    "The run ended at minute {history.minutes - 1}, with every crew at home."
+  } else {
+    "The run was stopped at minute {history.minutes - 1}, before every crew was confirmed at home."
+  }
+
+  """
+    Required districts were uncovered for {uncovered.with_noun("minute", "minutes")} in all.
+    Messages: {traffic.sent.with_commas()} sent, {traffic.lost.with_commas()} lost, {traffic.repeated.with_commas()} repeated.
+    {ending}
+
+    """
+}
