@@ -5,7 +5,7 @@ import ./agenda { Agenda, Situation }
 import ./messages { Bulletin, Job, Message, Promise, Request }
 import ./news { News }
 import ./plan { Engine, Plan }
-import ./roster { Roster, Stay }
+import ./roster { Roster, Stay, keeps_cover }
 import ./travel { TravelTimes }
 
 pub type Center {
@@ -34,6 +34,7 @@ pub fn Center.receive(edit self, message: Message, now: Int) {
   match message {
     :bulletin(bulletin) => @news.hear(bulletin, now)
     :arrived(stay) => if @roster.confirm(stay) { _ = @promises.swap_remove(stay.engine) }
+    :on_the_way(inbound) => @news.note_inbound(inbound)
     :fire_started(fire) => @news.fire_started(fire)
     :fire_ended(fire) => @news.fire_ended(fire)
   }
@@ -51,17 +52,48 @@ pub fn Center.next_order(edit self, now: Int) -> Promise? {
     (old @roster).holds(promise.stay) and not @roster.standing.has(promise.stay.engine)
   }
 
-  request = try @agenda.accepted.first_where(request => @roster.holds(request.stay))
-  due = now + @minutes_to(request.stay, request.job)
-  promise = Promise { stay: request.stay, job: request.job, asked: request.asked, left: now, due }
+  claim if result is some(promise) and promise.job is not :fire(_) {
+    keeps_cover(old @roster, @roster)
+  }
+
+  promise = try (@next_grant(now) else @next_return(now))
   @roster.release(promise.stay)
   @promises[promise.stay.engine] = promise
   promise
 }
 
+fn Center.next_grant(self, now: Int) -> Promise? {
+  request = try @agenda.accepted.first_where(request => @may_send(request.stay, request.job))
+  @promise(request.stay, request.job, request.asked, now)
+}
+
+// A borrowed engine goes home as soon as it can be spared, which may free the one that relieved it.
+fn Center.next_return(self, now: Int) -> Promise? {
+  for _, stay in @roster.standing {
+    if not stay.is_at_home() and @may_send(stay, :go_home) {
+      return @promise(stay, :go_home, none, now)
+    }
+  }
+
+  none
+}
+
+fn Center.may_send(self, stay: Stay, job: Job) -> Bool {
+  match job {
+    :fire(_) => @roster.holds(stay)
+    :cover(_) | :go_home => @roster.can_spare(stay)
+  }
+}
+
+fn Center.promise(self, stay: Stay, job: Job, asked: Int?, now: Int) -> Promise {
+  Promise { stay, job, asked, left: now, due: now + @minutes_to(stay, job) }
+}
+
 fn Center.minutes_to(self, stay: Stay, job: Job) -> Int {
   drives = match job {
     :fire(fire) => @times.to_fire(@plan.fires[fire])
+    :cover(cover) => @times.to_station(cover.station)
+    :go_home => @times.to_station(stay.engine.home)
   }
 
   drives.get(stay.station) else panic("an engine is only sent where it can drive")

@@ -1,5 +1,5 @@
 // Where an engine really is, which a center only learns when the crew reports.
-import ./messages { Promise }
+import ./messages { Inbound, Promise }
 import ./plan { Engine, Fire, Station }
 import ./roster { Stay }
 
@@ -24,11 +24,18 @@ pub fn Crew.stay(self) -> Stay? {
   Stay { engine: @engine, station, trip: @stops.size - 1 }
 }
 
+pub fn Crew.inbound(self) -> Inbound? {
+  :to_station(station, due) = @activity else return none
+  Inbound { stay: Stay { engine: @engine, station, trip: @stops.size }, due }
+}
+
 pub fn Crew.set_off(edit self, promise: Promise) {
   require @stay() == promise.stay
 
   @activity = match promise.job {
     :fire(fire) => :to_fire(fire, promise.due)
+    :cover(cover) => :to_station(cover.station, promise.due)
+    :go_home => :to_station(@engine.home, promise.due)
   }
 }
 

@@ -40,7 +40,7 @@ const one_station_report: Str = """
   Town      Valley  yes                      56  10-66
 
   Required districts were uncovered for 56 minutes in all.
-  Messages: 1 sent, 0 lost, 0 repeated.
+  Messages: 6 sent, 0 lost, 0 repeated.
   The run ended at minute 66, with every crew at home.
 
   """

@@ -5,16 +5,33 @@
 import ./plan { Station }
 import ./roster { Stay }
 
-// What an engine is wanted for.
-pub type Job = fire(Size)
+// An engine is wanted at this station, for this district's sake.
+pub data Cover { station: Station, district: Size }
 
-pub data Offer { stay: Stay }
+pub type Job = fire(Size) | cover(Cover) | go_home
+
+// On what terms an engine can be had for cover. Any engine that's on offer can be had for a fire.
+pub type Terms = spare | fires_only
+
+pub data Offer { stay: Stay, terms: Terms }
 
 // A request names a stay and not just an engine, so it can only be granted once.
 pub data Request { stay: Stay, job: Job, asked: Int }
 
 // A center's word that it has sent an engine, and that crew's order. It's never taken back.
 pub data Promise { stay: Stay, job: Job, asked: Int?, left: Int, due: Int }
+
+// The station where the promised trip ends, unless it's to a fire.
+pub fn Promise.station(self) -> Station? {
+  match @job {
+    :fire(_) => none
+    :cover(cover) => cover.station
+    :go_home => @stay.engine.home
+  }
+}
+
+// A stay that will begin when an engine on the road arrives.
+pub data Inbound { stay: Stay, due: Int }
 
 pub data Bulletin {
   center: Size,
@@ -27,6 +44,7 @@ pub data Bulletin {
 // Everything that can reach a center.
 pub type Message =
   | bulletin(Frozen<Bulletin>)
-  | arrived(Stay)  // from a crew, by radio
+  | arrived(Stay)        // from a crew, by radio
+  | on_the_way(Inbound)  // likewise
   | fire_started(Size)
   | fire_ended(Size)

@@ -1,6 +1,7 @@
 // What one center has heard from all of them, itself included.
-import ./messages { Bulletin, Offer, Request }
+import ./messages { Bulletin, Inbound, Offer, Request }
 import ./plan { Engine, Station }
+import ./roster { Stay }
 
 // A center that has been silent for more minutes than this is out of touch. Its offers and requests
 // lapse, so that others are tried.
@@ -13,6 +14,8 @@ pub type News {
   latest: List<Heard?>,
   // our burning fires, and who's promised to each
   pub readonly fires: Map<Size, Set<Engine>> = Map(),
+  // the latest trip of each engine to one of our stations, which may have ended
+  pub readonly inbound: Map<Engine, Inbound> = Map(),
 }
 
 pub fn News.new(center: Size, center_count: Size) -> News {
@@ -26,12 +29,23 @@ pub fn News.fire_ended(edit self, fire: Size) { _ = @fires.swap_remove(fire) }
 pub fn News.hear(edit self, bulletin: Frozen<Bulletin>, now: Int) {
   if @latest[bulletin.center] is some(heard) and heard.bulletin.sent >= bulletin.sent { return }
   for promise in bulletin.promises {
-    match promise.job {
-      :fire(fire) => if edit @fires.get(fire) is some(engines) { engines.add(promise.stay.engine) }
+    engine = promise.stay.engine
+    if promise.job is :fire(fire) and edit @fires.get(fire) is some(engines) { engines.add(engine) }
+    if promise.station() is some(station) and station.center == @center {
+      stay = Stay { engine, station, trip: promise.stay.trip + 1 }
+      @note_inbound(Inbound { stay, due: promise.due })
     }
   }
 
   @latest[bulletin.center] = Heard { bulletin, minute: now }
+}
+
+pub fn News.note_inbound(edit self, inbound: Inbound) {
+  if @inbound.get(inbound.stay.engine) is some(known) and known.stay.trip >= inbound.stay.trip {
+    return
+  }
+
+  @inbound[inbound.stay.engine] = inbound
 }
 
 // The center's latest bulletin, unless it's out of touch.

@@ -33,10 +33,12 @@ fn place_name(plan: Plan, place: Place) -> Text {
   }
 }
 
-fn purpose(move: Move) -> Text {
+fn purpose(plan: Plan, move: Move) -> Text {
   match move.reason {
     :ordered(promise) => match promise.job {
       :fire(_) => "fight the fire"
+      :cover(cover) => "cover {plan.names.districts[cover.district]}"
+      :go_home => "return"
     }
     :released => "return"
     :turned_back => "return, not needed"
@@ -52,7 +54,7 @@ fn moves(plan: Plan, history: History) -> Text {
     minute(move.left),
     minute(move.arrived),
     minute(move.confirmed),
-    purpose(move),
+    purpose(plan, move),
   ])
   section(
     "Moves",

@@ -103,6 +103,10 @@ fn Simulation.run_crew(edit self, engine: Engine, now: Int) {
     @record_progress(engine, latest, progress, now)
   }
 
+  if @region.crews[engine].inbound() is some(inbound) {
+    @network.send(Envelope { to: inbound.stay.station.center, message: :on_the_way(inbound) }, now)
+  }
+
   // A crew radios its arrival every minute, until its center answers by the station's bell.
   if @region.crews[engine].stay() is some(stay) and @history.moves[latest].confirmed is none {
     if @region.centers[stay.station.center].roster.holds(stay) {
@@ -161,6 +165,8 @@ fn Simulation.run_center(edit self, center: Size, now: Int) {
 fn destination(promise: Promise) -> Place {
   match promise.job {
     :fire(fire) => :fire(fire)
+    :cover(cover) => :station(cover.station)
+    :go_home => :station(promise.stay.engine.home)
   }
 }
 

@@ -84,3 +84,48 @@ test "an engine whose arrival is never heard never counts" {
       is_settled: false,
     }
 }
+
+const fire_at_a: Str = "fire F needs 1 pumper at 5 past A from 0 to 100"
+
+test "a spare engine covers an empty station, and goes home once the crew is confirmed back" {
+  expect outcome([fire_at_a, "engine B2 pumper at B"]) == Outcome {
+    moves: ["A1 A>F 0-5", "B1 B>A 1-11", "A1 F>A 100-105", "B1 A>B 106-116"],
+    gaps: ["Aton 0-12"],
+  }
+}
+
+test "a center keeps its last engine" { expect outcome([fire_at_a]).gaps == ["Aton 0-106"] }
+
+test "a district that isn't required gives up its engine, and doesn't ask for one" {
+  lines = [
+    "station D in East",
+    "road A to D takes 7",
+    "engine D1 pumper at D",
+    "district Park wants 1 pumper at D",
+  ]
+  expect outcome([fire_at_a] + lines).gaps == ["Aton 0-9", "Park 1-114"]
+}
+
+test "a spare engine of the wrong type isn't sent" {
+  expect outcome([fire_at_a, "type ladder", "engine L ladder at B"]).gaps == ["Aton 0-106"]
+}
+
+test "two centers that ask at once for one spare engine don't both get it" {
+  fire_at_c = "fire G needs 1 pumper at 5 past C from 0 to 50"
+  expect outcome([fire_at_a, fire_at_c, "engine B2 pumper at B"]).gaps == ["Aton 0-12", "Cton 0-56"]
+}
+
+test "a covering engine answers the next fire, and goes home from there" {
+  second = "fire G needs 1 pumper at 2 past A from 40 to 60"
+  expect outcome([fire_at_a, second, "engine B2 pumper at B"]).moves[2..4]
+    == ["B1 A>G 40-42", "B1 G>B 60-72"]
+}
+
+test "nobody is borrowed for a station whose own crew is nearly back" {
+  moves = outcome([
+    "fire F needs 2 pumper at 5 past B from 0 to 100",
+    "engine C2 pumper at C",
+    "outage East from 0 to 100",  // so its offer comes just as the crews radio that they have left
+  ]).moves
+  expect moves.all(move => move.contains("F"))
+}

@@ -27,6 +27,8 @@ fn drives_to(plan: Plan, goal: Station, minutes_past: Int) -> Drives {
   edges = plan.roads.map(road => (Int(road.from.index), Int(road.to.index)))
   network = graph.Network.undirected(plan.stations.size, edges)
     else panic("a road joins two of the plan's stations")
+
+  // allow(slow-guard): it checks a list of one station
   paths = network.shortest_paths([goal.index], plan.roads.map(road => u32(road.minutes)))
   drives =
     plan.stations.filter_map(station => (station, try paths.cost(station.index) + minutes_past))
