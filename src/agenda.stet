@@ -1,19 +1,9 @@
 // Decides what a center asks for in one minute, and which requests it means to grant. This only
 // proposes: center.stet decides whether an engine may go.
 import ./messages { Cover, Job, Offer, Request, Terms }
-import ./news { News }
-import ./plan { District, Engine, Fire, Plan, Station }
-import ./roster { Roster, Stay }
-import ./travel { TravelTimes }
-
-// All that a center knows.
-pub data Situation {
-  plan: read Plan,
-  times: read TravelTimes,
-  roster: read Roster,
-  news: read News,
-  now: Int,
-}
+import ./plan { District, Engine, Fire, Station }
+import ./roster { Stay }
+import ./situation { Choice, Situation }
 
 pub type Agenda {
   // A center asks for its own engines just as it does for others'.
@@ -28,7 +18,8 @@ pub fn Agenda.empty() -> Agenda { Agenda {} }
 
 // Fires come first, then our own gaps, and then other centers'.
 pub fn Agenda.new(situation: Situation) -> Agenda {
-  var agenda = Agenda { outlook: situation.roster.standing.values() + situation.due_soon() }
+  arriving = situation.due_soon().map(inbound => inbound.stay)
+  var agenda = Agenda { outlook: situation.roster.standing.values() + arriving }
   for fire, promised in situation.news.fires {
     agenda.ask_for_fire(situation, situation.plan.fires[fire], promised.size)
   }
@@ -41,20 +32,13 @@ pub fn Agenda.new(situation: Situation) -> Agenda {
   }
 
   for district in situation.roster.required { agenda.ask_for_cover(situation, district) }
-  for request in incoming { agenda.consider_loan(situation, request) }
-  agenda
-}
 
-// The engines on the road that will be here about as soon as a borrowed one could.
-fn Situation.due_soon(self) -> List<Stay> {
-  @news.inbound.filter_map((engine, inbound) => {
-    is_soon = inbound.due - @now <= @plan.longest_move
-    if is_soon and not @roster.has_confirmed(engine, inbound.stay.trip) {
-      inbound.stay
-    } else {
-      none
-    }
-  })
+  // A chain that has begun keeps its engine.
+  for request in incoming.sorted_by(request => not situation.was_holding(request)) {
+    agenda.consider_loan(situation, request)
+  }
+
+  agenda
 }
 
 fn Agenda.is_free(self, situation: Situation, stay: Stay) -> Bool {
@@ -62,9 +46,12 @@ fn Agenda.is_free(self, situation: Situation, stay: Stay) -> Bool {
 }
 
 fn Agenda.accept(edit self, request: Request) {
-  @outlook.retain(stay => stay != request.stay)
+  @leave_out(request.stay)
   @accepted.push(request)
 }
+
+// Stops counting on an engine that's leaving.
+pub fn Agenda.leave_out(edit self, leaving: Stay) { @outlook.retain(stay => stay != leaving) }
 
 // How many more engines than it needs the district will have.
 fn Agenda.surplus(self, district: District) -> Int {
@@ -83,7 +70,7 @@ fn Agenda.ask_for_fire(edit self, situation: Situation, fire: Fire, promised: Si
   for request in situation.news.own_requests() {
     if missing > 0
         and request.job == job
-        and situation.is_on_offer(request.stay)
+        and situation.terms_of(request.stay) is not none
         and not @has_asked_for(request.stay.engine) {
       @requests.push(request)
       missing -= 1
@@ -102,51 +89,27 @@ fn Agenda.ask_for_fire(edit self, situation: Situation, fire: Fire, promised: Si
   }
 }
 
-fn Situation.is_on_offer(self, stay: Stay) -> Bool {
-  @news.offers_at(stay.station, @now).any(offer => offer.stay == stay)
-}
-
 fn Agenda.ask_for_cover(edit self, situation: Situation, district: District) {
+  if @surplus(district) >= 0 { return }
+  moves = situation.plan.longest_chain
+  districts = [district]
   while @surplus(district) < 0 {
-    choice = @best_choice(situation, district) else return
-    @ask(situation, choice, Cover { station: choice.station, district: district.index })
+    choices = district.stations.flat_map(station => situation.choices(districts, station))
+    choice = @best(choices, moves) else return
+    cover = Cover { station: choice.station, district: district.index, relieves: none, moves }
+    @ask(situation, choice, cover)
   }
 }
-
-// An engine that could be at `station` in some minutes. If we've asked for that already, `asked`
-// says when.
-data Choice { stay: Stay, station: Station, minutes: Int, asked: Int? }
 
 // An earlier request stands if it can. Otherwise this is the engine that would be there soonest.
-fn Agenda.best_choice(self, situation: Situation, district: District) -> Choice? {
-  var choices = List<Choice>()
-  for station in district.stations {
-    for from, minutes in situation.times.to_station(station) {
-      for offer in situation.news.offers_at(from, situation.now) {
-        engine = offer.stay.engine
-        would_help =
-          district.is_served_by(engine, station) and not district.is_served_by(engine, from)
-        if would_help and offer.terms is :spare and @can_ask_for(offer.stay) {
-          asked = situation.asked_at(offer.stay, station)
-          choices.push(Choice { stay: offer.stay, station, minutes, asked })
-        }
-      }
-    }
-  }
-
-  choices.min_by(choice => (choice.asked is none, choice.minutes))
+fn Agenda.best(self, choices: [Choice], most_moves: Int) -> Choice? {
+  choices
+    .filter(choice => choice.moves <= most_moves and not @is_spoken_for(choice.stay))
+    .min_by(choice => (choice.asked is none, choice.minutes, choice.moves))
 }
 
-fn Agenda.can_ask_for(self, stay: Stay) -> Bool {
-  not @has_asked_for(stay.engine) and not @accepted.any(request => request.stay == stay)
-}
-
-// When we first asked for this engine to come to this station, if we still were a minute ago.
-fn Situation.asked_at(self, stay: Stay, station: Station) -> Int? {
-  @news.own_requests()
-    .first_where(
-      request => request.stay == stay and request.job is :cover(cover) and cover.station == station
-    )?.asked
+fn Agenda.is_spoken_for(self, stay: Stay) -> Bool {
+  @has_asked_for(stay.engine) or @accepted.any(request => request.stay == stay)
 }
 
 fn Agenda.ask(edit self, situation: Situation, choice: Choice, cover: Cover) {
@@ -157,14 +120,28 @@ fn Agenda.ask(edit self, situation: Situation, choice: Choice, cover: Cover) {
   @consider_loan(situation, request)
 }
 
-// Accepts a request for one of our engines to give cover, if we'll be able to do without it.
-fn Agenda.consider_loan(edit self, situation: Situation, request: Request) {
-  stay = request.stay
-  if request.job is not :cover(_) or not @is_free(situation, stay) { return }
-  is_needed = situation.roster.required.any(
+// The required districts that would be short without this engine.
+fn Agenda.dependents(self, situation: Situation, stay: Stay) -> List<District> {
+  situation.roster.required.filter(
     district => district.is_served_by(stay.engine, stay.station) and @surplus(district) <= 0
   )
-  if not is_needed { @accept(request) }
+}
+
+// Accepts a request for one of our engines to give cover, if we'll be able to do without it. When
+// that takes a relief, we ask for one, and so the chain grows by a link. Each link may use one move
+// fewer, so requests that chase each other in a ring die out.
+fn Agenda.consider_loan(edit self, situation: Situation, request: Request) {
+  :cover(cover) = request.job else return
+  stay = request.stay
+  if not @is_free(situation, stay) { return }
+  dependents = @dependents(situation, stay)
+  if dependents.is_empty() { return @accept(request) }
+
+  moves = cover.moves - 1
+  relief = @best(situation.choices(dependents, stay.station), moves) else return
+  @accept(request)
+  district = dependents[0].index
+  @ask(situation, relief, Cover { station: stay.station, district, relieves: stay.engine, moves })
 }
 
 // What to tell the centers about each engine that's still here.
@@ -177,7 +154,16 @@ pub fn Agenda.offers(self, situation: Situation) -> Map<Station, List<Offer>> {
   offers
 }
 
-// A borrowed engine is never lent on, so no crew gives cover more than one move from home.
 fn Agenda.terms(self, situation: Situation, stay: Stay) -> Terms {
-  if stay.is_at_home() and situation.roster.can_spare(stay) { :spare } else { :fires_only }
+  // A borrowed engine is never lent on, so no crew gives cover more than one move from home.
+  if not stay.is_at_home() { return :fires_only }
+  if @accepted.first_where(request => request.stay == stay)?.job is some(:cover(cover)) {
+    return :held_for(cover.station)
+  }
+
+  dependents = @dependents(situation, stay)
+  if dependents.is_empty() { return :available(situation.minutes_until_spare(stay), 1) }
+  choices = situation.choices(dependents, stay.station)
+  relief = @best(choices, situation.plan.longest_chain - 1) else return :fires_only
+  :available(relief.minutes, relief.moves + 1)
 }

@@ -1,11 +1,12 @@
 // The rules that each dispatch center follows. A center knows the map, its own roster and what it
 // has heard, and nothing else. Each minute, pass it what has come by `receive`. Then call `decide`,
 // `next_order` until there are no more, and `publish`.
-import ./agenda { Agenda, Situation }
+import ./agenda { Agenda }
 import ./messages { Bulletin, Job, Message, Promise, Request }
 import ./news { News }
 import ./plan { Engine, Plan }
 import ./roster { Roster, Stay, keeps_cover }
+import ./situation { Situation }
 import ./travel { TravelTimes }
 
 pub type Center {
@@ -58,6 +59,7 @@ pub fn Center.next_order(edit self, now: Int) -> Promise? {
 
   promise = try (@next_grant(now) else @next_return(now))
   @roster.release(promise.stay)
+  @agenda.leave_out(promise.stay)
   @promises[promise.stay.engine] = promise
   promise
 }

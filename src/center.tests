@@ -27,7 +27,7 @@ fn two_centers(text: Str) -> List<Center> {
     centers[engine.home.center].receive(:arrived(Stay { engine, station: engine.home, trip: 0 }), 0)
   }
 
-  for bulletin in [centers[0].publish(0), centers[1].publish(0)] {
+  for bulletin in [centers[0].take_turn(0), centers[1].take_turn(0)] {
     for edit center in centers { center.receive(:bulletin(bulletin), 0) }
   }
 

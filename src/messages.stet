@@ -2,16 +2,25 @@
 // of its current offers, requests and promises. A newer bulletin replaces an older one, so the next
 // minute makes up for a lost one, a repeat changes nothing, and a request is withdrawn by leaving
 // it out.
-import ./plan { Station }
+import ./plan { Engine, Station }
 import ./roster { Stay }
 
-// An engine is wanted at this station, for this district's sake.
-pub data Cover { station: Station, district: Size }
+// An engine is wanted at this station, either to fill a gap in this district, or so that the engine
+// that it `relieves` can leave without making one.
+pub data Cover {
+  station: Station,
+  district: Size,
+  relieves: Engine?,
+  moves: Int,  // the most moves that this may take, counting those of any reliefs behind it
+}
 
 pub type Job = fire(Size) | cover(Cover) | go_home
 
 // On what terms an engine can be had for cover. Any engine that's on offer can be had for a fire.
-pub type Terms = spare | fires_only
+pub type Terms =
+  | available(wait: Int, moves: Int)  // it could leave in `wait` minutes, as the last of some moves
+  | held_for(Station)                 // it's waiting for its relief, and isn't promised yet
+  | fires_only
 
 pub data Offer { stay: Stay, terms: Terms }
 

@@ -1,5 +1,6 @@
 // Lays out a run's history as tables. Every time is a minute of the run.
 import unicode { Align }
+import ./messages { Cover }
 import ./plan { Plan }
 import ./simulation { History, Move, Period, Place }
 
@@ -33,11 +34,17 @@ fn place_name(plan: Plan, place: Place) -> Text {
   }
 }
 
+fn cover_purpose(plan: Plan, cover: Cover) -> Text {
+  district = plan.names.districts[cover.district]
+  relieved = cover.relieves else return "cover {district}"
+  "cover {district}, to free {plan.names.engines[relieved.index]}"
+}
+
 fn purpose(plan: Plan, move: Move) -> Text {
   match move.reason {
     :ordered(promise) => match promise.job {
       :fire(_) => "fight the fire"
-      :cover(cover) => "cover {plan.names.districts[cover.district]}"
+      :cover(cover) => cover_purpose(plan, cover)
       :go_home => "return"
     }
     :released => "return"

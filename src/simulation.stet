@@ -71,6 +71,7 @@ fn Simulation.new(entered: Plan, faults: Faults, seed: Int) -> Simulation {
   }
 
   for from in 0..region.centers.size {
+    region.decide(from, -1)
     bulletin = region.publish(from, -1)
     for to in 0..region.centers.size { region.deliver(to, :bulletin(bulletin), -1) }
   }

@@ -129,3 +129,59 @@ test "nobody is borrowed for a station whose own crew is nearly back" {
   ]).moves
   expect moves.all(move => move.contains("F"))
 }
+
+// The only spare engine is at C, which is too far from A.
+const far_spare: List<Text> = [
+  "fire F needs 1 pumper at 5 past A from 10 to 100",
+  "engine C2 pumper at C",
+  "longest-move 15",
+]
+
+test "a chain starts at its far end, and unwinds from its near end" {
+  expect outcome(far_spare) == Outcome {
+    moves: [
+      "A1 A>F 10-15", "C1 C>B 12-22", "B1 B>A 23-33",
+      "A1 F>A 100-105", "B1 A>B 106-116", "C1 B>C 117-127",
+    ],
+    gaps: ["Aton 10-34"],
+  }
+}
+
+test "one drive is preferred to a chain that's no quicker" {
+  expect outcome(far_spare + ["longest-move 20"]).moves[1] == "C1 C>A 11-31"
+}
+
+test "no chain is longer than the plan allows" {
+  expect outcome(far_spare + ["longest-chain 2"]).gaps == ["Aton 10-34"]
+  expect outcome(far_spare + ["longest-chain 1"]).gaps == ["Aton 10-106"]
+  expect outcome(far_spare + ["engine B2 pumper at B", "longest-chain 0"]).gaps == ["Aton 10-106"]
+}
+
+test "a chain frees a scarce type by relieving it with a common one" {
+  lines = [
+    "type brush",
+    "station D in East",
+    "station E in East",
+    "road A to D takes 8",
+    "road D to E takes 4",
+    "engine A2 brush at A",
+    "engine D1 brush at D",
+    "engine E1 pumper at E",
+    "district Scrub needs 1 brush at A",
+    "district Dton needs 1 brush,pumper at D",
+    "fire F needs 1 brush at 5 past A from 10 to 100",
+  ]
+  expect outcome(lines).moves[..3] == ["A2 A>F 10-15", "E1 E>D 11-15", "D1 D>A 16-24"]
+  expect outcome(lines).gaps == ["Scrub 10-25"]
+}
+
+test "an engine that's waiting for its relief can still go to a fire" {
+  moves = outcome(far_spare + ["fire G needs 1 pumper at 1 past B from 15 to 200"]).moves
+  expect moves[..3] == ["A1 A>F 10-15", "C1 C>B 12-22", "B1 B>G 15-16"]
+  expect not moves.any(move => move.contains("B>A"))
+}
+
+test "a relief that's no longer wanted goes home, and the engine it came for stays" {
+  moves = outcome(["fire F needs 1 pumper at 1 past A from 10 to 14"] + far_spare[1..]).moves
+  expect moves == ["A1 A>F 10-11", "C1 C>B 12-22", "A1 F>A 14-15", "C1 B>C 23-33"]
+}

@@ -1,0 +1,88 @@
+// All that a center knows in one minute, and the questions that it asks of that.
+import ./messages { Inbound, Offer, Request, Terms }
+import ./news { News }
+import ./plan { District, Plan, Station }
+import ./roster { Roster, Stay }
+import ./travel { TravelTimes }
+
+pub data Situation {
+  plan: read Plan,
+  times: read TravelTimes,
+  roster: read Roster,
+  news: read News,
+  now: Int,
+}
+
+// The engines on the road that will be here about as soon as a borrowed one could.
+pub fn Situation.due_soon(self) -> List<Inbound> {
+  @news.inbound.values().filter(
+    inbound => inbound.due - @now <= @plan.longest_move
+      and not @roster.has_confirmed(inbound.stay.engine, inbound.stay.trip)
+  )
+}
+
+// How long it will be until the engines that are due soon in this one's districts are all there.
+pub fn Situation.minutes_until_spare(self, stay: Stay) -> Int {
+  if @roster.can_spare(stay) { return 0 }
+  districts = @roster.required.filter(district => @roster.relies_on(stay, district))
+  var minutes = 0
+  for inbound in @due_soon() {
+    if districts.any(district => district.is_served_by(inbound.stay.engine, inbound.stay.station)) {
+      minutes = max(minutes, inbound.due - @now)
+    }
+  }
+
+  minutes
+}
+
+// The terms on which this engine was last offered, if it's on offer at all.
+pub fn Situation.terms_of(self, stay: Stay) -> Terms? {
+  @news.offers_at(stay.station, @now).first_where(offer => offer.stay == stay)?.terms
+}
+
+// An engine that could be at `station` in some minutes, by a chain of some moves. If we've asked
+// for that already, `asked` says when.
+pub data Choice { stay: Stay, station: Station, minutes: Int, moves: Int, asked: Int? }
+
+// The engines on offer that would add to the cover of all these districts by coming to this
+// station.
+pub fn Situation.choices(self, districts: [District], station: Station) -> List<Choice> {
+  var choices = List<Choice>()
+  for from, drive in @times.to_station(station) {
+    for offer in @news.offers_at(from, @now) {
+      engine = offer.stay.engine
+      would_help = districts.all(
+        district => district.is_served_by(engine, station)
+          and not district.is_served_by(engine, from)
+      )
+      if would_help and @choice(offer, station, drive) is some(choice) { choices.push(choice) }
+    }
+  }
+
+  choices
+}
+
+fn Situation.choice(self, offer: Offer, station: Station, drive: Int) -> Choice? {
+  stay = offer.stay
+  asked = @news.own_requests().first_where(request => asks_for(request, stay, station))?.asked
+  match offer.terms {
+    :available(wait, moves) => Choice { stay, station, minutes: wait + drive, moves, asked }
+    :held_for(holder) if holder == station and asked is not none => Choice {
+      stay,
+      station,
+      minutes: drive,
+      moves: 1,
+      asked,
+    }
+    :held_for(_) | :fires_only => none
+  }
+}
+
+fn asks_for(request: Request, stay: Stay, station: Station) -> Bool {
+  request.stay == stay and request.job is :cover(cover) and cover.station == station
+}
+
+// Whether we were holding the engine for this request a minute ago.
+pub fn Situation.was_holding(self, request: Request) -> Bool {
+  request.job is :cover(cover) and @terms_of(request.stay) == :held_for(cover.station)
+}
