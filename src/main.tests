@@ -31,6 +31,8 @@ const one_station_report: Str = """
   E1      Oak         Ridge fire     10    10       15          -  fight the fire
   E1      Ridge fire  Oak             -    60       65         66  return
 
+  Borrowed crews: none
+
   Fires
   fire   burned  engines  first in  last in
   Ridge  10-60   1 of 2         15       15
@@ -68,5 +70,30 @@ test "an option that's out of range is refused" with scenarios {
   with_tool(() => {
     expect run_command("--loss 101") == refusal("--loss must be 0 to 100 (see --help)")
     expect run_command("--delay 0") == refusal("--delay must be 1 to 1000000 (see --help)")
+  })
+}
+
+const wildfire: [u8] = embed "../examples/wildfire.plan"
+
+test "the report lists each loan from its start until the crew is confirmed home" with scenarios {
+  with_tool(() => {
+    lines = run_command("--loss 0 --repeats 0 --delay 1", input: wildfire).stdout
+      .lines()
+      .map(line => line.words().list().join(" "))
+    expect lines.has("K1 Market Mill 15 16 27 28 cover Milltown, to free M1")
+    expect lines.has("K1 Mill Market - 178 189 190 return")
+    expect lines.has("K1 Market Mill 16 190 174")
+    expect lines.has("F1 Ford Canyon 39 167 128")
+  })
+}
+
+test "a crew that isn't home when the run is stopped is still away" with scenarios {
+  lent = "\nstation Elm in Valley\nroad Elm to Oak takes 5\ntype light\nengine L light at Elm"
+  plan = one_station.replace("district Town needs 1 pumper at Oak", "")
+    + lent
+    + "\ndistrict Town needs 1 pumper,light at Oak"
+  with_tool(() => {
+    expect run_command("--loss 100", input: plan).stdout
+      .contains("L       Elm   Oak        10     -    still away\n")
   })
 }

@@ -1,7 +1,7 @@
 // Lays out a run's history as tables. Every time is a minute of the run.
 import unicode { Align }
 import ./messages { Cover }
-import ./plan { Plan }
+import ./plan { Engine, Plan }
 import ./simulation { History, Move, Period, Place }
 
 type Row = List<Text>
@@ -9,6 +9,7 @@ type Row = List<Text>
 pub fn render(plan: Plan, history: History) -> Text {
   [
     moves(plan, history),
+    borrowed_crews(plan, history),
     fires(plan, history),
     districts(plan, history),
     summary(plan, history),
@@ -68,6 +69,41 @@ fn moves(plan: Plan, history: History) -> Text {
     ["engine", "from", "to", ">asked", ">left", ">arrived", ">confirmed", "purpose"],
     rows,
   )
+}
+
+// A loan lasts from when a crew leaves to give cover until it's confirmed at home.
+data Loan { first: Move, last: Move }
+
+fn loans(moves: [Move]) -> List<Loan> {
+  var all = List<Loan>(), open = Map<Engine, Size>()
+  for move in moves {
+    if move.reason is :ordered(promise) and promise.job is :cover(_) {
+      open[move.engine] = all.size
+      all.push(Loan { first: move, last: move })
+    } else if open.get(move.engine) is some(at) {
+      all[at].last = move
+      if move.is_homeward() { _ = open.swap_remove(move.engine) }
+    }
+  }
+
+  all
+}
+
+fn borrowed_crews(plan: Plan, history: History) -> Text {
+  rows: List<Row> = loans(history.moves).map(loan => {
+    Loan { first, last } = loan
+    back = if last.is_homeward() { last.confirmed } else { none }
+    [
+      plan.names.engines[first.engine.index],
+      place_name(plan, first.from),
+      place_name(plan, first.to),
+      minute(first.left),
+      minute(back),
+      if back is some(time) { "{time - first.left}" } else { "still away" },
+    ]
+  })
+
+  section("Borrowed crews", ["engine", "home", "lent to", ">left", ">back", ">minutes away"], rows)
 }
 
 fn fires(plan: Plan, history: History) -> Text {

@@ -23,6 +23,8 @@ pub data Move {
   confirmed: Int? = none,  // when the station's center heard of the arrival
 }
 
+pub fn Move.is_homeward(self) -> Bool { @to == :station(@engine.home) }
+
 // From `start` up to, but not including, `end`.
 pub data Period { start: Int, end: Int }
 
