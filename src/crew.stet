@@ -2,6 +2,7 @@
 import ./messages { Inbound, Promise }
 import ./plan { Engine, Fire, Station }
 import ./roster { Stay }
+import ./travel { TravelTimes }
 
 pub type Activity =
   | parked
@@ -45,14 +46,16 @@ pub type Progress =
   | turned_back(fire: Size)  // the fire was out, or had all the engines that it needed
   | released(fire: Size)
 
-// Lives through one minute. `joined` has an entry for each engine that has joined each fire, and
-// `minutes_home` is the drive home from one.
+// The station that the crew last stood in, and goes back to after a fire.
+pub fn Crew.base(self) -> Station { @stops.last() else panic("a crew begins at its home") }
+
+// Lives through one minute. `joined` has an entry for each engine that has joined each fire.
 pub fn Crew.advance(
   edit self,
   now: Int,
   fires: [Fire],
   joined: [List<Int>],
-  minutes_home: fn(Fire) -> Int,
+  times: TravelTimes,
 ) -> Progress? {
   match @activity {
     :to_station(station, due) if now >= due => {
@@ -66,13 +69,18 @@ pub fn Crew.advance(
         return :joined(fire)
       }
 
-      @activity = :to_station(@engine.home, now + minutes_home(fires[fire]))
+      @leave_fire(fires[fire], times, now)
       :turned_back(fire)
     }
     :at_fire(fire) if now >= fires[fire].end => {
-      @activity = :to_station(@engine.home, now + minutes_home(fires[fire]))
+      @leave_fire(fires[fire], times, now)
       :released(fire)
     }
     else => none
   }
+}
+
+fn Crew.leave_fire(edit self, fire: Fire, times: TravelTimes, now: Int) {
+  base = @base()
+  @activity = :to_station(base, now + times.to_fire(fire)[base])
 }

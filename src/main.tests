@@ -81,9 +81,9 @@ test "the report lists each loan from its start until the crew is confirmed home
       .lines()
       .map(line => line.words().list().join(" "))
     expect lines.has("K1 Market Mill 15 16 27 28 cover Milltown, to free M1")
-    expect lines.has("K1 Mill Market - 178 189 190 return")
-    expect lines.has("K1 Market Mill 16 190 174")
-    expect lines.has("F1 Ford Canyon 39 167 128")
+    expect lines.has("K1 Mill Market - 345 356 357 return")
+    expect lines.has("K1 Market Mill 16 357 341")
+    expect lines.has("F1 Ford Canyon 39 334 295")
   })
 }
 

@@ -40,5 +40,5 @@ pub fn Region.advance(
   times: TravelTimes,
   joined: [List<Int>],
 ) -> Progress? {
-  @crews[engine].advance(now, plan.fires, joined, fire => times.to_fire(fire)[engine.home])
+  @crews[engine].advance(now, plan.fires, joined, times)
 }

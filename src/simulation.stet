@@ -128,14 +128,14 @@ fn Simulation.record_progress(
   now: Int,
 ) {
   if progress is not :released(_) { @history.moves[latest].arrived = now }
-  home = Place.station(engine.home)
+  base = Place.station(@region.crews[engine].base())
   match progress {
     :parked => {}
     :joined(fire) => @history.joined[fire].push(now)
     :turned_back(fire) =>
-      @record_move(Move { engine, from: :fire(fire), to: home, reason: :turned_back, left: now })
+      @record_move(Move { engine, from: :fire(fire), to: base, reason: :turned_back, left: now })
     :released(fire) =>
-      @record_move(Move { engine, from: :fire(fire), to: home, reason: :released, left: now })
+      @record_move(Move { engine, from: :fire(fire), to: base, reason: :released, left: now })
   }
 }
 

@@ -115,10 +115,10 @@ test "two centers that ask at once for one spare engine don't both get it" {
   expect outcome([fire_at_a, fire_at_c, "engine B2 pumper at B"]).gaps == ["Aton 0-12", "Cton 0-56"]
 }
 
-test "a covering engine answers the next fire, and goes home from there" {
+test "a covering engine answers the next fire, and then takes up its cover again" {
   second = "fire G needs 1 pumper at 2 past A from 40 to 60"
   expect outcome([fire_at_a, second, "engine B2 pumper at B"]).moves[2..4]
-    == ["B1 A>G 40-42", "B1 G>B 60-72"]
+    == ["B1 A>G 40-42", "B1 G>A 60-62"]
 }
 
 test "nobody is borrowed for a station whose own crew is nearly back" {
