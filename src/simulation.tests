@@ -1,4 +1,7 @@
+import random
+import ./audit
 import ./plan_file
+import ./random_plans
 
 // Three stations in a row, ten minutes apart, each with a center and an engine of its own.
 const row: Str = """
@@ -184,4 +187,16 @@ test "an engine that's waiting for its relief can still go to a fire" {
 test "a relief that's no longer wanted goes home, and the engine it came for stays" {
   moves = outcome(["fire F needs 1 pumper at 1 past A from 10 to 14"] + far_spare[1..]).moves
   expect moves == ["A1 A>F 10-11", "C1 C>B 12-22", "A1 F>A 14-15", "C1 B>C 23-33"]
+}
+
+fn check_random_run(seed: Int) {
+  var rng = random.new(seed)
+  parsed = plan_file.parse(random_plans.plan_text(edit rng))
+  history = run(parsed, random_plans.faults(edit rng), seed)
+  expect history.is_settled
+  audit.check_history(parsed, history)
+}
+
+test "any plan keeps the rules, and brings every crew home, over bad links" (seed: Int) {
+  check_random_run(seed)
 }

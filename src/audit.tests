@@ -1,0 +1,120 @@
+// Checks a run's moves against the rules in NOTES.md, slowly, and with none of the centers' code.
+import ./plan { District, Plan }
+import ./simulation { History, Move, Place }
+
+pub fn check_history(plan: Plan, history: History) {
+  check_itineraries(plan, history)
+  check_cover(plan, history)
+  check_fires(plan, history)
+}
+
+// The quickest drive between each two stations, by Floyd and Warshall's algorithm.
+fn all_drives(plan: Plan) -> List<List<Int>> {
+  count = plan.stations.size
+  var drives =
+    List.filled_by(count, a => List.filled_by(count, b => if a == b { 0 } else { 1 << 40 }))
+  for road in plan.roads {
+    (a, b) = (road.from.index, road.to.index)
+    drives[a][b] = min(drives[a][b], road.minutes)
+    drives[b][a] = drives[a][b]
+  }
+
+  for via in 0..count {
+    for a in 0..count {
+      for b in 0..count {
+        drives[a][b] = min(drives[a][b], drives[a][via] + drives[via][b])
+      }
+    }
+  }
+
+  drives
+}
+
+// The nearest station to a place, and how far past it the place is.
+fn locate(plan: Plan, place: Place) -> (Int, Int) {
+  match place {
+    :station(station) => (station.index, 0)
+    :fire(fire) => (plan.fires[fire].near.index, plan.fires[fire].distance)
+  }
+}
+
+// Each engine makes one move at a time, from where the last one ended, and ends up at home.
+fn check_itineraries(plan: Plan, history: History) {
+  drives = all_drives(plan)
+  for engine in plan.engines {
+    home = Place.station(engine.home)
+    var place = home, free_at = 0
+    for move in history.moves.filter(move => move.engine == engine) {
+      expect move.from == place and move.left >= free_at
+      (from, from_past) = locate(plan, move.from)
+      (to, to_past) = locate(plan, move.to)
+      drive = from_past + drives[from][to] + to_past
+      expect move.arrived == move.left + drive
+      if is_loan(move) { expect move.from == home and drive <= plan.longest_move }
+
+      place = move.to
+      free_at = move.left + drive
+      if place is :station(_) {
+        confirmed = move.confirmed else panic("an arrival was never confirmed")
+        expect confirmed > free_at
+        free_at = confirmed
+      }
+    }
+
+    expect place == home
+  }
+}
+
+fn is_loan(move: Move) -> Bool {
+  move.reason is :ordered(promise) and promise.job is :cover(_)
+}
+
+// `places` has the station where each engine counts, if any.
+fn strength(plan: Plan, district: District, places: [Place?]) -> Int {
+  plan.engines.count(
+    engine => district.need.kinds.has(engine.kind)
+      and district.stations.any(station => places[engine.index] == Place.station(station))
+  )
+}
+
+// Replays the confirmations and departures. No loan costs a district an engine that it needs, and
+// the gaps are the minutes that end with too few.
+fn check_cover(plan: Plan, history: History) {
+  var places: List<Place?> = plan.engines.map(engine => Place.station(engine.home))
+  for now in 0..history.minutes {
+    for move in history.moves {
+      if move.confirmed == now { places[move.engine.index] = move.to }
+    }
+
+    for move in history.moves.filter(move => move.left == now) {
+      before = plan.districts.map(district => strength(plan, district, places))
+      places[move.engine.index] = none
+      for district in plan.districts {
+        after = strength(plan, district, places)
+        if is_loan(move) and district.is_required and after < before[district.index] {
+          expect after >= district.need.count
+        }
+      }
+    }
+
+    for district in plan.districts {
+      is_short = strength(plan, district, places) < district.need.count
+      gaps = history.gaps[district.index].count(gap => gap.start <= now < gap.end)
+      expect gaps == if is_short { 1 } else { 0 }
+    }
+  }
+}
+
+// A fire is only sent its own types, and keeps the first to come, up to its need, until it's out.
+fn check_fires(plan: Plan, history: History) {
+  for fire in plan.fires {
+    sent = history.moves.filter(move => move.to == :fire(fire.index))
+    expect sent.all(move => fire.need.kinds.has(move.engine.kind) and move.left >= fire.start)
+    in_time = sent.filter_map(move => move.arrived).filter(time => time < fire.end).sorted()
+    expect history.joined[fire.index] == in_time.first_items(fire.need.count)
+    released =
+      history.moves.filter(move => move.from == :fire(fire.index) and move.reason is :released)
+    expect released.size == history.joined[fire.index].size
+    expect released.all(move => move.left == fire.end)
+  }
+}

@@ -1,0 +1,66 @@
+// Makes small, crowded plans, in which fires compete for few engines.
+import random
+import ./network { Faults }
+
+pub fn faults(edit rng: random.Rng) -> Faults {
+  Faults { loss: 20 * rng.below(5), repeats: rng.below(60), delay: 1 + rng.below(3) * 7 }
+}
+
+pub fn plan_text(edit rng: random.Rng) -> Text {
+  center_count = rng.between(1, 4)
+  station_count = rng.between(2, 8)
+  var lines: List<Text> = ["type t0", "type t1"]
+  lines.push("longest-move {rng.between(8, 25)}")
+  lines.push("longest-chain {rng.between(1, 6)}")
+  for center in 0..center_count { lines.push("center c{center}") }
+
+  // The types of each station's engines. Station n is in center n % center_count.
+  var garages = List<List<Int>>()
+  for station in 0..station_count {
+    lines.push("station s{station} in c{station % center_count}")
+    kinds = List.filled_by(one_of(edit rng, [0, 1, 1, 1, 1, 2]), _ => rng.below(4) / 3)
+    for at, kind in kinds { lines.push("engine e{station}-{at} t{kind} at s{station}") }
+    garages.push(kinds)
+    for _ in 0..min(station, one_of(edit rng, [0, 1, 1, 1, 2, 2])) {
+      lines.push("road s{station} to s{rng.below(station)} takes {rng.between(1, 15)}")
+    }
+  }
+
+  for district in 0..station_count + 2 {
+    first = district % station_count
+    second = first + center_count
+    stations: List<Int> = if second < station_count and rng.chance(0.3) {
+      [first, second]
+    } else {
+      [first]
+    }
+
+    kinds: List<Int> = if rng.chance(0.6) { [0, 1] } else { [rng.below(2)] }
+    at_home = stations.sum(station => garages[station].count(kind => kinds.has(kind)))
+    need = if at_home == 0 { "wants 1" } else { "needs {min(at_home, 1 + rng.below(4) / 3)}" }
+    lines.push("district d{district} {need} {listed("t", kinds)} at {listed("s", stations)}")
+  }
+
+  for fire in 0..rng.between(1, 8) {
+    need = "{one_of(edit rng, [1, 1, 1, 2, 4])} {if rng.chance(0.7) { "t0,t1" } else { "t{rng.below(2)}" }}"
+    place = "{rng.between(1, 20)} past s{rng.below(station_count)}"
+    lines.push("fire f{fire} needs {need} at {place} {period(edit rng)}")
+  }
+
+  for _ in 0..rng.below(3) {
+    lines.push("outage c{rng.below(center_count)} {period(edit rng)}")
+  }
+
+  lines.join("\n")
+}
+
+fn listed(prefix: Str, numbers: [Int]) -> Text {
+  numbers.map(number => "{prefix}{number}").join(",")
+}
+
+fn period(edit rng: random.Rng) -> Text {
+  start = rng.below(120)
+  "from {start} to {start + rng.between(1, 120)}"
+}
+
+fn one_of(edit rng: random.Rng, numbers: [Int]) -> Int { numbers[rng.below(numbers.size)] }
