@@ -10,7 +10,7 @@ pub type Agenda {
   pub readonly requests: List<Request> = [],
   // These are in order of urgency, and no two are for one engine.
   pub readonly accepted: List<Request> = [],
-  // Where our engines will stand once all of those are carried out.
+  // The engines that we can be sure of: those that are staying, and those that are due soon.
   outlook: List<Stay> = [],
 }
 
@@ -53,9 +53,17 @@ fn Agenda.accept(edit self, request: Request) {
 // Stops counting on an engine that's leaving.
 pub fn Agenda.leave_out(edit self, leaving: Stay) { @outlook.retain(stay => stay != leaving) }
 
-// How many more engines than it needs the district will have.
-fn Agenda.surplus(self, district: District) -> Int {
-  @outlook.count(stay => district.is_served_by(stay.engine, stay.station)) - district.need.count
+fn Agenda.sure_of(self, district: District) -> Int {
+  @outlook.count(stay => district.is_served_by(stay.engine, stay.station))
+}
+
+// Whether the district would be short even if every request were granted.
+fn Agenda.is_short(self, district: District) -> Bool {
+  asked_for = @requests.count(
+    request => request.job is :cover(cover)
+      and district.is_served_by(request.stay.engine, cover.station)
+  )
+  @sure_of(district) + asked_for < district.need.count
 }
 
 fn Agenda.has_asked_for(self, engine: Engine) -> Bool {
@@ -90,10 +98,10 @@ fn Agenda.ask_for_fire(edit self, situation: Situation, fire: Fire, promised: Si
 }
 
 fn Agenda.ask_for_cover(edit self, situation: Situation, district: District) {
-  if @surplus(district) >= 0 { return }
+  if not @is_short(district) { return }
   moves = situation.plan.longest_chain
   districts = [district]
-  while @surplus(district) < 0 {
+  while @is_short(district) {
     choices = district.stations.flat_map(station => situation.choices(districts, station))
     choice = @best(choices, moves) else return
     cover = Cover { station: choice.station, district: district.index, relieves: none, moves }
@@ -116,14 +124,15 @@ fn Agenda.ask(edit self, situation: Situation, choice: Choice, cover: Cover) {
   stay = choice.stay
   request = Request { stay, job: :cover(cover), asked: choice.asked else situation.now }
   @requests.push(request)
-  @outlook.push(Stay { engine: stay.engine, station: cover.station, trip: stay.trip + 1 })
   @consider_loan(situation, request)
 }
 
-// The required districts that would be short without this engine.
+// The required districts that won't let this engine go without a relief. An engine that we've only
+// asked for is no help here, since it may itself be waiting for this one.
 fn Agenda.dependents(self, situation: Situation, stay: Stay) -> List<District> {
   situation.roster.required.filter(
-    district => district.is_served_by(stay.engine, stay.station) and @surplus(district) <= 0
+    district => situation.roster.relies_on(stay, district)
+      and @sure_of(district) <= district.need.count
   )
 }
 

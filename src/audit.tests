@@ -1,4 +1,5 @@
 // Checks a run's moves against the rules in NOTES.md, slowly, and with none of the centers' code.
+import ./messages { Promise }
 import ./plan { District, Plan }
 import ./simulation { History, Move, Place }
 
@@ -6,6 +7,30 @@ pub fn check_history(plan: Plan, history: History) {
   check_itineraries(plan, history)
   check_cover(plan, history)
   check_fires(plan, history)
+  check_stand_downs(history)
+}
+
+// A crew only stands down if, at some minute since it was confirmed, no engine was out.
+fn check_stand_downs(history: History) {
+  for move in history.moves {
+    if move.reason is not :ordered(Promise { job: :stand_down, .. }) { continue }
+    since = history.moves.last_where(
+      other => other.engine == move.engine and other.left < move.left
+    )?.confirmed else panic("a crew that stands down has come from somewhere")
+    expect List
+      .filled_by(move.left - since, offset => since + offset)
+      .any(minute => not history.moves.any(other => is_out(history, other, minute)))
+  }
+}
+
+// Whether this move has taken its engine away, and it hasn't been confirmed anywhere since.
+fn is_out(history: History, move: Move, minute: Int) -> Bool {
+  move.left <= minute
+    and not history.moves.any(
+      other => other.engine == move.engine
+        and other.confirmed is some(confirmed)
+        and move.left < confirmed <= minute
+    )
 }
 
 // The quickest drive between each two stations, by Floyd and Warshall's algorithm.
@@ -69,6 +94,10 @@ fn is_loan(move: Move) -> Bool {
   move.reason is :ordered(promise) and promise.job is :cover(_)
 }
 
+fn must_keep_cover(move: Move) -> Bool {
+  move.reason is :ordered(promise) and promise.job is :cover(_) | :go_home
+}
+
 // `places` has the station where each engine counts, if any.
 fn strength(plan: Plan, district: District, places: [Place?]) -> Int {
   plan.engines.count(
@@ -77,8 +106,8 @@ fn strength(plan: Plan, district: District, places: [Place?]) -> Int {
   )
 }
 
-// Replays the confirmations and departures. No loan costs a district an engine that it needs, and
-// the gaps are the minutes that end with too few.
+// Replays the confirmations and departures. No loan or return costs a district an engine that it
+// needs, and the gaps are the minutes that end with too few.
 fn check_cover(plan: Plan, history: History) {
   var places: List<Place?> = plan.engines.map(engine => Place.station(engine.home))
   for now in 0..history.minutes {
@@ -91,7 +120,7 @@ fn check_cover(plan: Plan, history: History) {
       places[move.engine.index] = none
       for district in plan.districts {
         after = strength(plan, district, places)
-        if is_loan(move) and district.is_required and after < before[district.index] {
+        if must_keep_cover(move) and district.is_required and after < before[district.index] {
           expect after >= district.need.count
         }
       }

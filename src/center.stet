@@ -16,6 +16,8 @@ pub type Center {
   pub readonly roster: Roster,
   news: News,
   agenda: Agenda = Agenda.empty(),
+  last_change: Int = -1,
+  is_at_standstill: Bool = false,
   promises: Map<Engine, Promise> = Map(),  // the last that we made of each engine, until it's back
 }
 
@@ -34,14 +36,20 @@ pub fn Center.new(index: Size, plan: Frozen<Plan>, times: Frozen<TravelTimes>) -
 pub fn Center.receive(edit self, message: Message, now: Int) {
   match message {
     :bulletin(bulletin) => @news.hear(bulletin, now)
-    :arrived(stay) => if @roster.confirm(stay) { _ = @promises.swap_remove(stay.engine) }
+    :arrived(stay) => if @roster.confirm(stay) {
+      _ = @promises.swap_remove(stay.engine)
+      @last_change = now
+    }
     :on_the_way(inbound) => @news.note_inbound(inbound)
     :fire_started(fire) => @news.fire_started(fire)
     :fire_ended(fire) => @news.fire_ended(fire)
   }
 }
 
-pub fn Center.decide(edit self, now: Int) { @agenda = Agenda.new(@situation(now)) }
+pub fn Center.decide(edit self, now: Int) {
+  @agenda = Agenda.new(@situation(now))
+  @is_at_standstill = @situation(now).is_at_standstill(@last_change)
+}
 
 fn Center.situation(self, now: Int) -> Situation {
   Situation { plan: @plan.value, times: @times.value, roster: @roster, news: @news, now }
@@ -53,12 +61,13 @@ pub fn Center.next_order(edit self, now: Int) -> Promise? {
     (old @roster).holds(promise.stay) and not @roster.standing.has(promise.stay.engine)
   }
 
-  claim if result is some(promise) and promise.job is not :fire(_) {
+  claim if result is some(promise) and promise.job is :cover(_) | :go_home {
     keeps_cover(old @roster, @roster)
   }
 
   promise = try (@next_grant(now) else @next_return(now))
   @roster.release(promise.stay)
+  @last_change = now
   @agenda.leave_out(promise.stay)
   @promises[promise.stay.engine] = promise
   promise
@@ -72,8 +81,9 @@ fn Center.next_grant(self, now: Int) -> Promise? {
 // A borrowed engine goes home as soon as it can be spared, which may free the one that relieved it.
 fn Center.next_return(self, now: Int) -> Promise? {
   for _, stay in @roster.standing {
-    if not stay.is_at_home() and @may_send(stay, :go_home) {
-      return @promise(stay, :go_home, none, now)
+    if stay.is_at_home() { continue }
+    for job in [Job.go_home, :stand_down] {
+      if @may_send(stay, job) { return @promise(stay, job, none, now) }
     }
   }
 
@@ -84,6 +94,7 @@ fn Center.may_send(self, stay: Stay, job: Job) -> Bool {
   match job {
     :fire(_) => @roster.holds(stay)
     :cover(_) | :go_home => @roster.can_spare(stay)
+    :stand_down => @is_at_standstill and @roster.holds(stay)
   }
 }
 
@@ -95,7 +106,7 @@ fn Center.minutes_to(self, stay: Stay, job: Job) -> Int {
   drives = match job {
     :fire(fire) => @times.to_fire(@plan.fires[fire])
     :cover(cover) => @times.to_station(cover.station)
-    :go_home => @times.to_station(stay.engine.home)
+    :go_home | :stand_down => @times.to_station(stay.engine.home)
   }
 
   drives.get(stay.station) else panic("an engine is only sent where it can drive")
@@ -106,6 +117,7 @@ pub fn Center.publish(edit self, now: Int) -> Frozen<Bulletin> {
   bulletin = Frozen.of(Bulletin {
     center: @index,
     sent: now,
+    last_change: @last_change,
     offers: @agenda.offers(@situation(now)),
     requests: @agenda.requests,
     promises: @promises.values(),

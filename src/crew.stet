@@ -36,7 +36,7 @@ pub fn Crew.set_off(edit self, promise: Promise) {
   @activity = match promise.job {
     :fire(fire) => :to_fire(fire, promise.due)
     :cover(cover) => :to_station(cover.station, promise.due)
-    :go_home => :to_station(@engine.home, promise.due)
+    :go_home | :stand_down => :to_station(@engine.home, promise.due)
   }
 }
 

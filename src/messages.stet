@@ -14,7 +14,11 @@ pub data Cover {
   moves: Int,  // the most moves that this may take, counting those of any reliefs behind it
 }
 
-pub type Job = fire(Size) | cover(Cover) | go_home
+pub type Job =
+  | fire(Size)
+  | cover(Cover)
+  | go_home
+  | stand_down  // go home even though it leaves a gap, to end a deadlock
 
 // On what terms an engine can be had for cover. Any engine that's on offer can be had for a fire.
 pub type Terms =
@@ -35,7 +39,7 @@ pub fn Promise.station(self) -> Station? {
   match @job {
     :fire(_) => none
     :cover(cover) => cover.station
-    :go_home => @stay.engine.home
+    :go_home | :stand_down => @stay.engine.home
   }
 }
 
@@ -45,6 +49,7 @@ pub data Inbound { stay: Stay, due: Int }
 pub data Bulletin {
   center: Size,
   sent: Int,
+  last_change: Int,                   // when an engine was last confirmed or sent out
   offers: Map<Station, List<Offer>>,  // one for each engine that stands in the center's stations
   requests: List<Request>,
   promises: List<Promise>,

@@ -169,7 +169,7 @@ fn destination(promise: Promise) -> Place {
   match promise.job {
     :fire(fire) => :fire(fire)
     :cover(cover) => :station(cover.station)
-    :go_home => :station(promise.stay.engine.home)
+    :go_home | :stand_down => :station(promise.stay.engine.home)
   }
 }
 

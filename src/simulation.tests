@@ -200,3 +200,33 @@ fn check_random_run(seed: Int) {
 test "any plan keeps the rules, and brings every crew home, over bad links" (seed: Int) {
   check_random_run(seed)
 }
+
+test "random plans that once ended in deadlock" {
+  check_random_run(each(429, 5490, 12227, 17852, 19817, 25579, 28271, 28901))
+}
+
+// Once its relief has gone home, D1 is Scrub's only engine, so it can never be spared for the drive
+// back from E to D.
+test "a crew that could never be spared goes home when all is quiet" {
+  lines = [
+    "type brush",
+    "station D in East",
+    "station E in East",
+    "station X in West",
+    "road X to D takes 25",
+    "road D to E takes 10",
+    "engine D1 brush at D",
+    "engine E1 pumper at E",
+    "engine X1 brush at X",
+    "district Scrub needs 1 brush at D,E",
+    "district Eton needs 1 brush,pumper at E",
+    "fire F needs 1 pumper at 5 past E from 10 to 100",
+  ]
+  expect outcome(lines) == Outcome {
+    moves: [
+      "E1 E>F 10-15", "X1 X>D 11-36", "D1 D>E 37-47", "X1 D>X 48-73", "E1 F>E 100-105",
+      "D1 E>D 107-117",
+    ],
+    gaps: ["Scrub 107-118", "Eton 10-48"],
+  }
+}

@@ -86,3 +86,18 @@ fn asks_for(request: Request, stay: Stay, station: Station) -> Bool {
 pub fn Situation.was_holding(self, request: Request) -> Bool {
   request.job is :cover(cover) and @terms_of(request.stay) == :held_for(cover.station)
 }
+
+// Whether the bulletins show a minute at which every engine stood in a station, with ours just as
+// they are now. Any crew that's still borrowed then is waiting for another borrowed crew, or for
+// itself, and would wait for ever.
+pub fn Situation.is_at_standstill(self, last_change: Int) -> Bool {
+  var standing = 0, still_from = last_change, still_until = @now
+  for center in 0..@plan.names.centers.size {
+    bulletin = @news.current(center, @now) else return false
+    for _, offers in bulletin.offers { standing += offers.size }
+    still_from = max(still_from, bulletin.last_change)
+    still_until = min(still_until, bulletin.sent)
+  }
+
+  standing == @plan.engines.size and still_from <= still_until
+}
