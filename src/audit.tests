@@ -33,11 +33,13 @@ fn is_out(history: History, move: Move, minute: Int) -> Bool {
     )
 }
 
+pub const no_way = 1 << 40
+
 // The quickest drive between each two stations, by Floyd and Warshall's algorithm.
-fn all_drives(plan: Plan) -> List<List<Int>> {
+pub fn all_drives(plan: Plan) -> List<List<Int>> {
   count = plan.stations.size
   var drives =
-    List.filled_by(count, a => List.filled_by(count, b => if a == b { 0 } else { 1 << 40 }))
+    List.filled_by(count, a => List.filled_by(count, b => if a == b { 0 } else { no_way }))
   for road in plan.roads {
     (a, b) = (road.from.index, road.to.index)
     drives[a][b] = min(drives[a][b], road.minutes)
@@ -99,7 +101,7 @@ fn must_keep_cover(move: Move) -> Bool {
 }
 
 // `places` has the station where each engine counts, if any.
-fn strength(plan: Plan, district: District, places: [Place?]) -> Int {
+pub fn strength(plan: Plan, district: District, places: [Place?]) -> Int {
   plan.engines.count(
     engine => district.need.kinds.has(engine.kind)
       and district.stations.any(station => places[engine.index] == Place.station(station))

@@ -1,5 +1,6 @@
 import random
 import ./audit
+import ./lull
 import ./plan_file
 import ./random_plans
 
@@ -229,4 +230,17 @@ test "a crew that could never be spared goes home when all is quiet" {
     ],
     gaps: ["Scrub 107-118", "Eton 10-48"],
   }
+}
+
+fn check_long_fires(seed: Int) {
+  var rng = random.new(seed)
+  var parsed = plan_file.parse(random_plans.plan_text(edit rng))
+  for edit fire in parsed.fires { fire.end += 800 }
+  history = run(parsed, Faults { loss: 10, repeats: 10, delay: 2 }, seed)
+  expect history.is_settled
+  lull.check_lull(parsed, history, 700, 800)
+}
+
+test "while fires burn on, every gap that a chain could fill gets filled" (seed: Int) {
+  check_long_fires(seed)
 }
