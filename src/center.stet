@@ -20,6 +20,20 @@ pub type Center {
   is_at_standstill: Bool = false,
   promises: Map<Engine, Promise> = Map(),  // the last that we made of each engine, until it's back
 }
+  claim every district in @plan.districts {
+    @roster.required.has(district) == (district.center == @index and district.is_required)
+  }
+
+  // Nothing else sends an engine away, or makes a promise.
+  claim every method except [next_order] {
+    (every engine, _ in (old @roster).standing { @roster.standing.has(engine) })
+      and (every engine, promise in @promises { (old @promises).get(engine) == promise })
+  }
+
+  // Nothing else adds an engine to the roster.
+  claim every method except [receive] {
+    every engine, stay in @roster.standing { (old @roster).standing.get(engine) == stay }
+  }
 
 pub fn Center.new(index: Size, plan: Frozen<Plan>, times: Frozen<TravelTimes>) -> Center {
   claim result.roster.standing.is_empty()
@@ -34,6 +48,12 @@ pub fn Center.new(index: Size, plan: Frozen<Plan>, times: Frozen<TravelTimes>) -
 }
 
 pub fn Center.receive(edit self, message: Message, now: Int) {
+  // An engine only begins to count when its crew's report of that arrival comes in.
+  claim every engine, stay in @roster.standing {
+    (old @roster).standing.get(engine) == stay
+      or (message is :arrived(reported) and reported == stay)
+  }
+
   match message {
     :bulletin(bulletin) => @news.hear(bulletin, now)
     :arrived(stay) => if @roster.confirm(stay) {
@@ -114,6 +134,8 @@ fn Center.minutes_to(self, stay: Stay, job: Job) -> Int {
 
 // Returns this minute's bulletin for the other centers.
 pub fn Center.publish(edit self, now: Int) -> Frozen<Bulletin> {
+  claim result.promises == @promises.values()
+
   bulletin = Frozen.of(Bulletin {
     center: @index,
     sent: now,

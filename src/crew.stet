@@ -25,13 +25,24 @@ pub fn Crew.stay(self) -> Stay? {
   Stay { engine: @engine, station, trip: @stops.size - 1 }
 }
 
+// Whether this is the crew's current stay or an earlier one.
+pub fn Crew.has_made(self, stay: Stay) -> Bool { @stops.get(stay.trip) == stay.station }
+
+pub spec fn Crew.is_carrying_out(self, promise: Promise) -> Bool {
+  match @activity {
+    :to_fire(fire, _) => promise.job == :fire(fire)
+    :to_station(station, _) => promise.station() == station
+    :parked | :at_fire(_) => false
+  }
+}
+
 pub fn Crew.inbound(self) -> Inbound? {
   :to_station(station, due) = @activity else return none
   Inbound { stay: Stay { engine: @engine, station, trip: @stops.size }, due }
 }
 
 pub fn Crew.set_off(edit self, promise: Promise) {
-  require @stay() == promise.stay
+  proved require @stay() == promise.stay
 
   @activity = match promise.job {
     :fire(fire) => :to_fire(fire, promise.due)
@@ -57,6 +68,18 @@ pub fn Crew.advance(
   joined: [List<Int>],
   times: TravelTimes,
 ) -> Progress? {
+  // A crew only leaves a station on a promise, and only parks once it has driven to where it was
+  // sent.
+  claim if old @activity is :parked { self == old self }
+  claim if result == :parked {
+    old @activity is :to_station(station, due)
+      and now >= due
+      and @stops == old @stops + [station]
+      and @activity is :parked
+  } else {
+    @stops == old @stops and (@activity is :parked) == (old @activity is :parked)
+  }
+
   match @activity {
     :to_station(station, due) if now >= due => {
       @stops.push(station)

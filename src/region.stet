@@ -7,6 +7,30 @@ import ./plan { Engine, Plan }
 import ./travel { TravelTimes }
 
 pub type Region { pub readonly centers: List<Center>, pub readonly crews: Map<Engine, Crew> }
+  claim every engine, crew in @crews { crew.engine == engine }
+
+  // A center only counts an engine that really stands in one of its stations.
+  claim every index, center in @centers {
+    every engine, stay in center.roster.standing {
+      stay.station.center == index and @crews.get(engine) is some(crew) and crew.stay() == stay
+    }
+  }
+
+  // A center has confirmed every stay that has ended, so a late report of one can't mislead it.
+  claim every engine, crew in @crews {
+    every trip, station in crew.stops {
+      (crew.activity is :parked and trip == crew.stops.size - 1)
+        or (station.center < @centers.size
+          and @centers[station.center].roster.has_confirmed(engine, trip))
+    }
+  }
+
+pub proof fn no_engine_is_counted_twice(region: Region, engine: Engine, one: Size, other: Size) {
+  require one < region.centers.size, other < region.centers.size, one != other
+
+  claim not (region.centers[one].roster.standing.has(engine)
+    and region.centers[other].roster.standing.has(engine))
+}
 
 // Every crew is at home, and has yet to report.
 pub fn Region.new(plan: Frozen<Plan>, times: Frozen<TravelTimes>) -> Region {
@@ -16,13 +40,28 @@ pub fn Region.new(plan: Frozen<Plan>, times: Frozen<TravelTimes>) -> Region {
   }
 }
 
+// The claims hold for any messages, in any order and however often they're repeated, as long as
+// each report of an arrival was true when it was sent.
 pub fn Region.deliver(edit self, to: Size, message: Message, now: Int) {
+  require if message is :arrived(stay) {
+    stay.station.center == to and @crews.get(stay.engine) is some(crew) and crew.has_made(stay)
+  }
+
   @centers[to].receive(message, now)
 }
 
 pub fn Region.decide(edit self, center: Size, now: Int) { @centers[center].decide(now) }
 
 pub fn Region.next_order(edit self, center: Size, now: Int) -> Promise? {
+  // A promise is only made of an engine that's idle. It's then on that job, and no center can offer
+  // or promise it again until its crew has parked and reported.
+  claim if result is some(promise) {
+    (old @crews).get(promise.stay.engine)?.activity == :parked
+      and @crews.get(promise.stay.engine) is some(crew)
+      and crew.is_carrying_out(promise)
+      and every each in @centers { not each.roster.standing.has(promise.stay.engine) }
+  }
+
   promise = try @centers[center].next_order(now)
   @crews[promise.stay.engine].set_off(promise)
   promise
