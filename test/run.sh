@@ -23,3 +23,27 @@ expect_text err 'no such file or folder'
 
 expect_exit 0 "$PROGRAM" --help
 expect_text out usage
+
+cat > plan <<PLAN
+type pumper
+center Valley
+center Hills
+station Oak in Valley
+station Pine in Hills
+road Oak to Pine takes 12
+engine E1 pumper at Oak
+engine E2 pumper at Pine
+district Town needs 1 pumper at Oak
+fire Ridge needs 1 pumper at 5 past Oak from 10 to 90
+PLAN
+
+# The same seed gives the same run, and another seed gives another.
+expect_exit 0 "$PROGRAM" plan --loss 50 --seed 7
+expect_text out 'cover Town'
+mv out first
+expect_exit 0 "$PROGRAM" --loss 50 --seed 7 < plan
+diff first out
+expect_exit 0 "$PROGRAM" plan --loss 50 --seed 8
+if cmp -s first out; then echo "the seed made no difference"; exit 1; fi
+
+expect_exit 1 "$PROGRAM" plan --loss 100

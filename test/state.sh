@@ -1,0 +1,36 @@
+#!/bin/sh
+# Runs a plan the size of a state through the built program: 900 stations on a grid, 1,200 engines,
+# three wildfires that burn for up to three days, and 300 small fires.
+set -eu
+
+# Prints the plan, with a center for each square of $1 by $1 stations.
+state_plan() {
+  awk -v block="$1" 'BEGIN {
+    side = 30
+    print "type pumper\ntype brush\nlongest-move 20"
+    for (y = 0; y < side; y++) for (x = 0; x < side; x++) {
+      center = "c" int(x / block) "-" int(y / block)
+      at = x "-" y
+      if (x % block == 0 && y % block == 0) print "center", center
+      print "station s" at, "in", center
+      print "engine e" at, "pumper at s" at
+      if ((x + y) % 3 == 0) print "engine b" at, "brush at s" at
+      print "district d" at, "needs 1 pumper,brush at s" at
+      if (x > 0) print "road s" at, "to s" x - 1 "-" y, "takes", 6 + (x * 7 + y * 3) % 9
+      if (y > 0) print "road s" at, "to s" x "-" y - 1, "takes", 6 + (x * 5 + y * 11) % 9
+    }
+    for (n = 0; n < 3; n++)
+      print "fire wild" n, "needs 50 pumper,brush at 25 past s" 5 + n * 9 "-" 22 - n * 8, "from", n * 300, "to", 4320 - n * 500
+    for (n = 0; n < 300; n++)
+      print "fire small" n, "needs", 1 + n % 2, "pumper,brush at 4 past s" n * 7 % side "-" int(n * 13 / 7) % side, "from", n * 14, "to", n * 14 + 70
+    print "outage c0-0 from 100 to 400"
+  }'
+}
+
+for block in 5 15; do
+  state_plan "$block" > plan
+  "$PROGRAM" plan --loss 20 --delay 3 > out
+  grep -q 'with every crew at home' out
+  grep -q ', to free ' out
+  [ "$(grep -c '^wild.* 50 of 50 ' out)" = 3 ]
+done
