@@ -54,13 +54,16 @@ pub fn run(plan: Plan, faults: Faults, seed: Int) -> History {
   var simulation = Simulation.new(plan, faults, seed)
   for now in 0..=max(last_fire, last_outage) + overtime {
     simulation.step(now)
-    if now >= last_fire and simulation.is_settled() {
-      simulation.history.is_settled = true
+    if now >= last_fire and simulation.is_everyone_home() and not simulation.has_requests(now) {
       break
     }
   }
 
-  History { ..simulation.history, traffic: simulation.network.traffic }
+  History {
+    ..simulation.history,
+    traffic: simulation.network.traffic,
+    is_settled: simulation.is_everyone_home(),
+  }
 }
 
 // Just before minute 0, every crew has reported and every center has heard from the others.
@@ -189,14 +192,17 @@ fn Simulation.record_gaps(edit self, now: Int) {
   }
 }
 
-// Every crew is at home and confirmed, and no request is left that could send one out again.
-fn Simulation.is_settled(self) -> Bool {
-  @plan.engines.all(
-    engine => @region.centers[engine.home.center].roster.standing.get(engine)?.station
-      == engine.home
-  )
-    and not @region.centers.any(center => center.knows_of_requests(@history.minutes))
-    and not @network.carries_any(
+fn Simulation.is_everyone_home(self) -> Bool {
+  @plan.engines.all(engine => {
+    roster = @region.centers[engine.home.center].roster
+    roster.standing.get(engine) is some(stay) and stay.is_at_home()
+  })
+}
+
+// Whether a request is left anywhere, which could send a crew out again.
+fn Simulation.has_requests(self, now: Int) -> Bool {
+  @region.centers.any(center => center.knows_of_requests(now))
+    or @network.carries_any(
       envelope => envelope.message is :bulletin(bulletin) and not bulletin.requests.is_empty()
     )
 }

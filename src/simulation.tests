@@ -244,3 +244,8 @@ fn check_long_fires(seed: Int) {
 test "while fires burn on, every gap that a chain could fill gets filled" (seed: Int) {
   check_long_fires(seed)
 }
+
+test "a request that's still in the post at the end doesn't make a crew count as away" {
+  lines = ["type brush", "engine B brush at B", "fire F needs 1 brush at 5 past A from 0 to 20"]
+  expect outcome(lines, Faults { delay: 1_000_000 }) == Outcome { moves: [], gaps: [] }
+}
