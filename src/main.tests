@@ -97,3 +97,12 @@ test "a crew that isn't home when the run is stopped is still away" with scenari
       .contains("L       Elm   Oak        10     -    still away\n")
   })
 }
+
+test "a reader that goes away is reported, with exit code 3" with scenarios {
+  with_tool(() => {
+    scenarios.write_file("plan", one_station)
+    process = scenarios.start_command("plan")
+    process.close_output()
+    expect process.wait_for_exit(1m) == 3
+  })
+}

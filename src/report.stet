@@ -142,7 +142,9 @@ fn districts(plan: Plan, history: History) -> Text {
 fn summary(plan: Plan, history: History) -> Text {
   required = plan.districts.filter(district => district.is_required)
   uncovered = required.sum(district => total(history.gaps[district.index]))
-  traffic = history.traffic
+  sent = history.traffic.sent.with_commas()
+  lost = history.traffic.lost.with_commas()
+  repeated = history.traffic.repeated.with_commas()
   ending = if history.is_settled {
     "The run ended at minute {history.minutes - 1}, with every crew at home."
   } else {
@@ -151,7 +153,7 @@ fn summary(plan: Plan, history: History) -> Text {
 
   """
     Required districts were uncovered for {uncovered.with_noun("minute", "minutes")} in all.
-    Messages: {traffic.sent.with_commas()} sent, {traffic.lost.with_commas()} lost, {traffic.repeated.with_commas()} repeated.
+    Messages: {sent} sent, {lost} lost, {repeated} repeated.
     {ending}
 
     """
