@@ -6,8 +6,12 @@
   each engine waits for its relief's confirmed arrival. A chain keeps crews near home, but it's no
   quicker than one long drive.
 - **May a center lend while one of its required districts is already uncovered?** It may, but only
-  an engine that doesn't count for that district, and its own gaps get the first pick.
+  an engine that doesn't count for that district, and it sees to its own gaps first.
 - **May a fire take a district's last engine?** Yes. The spec only limits loans "for cover".
+- **May a crew's return leave a district uncovered?** Only to end a deadlock. Rarely, borrowed crews
+  end up covering for each other, so that none can be spared for the drive home. Once the bulletins
+  show every engine in the plan standing in a station, all borrowed crews are sent home regardless.
+  The report marks those moves, and counts the gaps that they leave.
 
 ## Rules that must always hold
 1. An engine is promised to only one station or incident at a time.
@@ -16,3 +20,26 @@
 3. An engine counts at its new station only after its arrival is confirmed, and never in two places.
 4. Once the fires are out and messages get through, every crew gets home.
 5. The minutes that a district is reported as uncovered are exactly those in which it lacked engines.
+
+## Other rules
+- A district's stations all belong to one center. A station may serve several districts, and an
+  engine there counts for them all.
+- A plan is refused if a required district is uncovered with every engine at home.
+- A move between two of one center's stations keeps the same rules as a loan to another center.
+- Fires get engines before gaps do. A center serves its own fires before others', and its own
+  gaps in the plan's order.
+- A fire can draw any standing engine from any distance, even one that's borrowed or is held for a
+  chain. An engine on the road is never diverted.
+- After a fire, a crew drives back to the station that it left, even if it was only borrowed there.
+- A fire ends at its stated minute, however many engines came. One that finds it out or fully
+  attended turns back, as can happen when a promise is lost and a second engine is asked for.
+- A borrowed engine is never lent on.
+- A center doesn't borrow for a gap that an engine already on its way will fill within
+  `longest-move` minutes.
+- A center that has been silent for more than 10 minutes is out of touch. Its offers and requests
+  lapse, but its promises stand.
+- Crews' radio messages suffer the same loss and delay as the links, but not their outages. An order
+  to a crew in its station is never lost.
+- The centers' clocks agree, and they don't crash. At minute 0, each knows where every engine is.
+- A period such as `10-56` includes its first minute and not its last. A district is uncovered for a
+  minute if its center counts too few engines at the end of that minute.

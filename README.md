@@ -1,3 +1,86 @@
 # moveup
 
-Simulates dispatch centers that move idle fire engines into the stations that a wildfire has emptied.
+When a wildfire draws away every nearby engine, others have to move into the empty stations.
+`moveup` simulates dispatch centers that arrange this among themselves over unreliable links. It
+prints the moves, the return of borrowed crews, and the minutes that each district was uncovered.
+
+    stet build
+    tmp/main examples/wildfire.plan
+    tmp/main examples/wildfire.plan --loss 60 --delay 8 --seed 2
+
+The first run's report has these lines, among others. Three engines each shift one station, and
+later go home in the opposite order. Every time is a minute of the run.
+
+    engine  from        to          asked  left  arrived  confirmed  purpose
+    C1      Canyon      Ridge fire     10    10       36          -  fight the fire
+    K1      Market      Mill           16    18       29         31  cover Milltown, to free M1
+    M1      Mill        Ford           16    31       41         43  cover Riverside, to free F1
+    F1      Ford        Canyon         10    43       55         56  cover Pinecrest
+    F1      Canyon      Ford            -   321      333        335  return
+    M1      Ford        Mill            -   335      345        347  return
+    K1      Mill        Market          -   347      358        359  return
+
+    district     center     required  minutes uncovered  when
+    Pinecrest    Foothills  yes                      82  10-56, 120-156
+
+| Option | Meaning | Default |
+|-|-|-|
+| `--loss N` | the percentage of messages that are lost | 10 |
+| `--repeats N` | the percentage of the rest that come twice | 5 |
+| `--delay N` | a message takes from 1 to N minutes | 2 |
+| `--seed N` | chooses which messages suffer, so that a run can be repeated | 1 |
+
+With no file, it reads standard input. It exits with 0 if every crew got home, 1 if some weren't
+confirmed home a week after the last fire and outage, 2 for a bad plan or option, and 3 if the
+report couldn't be written. Three days of a state with 36 centers and 1,200 engines take about 3 s.
+
+## Writing a plan
+Each line is one statement, and `#` begins a comment. A name is one word, and is declared before
+it's used. Numbers are whole, and at most 1,000,000. Lists have commas and no spaces.
+
+| Statement | Meaning |
+|-|-|
+| `type pumper` | a type of engine |
+| `center Valley` | a dispatch center |
+| `station Oak in Valley` | a station, and the center that runs it |
+| `road Oak to Elm takes 12` | minutes, either way. Engines take the quickest route |
+| `engine E1 pumper at Oak` | an engine, its type and its home |
+| `district Town needs 1 pumper,brush at Oak,Elm` | a required district, which is covered while that many engines, of any of those types, stand at any of those stations |
+| `district Park wants 1 brush at Elm` | a district that's reported on, but neither borrows an engine nor holds one back |
+| `fire Ridge needs 4 pumper,brush at 20 past Elm from 10 to 300` | an incident 20 minutes beyond Elm, whose center finds its engines |
+| `outage Valley Hills from 8 to 14` | cuts that link. With one center, it cuts all of that center's links |
+| `longest-move 15` | the longest drive to give cover, which is 30 minutes by default |
+| `longest-chain 3` | the most engines that shift to fill one gap, which is 3 by default. With 0 nothing is lent, which shows what lending gains |
+
+## How the centers work
+No center sees the whole state. Each minute, each sends the others a bulletin with its offers,
+requests and promises, so the next bulletin makes up for a lost one.
+
+1. A fire's center requests the nearest engines. A center with a gap requests the engine that could
+   fill it soonest.
+2. A center that can spare the engine promises it, and it leaves at once. If it can't, it holds the
+   engine and requests a relief for it in the same way. That makes a chain.
+3. A crew radios its arrival until it's heard. Only then does its engine count, and only then can it
+   be promised again.
+4. A borrowed crew is sent home as soon as it can be spared, which unwinds the chain.
+
+src/center.stet has one center's rules, with its roster in src/roster.stet and its choices in
+src/agenda.stet. src/simulation.stet runs the centers over src/network.stet. NOTES.md has the finer
+rules.
+
+## What's proved, and what's tested
+These are proved for any plan, however messages are lost, repeated or reordered:
+- An engine is only promised while it's idle in a station. It then sets off on that job, and no
+  center can promise it again until it has parked and its report has come in.
+- A center only counts an engine that really stands in one of its stations, and only once the
+  report of that arrival has come in. No two centers count the same engine.
+- No loan and no ordinary return takes an engine that one of the center's required districts needs.
+  Going to a fire may, and so may a return that ends a deadlock (see NOTES.md).
+
+The proofs rely on each report of an arrival having been true when it was sent, which is checked on
+every delivery.
+
+The rest is only tested: reading the plan, driving times, the report's moves and minutes, and that
+the centers get anything done. Runs of random plans over bad links are audited by separate code,
+which recounts each uncovered minute, checks that every crew gets home, and searches for any gap
+that a chain could have filled while the fires burned on.
