@@ -8,6 +8,13 @@ pub fn check_history(plan: Plan, history: History) {
   check_cover(plan, history)
   check_fires(plan, history)
   check_stand_downs(history)
+  check_ending(plan, history)
+}
+
+// A run that stopped too soon would leave minutes out of the gaps.
+fn check_ending(plan: Plan, history: History) {
+  expect plan.fires.all(fire => fire.end < history.minutes)
+  expect history.moves.all(move => (move.confirmed else move.left) < history.minutes)
 }
 
 // A crew only stands down if, at some minute since it was confirmed, no engine was out.
@@ -92,7 +99,7 @@ fn check_itineraries(plan: Plan, history: History) {
   }
 }
 
-fn is_loan(move: Move) -> Bool {
+pub fn is_loan(move: Move) -> Bool {
   move.reason is :ordered(promise) and promise.job is :cover(_)
 }
 

@@ -87,6 +87,15 @@ test "the report lists each loan from its start until the crew is confirmed home
   })
 }
 
+// README.md quotes this report. Pinecrest has two gaps, and Backcountry's isn't in the total.
+const wildfire_report: Str = embed "../examples/wildfire.report"
+
+test "the example's report is the one that README.md shows" with scenarios {
+  with_tool(() => {
+    expect run_command("", input: wildfire) == CommandResult { stdout: wildfire_report }
+  })
+}
+
 test "a crew that isn't home when the run is stopped is still away" with scenarios {
   lent = "\nstation Elm in Valley\nroad Elm to Oak takes 5\ntype light\nengine L light at Elm"
   plan = one_station.replace("district Town needs 1 pumper at Oak", "")

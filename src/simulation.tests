@@ -3,6 +3,8 @@ import ./audit
 import ./lull
 import ./plan_file
 import ./random_plans
+import ./report
+import ./report_audit
 
 // Three stations in a row, ten minutes apart, each with a center and an engine of its own.
 const row: Str = """
@@ -33,10 +35,21 @@ fn Place.name(self, parsed: Plan) -> Text {
   }
 }
 
+// Runs a plan that must end with every crew at home, and checks its moves and its report.
+fn audited_run(parsed: Plan, faults: Faults, seed: Int) -> History {
+  history = run(parsed, faults, seed)
+  expect history.is_settled
+  audit.check_history(parsed, history)
+  report_audit.check_report(parsed, history, report.render(parsed, history))
+  history
+}
+
 // Runs the row with these lines added. A move is shown with when it began and when it ended.
 fn outcome(lines: [Str], faults: Faults = Faults {}) -> Outcome {
   parsed = plan_file.parse(row + lines.join("\n"))
   history = run(parsed, faults, 1)
+  if history.is_settled { audit.check_history(parsed, history) }
+  report_audit.check_report(parsed, history, report.render(parsed, history))
   moves = history.moves.map(move => {
     route = "{move.from.name(parsed)}>{move.to.name(parsed)}"
     "{parsed.names.engines[move.engine.index]} {route} {move.left}-{move.arrived else -1}"
@@ -193,9 +206,7 @@ test "a relief that's no longer wanted goes home, and the engine it came for sta
 fn check_random_run(seed: Int) {
   var rng = random.new(seed)
   parsed = plan_file.parse(random_plans.plan_text(edit rng))
-  history = run(parsed, random_plans.faults(edit rng), seed)
-  expect history.is_settled
-  audit.check_history(parsed, history)
+  _ = audited_run(parsed, random_plans.faults(edit rng), seed)
 }
 
 test "any plan keeps the rules, and brings every crew home, over bad links" (seed: Int) {
