@@ -137,7 +137,7 @@ fn check_cover(plan: Plan, history: History) {
 
     for district in plan.districts {
       is_short = strength(plan, district, places) < district.need.count
-      gaps = history.gaps[district.index].count(gap => gap.start <= now < gap.end)
+      gaps = history.gaps[district.index].periods.count(gap => gap.start <= now < gap.end)
       expect gaps == if is_short { 1 } else { 0 }
     }
   }

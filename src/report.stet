@@ -2,7 +2,7 @@
 import unicode { Align }
 import ./messages { Cover }
 import ./plan { Engine, Plan }
-import ./simulation { History, Move, Period, Place }
+import ./simulation { History, Move, Place }
 
 type Row = List<Text>
 
@@ -122,17 +122,16 @@ fn fires(plan: Plan, history: History) -> Text {
   section("Fires", ["fire", "burned", "engines", ">first in", ">last in"], rows)
 }
 
-fn total(gaps: [Period]) -> Int { gaps.sum(gap => gap.end - gap.start) }
-
 fn districts(plan: Plan, history: History) -> Text {
   rows: List<Row> = plan.districts.map(district => {
     gaps = history.gaps[district.index]
+    periods = gaps.periods.map(period => "{period.start}-{period.end}")
     [
       plan.names.districts[district.index],
       plan.names.centers[district.center],
       if district.is_required { "yes" } else { "no" },
-      "{total(gaps)}",
-      if gaps.is_empty() { "-" } else { gaps.map(gap => "{gap.start}-{gap.end}").join(", ") },
+      "{gaps.minutes()}",
+      if periods.is_empty() { "-" } else { periods.join(", ") },
     ]
   })
 
@@ -141,7 +140,7 @@ fn districts(plan: Plan, history: History) -> Text {
 
 fn summary(plan: Plan, history: History) -> Text {
   required = plan.districts.filter(district => district.is_required)
-  uncovered = required.sum(district => total(history.gaps[district.index]))
+  uncovered = required.sum(district => history.gaps[district.index].minutes())
   sent = history.traffic.sent.with_commas()
   lost = history.traffic.lost.with_commas()
   repeated = history.traffic.repeated.with_commas()

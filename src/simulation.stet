@@ -1,5 +1,6 @@
 // Runs a plan minute by minute, and records what happens.
 import ./crew { Progress }
+import ./gaps { Gaps }
 import ./messages { Message, Promise }
 import ./network { Faults, Network, Traffic }
 import ./plan { Engine, Outage, Plan, Station }
@@ -25,13 +26,10 @@ pub data Move {
 
 pub fn Move.is_homeward(self) -> Bool { @to == :station(@engine.home) }
 
-// From `start` up to, but not including, `end`.
-pub data Period { start: Int, end: Int }
-
 pub data History {
   moves: List<Move> = [],
-  gaps: List<List<Period>>,  // when each district was uncovered
-  joined: List<List<Int>>,   // when each fire's engines joined it
+  gaps: List<Gaps>,         // when each district was uncovered
+  joined: List<List<Int>>,  // when each fire's engines joined it
   traffic: Traffic = Traffic {},
   minutes: Int = 0,          // how many were simulated, counting minute 0
   is_settled: Bool = false,  // whether it ended with every crew at home and confirmed
@@ -49,6 +47,10 @@ type Simulation {
 }
 
 pub fn run(plan: Plan, faults: Faults, seed: Int) -> History {
+  // Every minute of the run is recorded for every district.
+  claim result.gaps.size == plan.districts.size
+  claim every gaps in result.gaps { gaps.was_uncovered.size == result.minutes }
+
   last_fire = plan.fires.map(fire => Int(fire.end)).max() else 0
   last_outage = plan.outages.map(outage => Int(outage.end)).max() else 0
   var simulation = Simulation.new(plan, faults, seed)
@@ -81,11 +83,22 @@ fn Simulation.new(entered: Plan, faults: Faults, seed: Int) -> Simulation {
     for to in 0..region.centers.size { region.deliver(to, :bulletin(bulletin), -1) }
   }
 
-  history = History { gaps: plan.districts.map(_ => []), joined: plan.fires.map(_ => []) }
+  history = History { gaps: plan.districts.map(_ => Gaps.new()), joined: plan.fires.map(_ => []) }
   Simulation { plan, times, region, network: network.new(faults, seed), history }
 }
 
 fn Simulation.step(edit self, now: Int) {
+  proved require @has_recorded(now)
+  claim @has_recorded(now + 1) and @history.minutes == now + 1
+
+  // A district is uncovered in this minute just if it ends with its center counting too few
+  // engines.
+  claim every at, district in @plan.districts {
+    @history.gaps[at].was_uncovered
+      == (old @history).gaps[at].was_uncovered
+        + [@region.centers[district.center].roster.strength(district) < district.need.count]
+  }
+
   for fire in @plan.fires {
     if now == fire.start {
       @region.deliver(fire.near.center, :fire_started(fire.index), now)
@@ -181,15 +194,17 @@ fn cuts(outage: Outage, one: Size, other: Size) -> Bool {
 }
 
 fn Simulation.record_gaps(edit self, now: Int) {
-  for district in @plan.districts {
-    if @region.centers[district.center].roster.is_covered(district) { continue }
-    edit gaps = @history.gaps[district.index]
-    if gaps.last()?.end == now {
-      gaps[gaps.size - 1].end += 1
-    } else {
-      gaps.push(Period { start: now, end: now + 1 })
-    }
+  proved require @has_recorded(now)
+
+  for at, district in @plan.districts {
+    is_covered = @region.centers[district.center].roster.is_covered(district)
+    @history.gaps[at].record(now, not is_covered)
   }
+}
+
+spec fn Simulation.has_recorded(self, minutes: Int) -> Bool {
+  @history.gaps.size == @plan.districts.size
+    and every gaps in @history.gaps { gaps.was_uncovered.size == minutes }
 }
 
 fn Simulation.is_everyone_home(self) -> Bool {

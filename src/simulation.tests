@@ -56,7 +56,7 @@ fn outcome(lines: [Str], faults: Faults = Faults {}) -> Outcome {
   })
 
   gaps = parsed.districts.flat_map(
-    district => history.gaps[district.index].map(
+    district => history.gaps[district.index].periods.map(
       gap => "{parsed.names.districts[district.index]} {gap.start}-{gap.end}"
     )
   )
