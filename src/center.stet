@@ -85,6 +85,8 @@ pub fn Center.next_order(edit self, now: Int) -> Promise? {
     keeps_cover(old @roster, @roster)
   }
 
+  claim if result is some(promise) and promise.job is :cover(_) { promise.stay.is_at_home() }
+
   promise = try (@next_grant(now) else @next_return(now))
   @roster.release(promise.stay)
   @last_change = now
@@ -113,7 +115,8 @@ fn Center.next_return(self, now: Int) -> Promise? {
 fn Center.may_send(self, stay: Stay, job: Job) -> Bool {
   match job {
     :fire(_) => @roster.holds(stay)
-    :cover(_) | :go_home => @roster.can_spare(stay)
+    :cover(_) => stay.is_at_home() and @roster.can_spare(stay)
+    :go_home => @roster.can_spare(stay)
     :stand_down => @is_at_standstill and @roster.holds(stay)
   }
 }

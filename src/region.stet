@@ -3,11 +3,22 @@
 import ./center { Center }
 import ./crew { Crew, Progress }
 import ./messages { Bulletin, Message, Promise }
-import ./plan { Engine, Plan }
+import ./plan { District, Engine, Plan }
 import ./travel { TravelTimes }
 
-pub type Region { pub readonly centers: List<Center>, pub readonly crews: Map<Engine, Crew> }
+pub type Region {
+  pub readonly centers: List<Center>,
+  pub readonly crews: Map<Engine, Crew>,
+  pub readonly districts: ProofOnly<List<District>>,  // all of the plan's
+}
   claim every engine, crew in @crews { crew.engine == engine }
+
+  // Each required district is looked after by the center that the plan names.
+  claim every index, center in @centers {
+    every district in @districts {
+      center.roster.required.has(district) == (district.center == index and district.is_required)
+    }
+  }
 
   // A center only counts an engine that really stands in one of its stations.
   claim every index, center in @centers {
@@ -34,9 +45,12 @@ pub proof fn no_engine_is_counted_twice(region: Region, engine: Engine, one: Siz
 
 // Every crew is at home, and has yet to report.
 pub fn Region.new(plan: Frozen<Plan>, times: Frozen<TravelTimes>) -> Region {
+  claim result.districts == plan.districts and result.centers.size == plan.names.centers.size
+
   Region {
     centers: List.filled_by(plan.names.centers.size, index => Center.new(index, plan, times)),
     crews: Map.of(plan.engines, engine => (engine, Crew.new(engine))),
+    districts: proof_only(plan.districts),
   }
 }
 
@@ -60,6 +74,22 @@ pub fn Region.next_order(edit self, center: Size, now: Int) -> Promise? {
       and @crews.get(promise.stay.engine) is some(crew)
       and crew.is_carrying_out(promise)
       and every each in @centers { not each.roster.standing.has(promise.stay.engine) }
+  }
+
+  // No loan or ordinary return leaves any required district of the plan short, in any center, or
+  // takes an engine from one that's short already.
+  claim if result is some(promise) and promise.job is :cover(_) | :go_home {
+    every district in @districts {
+      if district.is_required and district.center < @centers.size {
+        @centers[district.center].roster.strength(district)
+          >= min((old @centers)[district.center].roster.strength(district), district.need.count)
+      }
+    }
+  }
+
+  // A borrowed engine is never lent on.
+  claim if result is some(promise) and promise.job is :cover(_) {
+    (old @crews).get(promise.stay.engine) is some(crew) and crew.stops.last() == crew.engine.home
   }
 
   promise = try @centers[center].next_order(now)
