@@ -12,14 +12,35 @@ pub type Agenda {
   pub readonly accepted: List<Request> = [],
   // The engines that we can be sure of: those that are staying, and those that are due soon.
   outlook: List<Stay> = [],
+  pub readonly longest_chain: Size = 0,
+}
+  claim every request in @requests {
+    if request.job is :cover(cover) { keeps_chain_short(cover, @accepted, @longest_chain) }
+  }
+
+// A request for a gap allows no more moves than the limit. A relief allows one fewer than the
+// request that it serves, and none allows fewer than one. So no chain outgrows the limit.
+spec fn keeps_chain_short(cover: Cover, accepted: [Request], longest_chain: Int) -> Bool {
+  cover.moves >= 1 and match cover.relieves {
+    none => cover.moves <= longest_chain
+    some(held) => any served in accepted {
+      served.stay.engine == held and served.job is :cover(head) and head.moves == cover.moves + 1
+    }
+  }
 }
 
 pub fn Agenda.empty() -> Agenda { Agenda {} }
 
 // Fires come first, then our own gaps, and then other centers'.
 pub fn Agenda.new(situation: Situation) -> Agenda {
+  claim result.longest_chain <= situation.plan.longest_chain
+
   arriving = situation.due_soon().map(inbound => inbound.stay)
-  var agenda = Agenda { outlook: situation.roster.standing.values() + arriving }
+  var agenda = Agenda {
+    outlook: situation.roster.standing.values() + arriving,
+    longest_chain: situation.plan.longest_chain,
+  }
+
   for fire, promised in situation.news.fires {
     agenda.ask_for_fire(situation, situation.plan.fires[fire], promised.size)
   }
@@ -99,7 +120,7 @@ fn Agenda.ask_for_fire(edit self, situation: Situation, fire: Fire, promised: Si
 
 fn Agenda.ask_for_cover(edit self, situation: Situation, district: District) {
   if not @is_short(district) { return }
-  moves = situation.plan.longest_chain
+  moves = @longest_chain
   districts = [district]
   while @is_short(district) {
     choices = district.stations.flat_map(station => situation.choices(districts, station))
@@ -121,6 +142,8 @@ fn Agenda.is_spoken_for(self, stay: Stay) -> Bool {
 }
 
 fn Agenda.ask(edit self, situation: Situation, choice: Choice, cover: Cover) {
+  proved require keeps_chain_short(cover, @accepted, @longest_chain)
+
   stay = choice.stay
   request = Request { stay, job: :cover(cover), asked: choice.asked else situation.now }
   @requests.push(request)
@@ -173,6 +196,6 @@ fn Agenda.terms(self, situation: Situation, stay: Stay) -> Terms {
   dependents = @dependents(situation, stay)
   if dependents.is_empty() { return :available(situation.minutes_until_spare(stay), 1) }
   choices = situation.choices(dependents, stay.station)
-  relief = @best(choices, situation.plan.longest_chain - 1) else return :fires_only
+  relief = @best(choices, @longest_chain - 1) else return :fires_only
   :available(relief.minutes, relief.moves + 1)
 }

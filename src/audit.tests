@@ -6,6 +6,7 @@ import ./simulation { History, Move, Place }
 pub fn check_history(plan: Plan, history: History) {
   check_itineraries(plan, history)
   check_cover(plan, history)
+  check_chains(plan, history.moves)
   check_fires(plan, history)
   check_stand_downs(history)
   check_ending(plan, history)
@@ -141,6 +142,34 @@ fn check_cover(plan: Plan, history: History) {
       expect gaps == if is_short { 1 } else { 0 }
     }
   }
+}
+
+// No more engines shift for one gap than the plan allows, and each is of use where it's sent.
+fn check_chains(plan: Plan, moves: [Move]) {
+  for move in moves {
+    :ordered(Promise { job: :cover(cover), .. }) = move.reason else continue
+    expect chain_length(moves, move) <= plan.longest_chain
+    expect cover.relieves is none or chain_length(moves, move) < plan.longest_chain
+
+    district = plan.districts[cover.district]
+    expect district.is_required and district.need.kinds.has(move.engine.kind)
+    expect district.stations.has(cover.station) and not district.stations.has(move.engine.home)
+    if cover.relieves is some(held) { expect held.home == cover.station }
+  }
+}
+
+// Counts a loan, the relief that was sent for it while it waited, that one's relief, and so on.
+fn chain_length(moves: [Move], loan: Move) -> Int {
+  :ordered(Promise { asked: some(asked), .. }) = loan.reason else panic("a loan was asked for")
+  reliefs = moves.filter(
+    move => move.reason is :ordered(promise)
+      and promise.job is :cover(cover)
+      and cover.relieves == loan.engine
+      and promise.asked is some(relief_asked)
+      and asked <= relief_asked
+      and move.left < loan.left
+  )
+  1 + (reliefs.map(relief => chain_length(moves, relief)).max() else 0)
 }
 
 // A fire is only sent its own types, and keeps the first to come, up to its need, until it's out.

@@ -20,10 +20,13 @@ pub type Job =
   | go_home
   | stand_down  // go home even though it leaves a gap, to end a deadlock
 
+// The length of a chain, which counts the engine at its head.
+pub type Moves = Int where it >= 1
+
 // On what terms an engine can be had for cover. Any engine that's on offer can be had for a fire.
 pub type Terms =
-  | available(wait: Int, moves: Int)  // it could leave in `wait` minutes, as the last of some moves
-  | held_for(Station)                 // it's waiting for its relief, and isn't promised yet
+  | available(wait: Int, moves: Moves)  // it could leave in `wait` minutes, as the last move
+  | held_for(Station)                   // it's waiting for its relief, and isn't promised yet
   | fires_only
 
 pub data Offer { stay: Stay, terms: Terms }

@@ -174,6 +174,22 @@ test "no chain is longer than the plan allows" {
   expect outcome(far_spare + ["engine B2 pumper at B", "longest-chain 0"]).gaps == ["Aton 10-106"]
 }
 
+// West asks for D1 on an offer that's a minute old, and by then a fire has taken the ladder.
+test "a chain doesn't outgrow the limit when a spare engine turns out to need a relief" {
+  lines = far_spare + [
+    "type ladder",
+    "station D in Middle",
+    "road A to D takes 12",
+    "road D to C takes 12",
+    "engine D1 pumper at D",
+    "engine L ladder at D",
+    "district Dton needs 1 pumper,ladder at D",
+    "fire G needs 1 ladder at 1 past D from 11 to 100",
+  ]
+  expect outcome(lines + ["longest-chain 2"]).moves[2..4] == ["C1 C>D 13-25", "D1 D>A 26-38"]
+  expect outcome(lines + ["longest-chain 1"]).gaps == ["Aton 10-106"]
+}
+
 test "a chain frees a scarce type by relieving it with a common one" {
   lines = [
     "type brush",

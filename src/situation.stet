@@ -1,5 +1,5 @@
 // All that a center knows in one minute, and the questions that it asks of that.
-import ./messages { Inbound, Offer, Request, Terms }
+import ./messages { Inbound, Moves, Offer, Request, Terms }
 import ./news { News }
 import ./plan { District, Plan, Station }
 import ./roster { Roster, Stay }
@@ -42,7 +42,7 @@ pub fn Situation.terms_of(self, stay: Stay) -> Terms? {
 
 // An engine that could be at `station` in some minutes, by a chain of some moves. If we've asked
 // for that already, `asked` says when.
-pub data Choice { stay: Stay, station: Station, minutes: Int, moves: Int, asked: Int? }
+pub data Choice { stay: Stay, station: Station, minutes: Int, moves: Moves, asked: Int? }
 
 // The engines on offer that would add to the cover of all these districts by coming to this
 // station.
