@@ -185,3 +185,19 @@ fn check_fires(plan: Plan, history: History) {
     expect released.all(move => move.left == fire.end)
   }
 }
+
+// Each minute, each center sends each other one a bulletin. This counts those that meet an outage.
+pub fn bulletins_cut(plan: Plan, minutes: Int) -> Int {
+  var cut = Set<(Int, Int, Int)>()
+  for outage in plan.outages {
+    for other in 0..plan.names.centers.size {
+      if other == outage.center or (outage.other is some(named) and named != other) { continue }
+      for minute in outage.start..min(outage.end, minutes) {
+        cut.add((minute, outage.center, other))
+        cut.add((minute, other, outage.center))
+      }
+    }
+  }
+
+  cut.size
+}

@@ -1,6 +1,8 @@
 // Makes small, crowded plans, in which fires compete for few engines.
 import random
 import ./network { Faults }
+import ./plan { Outage, Plan }
+import ./plan_file
 
 pub fn faults(edit rng: random.Rng) -> Faults {
   Faults { loss: 20 * rng.below(5), repeats: rng.below(60), delay: 1 + rng.below(3) * 7 }
@@ -52,6 +54,25 @@ pub fn plan_text(edit rng: random.Rng) -> Text {
   }
 
   lines.join("\n")
+}
+
+// Adds what `plan_text` never makes. That can't change, since some tests name its seeds.
+pub fn varied_plan(edit rng: random.Rng) -> Plan {
+  var plan = plan_file.parse(plan_text(edit rng))
+  for edit district in plan.districts {
+    if rng.chance(0.15) { district.is_required = false }
+  }
+
+  for center in 0..plan.names.centers.size {
+    for other in 0..plan.names.centers.size {
+      if other == center or rng.chance(0.7) { continue }
+      start = rng.below(200)
+      plan.outages.push(Outage { center, other, start, end: start + rng.between(1, 100) })
+    }
+  }
+
+  plan.longest_chain = one_of(edit rng, [0, 1, 2, 2, 3, 3, 4, 8])
+  plan
 }
 
 fn listed(prefix: Str, numbers: [Int]) -> Text {

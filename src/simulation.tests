@@ -85,6 +85,19 @@ test "a fire goes round a link that's down" {
   expect moves == ["A1 A>F 0-5", "C1 C>F 11-36", "A1 F>A 100-105", "C1 F>C 100-125"]
 }
 
+test "an outage between two centers leaves their other links alone" {
+  outage = each("outage West Middle from 0 to 50", "outage Middle West from 0 to 50")
+  moves = outcome([outage, "fire F needs 2 pumper at 5 past C from 0 to 20"]).moves
+  expect moves[..2] == ["C1 C>F 0-5", "B1 B>F 1-16"]
+  other_way = outcome([outage, "fire F needs 3 pumper at 5 past C from 20 to 99"]).moves
+  expect other_way[..3] == ["C1 C>F 20-25", "A1 A>F 21-46", "B1 B>F 21-36"]
+}
+
+test "a crew's radio works through its center's outage" {
+  lines = ["fire F needs 1 pumper at 5 past A from 0 to 20", "outage West from 0 to 500"]
+  expect outcome(lines).gaps == ["Aton 0-26"]
+}
+
 test "when a promise is lost, a second engine comes, and is turned back" {
   moves =
     outcome(["fire F needs 2 pumper at 5 past A from 0 to 100", "outage Middle from 1 to 50"]).moves
@@ -227,6 +240,23 @@ fn check_random_run(seed: Int) {
 
 test "any plan keeps the rules, and brings every crew home, over bad links" (seed: Int) {
   check_random_run(seed)
+}
+
+fn check_varied_run(seed: Int) {
+  var rng = random.new(seed)
+  parsed = random_plans.varied_plan(edit rng)
+  _ = audited_run(parsed, random_plans.faults(edit rng), seed)
+}
+
+test "the rules hold with single links down, and districts that only want cover" (seed: Int) {
+  check_varied_run(seed)
+}
+
+test "over perfect links, the only messages lost are those that an outage cuts" (seed: Int) {
+  var rng = random.new(seed)
+  parsed = random_plans.varied_plan(edit rng)
+  history = audited_run(parsed, Faults {}, seed)
+  expect history.traffic.lost == audit.bulletins_cut(parsed, history.minutes)
 }
 
 test "random plans that once ended in deadlock" {
