@@ -1,0 +1,119 @@
+// Who gets an engine when several want it, and when a center would rather wait than borrow.
+import ./network { Faults }
+import ./plan_file
+import ./simulation
+
+// The run's moves from one station to another, as "engine from>to left".
+fn shifts(lines: [Str]) -> List<Text> {
+  parsed = plan_file.parse(lines.join("\n"))
+  names = parsed.names
+  simulation.run(parsed, Faults {}, 1).moves.filter_map(move => {
+    (:station(from), :station(to)) = (move.from, move.to) else return none
+    route = "{names.stations[from.index]}>{names.stations[to.index]}"
+    "{names.engines[move.engine.index]} {route} {move.left}"
+  })
+}
+
+// One spare engine, at S, between two stations that each have a district and an engine.
+fn hub(a_center: Str, b_center: Str, spare_center: Str) -> Text {
+  """
+    type pumper
+    type brush
+    center North
+    center South
+    station A in {a_center}
+    station B in {b_center}
+    station S in {spare_center}
+    road S to A takes 10
+    road S to B takes 5
+    engine A1 brush at A
+    engine B1 brush at B
+    engine S1 pumper at S
+    """
+}
+
+const aton: Str = "district Aton needs 1 pumper,brush at A"
+const bton: Str = "district Bton needs 1 pumper,brush at B"
+const two_fires: Str = """
+  fire F needs 1 brush at 5 past A from 10 to 100
+  fire G needs 1 brush at 5 past B from 10 to 100
+  """
+
+test "a center sees to its own gaps in the plan's order, whichever is nearer" {
+  stations = hub("North", "North", "North")
+  expect shifts([stations, aton, bton, two_fires])[0] == "S1 S>A 10"
+  expect shifts([stations, bton, aton, two_fires])[0] == "S1 S>B 10"
+}
+
+test "it asks another center for them in that order too" {
+  stations = hub("North", "North", "South")
+  expect shifts([stations, aton, bton, two_fires])[0] == "S1 S>A 11"
+  expect shifts([stations, bton, aton, two_fires])[0] == "S1 S>B 11"
+}
+
+test "a center sees to its own gap before another center's" {
+  fires = two_fires.replace("past A from 10", "past A from 11")
+  expect shifts([hub("North", "South", "North"), bton, aton, fires])[0] == "S1 S>A 11"
+}
+
+test "another center's fire comes before a center's own gap" {
+  fires = """
+    fire F needs 1 brush at 5 past A from 11 to 100
+    fire G needs 1 pumper at 5 past B from 10 to 200
+    """
+  expect shifts([hub("North", "South", "North"), aton, bton, fires]) == []
+}
+
+// Nothing is on offer until minute 101, when A1 is this many minutes from home.
+fn shifts_with_crew_away(minutes: Int) -> List<Text> {
+  shifts([
+    hub("North", "North", "South"),
+    aton,
+    bton,
+    "longest-move 15",
+    "outage South from 0 to 100",
+    "fire F needs 1 brush at {minutes + 1} past A from 20 to 100",
+  ])
+}
+
+test "a center waits for an engine that's due within the longest move, and no longer" {
+  expect shifts_with_crew_away(15) == []
+  expect shifts_with_crew_away(16) == ["S1 S>A 102", "S1 A>S 118"]
+  expect shifts_with_crew_away(60) == ["S1 S>A 102", "S1 A>S 162"]
+}
+
+// M1 can reach A or B once R1 has relieved it. Each station has a center of its own.
+const fork: Str = """
+  type pumper
+  type brush
+  center CA
+  center CB
+  center CM
+  center CR
+  station A in CA
+  station B in CB
+  station M in CM
+  station R in CR
+  road A to M takes 10
+  road B to M takes 10
+  road R to M takes 10
+  engine A1 brush at A
+  engine B1 brush at B
+  engine M1 pumper at M
+  engine R1 pumper at R
+  district Aton needs 1 pumper,brush at A
+  district Bton needs 1 pumper,brush at B
+  district Mton needs 1 pumper at M
+  longest-move 10
+  """
+
+// The second request is made a minute after the first, before its center has heard of the hold.
+test "a chain that has begun keeps its engine, whichever center asks next" {
+  (first, second) = each(("A", "B"), ("B", "A"))
+  moves = shifts([
+    fork,
+    "fire F needs 1 brush at 20 past {first} from 10 to 100",
+    "fire G needs 1 brush at 20 past {second} from 11 to 100",
+  ])
+  expect moves[..2] == ["R1 R>M 12", "M1 M>{first} 23"]
+}
