@@ -11,7 +11,8 @@
 - **May a crew's return leave a district uncovered?** Only to end a deadlock. Rarely, borrowed crews
   end up covering for each other, so that none can be spared for the drive home. Once the bulletins
   show every engine in the plan standing in a station, all borrowed crews are sent home regardless.
-  The report marks those moves, and counts the gaps that they leave.
+  A center's last bulletin serves for that even if it has since gone out of touch. The report marks
+  those moves, and counts the gaps that they leave.
 
 ## Rules that must always hold
 1. An engine is promised to only one station or incident at a time.

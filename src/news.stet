@@ -55,6 +55,12 @@ pub fn News.current(self, center: Size, now: Int) -> read Bulletin? {
   heard.bulletin.value
 }
 
+// The center's latest bulletin, however old it is.
+pub fn News.last_heard(self, center: Size) -> read Bulletin? {
+  heard = try @latest[center]
+  heard.bulletin.value
+}
+
 pub fn News.offers_at(self, station: Station, now: Int) -> [Offer] {
   bulletin = @current(station.center, now) else return []
   bulletin.offers.get(station) else []

@@ -265,28 +265,43 @@ test "random plans that once ended in deadlock" {
 
 // Once its relief has gone home, D1 is Scrub's only engine, so it can never be spared for the drive
 // back from E to D.
+const deadlock: List<Text> = [
+  "type brush",
+  "station D in East",
+  "station E in East",
+  "station X in West",
+  "road X to D takes 25",
+  "road D to E takes 10",
+  "engine D1 brush at D",
+  "engine E1 pumper at E",
+  "engine X1 brush at X",
+  "district Scrub needs 1 brush at D,E",
+  "district Eton needs 1 brush,pumper at E",
+  "fire F needs 1 pumper at 5 past E from 10 to 100",
+]
+
 test "a crew that could never be spared goes home when all is quiet" {
-  lines = [
-    "type brush",
-    "station D in East",
-    "station E in East",
-    "station X in West",
-    "road X to D takes 25",
-    "road D to E takes 10",
-    "engine D1 brush at D",
-    "engine E1 pumper at E",
-    "engine X1 brush at X",
-    "district Scrub needs 1 brush at D,E",
-    "district Eton needs 1 brush,pumper at E",
-    "fire F needs 1 pumper at 5 past E from 10 to 100",
-  ]
-  expect outcome(lines) == Outcome {
+  expect outcome(deadlock) == Outcome {
     moves: [
       "E1 E>F 10-15", "X1 X>D 11-36", "D1 D>E 37-47", "X1 D>X 48-73", "E1 F>E 100-105",
       "D1 E>D 107-117",
     ],
     gaps: ["Scrub 107-118", "Eton 10-48"],
   }
+}
+
+// The last engine is confirmed at minute 106. West is heard just after that, and Middle much later.
+test "a deadlock ends once each center has been heard from, even if they aren't all in touch" {
+  outages = ["outage East West from 110 to 500", "outage East Middle from 100 to 400"]
+  expect outcome(deadlock + outages).moves.last() == "D1 E>D 401-411"
+}
+
+test "a deadlock ends among many centers, over links that lose or delay nearly everything" {
+  set_time_limit(120s)
+  centers = List.filled_by(20, number => "center c{number}")
+  long_fire = deadlock.map(line => line.replace("to 100", "to 2000"))
+  result = outcome(long_fire + centers, each(Faults { loss: 95 }, Faults { delay: 400 }))
+  expect result.is_settled and result.moves.last() is some(move) and move.starts_with("D1 E>D")
 }
 
 fn check_long_fires(seed: Int) {
