@@ -38,7 +38,9 @@ pub fn Agenda.new(situation: Situation) -> Agenda {
   arriving = situation.due_soon().map(inbound => inbound.stay)
   var agenda = Agenda {
     outlook: situation.roster.standing.values() + arriving,
-    longest_chain: situation.plan.longest_chain,
+    // No chain can use more engines than there are, and a ring of requests lasts until it has used
+    // up its moves.
+    longest_chain: min(situation.plan.longest_chain, situation.plan.engines.size),
   }
 
   for fire, promised in situation.news.fires {

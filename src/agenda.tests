@@ -117,3 +117,45 @@ test "a chain that has begun keeps its engine, whichever center asks next" {
   ])
   expect moves[..2] == ["R1 R>M 12", "M1 M>{first} 23"]
 }
+
+// C1 is spare until the fire takes B1. Offers that relied on it then come to rely on each other,
+// and the requests follow them round and round.
+const ring: Str = """
+  type pumper
+  center One
+  center Two
+  center Three
+  center Four
+  station A in One
+  station B in Three
+  station C in Three
+  station D in One
+  station E in Four
+  station Spur in Two
+  road A to Spur takes 11
+  road Spur to E takes 5
+  road D to B takes 8
+  road D to E takes 11
+  road C to E takes 7
+  engine A1 pumper at A
+  engine S1 pumper at Spur
+  engine S2 pumper at Spur
+  engine B1 pumper at B
+  engine E1 pumper at E
+  engine D1 pumper at D
+  engine C1 pumper at C
+  district Aton needs 1 pumper at A
+  district Spurton needs 2 pumper at Spur
+  district Bton needs 1 pumper at B
+  district Eton needs 1 pumper at E
+  district Dton needs 1 pumper at D
+  district Wide needs 1 pumper at C,B
+  longest-move 15
+  fire F needs 1 pumper at 40 past B from 170 to 300
+  """
+
+test "requests that chase each other die out, however long a chain may be" {
+  parsed = plan_file.parse("{ring}\nlongest-chain {each(7, 1000, 1_000_000)}")
+  history = simulation.run(parsed, Faults {}, 1)
+  expect history.is_settled and history.minutes == 342
+}
