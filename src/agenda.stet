@@ -152,12 +152,22 @@ fn Agenda.ask(edit self, situation: Situation, choice: Choice, cover: Cover) {
   @consider_loan(situation, request)
 }
 
+// The engines that we're holding, but that won't leave the district until a relief stands in it.
+fn Agenda.to_be_replaced(self, district: District) -> Int {
+  @requests.count(
+    request => request.job is :cover(cover)
+      and cover.relieves is some(held)
+      and district.is_served_by(held, cover.station)
+      and district.is_served_by(request.stay.engine, cover.station)
+  )
+}
+
 // The required districts that won't let this engine go without a relief. An engine that we've only
-// asked for is no help here, since it may itself be waiting for this one.
+// asked for adds nothing here, since it may itself be waiting for this one.
 fn Agenda.dependents(self, situation: Situation, stay: Stay) -> List<District> {
   situation.roster.required.filter(
     district => situation.roster.relies_on(stay, district)
-      and @sure_of(district) <= district.need.count
+      and @sure_of(district) + @to_be_replaced(district) <= district.need.count
   )
 }
 

@@ -159,3 +159,30 @@ test "requests that chase each other die out, however long a chain may be" {
   history = simulation.run(parsed, Faults {}, 1)
   expect history.is_settled and history.minutes == 342
 }
+
+// Five stations in a row, each within reach of the next. Only E1 is spare.
+fn row(centers: [Str]) -> Text {
+  var lines: List<Text> = ["type pumper", "center West", "center East", "longest-move 10"]
+  for at, name in ["A", "B", "C", "D", "E"] {
+    lines.push("station {name} in {centers[at]}")
+    lines.push("engine {name}1 pumper at {name}")
+  }
+
+  for pair in ["A to B", "B to C", "C to D", "D to E"] { lines.push("road {pair} takes 10") }
+  for name in ["A", "B", "C"] { lines.push("district {name}ton needs 1 pumper at {name}") }
+  lines.push("longest-chain 4")
+  lines.push("fire F needs 1 pumper at 20 past A from 10 to 300")
+  lines.join("\n")
+}
+
+fn routes(lines: [Str]) -> List<Text> { shifts(lines).map(shift => copy shift.cut_last(' ').0) }
+
+const along_and_back: List<Text> = [
+  "E1 E>D", "D1 D>C", "C1 C>B", "B1 B>A", "B1 A>B", "C1 B>C", "D1 C>D", "E1 D>E",
+]
+
+// B1 is held while D1 moves, and Wide must go on counting on B1 or its relief.
+test "a chain can pass through one district twice" {
+  centers = ["West", "East", each("West", "East"), "East", each("West", "East")]
+  expect routes([row(centers), "district Wide needs 2 pumper at B,D"]) == along_and_back
+}
