@@ -86,6 +86,7 @@ test "a center waits for an engine that's due within the longest move, and no lo
 const fork: Str = """
   type pumper
   type brush
+  type light
   center CA
   center CB
   center CM
@@ -100,11 +101,10 @@ const fork: Str = """
   engine A1 brush at A
   engine B1 brush at B
   engine M1 pumper at M
-  engine R1 pumper at R
+  engine R1 light at R
   district Aton needs 1 pumper,brush at A
   district Bton needs 1 pumper,brush at B
-  district Mton needs 1 pumper at M
-  longest-move 10
+  district Mton needs 1 pumper,light at M
   """
 
 // The second request is made a minute after the first, before its center has heard of the hold.
@@ -116,6 +116,18 @@ test "a chain that has begun keeps its engine, whichever center asks next" {
     "fire G needs 1 brush at 20 past {second} from 11 to 100",
   ])
   expect moves[..2] == ["R1 R>M 12", "M1 M>{first} 23"]
+}
+
+test "a center that finds an engine held for another turns to its next choice" {
+  moves = shifts([
+    fork,
+    "station X in CR",
+    "road X to B takes 25",
+    "engine X1 pumper at X",
+    "fire F needs 1 brush at 20 past A from 10 to 100",
+    "fire G needs 1 brush at 20 past B from 11 to 100",
+  ])
+  expect moves[..3] == ["R1 R>M 12", "X1 X>B 13", "M1 M>A 23"]
 }
 
 // C1 is spare until the fire takes B1. Offers that relied on it then come to rely on each other,
@@ -185,4 +197,94 @@ const along_and_back: List<Text> = [
 test "a chain can pass through one district twice" {
   centers = ["West", "East", each("West", "East"), "East", each("West", "East")]
   expect routes([row(centers), "district Wide needs 2 pumper at B,D"]) == along_and_back
+}
+
+// A fire takes A1 at minute 10. The other stations belong to another center.
+const gap_at_a: Str = """
+  type pumper
+  type brush
+  type ladder
+  center West
+  center East
+  station A in West
+  station B in East
+  station C in East
+  station D in East
+  engine A1 ladder at A
+  fire F needs 1 ladder at 20 past A from 10 to 300
+  """
+
+const aton_takes_pumpers: Str = "district Aton needs 1 ladder,pumper at A"
+
+test "a gap gets the engine that can be there soonest, even by a chain" {
+  plan = """
+    road A to B takes 3
+    road B to C takes 3
+    engine B1 pumper at B
+    engine C1 brush at C
+    engine D1 pumper at D
+    district Bton needs 1 pumper,brush at B
+    """
+  expect routes([gap_at_a, aton_takes_pumpers, plan, "road A to D takes 7"])[..2]
+    == ["C1 C>B", "B1 B>A"]
+  expect routes([gap_at_a, aton_takes_pumpers, plan, "road A to D takes 6"])[0] == "D1 D>A"
+}
+
+test "an engine that must wait for another's return is that much further away" {
+  plan = """
+    road A to B takes 3
+    engine B1 pumper at B
+    engine B2 brush at B
+    engine D1 pumper at D
+    district Bton needs 1 pumper,brush at B
+    fire G needs 1 brush at 12 past B from 0 to 5
+    """
+
+  // B2 turns back at minute 12, and is home at 24.
+  later_gap = gap_at_a.replace("from 10", "from 15")
+  expect routes([later_gap, aton_takes_pumpers, plan, "road A to D takes 8"])[0] == "D1 D>A"
+  expect routes([later_gap, aton_takes_pumpers, plan, "road A to D takes 20"])[0] == "B1 B>A"
+}
+
+test "a district with two stations is covered at whichever can be reached sooner" {
+  plan = """
+    station Annex in West
+    road A to B takes 9
+    road Annex to B takes 4
+    engine B1 pumper at B
+    district Aton needs 1 ladder,pumper at A,Annex
+    """
+  expect routes([gap_at_a, plan]) == ["B1 B>Annex", "B1 Annex>B"]
+}
+
+test "a relief must stand in for the engine in every district that relies on it" {
+  plan = """
+    road A to B takes 20
+    road B to C takes 20
+    engine B1 pumper at B
+    engine C1 brush at C
+    district Bton needs 1 pumper,brush at B
+    district Towers needs 1 pumper at B
+    """
+  expect shifts([gap_at_a, aton_takes_pumpers, plan]) == []
+}
+
+test "all the engines that a center lacks are asked for at once" {
+  plan = """
+    road A to B takes 5
+    engine B1 pumper at B
+    engine B2 pumper at B
+    """
+  one_district = "engine A2 ladder at A\ndistrict Aton needs 2 ladder,pumper at A"
+  both_out = gap_at_a.replace("needs 1 ladder", "needs 2 ladder")
+  expect shifts([both_out, plan, one_district])[..2] == ["B1 B>A 11", "B2 B>A 11"]
+
+  two_districts = """
+    station Annex in West
+    road Annex to A takes 1
+    engine A2 ladder at Annex
+    district Aton needs 1 ladder,pumper at A
+    district Outskirts needs 1 ladder,pumper at Annex
+    """
+  expect shifts([both_out, plan, two_districts])[..2] == ["B1 B>A 11", "B2 B>Annex 11"]
 }
