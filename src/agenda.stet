@@ -14,6 +14,7 @@ pub type Agenda {
   outlook: List<Stay> = [],
   pub readonly longest_chain: Size = 0,
 }
+  claim every request in @accepted { request.job is :fire(_) | :cover(_) }
   claim every request in @requests {
     if request.job is :cover(cover) { keeps_chain_short(cover, @accepted, @longest_chain) }
   }
@@ -69,6 +70,8 @@ fn Agenda.is_free(self, situation: Situation, stay: Stay) -> Bool {
 }
 
 fn Agenda.accept(edit self, request: Request) {
+  proved require request.job is :fire(_) | :cover(_)
+
   @leave_out(request.stay)
   @accepted.push(request)
 }

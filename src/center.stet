@@ -87,6 +87,20 @@ pub fn Center.next_order(edit self, now: Int) -> Promise? {
 
   claim if result is some(promise) and promise.job is :cover(_) { promise.stay.is_at_home() }
 
+  // A return is only forced at a standstill, and only if it couldn't have been an ordinary one.
+  claim if result is some(promise) and promise.job is :stand_down {
+    old @is_at_standstill
+      and not promise.stay.is_at_home()
+      and not keeps_cover(old @roster, @roster)
+  }
+
+  // No borrowed engine is kept that could be spared, and none at all at a standstill.
+  claim if result is none {
+    every _, stay in @roster.standing {
+      stay.is_at_home() or not (@is_at_standstill or @roster.can_spare(stay))
+    }
+  }
+
   promise = try (@next_grant(now) else @next_return(now))
   @roster.release(promise.stay)
   @last_change = now
