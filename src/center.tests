@@ -90,3 +90,50 @@ test "a center that stays silent is given up on" {
   for now in 1..=10 { expect centers[0].take_turn(now).asks_for() == [1] }
   expect centers[0].take_turn(11).asks_for() == []
 }
+
+test "a request lapses once its center is out of touch" {
+  var centers = two_centers(county)
+  centers[0].receive(:fire_started(0), 1)
+  centers[1].receive(:bulletin(centers[0].take_turn(1)), 2)
+  now = each(12, 13)
+  expect centers[1].take_turn(now).promised().size == if now == 12 { 1 } else { 0 }
+}
+
+// Ridge empties Oak. Pine is nearer to it than Fir is, but Creek takes Pine's engine for a while.
+const empty_oak: Str = """
+  type pumper
+  center Valley
+  center Hills
+  station Oak in Valley
+  station Pine in Hills
+  station Fir in Hills
+  road Oak to Pine takes 10
+  road Pine to Fir takes 10
+  engine E0 pumper at Oak
+  engine E1 pumper at Pine
+  engine E2 pumper at Fir
+  district Town needs 1 pumper at Oak
+  fire Ridge needs 1 pumper at 5 past Oak from 1 to 99
+  fire Creek needs 1 pumper at 5 past Pine from 1 to 2
+  fire Barn needs 1 pumper at 5 past Oak from 3 to 99
+  """
+
+// If it switched, it could get both, since the first may be on its way already.
+test "a request isn't switched to a nearer engine that turns up" {
+  is_for_fire = each(false, true)
+  plan = if is_for_fire { empty_oak + "\ndistrict Firs needs 1 pumper at Fir" } else { empty_oak }
+  var centers = two_centers(plan)
+  centers[0].receive(:fire_started(0), 1)
+  centers[1].receive(:fire_started(1), 1)
+  answer = centers[1].take_turn(1)
+  centers[0].receive(:bulletin(answer), 2)
+  _ = centers[0].take_turn(2)
+  if is_for_fire { centers[0].receive(:fire_started(2), 3) }
+  request = centers[0].take_turn(3)
+  expect request.asks_for() == [2]
+
+  centers[1].receive(:fire_ended(1), 2)
+  centers[1].receive(:arrived(Stay { ..answer.promises[0].stay, trip: 1 }), 11)
+  centers[0].receive(:bulletin(centers[1].take_turn(11)), 12)
+  expect centers[0].take_turn(12).requests.first() == request.requests[0]
+}

@@ -60,22 +60,30 @@ test "every statement is read" {
   expect plan.longest_move == 15 and plan.longest_chain == 2
 }
 
+test "the limits have the defaults that README.md gives" {
+  expect parse("").longest_move == 30 and parse("").longest_chain == 3
+}
+
 test "a plan saved on Windows reads the same" {
   expect parse("\u{feff}" + two_centers.replace("\n", "\r\n")) == parse(two_centers)
 }
 
 test problem_with {
-  "hydrant Oak"                                  => "9: no statement begins with 'hydrant'"
-  "station Elm"                                  => "9: expected 'station NAME in CENTER'"
-  "station Oak in Hills"                         => "9: station 'Oak' is declared twice"
-  "station Elm in Coast"                         => "9: no center 'Coast' is declared above"
-  "type a,b"                                     => "9: a name can't have a comma in it"
-  "road Oak to Pine takes 0"                     => "9: '0' isn't a whole number from 1 to 1000000"
-  "longest-move 1000001"                         => "9: '1000001' isn't a whole number from 0 to 1000000"
-  "outage Hills from 5 to 5"                     => "9: it must end after it starts"
-  "outage Hills Hills from 5 to 6"               => "9: a link joins two different centers"
-  "district Town needs 1 brush at Pine,"         => "9: no station '' is declared above"
-  "district Town needs 1 brush at Oak,Pine"      => "9: a district's stations must all be in one center"
-  "district Town needs 1 pumper at Pine\ntype x" => "9: Town is uncovered with every engine at home"
+  "hydrant Oak"                                    => "9: no statement begins with 'hydrant'"
+  "station Elm"                                    => "9: expected 'station NAME in CENTER'"
+  "station Oak in Hills"                           => "9: station 'Oak' is declared twice"
+  "station Elm in Coast"                           => "9: no center 'Coast' is declared above"
+  "type a,b"                                       => "9: a name can't have a comma in it"
+  "road Oak to Pine takes 0"                       => "9: '0' isn't a whole number from 1 to 1000000"
+  "longest-move 1000001"                           => "9: '1000001' isn't a whole number from 0 to 1000000"
+  "outage Hills from 5 to 5"                       => "9: it must end after it starts"
+  "outage Hills Hills from 5 to 6"                 => "9: a link joins two different centers"
+  "district Town needs 1 brush at Pine,"           => "9: no station '' is declared above"
+  "district Town needs 1 brush at Oak,Pine"        => "9: a district's stations must all be in one center"
+  "district Town needs 1 pumper at Pine\ntype x"   => "9: Town is uncovered with every engine at home"
+  "district Town needs 2 brush at Pine"            => "9: Town is uncovered with every engine at home"
+  "district Town needs 1 brush at Pine\ndistrict Vale needs 1 brush at Oak" => "10: Vale is uncovered with every engine at home"
+  "district Town needs 0 brush at Pine"            => "9: '0' isn't a whole number from 1 to 1000000"
+  "fire F needs 1 brush at 0 past Oak from 1 to 2" => "9: '0' isn't a whole number from 1 to 1000000"
   "district Town needs 1 pumper at Pine\nengine E2 pumper at Pine" => "nothing"
 }

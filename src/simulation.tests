@@ -106,6 +106,15 @@ test "when a promise is lost, a second engine comes, and is turned back" {
   expect moves[..4] == ["A1 A>F 0-5", "B1 B>F 1-16", "C1 C>F 13-38", "C1 F>C 38-63"]
 }
 
+test "when a promise is only late, the second request is withdrawn" {
+  moves = outcome([
+    "fire F needs 2 pumper at 5 past A from 0 to 100",
+    "outage Middle from 1 to 13",
+    "outage East West from 12 to 20",
+  ]).moves
+  expect moves == ["A1 A>F 0-5", "B1 B>F 1-16", "A1 F>A 100-105", "B1 F>B 100-115"]
+}
+
 test "an engine whose arrival is never heard never counts" {
   expect outcome(["fire F needs 1 pumper at 5 past A from 0 to 20"], Faults { loss: 100 })
     == Outcome {
@@ -252,6 +261,12 @@ test "the rules hold with single links down, and districts that only want cover"
   check_varied_run(seed)
 }
 
+// A generated test tries too few plans to meet the rarer cases.
+test "the rules hold on two thousand such plans" {
+  set_time_limit(120s)
+  for seed in 0..2000 { check_varied_run(seed) }
+}
+
 test "over perfect links, the only messages lost are those that an outage cuts" (seed: Int) {
   var rng = random.new(seed)
   parsed = random_plans.varied_plan(edit rng)
@@ -320,4 +335,25 @@ test "while fires burn on, every gap that a chain could fill gets filled" (seed:
 test "a request that's still in the post at the end doesn't make a crew count as away" {
   lines = ["type brush", "engine B brush at B", "fire F needs 1 brush at 5 past A from 0 to 20"]
   expect outcome(lines, Faults { delay: 1_000_000 }) == Outcome { moves: [], gaps: [] }
+}
+
+test "the run waits for a request that's still in the post, since it sends a crew out" {
+  lines = ["type brush", "engine B brush at B", "fire F needs 1 brush at 5 past A from 0 to 1"]
+  parsed = plan_file.parse(row + lines.join("\n"))
+  histories = List.filled_by(20, seed => audited_run(parsed, Faults { delay: 6 }, seed))
+  expect histories.any(history => history.moves.first() is some(move) and move.left > 1)
+}
+
+test "a run is stopped a week after the last fire or outage, whichever is later" {
+  for outage_end in [10, 500] {
+    lines = [fire_at_a, "outage West from 0 to {outage_end}"]
+    expect outcome(lines, Faults { loss: 100 }).gaps == ["Aton 0-{max(100, outage_end) + 10_081}"]
+  }
+}
+
+// The report's audit checks that B1 is shown as still away.
+test "a crew that's still giving cover when the run is stopped isn't back" {
+  lines = ["fire F needs 1 pumper at 20000 past A from 0 to 10", "engine B2 pumper at B"]
+  expect outcome(lines)
+    == Outcome { moves: ["A1 A>F 0--1", "B1 B>A 1-11"], gaps: ["Aton 0-12"], is_settled: false }
 }
