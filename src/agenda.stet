@@ -165,11 +165,12 @@ fn Agenda.to_be_replaced(self, district: District) -> Int {
   )
 }
 
-// The required districts that won't let this engine go without a relief. An engine that we've only
-// asked for adds nothing here, since it may itself be waiting for this one.
+// The required districts that won't let this engine go without a relief, once the others that we've
+// accepted have gone. An engine that we've only asked for adds nothing here, since it may itself be
+// waiting for this one.
 fn Agenda.dependents(self, situation: Situation, stay: Stay) -> List<District> {
   situation.roster.required.filter(
-    district => situation.roster.relies_on(stay, district)
+    district => district.is_served_by(stay.engine, stay.station)
       and @sure_of(district) + @to_be_replaced(district) <= district.need.count
   )
 }

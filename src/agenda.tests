@@ -288,3 +288,64 @@ test "all the engines that a center lacks are asked for at once" {
     """
   expect shifts([both_out, plan, two_districts])[..2] == ["B1 B>A 11", "B2 B>Annex 11"]
 }
+
+// Either engine at B looks spare, but the second needs C1 to relieve it, which makes a chain of
+// two.
+test "two loans from one district in one minute don't get round the longest chain" {
+  plan = """
+    type pumper
+    type ladder
+    center West
+    station A in West
+    station B in West
+    station C in West
+    road A to B takes 10
+    road B to C takes 10
+    engine A1 ladder at A
+    engine A2 ladder at A
+    engine B1 pumper at B
+    engine B2 pumper at B
+    engine C1 pumper at C
+    district Aton needs 2 ladder,pumper at A
+    district Bton needs 1 pumper at B
+    longest-move 10
+    fire F needs 2 ladder at 20 past A from 10 to 300
+    """
+  expect shifts([plan, "longest-chain 2"])[..3] == ["B1 B>A 10", "C1 C>B 10", "B2 B>A 21"]
+  expect routes([plan, "longest-chain 1"]) == ["B1 B>A", "B1 A>B"]
+}
+
+// C1 can only be relieved by D1, a brush engine, and then Wide would rely on E1. If E1 were sent
+// anyway, it would drive to and fro for as long as the fire burned.
+test "a chain isn't begun with an engine that one of its later links relies on" {
+  plan = """
+    type pumper
+    type brush
+    center West
+    center Middle
+    center East
+    station A in West
+    station B in West
+    station C in East
+    station D in Middle
+    station E in East
+    road A to B takes 6
+    road B to C takes 8
+    road C to D takes 7
+    road D to E takes 8
+    engine A1 pumper at A
+    engine B1 pumper at B
+    engine C1 pumper at C
+    engine D1 brush at D
+    engine E1 pumper at E
+    district Aton needs 1 pumper at A
+    district Bton needs 1 pumper at B
+    district Cton needs 1 pumper,brush at C
+    district Dton needs 1 pumper,brush at D
+    district Wide needs 1 pumper at C,E
+    longest-move 8
+    longest-chain 4
+    fire F needs 1 pumper at 5 past A from 10 to 300
+    """
+  expect shifts([plan]) == []
+}

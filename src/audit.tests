@@ -6,7 +6,7 @@ import ./simulation { History, Move, Place }
 pub fn check_history(plan: Plan, history: History) {
   check_itineraries(plan, history)
   check_cover(plan, history)
-  check_chains(plan, history.moves)
+  check_chains(plan, history)
   check_fires(plan, history)
   check_stand_downs(history)
   check_ending(plan, history)
@@ -144,12 +144,15 @@ fn check_cover(plan: Plan, history: History) {
   }
 }
 
-// No more engines shift for one gap than the plan allows, and each is of use where it's sent.
-fn check_chains(plan: Plan, moves: [Move]) {
-  for move in moves {
+// Each loan is for a real gap or frees another engine, and is of use where it's sent. No more
+// engines shift for one gap than the plan allows.
+fn check_chains(plan: Plan, history: History) {
+  for move in history.moves {
     :ordered(Promise { job: :cover(cover), .. }) = move.reason else continue
-    expect chain_length(moves, move) <= plan.longest_chain
-    expect cover.relieves is none or chain_length(moves, move) < plan.longest_chain
+    heads_chain = meets_gap(plan, history, move)
+    expect heads_chain or cover.relieves is not none
+    expect chain_length(plan, history, move) + (if heads_chain { 0 } else { 1 })
+      <= plan.longest_chain
 
     district = plan.districts[cover.district]
     expect district.is_required and district.need.kinds.has(move.engine.kind)
@@ -158,18 +161,39 @@ fn check_chains(plan: Plan, moves: [Move]) {
   }
 }
 
-// Counts a loan, the relief that was sent for it while it waited, that one's relief, and so on.
-fn chain_length(moves: [Move], loan: Move) -> Int {
-  :ordered(Promise { asked: some(asked), .. }) = loan.reason else panic("a loan was asked for")
-  reliefs = moves.filter(
-    move => move.reason is :ordered(promise)
-      and promise.job is :cover(cover)
+fn asked(loan: Move) -> Int {
+  :ordered(Promise { asked: some(minute), .. }) = loan.reason else panic("a loan was asked for")
+  minute
+}
+
+// Whether a required district that this loan adds to was uncovered while it was being asked for.
+fn meets_gap(plan: Plan, history: History, loan: Move) -> Bool {
+  plan.districts.any(
+    district => district.is_required
+      and district.need.kinds.has(loan.engine.kind)
+      and district.stations.any(station => loan.to == :station(station))
+      and history.gaps[district.index].periods.any(
+        gap => gap.start <= loan.left and asked(loan) < gap.end
+      )
+  )
+}
+
+// Counts a loan, the relief that was sent for it while it waited, that one's relief, and so on. A
+// relief that also met a gap heads a chain of its own, so the count stops there.
+fn chain_length(plan: Plan, history: History, loan: Move) -> Int {
+  reliefs = history.moves.filter(
+    move => move.reason is :ordered(Promise { job: :cover(cover), .. })
       and cover.relieves == loan.engine
-      and promise.asked is some(relief_asked)
-      and asked <= relief_asked
+      and asked(loan) <= asked(move)
       and move.left < loan.left
   )
-  1 + (reliefs.map(relief => chain_length(moves, relief)).max() else 0)
+  lengths = reliefs.map(relief => if meets_gap(plan, history, relief) {
+    1
+  } else {
+    chain_length(plan, history, relief)
+  })
+
+  1 + (lengths.max() else 0)
 }
 
 // A fire is only sent its own types, and keeps the first to come, up to its need, until it's out.

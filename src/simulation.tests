@@ -208,7 +208,7 @@ test "a chain doesn't outgrow the limit when a spare engine turns out to need a 
     "district Dton needs 1 pumper,ladder at D",
     "fire G needs 1 ladder at 1 past D from 11 to 100",
   ]
-  expect outcome(lines + ["longest-chain 2"]).moves[2..4] == ["C1 C>D 13-25", "D1 D>A 26-38"]
+  expect outcome(lines + ["longest-chain 2"]).moves[2..4] == ["C1 C>D 12-24", "D1 D>A 25-37"]
   expect outcome(lines + ["longest-chain 1"]).gaps == ["Aton 10-106"]
 }
 
