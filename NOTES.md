@@ -29,12 +29,16 @@
 - A move between two of one center's stations keeps the same rules as a loan to another center.
 - Fires get engines before gaps do. A center serves its own fires before others', and its own
   gaps in the plan's order.
+- A new request for cover doesn't take an engine that's held for a chain which has begun.
+- A request stands while its engine can still be had, even if a nearer one turns up.
 - A fire can draw any standing engine from any distance, even one that's borrowed or is held for a
   chain. An engine on the road is never diverted.
 - After a fire, a crew drives back to the station that it left, even if it was only borrowed there.
 - A fire ends at its stated minute, however many engines came. One that finds it out or fully
   attended turns back, as can happen when a promise is lost and a second engine is asked for.
 - A borrowed engine is never lent on.
+- An engine needs a relief if a district would rely on it once the engines that its center has
+  already agreed to send have gone.
 - A center doesn't borrow for a gap that an engine already on its way will fill within
   `longest-move` minutes.
 - A center that has been silent for more than 10 minutes is out of touch. Its offers and requests

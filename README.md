@@ -8,8 +8,8 @@ prints the moves, the return of borrowed crews, and the minutes that each distri
     tmp/main examples/wildfire.plan
     tmp/main examples/wildfire.plan --loss 60 --delay 8 --seed 2
 
-The first run's report has these lines, among others. Three engines each shift one station, and
-later go home in the opposite order. Every time is a minute of the run.
+The first run's report is in examples/wildfire.report, and has these lines. Three engines each shift
+one station, and later go home in the opposite order. Every time is a minute of the run.
 
     engine  from        to          asked  left  arrived  confirmed  purpose
     C1      Canyon      Ridge fire     10    10       36          -  fight the fire
@@ -68,19 +68,39 @@ src/center.stet has one center's rules, with its roster in src/roster.stet and i
 src/agenda.stet. src/simulation.stet runs the centers over src/network.stet. NOTES.md has the finer
 rules.
 
+**A known limit.** An offer says how long an engine's chain would be, but not which engines are in
+it. Where districts overlap, centers can therefore keep beginning a chain that they never finish. A
+gap that could have been filled then stays open, and a relief may drive to and fro until the fire is
+out. The rules below still hold. It happened in about 1 in 30,000 crowded random plans, and
+examples/shuttle.plan shows it.
+
 ## What's proved, and what's tested
 These are proved for any plan, however messages are lost, repeated or reordered:
 - An engine is only promised while it's idle in a station. It then sets off on that job, and no
   center can promise it again until it has parked and its report has come in.
 - A center only counts an engine that really stands in one of its stations, and only once the
   report of that arrival has come in. No two centers count the same engine.
-- No loan and no ordinary return takes an engine that one of the center's required districts needs.
-  Going to a fire may, and so may a return that ends a deadlock (see NOTES.md).
+- No loan and no ordinary return takes an engine that any required district needs. Going to a fire
+  may, and so may a return that ends a deadlock (see NOTES.md).
+- An engine is only lent from its home station.
+- When a center has no more orders to give, it has kept no borrowed engine that it could spare. It
+  only forces a return that leaves a gap once it has seen a standstill, and then it keeps none at
+  all. Recognizing a standstill is only tested.
+- Every minute of a run is recorded for every district, as uncovered just if it ends with the center
+  counting too few engines. A district's periods take in exactly those minutes, and its total is
+  their number. Printing them, and adding up the districts, is only tested.
+- A request for a gap allows at most `longest-chain` moves, the request for a relief allows one
+  fewer than the one that it serves, and none allows fewer than one. That's proved of each center's
+  requests in each minute. That no more engines really shift for one gap is only tested.
 
 The proofs rely on each report of an arrival having been true when it was sent, which is checked on
-every delivery.
+every delivery. They don't show that the centers get anything done, or that a run can't crash.
 
-The rest is only tested: reading the plan, driving times, the report's moves and minutes, and that
-the centers get anything done. Runs of random plans over bad links are audited by separate code,
-which recounts each uncovered minute, checks that every crew gets home, and searches for any gap
-that a chain could have filled while the fires burned on.
+The rest is only tested:
+- **Runs of random plans** over bad links are audited by separate code. It replays the moves, and
+  checks their driving times, each chain's length, that each loan meets a gap or frees an engine,
+  which engines each fire keeps, which messages an outage cuts, and that every crew gets home. It
+  recounts each uncovered minute, and compares the printed report with what it found, row by row.
+  Another check searches for any gap that a chain could have filled while the fires burned on.
+- **Worked examples** cover reading the plan, which engine a center chooses, who gets one that
+  several want, when a request stands or lapses, and when a run ends.

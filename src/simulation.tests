@@ -357,3 +357,9 @@ test "a crew that's still giving cover when the run is stopped isn't back" {
   expect outcome(lines)
     == Outcome { moves: ["A1 A>F 0--1", "B1 B>A 1-11"], gaps: ["Aton 0-12"], is_settled: false }
 }
+
+const shuttle: Str = embed "../examples/shuttle.plan"
+
+test "the rules hold even while a chain is begun again and again, and never finished" {
+  _ = audited_run(plan_file.parse(shuttle), Faults {}, 1)
+}
