@@ -246,6 +246,19 @@ test "an engine that must wait for another's return is that much further away" {
   expect routes([later_gap, aton_takes_pumpers, plan, "road A to D takes 20"])[0] == "B1 B>A"
 }
 
+// P1 is confirmed back from its own fire at minute 10, just as the gap opens.
+test "a gap gets an engine that was confirmed in that very minute" {
+  plan = """
+    station Annex in West
+    road A to Annex takes 2
+    road A to B takes 25
+    engine P1 pumper at Annex
+    engine B1 pumper at B
+    fire G needs 1 pumper at 4 past Annex from 0 to 5
+    """
+  expect shifts([gap_at_a, aton_takes_pumpers, plan])[0] == "P1 Annex>A 10"
+}
+
 test "a district with two stations is covered at whichever can be reached sooner" {
   plan = """
     station Annex in West

@@ -77,6 +77,14 @@ test "an engine that finds the fire out turns back" {
     == ["A1 A>F 0-5", "A1 F>A 5-10"]
 }
 
+test "a fire draws an engine that was confirmed in that very minute" {
+  moves = outcome([
+    "fire F needs 1 pumper at 5 past A from 0 to 20",
+    "fire G needs 1 pumper at 5 past A from 26 to 40",
+  ]).moves
+  expect moves == ["A1 A>F 0-5", "A1 F>A 20-25", "A1 A>G 26-31", "A1 G>A 40-45"]
+}
+
 test "a fire goes round a link that's down" {
   moves = outcome([
     "fire F needs 2 pumper at 5 past A from 0 to 100",
@@ -158,6 +166,18 @@ test "a covering engine answers the next fire, and then takes up its cover again
   second = "fire G needs 1 pumper at 2 past A from 40 to 60"
   expect outcome([fire_at_a, second, "engine B2 pumper at B"]).moves[2..4]
     == ["B1 A>G 40-42", "B1 G>A 60-62"]
+}
+
+// B2 is confirmed at A in minute 12, and is spare by then.
+test "a borrowed crew isn't sent home while its center's fire is waiting for it" {
+  moves = outcome([
+    "type brush",
+    "engine B2 brush at B",
+    "district Scrub needs 1 pumper,brush at A",
+    "fire F needs 1 pumper at 1 past A from 0 to 5",
+    "fire G needs 1 brush at 2 past A from 5 to 100",
+  ]).moves
+  expect moves.first_where(move => move.contains(">G")) == "B2 A>G 12-14"
 }
 
 test "nobody is borrowed for a station whose own crew is nearly back" {
