@@ -1,6 +1,6 @@
 // Checks a run's moves against the rules in NOTES.md, slowly, and with none of the centers' code.
 import ./messages { Promise }
-import ./plan { District, Plan }
+import ./plan { District, Engine, Plan, Station }
 import ./simulation { History, Move, Place }
 
 pub fn check_history(plan: Plan, history: History) {
@@ -8,6 +8,7 @@ pub fn check_history(plan: Plan, history: History) {
   check_cover(plan, history)
   check_chains(plan, history)
   check_fires(plan, history)
+  check_nearest(plan, history)
   check_stand_downs(history)
   check_ending(plan, history)
 }
@@ -161,8 +162,8 @@ fn check_chains(plan: Plan, history: History) {
   }
 }
 
-fn asked(loan: Move) -> Int {
-  :ordered(Promise { asked: some(minute), .. }) = loan.reason else panic("a loan was asked for")
+fn asked(move: Move) -> Int {
+  :ordered(Promise { asked: some(minute), .. }) = move.reason else panic("it was asked for")
   minute
 }
 
@@ -208,6 +209,33 @@ fn check_fires(plan: Plan, history: History) {
     expect released.size == history.joined[fire.index].size
     expect released.all(move => move.left == fire.end)
   }
+}
+
+// A center may have stale news of others' engines, but not of its own. So when it asks for an
+// engine for a fire, any nearer one of its own that would do is going to a fire too.
+fn check_nearest(plan: Plan, history: History) {
+  drives = all_drives(plan)
+  for move in history.moves {
+    (:station(from), :fire(index)) = (move.from, move.to) else continue
+    fire = plan.fires[index]
+    to_fire = drives[fire.near.index]
+    for engine in plan.engines {
+      station = left_by_fires(history, engine, asked(move)) else continue
+      if station.center == fire.near.center and fire.need.kinds.has(engine.kind) {
+        expect to_fire[station.index] >= to_fire[from.index]
+      }
+    }
+  }
+}
+
+// The station where this engine counted in this minute, unless a fire then drew it.
+fn left_by_fires(history: History, engine: Engine, minute: Int) -> Station? {
+  latest = history.moves.last_where(
+    move => move.engine == engine
+      and (move.left < minute or (move.left == minute and move.to is :fire(_)))
+  ) else return engine.home
+  :station(station) = latest.to else return none
+  if try latest.confirmed <= minute { station } else { none }
 }
 
 // Each minute, each center sends each other one a bulletin. This counts those that meet an outage.
