@@ -40,6 +40,12 @@ pub fn News.hear(edit self, bulletin: Frozen<Bulletin>, now: Int) {
   @latest[bulletin.center] = Heard { bulletin, minute: now }
 }
 
+// Changes our copy of our last bulletin. The others hear of it in the next one.
+pub fn News.revise_own_offers(edit self, take offers: Map<Station, List<Offer>>) {
+  edit heard = @latest[@center] else return
+  heard.bulletin.edit_value(bulletin => { bulletin.offers = offers })
+}
+
 pub fn News.note_inbound(edit self, inbound: Inbound) {
   if @inbound.get(inbound.stay.engine) is some(known) and known.stay.trip >= inbound.stay.trip {
     return
