@@ -230,6 +230,32 @@ test "a gap gets the engine that can be there soonest, even by a chain" {
   expect routes([gap_at_a, aton_takes_pumpers, plan, "road A to D takes 6"])[0] == "D1 D>A"
 }
 
+// The quickest way to free C1 takes two more moves, E1 to D and D1 to C. With B1's, that's four.
+test "a quick chain that's too long doesn't hide a slower one that's short enough" {
+  plan = """
+    station E in East
+    station Far in East
+    road A to B takes 15
+    road B to C takes 15
+    road C to D takes 3
+    road D to E takes 3
+    road C to Far takes 12
+    engine B1 pumper at B
+    engine C1 pumper at C
+    engine D1 pumper at D
+    engine E1 brush at E
+    engine F1 pumper at Far
+    district Bton needs 1 pumper at B
+    district Cton needs 1 pumper at C
+    district Dton needs 1 pumper,brush at D
+    longest-move 15
+    """
+  expect routes([gap_at_a, aton_takes_pumpers, plan, "longest-chain 3"]).first_items(3)
+    == ["F1 Far>C", "C1 C>B", "B1 B>A"]
+  expect routes([gap_at_a, aton_takes_pumpers, plan, "longest-chain 4"]).first_items(4)
+    == ["E1 E>D", "D1 D>C", "C1 C>B", "B1 B>A"]
+}
+
 test "an engine that must wait for another's return is that much further away" {
   plan = """
     road A to B takes 3
