@@ -75,6 +75,37 @@ pub fn varied_plan(edit rng: random.Rng) -> Plan {
   plan
 }
 
+// A valley whose stations only reach the next, with a town at its foot that has the spare engines.
+// So a gap at its head takes a long chain, and there's a choice of them. A fire burns there from
+// minute 20 to 300.
+pub fn valley_plan(edit rng: random.Rng) -> Plan {
+  center_count = rng.between(1, 3)
+  foot = rng.between(1, 3)
+  var lines: List<Text> = ["type t0", "type t1", "type t2", "longest-move 15"]
+  for center in 0..center_count { lines.push("center c{center}") }
+  for station in 0..foot + 7 {
+    is_in_town = station > foot
+    kind = if is_in_town { rng.below(3) } else { 0 }
+    lines.push("station s{station} in c{rng.below(center_count)}")
+    lines.push("engine e{station} t{kind} at s{station}")
+    if not is_in_town {
+      lines.push("district d{station} needs 1 t0 at s{station}")
+      if station > 0 { lines.push("road s{station} to s{station - 1} takes 15") }
+      continue
+    }
+
+    if rng.chance(0.5) {
+      lines.push("district d{station} needs 1 t{kind},t{(kind + 1) % 3} at s{station}")
+    }
+
+    minutes = one_of(edit rng, [1, 2, 3, 12])
+    lines.push("road s{station} to s{rng.between(foot, station - 1)} takes {minutes}")
+  }
+
+  lines.push("fire f needs 1 t0 at 5 past s0 from 20 to 300")
+  plan_file.parse(lines.join("\n"))
+}
+
 fn listed(prefix: Str, numbers: [Int]) -> Text {
   numbers.map(number => "{prefix}{number}").join(",")
 }

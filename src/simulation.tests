@@ -352,6 +352,17 @@ test "while fires burn on, every gap that a chain could fill gets filled" (seed:
   check_long_fires(seed)
 }
 
+test "a gap is filled if any chain within the limit could fill it, whatever the limit" {
+  for seed in 0..200 {
+    var rng = random.new(seed)
+    var parsed = random_plans.valley_plan(edit rng)
+    for limit in 1..=6 {
+      parsed.longest_chain = limit
+      lull.check_lull(parsed, run(parsed, Faults {}, seed), 200, 300)
+    }
+  }
+}
+
 test "a request that's still in the post at the end doesn't make a crew count as away" {
   lines = ["type brush", "engine B brush at B", "fire F needs 1 brush at 5 past A from 0 to 20"]
   expect outcome(lines, Faults { delay: 1_000_000 }) == Outcome { moves: [], gaps: [] }
