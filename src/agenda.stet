@@ -1,6 +1,6 @@
 // Decides what a center asks for in one minute, and which requests it means to grant. This only
 // proposes: center.stet decides whether an engine may go.
-import ./messages { Cover, Job, Offer, Request, Terms }
+import ./messages { Chain, Cover, Job, Offer, Request, Terms }
 import ./plan { District, Engine, Fire, Station }
 import ./roster { Stay }
 import ./situation { Choice, Situation }
@@ -213,8 +213,17 @@ fn Agenda.terms(self, situation: Situation, stay: Stay) -> Terms {
   }
 
   dependents = @dependents(situation, stay)
-  if dependents.is_empty() { return :available(situation.minutes_until_spare(stay), 1) }
+  if dependents.is_empty() {
+    return :available([Chain { wait: situation.minutes_until_spare(stay), moves: 1 }])
+  }
+
+  // Whoever wants the engine may have too few moves left for the quickest chain.
   choices = situation.choices(dependents, stay.station)
-  relief = @best(choices, @longest_chain - 1) else return :fires_only
-  :available(relief.minutes, relief.moves + 1)
+  var chains = List<Chain>(), most_moves: Int = @longest_chain - 1
+  while @best(choices, most_moves) is some(relief) {
+    chains.push(Chain { wait: relief.minutes, moves: relief.moves + 1 })
+    most_moves = relief.moves - 1
+  }
+
+  if chains.is_empty() { :fires_only } else { :available(chains) }
 }

@@ -23,10 +23,13 @@ pub type Job =
 // The length of a chain, which counts the engine at its head.
 pub type Moves = Int where it >= 1
 
+// A way to free an engine, so that it could leave in `wait` minutes as the last of these moves.
+pub data Chain { wait: Int, moves: Moves }
+
 // On what terms an engine can be had for cover. Any engine that's on offer can be had for a fire.
 pub type Terms =
-  | available(wait: Int, moves: Moves)  // it could leave in `wait` minutes, as the last move
-  | held_for(Station)                   // it's waiting for its relief, and isn't promised yet
+  | available(List<Chain>)  // the quickest chain, and then each that's slower but shorter
+  | held_for(Station)       // it's waiting for its relief, and isn't promised yet
   | fires_only
 
 pub data Offer { stay: Stay, terms: Terms }

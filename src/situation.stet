@@ -55,26 +55,29 @@ pub fn Situation.choices(self, districts: [District], station: Station) -> List<
         district => district.is_served_by(engine, station)
           and not district.is_served_by(engine, from)
       )
-      if would_help and @choice(offer, station, drive) is some(choice) { choices.push(choice) }
+      if would_help { @add_choices(edit choices, offer, station, drive) }
     }
   }
 
   choices
 }
 
-fn Situation.choice(self, offer: Offer, station: Station, drive: Int) -> Choice? {
+fn Situation.add_choices(
+  self,
+  edit choices: List<Choice>,
+  offer: Offer,
+  station: Station,
+  drive: Int,
+) {
   stay = offer.stay
   asked = @news.own_requests().first_where(request => asks_for(request, stay, station))?.asked
   match offer.terms {
-    :available(wait, moves) => Choice { stay, station, minutes: wait + drive, moves, asked }
-    :held_for(holder) if holder == station and asked is not none => Choice {
-      stay,
-      station,
-      minutes: drive,
-      moves: 1,
-      asked,
+    :available(chains) => for chain in chains {
+      choices.push(Choice { stay, station, minutes: chain.wait + drive, moves: chain.moves, asked })
     }
-    :held_for(_) | :fires_only => none
+    :held_for(holder) if holder == station and asked is not none =>
+      choices.push(Choice { stay, station, minutes: drive, moves: 1, asked })
+    :held_for(_) | :fires_only => {}
   }
 }
 
