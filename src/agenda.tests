@@ -51,6 +51,19 @@ test "it asks another center for them in that order too" {
   expect shifts([stations, bton, aton, two_fires])[0] == "S1 S>B 11"
 }
 
+// North asks for S1 at minute 10, and hasn't heard the answer when it needs another engine at 11.
+const second_spare: Str = """
+  station T in South
+  road T to S takes 15
+  engine T1 pumper at T
+  """
+
+test "a new gap doesn't take over the engine that has been asked for another" {
+  fires = two_fires.replace("past A from 10", "past A from 11")
+  expect shifts([hub("North", "North", "South"), second_spare, aton, bton, fires])[..2]
+    == ["S1 S>B 11", "T1 T>A 12"]
+}
+
 test "a center sees to its own gap before another center's" {
   fires = two_fires.replace("past A from 10", "past A from 11")
   expect shifts([hub("North", "South", "North"), bton, aton, fires])[0] == "S1 S>A 11"

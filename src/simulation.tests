@@ -123,6 +123,20 @@ test "when a promise is only late, the second request is withdrawn" {
   expect moves == ["A1 A>F 0-5", "B1 B>F 1-16", "A1 F>A 100-105", "B1 F>B 100-115"]
 }
 
+// F and G ask for B1 and C1. Then H takes B1, so F has to ask again before C1's promise is heard.
+test "a fire doesn't take over the engine that has been asked for another" {
+  moves = outcome([
+    "station D in East",
+    "road C to D takes 10",
+    "engine D1 pumper at D",
+    "district Dton needs 1 pumper at D",
+    "fire F needs 2 pumper at 5 past A from 10 to 100",
+    "fire G needs 1 pumper at 5 past A from 10 to 100",
+    "fire H needs 1 pumper at 5 past B from 10 to 100",
+  ]).moves
+  expect moves[..4] == ["A1 A>F 10-15", "B1 B>H 10-15", "C1 C>G 11-36", "D1 D>F 12-47"]
+}
+
 test "an engine whose arrival is never heard never counts" {
   expect outcome(["fire F needs 1 pumper at 5 past A from 0 to 20"], Faults { loss: 100 })
     == Outcome {
