@@ -308,6 +308,16 @@ test "over perfect links, the only messages lost are those that an outage cuts" 
   expect history.traffic.lost == audit.bulletins_cut(parsed, history.minutes)
 }
 
+test "while no message is lost, no fire or gap is sent more engines than it needs" {
+  for seed in 0..200 {
+    var rng = random.new(seed)
+    parsed = random_plans.rush_plan(edit rng)
+    history = run(parsed, Faults { repeats: 20, delay: rng.between(1, 4) }, seed)
+    while_burning = history.moves.filter(move => move.left < 500)
+    expect while_burning.all(move => move.to is :fire(_) or audit.is_loan(move))
+  }
+}
+
 test "random plans that once ended in deadlock" {
   check_random_run(each(429, 5490, 12227, 17852, 19817, 25579, 28271, 28901))
 }
