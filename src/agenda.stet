@@ -44,9 +44,8 @@ pub fn Agenda.new(situation: Situation) -> Agenda {
     longest_chain: min(situation.plan.longest_chain, situation.plan.engines.size),
   }
 
-  for fire, promised in situation.news.fires {
-    agenda.ask_for_fire(situation, situation.plan.fires[fire], promised.size)
-  }
+  agenda.renew_for_fires(situation)
+  for fire, _ in situation.news.fires { agenda.ask_for_fire(situation, situation.plan.fires[fire]) }
 
   incoming = situation.news.requests_from_others(situation.now)
   for request in agenda.requests + incoming {
@@ -99,21 +98,28 @@ fn Agenda.has_asked_for(self, engine: Engine) -> Bool {
   @requests.any(request => request.stay.engine == engine)
 }
 
-// Asks for the nearest engines of the right types. An earlier request stands for as long as its
-// engine is on offer, since that engine may be on its way already.
-fn Agenda.ask_for_fire(edit self, situation: Situation, fire: Fire, promised: Size) {
-  var missing = fire.need.count - promised
-  job = Job.fire(fire.index)
+// How many more engines we should ask for, for one of our fires.
+fn Agenda.missing_at(self, situation: Situation, fire: Size) -> Int {
+  promised = situation.news.fires.get(fire) else return 0
+  asked_for = @requests.count(request => request.job == :fire(fire))
+  situation.plan.fires[fire].need.count - promised.size - asked_for
+}
+
+// An earlier request stands for as long as its engine is on offer, since that engine may be on its
+// way already. So these come before any fire's new requests.
+fn Agenda.renew_for_fires(edit self, situation: Situation) {
   for request in situation.news.own_requests() {
-    if missing > 0
-        and request.job == job
-        and situation.terms_of(request.stay) is not none
-        and not @has_asked_for(request.stay.engine) {
+    :fire(fire) = request.job else continue
+    if @missing_at(situation, fire) > 0 and situation.terms_of(request.stay) is not none {
       @requests.push(request)
-      missing -= 1
     }
   }
+}
 
+// Asks for the nearest engines of the right types.
+fn Agenda.ask_for_fire(edit self, situation: Situation, fire: Fire) {
+  var missing = @missing_at(situation, fire.index)
+  job = Job.fire(fire.index)
   for station, _ in situation.times.to_fire(fire) {
     for offer in situation.news.offers_at(station, situation.now) {
       if missing <= 0 { return }

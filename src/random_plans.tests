@@ -107,15 +107,21 @@ pub fn valley_plan(edit rng: random.Rng) -> Plan {
 }
 
 // Many fires break out within a few minutes, and burn until minute 500. Each district has a station
-// to itself and there are no chains, so an engine that's needed once is needed until then.
-pub fn rush_plan(edit rng: random.Rng) -> Plan {
+// to itself and there are no chains, so an engine that's needed once is needed until then. Fires
+// need pumpers, and `spare_kind` is the type of the engines that no district holds back.
+pub fn rush_plan(edit rng: random.Rng, spare_kind: Str) -> Plan {
   center_count = rng.between(2, 3)
-  var lines: List<Text> = ["type t", "longest-chain 1"]
+  var lines: List<Text> = ["type pumper", "type light", "longest-chain 1"]
   for center in 0..center_count { lines.push("center c{center}") }
   for station in 0..16 {
     lines.push("station s{station} in c{rng.below(center_count)}")
-    lines.push("engine e{station} t at s{station}")
-    if rng.chance(0.4) { lines.push("district d{station} needs 1 t at s{station}") }
+    if rng.chance(0.4) {
+      lines.push("engine e{station} pumper at s{station}")
+      lines.push("district d{station} needs 1 pumper,light at s{station}")
+    } else {
+      lines.push("engine e{station} {spare_kind} at s{station}")
+    }
+
     if station > 0 {
       lines.push("road s{station} to s{rng.below(station)} takes {rng.between(1, 10)}")
     }
@@ -123,7 +129,8 @@ pub fn rush_plan(edit rng: random.Rng) -> Plan {
 
   for fire in 0..6 {
     place = "5 past s{rng.below(16)}"
-    lines.push("fire f{fire} needs {rng.between(1, 2)} t at {place} from {rng.below(6)} to 500")
+    need = "{rng.between(1, 2)} pumper"
+    lines.push("fire f{fire} needs {need} at {place} from {rng.below(6)} to 500")
   }
 
   plan_file.parse(lines.join("\n"))

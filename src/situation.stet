@@ -70,7 +70,11 @@ fn Situation.add_choices(
   drive: Int,
 ) {
   stay = offer.stay
-  asked = @news.own_requests().first_where(request => asks_for(request, stay, station))?.asked
+  earlier = @news.own_requests().first_where(request => request.stay == stay)
+
+  // An engine that we've asked for somewhere else may be on its way there already.
+  if earlier is some(request) and not is_for_station(request, station) { return }
+  asked = earlier?.asked
   match offer.terms {
     :available(chains) => for chain in chains {
       choices.push(Choice { stay, station, minutes: chain.wait + drive, moves: chain.moves, asked })
@@ -81,8 +85,8 @@ fn Situation.add_choices(
   }
 }
 
-fn asks_for(request: Request, stay: Stay, station: Station) -> Bool {
-  request.stay == stay and request.job is :cover(cover) and cover.station == station
+fn is_for_station(request: Request, station: Station) -> Bool {
+  request.job is :cover(cover) and cover.station == station
 }
 
 // Whether we were holding the engine for this request a minute ago.
