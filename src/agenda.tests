@@ -401,3 +401,78 @@ test "a chain isn't begun with an engine that one of its later links relies on" 
     """
   expect shifts([plan]) == []
 }
+
+// The second fire's crews come home one by one, so the offers along the row come and go. Once a
+// request has been dropped, each center drops its own just as the next one agrees to it.
+test "a chain isn't begun again and again after its offers have wavered" {
+  plan = """
+    type pumper
+    center One
+    center Two
+    center Three
+    center Four
+    station A in One
+    station B in Two
+    station C in Three
+    station D in Three
+    station E in Four
+    road A to B takes 8
+    road B to C takes 15
+    road C to D takes 11
+    road D to E takes 14
+    engine A1 pumper at A
+    engine B1 pumper at B
+    engine C1 pumper at C
+    engine D1 pumper at D
+    engine E1 pumper at E
+    engine E2 pumper at E
+    district Aton needs 1 pumper at A
+    district Bton needs 1 pumper at B
+    district Dton needs 1 pumper at D
+    district Cton needs 1 pumper at C
+    district Eton needs 1 pumper at E
+    longest-move 15
+    longest-chain 5
+    fire F needs 1 pumper at 18 past A from 41 to 900
+    fire G needs 2 pumper at 10 past A from 52 to 152
+    """
+  expect routes([plan])[4..8] == ["E2 E>D", "D1 D>C", "C1 C>B", "B1 B>A"]
+}
+
+// M1 can go to Annex, or begin a chain that brings B1 to A. The offer of B1 comes after M1's, and
+// is spoiled once M1 is held for Annex.
+test "a center doesn't keep switching between two chains that need the same engine" {
+  plan = """
+    type pumper
+    type ladder
+    center West
+    center Middle
+    center East
+    station A in West
+    station Annex in West
+    station B in West
+    station C in Middle
+    station M in East
+    station S in Middle
+    road A to B takes 10
+    road B to C takes 10
+    road C to M takes 8
+    road Annex to M takes 11
+    road S to M takes 9
+    engine A1 ladder at A
+    engine B1 pumper at B
+    engine C1 pumper at C
+    engine M1 pumper at M
+    engine S1 pumper at S
+    district Aton needs 1 ladder,pumper at A
+    district Wide needs 1 ladder,pumper at A,Annex
+    district Bton needs 1 pumper at B
+    district Cton needs 1 pumper at C
+    district Mton needs 1 pumper at M
+    longest-move 11
+    longest-chain 4
+    fire F needs 1 ladder at 5 past A from 50 to 900
+    fire G needs 1 pumper at 1 past S from 10 to 100
+    """
+  expect routes([plan])[..2] == ["S1 S>M", "M1 M>Annex"]
+}

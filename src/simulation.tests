@@ -422,6 +422,7 @@ test "a crew that's still giving cover when the run is stopped isn't back" {
 
 const shuttle: Str = embed "../examples/shuttle.plan"
 
-test "the rules hold even while a chain is begun again and again, and never finished" {
-  _ = audited_run(plan_file.parse(shuttle), Faults {}, 1)
+test "the chain in examples/shuttle.plan is finished" {
+  parsed = plan_file.parse(shuttle)
+  lull.check_lull(parsed, audited_run(parsed, Faults {}, 1), 300, 400)
 }
