@@ -136,6 +136,32 @@ pub fn rush_plan(edit rng: random.Rng, spare_kind: Str) -> Plan {
   plan_file.parse(lines.join("\n"))
 }
 
+// A row of stations with two spare engines at its far end, so that chains cross several centers.
+// One fire burns until minute 500. The other's crews come home, which makes offers come and go.
+pub fn row_plan(edit rng: random.Rng) -> Plan {
+  center_count = rng.between(3, 5)
+  centers = List.filled_by(rng.between(4, 7), _ => rng.below(center_count))
+  var lines: List<Text> = ["type t", "longest-move 15", "longest-chain {rng.between(3, 8)}"]
+  for center in 0..center_count { lines.push("center c{center}") }
+  for station, center in centers {
+    lines.push("station s{station} in c{center}")
+    lines.push("engine e{station} t at s{station}")
+    lines.push("district d{station} needs 1 t at s{station}")
+    if station == 0 { continue }
+    lines.push("road s{station} to s{station - 1} takes {rng.between(6, 15)}")
+    other = rng.below(station)
+    if centers[other] == center {
+      lines.push("district w{station} needs {rng.between(1, 2)} t at s{other},s{station}")
+    }
+  }
+
+  for spare in 0..2 { lines.push("engine spare{spare} t at s{centers.size - 1}") }
+  lines.push("fire long needs 1 t at 5 past s{rng.below(2)} from {rng.below(40)} to 500")
+  place = "{rng.between(1, 20)} past s{rng.below(centers.size)}"
+  lines.push("fire brief needs {rng.between(1, 3)} t at {place} from {rng.below(40)} to 100")
+  plan_file.parse(lines.join("\n"))
+}
+
 fn listed(prefix: Str, numbers: [Int]) -> Text {
   numbers.map(number => "{prefix}{number}").join(",")
 }

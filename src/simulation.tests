@@ -394,6 +394,16 @@ test "a gap is filled if any chain within the limit could fill it, whatever the 
   }
 }
 
+// The links are perfect, since a lost or late message would break a cycle by luck.
+test "centers settle on a chain, and finish it" {
+  set_time_limit(120s)
+  for seed in 0..2000 {
+    var rng = random.new(seed)
+    parsed = random_plans.row_plan(edit rng)
+    lull.check_lull(parsed, run(parsed, Faults {}, seed), 400, 500)
+  }
+}
+
 test "a request that's still in the post at the end doesn't make a crew count as away" {
   lines = ["type brush", "engine B brush at B", "fire F needs 1 brush at 5 past A from 0 to 20"]
   expect outcome(lines, Faults { delay: 1_000_000 }) == Outcome { moves: [], gaps: [] }
