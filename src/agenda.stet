@@ -54,6 +54,7 @@ pub fn Agenda.new(situation: Situation) -> Agenda {
     }
   }
 
+  agenda.renew_for_gaps(situation)
   for district in situation.roster.required { agenda.ask_for_cover(situation, district) }
 
   // A chain that has begun keeps its engine.
@@ -129,6 +130,20 @@ fn Agenda.ask_for_fire(edit self, situation: Situation, fire: Fire) {
         missing -= 1
       }
     }
+  }
+}
+
+// The oldest requests come first. A newer one that would serve the same district may need an engine
+// from the older one's chain, and if it could displace it, the two would take turns for ever.
+fn Agenda.renew_for_gaps(edit self, situation: Situation) {
+  moves = @longest_chain
+  for request in situation.news.own_requests() {
+    :cover(cover) = request.job else continue
+    district = situation.plan.districts[cover.district]
+    if cover.relieves is not none or not @is_short(district) { continue }
+    choices = situation.choices([district], cover.station)
+    choice = @best(choices.filter(choice => choice.stay == request.stay), moves) else continue
+    @ask(situation, choice, Cover { ..cover, moves })
   }
 }
 

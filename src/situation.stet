@@ -79,7 +79,9 @@ fn Situation.add_choices(
     :available(chains) => for chain in chains {
       choices.push(Choice { stay, station, minutes: chain.wait + drive, moves: chain.moves, asked })
     }
-    :held_for(holder) if holder == station and asked is not none =>
+    // This holds even if we've dropped the request. Otherwise the centers along a chain could each
+    // keep dropping theirs, just as the next one agreed to it.
+    :held_for(holder) if holder == station =>
       choices.push(Choice { stay, station, minutes: drive, moves: 1, asked })
     :held_for(_) | :fires_only => {}
   }
