@@ -476,3 +476,36 @@ test "a center doesn't keep switching between two chains that need the same engi
     """
   expect routes([plan])[..2] == ["S1 S>M", "M1 M>Annex"]
 }
+
+// Once B1 is held, Towers relies on D1. E1 is on offer to relieve it, but only if D1 relieves E1.
+test "an engine that needs a relief doesn't leave before one is promised" {
+  plan = """
+    type pumper
+    type brush
+    center West
+    center East
+    station A in East
+    station B in West
+    station C in West
+    station D in West
+    station E in East
+    road A to B takes 10
+    road B to C takes 10
+    road C to D takes 10
+    road D to E takes 10
+    engine A1 pumper at A
+    engine B1 pumper at B
+    engine C1 brush at C
+    engine D1 pumper at D
+    engine E1 pumper at E
+    district Aton needs 1 pumper at A
+    district Bton needs 1 pumper,brush at B
+    district Cton needs 1 pumper,brush at C
+    district Eton needs 1 pumper at E
+    district Towers needs 1 pumper at B,D
+    longest-move 10
+    longest-chain 5
+    fire F needs 1 pumper at 5 past A from 10 to 100
+    """
+  expect shifts([plan]) == []
+}
