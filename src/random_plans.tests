@@ -162,6 +162,32 @@ pub fn row_plan(edit rng: random.Rng) -> Plan {
   plan_file.parse(lines.join("\n"))
 }
 
+// A row of stations with one engine that may be spare. It shares a district with a station nearer
+// the fire, which may not take that station's relief. The fire burns until minute 300.
+pub fn overlap_plan(edit rng: random.Rng) -> Plan {
+  centers = List.filled_by(rng.between(5, 6), station => min(station, one_of(edit rng, [0, 1, 1])))
+  spare = rng.between(2, centers.size - 1)
+  var lines: List<Text> = ["type t0", "type t1", "center c0", "center c1"]
+  for station, center in centers {
+    kind = rng.below(3) / 2
+    lines.push("station s{station} in c{center}")
+    lines.push("engine e{station} t{kind} at s{station}")
+    if station == 0 { continue }
+    lines.push("road s{station} to s{station - 1} takes {rng.between(4, 12)}")
+    other = rng.below(station)
+    if station != spare {
+      lines.push("district d{station} needs 1 t0,t1 at s{station}")
+    } else if centers[other] == center {
+      lines.push("district wide needs 1 t{kind} at s{other},s{station}")
+    }
+  }
+
+  lines.push("district d0 needs 1 t0,t1 at s0")
+  lines.push("longest-move 13\nlongest-chain 6")
+  lines.push("fire f needs 1 t0,t1 at 5 past s0 from 20 to 300")
+  plan_file.parse(lines.join("\n"))
+}
+
 fn listed(prefix: Str, numbers: [Int]) -> Text {
   numbers.map(number => "{prefix}{number}").join(",")
 }

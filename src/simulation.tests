@@ -404,6 +404,16 @@ test "centers settle on a chain, and finish it" {
   }
 }
 
+// This doesn't ask that the gap is filled. See the known limit in README.md.
+test "nobody drives to and fro for a chain that can't be finished" {
+  set_time_limit(120s)
+  for seed in 0..2000 {
+    var rng = random.new(seed)
+    history = run(random_plans.overlap_plan(edit rng), Faults {}, seed)
+    expect not history.moves.any(move => 200 <= move.left < 300)
+  }
+}
+
 test "a request that's still in the post at the end doesn't make a crew count as away" {
   lines = ["type brush", "engine B brush at B", "fire F needs 1 brush at 5 past A from 0 to 20"]
   expect outcome(lines, Faults { delay: 1_000_000 }) == Outcome { moves: [], gaps: [] }
