@@ -82,6 +82,11 @@ pub fn Agenda.count_on(edit self, arrived: Stay) { @outlook.push_unique(arrived)
 // Stops counting on an engine that's leaving.
 pub fn Agenda.leave_out(edit self, leaving: Stay) { @outlook.retain(stay => stay != leaving) }
 
+// Whether we've asked for a relief for this engine, and nobody has promised one yet.
+pub fn Agenda.awaits_relief(self, engine: Engine) -> Bool {
+  @requests.any(request => request.job is :cover(cover) and cover.relieves == engine)
+}
+
 fn Agenda.sure_of(self, district: District) -> Int {
   @outlook.count(stay => district.is_served_by(stay.engine, stay.station))
 }

@@ -116,8 +116,12 @@ pub fn Center.next_order(edit self, now: Int) -> Promise? {
   promise
 }
 
+// The roster may be able to spare an engine only because another, which is held, hasn't left yet.
 fn Center.next_grant(self, now: Int) -> Promise? {
-  request = try @agenda.accepted.first_where(request => @may_send(request.stay, request.job))
+  request = try @agenda.accepted.first_where(
+    request => @may_send(request.stay, request.job)
+      and not @agenda.awaits_relief(request.stay.engine)
+  )
   @promise(request.stay, request.job, request.asked, now)
 }
 
