@@ -243,6 +243,20 @@ test "a gap gets the engine that can be there soonest, even by a chain" {
   expect routes([gap_at_a, aton_takes_pumpers, plan, "road A to D takes 6"])[0] == "D1 D>A"
 }
 
+test "a gap in the first minute gets the soonest engine too" {
+  plan = """
+    road A to B takes 3
+    road B to C takes 3
+    road A to D takes 30
+    engine B1 pumper at B
+    engine C1 brush at C
+    engine D1 pumper at D
+    district Bton needs 1 pumper,brush at B
+    """
+  expect shifts([gap_at_a.replace("from 10", "from 0"), aton_takes_pumpers, plan])[..2]
+    == ["C1 C>B 1", "B1 B>A 5"]
+}
+
 // The quickest way to free C1 takes two more moves, E1 to D and D1 to C. With B1's, that's four.
 test "a quick chain that's too long doesn't hide a slower one that's short enough" {
   plan = """
