@@ -325,6 +325,25 @@ test "while no message is lost, no fire or gap is sent more engines than it need
   }
 }
 
+// Each move, with its times counted from `start`.
+fn moves_from(parsed: Plan, start: Int) -> List<(Engine, Place, Int)> {
+  var shifted = copy parsed
+  for edit fire in shifted.fires {
+    fire.start += start
+    fire.end += start
+  }
+
+  run(shifted, Faults {}, 1).moves.map(move => (move.engine, move.to, move.left - start))
+}
+
+test "over perfect links, the same fires get the same moves whenever they begin" {
+  for seed in 0..200 {
+    var rng = random.new(seed)
+    parsed = random_plans.row_plan(edit rng)
+    expect moves_from(parsed, 0) == moves_from(parsed, 50)
+  }
+}
+
 test "random plans that once ended in deadlock" {
   check_random_run(each(429, 5490, 12227, 17852, 19817, 25579, 28271, 28901))
 }
