@@ -39,9 +39,9 @@ pub fn Agenda.new(situation: Situation) -> Agenda {
   arriving = situation.due_soon().map(inbound => inbound.stay)
   var agenda = Agenda {
     outlook: situation.roster.standing.values() + arriving,
-    // No chain can use more engines than there are, and a ring of requests lasts until it has used
-    // up its moves.
-    longest_chain: min(situation.plan.longest_chain, situation.plan.engines.size),
+    // A ring of requests lasts until it has used up its moves, so it's given no more than can be
+    // real.
+    longest_chain: situation.plan.most_moves(),
   }
 
   agenda.renew_for_fires(situation)

@@ -59,3 +59,6 @@ pub data Plan {
   longest_move: Minutes = 30,  // the longest drive that an engine makes to give cover
   longest_chain: Size = 3,     // the most engines that shift to fill one gap
 }
+
+// No chain can use more engines than there are, whatever the limit.
+pub fn Plan.most_moves(self) -> Size { min(@longest_chain, @engines.size) }

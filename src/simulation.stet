@@ -68,19 +68,24 @@ pub fn run(plan: Plan, faults: Faults, seed: Int) -> History {
   }
 }
 
-// Just before minute 0, every crew has reported and every center has heard from the others.
+// Before minute 0, every crew has reported, and the centers have swapped bulletins until their
+// offers have settled. That takes a minute for each move of a chain.
 fn Simulation.new(entered: Plan, faults: Faults, seed: Int) -> Simulation {
   plan = Frozen.of(entered)
   times = Frozen.of(TravelTimes.new(entered))
   var region = Region.new(plan, times)
+  start = -max(1, entered.most_moves())
   for engine in plan.engines {
-    region.deliver(engine.home.center, :arrived(Stay { engine, station: engine.home, trip: 0 }), -1)
+    stay = Stay { engine, station: engine.home, trip: 0 }
+    region.deliver(engine.home.center, :arrived(stay), start)
   }
 
-  for from in 0..region.centers.size {
-    region.decide(from, -1)
-    bulletin = region.publish(from, -1)
-    for to in 0..region.centers.size { region.deliver(to, :bulletin(bulletin), -1) }
+  for now in start..0 {
+    for from in 0..region.centers.size {
+      region.decide(from, now)
+      bulletin = region.publish(from, now)
+      for to in 0..region.centers.size { region.deliver(to, :bulletin(bulletin), now) }
+    }
   }
 
   history = History { gaps: plan.districts.map(_ => Gaps.new()), joined: plan.fires.map(_ => []) }
