@@ -312,6 +312,22 @@ test "a gap gets an engine that was confirmed in that very minute" {
   expect shifts([gap_at_a, aton_takes_pumpers, plan])[0] == "P1 Annex>A 10"
 }
 
+// B1 covers Annex, and P1 is confirmed back there at minute 30, just as Aton's gap opens.
+test "an engine that's just back frees the crew that covered for it, before it's lent itself" {
+  plan = """
+    station Annex in West
+    road A to Annex takes 2
+    road Annex to B takes 5
+    engine P1 brush at Annex
+    engine B1 pumper at B
+    district Outskirts needs 1 pumper,brush at Annex
+    district Aton needs 1 ladder,brush at A
+    fire G needs 1 brush at 4 past Annex from 0 to 25
+    """
+  expect shifts([gap_at_a.replace("from 10", "from 30"), plan])[..2]
+    == ["B1 B>Annex 1", "B1 Annex>B 30"]
+}
+
 test "a district with two stations is covered at whichever can be reached sooner" {
   plan = """
     station Annex in West
