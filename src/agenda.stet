@@ -76,9 +76,6 @@ fn Agenda.accept(edit self, request: Request) {
   @accepted.push(request)
 }
 
-// Counts on an engine that has arrived, whether or not it was expected.
-pub fn Agenda.count_on(edit self, arrived: Stay) { @outlook.push_unique(arrived) }
-
 // Stops counting on an engine that's leaving.
 pub fn Agenda.leave_out(edit self, leaving: Stay) { @outlook.retain(stay => stay != leaving) }
 

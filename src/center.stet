@@ -59,7 +59,6 @@ pub fn Center.receive(edit self, message: Message, now: Int) {
     :arrived(stay) => if @roster.confirm(stay) {
       _ = @promises.swap_remove(stay.engine)
       @last_change = now
-      @agenda.count_on(stay)
     }
     :on_the_way(inbound) => @news.note_inbound(inbound)
     :fire_started(fire) => @news.fire_started(fire)
@@ -70,8 +69,7 @@ pub fn Center.receive(edit self, message: Message, now: Int) {
 pub fn Center.decide(edit self, now: Int) {
   // We choose among our own engines by our last offers, which lack any that we've just confirmed.
   if @last_change == now {
-    offers = @agenda.offers(@situation(now))
-    @news.revise_own_offers(offers)
+    for offer in @situation(now).offers_of_arrivals() { @news.add_own_offer(offer) }
   }
 
   @agenda = Agenda.new(@situation(now))

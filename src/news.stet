@@ -40,10 +40,12 @@ pub fn News.hear(edit self, bulletin: Frozen<Bulletin>, now: Int) {
   @latest[bulletin.center] = Heard { bulletin, minute: now }
 }
 
-// Changes our copy of our last bulletin. The others hear of it in the next one.
-pub fn News.revise_own_offers(edit self, take offers: Map<Station, List<Offer>>) {
+// Adds to our copy of our last bulletin. The others hear of it in the next one.
+pub fn News.add_own_offer(edit self, offer: Offer) {
   edit heard = @latest[@center] else return
-  heard.bulletin.edit_value(bulletin => { bulletin.offers = offers })
+  heard.bulletin.edit_value(
+    bulletin => bulletin.offers.get_or_insert(offer.stay.station, []).push(offer)
+  )
 }
 
 pub fn News.note_inbound(edit self, inbound: Inbound) {

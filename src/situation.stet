@@ -1,5 +1,5 @@
 // All that a center knows in one minute, and the questions that it asks of that.
-import ./messages { Inbound, Moves, Offer, Request, Terms }
+import ./messages { Chain, Inbound, Moves, Offer, Request, Terms }
 import ./news { News }
 import ./plan { District, Plan, Station }
 import ./roster { Roster, Stay }
@@ -38,6 +38,20 @@ pub fn Situation.minutes_until_spare(self, stay: Stay) -> Int {
 // The terms on which this engine was last offered, if it's on offer at all.
 pub fn Situation.terms_of(self, stay: Stay) -> Terms? {
   @news.offers_at(stay.station, @now).first_where(offer => offer.stay == stay)?.terms
+}
+
+// An offer of each engine that we've confirmed since our last bulletin. If a borrowed crew can now
+// be spared, it goes home before any of them is lent.
+pub fn Situation.offers_of_arrivals(self) -> List<Offer> {
+  stays = @roster.standing.values()
+  may_lend = stays.all(stay => stay.is_at_home() or not @roster.can_spare(stay))
+  stays.filter(stay => @terms_of(stay) is none).map(stay => {
+    is_spare = may_lend and @roster.can_spare(stay)
+    Offer {
+      stay,
+      terms: if is_spare { :available([Chain { wait: 0, moves: 1 }]) } else { :fires_only },
+    }
+  })
 }
 
 // An engine that could be at `station` in some minutes, by a chain of some moves. If we've asked
