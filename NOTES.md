@@ -12,7 +12,17 @@
   end up covering for each other, so that none can be spared for the drive home. Once the bulletins
   show every engine in the plan standing in a station, all borrowed crews are sent home regardless.
   A center's last bulletin serves for that even if it has since gone out of touch. The report marks
-  those moves, and counts the gaps that they leave.
+  those moves, and counts the gaps that they leave. So a deadlocked crew stays away while any fire
+  in the plan holds an engine, however distant. Centers could borrow a relief for the drive instead.
+- **Must a gap be filled whenever some chain could fill it?** It isn't always: see the known limit in
+  README.md. Curing that needs offers and requests to name every engine of their chain.
+- **May a relief stand at another of the district's stations?** It doesn't. One relief must come to
+  the held engine's own station, and serve every district that relies on that engine. So a gap stays
+  open if the only spare engine can reach the district, but not that station.
+- **Which of a center's fires gets a scarce engine?** There's no rule. Each fire in turn takes the
+  nearest that will do, even the only one of a type that the next fire needs. They go in the order
+  that they began, except that when one ends, the newest takes its turn. The alternatives are oldest
+  first, or a priority in the plan.
 
 ## Rules that must always hold
 1. An engine is promised to only one station or incident at a time.
@@ -30,7 +40,9 @@
 - Fires get engines before gaps do. A center serves its own fires before others', and its own
   gaps in the plan's order.
 - A new request for cover doesn't take an engine that's held for a chain which has begun.
-- A request stands while its engine can still be had, even if a nearer one turns up.
+- A request stands while its engine can still be had, even if a nearer one turns up or another of
+  the center's fires or gaps wants it. Only a fire may ask for an engine that a gap has asked for.
+  The gap then asks for another, and may get both.
 - A fire can draw any standing engine from any distance, even one that's borrowed or is held for a
   chain. An engine on the road is never diverted.
 - After a fire, a crew drives back to the station that it left, even if it was only borrowed there.
@@ -38,13 +50,17 @@
   attended turns back, as can happen when a promise is lost and a second engine is asked for.
 - A borrowed engine is never lent on.
 - An engine needs a relief if a district would rely on it once the engines that its center has
-  already agreed to send have gone.
+  already agreed to send have gone. It doesn't leave before that relief has been promised.
+- A center can send an engine out again in the minute that it confirms it. But a borrowed crew that
+  can then be spared goes home before that engine is lent.
 - A center doesn't borrow for a gap that an engine already on its way will fill within
   `longest-move` minutes.
-- A center that has been silent for more than 10 minutes is out of touch. Its offers and requests
-  lapse, but its promises stand.
+- A center is out of touch once no newer bulletin has come from it for more than 10 minutes, which a
+  long `--delay` can cause with nothing lost. Its offers and requests lapse, but its promises stand.
+- An outage loses the bulletins that are sent during it. Those sent earlier still arrive.
 - Crews' radio messages suffer the same loss and delay as the links, but not their outages. An order
   to a crew in its station is never lost.
-- The centers' clocks agree, and they don't crash. At minute 0, each knows where every engine is.
+- The centers' clocks agree, and they don't crash. At minute 0, each knows where every engine is,
+  and how soon it could be had.
 - A period such as `10-56` includes its first minute and not its last. A district is uncovered for a
   minute if its center counts too few engines at the end of that minute.

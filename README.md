@@ -69,10 +69,9 @@ src/agenda.stet. src/simulation.stet runs the centers over src/network.stet. NOT
 rules.
 
 **A known limit.** An offer says how long an engine's chain would be, but not which engines are in
-it. Where districts overlap, centers can therefore keep beginning a chain that they never finish. A
-gap that could have been filled then stays open, and a relief may drive to and fro until the fire is
-out. The rules below still hold. It happened in about 1 in 30,000 crowded random plans, and
-examples/shuttle.plan shows it.
+it. Where districts overlap and take different types, centers can therefore keep choosing a chain
+that can't be finished. A gap that another chain could have filled then stays open, and over bad
+links a relief may make wasted trips. The rules below still hold. examples/unfilled.plan shows it.
 
 ## What's proved, and what's tested
 These are proved for any plan, however messages are lost, repeated or reordered:
@@ -99,8 +98,12 @@ every delivery. They don't show that the centers get anything done, or that a ru
 The rest is only tested:
 - **Runs of random plans** over bad links are audited by separate code. It replays the moves, and
   checks their driving times, each chain's length, that each loan meets a gap or frees an engine,
-  which engines each fire keeps, which messages an outage cuts, and that every crew gets home. It
-  recounts each uncovered minute, and compares the printed report with what it found, row by row.
-  Another check searches for any gap that a chain could have filled while the fires burned on.
+  which engines each fire keeps, that no fire passes over a nearer engine of its own center's, which
+  messages an outage cuts, and that every crew gets home. It recounts each uncovered minute, and
+  compares the printed report with what it found, row by row.
+- **Other random plans** check that the centers get things done. While fires burn on, nobody drives
+  to and fro, and no gap is left that a chain could fill, apart from the limit above. While no
+  message is lost, no fire gets too many engines. The same fires get the same moves whenever they
+  begin.
 - **Worked examples** cover reading the plan, which engine a center chooses, who gets one that
   several want, when a request stands or lapses, and when a run ends.

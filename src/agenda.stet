@@ -39,8 +39,7 @@ pub fn Agenda.new(situation: Situation) -> Agenda {
   arriving = situation.due_soon().map(inbound => inbound.stay)
   var agenda = Agenda {
     outlook: situation.roster.standing.values() + arriving,
-    // A ring of requests lasts until it has used up its moves, so it's given no more than can be
-    // real.
+    // A ring of requests lasts until it has used up its moves, so a huge limit is cut down.
     longest_chain: situation.plan.most_moves(),
   }
 

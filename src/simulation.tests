@@ -459,9 +459,58 @@ test "a crew that's still giving cover when the run is stopped isn't back" {
     == Outcome { moves: ["A1 A>F 0--1", "B1 B>A 1-11"], gaps: ["Aton 0-12"], is_settled: false }
 }
 
-const shuttle: Str = embed "../examples/shuttle.plan"
+// East can ask for H1 for Outskirts, or G1 for Eton. Asking for either spoils the offer of the
+// other.
+const shuttle: Str = """
+  type pumper
+  center North
+  center South
+  center Middle
+  center Coast
+  center East
+  center West
+  station A in North
+  station C in Middle
+  station D in Coast
+  station E in East
+  station F in West
+  station G in South
+  station H in Middle
+  station I in Coast
+  station J in East
+  road A to C takes 15
+  road C to D takes 7
+  road D to E takes 12
+  road C to F takes 12
+  road E to G takes 8
+  road G to H takes 7
+  road H to I takes 7
+  road H to J takes 5
+  engine A1 pumper at A
+  engine C1 pumper at C
+  engine E1 pumper at E
+  engine F1 pumper at F
+  engine G1 pumper at G
+  engine H1 pumper at H
+  engine I1 pumper at I
+  engine I2 pumper at I
+  district Wide needs 2 pumper at C,H
+  district Eton needs 1 pumper at E
+  district Gton needs 1 pumper at G
+  district Iton needs 1 pumper at I
+  district Outskirts needs 1 pumper at J,E
+  longest-move 9
+  fire Brief needs 2 pumper at 13 past A from 19 to 116
+  fire Long needs 2 pumper at 5 past D from 51 to 400
+  """
 
-test "the chain in examples/shuttle.plan is finished" {
+test "a chain is finished though it spoils the offer of another" {
   parsed = plan_file.parse(shuttle)
   lull.check_lull(parsed, audited_run(parsed, Faults {}, 1), 300, 400)
+}
+
+const unfilled: Str = embed "../examples/unfilled.plan"
+
+test "the rules hold even while centers keep choosing a chain that can't be finished" {
+  _ = audited_run(plan_file.parse(unfilled), Faults {}, 1)
 }

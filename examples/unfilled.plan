@@ -1,0 +1,37 @@
+# Shows a known limit. Aton could be covered by moving E1 to D, D1 to C, C1 to B, and B1 to A. But
+# West keeps choosing D1 to relieve B1, since that looks quicker. D1 is a brush engine, so Towers
+# would then rely on E1, which D1 needs as its own relief. Aton stays empty until the fire is out.
+
+type pumper
+type brush
+
+center West
+center East
+
+station A in East
+station B in West
+station C in West
+station D in East
+station E in West
+
+road A to B takes 4
+road B to C takes 5
+road C to D takes 6
+road D to E takes 11
+
+engine A1 pumper at A
+engine B1 pumper at B
+engine C1 pumper at C
+engine D1 brush at D
+engine E1 pumper at E
+
+district Aton needs 1 pumper,brush at A
+district Bton needs 1 pumper,brush at B
+district Cton needs 1 pumper,brush at C
+district Dton needs 1 pumper,brush at D
+district Towers needs 1 pumper at B,E
+
+longest-move 13
+longest-chain 4
+
+fire Ridge needs 1 pumper at 5 past A from 20 to 300
