@@ -74,6 +74,16 @@ test "when two fires want one engine, one gets it and the other asks for the nex
   expect centers[0].take_turn(3).asks_for() == [2]
 }
 
+test "a fire doesn't wait on an old offer of an engine that has since come to our station" {
+  var centers = two_centers(county)
+  centers[0].receive(:fire_started(0), 1)
+  old_stay = centers[0].take_turn(1).requests[0].stay
+  oak = centers[0].plan.stations[0]
+  centers[0].receive(:arrived(Stay { ..old_stay, station: oak, trip: 1 }), 2)
+  answer = centers[0].take_turn(2)
+  expect answer.promised() == [(1, :fire(0))]
+}
+
 test "a withdrawn request isn't revived by a late copy" {
   var centers = two_centers(county)
   centers[0].receive(:fire_started(0), 1)

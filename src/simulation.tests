@@ -344,6 +344,8 @@ test "over perfect links, the same fires get the same moves whenever they begin"
   }
 }
 
+test "a random plan in which a fire once waited on an old offer" { check_varied_run(100226) }
+
 test "random plans that once ended in deadlock" {
   check_random_run(each(429, 5490, 12227, 17852, 19817, 25579, 28271, 28901))
 }
