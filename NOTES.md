@@ -14,8 +14,8 @@
   A center's last bulletin serves for that even if it has since gone out of touch. The report marks
   those moves, and counts the gaps that they leave. So a deadlocked crew stays away while any fire
   in the plan holds an engine, however distant. Centers could borrow a relief for the drive instead.
-- **Must a gap be filled whenever some chain could fill it?** It isn't always: see the known limit in
-  README.md. Curing that needs offers and requests to name every engine of their chain.
+- **Must a gap be filled whenever some chain could fill it?** It isn't always: see the known limit
+  in README.md. Curing that needs offers and requests to name every engine of their chain.
 - **May a relief stand at another of the district's stations?** It doesn't. One relief must come to
   the held engine's own station, and serve every district that relies on that engine. So a gap stays
   open if the only spare engine can reach the district, but not that station.

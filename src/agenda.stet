@@ -126,7 +126,9 @@ fn Agenda.ask_for_fire(edit self, situation: Situation, fire: Fire) {
     for offer in situation.news.offers_at(station, situation.now) {
       if missing <= 0 { return }
       engine = offer.stay.engine
-      if fire.need.kinds.has(engine.kind) and not @has_asked_for(engine) {
+      if fire.need.kinds.has(engine.kind)
+          and not @has_asked_for(engine)
+          and not situation.has_ended(offer.stay) {
         @requests.push(Request { stay: offer.stay, job, asked: situation.now })
         missing -= 1
       }

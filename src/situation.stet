@@ -35,8 +35,15 @@ pub fn Situation.minutes_until_spare(self, stay: Stay) -> Int {
   minutes
 }
 
+// Whether the engine has since been confirmed in one of our stations, whatever an old bulletin
+// says.
+pub fn Situation.has_ended(self, stay: Stay) -> Bool {
+  @roster.has_confirmed(stay.engine, stay.trip + 1)
+}
+
 // The terms on which this engine was last offered, if it's on offer at all.
 pub fn Situation.terms_of(self, stay: Stay) -> Terms? {
+  if @has_ended(stay) { return none }
   @news.offers_at(stay.station, @now).first_where(offer => offer.stay == stay)?.terms
 }
 
@@ -69,7 +76,9 @@ pub fn Situation.choices(self, districts: [District], station: Station) -> List<
         district => district.is_served_by(engine, station)
           and not district.is_served_by(engine, from)
       )
-      if would_help { @add_choices(edit choices, offer, station, drive) }
+      if would_help and not @has_ended(offer.stay) {
+        @add_choices(edit choices, offer, station, drive)
+      }
     }
   }
 
