@@ -9,6 +9,7 @@ pub fn check_history(plan: Plan, history: History) {
   check_chains(plan, history)
   check_fires(plan, history)
   check_nearest(plan, history)
+  check_queue(plan, history)
   check_stand_downs(history)
   check_ending(plan, history)
 }
@@ -224,6 +225,28 @@ fn check_nearest(plan: Plan, history: History) {
       if station.center == fire.near.center and fire.need.kinds.has(engine.kind) {
         expect to_fire[station.index] >= to_fire[from.index]
       }
+    }
+  }
+}
+
+// No fire gets an engine while one that's ahead of it is short, and could use that engine or a
+// nearer one. With several centers, the moves don't show which requests stood, so this only judges
+// one.
+fn check_queue(plan: Plan, history: History) {
+  if plan.names.centers.size > 1 { return }
+  drives = all_drives(plan)
+  for move in history.moves {
+    (:station(from), :fire(index)) = (move.from, move.to) else continue
+    for ahead in plan.fires {
+      if (ahead.start, ahead.index) >= (plan.fires[index].start, index) { continue }
+      if ahead.end <= move.left or not ahead.need.kinds.has(move.engine.kind) { continue }
+      drive = drives[ahead.near.index]
+      if drive[from.index] == no_way { continue }
+      sent = history.moves.filter(other => other.to == :fire(ahead.index))
+      expect sent.count(other => other.left <= move.left) == ahead.need.count
+      expect sent.all(
+        other => other.left < move.left or drive[locate(plan, other.from).0] <= drive[from.index]
+      )
     }
   }
 }
