@@ -19,10 +19,6 @@
 - **May a relief stand at another of the district's stations?** It doesn't. One relief must come to
   the held engine's own station, and serve every district that relies on that engine. So a gap stays
   open if the only spare engine can reach the district, but not that station.
-- **Which of a center's fires gets a scarce engine?** There's no rule. Each fire in turn takes the
-  nearest that will do, even the only one of a type that the next fire needs. They go in the order
-  that they began, except that when one ends, the newest takes its turn. The alternatives are oldest
-  first, or a priority in the plan.
 
 ## Rules that must always hold
 1. An engine is promised to only one station or incident at a time.

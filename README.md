@@ -56,8 +56,10 @@ it's used. Numbers are whole, and at most 1,000,000. Lists have commas and no sp
 No center sees the whole state. Each minute, each sends the others a bulletin with its offers,
 requests and promises, so the next bulletin makes up for a lost one.
 
-1. A fire's center requests the nearest engines. A center with a gap requests the engine that could
-   fill it soonest.
+1. A fire's center requests the nearest engines. Its waiting fires choose in the order that they
+   began, and those that began together in the plan's order, but a request that already stands is
+   kept. Each fire takes the nearest engine that will do, even the only one of a type that the next
+   needs. A center with a gap requests the engine that could fill it soonest.
 2. A center that can spare the engine promises it, and it leaves at once. If it can't, it holds the
    engine and requests a relief for it in the same way. That makes a chain.
 3. A crew radios its arrival until it's heard. Only then does its engine count, and only then can it

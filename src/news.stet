@@ -12,7 +12,7 @@ data Heard { bulletin: Frozen<Bulletin>, minute: Int }
 pub type News {
   center: Size,
   latest: List<Heard?>,
-  // our burning fires, and who's promised to each
+  // our burning fires, oldest first, and who's promised to each
   pub readonly fires: Map<Size, Set<Engine>> = Map(),
   // the latest trip of each engine to one of our stations, which may have ended
   pub readonly inbound: Map<Engine, Inbound> = Map(),
@@ -24,7 +24,7 @@ pub fn News.new(center: Size, center_count: Size) -> News {
 
 pub fn News.fire_started(edit self, fire: Size) { @fires[fire] = Set() }
 
-pub fn News.fire_ended(edit self, fire: Size) { _ = @fires.swap_remove(fire) }
+pub fn News.fire_ended(edit self, ended: Size) { @fires.retain((fire, _) => fire != ended) }
 
 pub fn News.hear(edit self, bulletin: Frozen<Bulletin>, now: Int) {
   if @latest[bulletin.center] is some(heard) and heard.bulletin.sent >= bulletin.sent { return }
