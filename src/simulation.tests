@@ -377,6 +377,21 @@ test "a crew that could never be spared goes home when all is quiet" {
   }
 }
 
+// Each of these fires has a crew leaving or being confirmed in East, as the deadlock forms.
+test "other fires in the same center don't delay the end of a deadlock" {
+  fires = List.filled_by(20, number => {
+    start = 95 + number
+    "engine L{number} ladder at C\nfire G{number} needs 1 ladder at 1 past C from {start} to {start + 5}"
+  })
+
+  expect outcome(deadlock + ["type ladder"] + fires).moves.has("D1 E>D 107-117")
+}
+
+test "a center with no part in a deadlock doesn't delay its end" {
+  outages = ["outage East West from 110 to 500", "outage East Middle from 100 to 400"]
+  expect outcome(deadlock + outages).moves.last() == "D1 E>D 107-117"
+}
+
 // The last engine is confirmed at minute 106. West is heard just after that, and Middle much later.
 test "a deadlock ends once each center has been heard from, even if they aren't all in touch" {
   outages = ["outage East West from 110 to 500", "outage East Middle from 100 to 400"]

@@ -76,3 +76,61 @@ test "fires that began together are served in the plan's order" {
   barn = "fire Barn needs 1 pumper at 5 past A from 10 to 200"
   expect report_of([one_engine, shed, barn]) == shed_served
 }
+
+const deadlock_and_distant_fire: Str = """
+  type pumper
+  type brush
+  center V
+  station X in V
+  station D in V
+  station E in V
+  station Z in V
+  road X to D takes 25
+  road D to E takes 10
+  road E to Z takes 90
+  engine X1 brush at X
+  engine D1 brush at D
+  engine E1 pumper at E
+  engine Z1 pumper at Z
+  district Scrub needs 1 brush at D,E
+  district Eton needs 1 pumper,brush at E
+  fire House needs 1 pumper at 5 past E from 10 to 100
+  fire Big needs 1 pumper at 5 past Z from 0 to 4000
+  """
+
+const deadlock_ended: Str = """
+  Moves
+  engine  from        to          asked  left  arrived  confirmed  purpose
+  Z1      Z           Big fire        0     0        5          -  fight the fire
+  E1      E           House fire     10    10       15          -  fight the fire
+  X1      X           D              10    10       35         36  cover Scrub, to free D1
+  D1      D           E              10    36       46         47  cover Eton
+  X1      D           X               -    47       72         73  return
+  E1      House fire  E               -   100      105        106  return
+  D1      E           D               -   107      117        118  return, to end a deadlock
+  Z1      Big fire    Z               -  4000     4005       4006  return
+
+  Borrowed crews
+  engine  home  lent to  left  back  minutes away
+  X1      X     D          10    73            63
+  D1      D     E          36   118            82
+
+  Fires
+  fire   burned  engines  first in  last in
+  House  10-100  1 of 1         15       15
+  Big    0-4000  1 of 1          5        5
+
+  Districts
+  district  center  required  minutes uncovered  when
+  Scrub     V       yes                      11  107-118
+  Eton      V       yes                      37  10-47
+
+  Required districts were uncovered for 48 minutes in all.
+  Messages: 82 sent, 0 lost, 0 repeated.
+  The run ended at minute 4006, with every crew at home.
+
+  """
+
+test "a distant fire doesn't keep a deadlocked crew from going home" {
+  expect report_of([deadlock_and_distant_fire]) == deadlock_ended
+}
