@@ -188,6 +188,59 @@ pub fn overlap_plan(edit rng: random.Rng) -> Plan {
   plan_file.parse(lines.join("\n"))
 }
 
+// A county whose districts overlap and take different types, with a spare engine or two. Its fires
+// begin by minute 60. One or two burn until minute 500, and the rest are out by 120.
+pub fn county_plan(edit rng: random.Rng) -> Plan {
+  center_count = rng.between(1, 3)
+  centers = List.filled_by(rng.between(4, 8), _ => rng.below(center_count))
+  var lines: List<Text> = ["type t0", "type t1", "longest-move {rng.between(10, 16)}"]
+  lines.push("longest-chain {one_of(edit rng, [2, 3, 3, 4, 4, 4, 6])}")
+  for center in 0..center_count { lines.push("center c{center}") }
+
+  var garages = List<List<Int>>()
+  for station, center in centers {
+    lines.push("station s{station} in c{center}")
+    kinds = List.filled_by(one_of(edit rng, [0, 1, 1, 1, 1, 1, 1, 2]), _ => rng.below(3) / 2)
+    for at, kind in kinds { lines.push("engine e{station}-{at} t{kind} at s{station}") }
+    garages.push(kinds)
+    if station == 0 { continue }
+    lines.push("road s{station} to s{station - 1} takes {rng.between(3, 12)}")
+    if rng.chance(0.2) {
+      lines.push("road s{station} to s{rng.below(station)} takes 10")
+    }
+  }
+
+  for district in 0..centers.size + rng.between(1, 3) {
+    is_wide = district >= centers.size
+    first = if is_wide { rng.below(centers.size) } else { district }
+    stations = List
+      .filled_by(centers.size, station => Int(station))
+      .filter(other => other == first or (is_wide and centers[other] == centers[first]))
+      .filter(other => other == first or rng.chance(0.5))
+    kinds: List<Int> = if rng.chance(if is_wide { 0.3 } else { 0.8 }) {
+      [0, 1]
+    } else {
+      [rng.below(3) / 2]
+    }
+
+    at_home = stations.sum(station => garages[station].count(kind => kinds.has(kind)))
+    if at_home == 0 or rng.chance(0.2) { continue }
+    need = if is_wide { max(1, at_home - rng.below(2)) } else { 1 }
+    lines.push("district d{district} needs {need} {listed("t", kinds)} at {listed("s", stations)}")
+  }
+
+  for fire in 0..rng.between(1, 4) {
+    start = rng.below(60)
+    end = if fire == 0 or (fire == 3 and rng.chance(0.5)) { 500 } else { rng.between(61, 120) }
+    need =
+      "{one_of(edit rng, [1, 1, 1, 2])} {if rng.chance(0.7) { "t0,t1" } else { "t{rng.below(2)}" }}"
+    place = "5 past s{rng.below(centers.size)}"
+    lines.push("fire f{fire} needs {need} at {place} from {start} to {end}")
+  }
+
+  plan_file.parse(lines.join("\n"))
+}
+
 fn listed(prefix: Str, numbers: [Int]) -> Text {
   numbers.map(number => "{prefix}{number}").join(",")
 }

@@ -1,5 +1,6 @@
 import random
 import ./audit
+import ./deadlock_audit
 import ./lull
 import ./plan_file
 import ./random_plans
@@ -40,6 +41,7 @@ fn audited_run(parsed: Plan, faults: Faults, seed: Int) -> History {
   history = run(parsed, faults, seed)
   expect history.is_settled
   audit.check_history(parsed, history)
+  deadlock_audit.check_forced_returns(parsed, history)
   report_audit.check_report(parsed, history, report.render(parsed, history))
   history
 }
@@ -404,6 +406,20 @@ test "a deadlock ends among many centers, over links that lose or delay nearly e
   long_fire = deadlock.map(line => line.replace("to 100", "to 2000"))
   result = outcome(long_fire + centers, each(Faults { loss: 95 }, Faults { delay: 400 }))
   expect result.is_settled and result.moves.last() is some(move) and move.starts_with("D1 E>D")
+}
+
+test "over perfect links, crews are forced home a minute after they're deadlocked, and only then" {
+  set_time_limit(120s)
+  var forced = 0
+  for seed in 0..2000 {
+    var rng = random.new(seed)
+    parsed = random_plans.county_plan(edit rng)
+    history = run(parsed, Faults {}, seed)
+    deadlock_audit.check_timing(parsed, history)
+    forced += history.moves.count(deadlock_audit.is_forced)
+  }
+
+  expect forced >= 10
 }
 
 fn check_long_fires(seed: Int) {
