@@ -8,12 +8,10 @@
 - **May a center lend while one of its required districts is already uncovered?** It may, but only
   an engine that doesn't count for that district, and it sees to its own gaps first.
 - **May a fire take a district's last engine?** Yes. The spec only limits loans "for cover".
-- **May a crew's return leave a district uncovered?** Only to end a deadlock. Rarely, borrowed crews
-  end up covering for each other, so that none can be spared for the drive home. Once the bulletins
-  show every engine in the plan standing in a station, all borrowed crews are sent home regardless.
-  A center's last bulletin serves for that even if it has since gone out of touch. The report marks
-  those moves, and counts the gaps that they leave. So a deadlocked crew stays away while any fire
-  in the plan holds an engine, however distant. Centers could borrow a relief for the drive instead.
+- **May old news show a deadlock?** A center's news of the others is always a little old. It forces
+  a crew home once the bulletins show a minute at which it was deadlocked, if nothing in its own
+  stations has ended that since. So a fire in another center of the deadlock can go unheard for as
+  long as a bulletin takes. To keep that short, each of those centers must be in touch.
 - **Must a gap be filled whenever some chain could fill it?** It isn't always: see the known limit
   in README.md. Curing that needs offers and requests to name every engine of their chain.
 - **May a relief stand at another of the district's stations?** It doesn't. One relief must come to
@@ -27,6 +25,8 @@
 3. An engine counts at its new station only after its arrival is confirmed, and never in two places.
 4. Once the fires are out and messages get through, every crew gets home.
 5. The minutes that a district is reported as uncovered are exactly those in which it lacked engines.
+6. A crew is only forced home when it's deadlocked, and doesn't wait for fires that have nothing to
+   do with it. No other return leaves a required district uncovered.
 
 ## Other rules
 - A district's stations all belong to one center. A station may serve several districts, and an
@@ -49,6 +49,9 @@
   already agreed to send have gone. It doesn't leave before that relief has been promised.
 - A center can send an engine out again in the minute that it confirms it. But a borrowed crew that
   can then be spared goes home before that engine is lent.
+- A deadlock is seen a minute after it forms, at the soonest. The report marks the forced returns,
+  and counts the gaps that they leave. A crew stays if another's forced return has just left it
+  covering for an engine that's out.
 - A center doesn't borrow for a gap that an engine already on its way will fill within
   `longest-move` minutes.
 - A center is out of touch once no newer bulletin has come from it for more than 10 minutes, which a

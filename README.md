@@ -65,6 +65,10 @@ requests and promises, so the next bulletin makes up for a lost one.
 3. A crew radios its arrival until it's heard. Only then does its engine count, and only then can it
    be promised again.
 4. A borrowed crew is sent home as soon as it can be spared, which unwinds the chain.
+5. Borrowed crews are deadlocked when none of them can be spared, and every required district that
+   relies on one of them has all of its own engines standing at home, apart from those crews. They
+   go home once the centers can tell, though that leaves gaps. A crew that's still covering for an
+   engine at a fire, directly or along a chain, isn't deadlocked.
 
 src/center.stet has one center's rules, with its roster in src/roster.stet and its choices in
 src/agenda.stet. src/simulation.stet runs the centers over src/network.stet. NOTES.md has the finer
@@ -82,11 +86,13 @@ These are proved for any plan, however messages are lost, repeated or reordered:
 - A center only counts an engine that really stands in one of its stations, and only once the
   report of that arrival has come in. No two centers count the same engine.
 - No loan and no ordinary return takes an engine that any required district needs. Going to a fire
-  may, and so may a return that ends a deadlock (see NOTES.md).
+  may, and so may a return that ends a deadlock.
 - An engine is only lent from its home station.
-- When a center has no more orders to give, it has kept no borrowed engine that it could spare. It
-  only forces a return that leaves a gap once it has seen a standstill, and then it keeps none at
-  all. Recognizing a standstill is only tested.
+- When a center has no more orders to give, it has kept no borrowed engine that it could spare.
+- A center only forces a crew home if the bulletins show a minute at which it and some other crews
+  waited only for each other, and each of the center's engines that it may be covering for stands at
+  home or is one of those. That the bulletins say truly what each crew waits for, and that every
+  deadlock is noticed, is only tested.
 - Every minute of a run is recorded for every district, as uncovered just if it ends with the center
   counting too few engines. A district's periods take in exactly those minutes, and its total is
   their number. Printing them, and adding up the districts, is only tested.
@@ -101,11 +107,12 @@ The rest is only tested:
 - **Runs of random plans** over bad links are audited by separate code. It replays the moves, and
   checks their driving times, each chain's length, that each loan meets a gap or frees an engine,
   which engines each fire keeps, that no fire passes over a nearer engine of its own center's, which
-  messages an outage cuts, and that every crew gets home. It recounts each uncovered minute, and
-  compares the printed report with what it found, row by row.
+  messages an outage cuts, that a crew that's forced home was deadlocked, and that every crew gets
+  home. With one center, it checks that older fires are served first. It recounts each uncovered
+  minute, and compares the printed report with what it found, row by row.
 - **Other random plans** check that the centers get things done. While fires burn on, nobody drives
   to and fro, and no gap is left that a chain could fill, apart from the limit above. While no
-  message is lost, no fire gets too many engines. The same fires get the same moves whenever they
-  begin.
+  message is lost, no fire gets too many engines. Over perfect links, deadlocked crews leave in
+  the next minute, and the same fires get the same moves whenever they begin.
 - **Worked examples** cover reading the plan, which engine a center chooses, who gets one that
   several want, when a request stands or lapses, and when a run ends.

@@ -10,7 +10,6 @@ pub fn check_history(plan: Plan, history: History) {
   check_fires(plan, history)
   check_nearest(plan, history)
   check_queue(plan, history)
-  check_stand_downs(history)
   check_ending(plan, history)
 }
 
@@ -18,29 +17,6 @@ pub fn check_history(plan: Plan, history: History) {
 fn check_ending(plan: Plan, history: History) {
   expect plan.fires.all(fire => fire.end < history.minutes)
   expect history.moves.all(move => (move.confirmed else move.left) < history.minutes)
-}
-
-// A crew only stands down if, at some minute since it was confirmed, no engine was out.
-fn check_stand_downs(history: History) {
-  for move in history.moves {
-    if move.reason is not :ordered(Promise { job: :stand_down, .. }) { continue }
-    since = history.moves.last_where(
-      other => other.engine == move.engine and other.left < move.left
-    )?.confirmed else panic("a crew that stands down has come from somewhere")
-    expect List
-      .filled_by(move.left - since, offset => since + offset)
-      .any(minute => not history.moves.any(other => is_out(history, other, minute)))
-  }
-}
-
-// Whether this move has taken its engine away, and it hasn't been confirmed anywhere since.
-fn is_out(history: History, move: Move, minute: Int) -> Bool {
-  move.left <= minute
-    and not history.moves.any(
-      other => other.engine == move.engine
-        and other.confirmed is some(confirmed)
-        and move.left < confirmed <= minute
-    )
 }
 
 pub const no_way = 1 << 40

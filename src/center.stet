@@ -2,7 +2,8 @@
 // has heard, and nothing else. Each minute, pass it what has come by `receive`. Then call `decide`,
 // `next_order` until there are no more, and `publish`.
 import ./agenda { Agenda }
-import ./messages { Bulletin, Job, Message, Promise, Request }
+import ./deadlock
+import ./messages { Borrowed, Bulletin, Job, Message, Promise, Request }
 import ./news { News }
 import ./plan { Engine, Plan }
 import ./roster { Roster, Stay, keeps_cover }
@@ -13,15 +14,19 @@ pub type Center {
   index: Size,
   plan: Frozen<Plan>,
   times: Frozen<TravelTimes>,
+  engines: List<Engine>,  // those whose home is one of our stations
   pub readonly roster: Roster,
   news: News,
   agenda: Agenda = Agenda.empty(),
-  last_change: Int = -1,
-  is_at_standstill: Bool = false,
+  last_arrival: Int = -1,
   promises: Map<Engine, Promise> = Map(),  // the last that we made of each engine, until it's back
 }
   claim every district in @plan.districts {
     @roster.required.has(district) == (district.center == @index and district.is_required)
+  }
+
+  claim every engine in @plan.engines {
+    if engine.home.center == @index { @engines.has(engine) }
   }
 
   // Nothing else sends an engine away, or makes a promise.
@@ -42,6 +47,7 @@ pub fn Center.new(index: Size, plan: Frozen<Plan>, times: Frozen<TravelTimes>) -
     index,
     plan,
     times,
+    engines: plan.engines.filter(engine => engine.home.center == index),
     roster: Roster.new(plan.districts, index),
     news: News.new(index, plan.names.centers.size),
   }
@@ -58,7 +64,7 @@ pub fn Center.receive(edit self, message: Message, now: Int) {
     :bulletin(bulletin) => @news.hear(bulletin, now)
     :arrived(stay) => if @roster.confirm(stay) {
       _ = @promises.swap_remove(stay.engine)
-      @last_change = now
+      @last_arrival = now
     }
     :on_the_way(inbound) => @news.note_inbound(inbound)
     :fire_started(fire) => @news.fire_started(fire)
@@ -68,12 +74,11 @@ pub fn Center.receive(edit self, message: Message, now: Int) {
 
 pub fn Center.decide(edit self, now: Int) {
   // We choose among our own engines by our last offers, which lack any that we've just confirmed.
-  if @last_change == now {
+  if @last_arrival == now {
     for offer in @situation(now).offers_of_arrivals() { @news.add_own_offer(offer) }
   }
 
   @agenda = Agenda.new(@situation(now))
-  @is_at_standstill = @situation(now).is_at_standstill(@last_change)
 }
 
 fn Center.situation(self, now: Int) -> Situation {
@@ -92,23 +97,22 @@ pub fn Center.next_order(edit self, now: Int) -> Promise? {
 
   claim if result is some(promise) and promise.job is :cover(_) { promise.stay.is_at_home() }
 
-  // A return is only forced at a standstill, and only if it couldn't have been an ordinary one.
+  // A return is only forced in a deadlock, and only if it couldn't have been an ordinary one.
   claim if result is some(promise) and promise.job is :stand_down {
-    old @is_at_standstill
+    (old self).is_deadlocked(promise.stay, now)
       and not promise.stay.is_at_home()
       and not keeps_cover(old @roster, @roster)
   }
 
-  // No borrowed engine is kept that could be spared, and none at all at a standstill.
+  // No borrowed engine is kept that could be spared, or that's seen to be deadlocked.
   claim if result is none {
     every _, stay in @roster.standing {
-      stay.is_at_home() or not (@is_at_standstill or @roster.can_spare(stay))
+      stay.is_at_home() or not (@is_deadlocked(stay, now) or @roster.can_spare(stay))
     }
   }
 
   promise = try (@next_grant(now) else @next_return(now))
   @roster.release(promise.stay)
-  @last_change = now
   @agenda.leave_out(promise.stay)
   @promises[promise.stay.engine] = promise
   promise
@@ -117,7 +121,7 @@ pub fn Center.next_order(edit self, now: Int) -> Promise? {
 // The roster may be able to spare an engine only because another, which is held, hasn't left yet.
 fn Center.next_grant(self, now: Int) -> Promise? {
   request = try @agenda.accepted.first_where(
-    request => @may_send(request.stay, request.job)
+    request => @may_send(request.stay, request.job, now)
       and not @agenda.awaits_relief(request.stay.engine)
   )
   @promise(request.stay, request.job, request.asked, now)
@@ -125,23 +129,79 @@ fn Center.next_grant(self, now: Int) -> Promise? {
 
 // A borrowed engine goes home as soon as it can be spared, which may free the one that relieved it.
 fn Center.next_return(self, now: Int) -> Promise? {
-  for _, stay in @roster.standing {
-    if stay.is_at_home() { continue }
-    for job in [Job.go_home, :stand_down] {
-      if @may_send(stay, job) { return @promise(stay, job, none, now) }
+  for job in [Job.go_home, :stand_down] {
+    for _, stay in @roster.standing {
+      if not stay.is_at_home() and @may_send(stay, job, now) {
+        return @promise(stay, job, none, now)
+      }
     }
   }
 
   none
 }
 
-fn Center.may_send(self, stay: Stay, job: Job) -> Bool {
+fn Center.may_send(self, stay: Stay, job: Job, now: Int) -> Bool {
   match job {
     :fire(_) => @roster.holds(stay)
     :cover(_) => stay.is_at_home() and @roster.can_spare(stay)
     :go_home => @roster.can_spare(stay)
-    :stand_down => @is_at_standstill and @roster.holds(stay)
+    :stand_down => @is_deadlocked(stay, now)
   }
+}
+
+// The bulletins must show the deadlock, and nothing that has happened here since may have ended it,
+// apart from sending its other crews home. A fire may have taken an engine in this very minute.
+fn Center.is_deadlocked(self, stay: Stay, now: Int) -> Bool {
+  // Each engine that the crew may be covering for stands at home, or is in the deadlock too.
+  claim if result {
+    @roster.holds(stay)
+      and deadlock.find(@news, stay.engine, now) is some(crews)
+      and deadlock.is_deadlock(crews)
+      and every district in @roster.required {
+        every engine in @plan.engines {
+          if @roster.relies_on(stay, district)
+              and engine.home.center == @index
+              and district.is_served_by(engine, engine.home) {
+            @roster.standing.get(engine)?.station == engine.home or crews.has(engine)
+          }
+        }
+      }
+  }
+
+  crews = deadlock.find(@news, stay.engine, now) else return false
+  ours = crews.values().map(seen => seen.crew.stay).filter(other => other.station.center == @index)
+  ours.has(stay) and @roster.holds(stay) and ours.all(other => if @roster.holds(other) {
+    @waits_for(other).all(awaited => crews.has(awaited))
+  } else {
+    @promises.get(other.engine)?.job == :stand_down
+  })
+}
+
+// The engines that aren't standing at home, though a district of theirs relies on this one.
+fn Center.waits_for(self, stay: Stay) -> List<Engine> {
+  districts = @roster.required.filter(district => @roster.relies_on(stay, district))
+  @engines.filter(
+    engine => districts.any(district => district.is_served_by(engine, engine.home))
+      and @roster.standing.get(engine)?.station != engine.home
+  )
+}
+
+// By the time that we publish, any borrowed crew that could be spared has gone.
+fn Center.borrowed_crews(self, now: Int) -> Map<Engine, Borrowed> {
+  var crews = Map<Engine, Borrowed>()
+  for engine, stay in @roster.standing {
+    if stay.is_at_home() { continue }
+    var crew = Borrowed { stay, waits_for: @waits_for(stay), since: now }
+    if @news.current(@index, now)?.borrowed.get(engine) is some(before)
+        and before.stay == stay
+        and before.waits_for == crew.waits_for {
+      crew.since = before.since
+    }
+
+    crews[engine] = crew
+  }
+
+  crews
 }
 
 fn Center.promise(self, stay: Stay, job: Job, asked: Int?, now: Int) -> Promise {
@@ -165,8 +225,8 @@ pub fn Center.publish(edit self, now: Int) -> Frozen<Bulletin> {
   bulletin = Frozen.of(Bulletin {
     center: @index,
     sent: now,
-    last_change: @last_change,
     offers: @agenda.offers(@situation(now)),
+    borrowed: @borrowed_crews(now),
     requests: @agenda.requests,
     promises: @promises.values(),
   })

@@ -52,11 +52,15 @@ pub fn Promise.station(self) -> Station? {
 // A stay that will begin when an engine on the road arrives.
 pub data Inbound { stay: Stay, due: Int }
 
+// A borrowed crew that can't be spared. The required districts that rely on it have lacked just
+// these of their own engines since this minute.
+pub data Borrowed { stay: Stay, waits_for: List<Engine>, since: Int }
+
 pub data Bulletin {
   center: Size,
   sent: Int,
-  last_change: Int,                   // when an engine was last confirmed or sent out
   offers: Map<Station, List<Offer>>,  // one for each engine that stands in the center's stations
+  borrowed: Map<Engine, Borrowed>,
   requests: List<Request>,
   promises: List<Promise>,
 }

@@ -22,6 +22,8 @@ pub fn News.new(center: Size, center_count: Size) -> News {
   News { center, latest: List.filled(center_count, none) }
 }
 
+pub fn News.center_count(self) -> Size { @latest.size }
+
 pub fn News.fire_started(edit self, fire: Size) { @fires[fire] = Set() }
 
 pub fn News.fire_ended(edit self, ended: Size) { @fires.retain((fire, _) => fire != ended) }
@@ -60,12 +62,6 @@ pub fn News.note_inbound(edit self, inbound: Inbound) {
 pub fn News.current(self, center: Size, now: Int) -> read Bulletin? {
   heard = try @latest[center]
   if now - heard.minute > patience { return none }
-  heard.bulletin.value
-}
-
-// The center's latest bulletin, however old it is.
-pub fn News.last_heard(self, center: Size) -> read Bulletin? {
-  heard = try @latest[center]
   heard.bulletin.value
 }
 

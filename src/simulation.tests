@@ -51,6 +51,7 @@ fn outcome(lines: [Str], faults: Faults = Faults {}) -> Outcome {
   parsed = plan_file.parse(row + lines.join("\n"))
   history = run(parsed, faults, 1)
   if history.is_settled { audit.check_history(parsed, history) }
+  deadlock_audit.check_forced_returns(parsed, history)
   report_audit.check_report(parsed, history, report.render(parsed, history))
   moves = history.moves.map(move => {
     route = "{move.from.name(parsed)}>{move.to.name(parsed)}"
@@ -369,7 +370,7 @@ const deadlock: List<Text> = [
   "fire F needs 1 pumper at 5 past E from 10 to 100",
 ]
 
-test "a crew that could never be spared goes home when all is quiet" {
+test "a crew that could never be spared goes home once the engine it covered for is back" {
   expect outcome(deadlock) == Outcome {
     moves: [
       "E1 E>F 10-15", "X1 X>D 11-36", "D1 D>E 37-47", "X1 D>X 48-73", "E1 F>E 100-105",
@@ -394,10 +395,9 @@ test "a center with no part in a deadlock doesn't delay its end" {
   expect outcome(deadlock + outages).moves.last() == "D1 E>D 107-117"
 }
 
-// The last engine is confirmed at minute 106. West is heard just after that, and Middle much later.
-test "a deadlock ends once each center has been heard from, even if they aren't all in touch" {
-  outages = ["outage East West from 110 to 500", "outage East Middle from 100 to 400"]
-  expect outcome(deadlock + outages).moves.last() == "D1 E>D 401-411"
+test "a crew isn't forced home in the minute that a fire takes the engine it covered for" {
+  moves = outcome(deadlock + ["fire G needs 1 pumper at 5 past E from 107 to 200"]).moves
+  expect moves[5..] == ["E1 E>G 107-112", "E1 G>E 200-205", "D1 E>D 207-217"]
 }
 
 test "a deadlock ends among many centers, over links that lose or delay nearly everything" {
@@ -408,18 +408,25 @@ test "a deadlock ends among many centers, over links that lose or delay nearly e
   expect result.is_settled and result.moves.last() is some(move) and move.starts_with("D1 E>D")
 }
 
+// Returns how many crews were forced home over perfect links.
+fn check_deadlocks(seed: Int) -> Int {
+  var rng = random.new(seed)
+  parsed = random_plans.county_plan(edit rng)
+  history = run(parsed, Faults {}, seed)
+  deadlock_audit.check_timing(parsed, history)
+  forced = history.moves.count(deadlock_audit.is_forced)
+  if forced > 0 { _ = audited_run(parsed, random_plans.faults(edit rng), seed) }
+  forced
+}
+
 test "over perfect links, crews are forced home a minute after they're deadlocked, and only then" {
   set_time_limit(120s)
-  var forced = 0
-  for seed in 0..2000 {
-    var rng = random.new(seed)
-    parsed = random_plans.county_plan(edit rng)
-    history = run(parsed, Faults {}, seed)
-    deadlock_audit.check_timing(parsed, history)
-    forced += history.moves.count(deadlock_audit.is_forced)
-  }
+  for seed in 0..2000 { _ = check_deadlocks(seed) }
+}
 
-  expect forced >= 10
+// In the first two they stand in one center, and in the rest in two or three.
+test "crews that wait for each other all go home" {
+  expect check_deadlocks(each(1306, 10590, 635, 1028, 3895, 5276, 33952)) >= 2
 }
 
 fn check_long_fires(seed: Int) {

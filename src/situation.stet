@@ -118,19 +118,3 @@ fn is_for_station(request: Request, station: Station) -> Bool {
 pub fn Situation.was_holding(self, request: Request) -> Bool {
   request.job is :cover(cover) and @terms_of(request.stay) == :held_for(cover.station)
 }
-
-// Whether the bulletins show a minute at which every engine stood in a station, with ours just as
-// they are now. Any crew that's still borrowed then is waiting for another borrowed crew, or for
-// itself, and would wait for ever. An old bulletin shows that as well as a new one does, and over
-// bad links the centers may never all be in touch at once.
-pub fn Situation.is_at_standstill(self, last_change: Int) -> Bool {
-  var standing = 0, still_from = last_change, still_until = @now
-  for center in 0..@plan.names.centers.size {
-    bulletin = @news.last_heard(center) else return false
-    for _, offers in bulletin.offers { standing += offers.size }
-    still_from = max(still_from, bulletin.last_change)
-    still_until = min(still_until, bulletin.sent)
-  }
-
-  standing == @plan.engines.size and still_from <= still_until
-}

@@ -1,0 +1,54 @@
+// Finds borrowed crews that are only waiting for each other, and so would wait for ever.
+import ./messages { Borrowed }
+import ./news { News }
+import ./plan { Engine }
+
+// A borrowed crew, as a bulletin that was sent at this minute shows it.
+pub data Sighting { crew: Borrowed, sent: Int }
+
+pub type Sightings = Map<Engine, Sighting>
+
+// At some minute, all of these crews stood where they were seen, and waited only for each other.
+pub spec fn is_deadlock(crews: Sightings) -> Bool {
+  every _, one in crews {
+    (every engine in one.crew.waits_for { crews.has(engine) })
+      and every _, other in crews { one.crew.since <= other.sent }
+  }
+}
+
+// This crew and all that it waits for, directly or along a chain, if the bulletins show that
+// they're deadlocked. An engine that's at a fire or on the road is in no bulletin, which ends the
+// search.
+pub fn find(news: News, engine: Engine, now: Int) -> Sightings? {
+  claim if result is some(crews) { crews.has(engine) and is_deadlock(crews) }
+
+  var crews = Sightings(), pending: List<Engine> = [engine]
+  while pending.pop() is some(next) {
+    invariant crews.has(engine) or pending.has(engine)
+    invariant every _, seen in crews {
+      every awaited in seen.crew.waits_for { crews.has(awaited) or pending.has(awaited) }
+    }
+
+    if crews.has(next) { continue }
+    seen = try latest_sighting(news, next, now)
+    pending.extend(seen.crew.waits_for)
+    crews[next] = seen
+  }
+
+  // Bulletins of different ages can show a ring that never was.
+  were_together = crews.all((_, one) => crews.all((_, other) => one.crew.since <= other.sent))
+  if were_together { crews } else { none }
+}
+
+// A center that's out of touch may have sent its engines to a fire since, so it doesn't count.
+fn latest_sighting(news: News, engine: Engine, now: Int) -> Sighting? {
+  var latest: Sighting? = none
+  for center in 0..news.center_count() {
+    bulletin = news.current(center, now) else continue
+    crew = bulletin.borrowed.get(engine) else continue
+    if latest is some(seen) and seen.sent > bulletin.sent { continue }
+    latest = Sighting { crew, sent: bulletin.sent }
+  }
+
+  latest
+}
