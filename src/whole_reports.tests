@@ -134,3 +134,121 @@ const deadlock_ended: Str = """
 test "a distant fire doesn't keep a deadlocked crew from going home" {
   expect report_of([deadlock_and_distant_fire]) == deadlock_ended
 }
+
+const four_stations: Str = """
+  type pumper
+  center V
+  station A in V
+  station B in V
+  station C in V
+  station D in V
+  road A to B takes 10
+  road B to C takes 10
+  road C to D takes 10
+  engine A1 pumper at A
+  engine B1 pumper at B
+  engine D1 pumper at D
+  district Aton needs 1 pumper at A
+  fire Ridge needs 1 pumper at 5 past A from 10 to 600
+  """
+
+const midtown: Str = "district Midtown needs 1 pumper at B,C"
+
+const relieved_at_c: Str = """
+  Moves
+  engine  from        to          asked  left  arrived  confirmed  purpose
+  A1      A           Ridge fire     10    10       15          -  fight the fire
+  D1      D           C              10    10       20         21  cover Midtown, to free B1
+  B1      B           A              10    21       31         32  cover Aton
+  A1      Ridge fire  A               -   600      605        606  return
+  B1      A           B               -   606      616        617  return
+  D1      C           D               -   617      627        628  return
+
+  Borrowed crews
+  engine  home  lent to  left  back  minutes away
+  D1      D     C          10   628           618
+  B1      B     A          21   617           596
+
+  Fires
+  fire   burned  engines  first in  last in
+  Ridge  10-600  1 of 1         15       15
+
+  Districts
+  district  center  required  minutes uncovered  when
+  Aton      V       yes                      22  10-32
+  Midtown   V       yes                       0  -
+
+  Required districts were uncovered for 22 minutes in all.
+  Messages: 46 sent, 0 lost, 0 repeated.
+  The run ended at minute 628, with every crew at home.
+
+  """
+
+// With the longer limit D1 could reach B too, but later.
+test "a relief goes to whichever of the district's stations it can reach soonest" {
+  expect report_of([four_stations, midtown, "longest-move {each(15, 20)}"]) == relieved_at_c
+}
+
+const relieved_at_b: Str = """
+  Moves
+  engine  from        to          asked  left  arrived  confirmed  purpose
+  A1      A           Ridge fire     10    10       15          -  fight the fire
+  D1      D           B              10    10       20         21  cover Midtown, to free B1
+  B1      B           A              10    21       31         32  cover Aton
+  A1      Ridge fire  A               -   600      605        606  return
+  B1      A           B               -   606      616        617  return
+  D1      B           D               -   617      627        628  return
+
+  Borrowed crews
+  engine  home  lent to  left  back  minutes away
+  D1      D     B          10   628           618
+  B1      B     A          21   617           596
+
+  Fires
+  fire   burned  engines  first in  last in
+  Ridge  10-600  1 of 1         15       15
+
+  Districts
+  district  center  required  minutes uncovered  when
+  Aton      V       yes                      22  10-32
+  Midtown   V       yes                       0  -
+
+  Required districts were uncovered for 22 minutes in all.
+  Messages: 46 sent, 0 lost, 0 repeated.
+  The run ended at minute 628, with every crew at home.
+
+  """
+
+test "on a tie, a relief goes to the held engine's own station" {
+  lines = ["road B to D takes 10", midtown.replace("B,C", "C,B"), "longest-move 15"]
+  expect report_of([four_stations, lines.join("\n")]) == relieved_at_b
+}
+
+const not_relieved: Str = """
+  Moves
+  engine  from        to          asked  left  arrived  confirmed  purpose
+  A1      A           Ridge fire     10    10       15          -  fight the fire
+  A1      Ridge fire  A               -   600      605        606  return
+
+  Borrowed crews: none
+
+  Fires
+  fire   burned  engines  first in  last in
+  Ridge  10-600  1 of 1         15       15
+
+  Districts
+  district  center  required  minutes uncovered  when
+  Aton      V       yes                     596  10-606
+  Midtown   V       yes                       0  -
+  Bton      V       yes                       0  -
+
+  Required districts were uncovered for 596 minutes in all.
+  Messages: 6 sent, 0 lost, 0 repeated.
+  The run ended at minute 606, with every crew at home.
+
+  """
+
+test "a relief doesn't go where one of the held engine's districts wouldn't count it" {
+  bton = "district Bton needs 1 pumper at B"
+  expect report_of([four_stations, midtown, bton, "longest-move 15"]) == not_relieved
+}
