@@ -18,7 +18,7 @@ pub fn check_lull(plan: Plan, history: History, start: Int, end: Int) {
 
   for district in plan.districts {
     if district.is_required and strength(plan, district, places) < district.need.count {
-      expect not district.stations.any(station => lull.has_chain([district], station, []))
+      expect not lull.has_chain([district], [])
     }
   }
 
@@ -45,21 +45,21 @@ fn Lull.relying_on(self, engine: Engine, station: Station) -> List<District> {
   )
 }
 
-// Tries every chain that could bring these districts one more engine at this station.
-fn Lull.has_chain(self, districts: [District], station: Station, moved: [Engine]) -> Bool {
+// Tries every chain that could bring these districts one more engine, at any station.
+fn Lull.has_chain(self, districts: [District], moved: [Engine]) -> Bool {
   if moved.size >= @plan.longest_chain { return false }
   for engine in @plan.engines {
     home = engine.home
     if moved.has(engine) or @places[engine.index] != Place.station(home) { continue }
-    if @drives[home.index][station.index] > @plan.longest_move { continue }
-    if districts.any(
-      district => serves(district, engine, home) or not serves(district, engine, station)
-    ) {
-      continue
-    }
-
+    would_help = @plan.stations.any(
+      station => @drives[home.index][station.index] <= @plan.longest_move
+        and districts.all(
+          district => serves(district, engine, station) and not serves(district, engine, home)
+        )
+    )
+    if not would_help { continue }
     relying = @relying_on(engine, home)
-    if relying.is_empty() or @has_chain(relying, home, moved + [engine]) { return true }
+    if relying.is_empty() or @has_chain(relying, moved + [engine]) { return true }
   }
 
   false

@@ -188,6 +188,33 @@ pub fn overlap_plan(edit rng: random.Rng) -> Plan {
   plan_file.parse(lines.join("\n"))
 }
 
+// A row of towns, each with a district and an engine, and some with several stations. The spare
+// engine is at its far end. A fire burns in the first town until minute 300.
+pub fn towns_plan(edit rng: random.Rng) -> Plan {
+  var lines: List<Text> = ["type t", "longest-move 15", "longest-chain {rng.between(2, 5)}"]
+  for center in 0..3 { lines.push("center c{center}") }
+  var count = 0
+  for town in 0..rng.between(2, 4) {
+    center = rng.below(3)
+    var stations = List.filled_by(rng.between(1, 3), offset => count + offset)
+    for station in stations {
+      lines.push("station s{station} in c{center}")
+      if station > 0 {
+        lines.push("road s{station} to s{station - 1} takes {rng.between(3, 12)}")
+      }
+    }
+
+    count += stations.size
+    rng.shuffle(edit stations)
+    lines.push("engine e{town} t at s{one_of(edit rng, stations)}")
+    lines.push("district d{town} needs 1 t at {listed("s", stations)}")
+  }
+
+  lines.push("station depot in c0\nroad depot to s{count - 1} takes 10\nengine spare t at depot")
+  lines.push("fire f needs 1 t at 5 past s0 from 20 to 300")
+  plan_file.parse(lines.join("\n"))
+}
+
 // A county whose districts overlap and take different types, with a spare engine or two. Its fires
 // begin by minute 60. One or two burn until minute 500, and the rest are out by 120.
 pub fn county_plan(edit rng: random.Rng) -> Plan {

@@ -453,6 +453,14 @@ test "a gap is filled if any chain within the limit could fill it, whatever the 
   }
 }
 
+test "a gap is filled if a chain could fill it, wherever its reliefs would stand" {
+  for seed in 0..300 {
+    var rng = random.new(seed)
+    parsed = random_plans.towns_plan(edit rng)
+    lull.check_lull(parsed, audited_run(parsed, Faults {}, seed), 200, 300)
+  }
+}
+
 // The links are perfect, since a lost or late message would break a cycle by luck.
 test "centers settle on a chain, and finish it" {
   set_time_limit(120s)
