@@ -14,14 +14,11 @@
   long as a bulletin takes. To keep that short, each of those centers must be in touch.
 - **Must a gap be filled whenever some chain could fill it?** It isn't always: see the known limit
   in README.md. Curing that needs offers and requests to name every engine of their chain.
-- **May a relief stand at another of the district's stations?** It doesn't. One relief must come to
-  the held engine's own station, and serve every district that relies on that engine. So a gap stays
-  open if the only spare engine can reach the district, but not that station.
 
 ## Rules that must always hold
 1. An engine is promised to only one station or incident at a time.
 2. A center never lends an engine for cover if that would leave one of its required districts
-   uncovered.
+   uncovered, wherever its relief stands.
 3. An engine counts at its new station only after its arrival is confirmed, and never in two places.
 4. Once the fires are out and messages get through, every crew gets home.
 5. The minutes that a district is reported as uncovered are exactly those in which it lacked engines.

@@ -61,7 +61,9 @@ requests and promises, so the next bulletin makes up for a lost one.
    kept. Each fire takes the nearest engine that will do, even the only one of a type that the next
    needs. A center with a gap requests the engine that could fill it soonest.
 2. A center that can spare the engine promises it, and it leaves at once. If it can't, it holds the
-   engine and requests a relief for it in the same way. That makes a chain.
+   engine and requests a relief for it in the same way. That makes a chain. The relief may go to any
+   station where it adds to the cover of every required district that relies on the held engine.
+   The soonest wins, and on a tie the held engine's own station.
 3. A crew radios its arrival until it's heard. Only then does its engine count, and only then can it
    be promised again.
 4. A borrowed crew is sent home as soon as it can be spared, which unwinds the chain.

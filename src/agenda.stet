@@ -144,8 +144,9 @@ fn Agenda.renew_for_gaps(edit self, situation: Situation) {
     :cover(cover) = request.job else continue
     district = situation.plan.districts[cover.district]
     if cover.relieves is not none or not @is_short(district) { continue }
-    choices = situation.choices([district], cover.station)
-    choice = @best(choices.filter(choice => choice.stay == request.stay), moves) else continue
+    choices = situation.choices([district])
+      .filter(choice => choice.stay == request.stay and choice.station == cover.station)
+    choice = @best(choices, moves) else continue
     @ask(situation, choice, Cover { ..cover, moves })
   }
 }
@@ -153,9 +154,8 @@ fn Agenda.renew_for_gaps(edit self, situation: Situation) {
 fn Agenda.ask_for_cover(edit self, situation: Situation, district: District) {
   if not @is_short(district) { return }
   moves = @longest_chain
-  districts = [district]
+  choices = situation.choices([district])
   while @is_short(district) {
-    choices = district.stations.flat_map(station => situation.choices(districts, station))
     choice = @best(choices, moves) else return
     cover = Cover { station: choice.station, district: district.index, relieves: none, moves }
     @ask(situation, choice, cover)
@@ -163,10 +163,13 @@ fn Agenda.ask_for_cover(edit self, situation: Situation, district: District) {
 }
 
 // An earlier request stands if it can. Otherwise this is the engine that would be there soonest.
-fn Agenda.best(self, choices: [Choice], most_moves: Int) -> Choice? {
+// On a tie, a relief comes to the station of the engine that it relieves.
+fn Agenda.best(self, choices: [Choice], most_moves: Int, held_at: Station? = none) -> Choice? {
   choices
     .filter(choice => choice.moves <= most_moves and not @is_spoken_for(choice.stay))
-    .min_by(choice => (choice.asked is none, choice.minutes, choice.moves))
+    .min_by(
+      choice => (choice.asked is none, choice.minutes, choice.station != held_at, choice.moves)
+    )
 }
 
 fn Agenda.is_spoken_for(self, stay: Stay) -> Bool {
@@ -187,7 +190,7 @@ fn Agenda.to_be_replaced(self, district: District) -> Int {
   @requests.count(
     request => request.job is :cover(cover)
       and cover.relieves is some(held)
-      and district.is_served_by(held, cover.station)
+      and district.is_served_by(held, held.home)
       and district.is_served_by(request.stay.engine, cover.station)
   )
 }
@@ -213,10 +216,10 @@ fn Agenda.consider_loan(edit self, situation: Situation, request: Request) {
   if dependents.is_empty() { return @accept(request) }
 
   moves = cover.moves - 1
-  relief = @best(situation.choices(dependents, stay.station), moves) else return
+  relief = @best(situation.choices(dependents), moves, stay.station) else return
   @accept(request)
   district = dependents[0].index
-  @ask(situation, relief, Cover { station: stay.station, district, relieves: stay.engine, moves })
+  @ask(situation, relief, Cover { station: relief.station, district, relieves: stay.engine, moves })
 }
 
 // What to tell the centers about each engine that's still here.
@@ -242,9 +245,9 @@ fn Agenda.terms(self, situation: Situation, stay: Stay) -> Terms {
   }
 
   // Whoever wants the engine may have too few moves left for the quickest chain.
-  choices = situation.choices(dependents, stay.station)
+  choices = situation.choices(dependents)
   var chains = List<Chain>(), most_moves: Int = @longest_chain - 1
-  while @best(choices, most_moves) is some(relief) {
+  while @best(choices, most_moves, stay.station) is some(relief) {
     chains.push(Chain { wait: relief.minutes, moves: relief.moves + 1 })
     most_moves = relief.moves - 1
   }

@@ -135,7 +135,9 @@ fn check_chains(plan: Plan, history: History) {
     district = plan.districts[cover.district]
     expect district.is_required and district.need.kinds.has(move.engine.kind)
     expect district.stations.has(cover.station) and not district.stations.has(move.engine.home)
-    if cover.relieves is some(held) { expect held.home == cover.station }
+    if cover.relieves is some(held) {
+      expect district.stations.has(held.home) and district.need.kinds.has(held.kind)
+    }
   }
 }
 

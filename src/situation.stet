@@ -65,19 +65,22 @@ pub fn Situation.offers_of_arrivals(self) -> List<Offer> {
 // for that already, `asked` says when.
 pub data Choice { stay: Stay, station: Station, minutes: Int, moves: Moves, asked: Int? }
 
-// The engines on offer that would add to the cover of all these districts by coming to this
-// station.
-pub fn Situation.choices(self, districts: [District], station: Station) -> List<Choice> {
+// The engines on offer that would add to the cover of all these districts, at each station where
+// they would.
+pub fn Situation.choices(self, districts: [District]) -> List<Choice> {
   var choices = List<Choice>()
-  for from, drive in @times.to_station(station) {
-    for offer in @news.offers_at(from, @now) {
-      engine = offer.stay.engine
-      would_help = districts.all(
-        district => district.is_served_by(engine, station)
-          and not district.is_served_by(engine, from)
-      )
-      if would_help and not @has_ended(offer.stay) {
-        @add_choices(edit choices, offer, station, drive)
+  for station in districts[0].stations {
+    if not districts.all(district => district.stations.has(station)) { continue }
+    for from, drive in @times.to_station(station) {
+      for offer in @news.offers_at(from, @now) {
+        engine = offer.stay.engine
+        would_help = districts.all(
+          district => district.is_served_by(engine, station)
+            and not district.is_served_by(engine, from)
+        )
+        if would_help and not @has_ended(offer.stay) {
+          @add_choices(edit choices, offer, station, drive)
+        }
       }
     }
   }
