@@ -559,6 +559,8 @@ test "a chain is finished though it spoils the offer of another" {
 
 const unfilled: Str = embed "../examples/unfilled.plan"
 
-test "the rules hold even while centers keep choosing a chain that can't be finished" {
-  _ = audited_run(plan_file.parse(unfilled), Faults {}, 1)
+test "a gap is filled though its quickest chain can't be finished" {
+  history = audited_run(plan_file.parse(unfilled), Faults {}, 1)
+  [gap] = history.gaps[0].periods else panic("Aton is uncovered once")
+  expect gap.start == 20 and gap.end <= 90
 }
