@@ -4,28 +4,31 @@ import ./audit { all_drives, no_way, strength }
 import ./plan { District, Engine, Plan, Station }
 import ./simulation { History, Place }
 
-data Lull { plan: Plan, drives: List<List<Int>>, places: List<Place?> }
+data Lull { plan: read Plan, drives: [List<Int>], places: List<Place?> }
 
-// Every fire burns until at least `end`, and nothing has happened to the plan since long before
-// `start`.
-pub fn check_lull(plan: Plan, history: History, start: Int, end: Int) {
+// Nothing happens to the plan from long before `start` until `end`. Chains are tried up to the
+// plan's limit, or `most_moves` if that's fewer.
+pub fn check_lull(plan: Plan, history: History, start: Int, end: Int, most_moves: Int = 99) {
   expect not history.moves.any(move => start <= move.left < end)
   places: List<Place?> = plan.engines.map(
     engine => history.moves.last_where(move => move.engine == engine and move.left < start)?.to
       else Place.station(engine.home)
   )
-  lull = Lull { plan, drives: all_drives(plan), places }
+  drives = all_drives(plan)
+  lull = Lull { plan, drives, places }
 
-  for district in plan.districts {
-    if district.is_required and strength(plan, district, places) < district.need.count {
-      expect not lull.has_chain([district], [])
+  spare = plan.engines.filter(engine => lull.can_lend(engine))
+  for gap in plan.districts {
+    had = strength(plan, gap, places)
+    if gap.is_required and had < gap.need.count {
+      expect not lull.has_chain(gap, had, spare, min(most_moves, plan.longest_chain))
     }
   }
 
   for engine in plan.engines {
     some(:station(station)) = places[engine.index] else continue
     if station != engine.home { expect not lull.relying_on(engine, station).is_empty() }
-    for fire in plan.fires {
+    for fire in plan.fires.filter(fire => fire.end >= end) {
       if fire.need.kinds.has(engine.kind) and lull.drives[station.index][fire.near.index] < no_way {
         expect history.joined[fire.index].count(time => time < start) == fire.need.count
       }
@@ -45,22 +48,36 @@ fn Lull.relying_on(self, engine: Engine, station: Station) -> List<District> {
   )
 }
 
-// Tries every chain that could bring these districts one more engine, at any station.
-fn Lull.has_chain(self, districts: [District], moved: [Engine]) -> Bool {
-  if moved.size >= @plan.longest_chain { return false }
-  for engine in @plan.engines {
-    home = engine.home
-    if moved.has(engine) or @places[engine.index] != Place.station(home) { continue }
-    would_help = @plan.stations.any(
-      station => @drives[home.index][station.index] <= @plan.longest_move
-        and districts.all(
-          district => serves(district, engine, station) and not serves(district, engine, home)
-        )
-    )
-    if not would_help { continue }
-    relying = @relying_on(engine, home)
-    if relying.is_empty() or @has_chain(relying, moved + [engine]) { return true }
+fn Lull.can_lend(self, engine: Engine) -> Bool {
+  @places[engine.index] == Place.station(engine.home)
+    and @relying_on(engine, engine.home).is_empty()
+}
+
+// Drives every chain that begins with one of these engines, to see if the gap ends up with more
+// than it had. Each later move is made by an engine that the one before has just freed.
+fn Lull.has_chain(self, gap: District, had: Int, free: [Engine], moves: Int) -> Bool {
+  if moves == 0 { return false }
+  for engine in free {
+    for station in @plan.stations {
+      if not (0 < @drives[engine.home.index][station.index] <= @plan.longest_move) { continue }
+      var next = copy self
+      next.places[engine.index] = none
+      next.send_spare_crews_home()
+      held = @plan.engines.filter(other => not next.can_lend(other))
+      next.places[engine.index] = :station(station)
+      if strength(@plan, gap, next.places) > had { return true }
+      freed = held.filter(other => next.can_lend(other))
+      if next.has_chain(gap, had, freed, moves - 1) { return true }
+    }
   }
 
   false
+}
+
+fn Lull.send_spare_crews_home(edit self) {
+  for index in 0..@places.size {
+    engine = @plan.engines[index]
+    some(:station(station)) = @places[index] else continue
+    if station != engine.home and @relying_on(engine, station).is_empty() { @places[index] = none }
+  }
 }

@@ -471,14 +471,25 @@ test "centers settle on a chain, and finish it" {
   }
 }
 
-// This doesn't ask that the gap is filled. See the known limit in README.md.
-test "nobody drives to and fro for a chain that can't be finished" {
+test "a chain that can't be finished isn't begun, and doesn't hide one that can" {
   set_time_limit(120s)
   for seed in 0..2000 {
     var rng = random.new(seed)
-    history = run(random_plans.overlap_plan(edit rng), Faults {}, seed)
-    expect not history.moves.any(move => 200 <= move.left < 300)
+    parsed = random_plans.overlap_plan(edit rng)
+    lull.check_lull(parsed, run(parsed, Faults {}, seed), 200, 300)
   }
+}
+
+fn check_county(seed: Int, faults: Faults) {
+  var rng = random.new(seed)
+  parsed = random_plans.county_plan(edit rng)
+  lull.check_lull(parsed, audited_run(parsed, faults, seed), 400, 500, most_moves: 4)
+}
+
+test "where districts overlap and take different types, no gap is left that four moves could fill" {
+  set_time_limit(120s)
+  faults = each(Faults {}, Faults { loss: 20, repeats: 10, delay: 3 })
+  for seed in 0..1000 { check_county(seed, faults) }
 }
 
 test "a request that's still in the post at the end doesn't make a crew count as away" {
