@@ -1,19 +1,17 @@
 # Notes
 
 ## Open questions about the spec
-- **May the engines of a chain all set off at once?** That would leave each middle station empty
-  until its relief came, and the spec forbids such a loan. So a chain starts at its far end, and
-  each engine waits for its relief's confirmed arrival. A chain keeps crews near home, but it's no
-  quicker than one long drive.
-- **May a center lend while one of its required districts is already uncovered?** It may, but only
-  an engine that doesn't count for that district, and it sees to its own gaps first.
-- **May a fire take a district's last engine?** Yes. The spec only limits loans "for cover".
 - **May old news show a deadlock?** A center's news of the others is always a little old. It forces
   a crew home once the bulletins show a minute at which it was deadlocked, if nothing in its own
   stations has ended that since. So a fire in another center of the deadlock can go unheard for as
   long as a bulletin takes. To keep that short, each of those centers must be in touch.
-- **Must a gap be filled whenever some chain could fill it?** It isn't always: see the known limit
-  in README.md. Curing that needs offers and requests to name every engine of their chain.
+- **Must one relief serve every district that relies on the held engine?** It does whenever such a
+  relief can be had. Otherwise it may add to just some, if a link behind it makes up for the held
+  engine in the rest, since that chain fills the gap with one relief for each engine. That isn't tried
+  for a district that has a borrowed crew, which would be sent home too soon.
+- **May a spare crew be kept waiting, so that a chain can be finished?** No, it goes home as soon as
+  it can be spared. So an engine that no district relies on is never given a relief, and a gap stays
+  open if only that would fill it.
 
 ## Rules that must always hold
 1. An engine is promised to only one station or incident at a time.
@@ -24,8 +22,14 @@
 5. The minutes that a district is reported as uncovered are exactly those in which it lacked engines.
 6. A crew is only forced home when it's deadlocked, and doesn't wait for fires that have nothing to
    do with it. No other return leaves a required district uncovered.
+7. No required district stays uncovered while a chain of up to four moves could fill it, once nothing
+   else is changing and messages get through.
 
 ## Other rules
+- A chain runs one link at a time, from its far end. It keeps crews near home, but it's no quicker
+  than one long drive.
+- A center that's short may lend an engine that's no use to its gap, after seeing to its own gaps.
+- A fire may take a district's last engine.
 - A district's stations all belong to one center. A station may serve several districts, and an
   engine there counts for them all.
 - A plan is refused if a required district is uncovered with every engine at home.
@@ -44,6 +48,7 @@
 - A borrowed engine is never lent on.
 - An engine needs a relief if a district would rely on it once the engines that its center has
   already agreed to send have gone. It doesn't leave before that relief has been promised.
+- Where two chains need the same district to do without an engine, the older one goes ahead.
 - A center can send an engine out again in the minute that it confirms it. But a borrowed crew that
   can then be spared goes home before that engine is lent.
 - A deadlock is seen a minute after it forms, at the soonest. The report marks the forced returns,

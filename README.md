@@ -72,14 +72,15 @@ requests and promises, so the next bulletin makes up for a lost one.
    go home once the centers can tell, though that leaves gaps. A crew that's still covering for an
    engine at a fire, directly or along a chain, isn't deadlocked.
 
-src/center.stet has one center's rules, with its roster in src/roster.stet and its choices in
-src/agenda.stet. src/simulation.stet runs the centers over src/network.stet. NOTES.md has the finer
-rules.
+**Which chains are found.** Offers name the engines of their chains, and requests say what the links
+ahead need, so a chain is only begun if it can be finished. Once nothing else is changing and messages
+get through, a gap is filled if a chain of **up to four moves** could fill it, within the plan's
+limits and with one relief at most for each engine. Longer chains are used too, but where districts
+overlap, one of those may be missed. examples/unfilled.plan has a chain that has to be passed over.
 
-**A known limit.** An offer says how long an engine's chain would be, but not which engines are in
-it. Where districts overlap and take different types, centers can therefore keep choosing a chain
-that can't be finished. A gap that another chain could have filled then stays open, and over bad
-links a relief may make wasted trips. The rules below still hold. examples/unfilled.plan shows it.
+src/center.stet has one center's rules, with its roster in src/roster.stet and its requests in
+src/agenda.stet. src/search.stet chooses chains, and src/deadlock.stet finds deadlocks.
+src/simulation.stet runs the centers over src/network.stet. NOTES.md has the finer rules.
 
 ## What's proved, and what's tested
 These are proved for any plan, however messages are lost, repeated or reordered:
@@ -113,7 +114,7 @@ The rest is only tested:
   home. With one center, it checks that older fires are served first. It recounts each uncovered
   minute, and compares the printed report with what it found, row by row.
 - **Other random plans** check that the centers get things done. While fires burn on, nobody drives
-  to and fro, and no gap is left that a chain could fill, apart from the limit above. While no
+  to and fro, and no gap is left that a chain could fill, within the limit above. While no
   message is lost, no fire gets too many engines. Over perfect links, deadlocked crews leave in
   the next minute, and the same fires get the same moves whenever they begin.
 - **Worked examples** cover reading the plan, which engine a center chooses, who gets one that

@@ -1,6 +1,6 @@
-# Shows a known limit. Aton could be covered by moving E1 to D, D1 to C, C1 to B, and B1 to A. But
-# West keeps choosing D1 to relieve B1, since that looks quicker. D1 is a brush engine, so Towers
-# would then rely on E1, which D1 needs as its own relief. Aton stays empty until the fire is out.
+# The quickest chain for Aton can't be finished. D1 could relieve B1, but it's a brush engine, so
+# Towers would then rely on E1, which D1 needs as its own relief. The centers see that, and move E1
+# to D, D1 to C, and C1 to A.
 
 type pumper
 type brush

@@ -1,9 +1,11 @@
 // Decides what a center asks for in one minute, and which requests it means to grant. This only
 // proposes: center.stet decides whether an engine may go.
+import ./chains { Ahead, Demand, dependents }
 import ./messages { Chain, Cover, Job, Offer, Request, Terms }
 import ./plan { District, Engine, Fire, Station }
 import ./roster { Stay }
-import ./situation { Choice, Situation }
+import ./search { Choice, Search }
+import ./situation { Situation }
 
 pub type Agenda {
   // A center asks for its own engines just as it does for others'.
@@ -87,13 +89,22 @@ fn Agenda.sure_of(self, district: District) -> Int {
   @outlook.count(stay => district.is_served_by(stay.engine, stay.station))
 }
 
-// Whether the district would be short even if every request were granted.
+// Whether the district would be short even if every request were granted. An engine that's held
+// doesn't leave until its chain has made up for it.
 fn Agenda.is_short(self, district: District) -> Bool {
-  asked_for = @requests.count(
-    request => request.job is :cover(cover)
-      and district.is_served_by(request.stay.engine, cover.station)
-  )
+  asked_for = @requests.count(request => brings(request, district) or holds(request, district))
   @sure_of(district) + asked_for < district.need.count
+}
+
+fn brings(request: Request, district: District) -> Bool {
+  request.job is :cover(cover) and district.is_served_by(request.stay.engine, cover.station)
+}
+
+// Whether this asks for the relief of an engine that stands in the district.
+fn holds(request: Request, district: District) -> Bool {
+  request.job is :cover(cover)
+    and cover.relieves is some(held)
+    and district.is_served_by(held, held.home)
 }
 
 fn Agenda.has_asked_for(self, engine: Engine) -> Bool {
@@ -112,7 +123,7 @@ fn Agenda.missing_at(self, situation: Situation, fire: Size) -> Int {
 fn Agenda.renew_for_fires(edit self, situation: Situation) {
   for request in situation.news.own_requests() {
     :fire(fire) = request.job else continue
-    if @missing_at(situation, fire) > 0 and situation.terms_of(request.stay) is not none {
+    if @missing_at(situation, fire) > 0 and situation.offer_of(request.stay) is not none {
       @requests.push(request)
     }
   }
@@ -144,65 +155,57 @@ fn Agenda.renew_for_gaps(edit self, situation: Situation) {
     :cover(cover) = request.job else continue
     district = situation.plan.districts[cover.district]
     if cover.relieves is not none or not @is_short(district) { continue }
-    choices = situation.choices([district])
-      .filter(choice => choice.stay == request.stay and choice.station == cover.station)
-    choice = @best(choices, moves) else continue
+    choice = Search.for_gap(situation, self, district).renew(request) else continue
     @ask(situation, choice, Cover { ..cover, moves })
   }
 }
 
 fn Agenda.ask_for_cover(edit self, situation: Situation, district: District) {
-  if not @is_short(district) { return }
   moves = @longest_chain
-  choices = situation.choices([district])
   while @is_short(district) {
-    choice = @best(choices, moves) else return
-    cover = Cover { station: choice.station, district: district.index, relieves: none, moves }
+    choice = Search.for_gap(situation, self, district).best() else return
+    cover = Cover { station: choice.shift.to, district: district.index, relieves: none, moves }
     @ask(situation, choice, cover)
   }
 }
 
-// An earlier request stands if it can. Otherwise this is the engine that would be there soonest.
-// On a tie, a relief comes to the station of the engine that it relieves.
-fn Agenda.best(self, choices: [Choice], most_moves: Int, held_at: Station? = none) -> Choice? {
-  choices
-    .filter(choice => choice.moves <= most_moves and not @is_spoken_for(choice.stay))
-    .min_by(
-      choice => (choice.asked is none, choice.minutes, choice.station != held_at, choice.moves)
-    )
-}
-
-fn Agenda.is_spoken_for(self, stay: Stay) -> Bool {
+pub fn Agenda.is_spoken_for(self, stay: Stay) -> Bool {
   @has_asked_for(stay.engine) or @accepted.any(request => request.stay == stay)
 }
 
 fn Agenda.ask(edit self, situation: Situation, choice: Choice, cover: Cover) {
   proved require keeps_chain_short(cover, @accepted, @longest_chain)
 
-  stay = choice.stay
-  request = Request { stay, job: :cover(cover), asked: choice.asked else situation.now }
+  asked = choice.asked else situation.now
+  ahead = Ahead { ..choice.ahead, began: choice.ahead.began else asked }
+  request = Request { stay: choice.stay, job: :cover(cover), asked, ahead }
   @requests.push(request)
   @consider_loan(situation, request)
 }
 
-// The engines that we're holding, but that won't leave the district until a relief stands in it.
-fn Agenda.to_be_replaced(self, district: District) -> Int {
-  @requests.count(
-    request => request.job is :cover(cover)
-      and cover.relieves is some(held)
-      and district.is_served_by(held, held.home)
-      and district.is_served_by(request.stay.engine, cover.station)
-  )
-}
+// What each of this engine's required districts must gain before it can go, once the others that
+// we've accepted have gone. An engine that we've only asked for adds nothing here, since it may
+// itself be waiting for this one. One that's waiting for a relief still counts, unless an older
+// chain needs it to go unreplaced. If two chains each gave way to the other, neither would ever
+// move.
+fn Agenda.demands(self, situation: Situation, stay: Stay, ahead: Ahead) -> List<Demand> {
+  var demands = List<Demand>()
+  for district in situation.roster.required {
+    if not district.is_served_by(stay.engine, stay.station) { continue }
+    staying = @outlook.filter(other => district.is_served_by(other.engine, other.station))
+    held = @requests.count(
+      request => holds(request, district)
+        and (brings(request, district) or not request.ahead.is_older_than(ahead))
+    )
+    demands.push(Demand {
+      district: district.index,
+      // A district that's short already asks for the rest itself.
+      gain: min(1, district.need.count + 1 - staying.size - held),
+      has_borrowed: staying.any(other => not other.is_at_home()),
+    })
+  }
 
-// The required districts that won't let this engine go without a relief, once the others that we've
-// accepted have gone. An engine that we've only asked for adds nothing here, since it may itself be
-// waiting for this one.
-fn Agenda.dependents(self, situation: Situation, stay: Stay) -> List<District> {
-  situation.roster.required.filter(
-    district => district.is_served_by(stay.engine, stay.station)
-      and @sure_of(district) + @to_be_replaced(district) <= district.need.count
-  )
+  demands
 }
 
 // Accepts a request for one of our engines to give cover, if we'll be able to do without it. When
@@ -212,14 +215,22 @@ fn Agenda.consider_loan(edit self, situation: Situation, request: Request) {
   :cover(cover) = request.job else return
   stay = request.stay
   if not @is_free(situation, stay) { return }
-  dependents = @dependents(situation, stay)
-  if dependents.is_empty() { return @accept(request) }
+  demands = @demands(situation, stay, request.ahead)
+  if dependents(demands).is_empty() { return @accept(request) }
 
   moves = cover.moves - 1
-  relief = @best(situation.choices(dependents), moves, stay.station) else return
+  relief =
+    Search.for_relief(situation, self, stay, demands, request.ahead, moves).best() else return
   @accept(request)
-  district = dependents[0].index
-  @ask(situation, relief, Cover { station: relief.station, district, relieves: stay.engine, moves })
+  district = dependents(demands)
+      .first_where(index => relief.shift.adds_to(situation.plan.districts[index]))
+    else panic("a relief adds to a district that relies on the held engine")
+  @ask(situation, relief, Cover {
+    station: relief.shift.to,
+    district,
+    relieves: stay.engine,
+    moves,
+  })
 }
 
 // What to tell the centers about each engine that's still here.
@@ -236,21 +247,22 @@ fn Agenda.terms(self, situation: Situation, stay: Stay) -> Terms {
   // A borrowed engine is never lent on, so no crew gives cover more than one move from home.
   if not stay.is_at_home() { return :fires_only }
   if @accepted.first_where(request => request.stay == stay)?.job is some(:cover(cover)) {
-    return :held_for(cover.station)
+    return :held_for(cover)
   }
 
-  dependents = @dependents(situation, stay)
-  if dependents.is_empty() {
-    return :available([Chain { wait: situation.minutes_until_spare(stay), moves: 1 }])
+  ahead = Ahead { engines: [stay.engine] }
+  demands = @demands(situation, stay, ahead)
+  if dependents(demands).is_empty() {
+    return :available([Chain { wait: situation.minutes_until_spare(stay) }], [])
   }
 
   // Whoever wants the engine may have too few moves left for the quickest chain.
-  choices = situation.choices(dependents)
-  var chains = List<Chain>(), most_moves: Int = @longest_chain - 1
-  while @best(choices, most_moves, stay.station) is some(relief) {
-    chains.push(Chain { wait: relief.minutes, moves: relief.moves + 1 })
-    most_moves = relief.moves - 1
+  var search = Search.for_relief(situation, self, stay, demands, ahead, @longest_chain - 1)
+  var chains = List<Chain>()
+  while search.best() is some(relief) {
+    chains.push(relief.as_relief())
+    search.most_moves = relief.moves() - 1
   }
 
-  if chains.is_empty() { :fires_only } else { :available(chains) }
+  if chains.is_empty() { :fires_only } else { :available(chains, demands) }
 }

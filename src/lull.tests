@@ -19,9 +19,8 @@ pub fn check_lull(plan: Plan, history: History, start: Int, end: Int, most_moves
 
   spare = plan.engines.filter(engine => lull.can_lend(engine))
   for gap in plan.districts {
-    had = strength(plan, gap, places)
-    if gap.is_required and had < gap.need.count {
-      expect not lull.has_chain(gap, had, spare, min(most_moves, plan.longest_chain))
+    if gap.is_required and strength(plan, gap, places) < gap.need.count {
+      expect not lull.has_chain(lull, gap, spare, min(most_moves, plan.longest_chain))
     }
   }
 
@@ -54,8 +53,9 @@ fn Lull.can_lend(self, engine: Engine) -> Bool {
 }
 
 // Drives every chain that begins with one of these engines, to see if the gap ends up with more
-// than it had. Each later move is made by an engine that the one before has just freed.
-fn Lull.has_chain(self, gap: District, had: Int, free: [Engine], moves: Int) -> Bool {
+// than it had at the start. Each later move is made by an engine that the one before has just
+// freed, by adding to a district that relied on it.
+fn Lull.has_chain(self, start: Lull, gap: District, free: [Engine], moves: Int) -> Bool {
   if moves == 0 { return false }
   for engine in free {
     for station in @plan.stations {
@@ -65,9 +65,15 @@ fn Lull.has_chain(self, gap: District, had: Int, free: [Engine], moves: Int) -> 
       next.send_spare_crews_home()
       held = @plan.engines.filter(other => not next.can_lend(other))
       next.places[engine.index] = :station(station)
-      if strength(@plan, gap, next.places) > had { return true }
-      freed = held.filter(other => next.can_lend(other))
-      if next.has_chain(gap, had, freed, moves - 1) { return true }
+      if strength(@plan, gap, next.places) > strength(@plan, gap, start.places) { return true }
+      freed = held.filter(
+        other => next.can_lend(other)
+          and start.relying_on(other, other.home).any(
+            district => serves(district, engine, station)
+              and not serves(district, engine, engine.home)
+          )
+      )
+      if next.has_chain(start, gap, freed, moves - 1) { return true }
     }
   }
 

@@ -2,6 +2,7 @@
 // of its current offers, requests and promises. A newer bulletin replaces an older one, so the next
 // minute makes up for a lost one, a repeat changes nothing, and a request is withdrawn by leaving
 // it out.
+import ./chains { Ahead, Demand, Shift }
 import ./plan { Engine, Station }
 import ./roster { Stay }
 
@@ -20,22 +21,22 @@ pub type Job =
   | go_home
   | stand_down  // go home even though it leaves a gap, to end a deadlock
 
-// The length of a chain, which counts the engine at its head.
-pub type Moves = Int where it >= 1
-
-// A way to free an engine, so that it could leave in `wait` minutes as the last of these moves.
-pub data Chain { wait: Int, moves: Moves }
+// A way to free an engine, so that it could leave in `wait` minutes. Its own relief is listed
+// first, and moves last.
+pub data Chain { wait: Int, reliefs: List<Shift> = [] }
 
 // On what terms an engine can be had for cover. Any engine that's on offer can be had for a fire.
 pub type Terms =
-  | available(List<Chain>)  // the quickest chain, and then each that's slower but shorter
-  | held_for(Station)       // it's waiting for its relief, and isn't promised yet
+  // The quickest chain, and then each that's slower but shorter. If it needs a relief, any other
+  // chain would have to meet these demands.
+  | available(List<Chain>, List<Demand>)
+  | held_for(Cover)  // it's waiting for its relief, and isn't promised yet
   | fires_only
 
 pub data Offer { stay: Stay, terms: Terms }
 
 // A request names a stay and not just an engine, so it can only be granted once.
-pub data Request { stay: Stay, job: Job, asked: Int }
+pub data Request { stay: Stay, job: Job, asked: Int, ahead: Ahead = Ahead {} }
 
 // A center's word that it has sent an engine, and that crew's order. It's never taken back.
 pub data Promise { stay: Stay, job: Job, asked: Int?, left: Int, due: Int }

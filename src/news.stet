@@ -75,6 +75,11 @@ pub fn News.own_requests(self) -> [Request] {
   heard.bulletin.requests
 }
 
+// If a fire and a gap both asked for the engine, this is the fire's request.
+pub fn News.request_for(self, stay: Stay) -> read Request? {
+  @own_requests().first_where(request => request.stay == stay)
+}
+
 // What the other centers are asking of ours.
 pub fn News.requests_from_others(self, now: Int) -> List<Request> {
   var requests = List<Request>()

@@ -268,6 +268,49 @@ pub fn county_plan(edit rng: random.Rng) -> Plan {
   plan_file.parse(lines.join("\n"))
 }
 
+// Every station has one engine, of one of three types, and several wide districts have few or none
+// to spare. The fires often begin together. Two may burn until minute 500, and a third until 80.
+pub fn tangled_plan(edit rng: random.Rng) -> Plan {
+  center_count = rng.between(1, 4)
+  centers = List.filled_by(rng.between(6, 11), _ => rng.below(center_count))
+  var lines: List<Text> = ["type t0", "type t1", "type t2", "longest-move {rng.between(10, 16)}"]
+  lines.push("longest-chain {rng.between(3, 5)}")
+  for center in 0..center_count { lines.push("center c{center}") }
+  kinds = centers.map(_ => rng.below(5) % 3)
+  for station, center in centers {
+    lines.push("station s{station} in c{center}")
+    lines.push("engine e{station} t{kinds[station]} at s{station}")
+    if station > 0 {
+      other = max(0, station - 1 - rng.below(2))
+      lines.push("road s{station} to s{other} takes {rng.between(4, 12)}")
+    }
+
+    if rng.chance(0.8) {
+      taken = listed("t", [kinds[station], rng.below(3), rng.below(3)])
+      lines.push("district d{station} needs 1 {taken} at s{station}")
+    }
+  }
+
+  for wide in 0..rng.between(2, 5) {
+    first = rng.below(centers.size)
+    stations = List
+      .filled_by(centers.size, station => Int(station))
+      .filter(other => other == first or (centers[other] == centers[first] and rng.chance(0.5)))
+    taken = [kinds[first], rng.below(3)]
+    need = max(1, stations.count(station => taken.has(kinds[station])) - rng.below(2))
+    lines.push("district w{wide} needs {need} {listed("t", taken)} at {listed("s", stations)}")
+  }
+
+  for fire in 0..rng.between(1, 3) {
+    place = "5 past s{rng.below(centers.size)}"
+    start = 10 + rng.below(2) * rng.below(30)
+    end = if fire == 2 { 80 } else { 500 }
+    lines.push("fire f{fire} needs 1 t0,t1,t2 at {place} from {start} to {end}")
+  }
+
+  plan_file.parse(lines.join("\n"))
+}
+
 fn listed(prefix: Str, numbers: [Int]) -> Text {
   numbers.map(number => "{prefix}{number}").join(",")
 }

@@ -480,16 +480,26 @@ test "a chain that can't be finished isn't begun, and doesn't hide one that can"
   }
 }
 
-fn check_county(seed: Int, faults: Faults) {
+fn check_overlaps(seed: Int, is_tangled: Bool, faults: Faults) {
   var rng = random.new(seed)
-  parsed = random_plans.county_plan(edit rng)
+  parsed = if is_tangled {
+    random_plans.tangled_plan(edit rng)
+  } else {
+    random_plans.county_plan(edit rng)
+  }
+
   lull.check_lull(parsed, audited_run(parsed, faults, seed), 400, 500, most_moves: 4)
 }
 
 test "where districts overlap and take different types, no gap is left that four moves could fill" {
   set_time_limit(120s)
+  is_tangled = each(false, true)
   faults = each(Faults {}, Faults { loss: 20, repeats: 10, delay: 3 })
-  for seed in 0..1000 { check_county(seed, faults) }
+  for seed in 0..400 { check_overlaps(seed, is_tangled, faults) }
+}
+
+test "a chain isn't dropped because its own first link is now a borrowed crew" {
+  check_overlaps(44141, true, Faults {})
 }
 
 test "a request that's still in the post at the end doesn't make a crew count as away" {

@@ -1,0 +1,84 @@
+// What the links of a chain ask of each other. A link that moves first can take an engine from a
+// district that a later one relies on, or bring one to it, so no link can be judged alone.
+import ./plan { District, Engine, Station }
+
+// One link: an engine's drive from its home to give cover.
+pub data Shift { engine: Engine, to: Station }
+
+pub fn Shift.enters(self, district: District) -> Bool { district.is_served_by(@engine, @to) }
+
+pub fn Shift.leaves(self, district: District) -> Bool {
+  district.is_served_by(@engine, @engine.home)
+}
+
+pub fn Shift.adds_to(self, district: District) -> Bool {
+  @enters(district) and not @leaves(district)
+}
+
+// A district must gain this many engines before a link can move. If that's negative, it can afford
+// to lose some.
+pub data Demand { district: Size, gain: Int, has_borrowed: Bool }
+
+// The districts that won't let an engine go without a relief.
+pub fn dependents(demands: [Demand]) -> List<Size> {
+  demands.filter_map(demand => if demand.gain > 0 { demand.district } else { none })
+}
+
+// What the district must gain before this shift, for the demand to be met after it.
+fn Demand.before(self, shift: Shift, district: District) -> Demand {
+  arriving = if shift.enters(district) { 1 } else { 0 }
+  leaving = if shift.leaves(district) { 1 } else { 0 }
+  Demand { ..self, gain: @gain - arriving + leaving }
+}
+
+// A district with a borrowed crew can't keep an engine in hand while this shift is made elsewhere,
+// since that crew would be sent home.
+fn Demand.allows(self, shift: Shift, district: District) -> Bool {
+  not @has_borrowed or @gain <= (if shift.enters(district) { 1 } else { 0 })
+}
+
+// The links that are waiting for the rest of their chain, and all that they demand of it.
+pub data Ahead {
+  engines: List<Engine> = [],  // with the one for the gap first
+  demands: List<Demand> = [],
+  began: Int? = none,  // when that one was asked for, if it has been
+}
+
+pub fn Ahead.is_older_than(self, other: Ahead) -> Bool {
+  (some(began), some(other_began)) = (@began, other.began) else return false
+  (began, @engines[0].index) < (other_began, other.engines[0].index)
+}
+
+// Adds an engine's own demands to those of the links that are waiting for it.
+pub fn Ahead.demanding(self, demands: [Demand]) -> Ahead {
+  Ahead { ..self, demands: @demands + demands }
+}
+
+// Whether this can be the next link.
+pub fn Ahead.allows(self, shift: Shift, districts: [District]) -> Bool {
+  not @engines.has(shift.engine)
+    and @demands.all(demand => demand.allows(shift, districts[demand.district]))
+}
+
+// What's left for the links behind this one to do.
+pub fn Ahead.past(self, shift: Shift, districts: [District]) -> Ahead {
+  Ahead {
+    engines: @engines + [shift.engine],
+    demands: @demands.map(demand => demand.before(shift, districts[demand.district])),
+    began: @began,
+  }
+}
+
+// Whether these links would finish the chain. Each is the relief of the one before.
+pub fn Ahead.is_met_by(self, shifts: [Shift], districts: [District]) -> Bool {
+  not shifts.any(shift => @engines.has(shift.engine)) and @demands.all(demand => {
+    district = districts[demand.district]
+    var left = demand
+    for shift in shifts {
+      if not left.allows(shift, district) { return false }
+      left = left.before(shift, district)
+    }
+
+    left.gain <= 0
+  })
+}

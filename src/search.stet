@@ -1,0 +1,195 @@
+// Chooses the engine to ask for, for a gap or as a relief, from what the centers have offered.
+import ./agenda { Agenda }
+import ./chains { Ahead, Demand, Shift, dependents }
+import ./messages { Chain, Cover, Offer, Request }
+import ./plan { District, Engine, Station }
+import ./roster { Stay }
+import ./situation { Situation }
+
+// Every chain of up to this many moves is found. Each move more would multiply the work by the
+// number of engines within a drive of a station.
+const sure_moves = 4
+
+const ready: List<Chain> = [Chain { wait: 0 }]
+
+pub data Search {
+  situation: Situation,
+  agenda: read Agenda,
+  // The engine must serve these districts: the gap's, or those that rely on the held engine.
+  districts: List<Size>,
+  held: Engine?,
+  ahead: Ahead,
+  most_moves: Int,
+  // For how many links in turn we may look past the chains on offer, if those don't suit.
+  depth: Int,
+}
+
+pub fn Search.for_gap(situation: Situation, agenda: Agenda, district: District) -> Search {
+  Search {
+    situation,
+    agenda,
+    districts: [district.index],
+    held: none,
+    ahead: Ahead { demands: [Demand { district: district.index, gain: 1, has_borrowed: false }] },
+    most_moves: agenda.longest_chain,
+    depth: sure_moves - 1,
+  }
+}
+
+pub fn Search.for_relief(
+  situation: Situation,
+  agenda: Agenda,
+  held: Stay,
+  demands: [Demand],
+  ahead: Ahead,
+  most_moves: Int,
+) -> Search {
+  Search {
+    situation,
+    agenda,
+    districts: dependents(demands),
+    held: held.engine,
+    ahead: ahead.demanding(demands),
+    most_moves,
+    depth: sure_moves - 2,
+  }
+}
+
+// An engine that could make this shift, and arrive in some minutes. If we've asked for that
+// already, `asked` says when.
+pub data Choice {
+  stay: Stay,
+  shift: Shift,
+  minutes: Int,
+  reliefs: List<Shift>,
+  asked: Int?,
+  ahead: Ahead,  // what its reliefs must do
+}
+
+pub fn Choice.moves(self) -> Int { @reliefs.size + 1 }
+
+// The chain that frees the engine which this one relieves.
+pub fn Choice.as_relief(self) -> Chain { Chain { wait: @minutes, reliefs: [@shift] + @reliefs } }
+
+// Whether an engine must add to all of the districts, or may leave some to the links behind it.
+type Help = full | partial
+
+// An earlier request stands if it can. Otherwise this is the engine that would be there soonest.
+pub fn Search.best(self) -> Choice? {
+  if @most_moves < 1 { return none }
+  var best: Choice? = none
+  for request in @situation.news.own_requests() { @consider_again(edit best, request) }
+  if best is none { best = @soonest(:full) }
+  if best is none and @districts.size > 1 and @most_moves > 1 { best = @soonest(:partial) }
+  best
+}
+
+pub fn Search.renew(self, request: Request) -> Choice? {
+  var best: Choice? = none
+  @consider_again(edit best, request)
+  best
+}
+
+fn Search.district(self, index: Size) -> read District { @situation.plan.districts[index] }
+
+fn Search.help_of(self, shift: Shift) -> Help? {
+  match @districts.count(index => shift.adds_to(@district(index))) {
+    0 => none
+    count if count == @districts.size => :full
+    else => :partial
+  }
+}
+
+fn Search.consider_again(self, edit best: Choice?, request: Request) {
+  :cover(cover) = request.job else return
+  stay = request.stay
+  if @help_of(Shift { engine: stay.engine, to: cover.station }) is none { return }
+  if @situation.news.request_for(stay)?.job != request.job { return }
+  offer = @situation.offer_of(stay) else return
+  drive = @situation.times.to_station(cover.station)[stay.station]
+  @consider(edit best, offer, cover.station, drive, request.asked)
+}
+
+fn Search.soonest(self, help: Help) -> Choice? {
+  var best: Choice? = none
+  for station in @stations(help) {
+    for from, drive in @situation.times.to_station(station) {
+      if best is some(choice) and choice.minutes < drive { break }
+      for offer in @situation.news.offers_at(from, @situation.now) {
+        // An engine that we've asked for may be on its way somewhere else already.
+        if offer.terms is not :fires_only
+            and @help_of(Shift { engine: offer.stay.engine, to: station }) == help
+            and @situation.news.request_for(offer.stay) is none {
+          @consider(edit best, offer, station, drive, none)
+        }
+      }
+    }
+  }
+
+  best
+}
+
+fn Search.stations(self, help: Help) -> List<Station> {
+  match help {
+    :full => @district(@districts[0]).stations
+      .filter(station => @districts.all(index => @district(index).stations.has(station)))
+    :partial => Set.of(@districts.flat_map(index => @district(index).stations)).keys()
+  }
+}
+
+// Keeps the better of `best` and this engine's coming to this station.
+fn Search.consider(
+  self,
+  edit best: Choice?,
+  offer: Offer,
+  station: Station,
+  drive: Int,
+  asked: Int?,
+) {
+  stay = offer.stay
+  shift = Shift { engine: stay.engine, to: station }
+  offered: [Chain] = match offer.terms {
+    :available(chains, _) => chains
+    // This holds even if we've dropped the request. Otherwise the centers along a chain could each
+    // keep dropping theirs, just as the next one agreed to it.
+    :held_for(cover) if cover.station == station and @can_trust(shift, cover) => ready
+    :held_for(_) | :fires_only => return
+  }
+
+  for chain in offered {
+    if not @would_win(best, chain, station, drive) { continue }
+    if @situation.has_ended(stay) or @agenda.is_spoken_for(stay) { return }
+    districts = @situation.plan.districts
+    if offer.terms is :available(_, _) and not @ahead.allows(shift, districts) { return }
+    ahead = @ahead.past(shift, districts)
+    found = @suitable(chain, offer, ahead) else continue
+    if @would_win(best, found, station, drive) {
+      minutes = found.wait + drive
+      best = Choice { stay, shift, minutes, reliefs: found.reliefs, asked, ahead }
+    }
+  }
+}
+
+// A held engine's chain isn't on offer, so we only count on it for what it was chosen to do.
+fn Search.can_trust(self, shift: Shift, cover: Cover) -> Bool {
+  cover.relieves == @held or @help_of(shift) == :full
+}
+
+// The soonest wins. On a tie, a relief comes to the held engine's own station.
+fn Search.would_win(self, best: Choice?, chain: Chain, station: Station, drive: Int) -> Bool {
+  moves = chain.reliefs.size + 1
+  moves <= @most_moves
+    and (best is not some(other)
+      or (chain.wait + drive, station != @held?.home, moves)
+        < (other.minutes, other.shift.to != @held?.home, other.moves()))
+}
+
+// The chain that was offered, if it suits the links ahead. Its center couldn't know of those, so if
+// it doesn't, we look for the one that it would choose if we asked.
+fn Search.suitable(self, chain: Chain, offer: Offer, ahead: Ahead) -> Chain? {
+  :available(_, demands) = offer.terms else return chain
+  if ahead.is_met_by(chain.reliefs, @situation.plan.districts) { return chain }
+  if chain.reliefs.is_empty() or @depth == 0 { return none }
+  search = Search.for_relief(@situation, @agenda, offer.stay, demands, ahead, @most_moves - 1)
+  Search { ..search, depth: @depth - 1 }.best().map(relief => relief.as_relief())
+}

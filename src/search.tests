@@ -1,0 +1,138 @@
+// Chains whose links share a district. In each plan, a fire takes A1 and leaves Aton uncovered.
+import ./audit
+import ./lull
+import ./network { Faults }
+import ./plan_file
+import ./simulation
+
+// The loans, as "engine>station". No gap that a chain could fill may be left at minute 200.
+fn loans(lines: [Str]) -> List<Text> {
+  plan = plan_file.parse(lines.join("\n"))
+  history = simulation.run(plan, Faults {}, 1)
+  audit.check_history(plan, history)
+  lull.check_lull(plan, history, 200, 300)
+  history.moves.filter(audit.is_loan).map(move => {
+    :station(to) = move.to else panic("a loan is to a station")
+    "{plan.names.engines[move.engine.index]}>{plan.names.stations[to.index]}"
+  })
+}
+
+// Each station only reaches the next. B and D are in one center, and the others may be anywhere.
+fn row() -> Text {
+  """
+    type pumper
+    type brush
+    type ladder
+    center West
+    center East
+    station A in {each("West", "East")}
+    station B in West
+    station C in {each("West", "East")}
+    station D in West
+    road A to B takes 10
+    road B to C takes 10
+    road C to D takes 10
+    engine A1 ladder at A
+    engine B1 pumper at B
+    district Aton needs 1 ladder,pumper at A
+    district Bton needs 1 pumper,brush at B
+    longest-move 10
+    longest-chain 4
+    fire F needs 1 ladder at 5 past A from 10 to 300
+    """
+}
+
+const brush_at_c: Str = """
+  engine C1 brush at C
+  district Cton needs 1 pumper,brush at C
+  """
+
+// X1 is the quickest relief for C1, but then Towers would rely on B1.
+test "a link takes a slower relief, if its quickest would take an engine that's needed ahead" {
+  plan = """
+    station X in West
+    station E in East
+    road C to X takes 3
+    road C to E takes 10
+    engine X1 pumper at X
+    district Towers needs 1 pumper at B,X
+    engine E1 pumper at E
+    """
+  expect loans([row(), brush_at_c, plan]) == ["E1>C", "C1>B", "B1>A"]
+}
+
+test "a relief can come from within a district, if it's relieved there in turn" {
+  plan = """
+    station Annex in West
+    road Annex to B takes 10
+    road Annex to D takes 10
+    engine X1 pumper at Annex
+    engine D1 pumper at D
+    district Wide needs 2 pumper at B,Annex
+    """
+  expect loans([row(), plan]) == ["D1>Annex", "X1>B", "B1>A"]
+}
+
+// C1 is no use to Towers, but the pumper that relieves D1 stands in it.
+test "a link behind the relief can make up for the held engine in another district" {
+  plan = """
+    station E in East
+    road D to E takes 10
+    engine D1 brush at D
+    engine E1 pumper at E
+    district Dton needs 1 pumper,brush at D
+    district Towers needs 1 pumper at B,D
+    """
+  expect loans([row(), brush_at_c, plan]) == ["E1>D", "D1>C", "C1>B", "B1>A"]
+}
+
+// E1 is back in Towers before B1 leaves it.
+test "an engine can move within a district while another of its engines is held" {
+  plan = """
+    station E in West
+    road D to E takes 10
+    engine D1 brush at D
+    engine E1 pumper at E
+    district Dton needs 1 pumper,brush at D
+    district Towers needs 1 pumper at B,D,E
+    """
+  expect loans([row(), brush_at_c, plan]) == ["E1>D", "D1>C", "C1>B", "B1>A"]
+}
+
+// If the spare R1 stood in for D1, it would be sent home before C1 had reached B.
+test "a chain isn't begun if it needs a spare crew to be kept waiting" {
+  plan = """
+    engine D1 pumper at D
+    district Towers needs 1 pumper at B,D
+    station R in East
+    road R to D takes 10
+    engine R1 pumper at R
+    """
+  expect loans([row(), brush_at_c, plan]) == []
+}
+
+// Aton's chain is Y1 to B and B1 to A, and Zton's is X1 to W and W1 to Z. Each takes the engine
+// that lets the other's held engine go, so only one can be finished.
+test "of two chains that would spoil each other, one is finished" {
+  plan = """
+    station X in West
+    station Y in North
+    station W in North
+    station Z in {each("West", "East", "North")}
+    road Y to B takes 10
+    road X to W takes 10
+    road W to Z takes 10
+    engine X1 pumper at X
+    engine Y1 brush at Y
+    engine W1 brush at W
+    engine Z1 ladder at Z
+    district Towers needs 1 pumper at B,X
+    district Scrub needs 1 brush at W,Y
+    district Wton needs 1 pumper,brush at W
+    district Zton needs 1 ladder,brush at Z
+    fire G needs 1 ladder at 5 past Z from {each(9, 10, 11)} to 300
+    """
+  expect loans([row(), "center North", plan]).map(loan => copy loan.cut('>').0).sorted() is [
+    "B1", "Y1",
+  ] | ["W1", "X1"]
+}
