@@ -1,10 +1,11 @@
 // Chooses the engine to ask for, for a gap or as a relief, from what the centers have offered.
 import ./agenda { Agenda }
 import ./chains { Ahead, Demand, Shift, dependents }
-import ./messages { Chain, Cover, Offer, Request }
+import ./messages { Chain, Cover, Offer, Request, Terms }
 import ./plan { District, Engine, Station }
 import ./roster { Stay }
 import ./situation { Situation }
+import ./travel { Approach }
 
 // Every chain of up to this many moves is found. Each move more would multiply the work by the
 // number of engines within a drive of a station.
@@ -79,8 +80,15 @@ pub fn Search.best(self) -> Choice? {
   if @most_moves < 1 { return none }
   var best: Choice? = none
   for request in @situation.news.own_requests() { @consider_again(edit best, request) }
-  if best is none { best = @soonest(:full) }
-  if best is none and @districts.size > 1 and @most_moves > 1 { best = @soonest(:partial) }
+  if best is not none { return best }
+
+  smallest = @districts.min_by(index => @district(index).stations.size)
+    else panic("a search is for a district")
+  @consider_new(edit best, smallest, :full)
+  if best is none and @districts.size > 1 and @most_moves > 1 {
+    for district in @districts { @consider_new(edit best, district, :partial) }
+  }
+
   best
 }
 
@@ -110,30 +118,28 @@ fn Search.consider_again(self, edit best: Choice?, request: Request) {
   @consider(edit best, offer, cover.station, drive, request.asked)
 }
 
-fn Search.soonest(self, help: Help) -> Choice? {
-  var best: Choice? = none
-  for station in @stations(help) {
-    for from, drive in @situation.times.to_station(station) {
-      if best is some(choice) and choice.minutes < drive { break }
-      for offer in @situation.news.offers_at(from, @situation.now) {
-        // An engine that we've asked for may be on its way somewhere else already.
-        if offer.terms is not :fires_only
-            and @help_of(Shift { engine: offer.stay.engine, to: station }) == help
-            and @situation.news.request_for(offer.stay) is none {
-          @consider(edit best, offer, station, drive, none)
-        }
+fn Search.consider_new(self, edit best: Choice?, district: Size, help: Help) {
+  for Approach { from, to, minutes } in @situation.times.to_district(district) {
+    if best is some(choice) and choice.minutes < minutes { continue }
+    for offer in @situation.news.offers_at(from, @situation.now) {
+      // An engine that we've asked for may be on its way somewhere else already.
+      if @is_short_enough(offer.terms, help)
+          and @help_of(Shift { engine: offer.stay.engine, to }) == help
+          and @situation.news.request_for(offer.stay) is none {
+        @consider(edit best, offer, to, minutes, none)
       }
     }
   }
-
-  best
 }
 
-fn Search.stations(self, help: Help) -> List<Station> {
-  match help {
-    :full => @district(@districts[0]).stations
-      .filter(station => @districts.all(index => @district(index).stations.has(station)))
-    :partial => Set.of(@districts.flat_map(index => @district(index).stations)).keys()
+// This rules out most offers cheaply. An engine that only helps in part needs a link behind it.
+fn Search.is_short_enough(self, terms: Terms, help: Help) -> Bool {
+  match terms {
+    :available(chains, _) => chains.last() is some(shortest)
+      and shortest.reliefs.size < @most_moves
+      and (help == :full or not shortest.reliefs.is_empty())
+    :held_for(_) => true
+    :fires_only => false
   }
 }
 
@@ -189,7 +195,10 @@ fn Search.would_win(self, best: Choice?, chain: Chain, station: Station, drive: 
 fn Search.suitable(self, chain: Chain, offer: Offer, ahead: Ahead) -> Chain? {
   :available(_, demands) = offer.terms else return chain
   if ahead.is_met_by(chain.reliefs, @situation.plan.districts) { return chain }
-  if chain.reliefs.is_empty() or @depth == 0 { return none }
-  search = Search.for_relief(@situation, @agenda, offer.stay, demands, ahead, @most_moves - 1)
-  Search { ..search, depth: @depth - 1 }.best().map(relief => relief.as_relief())
+
+  // A spare engine takes no relief, and only the chains that we must be sure of are worth the work.
+  most_moves = min(@most_moves - 1, @depth)
+  if not (1 <= chain.reliefs.size <= most_moves) { return none }
+  search = Search.for_relief(@situation, @agenda, offer.stay, demands, ahead, most_moves)
+  Search { ..search, depth: most_moves - 1 }.best().map(relief => relief.as_relief())
 }

@@ -5,17 +5,31 @@ import ./plan { Fire, Plan, Station }
 // The minutes to drive from each of some stations, with the nearest first.
 pub type Drives = Map<Station, Int>
 
-pub type TravelTimes { by_station: List<Drives>, by_fire: List<Drives> }
+// A drive into a district from outside it, that's short enough to give cover.
+pub data Approach { from: Station, to: Station, minutes: Int }
+
+pub type TravelTimes {
+  by_station: List<Drives>,
+  by_district: List<List<Approach>>,
+  by_fire: List<Drives>,
+}
 
 pub fn TravelTimes.new(plan: Plan) -> TravelTimes {
-  TravelTimes {
-    by_station: plan.stations.map(
-      station => drives_to(plan, station, 0)
-        .filter((_, minutes) => 0 < minutes <= plan.longest_move)
-    ),
-    by_fire: plan.fires.map(fire => drives_to(plan, fire.near, fire.distance)),
-  }
+  by_station = plan.stations.map(
+    station => drives_to(plan, station, 0).filter((_, minutes) => 0 < minutes <= plan.longest_move)
+  )
+  by_district = plan.districts.map(
+    district => district.stations.flat_map(
+      to => by_station[to.index]
+        .map((from, minutes) => Approach { from, to, minutes })
+        .filter(approach => not district.stations.has(approach.from))
+    )
+  )
+  by_fire = plan.fires.map(fire => drives_to(plan, fire.near, fire.distance))
+  TravelTimes { by_station, by_district, by_fire }
 }
+
+pub fn TravelTimes.to_district(self, district: Size) -> [Approach] { @by_district[district] }
 
 // The other stations that are near enough to give this one cover.
 pub fn TravelTimes.to_station(self, station: Station) -> read Drives { @by_station[station.index] }

@@ -3,11 +3,13 @@
 # three wildfires that burn for up to three days, and 300 small fires.
 set -eu
 
-# Prints the plan, with a center for each square of $1 by $1 stations.
+# Prints the plan, with a center for each square of $1 by $1 stations. If $2 is "wide",
+# each five stations in a row also share a district that only takes pumpers, and has one to spare.
 state_plan() {
-  awk -v block="$1" 'BEGIN {
+  awk -v block="$1" -v districts="$2" 'BEGIN {
     side = 30
     print "type pumper\ntype brush\nlongest-move 20"
+    if (districts == "wide") print "longest-chain 4"
     for (y = 0; y < side; y++) for (x = 0; x < side; x++) {
       center = "c" int(x / block) "-" int(y / block)
       at = x "-" y
@@ -16,6 +18,11 @@ state_plan() {
       print "engine e" at, "pumper at s" at
       if ((x + y) % 3 == 0) print "engine b" at, "brush at s" at
       print "district d" at, "needs 1 pumper,brush at s" at
+      if (districts == "wide" && x % 5 == 4) {
+        row = "s" at
+        for (n = 1; n < 5; n++) row = row ",s" x - n "-" y
+        print "district w" at, "needs 4 pumper at", row
+      }
       if (x > 0) print "road s" at, "to s" x - 1 "-" y, "takes", 6 + (x * 7 + y * 3) % 9
       if (y > 0) print "road s" at, "to s" x "-" y - 1, "takes", 6 + (x * 5 + y * 11) % 9
     }
@@ -27,10 +34,14 @@ state_plan() {
   }'
 }
 
-for block in 5 15; do
-  state_plan "$block" > plan
+check_state() {
+  state_plan "$1" "$2" > plan
   "$PROGRAM" plan --loss 20 --delay 3 > out
   grep -q 'with every crew at home' out
   grep -q ', to free ' out
   [ "$(grep -c '^wild.* 50 of 50 ' out)" = 3 ]
-done
+}
+
+check_state 5 plain
+check_state 15 plain
+check_state 5 wide
