@@ -71,6 +71,18 @@ pub fn Ahead.past(self, shift: Shift, districts: [District]) -> Ahead {
 
 // Whether these links would finish the chain. Each is the relief of the one before.
 pub fn Ahead.is_met_by(self, shifts: [Shift], districts: [District]) -> Bool {
+  // No engine is needed twice, and each district ends up with what it demanded.
+  claim if result {
+    every shift in shifts { not @engines.has(shift.engine) }
+  }
+
+  claim if result {
+    every demand in @demands {
+      shifts.count(shift => shift.enters(districts[demand.district]))
+        >= demand.gain + shifts.count(shift => shift.leaves(districts[demand.district]))
+    }
+  }
+
   not shifts.any(shift => @engines.has(shift.engine)) and @demands.all(demand => {
     district = districts[demand.district]
     var left = demand

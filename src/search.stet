@@ -77,6 +77,8 @@ type Help = full | partial
 
 // An earlier request stands if it can. Otherwise this is the engine that would be there soonest.
 pub fn Search.best(self) -> Choice? {
+  claim if result is some(choice) { choice.reliefs.size < @most_moves }
+
   if @most_moves < 1 { return none }
   var best: Choice? = none
   for request in @situation.news.own_requests() { @consider_again(edit best, request) }
@@ -93,6 +95,8 @@ pub fn Search.best(self) -> Choice? {
 }
 
 pub fn Search.renew(self, request: Request) -> Choice? {
+  claim if result is some(choice) { choice.reliefs.size < @most_moves }
+
   var best: Choice? = none
   @consider_again(edit best, request)
   best
@@ -109,6 +113,8 @@ fn Search.help_of(self, shift: Shift) -> Help? {
 }
 
 fn Search.consider_again(self, edit best: Choice?, request: Request) {
+  claim best == old best or (best is some(choice) and choice.reliefs.size < @most_moves)
+
   :cover(cover) = request.job else return
   stay = request.stay
   if @help_of(Shift { engine: stay.engine, to: cover.station }) is none { return }
@@ -119,6 +125,8 @@ fn Search.consider_again(self, edit best: Choice?, request: Request) {
 }
 
 fn Search.consider_new(self, edit best: Choice?, district: Size, help: Help) {
+  claim best == old best or (best is some(choice) and choice.reliefs.size < @most_moves)
+
   for Approach { from, to, minutes } in @situation.times.to_district(district) {
     if best is some(choice) and choice.minutes < minutes { continue }
     for offer in @situation.news.offers_at(from, @situation.now) {
@@ -152,6 +160,8 @@ fn Search.consider(
   drive: Int,
   asked: Int?,
 ) {
+  claim best == old best or (best is some(choice) and choice.reliefs.size < @most_moves)
+
   stay = offer.stay
   shift = Shift { engine: stay.engine, to: station }
   offered: [Chain] = match offer.terms {
