@@ -61,6 +61,41 @@ test "a link takes a slower relief, if its quickest would take an engine that's 
   expect loans([row(), brush_at_c, plan]) == ["E1>C", "C1>B", "B1>A"]
 }
 
+// The same, but it's the third link whose relief would spoil the first.
+test "a chain of four moves is found, though the quickest differs only in its last" {
+  plan = """
+    station X in West
+    station E in East
+    road D to X takes 3
+    road D to E takes 10
+    engine D1 brush at D
+    engine X1 pumper at X
+    engine E1 brush at E
+    district Dton needs 1 pumper,brush at D
+    district Towers needs 1 pumper at B,X
+    """
+  expect loans([row(), brush_at_c, plan]) == ["E1>D", "D1>C", "C1>B", "B1>A"]
+}
+
+// S1 could be at Annex in 8 minutes, and so could C1 at B, once P1 has relieved it.
+test "on a tie, the held engine's own station wins even if its chain is longer" {
+  plan = """
+    station Annex in West
+    station S in East
+    station P in East
+    road S to Annex takes 8
+    road P to C takes 3
+    road B to C takes 5
+    engine S1 pumper at S
+    engine P1 ladder at P
+    engine C1 brush at C
+    district Cton needs 1 brush,ladder at C
+    district Bton needs 1 pumper,brush at Annex,B
+    """
+  stations = row().replace("district Bton needs 1 pumper,brush at B", "")
+  expect loans([stations, plan]) == ["P1>C", "C1>B", "B1>A"]
+}
+
 test "a relief can come from within a district, if it's relieved there in turn" {
   plan = """
     station Annex in West
@@ -84,6 +119,25 @@ test "a link behind the relief can make up for the held engine in another distri
     district Towers needs 1 pumper at B,D
     """
   expect loans([row(), brush_at_c, plan]) == ["E1>D", "D1>C", "C1>B", "B1>A"]
+}
+
+// Z1 covers Towers for G1. It would be sent home once E1 stood there, and then B1 couldn't leave.
+test "a chain isn't begun if its first link would send home a crew that its last one needs" {
+  plan = """
+    station E in East
+    station G in West
+    station Z in East
+    road D to E takes 10
+    road G to Z takes 3
+    engine D1 brush at D
+    engine E1 pumper at E
+    engine G1 pumper at G
+    engine Z1 pumper at Z
+    district Dton needs 1 pumper,brush at D
+    district Towers needs 2 pumper at B,D,G
+    fire Early needs 1 pumper at 5 past G from 0 to 300
+    """
+  expect loans([row(), brush_at_c, plan]) == ["Z1>G"]
 }
 
 // E1 is back in Towers before B1 leaves it.

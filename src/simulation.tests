@@ -400,6 +400,24 @@ test "a crew isn't forced home in the minute that a fire takes the engine it cov
   expect moves[5..] == ["E1 E>G 107-112", "E1 G>E 200-205", "D1 E>D 207-217"]
 }
 
+// G1 is deadlocked in the same way, and at the same minute. Wide relies on neither until one has
+// left.
+test "a crew isn't forced home once another's return has left it covering for an engine at a fire" {
+  lines = [
+    "station G in East\nstation H in East\nstation K in East\nstation Y in West",
+    "road Y to G takes 25\nroad G to H takes 10",
+    "engine G1 brush at G\nengine H1 pumper at H\nengine K1 brush at K\nengine Y1 brush at Y",
+    "district Heath needs 1 brush at G,H",
+    "district Hton needs 1 brush,pumper at H",
+    "district Wide needs 1 brush at E,H,K",
+    "fire Twin needs 1 pumper at 5 past H from 10 to 100",
+    "fire Long needs 1 brush at 5 past K from 60 to 400",
+  ]
+  result = outcome(deadlock + lines)
+  expect result.moves.count(move => move.ends_with(" 107-117")) == 1
+  expect not result.gaps.any(gap => gap.starts_with("Wide"))
+}
+
 test "a deadlock ends among many centers, over links that lose or delay nearly everything" {
   set_time_limit(120s)
   centers = List.filled_by(20, number => "center c{number}")
