@@ -480,14 +480,18 @@ test "a gap is filled if a chain could fill it, wherever its reliefs would stand
 }
 
 // The links are perfect, since a lost or late message would break a cycle by luck.
+fn check_row(seed: Int) {
+  var rng = random.new(seed)
+  parsed = random_plans.row_plan(edit rng)
+  lull.check_lull(parsed, run(parsed, Faults {}, seed), 400, 500)
+}
+
 test "centers settle on a chain, and finish it" {
   set_time_limit(120s)
-  for seed in 0..2000 {
-    var rng = random.new(seed)
-    parsed = random_plans.row_plan(edit rng)
-    lull.check_lull(parsed, run(parsed, Faults {}, seed), 400, 500)
-  }
+  for seed in 0..2000 { check_row(seed) }
 }
+
+test "a chain doesn't count on its own held engine as a relief" { check_row(26235) }
 
 test "a chain that can't be finished isn't begun, and doesn't hide one that can" {
   set_time_limit(120s)
