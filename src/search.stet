@@ -186,9 +186,10 @@ fn Search.consider(
   }
 }
 
-// A held engine's chain isn't on offer, so we only count on it for what it was chosen to do.
+// A held engine's chain isn't on offer, so we only count on it for what it was chosen to do, or
+// where it would finish our chain by itself.
 fn Search.can_trust(self, shift: Shift, cover: Cover) -> Bool {
-  cover.relieves == @held or @help_of(shift) == :full
+  cover.relieves == @held or @ahead.is_met_by([shift], @situation.plan.districts)
 }
 
 // The soonest wins. On a tie, a relief comes to the held engine's own station.
