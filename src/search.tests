@@ -140,6 +140,24 @@ test "a chain isn't begun if its first link would send home a crew that its last
   expect loans([row(), brush_at_c, plan]) == ["Z1>G"]
 }
 
+// Only Towers relies on E1. Once E1 stood at D, its relief R1 would be spare, and would go home
+// long before B1 could leave.
+test "a chain isn't begun if a link would send home its own relief, which a later one needs" {
+  plan = """
+    station E in West
+    station R in East
+    road D to E takes 10
+    road E to R takes 3
+    engine D1 brush at D
+    engine E1 pumper at E
+    engine R1 pumper at R
+    district Dton needs 1 pumper,brush at D
+    district Towers needs 2 pumper at B,D,E
+    longest-chain 5
+    """
+  expect loans([row(), brush_at_c, plan]) == []
+}
+
 // E1 is back in Towers before B1 leaves it.
 test "an engine can move within a district while another of its engines is held" {
   plan = """
