@@ -2,8 +2,9 @@
 // district that a later one relies on, or bring one to it, so no link can be judged alone.
 import ./plan { District, Engine, Station }
 
-// One link: an engine's drive from its home to give cover.
-pub data Shift { engine: Engine, to: Station }
+// One link: an engine's drive from its home to give cover. If it stays within every district that
+// relies on it, its arrival `frees_relief`, which then goes home.
+pub data Shift { engine: Engine, to: Station, frees_relief: Bool = false }
 
 pub fn Shift.enters(self, district: District) -> Bool { district.is_served_by(@engine, @to) }
 
@@ -17,24 +18,39 @@ pub fn Shift.adds_to(self, district: District) -> Bool {
 
 // A district must gain this many engines before a link can move. If that's negative, it can afford
 // to lose some.
-pub data Demand { district: Size, gain: Int, has_borrowed: Bool }
+pub data Demand { district: Size, gain: Int, has_borrowed: Bool, next: Arrival = :just_in_time }
+
+// When the next link would arrive, for the one that makes a demand.
+pub type Arrival =
+  | just_in_time  // each engine that it frees leaves the district at once, up to that one
+  | earlier
+  | gone_again  // it will have been sent home by then
 
 // The districts that won't let an engine go without a relief.
 pub fn dependents(demands: [Demand]) -> List<Size> {
   demands.filter_map(demand => if demand.gain > 0 { demand.district } else { none })
 }
 
+fn Demand.gains_from(self, shift: Shift, district: District) -> Int {
+  if shift.enters(district) and @next != :gone_again { 1 } else { 0 }
+}
+
 // What the district must gain before this shift, for the demand to be met after it.
 fn Demand.before(self, shift: Shift, district: District) -> Demand {
-  arriving = if shift.enters(district) { 1 } else { 0 }
-  leaving = if shift.leaves(district) { 1 } else { 0 }
-  Demand { ..self, gain: @gain - arriving + leaving }
+  leaves = shift.leaves(district)
+  next: Arrival = match @next {
+    :just_in_time => if leaves and shift.enters(district) { :just_in_time } else { :earlier }
+    :earlier | :gone_again => if shift.frees_relief { :gone_again } else { :earlier }
+  }
+
+  gain = @gain - @gains_from(shift, district)
+  Demand { ..self, gain: if leaves { gain + 1 } else { gain }, next }
 }
 
 // A district with a borrowed crew can't keep an engine in hand while this shift is made elsewhere,
 // since that crew would be sent home.
 fn Demand.allows(self, shift: Shift, district: District) -> Bool {
-  not @has_borrowed or @gain <= (if shift.enters(district) { 1 } else { 0 })
+  not @has_borrowed or @gain <= @gains_from(shift, district)
 }
 
 // The links that are waiting for the rest of their chain, and all that they demand of it.
@@ -86,7 +102,10 @@ pub fn Ahead.is_met_by(self, shifts: [Shift], districts: [District]) -> Bool {
   not shifts.any(shift => @engines.has(shift.engine)) and @demands.all(demand => {
     district = districts[demand.district]
     var left = demand
-    for shift in shifts {
+    for at, shift in shifts {
+      invariant left.gain + shifts[..at].count(done => done.enters(district))
+        >= demand.gain + shifts[..at].count(done => done.leaves(district))
+
       if not left.allows(shift, district) { return false }
       left = left.before(shift, district)
     }

@@ -163,7 +163,7 @@ fn Search.consider(
   claim best == old best or (best is some(choice) and choice.reliefs.size < @most_moves)
 
   stay = offer.stay
-  shift = Shift { engine: stay.engine, to: station }
+  var shift = Shift { engine: stay.engine, to: station }
   offered: [Chain] = match offer.terms {
     :available(chains, _) => chains
     // This holds even if we've dropped the request. Otherwise the centers along a chain could each
@@ -176,7 +176,11 @@ fn Search.consider(
     if not @would_win(best, chain, station, drive) { continue }
     if @situation.has_ended(stay) or @agenda.is_spoken_for(stay) { return }
     districts = @situation.plan.districts
-    if offer.terms is :available(_, _) and not @ahead.allows(shift, districts) { return }
+    if offer.terms is :available(_, demands) {
+      if not @ahead.allows(shift, districts) { return }
+      shift.frees_relief = dependents(demands).all(index => shift.enters(districts[index]))
+    }
+
     ahead = @ahead.past(shift, districts)
     found = @suitable(chain, offer, ahead) else continue
     if @would_win(best, found, station, drive) {

@@ -524,6 +524,10 @@ test "a chain isn't dropped because its own first link is now a borrowed crew" {
   check_overlaps(44141, true, Faults {})
 }
 
+test "a chain can pass along a district, with each link relieved within it" {
+  check_overlaps(13631, true, Faults {})
+}
+
 test "a request that's still in the post at the end doesn't make a crew count as away" {
   lines = ["type brush", "engine B brush at B", "fire F needs 1 brush at 5 past A from 0 to 20"]
   expect outcome(lines, Faults { delay: 1_000_000 }) == Outcome { moves: [], gaps: [] }
