@@ -7,11 +7,11 @@
   long as a bulletin takes. To keep that short, each of those centers must be in touch.
 - **Must one relief serve every district that relies on the held engine?** It does whenever such a
   relief can be had. Otherwise it may add to just some, if a link behind it makes up for the held
-  engine in the rest, since that chain fills the gap with one relief for each engine. That isn't tried
-  for a district that has a borrowed crew, which would be sent home too soon.
+  engine in the rest, since that chain fills the gap with one relief for each engine. A district
+  with a borrowed crew isn't left to a link behind, since that crew could be sent home too soon.
 - **May a spare crew be kept waiting, so that a chain can be finished?** No, it goes home as soon as
-  it can be spared. So an engine that no district relies on is never given a relief, and a gap stays
-  open if only that would fill it.
+  it can be spared. So a relief must add to a district that relies on its engine when the chain
+  begins, and a gap stays open if only a relief for a spare engine would fill it.
 
 ## Rules that must always hold
 1. An engine is promised to only one station or incident at a time.

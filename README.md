@@ -32,7 +32,8 @@ one station, and later go home in the opposite order. Every time is a minute of 
 
 With no file, it reads standard input. It exits with 0 if every crew got home, 1 if some weren't
 confirmed home a week after the last fire and outage, 2 for a bad plan or option, and 3 if the
-report couldn't be written. Three days of a state with 36 centers and 1,200 engines take about 3 s.
+report couldn't be written. Three days of a state with 36 centers and 1,200 engines take about 6 s,
+or about three times that if its districts overlap throughout, and more with a long `longest-move`.
 
 ## Writing a plan
 Each line is one statement, and `#` begins a comment. A name is one word, and is declared before
@@ -73,10 +74,11 @@ requests and promises, so the next bulletin makes up for a lost one.
    engine at a fire, directly or along a chain, isn't deadlocked.
 
 **Which chains are found.** Offers name the engines of their chains, and requests say what the links
-ahead need, so a chain is only begun if it can be finished. Once nothing else is changing and messages
-get through, a gap is filled if a chain of **up to four moves** could fill it, within the plan's
-limits and with one relief at most for each engine. Longer chains are used too, but where districts
-overlap, one of those may be missed. examples/unfilled.plan has a chain that has to be passed over.
+ahead need, so centers pass over a chain that can't be finished, as in examples/unfilled.plan. Once
+nothing else is changing and messages get through, a gap is filled if a chain of **up to four
+moves** could fill it, within the plan's limits and with one relief at most for each engine. Longer
+chains are used too, but where districts overlap, one of those may be missed. NOTES.md says what
+counts as a relief.
 
 src/center.stet has one center's rules, with its roster in src/roster.stet and its requests in
 src/agenda.stet. src/search.stet chooses chains, and src/deadlock.stet finds deadlocks.
@@ -92,9 +94,9 @@ These are proved for any plan, however messages are lost, repeated or reordered:
   may, and so may a return that ends a deadlock.
 - An engine is only lent from its home station.
 - When a center has no more orders to give, it has kept no borrowed engine that it could spare.
-- A center only forces a crew home if the bulletins show a minute at which it and some other crews
-  waited only for each other, and each of the center's engines that it may be covering for stands at
-  home or is one of those. That the bulletins say truly what each crew waits for, and that every
+- A center only forces a crew home if the bulletins show a minute at which it waited only for itself
+  or for crews that did the same, and each of the center's engines that it may be covering for stands
+  at home or is one of those. That the bulletins say truly what each crew waits for, and that every
   deadlock is noticed, is only tested.
 - Every minute of a run is recorded for every district, as uncovered just if it ends with the center
   counting too few engines. A district's periods take in exactly those minutes, and its total is
