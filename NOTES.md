@@ -20,10 +20,10 @@
 3. An engine counts at its new station only after its arrival is confirmed, and never in two places.
 4. Once the fires are out and messages get through, every crew gets home.
 5. The minutes that a district is reported as uncovered are exactly those in which it lacked engines.
-6. A crew is only forced home when it's deadlocked, and doesn't wait for fires that have nothing to
-   do with it. No other return leaves a required district uncovered.
-7. No required district stays uncovered while a chain of up to four moves could fill it, once nothing
-   else is changing and messages get through.
+6. A crew is only forced home when it's deadlocked, and doesn't wait for fires that have nothing
+   to do with it. No other return leaves a required district uncovered.
+7. No required district stays uncovered while a chain of up to four moves could fill it, once
+   nothing else is changing and messages get through.
 
 ## Other rules
 - A chain runs one link at a time, from its far end. It keeps crews near home, but it's no quicker

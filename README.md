@@ -32,8 +32,9 @@ one station, and later go home in the opposite order. Every time is a minute of 
 
 With no file, it reads standard input. It exits with 0 if every crew got home, 1 if some weren't
 confirmed home a week after the last fire and outage, 2 for a bad plan or option, and 3 if the
-report couldn't be written. Three days of a state with 36 centers and 1,200 engines take about 6 s,
-or about three times that if its districts overlap throughout, and more with a long `longest-move`.
+report couldn't be written. Three days of a state with 36 centers and 1,200 engines take a few
+seconds, or about three times as long if its districts overlap throughout. With that and a
+`longest-move` that is 45 minutes or more, a run can take over a minute.
 
 ## Writing a plan
 Each line is one statement, and `#` begins a comment. A name is one word, and is declared before
@@ -95,9 +96,9 @@ These are proved for any plan, however messages are lost, repeated or reordered:
 - An engine is only lent from its home station.
 - When a center has no more orders to give, it has kept no borrowed engine that it could spare.
 - A center only forces a crew home if the bulletins show a minute at which it waited only for itself
-  or for crews that did the same, and each of the center's engines that it may be covering for stands
-  at home or is one of those. That the bulletins say truly what each crew waits for, and that every
-  deadlock is noticed, is only tested.
+  or for crews that did the same, and each of the center's engines that it may be covering for
+  stands at home or is one of those. That the bulletins say truly what each crew waits for, and that
+  every deadlock is noticed, is only tested.
 - Every minute of a run is recorded for every district, as uncovered just if it ends with the center
   counting too few engines. A district's periods take in exactly those minutes, and its total is
   their number. Printing them, and adding up the districts, is only tested.

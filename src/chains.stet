@@ -87,7 +87,7 @@ pub fn Ahead.past(self, shift: Shift, districts: [District]) -> Ahead {
 
 // Whether these links would finish the chain. Each is the relief of the one before.
 pub fn Ahead.is_met_by(self, shifts: [Shift], districts: [District]) -> Bool {
-  // No engine is needed twice, and each district ends up with what it demanded.
+  // No engine that's ahead is needed again, and each district ends up with what it demanded.
   claim if result {
     every shift in shifts { not @engines.has(shift.engine) }
   }
