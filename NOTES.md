@@ -1,29 +1,25 @@
 # Notes
 
 ## Open questions about the spec
-- **May old news show a deadlock?** A center's news of the others is always a little old. It forces
-  a crew home once the bulletins show a minute at which it was deadlocked, if nothing in its own
-  stations has ended that since. So a fire in another center of the deadlock can go unheard for as
-  long as a bulletin takes. To keep that short, each of those centers must be in touch.
-- **Must one relief serve every district that relies on the held engine?** It does whenever such a
-  relief can be had. Otherwise it may add to just some, if a link behind it makes up for the held
-  engine in the rest, since that chain fills the gap with one relief for each engine. A district
-  with a borrowed crew isn't left to a link behind, since that crew could be sent home too soon.
-- **May a spare crew be kept waiting, so that a chain can be finished?** No, it goes home as soon as
-  it can be spared. So a relief must add to a district that relies on its engine when the chain
-  begins, and a gap stays open if only a relief for a spare engine would fill it.
+- **May a borrowed crew be given a relief, so that it can be lent on?** No. It's only lent on if
+  every district that relies on it already ranks below the move, so it's always the first of its
+  chain to move.
+- **May a lower district borrow ahead, while its engine is held for a higher gap?** No, it borrows
+  from the minute that the engine leaves. A crew that came sooner would be spare, and be sent home.
 
 ## Rules that must always hold
 1. An engine is promised to only one station or incident at a time.
-2. A center never lends an engine for cover if that would leave one of its required districts
-   uncovered, wherever its relief stands.
+2. No move for cover takes an engine that's needed by a required district, or by one that ranks as
+   high as the move, wherever its relief stands.
 3. An engine counts at its new station only after its arrival is confirmed, and never in two places.
 4. Once the fires are out and messages get through, every crew gets home.
 5. The minutes that a district is reported as uncovered are exactly those in which it lacked engines.
 6. A crew is only forced home when it's deadlocked, and doesn't wait for fires that have nothing
-   to do with it. No other return leaves a required district uncovered.
-7. No required district stays uncovered while a chain of up to four moves could fill it, once
-   nothing else is changing and messages get through.
+   to do with it. No other return leaves a required or ranked district uncovered.
+7. No required or ranked district stays uncovered while a chain of up to four moves could fill it,
+   once nothing else is changing and messages get through.
+8. No crew gives cover more than `longest-move` from its home.
+9. Nobody drives to and fro.
 
 ## Other rules
 - A chain runs one link at a time, from its far end. It keeps crews near home, but it's no quicker
@@ -32,30 +28,42 @@
 - A fire may take a district's last engine.
 - A district's stations all belong to one center. A station may serve several districts, and an
   engine there counts for them all.
-- A plan is refused if a required district is uncovered with every engine at home.
+- A plan is refused if a required or ranked district is uncovered with every engine at home.
 - A move between two of one center's stations keeps the same rules as a loan to another center.
-- Fires get engines before gaps do. A center serves its own fires before others', and its own
-  gaps in the plan's order.
-- A new request for cover doesn't take an engine that's held for a chain which has begun.
+- Fires get engines before gaps do. A center serves its own fires before others'. It then serves
+  gaps by rank, and within a rank its own in the plan's order, before other centers'.
+- A new request for cover only takes an engine that's held for a chain if it outranks that chain.
 - A request stands while its engine can still be had, even if a nearer one turns up or another of
-  the center's fires or gaps wants it. Only a fire may ask for an engine that a gap has asked for.
-  The gap then asks for another, and may get both.
+  the center's fires or gaps wants it. Only a fire or a higher gap may ask for an engine that a gap
+  has asked for. The gap then asks for another, and may get both.
 - A fire can draw any standing engine from any distance, even one that's borrowed or is held for a
   chain. An engine on the road is never diverted.
 - After a fire, a crew drives back to the station that it left, even if it was only borrowed there.
 - A fire ends at its stated minute, however many engines came. One that finds it out or fully
   attended turns back, as can happen when a promise is lost and a second engine is asked for.
-- A borrowed engine is never lent on.
-- An engine needs a relief if a district would rely on it once the engines that its center has
-  already agreed to send have gone. It doesn't leave before that relief has been promised.
-- Where two chains need the same district to do without an engine, the older one goes ahead.
+- A tie between engines takes no account of the lower districts that they'd leave. A crew is only
+  lent on if it's a better choice than every engine that's at home.
+- An engine needs a relief if a district that ranks as high as the move would rely on it, once the
+  engines that its center has already agreed to send have gone. Those that are held for lower gaps
+  count as staying. It doesn't leave before that relief has been promised.
+- One relief serves every such district whenever that relief can be had. Otherwise it may add to
+  just some, if a link behind it makes up for the held engine in the rest. A district with a
+  borrowed crew isn't left to a link behind, since that crew could be sent home too soon.
+- A spare crew is never kept waiting so that a chain can be finished. So a relief must add to a
+  district that relies on its engine when the chain begins, and a gap stays open if only a relief
+  for a spare engine would fill it.
+- Where two chains need the same district to do without an engine, the higher one goes ahead, and
+  within a rank the older one.
 - A center can send an engine out again in the minute that it confirms it. But a borrowed crew that
   can then be spared goes home before that engine is lent.
 - A deadlock is seen a minute after it forms, at the soonest. The report marks the forced returns,
   and counts the gaps that they leave. A crew stays if another's forced return has just left it
   covering for an engine that's out.
+- A center forces a crew home once the bulletins show a minute at which it was deadlocked, if
+  nothing in its own stations has ended that since. So a fire in another center of the deadlock can
+  go unheard for as long as a bulletin takes. Each of those centers must be in touch.
 - A center doesn't borrow for a gap that an engine already on its way will fill within
-  `longest-move` minutes.
+  `longest-move` minutes, or that a crew is being lent on to fill, however long its drive.
 - A center is out of touch once no newer bulletin has come from it for more than 10 minutes, which a
   long `--delay` can cause with nothing lost. Its offers and requests lapse, but its promises stand.
 - An outage loses the bulletins that are sent during it. Those sent earlier still arrive.
