@@ -108,7 +108,7 @@ fn check_cover(plan: Plan, history: History) {
       places[move.engine.index] = none
       for district in plan.districts {
         after = strength(plan, district, places)
-        if must_keep_cover(move) and district.is_required and after < before[district.index] {
+        if must_keep_cover(move) and district.is_required() and after < before[district.index] {
           expect after >= district.need.count
         }
       }
@@ -133,7 +133,7 @@ fn check_chains(plan: Plan, history: History) {
       <= plan.longest_chain
 
     district = plan.districts[cover.district]
-    expect district.is_required and district.need.kinds.has(move.engine.kind)
+    expect district.is_required() and district.need.kinds.has(move.engine.kind)
     expect district.stations.has(cover.station) and not district.stations.has(move.engine.home)
     if cover.relieves is some(held) {
       expect district.stations.has(held.home) and district.need.kinds.has(held.kind)
@@ -149,7 +149,7 @@ fn asked(move: Move) -> Int {
 // Whether a required district that this loan adds to was uncovered while it was being asked for.
 fn meets_gap(plan: Plan, history: History, loan: Move) -> Bool {
   plan.districts.any(
-    district => district.is_required
+    district => district.is_required()
       and district.need.kinds.has(loan.engine.kind)
       and district.stations.any(station => loan.to == :station(station))
       and history.gaps[district.index].periods.any(

@@ -22,7 +22,7 @@ pub type Center {
   promises: Map<Engine, Promise> = Map(),  // the last that we made of each engine, until it's back
 }
   claim every district in @plan.districts {
-    @roster.required.has(district) == (district.center == @index and district.is_required)
+    @roster.required.has(district) == (district.center == @index and district.is_required())
   }
 
   claim every engine in @plan.engines {

@@ -19,7 +19,7 @@ pub fn check_lull(plan: Plan, history: History, start: Int, end: Int, most_moves
 
   spare = plan.engines.filter(engine => lull.can_lend(engine))
   for gap in plan.districts {
-    if gap.is_required and strength(plan, gap, places) < gap.need.count {
+    if gap.is_required() and strength(plan, gap, places) < gap.need.count {
       expect not lull.has_chain(lull, gap, spare, min(most_moves, plan.longest_chain))
     }
   }
@@ -41,7 +41,7 @@ fn serves(district: District, engine: Engine, station: Station) -> Bool {
 
 fn Lull.relying_on(self, engine: Engine, station: Station) -> List<District> {
   @plan.districts.filter(
-    district => district.is_required
+    district => district.is_required()
       and serves(district, engine, station)
       and strength(@plan, district, @places) <= district.need.count
   )

@@ -115,3 +115,17 @@ test "a reader that goes away is reported, with exit code 3" with scenarios {
     expect process.wait_for_exit(1m) == 3
   })
 }
+
+test "a ranked district that's uncovered with every engine at home is refused" with scenarios {
+  plan = """
+    type pumper
+    center V
+    station A in V
+    engine A1 pumper at A
+    district Park wants 2 pumper at A rank 1
+    """
+  with_tool(() => {
+    expect run_command("", input: plan)
+      == refusal("line 5: Park is uncovered with every engine at home")
+  })
+}

@@ -9,6 +9,11 @@ pub data Engine { index: Size, kind: Size, home: Station }
 // A number of engines, each of which may be of any of these types.
 pub data Need { count: Size, kinds: List<Size> }
 
+// How much a district matters. The lower the number, the higher the rank.
+pub type Rank = Int where 0 <= it <= 3
+
+pub const required_rank: Rank = 0
+
 // A district is covered while its need is met by the engines at its stations, which all belong to
 // its center.
 pub data District {
@@ -16,8 +21,10 @@ pub data District {
   center: Size,
   need: Need,
   stations: List<Station>,
-  is_required: Bool,
+  rank: Rank?,  // one with no rank is only reported on
 }
+
+pub fn District.is_required(self) -> Bool { @rank == required_rank }
 
 pub fn District.is_served_by(self, engine: Engine, station: Station) -> Bool {
   @stations.has(station) and @need.kinds.has(engine.kind)
@@ -58,6 +65,12 @@ pub data Plan {
   outages: List<Outage> = [],
   longest_move: Minutes = 30,  // the longest drive that an engine makes to give cover
   longest_chain: Size = 3,     // the most engines that shift to fill one gap
+}
+
+// The ranks that the plan uses, from the highest. The required one is always among them.
+pub fn Plan.ranks(self) -> List<Rank> {
+  all: List<Rank> = [required_rank, 1, 2, 3]
+  all.filter(rank => rank == required_rank or @districts.any(district => district.rank == rank))
 }
 
 // No chain can use more engines than there are, whatever the limit.

@@ -1,5 +1,7 @@
 // Reads a plan's text, which has one statement on each line. README.md describes them.
-import ./plan { District, Engine, Fire, Minutes, Need, Outage, Plan, Road, Station }
+import ./plan {
+  District, Engine, Fire, Minutes, Need, Outage, Plan, Rank, Road, Station, required_rank,
+}
 
 pub data InvalidPlan { line_number: Int, message: Text }
 
@@ -33,7 +35,7 @@ pub fn parse(text: Str) -> Plan {
   // A loan to such a district could never be unwound.
   for district in plan.districts {
     at_home = plan.engines.count(engine => district.is_served_by(engine, engine.home))
-    if district.is_required and at_home < district.need.count {
+    if district.rank is not none and at_home < district.need.count {
       fail InvalidPlan {
         line_number: district_lines[district.index],
         message: "{plan.names.districts[district.index]} is uncovered with every engine at home",
@@ -63,8 +65,15 @@ fn add_statement(edit plan: Plan, words: [Str]) {
       kind: look_up(plan.names.kinds, "type", kind),
       home: read_station(plan, home),
     })
-    ["district", name, verb, count, kinds, "at", stations] if verb is "needs" | "wants" =>
-      add_district(edit plan, name, read_need(plan, count, kinds), stations, verb == "needs")
+    ["district", name, "needs", count, kinds, "at", stations] =>
+      add_district(edit plan, name, read_need(plan, count, kinds), stations, required_rank)
+    ["district", name, "wants", count, kinds, "at", stations] =>
+      add_district(edit plan, name, read_need(plan, count, kinds), stations, none)
+    ["district", name, "wants", count, kinds, "at", stations, "rank", ..] =>
+      add_district(edit plan, name, read_need(plan, count, kinds), stations, read_rank(words[8..]))
+    ["district", _, "needs", _, _, "at", _, "rank", ..] => fail Problem {
+      message: "only a 'wants' district can have a rank",
+    }
     ["fire", name, "needs", count, kinds, "at", distance, "past", near, "from", from, "to", to] => {
       (start, end) = read_period(from, to)
       plan.fires.push(Fire {
@@ -89,13 +98,7 @@ fn add_statement(edit plan: Plan, words: [Str]) {
   }
 }
 
-fn add_district(
-  edit plan: Plan,
-  name: Str,
-  take need: Need,
-  station_names: Str,
-  is_required: Bool,
-) {
+fn add_district(edit plan: Plan, name: Str, take need: Need, station_names: Str, rank: Rank?) {
   stations = station_names.split(',').map(station => read_station(plan, station))
   center = stations[0].center
   if stations.any(station => station.center != center) {
@@ -103,7 +106,7 @@ fn add_district(
   }
 
   index = declare(edit plan.names.districts, "district", name)
-  plan.districts.push(District { index, center, need, stations, is_required })
+  plan.districts.push(District { index, center, need, stations, rank })
 }
 
 fn add_outage(edit plan: Plan, center_name: Str, other_name: Str?, from: Str, to: Str) {
@@ -140,6 +143,15 @@ fn read_need(plan: Plan, count: Str, kinds: Str) -> Need {
   Need {
     count: read_number(count, least: 1),
     kinds: kinds.split(',').map(kind => look_up(plan.names.kinds, "type", kind)),
+  }
+}
+
+fn read_rank(words: [Str]) -> Rank {
+  match words {
+    ["1"] => 1
+    ["2"] => 2
+    ["3"] => 3
+    else => fail Problem { message: "expected 'rank 1', 'rank 2' or 'rank 3'" }
   }
 }
 

@@ -39,10 +39,10 @@ test "every statement is read" {
     center: 1,
     need: Need { count: 1, kinds: [0, 1] },
     stations: [pine],
-    is_required: true,
+    rank: required_rank,
   }
 
-  expect not plan.districts[1].is_required and plan.districts[1].need.count == 2
+  expect plan.districts[1].rank is none and plan.districts[1].need.count == 2
   expect plan.fires == [
     Fire {
       index: 0,
@@ -58,6 +58,18 @@ test "every statement is read" {
     Outage { center: 1, other: 0, start: 3, end: 4 },
   ]
   expect plan.longest_move == 15 and plan.longest_chain == 2
+}
+
+test "a district that wants cover may have a rank" {
+  rank = each(1, 2, 3)
+  plan = parse("{two_centers}\ndistrict Park wants 1 brush at Pine rank {rank}  # a comment")
+  expect plan.districts[0].rank == Rank.of(rank) and not plan.districts[0].is_required()
+}
+
+test "any other rank is refused" {
+  rank = each("0", "4", "-1", "first", "1.0", "", "1 2", "1 rank 1")
+  expect problem_with("district Park wants 1 brush at Pine rank {rank}")
+    == "9: expected 'rank 1', 'rank 2' or 'rank 3'"
 }
 
 test "the limits have the defaults that README.md gives" {
@@ -83,6 +95,8 @@ test problem_with {
   "district Town needs 1 pumper at Pine\ntype x"   => "9: Town is uncovered with every engine at home"
   "district Town needs 2 brush at Pine"            => "9: Town is uncovered with every engine at home"
   "district Town needs 1 brush at Pine\ndistrict Vale needs 1 brush at Oak" => "10: Vale is uncovered with every engine at home"
+  "district Park wants 2 brush at Pine rank 1"     => "9: Park is uncovered with every engine at home"
+  "district Town needs 1 brush at Pine rank 1"     => "9: only a 'wants' district can have a rank"
   "district Town needs 0 brush at Pine"            => "9: '0' isn't a whole number from 1 to 1000000"
   "fire F needs 1 brush at 0 past Oak from 1 to 2" => "9: '0' isn't a whole number from 1 to 1000000"
   "district Town needs 1 pumper at Pine\nengine E2 pumper at Pine" => "nothing"

@@ -60,7 +60,7 @@ pub fn plan_text(edit rng: random.Rng) -> Text {
 pub fn varied_plan(edit rng: random.Rng) -> Plan {
   var plan = plan_file.parse(plan_text(edit rng))
   for edit district in plan.districts {
-    if rng.chance(0.15) { district.is_required = false }
+    if rng.chance(0.15) { district.rank = none }
   }
 
   for center in 0..plan.names.centers.size {

@@ -16,7 +16,7 @@ pub type Region {
   // Each required district is looked after by the center that the plan names.
   claim every index, center in @centers {
     every district in @districts {
-      center.roster.required.has(district) == (district.center == index and district.is_required)
+      center.roster.required.has(district) == (district.center == index and district.is_required())
     }
   }
 
@@ -80,7 +80,7 @@ pub fn Region.next_order(edit self, center: Size, now: Int) -> Promise? {
   // takes an engine from one that's short already.
   claim if result is some(promise) and promise.job is :cover(_) | :go_home {
     every district in @districts {
-      if district.is_required and district.center < @centers.size {
+      if district.is_required() and district.center < @centers.size {
         @centers[district.center].roster.strength(district)
           >= min((old @centers)[district.center].roster.strength(district), district.need.count)
       }

@@ -1,7 +1,7 @@
 // Lays out a run's history as tables. Every time is a minute of the run.
 import unicode { Align }
 import ./messages { Cover }
-import ./plan { Engine, Plan }
+import ./plan { Engine, Plan, Rank, required_rank }
 import ./simulation { History, Move, Place }
 
 type Row = List<Text>
@@ -129,7 +129,10 @@ fn districts(plan: Plan, history: History) -> Text {
     [
       plan.names.districts[district.index],
       plan.names.centers[district.center],
-      if district.is_required { "yes" } else { "no" },
+      match district.rank {
+        none => "no"
+        some(rank) => if rank == required_rank { "yes" } else { "rank {rank}" }
+      },
       "{gaps.minutes()}",
       if periods.is_empty() { "-" } else { periods.join(", ") },
     ]
@@ -138,9 +141,16 @@ fn districts(plan: Plan, history: History) -> Text {
   section("Districts", ["district", "center", "required", ">minutes uncovered", "when"], rows)
 }
 
+fn total(plan: Plan, history: History, rank: Rank) -> Text {
+  uncovered = plan.districts
+    .filter(district => district.rank == rank)
+    .sum(district => history.gaps[district.index].minutes())
+  label = if rank == required_rank { "Required" } else { "Rank {rank}" }
+  "{label} districts were uncovered for {uncovered.with_noun("minute", "minutes")} in all."
+}
+
 fn summary(plan: Plan, history: History) -> Text {
-  required = plan.districts.filter(district => district.is_required)
-  uncovered = required.sum(district => history.gaps[district.index].minutes())
+  totals = plan.ranks().map(rank => total(plan, history, rank))
   sent = history.traffic.sent.with_commas()
   lost = history.traffic.lost.with_commas()
   repeated = history.traffic.repeated.with_commas()
@@ -151,7 +161,7 @@ fn summary(plan: Plan, history: History) -> Text {
   }
 
   """
-    Required districts were uncovered for {uncovered.with_noun("minute", "minutes")} in all.
+    {totals.join("\n")}
     Messages: {sent} sent, {lost} lost, {repeated} repeated.
     {ending}
 

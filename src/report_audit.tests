@@ -11,19 +11,23 @@ pub fn check_report(plan: Plan, history: History, report: Str) {
   expect rows(crews) == loan_rows(plan, history.moves)
   expect rows(fires) == fire_rows(plan, history.moves)
 
-  var district_rows = List<Text>(), in_all = 0
+  var district_rows = List<Text>(), in_all = Map.of_pairs([(0, 0)])
   for district in plan.districts {
     minutes = uncovered_minutes(plan, history, district)
     district_rows.push(district_row(plan, district, minutes))
-    if district.is_required { in_all += minutes.size }
+    if district.rank is some(rank) { in_all.get_or_insert(rank, 0) += minutes.size }
   }
 
   expect rows(districts) == district_rows
 
-  [total, messages, ending] =
-    summary.replace(",", "").lines().map(line => copy line) else panic("a summary has three lines")
-  unit = if in_all == 1 { "minute" } else { "minutes" }
-  expect total == "Required districts were uncovered for {in_all} {unit} in all."
+  lines = summary.replace(",", "").lines().map(line => copy line)
+  for at, rank in in_all.keys().sorted() {
+    label = ["Required", "Rank 1", "Rank 2", "Rank 3"][rank]
+    unit = if in_all[rank] == 1 { "minute" } else { "minutes" }
+    expect lines[at] == "{label} districts were uncovered for {in_all[rank]} {unit} in all."
+  }
+
+  [messages, ending] = lines[in_all.size..] else panic("two lines follow the totals")
   traffic = history.traffic
   expect messages
     == "Messages: {traffic.sent} sent {traffic.lost} lost {traffic.repeated} repeated."
@@ -114,7 +118,7 @@ fn district_row(plan: Plan, district: District, minutes: [Int]) -> Text {
   [
     plan.names.districts[district.index],
     plan.names.centers[district.center],
-    if district.is_required { "yes" } else { "no" },
+    ["yes", "rank 1", "rank 2", "rank 3", "no"][district.rank.map(rank => Int(rank)) else 4],
     "{minutes.size}",
     if periods.is_empty() { "-" } else { periods.join(", ") },
   ].join(" ")

@@ -33,11 +33,11 @@ pub spec fn keeps_cover(before: Roster, after: Roster) -> Bool {
 pub fn Roster.new(districts: [District], center: Size) -> Roster {
   claim result.standing.is_empty() and result.latest_trips.is_empty()
   claim every district in districts {
-    result.required.has(district) == (district.center == center and district.is_required)
+    result.required.has(district) == (district.center == center and district.is_required())
   }
 
   Roster {
-    required: districts.filter(district => district.center == center and district.is_required),
+    required: districts.filter(district => district.center == center and district.is_required()),
   }
 }
 

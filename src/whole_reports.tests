@@ -252,3 +252,24 @@ test "a relief doesn't go where one of the held engine's districts wouldn't coun
   bton = "district Bton needs 1 pumper at B"
   expect report_of([four_stations, midtown, bton, "longest-move 15"]) == not_relieved
 }
+
+test "each rank that the plan uses has a total, in order" {
+  report = report_of([
+    one_engine,
+    "district Heath wants 1 pumper at A rank 3",
+    "district Moor wants 1 pumper at A rank 3",
+    "district Park wants 1 pumper at A rank 1",
+    "district Verge wants 1 pumper at A",
+  ])
+  expect report.contains("""
+    Heath     V       rank 3                   36  0-36
+    Moor      V       rank 3                   36  0-36
+    Park      V       rank 1                   36  0-36
+    Verge     V       no                       36  0-36
+
+    Required districts were uncovered for 0 minutes in all.
+    Rank 1 districts were uncovered for 36 minutes in all.
+    Rank 3 districts were uncovered for 72 minutes in all.
+    Messages:
+    """)
+}
