@@ -1,8 +1,8 @@
 // Decides what a center asks for in one minute, and which requests it means to grant. This only
 // proposes: center.stet decides whether an engine may go.
 import ./chains { Ahead, Demand, dependents }
-import ./messages { Chain, Cover, Job, Offer, Request, Terms }
-import ./plan { District, Engine, Fire, Station }
+import ./messages { Chain, Cover, Job, Offer, Offers, Request, Terms }
+import ./plan { District, Engine, Fire, Rank, required_rank }
 import ./roster { Stay }
 import ./search { Choice, Search }
 import ./situation { Situation }
@@ -22,20 +22,24 @@ pub type Agenda {
   }
 
 // A request for a gap allows no more moves than the limit. A relief allows one fewer than the
-// request that it serves, and none allows fewer than one. So no chain outgrows the limit.
+// request that it serves, and none allows fewer than one. So no chain outgrows the limit. A
+// relief also has the rank of the request that it serves.
 spec fn keeps_chain_short(cover: Cover, accepted: [Request], longest_chain: Int) -> Bool {
   cover.moves >= 1 and match cover.relieves {
     none => cover.moves <= longest_chain
     some(held) => any served in accepted {
-      served.stay.engine == held and served.job is :cover(head) and head.moves == cover.moves + 1
+      served.stay.engine == held
+        and served.job is :cover(head)
+        and head.moves == cover.moves + 1
+        and head.rank == cover.rank
     }
   }
 }
 
 pub fn Agenda.empty() -> Agenda { Agenda {} }
 
-// Fires come first, then our own gaps, and then other centers'.
-pub fn Agenda.new(situation: Situation) -> Agenda {
+// Fires come first, and then the gaps of each rank in turn: our own, and then other centers'.
+pub fn Agenda.new(situation: Situation, ranks: [Rank]) -> Agenda {
   claim result.longest_chain <= situation.plan.longest_chain
 
   arriving = situation.due_soon().map(inbound => inbound.stay)
@@ -55,12 +59,17 @@ pub fn Agenda.new(situation: Situation) -> Agenda {
     }
   }
 
-  agenda.renew_for_gaps(situation)
-  for district in situation.roster.required { agenda.ask_for_cover(situation, district) }
+  // A chain that has begun keeps its engine from others of its rank.
+  queue = incoming.sorted_by(request => not situation.was_holding(request))
+  for rank in ranks {
+    agenda.renew_for_gaps(situation, rank)
+    for district in situation.roster.districts {
+      if district.rank == rank { agenda.ask_for_cover(situation, district, rank) }
+    }
 
-  // A chain that has begun keeps its engine.
-  for request in incoming.sorted_by(request => not situation.was_holding(request)) {
-    agenda.consider_loan(situation, request)
+    for request in queue {
+      if request.is_for_rank(rank) { agenda.consider_loan(situation, request) }
+    }
   }
 
   agenda
@@ -123,7 +132,8 @@ fn Agenda.missing_at(self, situation: Situation, fire: Size) -> Int {
 fn Agenda.renew_for_fires(edit self, situation: Situation) {
   for request in situation.news.own_requests() {
     :fire(fire) = request.job else continue
-    if @missing_at(situation, fire) > 0 and situation.offer_of(request.stay) is not none {
+    if @missing_at(situation, fire) > 0
+        and situation.offer_of(request.stay, required_rank) is not none {
       @requests.push(request)
     }
   }
@@ -134,7 +144,7 @@ fn Agenda.ask_for_fire(edit self, situation: Situation, fire: Fire) {
   var missing = @missing_at(situation, fire.index)
   job = Job.fire(fire.index)
   for station, _ in situation.times.to_fire(fire) {
-    for offer in situation.news.offers_at(station, situation.now) {
+    for offer in situation.news.offers_at(station, required_rank, situation.now) {
       if missing <= 0 { return }
       engine = offer.stay.engine
       if fire.need.kinds.has(engine.kind)
@@ -149,22 +159,29 @@ fn Agenda.ask_for_fire(edit self, situation: Situation, fire: Fire) {
 
 // The oldest requests come first. A newer one that would serve the same district may need an engine
 // from the older one's chain, and if it could displace it, the two would take turns for ever.
-fn Agenda.renew_for_gaps(edit self, situation: Situation) {
+fn Agenda.renew_for_gaps(edit self, situation: Situation, rank: Rank) {
   moves = @longest_chain
   for request in situation.news.own_requests() {
     :cover(cover) = request.job else continue
     district = situation.plan.districts[cover.district]
-    if cover.relieves is not none or not @is_short(district) { continue }
-    choice = Search.for_gap(situation, self, district).renew(request) else continue
+    if cover.rank != rank or cover.relieves is not none or not @is_short(district) { continue }
+    choice = Search.for_gap(situation, self, district, rank).renew(request) else continue
     @ask(situation, choice, Cover { ..cover, moves })
   }
 }
 
-fn Agenda.ask_for_cover(edit self, situation: Situation, district: District) {
+fn Agenda.ask_for_cover(edit self, situation: Situation, district: District, rank: Rank) {
   moves = @longest_chain
   while @is_short(district) {
-    choice = Search.for_gap(situation, self, district).best() else return
-    cover = Cover { station: choice.shift.to, district: district.index, relieves: none, moves }
+    choice = Search.for_gap(situation, self, district, rank).best() else return
+    cover = Cover {
+      station: choice.shift.to,
+      district: district.index,
+      relieves: none,
+      rank,
+      moves,
+    }
+
     @ask(situation, choice, cover)
   }
 }
@@ -183,19 +200,29 @@ fn Agenda.ask(edit self, situation: Situation, choice: Choice, cover: Cover) {
   @consider_loan(situation, request)
 }
 
-// What each of this engine's required districts must gain before it can go, once the others that
-// we've accepted have gone. An engine that we've only asked for adds nothing here, since it may
-// itself be waiting for this one. One that's waiting for a relief still counts, unless an older
-// chain needs it to go unreplaced. If two chains each gave way to the other, neither would ever
-// move.
-fn Agenda.demands(self, situation: Situation, stay: Stay, ahead: Ahead) -> List<Demand> {
+// What each of this engine's districts of this rank or higher must gain before it can go, once the
+// others that we've accepted have gone. An engine that we've only asked for adds nothing here,
+// since it may itself be waiting for this one. One that's waiting for a relief still counts, unless
+// a higher or older chain needs it to go unreplaced. If two chains each gave way to the other,
+// neither would ever move.
+fn Agenda.demands(
+  self,
+  situation: Situation,
+  stay: Stay,
+  rank: Rank,
+  ahead: Ahead,
+) -> List<Demand> {
   var demands = List<Demand>()
-  for district in situation.roster.required {
-    if not district.is_served_by(stay.engine, stay.station) { continue }
+  for district in situation.roster.districts {
+    if not (district.ranks_as_high_as(rank) and district.is_served_by(stay.engine, stay.station)) {
+      continue
+    }
+
     staying = @outlook.filter(other => district.is_served_by(other.engine, other.station))
     held = @requests.count(
       request => holds(request, district)
-        and (brings(request, district) or not request.ahead.is_older_than(ahead))
+        and (brings(request, district)
+          or (request.is_for_rank(rank) and not request.ahead.is_older_than(ahead)))
     )
     demands.push(Demand {
       district: district.index,
@@ -215,12 +242,13 @@ fn Agenda.consider_loan(edit self, situation: Situation, request: Request) {
   :cover(cover) = request.job else return
   stay = request.stay
   if not @is_free(situation, stay) { return }
-  demands = @demands(situation, stay, request.ahead)
+  demands = @demands(situation, stay, cover.rank, request.ahead)
   if dependents(demands).is_empty() { return @accept(request) }
 
   moves = cover.moves - 1
-  relief =
-    Search.for_relief(situation, self, stay, demands, request.ahead, moves).best() else return
+  relief = Search.for_relief(situation, self, stay, cover.rank, demands, request.ahead, moves)
+      .best()
+    else return
   @accept(request)
   district = dependents(demands)
       .first_where(index => relief.shift.adds_to(situation.plan.districts[index]))
@@ -229,35 +257,50 @@ fn Agenda.consider_loan(edit self, situation: Situation, request: Request) {
     station: relief.shift.to,
     district,
     relieves: stay.engine,
+    rank: cover.rank,
     moves,
   })
 }
 
 // What to tell the centers about each engine that's still here.
-pub fn Agenda.offers(self, situation: Situation) -> Map<Station, List<Offer>> {
-  var offers = Map<Station, List<Offer>>()
+pub fn Agenda.offers(self, situation: Situation, rank: Rank) -> Offers {
+  agenda = @without_gaps_below(situation, rank)
+  var offers = Offers()
   for _, stay in situation.roster.standing {
-    offers.get_or_insert(stay.station, []).push(Offer { stay, terms: @terms(situation, stay) })
+    offers.get_or_insert(stay.station, [])
+      .push(Offer { stay, terms: agenda.terms(situation, stay, rank) })
   }
 
   offers
 }
 
-fn Agenda.terms(self, situation: Situation, stay: Stay) -> Terms {
+// Whatever we've asked for or held for lower gaps would be given up to one of this rank.
+fn Agenda.without_gaps_below(self, situation: Situation, rank: Rank) -> Agenda {
+  given_up =
+    @accepted.filter(request => request.yields_to(rank) and situation.roster.holds(request.stay))
+  Agenda {
+    requests: @requests.filter(request => not request.yields_to(rank)),
+    accepted: @accepted.filter(request => not request.yields_to(rank)),
+    outlook: @outlook + given_up.map(request => request.stay),
+    longest_chain: @longest_chain,
+  }
+}
+
+fn Agenda.terms(self, situation: Situation, stay: Stay, rank: Rank) -> Terms {
   // A borrowed engine is never lent on, so no crew gives cover more than one move from home.
   if not stay.is_at_home() { return :fires_only }
   if @accepted.first_where(request => request.stay == stay)?.job is some(:cover(cover)) {
-    return :held_for(cover)
+    return if cover.rank == rank { :held_for(cover) } else { :fires_only }
   }
 
   ahead = Ahead { engines: [stay.engine] }
-  demands = @demands(situation, stay, ahead)
+  demands = @demands(situation, stay, rank, ahead)
   if dependents(demands).is_empty() {
-    return :available([Chain { wait: situation.minutes_until_spare(stay) }], [])
+    return :available([Chain { wait: situation.minutes_until_spare(stay, rank) }], [])
   }
 
   // Whoever wants the engine may have too few moves left for the quickest chain.
-  var search = Search.for_relief(situation, self, stay, demands, ahead, @longest_chain - 1)
+  var search = Search.for_relief(situation, self, stay, rank, demands, ahead, @longest_chain - 1)
   var chains = List<Chain>()
   while search.best() is some(relief) {
     chains.push(relief.as_relief())

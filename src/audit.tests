@@ -82,8 +82,16 @@ pub fn is_loan(move: Move) -> Bool {
   move.reason is :ordered(promise) and promise.job is :cover(_)
 }
 
-fn must_keep_cover(move: Move) -> Bool {
-  move.reason is :ordered(promise) and promise.job is :cover(_) | :go_home
+// Required districts are 0, and those with no rank are 4.
+pub fn rank_of(district: District) -> Int { district.rank.map(rank => Int(rank)) else 4 }
+
+fn must_keep_cover(move: Move, district: District) -> Bool {
+  :ordered(promise) = move.reason else return false
+  match promise.job {
+    :cover(cover) => rank_of(district) <= cover.rank
+    :go_home => rank_of(district) < 4
+    :fire(_) | :stand_down => false
+  }
 }
 
 // `places` has the station where each engine counts, if any.
@@ -108,7 +116,7 @@ fn check_cover(plan: Plan, history: History) {
       places[move.engine.index] = none
       for district in plan.districts {
         after = strength(plan, district, places)
-        if must_keep_cover(move) and district.is_required() and after < before[district.index] {
+        if must_keep_cover(move, district) and after < before[district.index] {
           expect after >= district.need.count
         }
       }
@@ -133,7 +141,13 @@ fn check_chains(plan: Plan, history: History) {
       <= plan.longest_chain
 
     district = plan.districts[cover.district]
-    expect district.is_required() and district.need.kinds.has(move.engine.kind)
+    expect district.need.kinds.has(move.engine.kind)
+    expect if cover.relieves is none {
+      rank_of(district) == cover.rank
+    } else {
+      rank_of(district) <= cover.rank
+    }
+
     expect district.stations.has(cover.station) and not district.stations.has(move.engine.home)
     if cover.relieves is some(held) {
       expect district.stations.has(held.home) and district.need.kinds.has(held.kind)
@@ -146,10 +160,12 @@ fn asked(move: Move) -> Int {
   minute
 }
 
-// Whether a required district that this loan adds to was uncovered while it was being asked for.
+// Whether a district of the loan's rank, which it adds to, was uncovered while it was being asked
+// for.
 fn meets_gap(plan: Plan, history: History, loan: Move) -> Bool {
+  :ordered(Promise { job: :cover(cover), .. }) = loan.reason else panic("a loan gives cover")
   plan.districts.any(
-    district => district.is_required()
+    district => rank_of(district) == cover.rank
       and district.need.kinds.has(loan.engine.kind)
       and district.stations.any(station => loan.to == :station(station))
       and history.gaps[district.index].periods.any(

@@ -3,9 +3,9 @@
 // `next_order` until there are no more, and `publish`.
 import ./agenda { Agenda }
 import ./deadlock
-import ./messages { Borrowed, Bulletin, Job, Message, Promise, Request }
+import ./messages { Borrowed, Bulletin, Job, Message, Offers, Promise, Request }
 import ./news { News }
-import ./plan { Engine, Plan }
+import ./plan { Engine, Plan, Rank, lowest_rank }
 import ./roster { Roster, Stay, keeps_cover }
 import ./situation { Situation }
 import ./travel { TravelTimes }
@@ -15,6 +15,7 @@ pub type Center {
   plan: Frozen<Plan>,
   times: Frozen<TravelTimes>,
   engines: List<Engine>,  // those whose home is one of our stations
+  ranks: List<Rank>,      // those that the plan uses
   pub readonly roster: Roster,
   news: News,
   agenda: Agenda = Agenda.empty(),
@@ -22,7 +23,7 @@ pub type Center {
   promises: Map<Engine, Promise> = Map(),  // the last that we made of each engine, until it's back
 }
   claim every district in @plan.districts {
-    @roster.required.has(district) == (district.center == @index and district.is_required())
+    @roster.districts.has(district) == (district.center == @index and district.rank is not none)
   }
 
   claim every engine in @plan.engines {
@@ -48,6 +49,7 @@ pub fn Center.new(index: Size, plan: Frozen<Plan>, times: Frozen<TravelTimes>) -
     plan,
     times,
     engines: plan.engines.filter(engine => engine.home.center == index),
+    ranks: plan.ranks(),
     roster: Roster.new(plan.districts, index),
     news: News.new(index, plan.names.centers.size),
   }
@@ -75,10 +77,12 @@ pub fn Center.receive(edit self, message: Message, now: Int) {
 pub fn Center.decide(edit self, now: Int) {
   // We choose among our own engines by our last offers, which lack any that we've just confirmed.
   if @last_arrival == now {
-    for offer in @situation(now).offers_of_arrivals() { @news.add_own_offer(offer) }
+    for rank in @ranks {
+      for offer in @situation(now).offers_of_arrivals(rank) { @news.add_own_offer(offer, rank) }
+    }
   }
 
-  @agenda = Agenda.new(@situation(now))
+  @agenda = Agenda.new(@situation(now), @ranks)
 }
 
 fn Center.situation(self, now: Int) -> Situation {
@@ -91,8 +95,12 @@ pub fn Center.next_order(edit self, now: Int) -> Promise? {
     (old @roster).holds(promise.stay) and not @roster.standing.has(promise.stay.engine)
   }
 
-  claim if result is some(promise) and promise.job is :cover(_) | :go_home {
-    keeps_cover(old @roster, @roster)
+  claim if result is some(promise) and promise.job is :cover(cover) {
+    keeps_cover(old @roster, @roster, cover.rank)
+  }
+
+  claim if result is some(promise) and promise.job is :go_home {
+    keeps_cover(old @roster, @roster, lowest_rank)
   }
 
   claim if result is some(promise) and promise.job is :cover(_) { promise.stay.is_at_home() }
@@ -101,7 +109,7 @@ pub fn Center.next_order(edit self, now: Int) -> Promise? {
   claim if result is some(promise) and promise.job is :stand_down {
     (old self).is_deadlocked(promise.stay, now)
       and not promise.stay.is_at_home()
-      and not keeps_cover(old @roster, @roster)
+      and not keeps_cover(old @roster, @roster, lowest_rank)
   }
 
   // No borrowed engine is kept that could be spared, or that's seen to be deadlocked.
@@ -143,7 +151,7 @@ fn Center.next_return(self, now: Int) -> Promise? {
 fn Center.may_send(self, stay: Stay, job: Job, now: Int) -> Bool {
   match job {
     :fire(_) => @roster.holds(stay)
-    :cover(_) => stay.is_at_home() and @roster.can_spare(stay)
+    :cover(cover) => stay.is_at_home() and @roster.can_spare_for(stay, cover.rank)
     :go_home => @roster.can_spare(stay)
     :stand_down => @is_deadlocked(stay, now)
   }
@@ -157,7 +165,7 @@ fn Center.is_deadlocked(self, stay: Stay, now: Int) -> Bool {
     @roster.holds(stay)
       and deadlock.find(@news, stay.engine, now) is some(crews)
       and deadlock.is_deadlock(crews)
-      and every district in @roster.required {
+      and every district in @roster.districts {
         every engine in @plan.engines {
           if @roster.relies_on(stay, district)
               and engine.home.center == @index
@@ -179,7 +187,7 @@ fn Center.is_deadlocked(self, stay: Stay, now: Int) -> Bool {
 
 // The engines that aren't standing at home, though a district of theirs relies on this one.
 fn Center.waits_for(self, stay: Stay) -> List<Engine> {
-  districts = @roster.required.filter(district => @roster.relies_on(stay, district))
+  districts = @roster.districts.filter(district => @roster.relies_on(stay, district))
   @engines.filter(
     engine => districts.any(district => district.is_served_by(engine, engine.home))
       and @roster.standing.get(engine)?.station != engine.home
@@ -222,10 +230,12 @@ fn Center.minutes_to(self, stay: Stay, job: Job) -> Int {
 pub fn Center.publish(edit self, now: Int) -> Frozen<Bulletin> {
   claim result.promises == @promises.values()
 
+  var offers = [Offers(), Offers(), Offers(), Offers()]
+  for rank in @ranks { offers[rank] = @agenda.offers(@situation(now), rank) }
   bulletin = Frozen.of(Bulletin {
     center: @index,
     sent: now,
-    offers: @agenda.offers(@situation(now)),
+    offers,
     borrowed: @borrowed_crews(now),
     requests: @agenda.requests,
     promises: @promises.values(),

@@ -1,5 +1,5 @@
 // A deadlock lets crews go home though it leaves a gap, so a center mustn't see one too soon.
-import ./messages { Bulletin }
+import ./messages { Bulletin, Offers }
 import ./plan_file
 import ./roster { Stay }
 
@@ -28,7 +28,8 @@ fn finds_deadlock(words: [Word]) -> Bool {
     stay = Stay { engine: plan.engines[word.engine], station: plan.stations[center], trip: 1 }
     crew = Borrowed { stay, waits_for: [plan.engines[word.waits_for]], since }
     borrowed = Map.of_pairs([(stay.engine, crew)])
-    bulletin = Bulletin { center, sent, offers: Map(), borrowed, requests: [], promises: [] }
+    offers = [Offers(), Offers(), Offers(), Offers()]
+    bulletin = Bulletin { center, sent, offers, borrowed, requests: [], promises: [] }
     news.hear(Frozen.of(bulletin), sent)
   }
 

@@ -74,7 +74,7 @@ fn is_own(district: District, engine: Engine) -> Bool {
 
 fn relying_on(plan: Plan, engine: Engine, places: [Place?]) -> List<District> {
   plan.districts.filter(
-    district => district.is_required()
+    district => district.rank is not none
       and district.need.kinds.has(engine.kind)
       and district.stations.any(station => places[engine.index] == Place.station(station))
       and strength(plan, district, places) <= district.need.count

@@ -1,6 +1,6 @@
 // The rules would all be kept by centers that never lent anything. So this checks that, once things
 // have had time to settle, nothing useful is left undone. It uses none of the centers' code.
-import ./audit { all_drives, no_way, strength }
+import ./audit { all_drives, no_way, rank_of, strength }
 import ./plan { District, Engine, Plan, Station }
 import ./simulation { History, Place }
 
@@ -17,9 +17,9 @@ pub fn check_lull(plan: Plan, history: History, start: Int, end: Int, most_moves
   drives = all_drives(plan)
   lull = Lull { plan, drives, places }
 
-  spare = plan.engines.filter(engine => lull.can_lend(engine))
   for gap in plan.districts {
-    if gap.is_required() and strength(plan, gap, places) < gap.need.count {
+    if gap.rank is not none and strength(plan, gap, places) < gap.need.count {
+      spare = plan.engines.filter(engine => lull.can_lend(engine, gap))
       expect not lull.has_chain(lull, gap, spare, min(most_moves, plan.longest_chain))
     }
   }
@@ -41,15 +41,15 @@ fn serves(district: District, engine: Engine, station: Station) -> Bool {
 
 fn Lull.relying_on(self, engine: Engine, station: Station) -> List<District> {
   @plan.districts.filter(
-    district => district.is_required()
+    district => district.rank is not none
       and serves(district, engine, station)
       and strength(@plan, district, @places) <= district.need.count
   )
 }
 
-fn Lull.can_lend(self, engine: Engine) -> Bool {
+fn Lull.can_lend(self, engine: Engine, gap: District) -> Bool {
   @places[engine.index] == Place.station(engine.home)
-    and @relying_on(engine, engine.home).is_empty()
+    and @relying_on(engine, engine.home).all(district => rank_of(district) > rank_of(gap))
 }
 
 // Drives every chain that begins with one of these engines, to see if the gap ends up with more
@@ -63,13 +63,14 @@ fn Lull.has_chain(self, start: Lull, gap: District, free: [Engine], moves: Int) 
       var next = copy self
       next.places[engine.index] = none
       next.send_spare_crews_home()
-      held = @plan.engines.filter(other => not next.can_lend(other))
+      held = @plan.engines.filter(other => not next.can_lend(other, gap))
       next.places[engine.index] = :station(station)
       if strength(@plan, gap, next.places) > strength(@plan, gap, start.places) { return true }
       freed = held.filter(
-        other => next.can_lend(other)
+        other => next.can_lend(other, gap)
           and start.relying_on(other, other.home).any(
-            district => serves(district, engine, station)
+            district => rank_of(district) <= rank_of(gap)
+              and serves(district, engine, station)
               and not serves(district, engine, engine.home)
           )
       )

@@ -3,7 +3,7 @@
 // minute makes up for a lost one, a repeat changes nothing, and a request is withdrawn by leaving
 // it out.
 import ./chains { Ahead, Demand, Shift }
-import ./plan { Engine, Station }
+import ./plan { Engine, Rank, Station }
 import ./roster { Stay }
 
 // An engine is wanted at this station, either to fill a gap in this district, or so that the engine
@@ -12,6 +12,7 @@ pub data Cover {
   station: Station,
   district: Size,
   relieves: Engine?,
+  rank: Rank,  // that of the gap at the head of the chain
   moves: Int,  // the most moves that this may take, counting those of any reliefs behind it
 }
 
@@ -25,7 +26,8 @@ pub type Job =
 // first, and moves last.
 pub data Chain { wait: Int, reliefs: List<Shift> = [] }
 
-// On what terms an engine can be had for cover. Any engine that's on offer can be had for a fire.
+// On what terms an engine can be had for cover of some rank. Any engine that's on offer can be had
+// for a fire.
 pub type Terms =
   // The quickest chain, and then each that's slower but shorter. If it needs a relief, any other
   // chain would have to meet these demands.
@@ -35,8 +37,18 @@ pub type Terms =
 
 pub data Offer { stay: Stay, terms: Terms }
 
+// One for each engine that stands in a center's stations.
+pub type Offers = Map<Station, List<Offer>>
+
 // A request names a stay and not just an engine, so it can only be granted once.
 pub data Request { stay: Stay, job: Job, asked: Int, ahead: Ahead = Ahead {} }
+
+// Whether its engine is given up to a gap of this rank.
+pub fn Request.yields_to(self, rank: Rank) -> Bool { @job is :cover(cover) and cover.rank > rank }
+
+pub fn Request.is_for_rank(self, rank: Rank) -> Bool {
+  @job is :cover(cover) and cover.rank == rank
+}
 
 // A center's word that it has sent an engine, and that crew's order. It's never taken back.
 pub data Promise { stay: Stay, job: Job, asked: Int?, left: Int, due: Int }
@@ -53,14 +65,14 @@ pub fn Promise.station(self) -> Station? {
 // A stay that will begin when an engine on the road arrives.
 pub data Inbound { stay: Stay, due: Int }
 
-// A borrowed crew that can't be spared. The required districts that rely on it have lacked just
+// A borrowed crew that can't be spared. The districts that rely on it have lacked just
 // these of their own engines since this minute.
 pub data Borrowed { stay: Stay, waits_for: List<Engine>, since: Int }
 
 pub data Bulletin {
   center: Size,
   sent: Int,
-  offers: Map<Station, List<Offer>>,  // one for each engine that stands in the center's stations
+  offers: [Offers; 4],  // by rank, for each that the plan uses
   borrowed: Map<Engine, Borrowed>,
   requests: List<Request>,
   promises: List<Promise>,

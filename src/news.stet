@@ -1,6 +1,6 @@
 // What one center has heard from all of them, itself included.
 import ./messages { Bulletin, Inbound, Offer, Request }
-import ./plan { Engine, Station }
+import ./plan { Engine, Rank, Station }
 import ./roster { Stay }
 
 // A center that has been silent for more minutes than this is out of touch. Its offers and requests
@@ -43,10 +43,10 @@ pub fn News.hear(edit self, bulletin: Frozen<Bulletin>, now: Int) {
 }
 
 // Adds to our copy of our last bulletin. The others hear of it in the next one.
-pub fn News.add_own_offer(edit self, offer: Offer) {
+pub fn News.add_own_offer(edit self, offer: Offer, rank: Rank) {
   edit heard = @latest[@center] else return
   heard.bulletin.edit_value(
-    bulletin => bulletin.offers.get_or_insert(offer.stay.station, []).push(offer)
+    bulletin => bulletin.offers[rank].get_or_insert(offer.stay.station, []).push(offer)
   )
 }
 
@@ -65,9 +65,9 @@ pub fn News.current(self, center: Size, now: Int) -> read Bulletin? {
   heard.bulletin.value
 }
 
-pub fn News.offers_at(self, station: Station, now: Int) -> [Offer] {
+pub fn News.offers_at(self, station: Station, rank: Rank, now: Int) -> [Offer] {
   bulletin = @current(station.center, now) else return []
-  bulletin.offers.get(station) else []
+  bulletin.offers[rank].get(station) else []
 }
 
 pub fn News.own_requests(self) -> [Request] {

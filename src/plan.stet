@@ -13,6 +13,7 @@ pub data Need { count: Size, kinds: List<Size> }
 pub type Rank = Int where 0 <= it <= 3
 
 pub const required_rank: Rank = 0
+pub const lowest_rank: Rank = 3
 
 // A district is covered while its need is met by the engines at its stations, which all belong to
 // its center.
@@ -24,7 +25,8 @@ pub data District {
   rank: Rank?,  // one with no rank is only reported on
 }
 
-pub fn District.is_required(self) -> Bool { @rank == required_rank }
+// Whether it keeps the engines that it relies on from a move of this rank, until they're relieved.
+pub fn District.ranks_as_high_as(self, rank: Rank) -> Bool { @rank is some(own) and own <= rank }
 
 pub fn District.is_served_by(self, engine: Engine, station: Station) -> Bool {
   @stations.has(station) and @need.kinds.has(engine.kind)

@@ -63,7 +63,7 @@ test "every statement is read" {
 test "a district that wants cover may have a rank" {
   rank = each(1, 2, 3)
   plan = parse("{two_centers}\ndistrict Park wants 1 brush at Pine rank {rank}  # a comment")
-  expect plan.districts[0].rank == Rank.of(rank) and not plan.districts[0].is_required()
+  expect plan.districts[0].rank == Rank.of(rank)
 }
 
 test "any other rank is refused" {

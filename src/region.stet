@@ -3,7 +3,7 @@
 import ./center { Center }
 import ./crew { Crew, Progress }
 import ./messages { Bulletin, Message, Promise }
-import ./plan { District, Engine, Plan }
+import ./plan { District, Engine, Plan, required_rank }
 import ./travel { TravelTimes }
 
 pub type Region {
@@ -13,10 +13,11 @@ pub type Region {
 }
   claim every engine, crew in @crews { crew.engine == engine }
 
-  // Each required district is looked after by the center that the plan names.
+  // Each required or ranked district is looked after by the center that the plan names.
   claim every index, center in @centers {
     every district in @districts {
-      center.roster.required.has(district) == (district.center == index and district.is_required())
+      center.roster.districts.has(district)
+        == (district.center == index and district.rank is not none)
     }
   }
 
@@ -76,11 +77,14 @@ pub fn Region.next_order(edit self, center: Size, now: Int) -> Promise? {
       and every each in @centers { not each.roster.standing.has(promise.stay.engine) }
   }
 
-  // No loan or ordinary return leaves any required district of the plan short, in any center, or
-  // takes an engine from one that's short already.
+  // No loan leaves short a district of the plan that's required or ranks as high as the move, in
+  // any center, or takes an engine from one that's short already. No ordinary return does that to
+  // a district of any rank.
   claim if result is some(promise) and promise.job is :cover(_) | :go_home {
     every district in @districts {
-      if district.is_required() and district.center < @centers.size {
+      if district.rank is some(rank)
+          and (promise.job is not :cover(cover) or rank == required_rank or rank <= cover.rank)
+          and district.center < @centers.size {
         @centers[district.center].roster.strength(district)
           >= min((old @centers)[district.center].roster.strength(district), district.need.count)
       }

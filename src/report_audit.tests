@@ -1,6 +1,6 @@
 // Reads the report as a planner would, and checks each line against the run's moves. It uses none
 // of the code that records the gaps or prints them.
-import ./audit { is_loan, strength }
+import ./audit { is_loan, rank_of, strength }
 import ./plan { District, Plan }
 import ./simulation { History, Move, Place }
 
@@ -118,7 +118,7 @@ fn district_row(plan: Plan, district: District, minutes: [Int]) -> Text {
   [
     plan.names.districts[district.index],
     plan.names.centers[district.center],
-    ["yes", "rank 1", "rank 2", "rank 3", "no"][district.rank.map(rank => Int(rank)) else 4],
+    ["yes", "rank 1", "rank 2", "rank 3", "no"][rank_of(district)],
     "{minutes.size}",
     if periods.is_empty() { "-" } else { periods.join(", ") },
   ].join(" ")

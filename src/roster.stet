@@ -1,6 +1,6 @@
 // One center's record of the engines that stand in its stations. Only these count as cover, and
 // only these can be given an order.
-import ./plan { District, Engine, Station }
+import ./plan { District, Engine, Rank, Station, lowest_rank }
 
 // An engine's time in a station. Its trips are numbered, and `trip` is the one that brought it
 // there, or 0 for where it began.
@@ -9,7 +9,7 @@ pub data Stay { engine: Engine, station: Station, trip: Size }
 pub fn Stay.is_at_home(self) -> Bool { @station == @engine.home }
 
 pub type Roster {
-  pub readonly required: List<District>,
+  pub readonly districts: List<District>,  // those that are required or ranked
   pub readonly standing: Map<Engine, Stay> = Map(),
   pub readonly latest_trips: Map<Engine, Size> = Map(),  // remembered after the engine has left
 }
@@ -23,21 +23,26 @@ pub spec fn Roster.strength(self, district: District) -> Int {
   )
 }
 
-// No required district has been left short, and none that was already short has lost an engine.
-pub spec fn keeps_cover(before: Roster, after: Roster) -> Bool {
-  every district in before.required {
-    after.strength(district) >= min(before.strength(district), district.need.count)
+// No district of this rank or higher has been left short, and none that was already short has lost
+// an engine.
+pub spec fn keeps_cover(before: Roster, after: Roster, rank: Rank) -> Bool {
+  every district in before.districts {
+    if district.rank is some(own) and own <= rank {
+      after.strength(district) >= min(before.strength(district), district.need.count)
+    }
   }
 }
 
 pub fn Roster.new(districts: [District], center: Size) -> Roster {
   claim result.standing.is_empty() and result.latest_trips.is_empty()
   claim every district in districts {
-    result.required.has(district) == (district.center == center and district.is_required())
+    result.districts.has(district) == (district.center == center and district.rank is not none)
   }
 
   Roster {
-    required: districts.filter(district => district.center == center and district.is_required()),
+    districts: districts.filter(
+      district => district.center == center and district.rank is not none
+    ),
   }
 }
 
@@ -74,17 +79,25 @@ pub fn Roster.relies_on(self, stay: Stay, district: District) -> Bool {
   district.is_served_by(stay.engine, stay.station) and @engines_for(district) <= district.need.count
 }
 
-pub fn Roster.can_spare(self, stay: Stay) -> Bool {
-  @holds(stay) and not @required.any(district => @relies_on(stay, district))
+// Whether only districts below this rank, if any, rely on the engine.
+pub fn Roster.can_spare_for(self, stay: Stay, rank: Rank) -> Bool {
+  @holds(stay)
+    and not @districts.any(
+      district => district.ranks_as_high_as(rank) and @relies_on(stay, district)
+    )
 }
+
+pub fn Roster.can_spare(self, stay: Stay) -> Bool { @can_spare_for(stay, lowest_rank) }
 
 // Lets an engine go, whether or not a district relies on it.
 pub fn Roster.release(edit self, stay: Stay) {
   proved require @holds(stay)
   claim not @standing.has(stay.engine)
 
-  // `can_spare` is exact: it allows every departure that keeps the cover, and no other.
-  claim (old self).can_spare(stay) == keeps_cover(old self, self)
+  // `can_spare_for` is exact: it allows every departure that keeps the cover, and no other.
+  claim every rank: Rank {
+    (old self).can_spare_for(stay, rank) == keeps_cover(old self, self, rank)
+  }
 
   _ = @standing.swap_remove(stay.engine)
 }

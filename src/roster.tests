@@ -39,9 +39,9 @@ test "an engine of the wrong type is no cover" {
   (full, stays) = full_roster()
   var roster = full
   roster.release(stays[0])
-  expect roster.is_covered(roster.required[0])
+  expect roster.is_covered(roster.districts[0])
   roster.release(stays[1])
-  expect not roster.is_covered(roster.required[0])
+  expect not roster.is_covered(roster.districts[0])
 }
 
 test "a late copy of an arrival doesn't bring back an engine that has left" {

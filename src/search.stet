@@ -2,7 +2,7 @@
 import ./agenda { Agenda }
 import ./chains { Ahead, Demand, Shift, dependents }
 import ./messages { Chain, Cover, Offer, Request, Terms }
-import ./plan { District, Engine, Station }
+import ./plan { District, Engine, Rank, Station }
 import ./roster { Stay }
 import ./situation { Situation }
 import ./travel { Approach }
@@ -19,18 +19,25 @@ pub data Search {
   // The engine must serve these districts: the gap's, or those that rely on the held engine.
   districts: List<Size>,
   held: Engine?,
+  rank: Rank,
   ahead: Ahead,
   most_moves: Int,
   // For how many links in turn we may look past the chains on offer, if those don't suit.
   depth: Int,
 }
 
-pub fn Search.for_gap(situation: Situation, agenda: Agenda, district: District) -> Search {
+pub fn Search.for_gap(
+  situation: Situation,
+  agenda: Agenda,
+  district: District,
+  rank: Rank,
+) -> Search {
   Search {
     situation,
     agenda,
     districts: [district.index],
     held: none,
+    rank,
     ahead: Ahead { demands: [Demand { district: district.index, gain: 1, has_borrowed: false }] },
     most_moves: agenda.longest_chain,
     depth: sure_moves - 1,
@@ -41,6 +48,7 @@ pub fn Search.for_relief(
   situation: Situation,
   agenda: Agenda,
   held: Stay,
+  rank: Rank,
   demands: [Demand],
   ahead: Ahead,
   most_moves: Int,
@@ -50,6 +58,7 @@ pub fn Search.for_relief(
     agenda,
     districts: dependents(demands),
     held: held.engine,
+    rank,
     ahead: ahead.demanding(demands),
     most_moves,
     depth: sure_moves - 2,
@@ -117,9 +126,10 @@ fn Search.consider_again(self, edit best: Choice?, request: Request) {
 
   :cover(cover) = request.job else return
   stay = request.stay
+  if request.yields_to(@rank) { return }
   if @help_of(Shift { engine: stay.engine, to: cover.station }) is none { return }
   if @situation.news.request_for(stay)?.job != request.job { return }
-  offer = @situation.offer_of(stay) else return
+  offer = @situation.offer_of(stay, @rank) else return
   drive = @situation.times.to_station(cover.station)[stay.station]
   @consider(edit best, offer, cover.station, drive, request.asked)
 }
@@ -129,11 +139,13 @@ fn Search.consider_new(self, edit best: Choice?, district: Size, help: Help) {
 
   for Approach { from, to, minutes } in @situation.times.to_district(district) {
     if best is some(choice) and choice.minutes < minutes { continue }
-    for offer in @situation.news.offers_at(from, @situation.now) {
-      // An engine that we've asked for may be on its way somewhere else already.
+    for offer in @situation.news.offers_at(from, @rank, @situation.now) {
+      // An engine that we've asked for may be on its way somewhere else already, which is only
+      // worth the risk if that's for a lower gap.
       if @is_short_enough(offer.terms, help)
           and @help_of(Shift { engine: offer.stay.engine, to }) == help
-          and @situation.news.request_for(offer.stay) is none {
+          and (@situation.news.request_for(offer.stay) is not some(request)
+            or request.yields_to(@rank)) {
         @consider(edit best, offer, to, minutes, none)
       }
     }
@@ -214,6 +226,6 @@ fn Search.suitable(self, chain: Chain, offer: Offer, ahead: Ahead) -> Chain? {
   // A spare engine takes no relief, and only the chains that we must be sure of are worth the work.
   most_moves = min(@most_moves - 1, @depth)
   if not (1 <= chain.reliefs.size <= most_moves) { return none }
-  search = Search.for_relief(@situation, @agenda, offer.stay, demands, ahead, most_moves)
+  search = Search.for_relief(@situation, @agenda, offer.stay, @rank, demands, ahead, most_moves)
   Search { ..search, depth: most_moves - 1 }.best().map(relief => relief.as_relief())
 }

@@ -1,7 +1,7 @@
 // All that a center knows in one minute, and the questions that it asks of that.
 import ./messages { Chain, Inbound, Offer, Request }
 import ./news { News }
-import ./plan { Plan }
+import ./plan { Plan, Rank }
 import ./roster { Roster, Stay }
 import ./travel { TravelTimes }
 
@@ -22,9 +22,11 @@ pub fn Situation.due_soon(self) -> List<Inbound> {
 }
 
 // How long it will be until the engines that are due soon in this one's districts are all there.
-pub fn Situation.minutes_until_spare(self, stay: Stay) -> Int {
-  if @roster.can_spare(stay) { return 0 }
-  districts = @roster.required.filter(district => @roster.relies_on(stay, district))
+pub fn Situation.minutes_until_spare(self, stay: Stay, rank: Rank) -> Int {
+  if @roster.can_spare_for(stay, rank) { return 0 }
+  districts = @roster.districts.filter(
+    district => district.ranks_as_high_as(rank) and @roster.relies_on(stay, district)
+  )
   var minutes = 0
   for inbound in @due_soon() {
     if districts.any(district => district.is_served_by(inbound.stay.engine, inbound.stay.station)) {
@@ -42,18 +44,18 @@ pub fn Situation.has_ended(self, stay: Stay) -> Bool {
 }
 
 // The last offer of this engine, if it's on offer at all.
-pub fn Situation.offer_of(self, stay: Stay) -> read Offer? {
+pub fn Situation.offer_of(self, stay: Stay, rank: Rank) -> read Offer? {
   if @has_ended(stay) { return none }
-  @news.offers_at(stay.station, @now).first_where(offer => offer.stay == stay)
+  @news.offers_at(stay.station, rank, @now).first_where(offer => offer.stay == stay)
 }
 
 // An offer of each engine that we've confirmed since our last bulletin. If a borrowed crew can now
 // be spared, it goes home before any of them is lent.
-pub fn Situation.offers_of_arrivals(self) -> List<Offer> {
+pub fn Situation.offers_of_arrivals(self, rank: Rank) -> List<Offer> {
   stays = @roster.standing.values()
   may_lend = stays.all(stay => stay.is_at_home() or not @roster.can_spare(stay))
-  stays.filter(stay => @offer_of(stay) is none).map(stay => {
-    is_spare = may_lend and @roster.can_spare(stay)
+  stays.filter(stay => @offer_of(stay, rank) is none).map(stay => {
+    is_spare = may_lend and stay.is_at_home() and @roster.can_spare_for(stay, rank)
     Offer { stay, terms: if is_spare { :available([Chain { wait: 0 }], []) } else { :fires_only } }
   })
 }
@@ -61,6 +63,6 @@ pub fn Situation.offers_of_arrivals(self) -> List<Offer> {
 // Whether we were holding the engine for this request a minute ago.
 pub fn Situation.was_holding(self, request: Request) -> Bool {
   request.job is :cover(cover)
-    and @offer_of(request.stay)?.terms is some(:held_for(held))
+    and @offer_of(request.stay, cover.rank)?.terms is some(:held_for(held))
     and held.station == cover.station
 }

@@ -1,0 +1,137 @@
+// Who gets an engine when districts are ranked.
+import ./audit
+import ./deadlock_audit
+import ./network { Faults }
+import ./plan_file
+import ./report
+import ./report_audit
+import ./simulation
+
+// The moves from one station to another, as "engine from>to left", in an audited run.
+fn shifts(lines: [Str]) -> List<Text> {
+  plan = plan_file.parse(lines.join("\n"))
+  history = simulation.run(plan, Faults {}, 1)
+  audit.check_history(plan, history)
+  deadlock_audit.check_timing(plan, history)
+  report_audit.check_report(plan, history, report.render(plan, history))
+  history.moves.filter_map(move => {
+    (:station(from), :station(to)) = (move.from, move.to) else return none
+    route = "{plan.names.stations[from.index]}>{plan.names.stations[to.index]}"
+    "{plan.names.engines[move.engine.index]} {route} {move.left}"
+  })
+}
+
+// A pumper at S, between two stations whose own engines are the only ones that fires can use.
+fn hub(a_center: Str, b_center: Str, s_center: Str) -> Text {
+  """
+    type pumper
+    type brush
+    center North
+    center South
+    station A in {a_center}
+    station B in {b_center}
+    station S in {s_center}
+    road S to A takes 10
+    road S to B takes 10
+    engine A1 brush at A
+    engine B1 brush at B
+    engine S1 pumper at S
+    longest-move 15
+    """
+}
+
+// A district of this rank, where 0 is required and 4 is none, that's named after its station.
+fn district(station: Str, rank: Int) -> Text {
+  verb = if rank == 0 { "needs" } else { "wants" }
+  ending = if 1 <= rank <= 3 { " rank {rank}" } else { "" }
+  "district {station}ton {verb} 1 pumper,brush at {station}{ending}"
+}
+
+fn fire(station: Str, start: Int, end: Int) -> Text {
+  "fire {station}{start} needs 1 brush at 5 past {station} from {start} to {end}"
+}
+
+test "a gap takes the engine of a lower district, and of no other" {
+  (gap, other) = (each(0..=4), each(0..=4))
+  moves = shifts([
+    hub("North", "North", "North"),
+    district("A", gap),
+    district("B", 0),
+    district("S", other),
+    fire("A", 10, 100),
+  ])
+  expect moves == if gap < other { ["S1 S>A 10", "S1 A>S 106"] } else { [] }
+}
+
+test "another center's gap comes before a center's own only if it's higher" {
+  (own, other) = (each(0..=3), each(0..=3))
+  moves = shifts([
+    hub("North", "South", "North"),
+    district("A", own),
+    district("B", other),
+    fire("A", 11, 100),
+    fire("B", 10, 100),
+  ])
+  expect moves[0] == if other < own { "S1 S>B 11" } else { "S1 S>A 11" }
+}
+
+// South doesn't hear North's requests until minute 15.
+test "an engine that's only asked for is given up to a higher gap" {
+  moves = shifts([
+    hub("North", "North", "South"),
+    district("A", 2),
+    district("B", 1),
+    fire("A", 10, 100),
+    fire("B", 12, 100),
+    "outage North from 10 to 14",
+  ])
+  expect moves[0] == "S1 S>B 15"
+}
+
+test "the soonest engine wins, though it leaves a lower district and another is spare" {
+  spare = "station T in North\nroad T to A takes 11\nengine T1 pumper at T"
+  moves = shifts([
+    hub("North", "North", "North"),
+    spare,
+    district("A", 0),
+    district("S", 1),
+    fire("A", 10, 100),
+  ])
+  expect moves[0] == "S1 S>A 10"
+}
+
+// T1 relieves S1 for Aton, since Ston is required. It has Aton's rank, so Tton has to be lower.
+test "a relief has the rank of the gap, and not of the district that it stands in" {
+  rank = each(1, 2, 3)
+  moves = shifts([
+    hub("North", "North", "North"),
+    "station T in South\nroad T to S takes 10\nengine T1 pumper at T",
+    district("A", 2),
+    district("B", 0),
+    district("S", 0),
+    district("T", rank),
+    fire("A", 10, 100),
+  ])
+  expect moves.first_items(2) == if rank == 3 { ["T1 T>S 11", "S1 S>A 22"] } else { [] }
+}
+
+test "a crew stays while a ranked district relies on it, though it came for another" {
+  moves = shifts([
+    hub("North", "North", "North"),
+    district("A", 0),
+    "district Wide wants 2 pumper,brush at A,B rank 3",
+    fire("A", 10, 100),
+    fire("B", 50, 200),
+  ])
+  expect moves == ["S1 S>A 10", "S1 A>S 206"]
+}
+
+test "a crew that only its own ranked district relies on is deadlocked, and goes home" {
+  moves = shifts([
+    hub("North", "North", "North"),
+    district("A", 0),
+    "district Wide wants 1 pumper at A,S rank 3",
+    fire("A", 10, 100),
+  ])
+  expect moves == ["S1 S>A 10", "S1 A>S 107"]
+}
