@@ -100,9 +100,42 @@ fn Agenda.sure_of(self, district: District) -> Int {
 
 // Whether the district would be short even if every request were granted. An engine that's held
 // doesn't leave until its chain has made up for it.
-fn Agenda.is_short(self, district: District) -> Bool {
+fn Agenda.is_short(self, situation: Situation, district: District) -> Bool {
   asked_for = @requests.count(request => brings(request, district) or holds(request, district))
-  @sure_of(district) + asked_for < district.need.count
+  missing = district.need.count - @sure_of(district) - asked_for
+  missing > 0 and missing > @leaving_later(situation, district)
+}
+
+// How many engines the district will lose to higher gaps, once reliefs that are on the road have
+// come. It doesn't borrow for those yet, since a crew that came before they'd left would be spare.
+fn Agenda.leaving_later(self, situation: Situation, district: District) -> Int {
+  var leaving_now = List<Stay>(), held = 0, holders = List<District>()
+  for request in @accepted {
+    stay = request.stay
+    if @awaits_relief(stay.engine) { continue }
+    :cover(cover) = request.job else {
+      leaving_now.push(stay)
+      continue
+    }
+
+    relying = situation.roster.relying_on(stay, cover.rank, leaving_now)
+    if relying.is_empty() {
+      leaving_now.push(stay)
+    } else if district.is_served_by(stay.engine, stay.station)
+        and not district.ranks_as_high_as(cover.rank) {
+      held += 1
+      holders.append(relying)
+    }
+  }
+
+  if held == 0 { return 0 }
+  replaced = situation.due_soon().count(inbound => {
+    Stay { engine, station, .. } = inbound.stay
+    district.is_served_by(engine, station)
+      and holders.any(holder => holder.is_served_by(engine, station))
+  })
+
+  max(0, held - replaced)
 }
 
 fn brings(request: Request, district: District) -> Bool {
@@ -164,7 +197,10 @@ fn Agenda.renew_for_gaps(edit self, situation: Situation, rank: Rank) {
   for request in situation.news.own_requests() {
     :cover(cover) = request.job else continue
     district = situation.plan.districts[cover.district]
-    if cover.rank != rank or cover.relieves is not none or not @is_short(district) { continue }
+    if cover.rank != rank or cover.relieves is not none or not @is_short(situation, district) {
+      continue
+    }
+
     choice = Search.for_gap(situation, self, district, rank).renew(request) else continue
     @ask(situation, choice, Cover { ..cover, moves })
   }
@@ -172,7 +208,7 @@ fn Agenda.renew_for_gaps(edit self, situation: Situation, rank: Rank) {
 
 fn Agenda.ask_for_cover(edit self, situation: Situation, district: District, rank: Rank) {
   moves = @longest_chain
-  while @is_short(district) {
+  while @is_short(situation, district) {
     choice = Search.for_gap(situation, self, district, rank).best() else return
     cover = Cover {
       station: choice.shift.to,

@@ -135,3 +135,44 @@ test "a crew that only its own ranked district relies on is deadlocked, and goes
   ])
   expect moves == ["S1 S>A 10", "S1 A>S 107"]
 }
+
+// Ston holds S1 until the ladder L1 is confirmed at minute 22. Only pumpers will do for Yard.
+fn held_in_yard(yard: Str) -> List<Text> {
+  shifts([
+    hub("North", "North", "North"),
+    """
+      type ladder
+      station L in South
+      station Y in North
+      station P in North
+      road L to S takes 10
+      road P to Y takes 2
+      engine L1 ladder at L
+      engine P1 pumper at P
+      district Ston needs 1 pumper,ladder at S
+      """,
+    district("A", 0),
+    district("B", 0),
+    fire("A", 10, 100),
+    yard,
+  ])
+}
+
+test "a lower district doesn't borrow until its held engine leaves" {
+  expect held_in_yard("district Yard wants 1 pumper at S,Y rank 1")[..4]
+    == ["L1 L>S 11", "S1 S>A 22", "P1 P>Y 22", "S1 A>S 106"]
+}
+
+test "a lower district doesn't borrow if the relief will stand in it" {
+  expect held_in_yard("district Yard wants 1 pumper,ladder at S,Y rank 1")[..3]
+    == ["L1 L>S 11", "S1 S>A 22", "S1 A>S 106"]
+}
+
+test "a lower district borrows for a gap of its own while its other engine is held" {
+  yard = """
+    engine Y1 brush at Y
+    district Yard wants 2 {each("pumper,brush", "pumper,brush,ladder")} at S,Y rank 1
+    """
+  expect held_in_yard("{yard}\n{fire("Y", 15, 100)}")[..3]
+    == ["L1 L>S 11", "P1 P>Y 15", "S1 S>A 22"]
+}

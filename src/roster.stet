@@ -79,6 +79,17 @@ pub fn Roster.relies_on(self, stay: Stay, district: District) -> Bool {
   district.is_served_by(stay.engine, stay.station) and @engines_for(district) <= district.need.count
 }
 
+// The districts of this rank or higher that would rely on the engine, once some others had gone.
+pub fn Roster.relying_on(self, stay: Stay, rank: Rank, gone: [Stay] = []) -> List<District> {
+  @districts.filter(
+    district => district.ranks_as_high_as(rank)
+      and district.is_served_by(stay.engine, stay.station)
+      and @engines_for(district)
+          - gone.count(other => district.is_served_by(other.engine, other.station))
+        <= district.need.count
+  )
+}
+
 // Whether only districts below this rank, if any, rely on the engine.
 pub fn Roster.can_spare_for(self, stay: Stay, rank: Rank) -> Bool {
   @holds(stay)

@@ -24,9 +24,7 @@ pub fn Situation.due_soon(self) -> List<Inbound> {
 // How long it will be until the engines that are due soon in this one's districts are all there.
 pub fn Situation.minutes_until_spare(self, stay: Stay, rank: Rank) -> Int {
   if @roster.can_spare_for(stay, rank) { return 0 }
-  districts = @roster.districts.filter(
-    district => district.ranks_as_high_as(rank) and @roster.relies_on(stay, district)
-  )
+  districts = @roster.relying_on(stay, rank)
   var minutes = 0
   for inbound in @due_soon() {
     if districts.any(district => district.is_served_by(inbound.stay.engine, inbound.stay.station)) {
