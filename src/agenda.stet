@@ -279,6 +279,11 @@ fn Agenda.consider_loan(edit self, situation: Situation, request: Request) {
   stay = request.stay
   if not @is_free(situation, stay) { return }
   demands = @demands(situation, stay, cover.rank, request.ahead)
+  if not stay.is_at_home() {
+    if can_lend_on(situation, stay, cover.rank, demands) { @accept(request) }
+    return
+  }
+
   if dependents(demands).is_empty() { return @accept(request) }
 
   moves = cover.moves - 1
@@ -296,6 +301,11 @@ fn Agenda.consider_loan(edit self, situation: Situation, request: Request) {
     rank: cover.rank,
     moves,
   })
+}
+
+// A borrowed crew takes no relief, so it's lent on at once or not at all.
+fn can_lend_on(situation: Situation, stay: Stay, rank: Rank, demands: [Demand]) -> Bool {
+  dependents(demands).is_empty() and situation.roster.can_lend(stay, rank)
 }
 
 // What to tell the centers about each engine that's still here.
@@ -323,14 +333,16 @@ fn Agenda.without_gaps_below(self, situation: Situation, rank: Rank) -> Agenda {
 }
 
 fn Agenda.terms(self, situation: Situation, stay: Stay, rank: Rank) -> Terms {
-  // A borrowed engine is never lent on, so no crew gives cover more than one move from home.
-  if not stay.is_at_home() { return :fires_only }
   if @accepted.first_where(request => request.stay == stay)?.job is some(:cover(cover)) {
     return if cover.rank == rank { :held_for(cover) } else { :fires_only }
   }
 
   ahead = Ahead { engines: [stay.engine] }
   demands = @demands(situation, stay, rank, ahead)
+  if not stay.is_at_home() and not can_lend_on(situation, stay, rank, demands) {
+    return :fires_only
+  }
+
   if dependents(demands).is_empty() {
     return :available([Chain { wait: situation.minutes_until_spare(stay, rank) }], [])
   }

@@ -63,7 +63,7 @@ fn check_itineraries(plan: Plan, history: History) {
       (to, to_past) = locate(plan, move.to)
       drive = from_past + drives[from][to] + to_past
       expect move.arrived == move.left + drive
-      if is_loan(move) { expect move.from == home and drive <= plan.longest_move }
+      if is_loan(move) { expect drives[engine.home.index][to] <= plan.longest_move }
 
       place = move.to
       free_at = move.left + drive
@@ -114,6 +114,14 @@ fn check_cover(plan: Plan, history: History) {
     for move in history.moves.filter(move => move.left == now) {
       before = plan.districts.map(district => strength(plan, district, places))
       places[move.engine.index] = none
+      if is_loan(move) and move.from != :station(move.engine.home) {
+        // A crew that could have been spared isn't lent on.
+        expect plan.districts.any(
+          district => district.rank is not none
+            and strength(plan, district, places) < min(before[district.index], district.need.count)
+        )
+      }
+
       for district in plan.districts {
         after = strength(plan, district, places)
         if must_keep_cover(move, district) and after < before[district.index] {
@@ -148,7 +156,8 @@ fn check_chains(plan: Plan, history: History) {
       rank_of(district) <= cover.rank
     }
 
-    expect district.stations.has(cover.station) and not district.stations.has(move.engine.home)
+    expect district.stations.has(cover.station)
+      and not district.stations.any(station => move.from == :station(station))
     if cover.relieves is some(held) {
       expect district.stations.has(held.home) and district.need.kinds.has(held.kind)
     }

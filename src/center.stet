@@ -82,6 +82,8 @@ pub fn Center.decide(edit self, now: Int) {
     }
   }
 
+  // Without ranks, no crew is ever lent on.
+  if @ranks.size > 1 { @news.list_borrowed(@roster.standing.values(), now) }
   @agenda = Agenda.new(@situation(now), @ranks)
 }
 
@@ -103,7 +105,11 @@ pub fn Center.next_order(edit self, now: Int) -> Promise? {
     keeps_cover(old @roster, @roster, lowest_rank)
   }
 
-  claim if result is some(promise) and promise.job is :cover(_) { promise.stay.is_at_home() }
+  // A crew only gives cover within reach of its home, and is only lent on if it can't be spared.
+  claim if result is some(promise) and promise.job is :cover(cover) {
+    @times.is_in_reach(promise.stay.engine, cover.station)
+      and (promise.stay.is_at_home() or not keeps_cover(old @roster, @roster, lowest_rank))
+  }
 
   // A return is only forced in a deadlock, and only if it couldn't have been an ordinary one.
   claim if result is some(promise) and promise.job is :stand_down {
@@ -151,7 +157,8 @@ fn Center.next_return(self, now: Int) -> Promise? {
 fn Center.may_send(self, stay: Stay, job: Job, now: Int) -> Bool {
   match job {
     :fire(_) => @roster.holds(stay)
-    :cover(cover) => stay.is_at_home() and @roster.can_spare_for(stay, cover.rank)
+    :cover(cover) =>
+      @roster.can_lend(stay, cover.rank) and @times.is_in_reach(stay.engine, cover.station)
     :go_home => @roster.can_spare(stay)
     :stand_down => @is_deadlocked(stay, now)
   }
@@ -217,13 +224,12 @@ fn Center.promise(self, stay: Stay, job: Job, asked: Int?, now: Int) -> Promise 
 }
 
 fn Center.minutes_to(self, stay: Stay, job: Job) -> Int {
-  drives = match job {
-    :fire(fire) => @times.to_fire(@plan.fires[fire])
-    :cover(cover) => @times.to_station(cover.station)
-    :go_home | :stand_down => @times.to_station(stay.engine.home)
+  match job {
+    :fire(fire) => @times.to_fire(@plan.fires[fire]).get(stay.station)
+      else panic("an engine is only sent where it can drive")
+    :cover(cover) => @times.between(stay.station, cover.station)
+    :go_home | :stand_down => @times.between(stay.station, stay.engine.home)
   }
-
-  drives.get(stay.station) else panic("an engine is only sent where it can drive")
 }
 
 // Returns this minute's bulletin for the other centers.

@@ -2,15 +2,13 @@
 // district that a later one relies on, or bring one to it, so no link can be judged alone.
 import ./plan { District, Engine, Station }
 
-// One link: an engine's drive from its home to give cover. If it stays within every district that
+// One link: an engine's drive to give cover. If it stays within every district that
 // relies on it, its arrival `frees_relief`, which then goes home.
-pub data Shift { engine: Engine, to: Station, frees_relief: Bool = false }
+pub data Shift { engine: Engine, from: Station, to: Station, frees_relief: Bool = false }
 
 pub fn Shift.enters(self, district: District) -> Bool { district.is_served_by(@engine, @to) }
 
-pub fn Shift.leaves(self, district: District) -> Bool {
-  district.is_served_by(@engine, @engine.home)
-}
+pub fn Shift.leaves(self, district: District) -> Bool { district.is_served_by(@engine, @from) }
 
 pub fn Shift.adds_to(self, district: District) -> Bool {
   @enters(district) and not @leaves(district)

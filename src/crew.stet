@@ -6,7 +6,7 @@ import ./travel { TravelTimes }
 
 pub type Activity =
   | parked
-  | to_station(station: Station, due: Int)
+  | to_station(station: Station, due: Int, is_cover: Bool)
   | to_fire(fire: Size, due: Int)
   | at_fire(fire: Size)
 
@@ -31,14 +31,14 @@ pub fn Crew.has_made(self, stay: Stay) -> Bool { @stops.get(stay.trip) == stay.s
 pub spec fn Crew.is_carrying_out(self, promise: Promise) -> Bool {
   match @activity {
     :to_fire(fire, _) => promise.job == :fire(fire)
-    :to_station(station, _) => promise.station() == station
+    :to_station(station, _, _) => promise.station() == station
     :parked | :at_fire(_) => false
   }
 }
 
 pub fn Crew.inbound(self) -> Inbound? {
-  :to_station(station, due) = @activity else return none
-  Inbound { stay: Stay { engine: @engine, station, trip: @stops.size }, due }
+  :to_station(station, due, is_cover) = @activity else return none
+  Inbound { stay: Stay { engine: @engine, station, trip: @stops.size }, due, is_cover }
 }
 
 pub fn Crew.set_off(edit self, promise: Promise) {
@@ -46,8 +46,8 @@ pub fn Crew.set_off(edit self, promise: Promise) {
 
   @activity = match promise.job {
     :fire(fire) => :to_fire(fire, promise.due)
-    :cover(cover) => :to_station(cover.station, promise.due)
-    :go_home | :stand_down => :to_station(@engine.home, promise.due)
+    :cover(cover) => :to_station(cover.station, promise.due, is_cover: true)
+    :go_home | :stand_down => :to_station(@engine.home, promise.due, is_cover: false)
   }
 }
 
@@ -72,7 +72,7 @@ pub fn Crew.advance(
   // sent.
   claim if old @activity is :parked { self == old self }
   claim if result == :parked {
-    old @activity is :to_station(station, due)
+    old @activity is :to_station(station, due, _)
       and now >= due
       and @stops == old @stops + [station]
       and @activity is :parked
@@ -81,7 +81,7 @@ pub fn Crew.advance(
   }
 
   match @activity {
-    :to_station(station, due) if now >= due => {
+    :to_station(station, due, _) if now >= due => {
       @stops.push(station)
       @activity = :parked
       :parked
@@ -105,5 +105,5 @@ pub fn Crew.advance(
 
 fn Crew.leave_fire(edit self, fire: Fire, times: TravelTimes, now: Int) {
   base = @base()
-  @activity = :to_station(base, now + times.to_fire(fire)[base])
+  @activity = :to_station(base, now + times.to_fire(fire)[base], is_cover: false)
 }

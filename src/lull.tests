@@ -48,22 +48,31 @@ fn Lull.relying_on(self, engine: Engine, station: Station) -> List<District> {
 }
 
 fn Lull.can_lend(self, engine: Engine, gap: District) -> Bool {
-  @places[engine.index] == Place.station(engine.home)
-    and @relying_on(engine, engine.home).all(district => rank_of(district) > rank_of(gap))
+  some(:station(station)) = @places[engine.index] else return false
+  relying = @relying_on(engine, station)
+  relying.all(district => rank_of(district) > rank_of(gap))
+    and (station == engine.home or not relying.is_empty())
 }
 
 // Drives every chain that begins with one of these engines, to see if the gap ends up with more
 // than it had at the start. Each later move is made by an engine that the one before has just
-// freed, by adding to a district that relied on it.
+// freed, by adding to a district that relied on it. Only an engine at home is held for a relief.
 fn Lull.has_chain(self, start: Lull, gap: District, free: [Engine], moves: Int) -> Bool {
   if moves == 0 { return false }
   for engine in free {
+    some(:station(from)) = @places[engine.index] else panic("a free engine is in a station")
     for station in @plan.stations {
-      if not (0 < @drives[engine.home.index][station.index] <= @plan.longest_move) { continue }
+      if station == from or @drives[engine.home.index][station.index] > @plan.longest_move {
+        continue
+      }
+
       var next = copy self
       next.places[engine.index] = none
       next.send_spare_crews_home()
-      held = @plan.engines.filter(other => not next.can_lend(other, gap))
+      held = @plan.engines.filter(
+        other => next.places[other.index] == Place.station(other.home)
+          and not next.can_lend(other, gap)
+      )
       next.places[engine.index] = :station(station)
       if strength(@plan, gap, next.places) > strength(@plan, gap, start.places) { return true }
       freed = held.filter(
@@ -71,7 +80,7 @@ fn Lull.has_chain(self, start: Lull, gap: District, free: [Engine], moves: Int) 
           and start.relying_on(other, other.home).any(
             district => rank_of(district) <= rank_of(gap)
               and serves(district, engine, station)
-              and not serves(district, engine, engine.home)
+              and not serves(district, engine, from)
           )
       )
       if next.has_chain(start, gap, freed, moves - 1) { return true }

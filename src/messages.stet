@@ -63,7 +63,7 @@ pub fn Promise.station(self) -> Station? {
 }
 
 // A stay that will begin when an engine on the road arrives.
-pub data Inbound { stay: Stay, due: Int }
+pub data Inbound { stay: Stay, due: Int, is_cover: Bool }
 
 // A borrowed crew that can't be spared. The districts that rely on it have lacked just
 // these of their own engines since this minute.

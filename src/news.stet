@@ -16,6 +16,8 @@ pub type News {
   pub readonly fires: Map<Size, Set<Engine>> = Map(),
   // the latest trip of each engine to one of our stations, which may have ended
   pub readonly inbound: Map<Engine, Inbound> = Map(),
+  // the borrowed crews by their homes, since those decide where they can be lent on
+  pub readonly borrowed: Map<Station, List<Stay>> = Map(),
 }
 
 pub fn News.new(center: Size, center_count: Size) -> News {
@@ -35,7 +37,7 @@ pub fn News.hear(edit self, bulletin: Frozen<Bulletin>, now: Int) {
     if promise.job is :fire(fire) and edit @fires.get(fire) is some(engines) { engines.add(engine) }
     if promise.station() is some(station) and station.center == @center {
       stay = Stay { engine, station, trip: promise.stay.trip + 1 }
-      @note_inbound(Inbound { stay, due: promise.due })
+      @note_inbound(Inbound { stay, due: promise.due, is_cover: promise.job is :cover(_) })
     }
   }
 
@@ -48,6 +50,18 @@ pub fn News.add_own_offer(edit self, offer: Offer, rank: Rank) {
   heard.bulletin.edit_value(
     bulletin => bulletin.offers[rank].get_or_insert(offer.stay.station, []).push(offer)
   )
+}
+
+// Lists the crews in our own stations as they are now, and the others as we last heard of them.
+pub fn News.list_borrowed(edit self, ours: [Stay], now: Int) {
+  var stays = ours.filter(stay => not stay.is_at_home())
+  for center in 0..@latest.size {
+    if center != @center and @current(center, now) is some(bulletin) {
+      for _, crew in bulletin.borrowed { stays.push(crew.stay) }
+    }
+  }
+
+  @borrowed = stays.group_by(stay => stay.engine.home)
 }
 
 pub fn News.note_inbound(edit self, inbound: Inbound) {

@@ -176,3 +176,62 @@ test "a lower district borrows for a gap of its own while its other engine is he
   expect held_in_yard("{yard}\n{fire("Y", 15, 100)}")[..3]
     == ["L1 L>S 11", "P1 P>Y 15", "S1 S>A 22"]
 }
+
+test "a borrowed crew is lent on to a higher gap, and to no other" {
+  (first, second) = (each(0..=3), each(0..=4))
+  moves = shifts([
+    hub(each("North", "South"), "North", "South"),
+    district("A", first),
+    district("B", second),
+    fire("A", 10, 200),
+    fire("B", 50, 200),
+  ])
+  expect moves.map(move => copy move.cut_last(' ').0)
+    == if second < first { ["S1 S>A", "S1 A>B", "S1 B>S"] } else { ["S1 S>A", "S1 A>S"] }
+}
+
+// S1 covers Aton from minute 21, and would take 20 minutes from there to B.
+fn with_s1_at_a(lines: [Str]) -> List<Text> {
+  shifts([
+    hub("North", "North", "North"),
+    district("A", 2),
+    district("B", 0),
+    fire("A", 10, 200),
+    lines.join("\n"),
+  ])
+}
+
+test "a crew that's lent on competes on how soon it would arrive" {
+  minutes = each(9, 11)
+  moves = with_s1_at_a([
+    "longest-move 30",
+    "station T in North\nroad T to B takes {10 + minutes}\nengine T1 pumper at T",
+    fire("B", 50, 100),
+  ])
+  expect moves[1] == if minutes == 9 { "T1 T>B 50" } else { "S1 A>B 50" }
+}
+
+test "a crew that's lent on can be a relief, however long its drive" {
+  moves = with_s1_at_a([
+    "station C in North\nroad C to B takes 15\nengine C1 brush at C",
+    district("C", 1),
+    fire("C", 50, 100),
+  ])
+  expect moves[1..3] == ["S1 A>B 50", "B1 B>C 71"]
+}
+
+// A1 is confirmed back at minute 56, just as Bton's gap opens.
+test "a crew that can be spared goes home before it's lent again" {
+  moves = shifts([
+    hub("North", "North", "North"),
+    district("A", 2),
+    district("B", 0),
+    fire("A", 10, 50),
+    fire("B", 56, 200),
+  ])
+  expect moves[..3] == ["S1 S>A 10", "S1 A>S 56", "S1 S>B 67"]
+}
+
+test "a crew on the road isn't diverted, but is lent on in the minute that it's confirmed" {
+  expect with_s1_at_a([fire("B", 11, 100)])[..2] == ["S1 S>A 10", "S1 A>B 21"]
+}

@@ -3,7 +3,8 @@
 import ./center { Center }
 import ./crew { Crew, Progress }
 import ./messages { Bulletin, Message, Promise }
-import ./plan { District, Engine, Plan, required_rank }
+import ./plan { District, Engine, Plan, lowest_rank, required_rank }
+import ./roster { keeps_cover }
 import ./travel { TravelTimes }
 
 pub type Region {
@@ -91,9 +92,12 @@ pub fn Region.next_order(edit self, center: Size, now: Int) -> Promise? {
     }
   }
 
-  // A borrowed engine is never lent on.
+  // A borrowed crew is only lent on if a district relies on it. By the claim above, every such
+  // district ranks below the move, so without ranks an engine is only lent from its home.
   claim if result is some(promise) and promise.job is :cover(_) {
-    (old @crews).get(promise.stay.engine) is some(crew) and crew.stops.last() == crew.engine.home
+    (old @crews).get(promise.stay.engine) is some(crew)
+      and (crew.stops.last() == crew.engine.home
+        or not keeps_cover((old @centers)[center].roster, @centers[center].roster, lowest_rank))
   }
 
   promise = try @centers[center].next_order(now)

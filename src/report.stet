@@ -73,17 +73,22 @@ fn moves(plan: Plan, history: History) -> Text {
 }
 
 // A loan lasts from when a crew leaves to give cover until it's confirmed at home.
-data Loan { first: Move, last: Move }
+data Loan { first: Move, last: Move, lent_to: List<Place> }
 
 fn loans(moves: [Move]) -> List<Loan> {
   var all = List<Loan>(), open = Map<Engine, Size>()
   for move in moves {
-    if move.reason is :ordered(promise) and promise.job is :cover(_) {
-      open[move.engine] = all.size
-      all.push(Loan { first: move, last: move })
-    } else if open.get(move.engine) is some(at) {
+    is_cover = move.reason is :ordered(promise) and promise.job is :cover(_)
+    if open.get(move.engine) is some(at) {
       all[at].last = move
-      if move.is_homeward() { _ = open.swap_remove(move.engine) }
+      if move.is_homeward() {
+        _ = open.swap_remove(move.engine)
+      } else if is_cover {
+        all[at].lent_to.push(move.to)
+      }
+    } else if is_cover {
+      open[move.engine] = all.size
+      all.push(Loan { first: move, last: move, lent_to: [move.to] })
     }
   }
 
@@ -92,12 +97,12 @@ fn loans(moves: [Move]) -> List<Loan> {
 
 fn borrowed_crews(plan: Plan, history: History) -> Text {
   rows: List<Row> = loans(history.moves).map(loan => {
-    Loan { first, last } = loan
+    Loan { first, last, lent_to } = loan
     back = if last.is_homeward() { last.confirmed } else { none }
     [
       plan.names.engines[first.engine.index],
       place_name(plan, first.from),
-      place_name(plan, first.to),
+      lent_to.map(place => place_name(plan, place)).join(","),
       minute(first.left),
       minute(back),
       if back is some(time) { "{time - first.left}" } else { "still away" },

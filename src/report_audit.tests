@@ -72,12 +72,13 @@ fn move_row(plan: Plan, move: Move) -> Text {
 }
 
 fn loan_rows(plan: Plan, moves: [Move]) -> List<Text> {
-  moves.filter(is_loan).map(loan => {
-    back = moves.first_where(
-      move => move.engine == loan.engine and move.left > loan.left and move.to == loan.from
-    )?.confirmed
+  moves.filter(move => is_loan(move) and move.from == :station(move.engine.home)).map(loan => {
+    later = moves.filter(move => move.engine == loan.engine and move.left > loan.left)
+    back = later.first_where(move => move.to == loan.from)?.confirmed
+    onward = later[..later.find_where(move => move.to == loan.from) else later.size].filter(is_loan)
+      .map(move => ",{name(plan, move.to)}")
     away = back.map(minute => "{minute - loan.left}") else "still away"
-    "{route(plan, loan)} {loan.left} {shown(back)} {away}"
+    "{route(plan, loan)}{onward.join("")} {loan.left} {shown(back)} {away}"
   })
 }
 

@@ -100,6 +100,11 @@ pub fn Roster.can_spare_for(self, stay: Stay, rank: Rank) -> Bool {
 
 pub fn Roster.can_spare(self, stay: Stay) -> Bool { @can_spare_for(stay, lowest_rank) }
 
+// A borrowed crew that can be spared altogether isn't lent on, since it goes home first.
+pub fn Roster.can_lend(self, stay: Stay, rank: Rank) -> Bool {
+  @can_spare_for(stay, rank) and (stay.is_at_home() or not @can_spare(stay))
+}
+
 // Lets an engine go, whether or not a district relies on it.
 pub fn Roster.release(edit self, stay: Stay) {
   proved require @holds(stay)

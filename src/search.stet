@@ -96,6 +96,7 @@ pub fn Search.best(self) -> Choice? {
   smallest = @districts.min_by(index => @district(index).stations.size)
     else panic("a search is for a district")
   @consider_new(edit best, smallest, :full)
+  @consider_borrowed(edit best, smallest)
   if best is none and @districts.size > 1 and @most_moves > 1 {
     for district in @districts { @consider_new(edit best, district, :partial) }
   }
@@ -113,6 +114,10 @@ pub fn Search.renew(self, request: Request) -> Choice? {
 
 fn Search.district(self, index: Size) -> read District { @situation.plan.districts[index] }
 
+fn shift_of(stay: Stay, to: Station) -> Shift {
+  Shift { engine: stay.engine, from: stay.station, to }
+}
+
 fn Search.help_of(self, shift: Shift) -> Help? {
   match @districts.count(index => shift.adds_to(@district(index))) {
     0 => none
@@ -127,10 +132,10 @@ fn Search.consider_again(self, edit best: Choice?, request: Request) {
   :cover(cover) = request.job else return
   stay = request.stay
   if request.yields_to(@rank) { return }
-  if @help_of(Shift { engine: stay.engine, to: cover.station }) is none { return }
+  if @help_of(shift_of(stay, cover.station)) is none { return }
   if @situation.news.request_for(stay)?.job != request.job { return }
   offer = @situation.offer_of(stay, @rank) else return
-  drive = @situation.times.to_station(cover.station)[stay.station]
+  drive = @situation.times.between(stay.station, cover.station)
   @consider(edit best, offer, cover.station, drive, request.asked)
 }
 
@@ -140,16 +145,37 @@ fn Search.consider_new(self, edit best: Choice?, district: Size, help: Help) {
   for Approach { from, to, minutes } in @situation.times.to_district(district) {
     if best is some(choice) and choice.minutes < minutes { continue }
     for offer in @situation.news.offers_at(from, @rank, @situation.now) {
-      // An engine that we've asked for may be on its way somewhere else already, which is only
-      // worth the risk if that's for a lower gap.
-      if @is_short_enough(offer.terms, help)
-          and @help_of(Shift { engine: offer.stay.engine, to }) == help
-          and (@situation.news.request_for(offer.stay) is not some(request)
-            or request.yields_to(@rank)) {
+      if offer.stay.is_at_home() and @is_candidate(offer, to, help) {
         @consider(edit best, offer, to, minutes, none)
       }
     }
   }
+}
+
+// Looks at the crews that could be lent on, wherever they stand. Their homes must be in reach.
+fn Search.consider_borrowed(self, edit best: Choice?, district: Size) {
+  claim best == old best or (best is some(choice) and choice.reliefs.size < @most_moves)
+
+  borrowed = @situation.news.borrowed
+  if borrowed.is_empty() { return }
+  for to in @district(district).stations {
+    for home in [to] + @situation.times.to_station(to).keys() {
+      for stay in borrowed.get(home) else [] {
+        offer = @situation.offer_of(stay, @rank) else continue
+        if @is_candidate(offer, to, :full) {
+          @consider(edit best, offer, to, @situation.times.between(stay.station, to), none)
+        }
+      }
+    }
+  }
+}
+
+// An engine that we've asked for may be on its way somewhere else already, which is only worth the
+// risk if that's for a lower gap.
+fn Search.is_candidate(self, offer: Offer, to: Station, help: Help) -> Bool {
+  @is_short_enough(offer.terms, help)
+    and @help_of(shift_of(offer.stay, to)) == help
+    and (@situation.news.request_for(offer.stay) is not some(request) or request.yields_to(@rank))
 }
 
 // This rules out most offers cheaply. An engine that only helps in part needs a link behind it.
@@ -175,7 +201,7 @@ fn Search.consider(
   claim best == old best or (best is some(choice) and choice.reliefs.size < @most_moves)
 
   stay = offer.stay
-  var shift = Shift { engine: stay.engine, to: station }
+  var shift = shift_of(stay, station)
   offered: [Chain] = match offer.terms {
     :available(chains, _) => chains
     // This holds even if we've dropped the request. Otherwise the centers along a chain could each

@@ -13,10 +13,11 @@ pub data Situation {
   now: Int,
 }
 
-// The engines on the road that will be here about as soon as a borrowed one could.
+// The engines on the road that will be here about as soon as a borrowed one could, and those
+// that were asked for, however far they've been lent on.
 pub fn Situation.due_soon(self) -> List<Inbound> {
   @news.inbound.values().filter(
-    inbound => inbound.due - @now <= @plan.longest_move
+    inbound => (inbound.is_cover or inbound.due - @now <= @plan.longest_move)
       and not @roster.has_confirmed(inbound.stay.engine, inbound.stay.trip)
   )
 }
@@ -53,7 +54,7 @@ pub fn Situation.offers_of_arrivals(self, rank: Rank) -> List<Offer> {
   stays = @roster.standing.values()
   may_lend = stays.all(stay => stay.is_at_home() or not @roster.can_spare(stay))
   stays.filter(stay => @offer_of(stay, rank) is none).map(stay => {
-    is_spare = may_lend and stay.is_at_home() and @roster.can_spare_for(stay, rank)
+    is_spare = may_lend and @roster.can_lend(stay, rank)
     Offer { stay, terms: if is_spare { :available([Chain { wait: 0 }], []) } else { :fires_only } }
   })
 }

@@ -1,6 +1,6 @@
 // Driving times by the quickest roads, which are the same in both directions.
 import graph
-import ./plan { Fire, Plan, Station }
+import ./plan { Engine, Fire, Plan, Station }
 
 // The minutes to drive from each of some stations, with the nearest first.
 pub type Drives = Map<Station, Int>
@@ -10,14 +10,17 @@ pub data Approach { from: Station, to: Station, minutes: Int }
 
 pub type TravelTimes {
   by_station: List<Drives>,
+  onward: List<Drives>,  // up to twice the longest move, as far as a crew can be lent on
   by_district: List<List<Approach>>,
   by_fire: List<Drives>,
 }
 
 pub fn TravelTimes.new(plan: Plan) -> TravelTimes {
-  by_station = plan.stations.map(
-    station => drives_to(plan, station, 0).filter((_, minutes) => 0 < minutes <= plan.longest_move)
+  onward = plan.stations.map(
+    station => drives_to(plan, station, 0)
+      .filter((_, minutes) => 0 < minutes <= 2 * plan.longest_move)
   )
+  by_station = onward.map(drives => drives.filter((_, minutes) => minutes <= plan.longest_move))
   by_district = plan.districts.map(
     district => district.stations.flat_map(
       to => by_station[to.index]
@@ -26,13 +29,21 @@ pub fn TravelTimes.new(plan: Plan) -> TravelTimes {
     )
   )
   by_fire = plan.fires.map(fire => drives_to(plan, fire.near, fire.distance))
-  TravelTimes { by_station, by_district, by_fire }
+  TravelTimes { by_station, onward, by_district, by_fire }
 }
 
 pub fn TravelTimes.to_district(self, district: Size) -> [Approach] { @by_district[district] }
 
 // The other stations that are near enough to give this one cover.
 pub fn TravelTimes.to_station(self, station: Station) -> read Drives { @by_station[station.index] }
+
+// Whether the station is near enough to the engine's home for it to give cover there.
+pub fn TravelTimes.is_in_reach(self, engine: Engine, station: Station) -> Bool {
+  station == engine.home or @to_station(station).has(engine.home)
+}
+
+// The drive between two stations that are both in reach of one engine.
+pub fn TravelTimes.between(self, from: Station, to: Station) -> Int { @onward[to.index][from] }
 
 // Every station that has a way to this fire.
 pub fn TravelTimes.to_fire(self, fire: Fire) -> read Drives { @by_fire[fire.index] }
