@@ -1,7 +1,7 @@
 // Makes small, crowded plans, in which fires compete for few engines.
 import random
 import ./network { Faults }
-import ./plan { Outage, Plan }
+import ./plan { Outage, Plan, Rank }
 import ./plan_file
 
 pub fn faults(edit rng: random.Rng) -> Faults {
@@ -309,6 +309,59 @@ pub fn tangled_plan(edit rng: random.Rng) -> Plan {
   }
 
   plan_file.parse(lines.join("\n"))
+}
+
+// A grid of one-station districts with few spare engines, so that gaps of many ranks compete. Its
+// fires begin by minute 120, and burn for up to two hours.
+fn grid_plan(edit rng: random.Rng) -> Plan {
+  (width, center_count) = (rng.between(3, 5), rng.between(1, 4))
+  var lines: List<Text> = ["type t", "longest-move {rng.between(10, 20)}"]
+  lines.push("longest-chain {rng.between(1, 4)}")
+  for center in 0..center_count { lines.push("center c{center}") }
+  for station in 0..width * 3 {
+    lines.push("station s{station} in c{rng.below(center_count)}")
+    lines.push("engine e{station} t at s{station}")
+    if rng.chance(0.9) { lines.push("district d{station} needs 1 t at s{station}") }
+    if station % width > 0 {
+      lines.push("road s{station} to s{station - 1} takes {rng.between(6, 14)}")
+    }
+
+    if station >= width {
+      lines.push("road s{station} to s{station - width} takes {rng.between(6, 14)}")
+    }
+  }
+
+  for fire in 0..rng.between(2, 5) {
+    place = "5 past s{rng.below(width * 3)}"
+    lines.push("fire f{fire} needs {rng.between(1, 3)} t at {place} {period(edit rng)}")
+  }
+
+  plan_file.parse(lines.join("\n"))
+}
+
+// One of the kinds of plan above, in which some or all of the districts have been given ranks. Its
+// fires are out by minute 240, or else burn until 500.
+pub fn ranked_plan(edit rng: random.Rng) -> Plan {
+  var plan = match rng.below(7) {
+    0 => plan_file.parse(plan_text(edit rng))
+    1 => row_plan(edit rng)
+    2 | 3 => county_plan(edit rng)
+    4 | 5 => tangled_plan(edit rng)
+    else => grid_plan(edit rng)
+  }
+
+  for edit fire in plan.fires {
+    if fire.end < 500 and rng.chance(0.3) { fire.end = 500 }
+  }
+
+  share = F64(one_of(edit rng, [2, 5, 8, 10])) / 10.0
+  for edit district in plan.districts {
+    if district.rank is not none and rng.chance(share) {
+      district.rank = Rank.of(one_of(edit rng, [1, 1, 2, 2, 3, 3, 4]))
+    }
+  }
+
+  plan
 }
 
 fn listed(prefix: Str, numbers: [Int]) -> Text {

@@ -611,3 +611,34 @@ test "a gap is filled though its quickest chain can't be finished" {
   [gap] = history.gaps[0].periods else panic("Aton is uncovered once")
   expect gap.start == 20 and gap.end <= 90
 }
+
+fn check_ranked_run(seed: Int, is_perfect: Bool) {
+  var rng = random.new(seed)
+  parsed = random_plans.ranked_plan(edit rng)
+  faults = if is_perfect { Faults {} } else { Faults { loss: 20, repeats: 10, delay: 3 } }
+  history = audited_run(parsed, faults, seed)
+  lull.check_lull(parsed, history, 420, 500, most_moves: 4)
+  if is_perfect and parsed.outages.is_empty() { deadlock_audit.check_timing(parsed, history) }
+}
+
+test "with ranks, the rules hold, nobody drives to and fro, and no gap is left that could be filled" {
+  set_time_limit(120s)
+  is_perfect = each(false, true)
+  for seed in 0..500 { check_ranked_run(seed, is_perfect) }
+}
+
+test "any plan with ranks keeps the rules, and brings every crew home, over bad links" (seed: Int) {
+  var rng = random.new(seed)
+  parsed = random_plans.ranked_plan(edit rng)
+  _ = audited_run(parsed, random_plans.faults(edit rng), seed)
+}
+
+test "districts that all have one rank get the moves that required ones would" {
+  for seed in 0..300 {
+    var rng = random.new(seed)
+    parsed = random_plans.county_plan(edit rng)
+    var ranked = copy parsed
+    for edit district in ranked.districts { district.rank = 2 }
+    expect moves_from(ranked, 0) == moves_from(parsed, 0)
+  }
+}
