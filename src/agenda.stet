@@ -291,9 +291,9 @@ fn Agenda.consider_loan(edit self, situation: Situation, request: Request) {
       .best()
     else return
   @accept(request)
-  district = dependents(demands)
-      .first_where(index => relief.shift.adds_to(situation.plan.districts[index]))
-    else panic("a relief adds to a district that relies on the held engine")
+  district = (dependents(demands) + demands.map(demand => demand.district)).first_where(
+    index => relief.shift.adds_to(situation.plan.districts[index])
+  ) else panic("a relief adds to one of the held engine's districts")
   @ask(situation, relief, Cover {
     station: relief.shift.to,
     district,

@@ -83,12 +83,22 @@ pub fn Center.decide(edit self, now: Int) {
   }
 
   // Without ranks, no crew is ever lent on.
-  if @ranks.size > 1 { @news.list_borrowed(@roster.standing.values(), now) }
+  if @has_ranks() { @news.list_borrowed(@roster.standing.values(), now) }
   @agenda = Agenda.new(@situation(now), @ranks)
 }
 
+// A plan without ranks must run just as it did before there were any, so a few rules pass it by.
+fn Center.has_ranks(self) -> Bool { @ranks.size > 1 }
+
 fn Center.situation(self, now: Int) -> Situation {
-  Situation { plan: @plan.value, times: @times.value, roster: @roster, news: @news, now }
+  Situation {
+    plan: @plan.value,
+    times: @times.value,
+    roster: @roster,
+    news: @news,
+    now,
+    has_ranks: @has_ranks(),
+  }
 }
 
 // Promises one engine, which leaves at once. This is the only way that an engine leaves.

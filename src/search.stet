@@ -132,11 +132,21 @@ fn Search.consider_again(self, edit best: Choice?, request: Request) {
   :cover(cover) = request.job else return
   stay = request.stay
   if request.yields_to(@rank) { return }
-  if @help_of(shift_of(stay, cover.station)) is none { return }
+  if @help_of(shift_of(stay, cover.station)) is none and not @is_under_way(stay, cover) { return }
   if @situation.news.request_for(stay)?.job != request.job { return }
   offer = @situation.offer_of(stay, @rank) else return
   drive = @situation.times.between(stay.station, cover.station)
   @consider(edit best, offer, cover.station, drive, request.asked)
+}
+
+// Whether this relief is being held for our engine. The links behind it can give a district an
+// engine in hand for a while, so that the relief seems of no use until the next one moves.
+fn Search.is_under_way(self, stay: Stay, cover: Cover) -> Bool {
+  @situation.has_ranks
+    and @held is some(held)
+    and cover.relieves == held
+    and @situation.offer_of(stay, @rank)?.terms is some(:held_for(agreed))
+    and agreed.relieves == held
 }
 
 fn Search.consider_new(self, edit best: Choice?, district: Size, help: Help) {

@@ -208,3 +208,37 @@ test "of two chains that would spoil each other, one is finished" {
     "B1", "Y1",
   ] | ["W1", "X1"]
 }
+
+// C1 is only a relief for B1 because it adds to Near. While E1 is on its way to D, Near has an
+// engine in hand, but D1 is about to take that away again.
+test "with ranks, a chain isn't dropped when its first link lets a district do without its last" {
+  plan = """
+    type pumper
+    center West
+    center East
+    station A in {each("West", "East")}
+    station B in West
+    station C in West
+    station D in West
+    station E in {each("West", "East")}
+    road A to B takes 10
+    road B to C takes 10
+    road C to D takes 10
+    road D to E takes 10
+    engine A1 pumper at A
+    engine B1 pumper at B
+    engine C1 pumper at C
+    engine D1 pumper at D
+    engine E1 pumper at E
+    district Aton needs 1 pumper at A
+    district Bton wants 1 pumper at B rank 1
+    district Cton needs 1 pumper at C
+    district Dton needs 1 pumper at D
+    district Wide needs 2 pumper at B,C
+    district Near needs 2 pumper at B,D
+    longest-move 10
+    longest-chain 4
+    fire F needs 1 pumper at 5 past A from 10 to 300
+    """
+  expect loans([plan]) == ["E1>D", "D1>C", "C1>B", "B1>A"]
+}
