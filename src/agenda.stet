@@ -2,7 +2,7 @@
 // proposes: center.stet decides whether an engine may go.
 import ./chains { Ahead, Demand, dependents }
 import ./messages { Chain, Cover, Job, Offer, Offers, Request, Terms }
-import ./plan { District, Engine, Fire, Rank, required_rank }
+import ./plan { District, Engine, Fire, Rank, lowest_rank, required_rank }
 import ./roster { Stay }
 import ./search { Choice, Search }
 import ./situation { Situation }
@@ -344,7 +344,7 @@ fn Agenda.terms(self, situation: Situation, stay: Stay, rank: Rank) -> Terms {
   }
 
   if dependents(demands).is_empty() {
-    return :available([Chain { wait: situation.minutes_until_spare(stay, rank) }], [])
+    return :available([Chain { wait: situation.minutes_until_spare(stay, rank) }], [], [])
   }
 
   // Whoever wants the engine may have too few moves left for the quickest chain.
@@ -355,5 +355,7 @@ fn Agenda.terms(self, situation: Situation, stay: Stay, rank: Rank) -> Terms {
     search.most_moves = relief.moves() - 1
   }
 
-  if chains.is_empty() { :fires_only } else { :available(chains, demands) }
+  if chains.is_empty() { return :fires_only }
+  relying = if situation.has_ranks { situation.roster.relying_on(stay, lowest_rank) } else { [] }
+  :available(chains, demands, relying.map(district => district.index))
 }

@@ -3,7 +3,7 @@
 import ./plan { District, Engine, Station }
 
 // One link: an engine's drive to give cover. If it stays within every district that
-// relies on it, its arrival `frees_relief`, which then goes home.
+// relies on it, its arrival usually `frees_relief`, which then goes home.
 pub data Shift { engine: Engine, from: Station, to: Station, frees_relief: Bool = false }
 
 pub fn Shift.enters(self, district: District) -> Bool { district.is_served_by(@engine, @to) }

@@ -30,8 +30,8 @@ pub data Chain { wait: Int, reliefs: List<Shift> = [] }
 // for a fire.
 pub type Terms =
   // The quickest chain, and then each that's slower but shorter. If it needs a relief, any other
-  // chain would have to meet these demands.
-  | available(List<Chain>, List<Demand>)
+  // chain would have to meet these demands, and these districts of any rank rely on it.
+  | available(List<Chain>, List<Demand>, relying: List<Size>)
   | held_for(Cover)  // it's waiting for its relief, and isn't promised yet
   | fires_only
 

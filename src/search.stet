@@ -191,7 +191,7 @@ fn Search.is_candidate(self, offer: Offer, to: Station, help: Help) -> Bool {
 // This rules out most offers cheaply. An engine that only helps in part needs a link behind it.
 fn Search.is_short_enough(self, terms: Terms, help: Help) -> Bool {
   match terms {
-    :available(chains, _) => chains.last() is some(shortest)
+    :available(chains, _, _) => chains.last() is some(shortest)
       and shortest.reliefs.size < @most_moves
       and (help == :full or not shortest.reliefs.is_empty())
     :held_for(_) => true
@@ -213,7 +213,7 @@ fn Search.consider(
   stay = offer.stay
   var shift = shift_of(stay, station)
   offered: [Chain] = match offer.terms {
-    :available(chains, _) => chains
+    :available(chains, _, _) => chains
     // This holds even if we've dropped the request. Otherwise the centers along a chain could each
     // keep dropping theirs, just as the next one agreed to it.
     :held_for(cover) if cover.station == station and @can_trust(shift, cover) => ready
@@ -224,9 +224,10 @@ fn Search.consider(
     if not @would_win(best, chain, station, drive) { continue }
     if @situation.has_ended(stay) or @agenda.is_spoken_for(stay) { return }
     districts = @situation.plan.districts
-    if offer.terms is :available(_, demands) {
+    if offer.terms is :available(_, demands, _) {
       if not @ahead.allows(shift, districts) { return }
       shift.frees_relief = dependents(demands).all(index => shift.enters(districts[index]))
+        and not @keeps_relief(offer, chain, station)
     }
 
     ahead = @ahead.past(shift, districts)
@@ -236,6 +237,20 @@ fn Search.consider(
       best = Choice { stay, shift, minutes, reliefs: found.reliefs, asked, ahead }
     }
   }
+}
+
+// Whether the engine's own relief will still be needed once it has come to this station. That's so
+// in a lower district that it leaves, or in one that our held engine leaves as it arrives.
+fn Search.keeps_relief(self, offer: Offer, chain: Chain, station: Station) -> Bool {
+  :available(_, _, relying) = offer.terms else return false
+  shift = shift_of(offer.stay, station)
+  keepers = relying.filter(
+    index => not shift.enters(@district(index))
+      or (@held is some(held) and @district(index).is_served_by(held, held.home))
+  )
+  if keepers.is_empty() { return false }
+  found = @suitable(chain, offer, @ahead.past(shift, @situation.plan.districts)) else return false
+  found.reliefs.first() is some(relief) and keepers.any(index => relief.enters(@district(index)))
 }
 
 // A held engine's chain isn't on offer, so we only count on it for what it was chosen to do, or
@@ -256,7 +271,7 @@ fn Search.would_win(self, best: Choice?, chain: Chain, station: Station, drive: 
 // The chain that was offered, if it suits the links ahead. Its center couldn't know of those, so if
 // it doesn't, we look for the one that it would choose if we asked.
 fn Search.suitable(self, chain: Chain, offer: Offer, ahead: Ahead) -> Chain? {
-  :available(_, demands) = offer.terms else return chain
+  :available(_, demands, _) = offer.terms else return chain
   if ahead.is_met_by(chain.reliefs, @situation.plan.districts) { return chain }
 
   // A spare engine takes no relief, and only the chains that we must be sure of are worth the work.

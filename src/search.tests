@@ -242,3 +242,55 @@ test "with ranks, a chain isn't dropped when its first link lets a district do w
     """
   expect loans([plan]) == ["E1>D", "D1>C", "C1>B", "B1>A"]
 }
+
+// C1 is no use to Towers, so E1 has to make up for B1 there. D1 only moves within Towers.
+const along_towers: Str = """
+  station E in East
+  road D to E takes 10
+  engine C1 brush at C
+  engine D1 pumper at D
+  engine E1 pumper at E
+  district Cton needs 1 pumper,brush at C
+  district Towers needs 2 pumper at B,C,D
+  """
+
+test "a chain can count on a relief that only a lower district keeps from going home" {
+  stations = row().replace("station C in East", "station C in West")
+  expect loans([stations, along_towers, "district Dton wants 1 pumper at D rank 3"])
+    == ["E1>D", "D1>C", "C1>B", "B1>A"]
+  expect loans([stations, along_towers, "district Dton wants 1 pumper at D"]) == []
+}
+
+// E1 comes to B, which lets D1 move along Towers. C1 leaves Towers as D1 arrives, so E1 stays. It's
+// then there for Bton, to which C1 adds nothing.
+test "with ranks, a chain can count on a relief that its next link keeps from going home" {
+  plan = """
+    type pumper
+    type brush
+    center V
+    station A in V
+    station B in V
+    station C in V
+    station D in V
+    station X in V
+    station E in V
+    road A to B takes 10
+    road B to E takes 10
+    road X to C takes 10
+    road C to D takes 10
+    engine A1 pumper at A
+    engine B1 pumper at B
+    engine C1 pumper at C
+    engine D1 brush at D
+    engine E1 brush at E
+    district Aton wants 1 pumper at A rank 1
+    district Bton needs 1 pumper,brush at B
+    district Cton needs 1 pumper,brush at C
+    district Pumps needs 1 pumper at B,X
+    district Towers needs 3 pumper,brush at B,C,D,X
+    longest-move 10
+    longest-chain 4
+    fire F needs 1 pumper at 5 past A from 10 to 300
+    """
+  expect loans([plan]) == ["E1>B", "D1>C", "C1>X", "B1>A"]
+}

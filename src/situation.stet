@@ -56,7 +56,10 @@ pub fn Situation.offers_of_arrivals(self, rank: Rank) -> List<Offer> {
   may_lend = stays.all(stay => stay.is_at_home() or not @roster.can_spare(stay))
   stays.filter(stay => @offer_of(stay, rank) is none).map(stay => {
     is_spare = may_lend and @roster.can_lend(stay, rank)
-    Offer { stay, terms: if is_spare { :available([Chain { wait: 0 }], []) } else { :fires_only } }
+    Offer {
+      stay,
+      terms: if is_spare { :available([Chain { wait: 0 }], [], []) } else { :fires_only },
+    }
   })
 }
 
