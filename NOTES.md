@@ -59,6 +59,8 @@
 - A deadlock is seen a minute after it forms, at the soonest. The report marks the forced returns,
   and counts the gaps that they leave. A crew stays if another's forced return has just left it
   covering for an engine that's out.
+- With ranks, deadlocked crews also stay while a district needs one or another of them, in place of
+  an engine that's out. If only some went home, they'd be borrowed again at once.
 - A center forces a crew home once the bulletins show a minute at which it was deadlocked, if
   nothing in its own stations has ended that since. So a fire in another center of the deadlock can
   go unheard for as long as a bulletin takes. Each of those centers must be in touch.

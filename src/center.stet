@@ -5,7 +5,7 @@ import ./agenda { Agenda }
 import ./deadlock
 import ./messages { Borrowed, Bulletin, Job, Message, Offers, Promise, Request }
 import ./news { News }
-import ./plan { Engine, Plan, Rank, lowest_rank }
+import ./plan { District, Engine, Plan, Rank, lowest_rank }
 import ./roster { Roster, Stay, keeps_cover }
 import ./situation { Situation }
 import ./travel { TravelTimes }
@@ -195,6 +195,7 @@ fn Center.is_deadlocked(self, stay: Stay, now: Int) -> Bool {
 
   crews = deadlock.find(@news, stay.engine, now) else return false
   ours = crews.values().map(seen => seen.crew.stay).filter(other => other.station.center == @index)
+  if @has_ranks() and @are_covering_together(ours, now) { return false }
   ours.has(stay) and @roster.holds(stay) and ours.all(other => if @roster.holds(other) {
     @waits_for(other).all(awaited => crews.has(awaited))
   } else {
@@ -202,9 +203,24 @@ fn Center.is_deadlocked(self, stay: Stay, now: Int) -> Bool {
   })
 }
 
+// Whether a district needs one or another of these crews, in place of an engine that's out and in
+// no deadlock. Only some could then go home, and the gaps that they left would borrow them again.
+fn Center.are_covering_together(self, crews: [Stay], now: Int) -> Bool {
+  @roster.districts.any(district => {
+    among =
+      crews.count(stay => @roster.holds(stay) and district.is_served_by(stay.engine, stay.station))
+    among > 1
+      and @roster.engines_for(district) - among < district.need.count
+      and @away_from([district]).any(engine => deadlock.find(@news, engine, now) is none)
+  })
+}
+
 // The engines that aren't standing at home, though a district of theirs relies on this one.
 fn Center.waits_for(self, stay: Stay) -> List<Engine> {
-  districts = @roster.districts.filter(district => @roster.relies_on(stay, district))
+  @away_from(@roster.districts.filter(district => @roster.relies_on(stay, district)))
+}
+
+fn Center.away_from(self, districts: [District]) -> List<Engine> {
   @engines.filter(
     engine => districts.any(district => district.is_served_by(engine, engine.home))
       and @roster.standing.get(engine)?.station != engine.home

@@ -25,8 +25,40 @@ pub fn check_timing(plan: Plan, history: History) {
   by_minute = deadlocks(plan, history)
   for move in history.moves.filter(is_forced) { expect by_minute[move.left - 1].has(move.engine) }
   for now in 1..history.minutes {
-    expect by_minute[now].is_empty() or by_minute[now] != by_minute[now - 1]
+    expect by_minute[now].is_empty()
+      or by_minute[now] != by_minute[now - 1]
+      or are_covering_together(plan, history, by_minute[now], now)
   }
+}
+
+// With ranks, deadlocked crews stay while a district needs one or another of them, in place of an
+// engine that's out.
+fn are_covering_together(plan: Plan, history: History, crews: [Engine], now: Int) -> Bool {
+  places: List<Place?> = plan.engines.map(engine => {
+    if crews.has(engine) { return none }
+    move = history.moves.last_where(move => move.engine == engine and move.left <= now)
+      else return Place.station(engine.home)
+    if try move.confirmed <= now { move.to } else { none }
+  })
+
+  plan.districts.any(district => district.rank is some(1..=3))
+    and plan.districts.any(
+      district => district.rank is not none
+        and strength(plan, district, places) < district.need.count
+        and crews.count(crew => is_standing_in(district, crew, history, now)) > 1
+        and plan.engines.any(
+          engine => is_own(district, engine)
+            and not is_home(engine, places)
+            and not crews.has(engine)
+        )
+    )
+}
+
+fn is_standing_in(district: District, crew: Engine, history: History, now: Int) -> Bool {
+  place = history.moves.last_where(move => move.engine == crew and move.left <= now)?.to
+  place is some(:station(station))
+    and district.stations.has(station)
+    and district.need.kinds.has(crew.kind)
 }
 
 // The crews that are deadlocked at the end of each minute.

@@ -235,3 +235,28 @@ test "a crew that can be spared goes home before it's lent again" {
 test "a crew on the road isn't diverted, but is lent on in the minute that it's confirmed" {
   expect with_s1_at_a([fire("B", 11, 100)])[..2] == ["S1 S>A 10", "S1 A>B 21"]
 }
+
+// S1 comes to R for Wide, and then P1 can come to Q for Low. Each now covers for the other, but
+// Wide needs one of them until F1 is back. If just one went home, it would be borrowed again at
+// once.
+test "crews that wait for each other stay, while between them they cover for an engine at a fire" {
+  plan = """
+    type pumper
+    center V
+    station F in V
+    station P in V
+    station Q in V
+    station R in V
+    station S in V
+    road P to Q takes 4
+    road R to S takes 4
+    engine F1 pumper at F
+    engine P1 pumper at P
+    engine S1 pumper at S
+    district Wide needs 1 pumper at F,Q,R
+    district High needs 1 pumper at P,R
+    district Low wants 1 pumper at Q,S rank 2
+    fire Ridge needs 1 pumper at 5 past F from 10 to 200
+    """
+  expect shifts([plan]) == ["S1 S>R 10", "P1 P>Q 15", "S1 R>S 206", "P1 Q>P 206"]
+}
