@@ -1,9 +1,10 @@
 // Decides what a center asks for in one minute, and which requests it means to grant. This only
 // proposes: center.stet decides whether an engine may go.
 import ./chains { Ahead, Demand, dependents }
-import ./messages { Chain, Cover, Job, Offer, Offers, Request, Terms }
+import ./messages { Chain, Cover, Inbound, Job, Offer, Offers, Request, Terms }
+import ./outlook { Outlook }
 import ./plan { District, Engine, Fire, Rank, lowest_rank, required_rank }
-import ./roster { Stay }
+import ./roster { Roster, Stay }
 import ./search { Choice, Search }
 import ./situation { Situation }
 
@@ -12,8 +13,7 @@ pub type Agenda {
   pub readonly requests: List<Request> = [],
   // These are in order of urgency, and no two are for one engine.
   pub readonly accepted: List<Request> = [],
-  // The engines that we can be sure of: those that are staying, and those that are due soon.
-  outlook: List<Stay> = [],
+  outlook: Outlook = Outlook.empty(),
   pub readonly longest_chain: Size = 0,
 }
   claim every request in @accepted { request.job is :fire(_) | :cover(_) }
@@ -44,7 +44,7 @@ pub fn Agenda.new(situation: Situation, ranks: [Rank]) -> Agenda {
 
   arriving = situation.due_soon().map(inbound => inbound.stay)
   var agenda = Agenda {
-    outlook: situation.roster.standing.values() + arriving,
+    outlook: Outlook.new(situation.roster, situation.roster.standing.values() + arriving),
     // A ring of requests lasts until it has used up its moves, so a huge limit is cut down.
     longest_chain: situation.plan.most_moves(),
   }
@@ -55,7 +55,7 @@ pub fn Agenda.new(situation: Situation, ranks: [Rank]) -> Agenda {
   incoming = situation.news.requests_from_others(situation.now)
   for request in agenda.requests + incoming {
     if request.job is :fire(_) and agenda.is_free(situation, request.stay) {
-      agenda.accept(request)
+      agenda.accept(situation, request)
     }
   }
 
@@ -79,30 +79,28 @@ fn Agenda.is_free(self, situation: Situation, stay: Stay) -> Bool {
   situation.roster.holds(stay) and not @accepted.any(request => request.stay == stay)
 }
 
-fn Agenda.accept(edit self, request: Request) {
+fn Agenda.accept(edit self, situation: Situation, request: Request) {
   proved require request.job is :fire(_) | :cover(_)
 
-  @leave_out(request.stay)
+  @leave_out(situation.roster, request.stay)
   @accepted.push(request)
 }
 
 // Stops counting on an engine that's leaving.
-pub fn Agenda.leave_out(edit self, leaving: Stay) { @outlook.retain(stay => stay != leaving) }
+pub fn Agenda.leave_out(edit self, roster: Roster, leaving: Stay) {
+  @outlook.leave_out(roster, leaving)
+}
 
 // Whether we've asked for a relief for this engine, and nobody has promised one yet.
 pub fn Agenda.awaits_relief(self, engine: Engine) -> Bool {
   @requests.any(request => request.job is :cover(cover) and cover.relieves == engine)
 }
 
-fn Agenda.sure_of(self, district: District) -> Int {
-  @outlook.count(stay => district.is_served_by(stay.engine, stay.station))
-}
-
 // Whether the district would be short even if every request were granted. An engine that's held
 // doesn't leave until its chain has made up for it.
 fn Agenda.is_short(self, situation: Situation, district: District) -> Bool {
   asked_for = @requests.count(request => brings(request, district) or holds(request, district))
-  missing = district.need.count - @sure_of(district) - asked_for
+  missing = district.need.count - @outlook.tally(district).engines - asked_for
   missing > 0 and missing > @leaving_later(situation, district)
 }
 
@@ -249,12 +247,12 @@ fn Agenda.demands(
   ahead: Ahead,
 ) -> List<Demand> {
   var demands = List<Demand>()
-  for district in situation.roster.districts {
+  for district in situation.roster.districts_at(stay.station) {
     if not (district.ranks_as_high_as(rank) and district.is_served_by(stay.engine, stay.station)) {
       continue
     }
 
-    staying = @outlook.filter(other => district.is_served_by(other.engine, other.station))
+    staying = @outlook.tally(district)
     held = @requests.count(
       request => holds(request, district)
         and (brings(request, district)
@@ -263,8 +261,8 @@ fn Agenda.demands(
     demands.push(Demand {
       district: district.index,
       // A district that's short already asks for the rest itself.
-      gain: min(1, district.need.count + 1 - staying.size - held),
-      has_borrowed: staying.any(other => not other.is_at_home()),
+      gain: min(1, district.need.count + 1 - staying.engines - held),
+      has_borrowed: staying.borrowed > 0,
     })
   }
 
@@ -280,17 +278,17 @@ fn Agenda.consider_loan(edit self, situation: Situation, request: Request) {
   if not @is_free(situation, stay) { return }
   demands = @demands(situation, stay, cover.rank, request.ahead)
   if not stay.is_at_home() {
-    if can_lend_on(situation, stay, cover.rank, demands) { @accept(request) }
+    if can_lend_on(situation, stay, cover.rank, demands) { @accept(situation, request) }
     return
   }
 
-  if dependents(demands).is_empty() { return @accept(request) }
+  if dependents(demands).is_empty() { return @accept(situation, request) }
 
   moves = cover.moves - 1
   relief = Search.for_relief(situation, self, stay, cover.rank, demands, request.ahead, moves)
       .best()
     else return
-  @accept(request)
+  @accept(situation, request)
   district = (dependents(demands) + demands.map(demand => demand.district)).first_where(
     index => relief.shift.adds_to(situation.plan.districts[index])
   ) else panic("a relief adds to one of the held engine's districts")
@@ -311,10 +309,12 @@ fn can_lend_on(situation: Situation, stay: Stay, rank: Rank, demands: [Demand]) 
 // What to tell the centers about each engine that's still here.
 pub fn Agenda.offers(self, situation: Situation, rank: Rank) -> Offers {
   agenda = @without_gaps_below(situation, rank)
+  arriving = situation.due_soon()
   var offers = Offers()
+  offers.reserve(situation.roster.standing.size)
   for _, stay in situation.roster.standing {
     offers.get_or_insert(stay.station, [])
-      .push(Offer { stay, terms: agenda.terms(situation, stay, rank) })
+      .push(Offer { stay, terms: agenda.terms(situation, stay, rank, arriving) })
   }
 
   offers
@@ -322,17 +322,22 @@ pub fn Agenda.offers(self, situation: Situation, rank: Rank) -> Offers {
 
 // Whatever we've asked for or held for lower gaps would be given up to one of this rank.
 fn Agenda.without_gaps_below(self, situation: Situation, rank: Rank) -> Agenda {
-  given_up =
-    @accepted.filter(request => request.yields_to(rank) and situation.roster.holds(request.stay))
+  var outlook = @outlook
+  for request in @accepted {
+    if request.yields_to(rank) and situation.roster.holds(request.stay) {
+      outlook.add(situation.roster, request.stay)
+    }
+  }
+
   Agenda {
     requests: @requests.filter(request => not request.yields_to(rank)),
     accepted: @accepted.filter(request => not request.yields_to(rank)),
-    outlook: @outlook + given_up.map(request => request.stay),
+    outlook,
     longest_chain: @longest_chain,
   }
 }
 
-fn Agenda.terms(self, situation: Situation, stay: Stay, rank: Rank) -> Terms {
+fn Agenda.terms(self, situation: Situation, stay: Stay, rank: Rank, arriving: [Inbound]) -> Terms {
   if @accepted.first_where(request => request.stay == stay)?.job is some(:cover(cover)) {
     return if cover.rank == rank { :held_for(cover) } else { :fires_only }
   }
@@ -344,7 +349,7 @@ fn Agenda.terms(self, situation: Situation, stay: Stay, rank: Rank) -> Terms {
   }
 
   if dependents(demands).is_empty() {
-    return :available([Chain { wait: situation.minutes_until_spare(stay, rank) }], [], [])
+    return :available([Chain { wait: situation.minutes_until_spare(stay, rank, arriving) }], [], [])
   }
 
   // Whoever wants the engine may have too few moves left for the quickest chain.
@@ -356,6 +361,11 @@ fn Agenda.terms(self, situation: Situation, stay: Stay, rank: Rank) -> Terms {
   }
 
   if chains.is_empty() { return :fires_only }
-  relying = if situation.has_ranks { situation.roster.relying_on(stay, lowest_rank) } else { [] }
-  :available(chains, demands, relying.map(district => district.index))
+  relying = if situation.has_ranks {
+    dependents(@demands(situation, stay, lowest_rank, ahead))
+  } else {
+    []
+  }
+
+  :available(chains, demands, relying)
 }

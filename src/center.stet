@@ -83,7 +83,7 @@ pub fn Center.decide(edit self, now: Int) {
   }
 
   // Without ranks, no crew is ever lent on.
-  if @has_ranks() { @news.list_borrowed(@roster.standing.values(), now) }
+  if @has_ranks() { @news.list_lendable(@roster.standing.values(), now) }
   @agenda = Agenda.new(@situation(now), @ranks)
 }
 
@@ -137,7 +137,7 @@ pub fn Center.next_order(edit self, now: Int) -> Promise? {
 
   promise = try (@next_grant(now) else @next_return(now))
   @roster.release(promise.stay)
-  @agenda.leave_out(promise.stay)
+  @agenda.leave_out(@roster, promise.stay)
   @promises[promise.stay.engine] = promise
   promise
 }

@@ -1,6 +1,6 @@
 // What one center has heard from all of them, itself included.
 import ./messages { Bulletin, Inbound, Offer, Request }
-import ./plan { Engine, Rank, Station }
+import ./plan { Engine, Rank, Station, required_rank }
 import ./roster { Stay }
 
 // A center that has been silent for more minutes than this is out of touch. Its offers and requests
@@ -16,8 +16,8 @@ pub type News {
   pub readonly fires: Map<Size, Set<Engine>> = Map(),
   // the latest trip of each engine to one of our stations, which may have ended
   pub readonly inbound: Map<Engine, Inbound> = Map(),
-  // the borrowed crews by their homes, since those decide where they can be lent on
-  pub readonly borrowed: Map<Station, List<Stay>> = Map(),
+  // the crews that could be lent on, by their homes, since those decide where they can go
+  pub readonly lendable: Map<Station, List<Stay>> = Map(),
 }
 
 pub fn News.new(center: Size, center_count: Size) -> News {
@@ -52,8 +52,9 @@ pub fn News.add_own_offer(edit self, offer: Offer, rank: Rank) {
   )
 }
 
-// Lists the crews in our own stations as they are now, and the others as we last heard of them.
-pub fn News.list_borrowed(edit self, ours: [Stay], now: Int) {
+// Lists the borrowed crews that are on offer to required districts, which includes any that are on
+// offer to lower ones. Our own may have come since our last bulletin.
+pub fn News.list_lendable(edit self, ours: [Stay], now: Int) {
   var stays = ours.filter(stay => not stay.is_at_home())
   for center in 0..@latest.size {
     if center != @center and @current(center, now) is some(bulletin) {
@@ -61,7 +62,11 @@ pub fn News.list_borrowed(edit self, ours: [Stay], now: Int) {
     }
   }
 
-  @borrowed = stays.group_by(stay => stay.engine.home)
+  stays.retain(
+    stay => @offers_at(stay.station, required_rank, now)
+      .any(offer => offer.stay == stay and offer.terms is not :fires_only)
+  )
+  @lendable = stays.group_by(stay => stay.engine.home)
 }
 
 pub fn News.note_inbound(edit self, inbound: Inbound) {

@@ -9,7 +9,8 @@ pub data Stay { engine: Engine, station: Station, trip: Size }
 pub fn Stay.is_at_home(self) -> Bool { @station == @engine.home }
 
 pub type Roster {
-  pub readonly districts: List<District>,  // those that are required or ranked
+  pub readonly districts: List<District>,    // those that are required or ranked
+  by_station: Map<Station, List<District>>,  // the same, under each of their stations
   pub readonly standing: Map<Engine, Stay> = Map(),
   pub readonly latest_trips: Map<Engine, Size> = Map(),  // remembered after the engine has left
 }
@@ -39,11 +40,21 @@ pub fn Roster.new(districts: [District], center: Size) -> Roster {
     result.districts.has(district) == (district.center == center and district.rank is not none)
   }
 
-  Roster {
-    districts: districts.filter(
-      district => district.center == center and district.rank is not none
-    ),
+  ours = districts.filter(district => district.center == center and district.rank is not none)
+  Roster { by_station: index_by_station(ours), districts: ours }
+}
+
+fn index_by_station(districts: [District]) -> Map<Station, List<District>> {
+  var index = Map<Station, List<District>>()
+  for district in districts {
+    for station in Set.of(district.stations) { index.get_or_insert(station, []).push(district) }
   }
+
+  index
+}
+
+pub fn Roster.districts_at(self, station: Station) -> [District] {
+  @by_station.get(station) else []
 }
 
 pub fn Roster.engines_for(self, district: District) -> Int {
@@ -80,8 +91,8 @@ pub fn Roster.relies_on(self, stay: Stay, district: District) -> Bool {
 }
 
 // The districts of this rank or higher that would rely on the engine, once some others had gone.
-pub fn Roster.relying_on(self, stay: Stay, rank: Rank, gone: [Stay] = []) -> List<District> {
-  @districts.filter(
+pub fn Roster.relying_on(self, stay: Stay, rank: Rank, gone: [Stay]) -> List<District> {
+  @districts_at(stay.station).filter(
     district => district.ranks_as_high_as(rank)
       and district.is_served_by(stay.engine, stay.station)
       and @engines_for(district)

@@ -2,7 +2,7 @@
 import ./agenda { Agenda }
 import ./chains { Ahead, Demand, Shift, dependents }
 import ./messages { Chain, Cover, Offer, Request, Terms }
-import ./plan { District, Engine, Rank, Station }
+import ./plan { District, Engine, Rank, Station, lowest_rank }
 import ./roster { Stay }
 import ./situation { Situation }
 import ./travel { Approach }
@@ -166,16 +166,21 @@ fn Search.consider_new(self, edit best: Choice?, district: Size, help: Help) {
 fn Search.consider_borrowed(self, edit best: Choice?, district: Size) {
   claim best == old best or (best is some(choice) and choice.reliefs.size < @most_moves)
 
-  borrowed = @situation.news.borrowed
-  if borrowed.is_empty() { return }
+  if @situation.news.lendable.is_empty() or @rank == lowest_rank { return }
   for to in @district(district).stations {
-    for home in [to] + @situation.times.to_station(to).keys() {
-      for stay in borrowed.get(home) else [] {
-        offer = @situation.offer_of(stay, @rank) else continue
-        if @is_candidate(offer, to, :full) {
-          @consider(edit best, offer, to, @situation.times.between(stay.station, to), none)
-        }
-      }
+    @consider_crews_of(edit best, to, to)
+    for home, _ in @situation.times.to_station(to) { @consider_crews_of(edit best, home, to) }
+  }
+}
+
+fn Search.consider_crews_of(self, edit best: Choice?, home: Station, to: Station) {
+  claim best == old best or (best is some(choice) and choice.reliefs.size < @most_moves)
+
+  stays = @situation.news.lendable.get(home) else return
+  for stay in stays {
+    offer = @situation.offer_of(stay, @rank) else continue
+    if @is_candidate(offer, to, :full) {
+      @consider(edit best, offer, to, @situation.times.between(stay.station, to), none)
     }
   }
 }

@@ -23,14 +23,17 @@ pub fn Situation.due_soon(self) -> List<Inbound> {
   )
 }
 
-// How long it will be until the engines that are due soon in this one's districts are all there.
-pub fn Situation.minutes_until_spare(self, stay: Stay, rank: Rank) -> Int {
-  if @roster.can_spare_for(stay, rank) { return 0 }
-  districts = @roster.relying_on(stay, rank)
+// How long it will be until these engines are all there, in the districts that hold this one back
+// from a move of this rank.
+pub fn Situation.minutes_until_spare(self, stay: Stay, rank: Rank, arriving: [Inbound]) -> Int {
   var minutes = 0
-  for inbound in @due_soon() {
-    if districts.any(district => district.is_served_by(inbound.stay.engine, inbound.stay.station)) {
-      minutes = max(minutes, inbound.due - @now)
+  for district in @roster.districts_at(stay.station) {
+    for inbound in arriving {
+      if district.is_served_by(inbound.stay.engine, inbound.stay.station)
+          and district.ranks_as_high_as(rank)
+          and @roster.relies_on(stay, district) {
+        minutes = max(minutes, inbound.due - @now)
+      }
     }
   }
 
