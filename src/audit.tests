@@ -169,12 +169,16 @@ fn asked(move: Move) -> Int {
   minute
 }
 
+fn rank_of_loan(loan: Move) -> Int {
+  :ordered(Promise { job: :cover(cover), .. }) = loan.reason else panic("a loan gives cover")
+  cover.rank
+}
+
 // Whether a district of the loan's rank, which it adds to, was uncovered while it was being asked
 // for.
 fn meets_gap(plan: Plan, history: History, loan: Move) -> Bool {
-  :ordered(Promise { job: :cover(cover), .. }) = loan.reason else panic("a loan gives cover")
   plan.districts.any(
-    district => rank_of(district) == cover.rank
+    district => rank_of(district) == rank_of_loan(loan)
       and district.need.kinds.has(loan.engine.kind)
       and district.stations.any(station => loan.to == :station(station))
       and history.gaps[district.index].periods.any(
@@ -184,11 +188,13 @@ fn meets_gap(plan: Plan, history: History, loan: Move) -> Bool {
 }
 
 // Counts a loan, the relief that was sent for it while it waited, that one's relief, and so on. A
-// relief that also met a gap heads a chain of its own, so the count stops there.
+// relief that also met a gap heads a chain of its own, so the count stops there. One of
+// another rank was sent for a chain that had to give the engine up.
 fn chain_length(plan: Plan, history: History, loan: Move) -> Int {
   reliefs = history.moves.filter(
     move => move.reason is :ordered(Promise { job: :cover(cover), .. })
       and cover.relieves == loan.engine
+      and cover.rank == rank_of_loan(loan)
       and asked(loan) <= asked(move)
       and move.left < loan.left
   )

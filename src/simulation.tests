@@ -642,3 +642,7 @@ test "districts that all have one rank get the moves that required ones would" {
     expect moves_from(ranked, 0) == moves_from(parsed, 0)
   }
 }
+
+test "an engine is given up to a higher chain as its relief for a lower one sets off" {
+  check_ranked_run(each(84402, 150545), true)
+}
