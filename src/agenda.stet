@@ -98,8 +98,14 @@ pub fn Agenda.awaits_relief(self, engine: Engine) -> Bool {
 
 // Whether the district would be short even if every request were granted. An engine that's held
 // doesn't leave until its chain has made up for it.
-fn Agenda.is_short(self, situation: Situation, district: District) -> Bool {
-  asked_for = @requests.count(request => brings(request, district) or holds(request, district))
+//
+// A chain that has begun isn't dropped because a higher gap's engine would come here too. That
+// engine may depend on this chain's reliefs, and then the two would take turns for ever.
+fn Agenda.is_short(self, situation: Situation, district: District, begun: Rank? = none) -> Bool {
+  asked_for = @requests.count(
+    request => holds(request, district)
+      or (brings(request, district) and (begun is not some(rank) or request.is_for_rank(rank)))
+  )
   missing = district.need.count - @outlook.tally(district).engines - asked_for
   missing > 0 and missing > @leaving_later(situation, district)
 }
@@ -195,10 +201,10 @@ fn Agenda.renew_for_gaps(edit self, situation: Situation, rank: Rank) {
   for request in situation.news.own_requests() {
     :cover(cover) = request.job else continue
     district = situation.plan.districts[cover.district]
-    if cover.rank != rank or cover.relieves is not none or not @is_short(situation, district) {
-      continue
-    }
+    if cover.rank != rank or cover.relieves is not none { continue }
 
+    begun: Rank? = if situation.was_holding(request) { rank } else { none }
+    if not @is_short(situation, district, begun) { continue }
     choice = Search.for_gap(situation, self, district, rank).renew(request) else continue
     @ask(situation, choice, Cover { ..cover, moves })
   }

@@ -646,3 +646,8 @@ test "districts that all have one rank get the moves that required ones would" {
 test "an engine is given up to a higher chain as its relief for a lower one sets off" {
   check_ranked_run(each(84402, 150545), true)
 }
+
+// The higher gap's chain is only short enough while the lower one's reliefs are on the road.
+test "a chain that has begun isn't dropped for a higher one that would also fill its gap" {
+  check_ranked_run(40925, true)
+}

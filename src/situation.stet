@@ -66,7 +66,7 @@ pub fn Situation.offers_of_arrivals(self, rank: Rank) -> List<Offer> {
   })
 }
 
-// Whether we were holding the engine for this request a minute ago.
+// Whether the engine was being held for this request, when we last heard of it.
 pub fn Situation.was_holding(self, request: Request) -> Bool {
   request.job is :cover(cover)
     and @offer_of(request.stay, cover.rank)?.terms is some(:held_for(held))
