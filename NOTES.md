@@ -58,7 +58,7 @@
   can then be spared goes home before that engine is lent.
 - A deadlock is seen a minute after it forms, at the soonest. The report marks the forced returns,
   and counts the gaps that they leave. A crew stays if another's forced return has just left it
-  covering for an engine that's out.
+  covering for an engine that's out. With ranks, one that its center is forcing home isn't out.
 - With ranks, deadlocked crews also stay while a district needs one or another of them, in place of
   an engine that's out. If only some went home, they'd be borrowed again at once.
 - A center forces a crew home once the bulletins show a minute at which it was deadlocked, if

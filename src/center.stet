@@ -177,7 +177,8 @@ fn Center.may_send(self, stay: Stay, job: Job, now: Int) -> Bool {
 // The bulletins must show the deadlock, and nothing that has happened here since may have ended it,
 // apart from sending its other crews home. A fire may have taken an engine in this very minute.
 fn Center.is_deadlocked(self, stay: Stay, now: Int) -> Bool {
-  // Each engine that the crew may be covering for stands at home, or is in the deadlock too.
+  // Each engine that the crew may be covering for stands at home, or is in the deadlock too, or
+  // we've already sent it home from one.
   claim if result {
     @roster.holds(stay)
       and deadlock.find(@news, stay.engine, now) is some(crews)
@@ -187,7 +188,9 @@ fn Center.is_deadlocked(self, stay: Stay, now: Int) -> Bool {
           if @roster.relies_on(stay, district)
               and engine.home.center == @index
               and district.is_served_by(engine, engine.home) {
-            @roster.standing.get(engine)?.station == engine.home or crews.has(engine)
+            @roster.standing.get(engine)?.station == engine.home
+              or crews.has(engine)
+              or @is_on_forced_return(engine)
           }
         }
       }
@@ -197,10 +200,16 @@ fn Center.is_deadlocked(self, stay: Stay, now: Int) -> Bool {
   ours = crews.values().map(seen => seen.crew.stay).filter(other => other.station.center == @index)
   if @has_ranks() and @are_covering_together(ours, now) { return false }
   ours.has(stay) and @roster.holds(stay) and ours.all(other => if @roster.holds(other) {
-    @waits_for(other).all(awaited => crews.has(awaited))
+    @waits_for(other).all(awaited => crews.has(awaited) or @is_on_forced_return(awaited))
   } else {
     @promises.get(other.engine)?.job == :stand_down
   })
+}
+
+// With ranks, no crew stays behind to cover for such an engine. That would split its own deadlock,
+// and the gaps of those that had gone could borrow a new one from the lower districts.
+fn Center.is_on_forced_return(self, engine: Engine) -> Bool {
+  @has_ranks() and @promises.get(engine)?.job == :stand_down
 }
 
 // Whether a district needs one or another of these crews, in place of an engine that's out and in

@@ -651,3 +651,8 @@ test "an engine is given up to a higher chain as its relief for a lower one sets
 test "a chain that has begun isn't dropped for a higher one that would also fill its gap" {
   check_ranked_run(40925, true)
 }
+
+// If one stayed behind, its district would borrow in a ring again, and so on for ever.
+test "with ranks, a crew doesn't stay behind to cover for another that's being forced home" {
+  check_ranked_run(469049, true)
+}
