@@ -288,13 +288,20 @@ fn Agenda.consider_loan(edit self, situation: Situation, request: Request) {
     return
   }
 
-  if dependents(demands).is_empty() { return @accept(situation, request) }
-
+  needs_relief = not dependents(demands).is_empty()
   moves = cover.moves - 1
-  relief = Search.for_relief(situation, self, stay, cover.rank, demands, request.ahead, moves)
-      .best()
-    else return
+  search = Search.for_relief(situation, self, stay, cover.rank, demands, request.ahead, moves)
+  found = if needs_relief {
+    search.best()
+  } else if situation.needs_several_arrivals(stay, cover.rank, demands) {
+    search.standing()
+  } else {
+    none
+  }
+
+  if needs_relief and found is none { return }
   @accept(situation, request)
+  relief = found else return
   district = (dependents(demands) + demands.map(demand => demand.district)).first_where(
     index => relief.shift.adds_to(situation.plan.districts[index])
   ) else panic("a relief adds to one of the held engine's districts")

@@ -89,8 +89,7 @@ pub fn Search.best(self) -> Choice? {
   claim if result is some(choice) { choice.reliefs.size < @most_moves }
 
   if @most_moves < 1 { return none }
-  var best: Choice? = none
-  for request in @situation.news.own_requests() { @consider_again(edit best, request) }
+  var best = @standing()
   if best is not none { return best }
 
   smallest = @districts.min_by(index => @district(index).stations.size)
@@ -101,6 +100,15 @@ pub fn Search.best(self) -> Choice? {
     for district in @districts { @consider_new(edit best, district, :partial) }
   }
 
+  best
+}
+
+// The best of our earlier requests that can stand.
+pub fn Search.standing(self) -> Choice? {
+  claim if result is some(choice) { choice.reliefs.size < @most_moves }
+
+  var best: Choice? = none
+  for request in @situation.news.own_requests() { @consider_again(edit best, request) }
   best
 }
 

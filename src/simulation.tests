@@ -656,3 +656,7 @@ test "a chain that has begun isn't dropped for a higher one that would also fill
 test "with ranks, a crew doesn't stay behind to cover for another that's being forced home" {
   check_ranked_run(469049, true)
 }
+
+test "a chain keeps its relief, when the engines that could replace it would come at different times" {
+  check_ranked_run(430114, true)
+}

@@ -1,4 +1,5 @@
 // All that a center knows in one minute, and the questions that it asks of that.
+import ./chains { Demand }
 import ./messages { Chain, Inbound, Offer, Request }
 import ./news { News }
 import ./plan { Plan, Rank }
@@ -38,6 +39,22 @@ pub fn Situation.minutes_until_spare(self, stay: Stay, rank: Rank, arriving: [In
   }
 
   minutes
+}
+
+// Whether the engine can't go yet, and is counting on several others that don't arrive together.
+// The first might be sent home as spare, so a relief that's under way is still worth having.
+pub fn Situation.needs_several_arrivals(self, stay: Stay, rank: Rank, demands: [Demand]) -> Bool {
+  if @roster.can_spare_for(stay, rank) { return false }
+  unsure = demands
+    .filter(
+      demand => demand.has_borrowed or @roster.relies_on(stay, @plan.districts[demand.district])
+    )
+    .map(demand => demand.district)
+  not @due_soon().any(
+    inbound => unsure.all(
+      index => @plan.districts[index].is_served_by(inbound.stay.engine, inbound.stay.station)
+    )
+  )
 }
 
 // Whether the engine has since been confirmed in one of our stations, whatever an old bulletin
