@@ -16,6 +16,10 @@ pub type TravelTimes {
 }
 
 pub fn TravelTimes.new(plan: Plan) -> TravelTimes {
+  claim every drives in result.by_station {
+    every _, minutes in drives { minutes <= plan.longest_move }
+  }
+
   onward = plan.stations.map(
     station => drives_to(plan, station, 0)
       .filter((_, minutes) => 0 < minutes <= 2 * plan.longest_move)

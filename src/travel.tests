@@ -32,3 +32,11 @@ test "a fire can be reached from any distance, but only by road" {
   expect listed(TravelTimes.new(parsed).to_fire(parsed.fires[0]))
     == [(3, 5), (2, 6), (1, 16), (0, 26)]
 }
+
+test "an engine's reach is its home and the longest move, but it may be lent on across twice that" {
+  parsed = plan_file.parse("{county}\nengine B1 pumper at B\nlongest-move 10")
+  times = TravelTimes.new(parsed)
+  expect parsed.stations.map(station => times.is_in_reach(parsed.engines[0], station))
+    == [true, true, true, false, false]
+  expect times.between(parsed.stations[0], parsed.stations[2]) == 20
+}
