@@ -4,7 +4,8 @@
 set -eu
 
 # Prints the plan, with a center for each square of $1 by $1 stations. If $2 is "wide",
-# each five stations in a row also share a district that only takes pumpers, and has one to spare.
+# each five stations in a row also share a district that only takes pumpers, and has one to spare. If
+# it's "ranked", a quarter of the districts are required, and a quarter have each rank.
 state_plan() {
   awk -v block="$1" -v districts="$2" 'BEGIN {
     side = 30
@@ -17,7 +18,9 @@ state_plan() {
       print "station s" at, "in", center
       print "engine e" at, "pumper at s" at
       if ((x + y) % 3 == 0) print "engine b" at, "brush at s" at
-      print "district d" at, "needs 1 pumper,brush at s" at
+      rank = districts == "ranked" ? (x + 2 * y) % 4 : 0
+      if (rank == 0) print "district d" at, "needs 1 pumper,brush at s" at
+      else print "district d" at, "wants 1 pumper,brush at s" at, "rank", rank
       if (districts == "wide" && x % 5 == 4) {
         row = "s" at
         for (n = 1; n < 5; n++) row = row ",s" x - n "-" y
@@ -45,3 +48,5 @@ check_state() {
 check_state 5 plain
 check_state 15 plain
 check_state 5 wide
+check_state 5 ranked
+grep -q '^Rank 3 districts were uncovered' out
