@@ -1,6 +1,14 @@
 # Notes
 
 ## Open questions about the spec
+- **Should plans without ranks get the mends that plans with them have?** Random plans found a few
+  tangles of overlapping districts in which crews drove to and fro, or a chain of four moves was
+  missed. They're mended where a plan has ranks (see `has_ranks`), but a plan without any must print
+  what it did before ranks. So rules 7 and 9 can still fail there. A few in 100,000 random plans had
+  such a tangle.
+- **Should a chain of five or more moves be barred where districts overlap?** It's allowed. With or
+  without ranks, such a chain can fail at its last link and be begun again until the fire is out,
+  which breaks rule 9. That happened in about one in 100,000 random plans.
 - **May a borrowed crew be given a relief, so that it can be lent on?** No. It's only lent on if
   every district that relies on it already ranks below the move, so it's always the first of its
   chain to move.
@@ -33,6 +41,8 @@
 - Fires get engines before gaps do. A center serves its own fires before others'. It then serves
   gaps by rank, and within a rank its own in the plan's order, before other centers'.
 - A new request for cover only takes an engine that's held for a chain if it outranks that chain.
+- A chain that has begun goes on, though an engine that's asked for a higher gap would fill its gap
+  too. It may get both.
 - A request stands while its engine can still be had, even if a nearer one turns up or another of
   the center's fires or gaps wants it. Only a fire or a higher gap may ask for an engine that a gap
   has asked for. The gap then asks for another, and may get both.

@@ -34,7 +34,8 @@ With no file, it reads standard input. It exits with 0 if every crew got home, 1
 confirmed home a week after the last fire and outage, 2 for a bad plan or option, and 3 if the
 report couldn't be written. Three days of a state with 36 centers and 1,200 engines take a few
 seconds, or about three times as long if its districts overlap throughout. With that and a
-`longest-move` that is 45 minutes or more, a run can take over a minute.
+`longest-move` that is 45 minutes or more, a run can take over a minute. Each rank that a plan uses
+adds to the time, and with all three it's about three times as long again.
 
 ## Writing a plan
 Each line is one statement, and `#` begins a comment. A name is one word, and is declared before
@@ -49,9 +50,10 @@ it's used. Numbers are whole, and at most 1,000,000. Lists have commas and no sp
 | `engine E1 pumper at Oak` | an engine, its type and its home |
 | `district Town needs 1 pumper,brush at Oak,Elm` | a required district, which is covered while that many engines, of any of those types, stand at any of those stations |
 | `district Park wants 1 brush at Elm` | a district that's reported on, but neither borrows an engine nor holds one back |
+| `district Park wants 1 brush at Elm rank 2` | a ranked district, which borrows too. The rank is 1, 2 or 3 |
 | `fire Ridge needs 4 pumper,brush at 20 past Elm from 10 to 300` | an incident 20 minutes beyond Elm, whose center finds its engines |
 | `outage Valley Hills from 8 to 14` | cuts that link. With one center, it cuts all of that center's links |
-| `longest-move 15` | the longest drive to give cover, which is 30 minutes by default |
+| `longest-move 15` | the furthest from its home that a crew gives cover, which is 30 minutes by default |
 | `longest-chain 3` | the most engines that shift to fill one gap, which is 3 by default. With 0 nothing is lent, which shows what lending gains |
 
 ## How the centers work
@@ -64,22 +66,35 @@ requests and promises, so the next bulletin makes up for a lost one.
    needs. A center with a gap requests the engine that could fill it soonest.
 2. A center that can spare the engine promises it, and it leaves at once. If it can't, it holds the
    engine and requests a relief for it in the same way. That makes a chain. The relief may go to any
-   station where it adds to the cover of every required district that relies on the held engine.
+   station where it adds to the cover of every district that's holding that engine back.
    The soonest wins, and on a tie the held engine's own station.
 3. A crew radios its arrival until it's heard. Only then does its engine count, and only then can it
    be promised again.
-4. A borrowed crew is sent home as soon as it can be spared, which unwinds the chain.
-5. Borrowed crews are deadlocked when none of them can be spared, and every required district that
-   relies on one of them has all of its own engines standing at home, apart from those crews. They
-   go home once the centers can tell, though that leaves gaps. A crew that's still covering for an
-   engine at a fire, directly or along a chain, isn't deadlocked.
+4. A borrowed crew is sent home as soon as it can be spared, which is when no required or ranked
+   district relies on it. That unwinds the chain.
+5. Borrowed crews are deadlocked when none of them can be spared, and every required or ranked
+   district that relies on one of them has all of its own engines standing at home, apart from those
+   crews. They go home once the centers can tell, though that leaves gaps. A crew that's still
+   covering for an engine at a fire, directly or along a chain, isn't deadlocked.
+
+**Ranks.** Required districts rank highest, then come 1, 2 and 3, and last those with no rank. Every
+move of a chain has the rank of the gap at its head.
+- Only a district that ranks as high as a move holds its engine for a relief. Lower ones are left
+  uncovered, and borrow in their turn from that minute. The soonest engine still wins.
+- After its fires, a center serves the gaps that it knows of by rank. An engine that's only asked
+  for, or held, for a lower gap is given up to a higher one.
+- A borrowed crew that can't be spared may be lent on, if every district that relies on it ranks
+  below the move. It drives straight to its new station, which must be its home or within
+  `longest-move` of it, though the drive may be longer. It keeps one row under Borrowed crews, where
+  `lent to` lists its stations.
+- The report shows each district's rank under `required`, and has a total for each rank in the plan.
 
 **Which chains are found.** Offers name the engines of their chains, and requests say what the links
 ahead need, so centers pass over a chain that can't be finished, as in examples/unfilled.plan. Once
 nothing else is changing and messages get through, a gap is filled if a chain of **up to four
 moves** could fill it, within the plan's limits and with one relief at most for each engine. Longer
-chains are used too, but where districts overlap, one of those may be missed. NOTES.md says what
-counts as a relief.
+chains are used too, but where districts overlap, one of those may be missed, or be begun again and
+again. NOTES.md says what counts as a relief, and names the rare plans that fall short.
 
 src/center.stet has one center's rules, with its roster in src/roster.stet and its requests in
 src/agenda.stet. src/search.stet chooses chains, and src/deadlock.stet finds deadlocks.
@@ -91,14 +106,19 @@ These are proved for any plan, however messages are lost, repeated or reordered:
   center can promise it again until it has parked and its report has come in.
 - A center only counts an engine that really stands in one of its stations, and only once the
   report of that arrival has come in. No two centers count the same engine.
-- No loan and no ordinary return takes an engine that any required district needs. Going to a fire
-  may, and so may a return that ends a deadlock.
-- An engine is only lent from its home station.
+- No loan takes an engine that's needed by a required district, or by one that ranks as high as the
+  move. No ordinary return takes one from a required or ranked district. Going to a fire may, and so
+  may a return that ends a deadlock.
+- A relief is asked for at the rank of the request that it serves. That the head of a chain has the
+  rank of its gap is only tested.
+- A borrowed crew is only lent on if it can't be spared.
+- A crew is only sent to give cover at its home, or at a station that the table of drives lists as
+  near it, and that table lists none beyond `longest-move`. The driving times are only tested.
 - When a center has no more orders to give, it has kept no borrowed engine that it could spare.
 - A center only forces a crew home if the bulletins show a minute at which it waited only for itself
   or for crews that did the same, and each of the center's engines that it may be covering for
-  stands at home or is one of those. That the bulletins say truly what each crew waits for, and that
-  every deadlock is noticed, is only tested.
+  stands at home or is one of those, or with ranks, is one that it has already forced home. That the
+  bulletins say truly what each crew waits for, and that every deadlock is noticed, is only tested.
 - Every minute of a run is recorded for every district, as uncovered just if it ends with the center
   counting too few engines. A district's periods take in exactly those minutes, and its total is
   their number. Printing them, and adding up the districts, is only tested.
@@ -110,15 +130,17 @@ The proofs rely on each report of an arrival having been true when it was sent, 
 every delivery. They don't show that the centers get anything done, or that a run can't crash.
 
 The rest is only tested:
-- **Runs of random plans** over bad links are audited by separate code. It replays the moves, and
-  checks their driving times, each chain's length, that each loan meets a gap or frees an engine,
-  which engines each fire keeps, that no fire passes over a nearer engine of its own center's, which
-  messages an outage cuts, that a crew that's forced home was deadlocked, and that every crew gets
-  home. With one center, it checks that older fires are served first. It recounts each uncovered
-  minute, and compares the printed report with what it found, row by row.
+- **Runs of random plans,** with and without ranks, over bad links are audited by separate code. It
+  replays the moves, and checks their driving times, each crew's distance from home, each chain's
+  length, that each loan meets a gap or frees an engine, which engines each fire keeps, that no fire
+  passes over a nearer engine of its own center's, which messages an outage cuts, that a crew that's
+  forced home was deadlocked, and that every crew gets home. With one center, it checks that older
+  fires are served first. It recounts each uncovered minute, and compares the printed report with
+  what it found, row by row.
 - **Other random plans** check that the centers get things done. While fires burn on, nobody drives
   to and fro, and no gap is left that a chain could fill, within the limit above. While no
   message is lost, no fire gets too many engines. Over perfect links, deadlocked crews leave in
   the next minute, and the same fires get the same moves whenever they begin.
 - **Worked examples** cover reading the plan, which engine a center chooses, who gets one that
-  several want, when a request stands or lapses, and when a run ends.
+  several want, who gives way to a higher rank, when a request stands or lapses, and when a run
+  ends.
