@@ -22,8 +22,8 @@
 3. An engine counts at its new station only after its arrival is confirmed, and never in two places.
 4. Once the fires are out and messages get through, every crew gets home.
 5. The minutes that a district is reported as uncovered are exactly those in which it lacked engines.
-6. A crew is only forced home when it's deadlocked, and doesn't wait for fires that have nothing
-   to do with it. No other return leaves a required or ranked district uncovered.
+6. A crew is only forced home when it's deadlocked, and doesn't wait for fires that have nothing to
+   do with it. No other return leaves a required or ranked district uncovered.
 7. No required or ranked district stays uncovered while a chain of up to four moves could fill it,
    once nothing else is changing and messages get through.
 8. No crew gives cover more than `longest-move` from its home.

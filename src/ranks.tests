@@ -260,3 +260,31 @@ test "crews that wait for each other stay, while between them they cover for an 
     """
   expect shifts([plan]) == ["S1 S>R 10", "P1 P>Q 15", "S1 R>S 206", "P1 Q>P 206"]
 }
+
+// S1 takes 30 minutes from A to B, and the chain from E takes 36. North gives up on South at minute
+// 62, so only the crew's radio tells it that S1 is coming.
+test "nothing is borrowed in place of a crew that's lent on, though its promise is lost" {
+  row = """
+    station C in North
+    station D in North
+    station E in North
+    road B to C takes 12
+    road C to D takes 12
+    road D to E takes 12
+    engine C1 pumper at C
+    engine D1 pumper at D
+    engine E1 pumper at E
+    outage South from 51 to 150
+    """
+  moves = shifts([
+    hub("South", "North", "South").replace("takes 10", "takes 15"),
+    row,
+    district("A", 2),
+    district("B", 0),
+    district("C", 0),
+    district("D", 0),
+    fire("A", 10, 200),
+    fire("B", 50, 200),
+  ])
+  expect moves == ["S1 S>A 10", "S1 A>B 51", "S1 B>S 206"]
+}
