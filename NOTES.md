@@ -1,19 +1,12 @@
 # Notes
 
 ## Open questions about the spec
-- **Should plans without ranks get the mends that plans with them have?** Random plans found a few
-  tangles of overlapping districts in which crews drove to and fro, or a chain of four moves was
-  missed. They're mended where a plan has ranks (see `has_ranks`), but a plan without any must print
-  what it did before ranks. So rules 7 and 9 can still fail there. A few in 100,000 random plans had
-  such a tangle.
-- **Should a chain of five or more moves be barred where districts overlap?** It's allowed. With or
-  without ranks, such a chain can fail at its last link and be begun again until the fire is out,
-  which breaks rule 9. That happened in about one in 100,000 random plans.
-- **May a borrowed crew be given a relief, so that it can be lent on?** No. It's only lent on if
-  every district that relies on it already ranks below the move, so it's always the first of its
-  chain to move.
-- **May a lower district borrow ahead, while its engine is held for a higher gap?** No, it borrows
-  from the minute that the engine leaves. A crew that came sooner would be spare, and be sent home.
+- **May a service call a crew home from a district that relies on it?** The ticket calls a crew on
+  loan home for its service, but rule 6 says that no such return leaves a district uncovered, and
+  the ticket doesn't lift that rule. So the rule wins, and the crew only leaves once it can be spared,
+  or is deadlocked. Spare crews go home anyway, so a service seldom shortens a loan, and it can be as
+  late as the fire is long. To have it sooner, either rule 6 needs an exception, or the district has
+  to borrow another crew first.
 
 ## Rules that must always hold
 1. An engine is promised to only one station or incident at a time.
@@ -27,7 +20,10 @@
 7. No required or ranked district stays uncovered while a chain of up to four moves could fill it,
    once nothing else is changing and messages get through.
 8. No crew gives cover more than `longest-move` from its home.
-9. Nobody drives to and fro.
+9. Nobody drives to and fro, apart from the limit that README.md gives for chains of five or more.
+10. No engine counts as cover, or is promised to anything, while it's being serviced.
+11. Once the fires are out and messages get through, every service is done: once, in full, at the
+    engine's home, and never before it's due.
 
 ## Other rules
 - A chain runs one link at a time, from its far end. It keeps crews near home, but it's no quicker
@@ -47,12 +43,16 @@
   the center's fires or gaps wants it. Only a fire or a higher gap may ask for an engine that a gap
   has asked for. The gap then asks for another, and may get both.
 - A fire can draw any standing engine from any distance, even one that's borrowed or is held for a
-  chain. An engine on the road is never diverted.
+  chain, unless it's leaving for a service. An engine on the road is never diverted.
 - After a fire, a crew drives back to the station that it left, even if it was only borrowed there.
 - A fire ends at its stated minute, however many engines came. One that finds it out or fully
   attended turns back, as can happen when a promise is lost and a second engine is asked for.
 - A tie between engines takes no account of the lower districts that they'd leave. A crew is only
   lent on if it's a better choice than every engine that's at home.
+- A borrowed crew isn't given a relief so that it can be lent on, so it's always the first of its
+  chain to move.
+- A lower district doesn't borrow while its engine is held for a higher gap, but from the minute
+  that the engine leaves.
 - An engine needs a relief if a district that ranks as high as the move would rely on it, once the
   engines that its center has already agreed to send have gone. Those that are held for lower gaps
   count as staying. It doesn't leave before that relief has been promised.
@@ -68,14 +68,24 @@
   can then be spared goes home before that engine is lent.
 - A deadlock is seen a minute after it forms, at the soonest. The report marks the forced returns,
   and counts the gaps that they leave. A crew stays if another's forced return has just left it
-  covering for an engine that's out. With ranks, one that its center is forcing home isn't out.
-- With ranks, deadlocked crews also stay while a district needs one or another of them, in place of
+  covering for an engine that's out. One that its center is forcing home isn't out.
+- Deadlocked crews also stay while a district needs one or another of them, in place of
   an engine that's out. If only some went home, they'd be borrowed again at once.
 - A center forces a crew home once the bulletins show a minute at which it was deadlocked, if
   nothing in its own stations has ended that since. So a fire in another center of the deadlock can
   go unheard for as long as a bulletin takes. Each of those centers must be in touch.
 - A center doesn't borrow for a gap that an engine already on its way will fill within
   `longest-move` minutes, or that a crew is being lent on to fill, however long its drive.
+- In each minute, a center first begins the services that are due, the longest due first and on a
+  tie in the plan's order. It then sends home the crews that are due and can still be spared, even
+  if a fire is waiting for them. Their rows read as ordinary returns.
+- A crew that's due but can't be spared is used like any other borrowed crew. It answers fires, since
+  that's what it's kept for, and it may be lent on.
+- A crew knows when its own services are due, so calling it home takes no message between centers.
+- A center doesn't look ahead to a service. It counts on an engine that's on its way, though that
+  will go straight in, and it borrows nothing for a row of short services, however long the row.
+- The week that a run is given to settle counts from the end of the last service too. One that
+  hasn't begun is taken to end as early as it could have.
 - A center is out of touch once no newer bulletin has come from it for more than 10 minutes, which a
   long `--delay` can cause with nothing lost. Its offers and requests lapse, but its promises stand.
 - An outage loses the bulletins that are sent during it. Those sent earlier still arrive.
