@@ -374,11 +374,5 @@ fn Agenda.terms(self, situation: Situation, stay: Stay, rank: Rank, arriving: [I
   }
 
   if chains.is_empty() { return :fires_only }
-  relying = if situation.has_ranks {
-    dependents(@demands(situation, stay, lowest_rank, ahead))
-  } else {
-    []
-  }
-
-  :available(chains, demands, relying)
+  :available(chains, demands, dependents(@demands(situation, stay, lowest_rank, ahead)))
 }

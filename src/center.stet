@@ -83,22 +83,12 @@ pub fn Center.decide(edit self, now: Int) {
   }
 
   // Without ranks, no crew is ever lent on.
-  if @has_ranks() { @news.list_lendable(@roster.standing.values(), now) }
+  if @ranks.size > 1 { @news.list_lendable(@roster.standing.values(), now) }
   @agenda = Agenda.new(@situation(now), @ranks)
 }
 
-// A plan without ranks must run just as it did before there were any, so a few rules pass it by.
-fn Center.has_ranks(self) -> Bool { @ranks.size > 1 }
-
 fn Center.situation(self, now: Int) -> Situation {
-  Situation {
-    plan: @plan.value,
-    times: @times.value,
-    roster: @roster,
-    news: @news,
-    now,
-    has_ranks: @has_ranks(),
-  }
+  Situation { plan: @plan.value, times: @times.value, roster: @roster, news: @news, now }
 }
 
 // Promises one engine, which leaves at once. This is the only way that an engine leaves.
@@ -198,7 +188,7 @@ fn Center.is_deadlocked(self, stay: Stay, now: Int) -> Bool {
 
   crews = deadlock.find(@news, stay.engine, now) else return false
   ours = crews.values().map(seen => seen.crew.stay).filter(other => other.station.center == @index)
-  if @has_ranks() and @are_covering_together(ours, now) { return false }
+  if @are_covering_together(ours, now) { return false }
   ours.has(stay) and @roster.holds(stay) and ours.all(other => if @roster.holds(other) {
     @waits_for(other).all(awaited => crews.has(awaited) or @is_on_forced_return(awaited))
   } else {
@@ -206,10 +196,10 @@ fn Center.is_deadlocked(self, stay: Stay, now: Int) -> Bool {
   })
 }
 
-// With ranks, no crew stays behind to cover for such an engine. That would split its own deadlock,
-// and the gaps of those that had gone could borrow a new one from the lower districts.
+// No crew stays behind to cover for such an engine. That would split its own deadlock, and the gaps
+// of those that had gone could borrow a new one.
 fn Center.is_on_forced_return(self, engine: Engine) -> Bool {
-  @has_ranks() and @promises.get(engine)?.job == :stand_down
+  @promises.get(engine)?.job == :stand_down
 }
 
 // Whether a district needs one or another of these crews, in place of an engine that's out and in

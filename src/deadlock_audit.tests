@@ -31,8 +31,8 @@ pub fn check_timing(plan: Plan, history: History) {
   }
 }
 
-// With ranks, deadlocked crews stay while a district needs one or another of them, in place of an
-// engine that's out.
+// Deadlocked crews stay while a district needs one or another of them, in place of an engine that's
+// out.
 fn are_covering_together(plan: Plan, history: History, crews: [Engine], now: Int) -> Bool {
   places: List<Place?> = plan.engines.map(engine => {
     if crews.has(engine) { return none }
@@ -41,17 +41,14 @@ fn are_covering_together(plan: Plan, history: History, crews: [Engine], now: Int
     if try move.confirmed <= now { move.to } else { none }
   })
 
-  plan.districts.any(district => district.rank is some(1..=3))
-    and plan.districts.any(
-      district => district.rank is not none
-        and strength(plan, district, places) < district.need.count
-        and crews.count(crew => is_standing_in(district, crew, history, now)) > 1
-        and plan.engines.any(
-          engine => is_own(district, engine)
-            and not is_home(engine, places)
-            and not crews.has(engine)
-        )
-    )
+  plan.districts.any(
+    district => district.rank is not none
+      and strength(plan, district, places) < district.need.count
+      and crews.count(crew => is_standing_in(district, crew, history, now)) > 1
+      and plan.engines.any(
+        engine => is_own(district, engine) and not is_home(engine, places) and not crews.has(engine)
+      )
+  )
 }
 
 fn is_standing_in(district: District, crew: Engine, history: History, now: Int) -> Bool {

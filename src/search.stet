@@ -150,8 +150,7 @@ fn Search.consider_again(self, edit best: Choice?, request: Request) {
 // Whether this relief is being held for our engine. The links behind it can give a district an
 // engine in hand for a while, so that the relief seems of no use until the next one moves.
 fn Search.is_under_way(self, stay: Stay, cover: Cover) -> Bool {
-  @situation.has_ranks
-    and @held is some(held)
+  @held is some(held)
     and cover.relieves == held
     and @situation.offer_of(stay, @rank)?.terms is some(:held_for(agreed))
     and agreed.relieves == held

@@ -211,7 +211,7 @@ test "of two chains that would spoil each other, one is finished" {
 
 // C1 is only a relief for B1 because it adds to Near. While E1 is on its way to D, Near has an
 // engine in hand, but D1 is about to take that away again.
-test "with ranks, a chain isn't dropped when its first link lets a district do without its last" {
+test "a chain isn't dropped when its first link lets a district do without its last" {
   plan = """
     type pumper
     center West
@@ -231,7 +231,7 @@ test "with ranks, a chain isn't dropped when its first link lets a district do w
     engine D1 pumper at D
     engine E1 pumper at E
     district Aton needs 1 pumper at A
-    district Bton wants 1 pumper at B rank 1
+    district Bton wants 1 pumper at B {each("rank 1", "")}
     district Cton needs 1 pumper at C
     district Dton needs 1 pumper at D
     district Wide needs 2 pumper at B,C
@@ -263,7 +263,7 @@ test "a chain can count on a relief that only a lower district keeps from going 
 
 // E1 comes to B, which lets D1 move along Towers. C1 leaves Towers as D1 arrives, so E1 stays. It's
 // then there for Bton, to which C1 adds nothing.
-test "with ranks, a chain can count on a relief that its next link keeps from going home" {
+test "a chain can count on a relief that its next link keeps from going home" {
   plan = """
     type pumper
     type brush
@@ -283,7 +283,7 @@ test "with ranks, a chain can count on a relief that its next link keeps from go
     engine C1 pumper at C
     engine D1 brush at D
     engine E1 brush at E
-    district Aton wants 1 pumper at A rank 1
+    district Aton {each("wants 1 pumper at A rank 1", "needs 1 pumper at A")}
     district Bton needs 1 pumper,brush at B
     district Cton needs 1 pumper,brush at C
     district Pumps needs 1 pumper at B,X

@@ -12,7 +12,6 @@ pub data Situation {
   roster: read Roster,
   news: read News,
   now: Int,
-  has_ranks: Bool,
 }
 
 // The engines on the road that will be here about as soon as a borrowed one could, and those

@@ -683,3 +683,74 @@ const out_of_reach_report: Str = """
 test "a crew isn't lent on beyond the reach of its home, or within a rank" {
   expect report_of([out_of_reach]) == out_of_reach_report
 }
+
+const mended_chain_report: Str = """
+  Moves
+  engine  from    to      asked  left  arrived  confirmed  purpose
+  A1      A       F fire     10    10       15          -  fight the fire
+  E1      E       D          10    10       20         21  cover Dton, to free D1
+  D1      D       C          10    21       31         32  cover Cton, to free C1
+  C1      C       B          10    32       42         43  cover Near, to free B1
+  B1      B       A          10    43       53         54  cover Aton
+  A1      F fire  A           -   300      305        306  return
+  B1      A       B           -   306      316        317  return
+  C1      B       C           -   317      327        328  return
+  D1      C       D           -   328      338        339  return
+  E1      D       E           -   339      349        350  return
+
+  Borrowed crews
+  engine  home  lent to  left  back  minutes away
+  E1      E     D          10   350           340
+  D1      D     C          21   339           318
+  C1      C     B          32   328           296
+  B1      B     A          43   317           274
+
+  Fires
+  fire  burned  engines  first in  last in
+  F     10-300  1 of 1         15       15
+
+  Districts
+  district  center  required  minutes uncovered  when
+  Aton      West    yes                      44  10-54
+  Bton      West    no                        0  -
+  Cton      West    yes                       0  -
+  Dton      West    yes                       0  -
+  Wide      West    yes                       0  -
+  Near      West    yes                       0  -
+
+  Required districts were uncovered for 44 minutes in all.
+  Messages: 86 sent, 0 lost, 0 repeated.
+  The run ended at minute 350, with every crew at home.
+
+  """
+
+test "without ranks too, a chain keeps a relief that seems of no use for a while" {
+  plan = """
+    type pumper
+    center West
+    station A in West
+    station B in West
+    station C in West
+    station D in West
+    station E in West
+    road A to B takes 10
+    road B to C takes 10
+    road C to D takes 10
+    road D to E takes 10
+    engine A1 pumper at A
+    engine B1 pumper at B
+    engine C1 pumper at C
+    engine D1 pumper at D
+    engine E1 pumper at E
+    district Aton needs 1 pumper at A
+    district Bton wants 1 pumper at B
+    district Cton needs 1 pumper at C
+    district Dton needs 1 pumper at D
+    district Wide needs 2 pumper at B,C
+    district Near needs 2 pumper at B,D
+    longest-move 10
+    longest-chain 4
+    fire F needs 1 pumper at 5 past A from 10 to 300
+    """
+  expect report_of([plan]) == mended_chain_report
+}
