@@ -129,3 +129,23 @@ test "a ranked district that's uncovered with every engine at home is refused" w
       == refusal("line 5: Park is uncovered with every engine at home")
   })
 }
+
+test "a service that takes no time is refused" with scenarios {
+  plan = """
+    type pumper
+    center Valley
+    station A in Valley
+    station B in Valley
+    road A to B takes 10
+    engine A1 pumper at A
+    engine B1 pumper at B
+    district Aton needs 1 pumper at A
+    longest-move 15
+    service A1 at 0 takes 1
+    service B1 at 100 takes 0
+    """
+  with_tool(() => {
+    expect run_command("", input: plan)
+      == refusal("line 11: '0' isn't a whole number from 1 to 1000000")
+  })
+}

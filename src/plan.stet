@@ -45,6 +45,9 @@ pub data Fire {
   end: Minutes,
 }
 
+// An engine's booking in the workshop at its home, for some minutes.
+pub data Service { index: Size, engine: Engine, due: Minutes, minutes: Minutes }
+
 // Cuts the link between two centers, or all of one center's links if there's no `other`.
 pub data Outage { center: Size, other: Size?, start: Minutes, end: Minutes }
 
@@ -64,6 +67,7 @@ pub data Plan {
   districts: List<District> = [],
   roads: List<Road> = [],
   fires: List<Fire> = [],
+  services: List<Service> = [],
   outages: List<Outage> = [],
   longest_move: Minutes = 30,  // the longest drive that an engine makes to give cover
   longest_chain: Size = 3,     // the most engines that shift to fill one gap

@@ -1,6 +1,6 @@
 // Reads a plan's text, which has one statement on each line. README.md describes them.
 import ./plan {
-  District, Engine, Fire, Minutes, Need, Outage, Plan, Rank, Road, Station, required_rank,
+  District, Engine, Fire, Minutes, Need, Outage, Plan, Rank, Road, Service, Station, required_rank,
 }
 
 pub data InvalidPlan { line_number: Int, message: Text }
@@ -16,6 +16,7 @@ const forms: List<Text> = [
   "engine NAME TYPE at STATION",
   "district NAME needs|wants COUNT TYPE,... at STATION,...",
   "fire NAME needs COUNT TYPE,... at MINUTES past STATION from MINUTE to MINUTE",
+  "service ENGINE at MINUTE takes MINUTES",
   "outage CENTER [CENTER] from MINUTE to MINUTE",
   "longest-move MINUTES",
   "longest-chain MOVES",
@@ -85,6 +86,12 @@ fn add_statement(edit plan: Plan, words: [Str]) {
         end,
       })
     }
+    ["service", engine, "at", due, "takes", minutes] => plan.services.push(Service {
+      index: plan.services.size,
+      engine: plan.engines[look_up(plan.names.engines, "engine", engine)],
+      due: read_number(due, least: 0),
+      minutes: read_number(minutes, least: 1),
+    })
     ["outage", center, "from", from, "to", to] => add_outage(edit plan, center, none, from, to)
     ["outage", center, other, "from", from, "to", to] =>
       add_outage(edit plan, center, other, from, to)

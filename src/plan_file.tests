@@ -23,6 +23,7 @@ test "every statement is read" {
       district Town needs 1 pumper,brush at Pine
       district Park wants 2 pumper at Oak
       fire Ridge needs 3 brush at 5 past Oak from 10 to 90
+      service E1 at 0 takes 60
       outage Hills from 1 to 2
       outage Hills Valley from 3 to 4
       longest-move 15
@@ -53,6 +54,7 @@ test "every statement is read" {
       end: 90,
     },
   ]
+  expect plan.services == [Service { index: 0, engine: plan.engines[0], due: 0, minutes: 60 }]
   expect plan.outages == [
     Outage { center: 1, other: none, start: 1, end: 2 },
     Outage { center: 1, other: 0, start: 3, end: 4 },
@@ -99,5 +101,9 @@ test problem_with {
   "district Town needs 1 brush at Pine rank 1"     => "9: only a 'wants' district can have a rank"
   "district Town needs 0 brush at Pine"            => "9: '0' isn't a whole number from 1 to 1000000"
   "fire F needs 1 brush at 0 past Oak from 1 to 2" => "9: '0' isn't a whole number from 1 to 1000000"
+  "service E1 at 5 takes 0"                        => "9: '0' isn't a whole number from 1 to 1000000"
+  "service E1 at -1 takes 5"                       => "9: '-1' isn't a whole number from 0 to 1000000"
+  "service E2 at 5 takes 5"                        => "9: no engine 'E2' is declared above"
+  "service E1 at 5"                                => "9: expected 'service ENGINE at MINUTE takes MINUTES'"
   "district Town needs 1 pumper at Pine\nengine E2 pumper at Pine" => "nothing"
 }
