@@ -1,7 +1,8 @@
 // The rules that each dispatch center follows. A center knows the map, its own roster and what it
-// has heard, and nothing else. Each minute, pass it what has come by `receive`. Then call `decide`,
-// `next_order` until there are no more, and `publish`.
+// has heard, and nothing else. Each minute, pass it what has come by `receive`. Then take the
+// orders for services from `next_order`, call `decide`, take the rest of its orders, and `publish`.
 import ./agenda { Agenda }
+import ./bookings { Bookings }
 import ./deadlock
 import ./messages { Borrowed, Bulletin, Job, Message, Offers, Promise, Request }
 import ./news { News }
@@ -14,6 +15,7 @@ pub type Center {
   index: Size,
   plan: Frozen<Plan>,
   times: Frozen<TravelTimes>,
+  pub readonly bookings: Frozen<Bookings>,
   engines: List<Engine>,  // those whose home is one of our stations
   ranks: List<Rank>,      // those that the plan uses
   pub readonly roster: Roster,
@@ -41,13 +43,19 @@ pub type Center {
     every engine, stay in @roster.standing { (old @roster).standing.get(engine) == stay }
   }
 
-pub fn Center.new(index: Size, plan: Frozen<Plan>, times: Frozen<TravelTimes>) -> Center {
+pub fn Center.new(
+  index: Size,
+  plan: Frozen<Plan>,
+  times: Frozen<TravelTimes>,
+  bookings: Frozen<Bookings>,
+) -> Center {
   claim result.roster.standing.is_empty()
 
   Center {
     index,
     plan,
     times,
+    bookings,
     engines: plan.engines.filter(engine => engine.home.center == index),
     ranks: plan.ranks(),
     roster: Roster.new(plan.districts, index),
@@ -91,8 +99,11 @@ fn Center.situation(self, now: Int) -> Situation {
   Situation { plan: @plan.value, times: @times.value, roster: @roster, news: @news, now }
 }
 
+// Services are seen to before we decide anything, so that we borrow for their gaps in that minute.
+pub type Orders = for_services | all
+
 // Promises one engine, which leaves at once. This is the only way that an engine leaves.
-pub fn Center.next_order(edit self, now: Int) -> Promise? {
+pub fn Center.next_order(edit self, now: Int, orders: Orders = :all) -> Promise? {
   claim if result is some(promise) {
     (old @roster).holds(promise.stay) and not @roster.standing.has(promise.stay.engine)
   }
@@ -119,17 +130,29 @@ pub fn Center.next_order(edit self, now: Int) -> Promise? {
   }
 
   // No borrowed engine is kept that could be spared, or that's seen to be deadlocked.
-  claim if result is none {
+  claim if result is none and orders is :all {
     every _, stay in @roster.standing {
       stay.is_at_home() or not (@is_deadlocked(stay, now) or @roster.can_spare(stay))
     }
   }
 
-  promise = try (@next_grant(now) else @next_return(now))
+  promise = try match orders {
+    :for_services => @next_for_service(now)
+    :all => @next_for_service(now) else @next_grant(now) else @next_return(now)
+  }
+
+  if orders is :for_services { @news.note_own_promise(promise) }
   @roster.release(promise.stay)
   @agenda.leave_out(@roster, promise.stay)
   @promises[promise.stay.engine] = promise
   promise
+}
+
+fn Center.next_for_service(self, now: Int) -> Promise? {
+  service = try @roster.standing
+    .filter_map((_, stay) => if stay.is_at_home() { @bookings.due_for(stay, now) } else { none })
+    .min_by(service => (service.due, service.index))
+  @promise(@roster.standing[service.engine], :service(service), service.due, now)
 }
 
 // The roster may be able to spare an engine only because another, which is held, hasn't left yet.
@@ -161,6 +184,7 @@ fn Center.may_send(self, stay: Stay, job: Job, now: Int) -> Bool {
       @roster.can_lend(stay, cover.rank) and @times.is_in_reach(stay.engine, cover.station)
     :go_home => @roster.can_spare(stay)
     :stand_down => @is_deadlocked(stay, now)
+    :service(_) => false  // nobody can ask for one
   }
 }
 
@@ -254,6 +278,7 @@ fn Center.minutes_to(self, stay: Stay, job: Job) -> Int {
       else panic("an engine is only sent where it can drive")
     :cover(cover) => @times.between(stay.station, cover.station)
     :go_home | :stand_down => @times.between(stay.station, stay.engine.home)
+    :service(service) => service.minutes
   }
 }
 

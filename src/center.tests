@@ -22,7 +22,8 @@ const county: Str = """
 fn two_centers(text: Str) -> List<Center> {
   parsed = Frozen.of(plan_file.parse(text))
   times = Frozen.of(TravelTimes.new(parsed.value))
-  var centers = List.filled_by(2, index => Center.new(index, parsed, times))
+  bookings = Frozen.of(Bookings.new(parsed.value))
+  var centers = List.filled_by(2, index => Center.new(index, parsed, times, bookings))
   for engine in parsed.engines {
     centers[engine.home.center].receive(:arrived(Stay { engine, station: engine.home, trip: 0 }), 0)
   }
@@ -35,6 +36,7 @@ fn two_centers(text: Str) -> List<Center> {
 }
 
 fn Center.take_turn(edit self, now: Int) -> Frozen<Bulletin> {
+  while @next_order(now, :for_services) is not none {}
   @decide(now)
   while @next_order(now) is not none {}
   @publish(now)

@@ -9,10 +9,12 @@ pub type Activity =
   | to_station(station: Station, due: Int, is_cover: Bool)
   | to_fire(fire: Size, due: Int)
   | at_fire(fire: Size)
+  | in_service(until: Int)
 
 pub type Crew {
   pub readonly engine: Engine,
   pub readonly stops: List<Station>,  // where each trip has ended, by the trip's number
+  pub readonly services: Size = 0,    // how many it has finished
   pub readonly activity: Activity = :parked,
 }
 
@@ -22,23 +24,35 @@ pub fn Crew.new(engine: Engine) -> Crew { Crew { engine, stops: [engine.home] } 
 pub fn Crew.stay(self) -> Stay? {
   if @activity is not :parked { return none }
   station = try @stops.last()
-  Stay { engine: @engine, station, trip: @stops.size - 1 }
+  Stay { engine: @engine, station, trip: @stops.size - 1, services: @services }
 }
 
 // Whether this is the crew's current stay or an earlier one.
-pub fn Crew.has_made(self, stay: Stay) -> Bool { @stops.get(stay.trip) == stay.station }
+pub fn Crew.has_made(self, stay: Stay) -> Bool {
+  @stops.get(stay.trip) == stay.station
+    and (stay.trip < @stops.size - 1 or stay.services == @services)
+}
 
 pub spec fn Crew.is_carrying_out(self, promise: Promise) -> Bool {
   match @activity {
     :to_fire(fire, _) => promise.job == :fire(fire)
     :to_station(station, _, _) => promise.station() == station
+    :in_service(until) => promise.job is :service(_) and until == promise.due
     :parked | :at_fire(_) => false
   }
 }
 
 pub fn Crew.inbound(self) -> Inbound? {
-  :to_station(station, due, is_cover) = @activity else return none
-  Inbound { stay: Stay { engine: @engine, station, trip: @stops.size }, due, is_cover }
+  next = Stay { engine: @engine, station: @engine.home, trip: @stops.size, services: @services }
+  match @activity {
+    :to_station(station, due, is_cover) => Inbound { stay: Stay { ..next, station }, due, is_cover }
+    :in_service(due) => Inbound {
+      stay: Stay { ..next, services: @services + 1 },
+      due,
+      is_cover: false,
+    }
+    :parked | :to_fire(_, _) | :at_fire(_) => none
+  }
 }
 
 pub fn Crew.set_off(edit self, promise: Promise) {
@@ -48,6 +62,7 @@ pub fn Crew.set_off(edit self, promise: Promise) {
     :fire(fire) => :to_fire(fire, promise.due)
     :cover(cover) => :to_station(cover.station, promise.due, is_cover: true)
     :go_home | :stand_down => :to_station(@engine.home, promise.due, is_cover: false)
+    :service(_) => :in_service(promise.due)
   }
 }
 
@@ -69,13 +84,14 @@ pub fn Crew.advance(
   times: TravelTimes,
 ) -> Progress? {
   // A crew only leaves a station on a promise, and only parks once it has driven to where it was
-  // sent.
+  // sent, or its service is over.
   claim if old @activity is :parked { self == old self }
   claim if result == :parked {
-    old @activity is :to_station(station, due, _)
-      and now >= due
-      and @stops == old @stops + [station]
-      and @activity is :parked
+    @activity is :parked and match old @activity {
+      :to_station(station, due, _) => now >= due and @stops == old @stops + [station]
+      :in_service(until) => now >= until and @stops == old @stops + [@engine.home]
+      else => false
+    }
   } else {
     @stops == old @stops and (@activity is :parked) == (old @activity is :parked)
   }
@@ -83,6 +99,12 @@ pub fn Crew.advance(
   match @activity {
     :to_station(station, due, _) if now >= due => {
       @stops.push(station)
+      @activity = :parked
+      :parked
+    }
+    :in_service(until) if now >= until => {
+      @services += 1
+      @stops.push(@engine.home)
       @activity = :parked
       :parked
     }

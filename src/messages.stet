@@ -3,7 +3,7 @@
 // minute makes up for a lost one, a repeat changes nothing, and a request is withdrawn by leaving
 // it out.
 import ./chains { Ahead, Demand, Shift }
-import ./plan { Engine, Rank, Station }
+import ./plan { Engine, Rank, Service, Station }
 import ./roster { Stay }
 
 // An engine is wanted at this station, either to fill a gap in this district, or so that the engine
@@ -21,6 +21,7 @@ pub type Job =
   | cover(Cover)
   | go_home
   | stand_down  // go home even though it leaves a gap, to end a deadlock
+  | service(Service)
 
 // A way to free an engine, so that it could leave in `wait` minutes. Its own relief is listed
 // first, and moves last.
@@ -58,11 +59,22 @@ pub fn Promise.station(self) -> Station? {
   match @job {
     :fire(_) => none
     :cover(cover) => cover.station
-    :go_home | :stand_down => @stay.engine.home
+    :go_home | :stand_down | :service(_) => @stay.engine.home
   }
 }
 
-// A stay that will begin when an engine on the road arrives.
+pub fn Promise.inbound(self) -> Inbound? {
+  stay = Stay {
+    engine: @stay.engine,
+    station: try @station(),
+    trip: @stay.trip + 1,
+    services: if @job is :service(_) { @stay.services + 1 } else { @stay.services },
+  }
+
+  Inbound { stay, due: @due, is_cover: @job is :cover(_) }
+}
+
+// A stay that will begin when an engine on the road arrives, or its service ends.
 pub data Inbound { stay: Stay, due: Int, is_cover: Bool }
 
 // A borrowed crew that can't be spared. The districts that rely on it have lacked just

@@ -1,5 +1,5 @@
 // What one center has heard from all of them, itself included.
-import ./messages { Bulletin, Inbound, Offer, Request }
+import ./messages { Bulletin, Inbound, Offer, Promise, Request }
 import ./plan { Engine, Rank, Station, required_rank }
 import ./roster { Stay }
 
@@ -35,13 +35,29 @@ pub fn News.hear(edit self, bulletin: Frozen<Bulletin>, now: Int) {
   for promise in bulletin.promises {
     engine = promise.stay.engine
     if promise.job is :fire(fire) and edit @fires.get(fire) is some(engines) { engines.add(engine) }
-    if promise.station() is some(station) and station.center == @center {
-      stay = Stay { engine, station, trip: promise.stay.trip + 1 }
-      @note_inbound(Inbound { stay, due: promise.due, is_cover: promise.job is :cover(_) })
-    }
+    @note_promise(promise)
   }
 
   @latest[bulletin.center] = Heard { bulletin, minute: now }
+}
+
+fn News.note_promise(edit self, promise: Promise) {
+  if promise.station()?.center == @center and promise.inbound() is some(inbound) {
+    @note_inbound(inbound)
+  }
+}
+
+// Brings our copy of our last bulletin up to date with a promise that we've made since.
+pub fn News.note_own_promise(edit self, promise: Promise) {
+  @note_promise(promise)
+  edit heard = @latest[@center] else return
+  heard.bulletin.edit_value(bulletin => {
+    for edit offers in bulletin.offers {
+      if edit offers.get(promise.stay.station) is some(here) {
+        here.retain(offer => offer.stay != promise.stay)
+      }
+    }
+  })
 }
 
 // Adds to our copy of our last bulletin. The others hear of it in the next one.

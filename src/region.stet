@@ -1,6 +1,7 @@
 // All of the centers and crews, without the network between them. A center gives its orders by the
 // station's bell, so they're never lost.
-import ./center { Center }
+import ./bookings { Bookings }
+import ./center { Center, Orders }
 import ./crew { Crew, Progress }
 import ./messages { Bulletin, Message, Promise }
 import ./plan { District, Engine, Plan, lowest_rank, required_rank }
@@ -49,8 +50,12 @@ pub proof fn no_engine_is_counted_twice(region: Region, engine: Engine, one: Siz
 pub fn Region.new(plan: Frozen<Plan>, times: Frozen<TravelTimes>) -> Region {
   claim result.districts == plan.districts and result.centers.size == plan.names.centers.size
 
+  bookings = Frozen.of(Bookings.new(plan.value))
   Region {
-    centers: List.filled_by(plan.names.centers.size, index => Center.new(index, plan, times)),
+    centers: List.filled_by(
+      plan.names.centers.size,
+      index => Center.new(index, plan, times, bookings),
+    ),
     crews: Map.of(plan.engines, engine => (engine, Crew.new(engine))),
     districts: proof_only(plan.districts),
   }
@@ -68,7 +73,7 @@ pub fn Region.deliver(edit self, to: Size, message: Message, now: Int) {
 
 pub fn Region.decide(edit self, center: Size, now: Int) { @centers[center].decide(now) }
 
-pub fn Region.next_order(edit self, center: Size, now: Int) -> Promise? {
+pub fn Region.next_order(edit self, center: Size, now: Int, orders: Orders) -> Promise? {
   // A promise is only made of an engine that's idle. It's then on that job, and no center can offer
   // or promise it again until its crew has parked and reported.
   claim if result is some(promise) {
@@ -100,7 +105,7 @@ pub fn Region.next_order(edit self, center: Size, now: Int) -> Promise? {
         or not keeps_cover((old @centers)[center].roster, @centers[center].roster, lowest_rank))
   }
 
-  promise = try @centers[center].next_order(now)
+  promise = try @centers[center].next_order(now, orders)
   @crews[promise.stay.engine].set_off(promise)
   promise
 }

@@ -48,6 +48,7 @@ fn purpose(plan: Plan, move: Move) -> Text {
       :cover(cover) => cover_purpose(plan, cover)
       :go_home => "return"
       :stand_down => "return, to end a deadlock"
+      :service(_) => "service"
     }
     :released => "return"
     :turned_back => "return, not needed"

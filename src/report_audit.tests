@@ -66,6 +66,7 @@ fn move_row(plan: Plan, move: Move) -> Text {
       + (cover.relieves.map(engine => ", to free {plan.names.engines[engine.index]}") else "")
     :go_home => "return"
     :stand_down => "return, to end a deadlock"
+    :service(_) => "service"
   }
 
   "{route(plan, move)} {shown(promise.asked)} {times} {purpose}"

@@ -1,4 +1,5 @@
 // Runs a plan minute by minute, and records what happens.
+import ./center { Orders }
 import ./crew { Progress }
 import ./gaps { Gaps }
 import ./messages { Message, Promise }
@@ -8,7 +9,7 @@ import ./region { Region }
 import ./roster { Stay }
 import ./travel { TravelTimes }
 
-// A run that hasn't settled this many minutes after the last fire and outage is stopped.
+// A run that hasn't settled this many minutes after the last fire, service and outage is stopped.
 pub const overtime = 7 * 24 * 60
 
 pub type Place = station(Station) | fire(Size)
@@ -42,6 +43,7 @@ type Simulation {
   times: Frozen<TravelTimes>,
   region: Region,
   network: Network<Envelope>,
+  last_job: Int,  // the minute at which the last fire or service ends, unless one begins late
   latest_moves: Map<Engine, Size> = Map(),  // positions in the history's moves
   history: History,
 }
@@ -51,14 +53,12 @@ pub fn run(plan: Plan, faults: Faults, seed: Int) -> History {
   claim result.gaps.size == plan.districts.size
   claim every gaps in result.gaps { gaps.was_uncovered.size == result.minutes }
 
-  last_fire = plan.fires.map(fire => Int(fire.end)).max() else 0
   last_outage = plan.outages.map(outage => Int(outage.end)).max() else 0
   var simulation = Simulation.new(plan, faults, seed)
-  for now in 0..=max(last_fire, last_outage) + overtime {
+  loop {
+    now = simulation.history.minutes
     simulation.step(now)
-    if now >= last_fire and simulation.is_everyone_home() and not simulation.has_requests(now) {
-      break
-    }
+    if simulation.is_over(now) or now >= max(simulation.last_job, last_outage) + overtime { break }
   }
 
   History {
@@ -89,7 +89,16 @@ fn Simulation.new(entered: Plan, faults: Faults, seed: Int) -> Simulation {
   }
 
   history = History { gaps: plan.districts.map(_ => Gaps.new()), joined: plan.fires.map(_ => []) }
-  Simulation { plan, times, region, network: network.new(faults, seed), history }
+  ends = plan.fires.map(fire => Int(fire.end))
+    + plan.services.map(service => service.due + service.minutes)
+  Simulation {
+    plan,
+    times,
+    region,
+    network: network.new(faults, seed),
+    last_job: ends.max() else 0,
+    history,
+  }
 }
 
 fn Simulation.step(edit self, now: Int) {
@@ -165,9 +174,9 @@ fn Simulation.record_move(edit self, move: Move) {
   @history.moves.push(move)
 }
 
-fn Simulation.run_center(edit self, center: Size, now: Int) {
-  @region.decide(center, now)
-  while @region.next_order(center, now) is some(promise) {
+fn Simulation.give_orders(edit self, center: Size, now: Int, orders: Orders) {
+  while @region.next_order(center, now, orders) is some(promise) {
+    if promise.job is :service(_) { @last_job = max(@last_job, promise.due) }
     @record_move(Move {
       engine: promise.stay.engine,
       from: :station(promise.stay.station),
@@ -176,6 +185,12 @@ fn Simulation.run_center(edit self, center: Size, now: Int) {
       left: now,
     })
   }
+}
+
+fn Simulation.run_center(edit self, center: Size, now: Int) {
+  @give_orders(center, now, :for_services)
+  @region.decide(center, now)
+  @give_orders(center, now, :all)
 
   bulletin = @region.publish(center, now)
   outages = @plan.outages.filter(outage => outage.start <= now < outage.end)
@@ -190,7 +205,7 @@ fn destination(promise: Promise) -> Place {
   match promise.job {
     :fire(fire) => :fire(fire)
     :cover(cover) => :station(cover.station)
-    :go_home | :stand_down => :station(promise.stay.engine.home)
+    :go_home | :stand_down | :service(_) => :station(promise.stay.engine.home)
   }
 }
 
@@ -210,6 +225,12 @@ fn Simulation.record_gaps(edit self, now: Int) {
 spec fn Simulation.has_recorded(self, minutes: Int) -> Bool {
   @history.gaps.size == @plan.districts.size
     and every gaps in @history.gaps { gaps.was_uncovered.size == minutes }
+}
+
+// By the end of a minute, no engine that stands at home is due for a service. So none is left to
+// do.
+fn Simulation.is_over(self, now: Int) -> Bool {
+  now >= @last_job and @is_everyone_home() and not @has_requests(now)
 }
 
 fn Simulation.is_everyone_home(self) -> Bool {
