@@ -148,11 +148,18 @@ pub fn Center.next_order(edit self, now: Int, orders: Orders = :all) -> Promise?
   promise
 }
 
+// A crew that's due is called home, unless a district relies on it. That's judged once our own
+// engines have gone in, since it may have to cover for them.
 fn Center.next_for_service(self, now: Int) -> Promise? {
-  service = try @roster.standing
-    .filter_map((_, stay) => if stay.is_at_home() { @bookings.due_for(stay, now) } else { none })
-    .min_by(service => (service.due, service.index))
-  @promise(@roster.standing[service.engine], :service(service), service.due, now)
+  (stay, service) = try @roster.standing
+    .filter_map((_, stay) => (stay, try @bookings.due_for(stay, now)))
+    .filter(((stay, _)) => stay.is_at_home() or @roster.can_spare(stay))
+    .min_by(((stay, service)) => (not stay.is_at_home(), service.due, service.index))
+  if stay.is_at_home() {
+    @promise(stay, :service(service), service.due, now)
+  } else {
+    @promise(stay, :go_home, none, now)
+  }
 }
 
 // The roster may be able to spare an engine only because another, which is held, hasn't left yet.
