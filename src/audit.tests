@@ -1,6 +1,6 @@
 // Checks a run's moves against the rules in NOTES.md, slowly, and with none of the centers' code.
 import ./messages { Promise }
-import ./plan { District, Engine, Plan, Station }
+import ./plan { District, Engine, Plan, Service, Station }
 import ./simulation { History, Move, Place }
 
 pub fn check_history(plan: Plan, history: History) {
@@ -10,6 +10,7 @@ pub fn check_history(plan: Plan, history: History) {
   check_fires(plan, history)
   check_nearest(plan, history)
   check_queue(plan, history)
+  check_services(plan, history)
   check_ending(plan, history)
 }
 
@@ -61,7 +62,12 @@ fn check_itineraries(plan: Plan, history: History) {
       expect move.from == place and move.left >= free_at
       (from, from_past) = locate(plan, move.from)
       (to, to_past) = locate(plan, move.to)
-      drive = from_past + drives[from][to] + to_past
+      drive = if is_service(move) {
+        next_booking(plan, history, engine, move.left)?.minutes else panic("it wasn't booked")
+      } else {
+        from_past + drives[from][to] + to_past
+      }
+
       expect move.arrived == move.left + drive
       if is_loan(move) { expect drives[engine.home.index][to] <= plan.longest_move }
 
@@ -80,6 +86,51 @@ fn check_itineraries(plan: Plan, history: History) {
 
 pub fn is_loan(move: Move) -> Bool {
   move.reason is :ordered(promise) and promise.job is :cover(_)
+}
+
+pub fn is_service(move: Move) -> Bool {
+  move.reason is :ordered(promise) and promise.job is :service(_)
+}
+
+fn bookings_of(plan: Plan, engine: Engine) -> List<Service> {
+  plan.services
+    .filter(service => service.engine == engine)
+    .sorted_by(service => (service.due, service.index))
+}
+
+// The first of the engine's bookings that hadn't begun before this minute.
+fn next_booking(plan: Plan, history: History, engine: Engine, minute: Int) -> Service? {
+  begun =
+    history.moves.count(move => move.engine == engine and is_service(move) and move.left < minute)
+  bookings_of(plan, engine).get(begun)
+}
+
+fn is_due(plan: Plan, history: History, engine: Engine, minute: Int) -> Bool {
+  next_booking(plan, history, engine, minute) is some(service) and service.due <= minute
+}
+
+// Every booking is done once, in the first minute from the due one in which its engine counts at
+// home. `check_itineraries` sees that it's done in full, with no other move meanwhile.
+fn check_services(plan: Plan, history: History) {
+  for engine in plan.engines {
+    home = Place.station(engine.home)
+    moves = history.moves.filter(move => move.engine == engine)
+    expect moves.filter(is_service).map(asked)
+      == bookings_of(plan, engine).map(service => Int(service.due))
+
+    var counted_since = 0
+    for move in moves {
+      if is_service(move) {
+        expect move.from == home
+          and move.to == home
+          and move.left == max(asked(move), counted_since)
+      } else if move.from == home {
+        expect not is_due(plan, history, engine, move.left)
+      }
+
+      counted_since = move.confirmed else move.left
+    }
+  }
 }
 
 // Required districts are 0, and those with no rank are 4.
@@ -114,8 +165,9 @@ fn check_cover(plan: Plan, history: History) {
     for move in history.moves.filter(move => move.left == now) {
       before = plan.districts.map(district => strength(plan, district, places))
       places[move.engine.index] = none
-      if is_loan(move) and move.from != :station(move.engine.home) {
-        // A crew that could have been spared isn't lent on.
+      is_kept_from_service = move.to is :fire(_) and is_due(plan, history, move.engine, now)
+      if is_kept_from_service or (is_loan(move) and move.from != :station(move.engine.home)) {
+        // A crew that could have been spared isn't lent on, or sent to a fire when it's due.
         expect plan.districts.any(
           district => district.rank is not none
             and strength(plan, district, places) < min(before[district.index], district.need.count)
@@ -230,7 +282,7 @@ fn check_nearest(plan: Plan, history: History) {
     fire = plan.fires[index]
     to_fire = drives[fire.near.index]
     for engine in plan.engines {
-      station = left_by_fires(history, engine, asked(move)) else continue
+      station = left_by_fires(plan, history, engine, asked(move)) else continue
       if station.center == fire.near.center and fire.need.kinds.has(engine.kind) {
         expect to_fire[station.index] >= to_fire[from.index]
       }
@@ -260,11 +312,13 @@ fn check_queue(plan: Plan, history: History) {
   }
 }
 
-// The station where this engine counted in this minute, unless a fire then drew it.
-fn left_by_fires(history: History, engine: Engine, minute: Int) -> Station? {
+// The station where this engine counted in this minute, unless a fire or a service then drew it.
+fn left_by_fires(plan: Plan, history: History, engine: Engine, minute: Int) -> Station? {
+  is_drawn = is_due(plan, history, engine, minute)
   latest = history.moves.last_where(
     move => move.engine == engine
-      and (move.left < minute or (move.left == minute and move.to is :fire(_)))
+      and (move.left < minute
+        or (move.left == minute and (move.to is :fire(_) or (is_drawn and move.is_homeward()))))
   ) else return engine.home
   :station(station) = latest.to else return none
   if try latest.confirmed <= minute { station } else { none }

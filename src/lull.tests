@@ -1,6 +1,6 @@
 // The rules would all be kept by centers that never lent anything. So this checks that, once things
 // have had time to settle, nothing useful is left undone. It uses none of the centers' code.
-import ./audit { all_drives, no_way, rank_of, strength }
+import ./audit { all_drives, is_service, no_way, rank_of, strength }
 import ./plan { District, Engine, Plan, Station }
 import ./simulation { History, Place }
 
@@ -10,10 +10,12 @@ data Lull { plan: read Plan, drives: [List<Int>], places: List<Place?> }
 // plan's limit, or `most_moves` if that's fewer.
 pub fn check_lull(plan: Plan, history: History, start: Int, end: Int, most_moves: Int = 99) {
   expect not history.moves.any(move => start <= move.left < end)
-  places: List<Place?> = plan.engines.map(
-    engine => history.moves.last_where(move => move.engine == engine and move.left < start)?.to
-      else Place.station(engine.home)
-  )
+  places: List<Place?> = plan.engines.map(engine => {
+    move = history.moves.last_where(move => move.engine == engine and move.left < start)
+      else return Place.station(engine.home)
+    if is_service(move) and try move.arrived >= end { none } else { move.to }
+  })
+
   drives = all_drives(plan)
   lull = Lull { plan, drives, places }
 

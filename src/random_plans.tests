@@ -1,7 +1,7 @@
 // Makes small, crowded plans, in which fires compete for few engines.
 import random
 import ./network { Faults }
-import ./plan { Outage, Plan, Rank }
+import ./plan { Engine, Minutes, Outage, Plan, Rank, Service, required_rank }
 import ./plan_file
 
 pub fn faults(edit rng: random.Rng) -> Faults {
@@ -359,6 +359,27 @@ pub fn ranked_plan(edit rng: random.Rng) -> Plan {
     if district.rank is not none and rng.chance(share) {
       district.rank = Rank.of(one_of(edit rng, [1, 1, 2, 2, 3, 3, 4]))
     }
+  }
+
+  plan
+}
+
+pub fn book(edit plan: Plan, engine: Engine, due: Minutes, minutes: Minutes) {
+  plan.services.push(Service { index: plan.services.size, engine, due, minutes })
+}
+
+// One of the kinds of plan above, with or without ranks, and with services that are due by minute
+// 150. Many are due together, or as a fire begins. They take up to 40 minutes, or else 600.
+pub fn serviced_plan(edit rng: random.Rng) -> Plan {
+  var plan = ranked_plan(edit rng)
+  if rng.chance(0.5) {
+    for edit district in plan.districts { district.rank = district.rank.map(_ => required_rank) }
+  }
+
+  for _ in 0..min(plan.engines.size, rng.between(1, 8)) {
+    engine = plan.engines[rng.below(plan.engines.size)]
+    due = one_of(edit rng, [rng.below(150), 50 * rng.below(4), plan.fires[0].start])
+    book(edit plan, engine, due, if rng.chance(0.2) { 600 } else { rng.between(1, 40) })
   }
 
   plan

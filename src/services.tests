@@ -1,4 +1,5 @@
 // When a service begins, what becomes of a crew that's due while it's on loan, and when a run ends.
+import ./audit
 import ./network { Faults }
 import ./plan_file
 import ./simulation { overtime }
@@ -25,6 +26,7 @@ fn moves(lines: [Str]) -> List<Text> {
   plan = plan_file.parse(valley() + "\n" + lines.join("\n"))
   history = simulation.run(plan, Faults {}, 1)
   expect history.is_settled
+  audit.check_history(plan, history)
   history.moves.filter(move => move.left >= 50).map(move => {
     to: Text = match move.to {
       :station(_) if move.from == move.to => "service"

@@ -660,3 +660,37 @@ test "with ranks, a crew doesn't stay behind to cover for another that's being f
 test "a chain keeps its relief, when the engines that could replace it would come at different times" {
   check_ranked_run(430114, true)
 }
+
+fn check_serviced_run(seed: Int, is_perfect: Bool) {
+  var rng = random.new(seed)
+  parsed = random_plans.serviced_plan(edit rng)
+  faults = if is_perfect { Faults {} } else { Faults { loss: 20, repeats: 10, delay: 3 } }
+  history = audited_run(parsed, faults, seed)
+  lull.check_lull(parsed, history, 470, 500, most_moves: 4)
+  if is_perfect and parsed.outages.is_empty() { deadlock_audit.check_timing(parsed, history) }
+}
+
+test "with services, the rules hold, nobody drives to and fro, and no gap is left that could be filled" {
+  set_time_limit(120s)
+  is_perfect = each(false, true)
+  for seed in 0..300 { check_serviced_run(seed, is_perfect) }
+}
+
+test "every service of any plan is done, and the rules are kept, over bad links" (seed: Int) {
+  var rng = random.new(seed)
+  parsed = random_plans.serviced_plan(edit rng)
+  _ = audited_run(parsed, random_plans.faults(edit rng), seed)
+}
+
+test "nothing is borrowed for services that are no longer than the longest move, over bad links" {
+  for seed in 0..200 {
+    var rng = random.new(seed)
+    var parsed = random_plans.serviced_plan(edit rng)
+    parsed.fires = []
+    for edit service in parsed.services {
+      service.minutes = min(service.minutes, parsed.longest_move)
+    }
+
+    expect audited_run(parsed, random_plans.faults(edit rng), seed).moves.all(audit.is_service)
+  }
+}
