@@ -326,8 +326,14 @@ pub fn Agenda.offers(self, situation: Situation, rank: Rank) -> Offers {
   var offers = Offers()
   offers.reserve(situation.roster.standing.size)
   for _, stay in situation.roster.standing {
-    offers.get_or_insert(stay.station, [])
-      .push(Offer { stay, terms: agenda.terms(situation, stay, rank, arriving) })
+    offer = Offer { stay, terms: agenda.terms(situation, stay, rank, arriving) }
+
+    // Most stations have one engine, and a first `push` would make room for several.
+    if edit offers.get(stay.station) is some(here) {
+      here.push(offer)
+    } else {
+      offers[stay.station] = [offer]
+    }
   }
 
   offers

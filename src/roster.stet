@@ -64,8 +64,17 @@ pub fn Roster.engines_for(self, district: District) -> Int {
   @standing.count((_, stay) => district.is_served_by(stay.engine, stay.station))
 }
 
+// This is asked of every district in every minute, so it stops counting once it has enough.
 pub fn Roster.is_covered(self, district: District) -> Bool {
-  @engines_for(district) >= district.need.count
+  claim result == (@strength(district) >= district.need.count)
+
+  var missing: Int = district.need.count
+  for _, stay in @standing {
+    if missing <= 0 { return true }
+    if district.is_served_by(stay.engine, stay.station) { missing -= 1 }
+  }
+
+  missing <= 0
 }
 
 pub fn Roster.holds(self, stay: Stay) -> Bool { @standing.get(stay.engine) == stay }
