@@ -129,6 +129,30 @@ pub fn Center.next_order(edit self, now: Int, orders: Orders = :all) -> Promise?
       and not keeps_cover(old @roster, @roster, lowest_rank)
   }
 
+  // A service is the engine's next booking, and is done at its home, in full, once it's due.
+  claim if result is some(promise) and promise.job is :service(service) {
+    promise.stay.is_at_home()
+      and @bookings.queues[promise.stay.engine.index].get(promise.stay.services) == service
+      and service.due <= now
+      and promise.due == now + service.minutes
+  }
+
+  // While a service could begin, there's an order to give, and it's for a service.
+  claim every _, stay in (old @roster).standing {
+    if stay.is_at_home()
+        and @bookings.queues[stay.engine.index].get(stay.services) is some(service)
+        and service.due <= now {
+      result is some(promise) and promise.job is :service(_)
+    }
+  }
+
+  // Nor does a fire or a gap get any engine while a crew that's due could be sent home.
+  claim every _, stay in (old @roster).standing {
+    if @bookings.due_for(stay, now) is not none and (old @roster).can_spare(stay) {
+      result is some(promise) and promise.job is :service(_) | :go_home
+    }
+  }
+
   // No borrowed engine is kept that could be spared, or that's seen to be deadlocked.
   claim if result is none and orders is :all {
     every _, stay in @roster.standing {
@@ -151,6 +175,26 @@ pub fn Center.next_order(edit self, now: Int, orders: Orders = :all) -> Promise?
 // A crew that's due is called home, unless a district relies on it. That's judged once our own
 // engines have gone in, since it may have to cover for them.
 fn Center.next_for_service(self, now: Int) -> Promise? {
+  claim if result is some(promise) {
+    @roster.holds(promise.stay) and match promise.job {
+      :service(service) => promise.stay.is_at_home()
+        and @bookings.due_for(promise.stay, now) == service
+        and promise.due == now + service.minutes
+      :go_home => @roster.can_spare(promise.stay)
+      else => false
+    }
+  }
+
+  claim every _, stay in @roster.standing {
+    if @bookings.due_for(stay, now) is not none {
+      if stay.is_at_home() {
+        result is some(promise) and promise.job is :service(_)
+      } else {
+        result is not none or not @roster.can_spare(stay)
+      }
+    }
+  }
+
   (stay, service) = try @roster.standing
     .filter_map((_, stay) => (stay, try @bookings.due_for(stay, now)))
     .filter(((stay, _)) => stay.is_at_home() or @roster.can_spare(stay))

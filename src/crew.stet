@@ -96,6 +96,17 @@ pub fn Crew.advance(
     @stops == old @stops and (@activity is :parked) == (old @activity is :parked)
   }
 
+  // A service is counted as done when its time is up, and is neither cut short nor drawn out.
+  claim if old @activity is :in_service(until) {
+    if now >= until {
+      result == :parked and @services == old @services + 1
+    } else {
+      self == old self
+    }
+  } else {
+    @services == old @services and @activity is not :in_service(_)
+  }
+
   match @activity {
     :to_station(station, due, _) if now >= due => {
       @stops.push(station)

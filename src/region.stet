@@ -46,6 +46,14 @@ pub proof fn no_engine_is_counted_twice(region: Region, engine: Engine, one: Siz
     and region.centers[other].roster.standing.has(engine))
 }
 
+// Only an engine that's counted can cover a district, or be promised to anything.
+pub proof fn no_engine_counts_while_in_service(region: Region, engine: Engine, center: Size) {
+  require center < region.centers.size
+  require region.crews.get(engine)?.activity is some(:in_service(_))
+
+  claim not region.centers[center].roster.standing.has(engine)
+}
+
 // Every crew is at home, and has yet to report.
 pub fn Region.new(plan: Frozen<Plan>, times: Frozen<TravelTimes>) -> Region {
   claim result.districts == plan.districts and result.centers.size == plan.names.centers.size
@@ -103,6 +111,16 @@ pub fn Region.next_order(edit self, center: Size, now: Int, orders: Orders) -> P
     (old @crews).get(promise.stay.engine) is some(crew)
       and (crew.stops.last() == crew.engine.home
         or not keeps_cover((old @centers)[center].roster, @centers[center].roster, lowest_rank))
+  }
+
+  // A service only begins with the crew really at home. It's the first booking that the crew hasn't
+  // had, it's due, and it keeps the engine for as long as was booked.
+  claim if result is some(promise) and promise.job is :service(service) {
+    @crews.get(promise.stay.engine) is some(crew)
+      and crew.stops.last() == crew.engine.home
+      and @centers[center].bookings.queues[crew.engine.index].get(crew.services) == service
+      and service.due <= now
+      and crew.activity == :in_service(now + service.minutes)
   }
 
   promise = try @centers[center].next_order(now, orders)
