@@ -47,3 +47,9 @@ expect_exit 0 "$PROGRAM" plan --loss 50 --seed 8
 if cmp -s first out; then echo "the seed made no difference"; exit 1; fi
 
 expect_exit 1 "$PROGRAM" plan --loss 100
+
+# The latest and longest service that a plan can have, with another that has to wait for it.
+printf 'service E1 at 1000000 takes 1000000\nservice E1 at 1000000 takes 20000\n' >> plan
+expect_exit 0 "$PROGRAM" plan --loss 0 --repeats 0 --delay 1
+expect_text out '1000000  2000001  2020001    2020002  service'
+expect_text out 'The run ended at minute 2020015, with every crew at home.'

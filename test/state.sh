@@ -5,7 +5,8 @@ set -eu
 
 # Prints the plan, with a center for each square of $1 by $1 stations. If $2 is "wide",
 # each five stations in a row also share a district that only takes pumpers, and has one to spare. If
-# it's "ranked", a quarter of the districts are required, and a quarter have each rank.
+# it's "ranked", a quarter of the districts are required, and a quarter have each rank. If it's
+# "serviced", each station's pumper is booked in for up to four hours.
 state_plan() {
   awk -v block="$1" -v districts="$2" 'BEGIN {
     side = 30
@@ -26,6 +27,8 @@ state_plan() {
         for (n = 1; n < 5; n++) row = row ",s" x - n "-" y
         print "district w" at, "needs 4 pumper at", row
       }
+      if (districts == "serviced")
+        print "service e" at, "at", (x * 131 + y * 577) % 4000, "takes", 10 + (x * 17 + y * 29) % 231
       if (x > 0) print "road s" at, "to s" x - 1 "-" y, "takes", 6 + (x * 7 + y * 3) % 9
       if (y > 0) print "road s" at, "to s" x "-" y - 1, "takes", 6 + (x * 5 + y * 11) % 9
     }
@@ -50,3 +53,5 @@ check_state 15 plain
 check_state 5 wide
 check_state 5 ranked
 grep -q '^Rank 3 districts were uncovered' out
+check_state 5 serviced
+[ "$(grep -c ' service$' out)" = 900 ]
