@@ -3,10 +3,10 @@
 ## Open questions about the spec
 - **May a service call a crew home from a district that relies on it?** The ticket calls a crew on
   loan home for its service, but rule 6 says that no such return leaves a district uncovered, and
-  the ticket doesn't lift that rule. So the rule wins, and the crew only leaves once it can be spared,
-  or is deadlocked. Spare crews go home anyway, so a service seldom shortens a loan, and it can be as
-  late as the fire is long. To have it sooner, either rule 6 needs an exception, or the district has
-  to borrow another crew first.
+  the ticket doesn't lift that rule. So the rule wins, and the crew only leaves once it can be
+  spared, or is deadlocked. Spare crews go home anyway, so a service seldom shortens a loan, and it
+  can be as late as the fire is long. To have it sooner, either rule 6 needs an exception, or the
+  district has to borrow another crew first.
 
 ## Rules that must always hold
 1. An engine is promised to only one station or incident at a time.
@@ -14,7 +14,8 @@
    high as the move, wherever its relief stands.
 3. An engine counts at its new station only after its arrival is confirmed, and never in two places.
 4. Once the fires are out and messages get through, every crew gets home.
-5. The minutes that a district is reported as uncovered are exactly those in which it lacked engines.
+5. The minutes that a district is reported as uncovered are exactly those in which it lacked
+   engines.
 6. A crew is only forced home when it's deadlocked, and doesn't wait for fires that have nothing to
    do with it. No other return leaves a required or ranked district uncovered.
 7. No required or ranked district stays uncovered while a chain of up to four moves could fill it,
@@ -72,15 +73,15 @@
 - Deadlocked crews also stay while a district needs one or another of them, in place of
   an engine that's out. If only some went home, they'd be borrowed again at once.
 - A center forces a crew home once the bulletins show a minute at which it was deadlocked, if
-  nothing in its own stations has ended that since. So a fire in another center of the deadlock can
-  go unheard for as long as a bulletin takes. Each of those centers must be in touch.
+  nothing in its own stations has ended that since. So a fire or a service in another center of the
+  deadlock can go unheard for as long as a bulletin takes. Each of those centers must be in touch.
 - A center doesn't borrow for a gap that an engine already on its way will fill within
   `longest-move` minutes, or that a crew is being lent on to fill, however long its drive.
 - In each minute, a center first begins the services that are due, the longest due first and on a
   tie in the plan's order. It then sends home the crews that are due and can still be spared, even
   if a fire is waiting for them. Their rows read as ordinary returns.
-- A crew that's due but can't be spared is used like any other borrowed crew. It answers fires, since
-  that's what it's kept for, and it may be lent on.
+- A crew that's due but can't be spared is used like any other borrowed crew. It answers fires,
+  since that's what it's kept for, and it may be lent on.
 - A crew knows when its own services are due, so calling it home takes no message between centers.
 - A center doesn't look ahead to a service. It counts on an engine that's on its way, though that
   will go straight in, and it borrows nothing for a row of short services, however long the row.

@@ -31,11 +31,12 @@ one station, and later go home in the opposite order. Every time is a minute of 
 | `--seed N` | chooses which messages suffer, so that a run can be repeated | 1 |
 
 With no file, it reads standard input. It exits with 0 if every crew got home, 1 if some weren't
-confirmed home a week after the last fire and outage, 2 for a bad plan or option, and 3 if the
-report couldn't be written. Three days of a state with 36 centers and 1,200 engines take a few
+confirmed home a week after the last fire, service and outage, 2 for a bad plan or option, and 3 if
+the report couldn't be written. Three days of a state with 36 centers and 1,200 engines take a few
 seconds, or about three times as long if its districts overlap throughout. With that and a
 `longest-move` that is 45 minutes or more, a run can take over a minute. Each rank that a plan uses
-adds to the time, and with all three it's about three times as long again.
+adds to the time, and with all three it's about three times as long again. Every minute up to the
+end of the last service is simulated, so one that's booked months ahead makes a state's run long.
 
 ## Writing a plan
 Each line is one statement, and `#` begins a comment. A name is one word, and is declared before
@@ -52,6 +53,7 @@ it's used. Numbers are whole, and at most 1,000,000. Lists have commas and no sp
 | `district Park wants 1 brush at Elm` | a district that's reported on, but neither borrows an engine nor holds one back |
 | `district Park wants 1 brush at Elm rank 2` | a ranked district, which borrows too. The rank is 1, 2 or 3 |
 | `fire Ridge needs 4 pumper,brush at 20 past Elm from 10 to 300` | an incident 20 minutes beyond Elm, whose center finds its engines |
+| `service E1 at 100 takes 60` | books the engine into the workshop for 60 minutes, due at minute 100 |
 | `outage Valley Hills from 8 to 14` | cuts that link. With one center, it cuts all of that center's links |
 | `longest-move 15` | the furthest from its home that a crew gives cover, which is 30 minutes by default |
 | `longest-chain 3` | the most engines that shift to fill one gap, which is 3 by default. With 0 nothing is lent, which shows what lending gains |
@@ -75,7 +77,8 @@ requests and promises, so the next bulletin makes up for a lost one.
 5. Borrowed crews are deadlocked when none of them can be spared, and every required or ranked
    district that relies on one of them has all of its own engines standing at home, apart from those
    crews. They go home once the centers can tell, though that leaves gaps. A crew that's still
-   covering for an engine at a fire, directly or along a chain, isn't deadlocked.
+   covering for an engine at a fire or in for a service, directly or along a chain, isn't
+   deadlocked.
 
 **Ranks.** Required districts rank highest, then come 1, 2 and 3, and last those with no rank. Every
 move of a chain has the rank of the gap at its head.
@@ -89,16 +92,29 @@ move of a chain has the rank of the gap at its head.
   `lent to` lists its stations.
 - The report shows each district's rank under `required`, and has a total for each rank in the plan.
 
+**Services.** The work is done at the engine's home, and a run waits for all of it.
+- It begins in the first minute, from the due one on, in which the center counts the engine there.
+  It comes before any other order, even a fire's, and waits for no relief. An engine's bookings are
+  done in the order that they're due, and on a tie in the plan's order.
+- A crew that's on the road or at a fire finishes that first. One that's on loan is called home, but
+  **only once it can be spared**, so its service waits while a required or ranked district relies on
+  it. NOTES.md says why.
+- It works like a drive from the engine's home to its home. The engine counts for no district and
+  takes no orders until that arrival is confirmed. Its center borrows from the minute that the work
+  begins, but not for a service of `longest-move` minutes or less.
+- Its row under Moves has the due minute under `asked`, and the purpose `service`. It isn't a loan.
+
 **Which chains are found.** Offers name the engines of their chains, and requests say what the links
 ahead need, so centers pass over a chain that can't be finished, as in examples/unfilled.plan. Once
 nothing else is changing and messages get through, a gap is filled if a chain of **up to four
 moves** could fill it, within the plan's limits and with one relief at most for each engine. Longer
 chains are used too, but where districts overlap, one of those may be missed, or be begun again and
-again. NOTES.md says what counts as a relief, and names the rare plans that fall short.
+again. NOTES.md says what counts as a relief.
 
 src/center.stet has one center's rules, with its roster in src/roster.stet and its requests in
-src/agenda.stet. src/search.stet chooses chains, and src/deadlock.stet finds deadlocks.
-src/simulation.stet runs the centers over src/network.stet. NOTES.md has the finer rules.
+src/agenda.stet. src/search.stet chooses chains, src/deadlock.stet finds deadlocks, and
+src/bookings.stet says which service is due. src/simulation.stet runs the centers over
+src/network.stet. NOTES.md has the finer rules.
 
 ## What's proved, and what's tested
 These are proved for any plan, however messages are lost, repeated or reordered:
@@ -107,8 +123,16 @@ These are proved for any plan, however messages are lost, repeated or reordered:
 - A center only counts an engine that really stands in one of its stations, and only once the
   report of that arrival has come in. No two centers count the same engine.
 - No loan takes an engine that's needed by a required district, or by one that ranks as high as the
-  move. No ordinary return takes one from a required or ranked district. Going to a fire may, and so
-  may a return that ends a deadlock.
+  move. No ordinary return takes one from a required or ranked district. That includes a crew's
+  return for a service. Going to a fire may, and so may a service itself, or a return that ends a
+  deadlock.
+- No center counts or promises an engine while it's being serviced.
+- A service only begins with the engine at home, and never before it's due. It's the first in the
+  engine's queue that it hasn't had, and it lasts as long as was booked. A new queue has just that
+  engine's bookings, in the order that they're due. The order on a tie, that the centers are given
+  those queues, and that every service gets its turn, are only tested.
+- A center gives no other order while an engine that it counts at home is due for a service. It
+  serves no fire or gap while a borrowed crew that's due can be spared.
 - A relief is asked for at the rank of the request that it serves. That the head of a chain has the
   rank of its gap is only tested.
 - A borrowed crew is only lent on if it can't be spared.
@@ -117,7 +141,7 @@ These are proved for any plan, however messages are lost, repeated or reordered:
 - When a center has no more orders to give, it has kept no borrowed engine that it could spare.
 - A center only forces a crew home if the bulletins show a minute at which it waited only for itself
   or for crews that did the same, and each of the center's engines that it may be covering for
-  stands at home or is one of those, or with ranks, is one that it has already forced home. That the
+  stands at home or is one of those, or is one that it has already forced home. That the
   bulletins say truly what each crew waits for, and that every deadlock is noticed, is only tested.
 - Every minute of a run is recorded for every district, as uncovered just if it ends with the center
   counting too few engines. A district's periods take in exactly those minutes, and its total is
@@ -130,17 +154,19 @@ The proofs rely on each report of an arrival having been true when it was sent, 
 every delivery. They don't show that the centers get anything done, or that a run can't crash.
 
 The rest is only tested:
-- **Runs of random plans,** with and without ranks, over bad links are audited by separate code. It
-  replays the moves, and checks their driving times, each crew's distance from home, each chain's
-  length, that each loan meets a gap or frees an engine, which engines each fire keeps, that no fire
-  passes over a nearer engine of its own center's, which messages an outage cuts, that a crew that's
-  forced home was deadlocked, and that every crew gets home. With one center, it checks that older
+- **Runs of random plans,** with and without ranks and services, over bad links are audited by
+  separate code. It replays the moves, and checks their driving times, each crew's distance from
+  home, each chain's length, that each loan meets a gap or frees an engine, which engines each fire
+  keeps, that no fire passes over a nearer engine of its own center's, which messages an outage
+  cuts, that a crew that's forced home was deadlocked, that every service is done once and in the
+  first minute that it can be, and that every crew gets home. With one center, it checks that older
   fires are served first. It recounts each uncovered minute, and compares the printed report with
   what it found, row by row.
 - **Other random plans** check that the centers get things done. While fires burn on, nobody drives
   to and fro, and no gap is left that a chain could fill, within the limit above. While no
   message is lost, no fire gets too many engines. Over perfect links, deadlocked crews leave in
-  the next minute, and the same fires get the same moves whenever they begin.
+  the next minute, and the same fires get the same moves whenever they begin. Nothing is borrowed
+  for short services.
 - **Worked examples** cover reading the plan, which engine a center chooses, who gets one that
-  several want, who gives way to a higher rank, when a request stands or lapses, and when a run
-  ends.
+  several want, who gives way to a higher rank, when a request stands or lapses, when a crew is
+  called home, and when a run ends.
