@@ -126,32 +126,36 @@ These are proved for any plan, however messages are lost, repeated or reordered:
   move. No ordinary return takes one from a required or ranked district. That includes a crew's
   return for a service. Going to a fire may, and so may a service itself, or a return that ends a
   deadlock.
+- A relief is asked for at the rank of the request that it serves. That a chain's first request has
+  the rank of its gap is only tested.
 - No center counts or promises an engine while it's being serviced.
-- A service only begins with the engine at home, and never before it's due. It's the first in the
-  engine's queue that it hasn't had, and it lasts as long as was booked. A new queue has just that
-  engine's bookings, in the order that they're due. The order on a tie, that the centers are given
-  those queues, and that every service gets its turn, are only tested.
-- A center gives no other order while an engine that it counts at home is due for a service. It
-  serves no fire or gap while a borrowed crew that's due can be spared.
-- A relief is asked for at the rank of the request that it serves. That the head of a chain has the
-  rank of its gap is only tested.
+- A service only begins with the engine at home, and never before it's due. It lasts as long as was
+  booked. An engine takes its bookings in the order that they're due, and none twice. The order on a
+  tie, that the bookings reach the centers, and that every service gets its turn, are only tested.
+- A center gives no other order while an engine that it counts at home is due for a service.
+- A center serves no fire or gap while it could spare a borrowed crew that it has found to be due
+  for a service. Finding which borrowed crews are due is only tested.
 - A borrowed crew is only lent on if it can't be spared.
-- A crew is only sent to give cover at its home, or at a station that the table of drives lists as
-  near it, and that table lists none beyond `longest-move`. The driving times are only tested.
-- When a center has no more orders to give, it has kept no borrowed engine that it could spare.
-- A center only forces a crew home if the bulletins show a minute at which it waited only for itself
-  or for crews that did the same, and each of the center's engines that it may be covering for
-  stands at home or is one of those, or is one that it has already forced home. That the
-  bulletins say truly what each crew waits for, and that every deadlock is noticed, is only tested.
-- Every minute of a run is recorded for every district, as uncovered just if it ends with the center
-  counting too few engines. A district's periods take in exactly those minutes, and its total is
-  their number. Printing them, and adding up the districts, is only tested.
-- A request for a gap allows at most `longest-chain` moves, the request for a relief allows one
-  fewer than the one that it serves, and none allows fewer than one. That's proved of each center's
-  requests in each minute. That no more engines really shift for one gap is only tested.
+- When a center has no more orders to give, it has kept no borrowed crew that it could spare.
+- No crew gives cover more than `longest-move` from its home. What's proved is that every move for
+  cover passes a check of its distance. That the check is right, and the driving times behind it,
+  are only tested.
+- A crew is only forced home when it's deadlocked. What's proved is that it can't be spared, and
+  that by its center's records there was a minute at which it was one of a group of borrowed crews
+  that waited only for each other. That the records are right, that the deadlock hasn't ended since,
+  and that every deadlock is noticed, are only tested.
+- A district is recorded as uncovered in exactly those minutes that end with its center counting too
+  few engines. Its periods take in just those minutes, and its total is their number.
+- No chain is longer than `longest-chain`. What's proved is that a request for a gap allows at most
+  that many moves, that each relief allows one fewer, and that none allows fewer than one. That no
+  more engines really shift for one gap is only tested.
 
 The proofs rely on each report of an arrival having been true when it was sent, which is checked on
-every delivery. They don't show that the centers get anything done, or that a run can't crash.
+every delivery. They don't cover reading the plan, or printing the report and adding up its
+districts. Nor do they show that the centers get anything done, or that a run can't crash.
+
+**That every crew gets home, that every service is done and that nobody drives to and fro aren't
+proved, and aren't always true.** REVIEWS.md has plans with ranks or outages that break them.
 
 The rest is only tested:
 - **Runs of random plans,** with and without ranks and services, over bad links are audited by
