@@ -1,0 +1,36 @@
+#!/bin/sh
+# Runs a city through the built program. Its stations are close together and its districts overlap,
+# so each engine has thousands of chains that might free it. It should take seconds, as a state does.
+set -eu
+
+# Prints a plan with $1 by $1 stations, in $2 centers. Each block of four stations in one center
+# needs 3 pumpers and a ladder. A fire takes 9 engines for three days.
+city_plan() {
+  awk -v side="$1" -v centers="$2" 'BEGIN {
+    print "type pumper\ntype ladder\nlongest-chain 4"
+    for (n = 0; n < centers; n++) print "center c" n
+    for (i = 0; i < side * side; i++) {
+      center[i] = int(int(i / side) * centers / side)
+      print "station s" i " in c" center[i] "\nengine p" i " pumper at s" i
+      if (i % 3 == 0) print "engine l" i " ladder at s" i
+      if (i % 7 == 0) print "engine x" i " pumper at s" i
+      print "district d" i " needs 1 pumper,ladder at s" i
+      if (i % side) print "road s" i " to s" i - 1 " takes 4"
+      if (i >= side) print "road s" i " to s" i - side " takes 4"
+      if (i < side || i % side == 0 || center[i] != center[i - side]) continue
+      block = "s" i ",s" i - 1 ",s" i - side ",s" i - side - 1
+      print "district w" i " needs 3 pumper at " block
+      print "district v" i " needs 1 ladder at " block
+    }
+    print "fire F needs 9 pumper,ladder at 5 past s0 from 10 to 4330"
+  }'
+}
+
+check_city() {
+  timeout 30 "$PROGRAM" plan > out || { echo "$1 failed, or took over 30 seconds"; exit 1; }
+  grep -q 'with every crew at home' out
+  grep -q ', to free ' out
+}
+
+city_plan 8 1 > plan
+check_city "a city with one fire"
