@@ -34,3 +34,17 @@ check_city() {
 
 city_plan 8 1 > plan
 check_city "a city with one fire"
+
+city_plan 8 2 > plan
+check_city "a city with two centers"
+
+city_plan 11 1 > plan
+check_city "a city with 121 stations"
+
+# Something is on the move for most of the first day.
+city_plan 8 1 > plan
+awk 'BEGIN {
+  for (n = 0; n < 24; n++)
+    print "fire small" n, "needs 1 pumper at 4 past s" n * 29 % 64, "from", n * 60, "to", n * 60 + 45
+}' >> plan
+check_city "a city with a new fire every hour"
