@@ -22,6 +22,8 @@ pub type Center {
   news: News,
   agenda: Agenda = Agenda.empty(),
   last_arrival: Int = -1,
+  last_departure: Int = -1,
+  offered_on: List<Int?>? = none,          // the news behind our last offers, if we were idle
   promises: Map<Engine, Promise> = Map(),  // the last that we made of each engine, until it's back
 }
   claim every district in @plan.districts {
@@ -167,6 +169,7 @@ pub fn Center.next_order(edit self, now: Int, orders: Orders = :all) -> Promise?
 
   if orders is :for_services { @news.note_own_promise(promise) }
   @roster.release(promise.stay)
+  @last_departure = now
   @agenda.leave_out(@roster, promise.stay)
   @promises[promise.stay.engine] = promise
   promise
@@ -333,16 +336,47 @@ fn Center.minutes_to(self, stay: Stay, job: Job) -> Int {
   }
 }
 
+// An idle center's offers depend only on its roster, which hasn't changed, and on the offers that
+// it has heard.
+fn Center.is_idle(self, now: Int) -> Bool {
+  max(@last_arrival, @last_departure) < now
+    and @agenda.requests.is_empty()
+    and @agenda.accepted.is_empty()
+    and @news.own_requests().is_empty()
+    and @situation(now).due_soon().is_empty()
+}
+
+// Returns our offers, and the minute since which they've been the same. In a city they take a long
+// search, so it's only made again if something that it depends on has changed.
+fn Center.offers(self, now: Int, news: List<Int?>?) -> ([Offers; 4], Int) {
+  last = if news is none { none } else { @news.current(@index, now) }
+  if last is some(bulletin) and news == @offered_on {
+    return (bulletin.offers, bulletin.offers_since)
+  }
+
+  var offers = [Offers(), Offers(), Offers(), Offers()]
+  for rank in @ranks { offers[rank] = @agenda.offers(@situation(now), rank) }
+  since = if last is some(bulletin) and bulletin.offers == offers {
+    bulletin.offers_since
+  } else {
+    now
+  }
+
+  (offers, since)
+}
+
 // Returns this minute's bulletin for the other centers.
 pub fn Center.publish(edit self, now: Int) -> Frozen<Bulletin> {
   claim result.promises == @promises.values()
 
-  var offers = [Offers(), Offers(), Offers(), Offers()]
-  for rank in @ranks { offers[rank] = @agenda.offers(@situation(now), rank) }
+  news: List<Int?>? = if @is_idle(now) { @news.offers_since(now) } else { none }
+  (offers, offers_since) = @offers(now, news)
+  @offered_on = news
   bulletin = Frozen.of(Bulletin {
     center: @index,
     sent: now,
     offers,
+    offers_since,
     borrowed: @borrowed_crews(now),
     requests: @agenda.requests,
     promises: @promises.values(),

@@ -29,7 +29,16 @@ fn finds_deadlock(words: [Word]) -> Bool {
     crew = Borrowed { stay, waits_for: [plan.engines[word.waits_for]], since }
     borrowed = Map.of_pairs([(stay.engine, crew)])
     offers = [Offers(), Offers(), Offers(), Offers()]
-    bulletin = Bulletin { center, sent, offers, borrowed, requests: [], promises: [] }
+    bulletin = Bulletin {
+      center,
+      sent,
+      offers,
+      offers_since: sent,
+      borrowed,
+      requests: [],
+      promises: [],
+    }
+
     news.hear(Frozen.of(bulletin), sent)
   }
 

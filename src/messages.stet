@@ -85,6 +85,7 @@ pub data Bulletin {
   center: Size,
   sent: Int,
   offers: [Offers; 4],  // by rank, for each that the plan uses
+  offers_since: Int,    // each bulletin from this minute on has had the same ones
   borrowed: Map<Engine, Borrowed>,
   requests: List<Request>,
   promises: List<Promise>,

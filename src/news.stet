@@ -100,6 +100,11 @@ pub fn News.current(self, center: Size, now: Int) -> read Bulletin? {
   heard.bulletin.value
 }
 
+// This stays the same for as long as all of the offers do.
+pub fn News.offers_since(self, now: Int) -> List<Int?> {
+  List.filled_by(@latest.size, center => @current(center, now)?.offers_since)
+}
+
 pub fn News.offers_at(self, station: Station, rank: Rank, now: Int) -> [Offer] {
   bulletin = @current(station.center, now) else return []
   bulletin.offers[rank].get(station) else []

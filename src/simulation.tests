@@ -347,6 +347,25 @@ test "over perfect links, the same fires get the same moves whenever they begin"
   }
 }
 
+// The island's engine is always about to come out of the workshop, so the offers never rest, and no
+// center can reuse its last ones.
+test "over perfect links, a center that reuses its offers makes the moves that fresh ones would" {
+  set_time_limit(120s)
+  for seed in 0..300 {
+    var rng = random.new(seed)
+    parsed = random_plans.serviced_plan(edit rng)
+    if parsed.outages.any(outage => outage.other is none) { continue }
+    var busy = copy parsed
+    home = Station { index: parsed.stations.size, center: parsed.names.centers.size }
+    island = Engine { index: parsed.engines.size, kind: 0, home }
+    busy.names.centers.push("Island")
+    busy.stations.push(home)
+    busy.engines.push(island)
+    for _ in 0..100 { random_plans.book(edit busy, island, 0, 5) }
+    expect moves_from(busy, 0).filter(move => move.0 != island) == moves_from(parsed, 0)
+  }
+}
+
 test "a random plan in which a fire once waited on an old offer" { check_varied_run(100226) }
 
 test "random plans that once ended in deadlock" {
