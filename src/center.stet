@@ -377,6 +377,7 @@ pub fn Center.publish(edit self, now: Int) -> Frozen<Bulletin> {
     sent: now,
     offers,
     offers_since,
+    relieving: @agenda.relieving(),
     borrowed: @borrowed_crews(now),
     requests: @agenda.requests,
     promises: @promises.values(),

@@ -111,3 +111,12 @@ pub fn Ahead.is_met_by(self, shifts: [Shift], districts: [District]) -> Bool {
     left.gain <= 0
   })
 }
+
+// Whether some type and some station would suit every district that still has to gain an engine.
+pub fn Ahead.could_be_met_by_one(self, districts: [District]) -> Bool {
+  unmet = dependents(@demands)
+  first = districts[unmet.first() else return true]
+  @demands.all(demand => demand.gain <= 1)
+    and first.need.kinds.any(kind => unmet.all(index => districts[index].need.kinds.has(kind)))
+    and first.stations.any(station => unmet.all(index => districts[index].stations.has(station)))
+}

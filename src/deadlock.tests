@@ -34,6 +34,7 @@ fn finds_deadlock(words: [Word]) -> Bool {
       sent,
       offers,
       offers_since: sent,
+      relieving: [],
       borrowed,
       requests: [],
       promises: [],

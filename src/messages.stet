@@ -84,8 +84,9 @@ pub data Borrowed { stay: Stay, waits_for: List<Engine>, since: Int }
 pub data Bulletin {
   center: Size,
   sent: Int,
-  offers: [Offers; 4],  // by rank, for each that the plan uses
-  offers_since: Int,    // each bulletin from this minute on has had the same ones
+  offers: [Offers; 4],      // by rank, for each that the plan uses
+  offers_since: Int,        // each bulletin from this minute on has had the same ones
+  relieving: List<Engine>,  // those that we've agreed to send a relief for
   borrowed: Map<Engine, Borrowed>,
   requests: List<Request>,
   promises: List<Promise>,

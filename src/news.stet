@@ -110,6 +110,14 @@ pub fn News.offers_at(self, station: Station, rank: Rank, now: Int) -> [Offer] {
   bulletin.offers[rank].get(station) else []
 }
 
+pub fn News.is_relief_held_for(self, engine: Engine, now: Int) -> Bool {
+  for center in 0..@latest.size {
+    if @current(center, now) is some(bulletin) and bulletin.relieving.has(engine) { return true }
+  }
+
+  false
+}
+
 pub fn News.own_requests(self) -> [Request] {
   heard = @latest[@center] else return []
   heard.bulletin.requests

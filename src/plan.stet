@@ -32,6 +32,10 @@ pub fn District.is_served_by(self, engine: Engine, station: Station) -> Bool {
   @stations.has(station) and @need.kinds.has(engine.kind)
 }
 
+pub fn District.is_entered(self, from: Station, to: Station) -> Bool {
+  @stations.has(to) and not @stations.has(from)
+}
+
 pub data Road { from: Station, to: Station, minutes: Minutes }
 
 // A fire is `distance` minutes past the station `near`, whose center finds engines for it. It burns

@@ -90,17 +90,28 @@ pub fn Search.best(self) -> Choice? {
 
   if @most_moves < 1 { return none }
   var best = @standing()
-  if best is not none { return best }
+  if best is not none or @is_hopeless() { return best }
 
   smallest = @districts.min_by(index => @district(index).stations.size)
     else panic("a search is for a district")
   @consider_new(edit best, smallest, :full)
   @consider_borrowed(edit best, smallest)
   if best is none and @districts.size > 1 and @most_moves > 1 {
-    for district in @districts { @consider_new(edit best, district, :partial) }
+    for at, district in @districts {
+      @consider_new(edit best, district, :partial, @districts[..at])
+    }
   }
 
   best
+}
+
+// Whether one move is left, and no engine could do all that's demanded of it. In a city, nearly
+// every search is of this kind. An engine that's held as a relief is taken on trust, though.
+fn Search.is_hopeless(self) -> Bool {
+  @most_moves == 1
+    and not @ahead.could_be_met_by_one(@situation.plan.districts)
+    and @held is some(held)
+    and not @situation.news.is_relief_held_for(held, @situation.now)
 }
 
 // The best of our earlier requests that can stand.
@@ -156,11 +167,13 @@ fn Search.is_under_way(self, stay: Stay, cover: Cover) -> Bool {
     and agreed.relieves == held
 }
 
-fn Search.consider_new(self, edit best: Choice?, district: Size, help: Help) {
+// One drive can lead into several districts, so this skips those into any that we've `tried`.
+fn Search.consider_new(self, edit best: Choice?, district: Size, help: Help, tried: [Size] = []) {
   claim best == old best or (best is some(choice) and choice.reliefs.size < @most_moves)
 
   for Approach { from, to, minutes } in @situation.times.to_district(district) {
     if best is some(choice) and choice.minutes < minutes { continue }
+    if tried.any(other => @district(other).is_entered(from, to)) { continue }
     for offer in @situation.news.offers_at(from, @rank, @situation.now) {
       if offer.stay.is_at_home() and @is_candidate(offer, to, help) {
         @consider(edit best, offer, to, minutes, none)
