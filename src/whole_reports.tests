@@ -1012,3 +1012,115 @@ test "an engine's services are done as they're due, and on a tie in the plan's o
     """
   expect report_of([plan]) == services_in_order_report
 }
+
+const hidden_promises: Str = """
+  type pumper
+  center Valley
+  center Hills
+  station A in Valley
+  station Camp in Valley
+  station B in Hills
+  road A to Camp takes 20
+  road B to Camp takes 10
+  engine A1 pumper at A
+  engine B1 pumper at B
+  engine B2 pumper at B
+  district Aton needs 1 pumper at A
+  fire F needs 2 pumper at 5 past Camp from 10 to 600
+  outage Valley Hills from 11 to 600
+  """
+
+const turned_back_once: Str = """
+  Moves
+  engine  from    to      asked  left  arrived  confirmed  purpose
+  B1      B       F fire     10    11       26          -  fight the fire
+  B2      B       F fire     10    11       26          -  fight the fire
+  A1      A       F fire     22    22       47          -  fight the fire
+  A1      F fire  A           -    47       72         73  return, not needed
+  B1      F fire  B           -   600      615        616  return
+  B2      F fire  B           -   600      615        616  return
+
+  Borrowed crews: none
+
+  Fires
+  fire  burned  engines  first in  last in
+  F     10-600  2 of 2         26       26
+
+  Districts
+  district  center  required  minutes uncovered  when
+  Aton      Valley  yes                      51  22-73
+
+  Required districts were uncovered for 51 minutes in all.
+  Messages: 1,292 sent, 1,178 lost, 0 repeated.
+  The run ended at minute 616, with every crew at home.
+
+  """
+
+test "an engine isn't sent again to a fire that has turned it back" {
+  expect report_of([hidden_promises]) == turned_back_once
+}
+
+const lent_and_turned_back_once: Str = """
+  Moves
+  engine  from    to      asked  left  arrived  confirmed  purpose
+  B1      B       F fire     10    11       26          -  fight the fire
+  B2      B       F fire     10    11       26          -  fight the fire
+  A1      A       F fire     22    23       48          -  fight the fire
+  A1      F fire  A           -    48       73         74  return, not needed
+  B1      F fire  B           -   600      615        616  return
+  B2      F fire  B           -   600      615        616  return
+
+  Borrowed crews: none
+
+  Fires
+  fire  burned  engines  first in  last in
+  F     10-600  2 of 2         26       26
+
+  Districts
+  district  center  required  minutes uncovered  when
+  Aton      Plains  yes                      51  23-74
+
+  Required districts were uncovered for 51 minutes in all.
+  Messages: 3,760 sent, 1,178 lost, 0 repeated.
+  The run ended at minute 616, with every crew at home.
+
+  """
+
+test "nor is another center's engine" {
+  plan = hidden_promises.replace("station A in Valley", "center Plains\nstation A in Plains")
+  expect report_of([plan]) == lent_and_turned_back_once
+}
+
+const turned_back_and_used: Str = """
+  Moves
+  engine  from    to      asked  left  arrived  confirmed  purpose
+  B1      B       F fire     10    11       26          -  fight the fire
+  B2      B       F fire     10    11       26          -  fight the fire
+  A1      A       F fire     22    22       47          -  fight the fire
+  A1      F fire  A           -    47       72         73  return, not needed
+  A1      A       G fire    200   200      205          -  fight the fire
+  A1      G fire  A           -   260      265        266  return
+  B1      F fire  B           -   600      615        616  return
+  B2      F fire  B           -   600      615        616  return
+
+  Borrowed crews: none
+
+  Fires
+  fire  burned   engines  first in  last in
+  F     10-600   2 of 2         26       26
+  G     200-260  1 of 1        205      205
+
+  Districts
+  district  center  required  minutes uncovered  when
+  Aton      Valley  yes                     117  22-73, 200-266
+
+  Required districts were uncovered for 117 minutes in all.
+  Messages: 1,298 sent, 1,178 lost, 0 repeated.
+  The run ended at minute 616, with every crew at home.
+
+  """
+
+test "an engine that one fire has turned back still answers another" {
+  fire = "fire G needs 1 pumper at 5 past A from 200 to 260"
+  expect report_of([hidden_promises, fire]) == turned_back_and_used
+}
