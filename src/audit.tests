@@ -259,11 +259,22 @@ fn chain_length(plan: Plan, history: History, loan: Move) -> Int {
   1 + (lengths.max() else 0)
 }
 
-// A fire is only sent its own types, and keeps the first to come, up to its need, until it's out.
+fn was_turned_back(history: History, engine: Engine, fire: Size, minute: Int) -> Bool {
+  history.moves.any(
+    move => move.engine == engine
+      and move.from == :fire(fire)
+      and move.reason is :turned_back
+      and move.left < minute
+  )
+}
+
+// A fire is only sent its own types, and no engine twice. It keeps the first to come, up to its
+// need, until it's out.
 fn check_fires(plan: Plan, history: History) {
   for fire in plan.fires {
     sent = history.moves.filter(move => move.to == :fire(fire.index))
     expect sent.all(move => fire.need.kinds.has(move.engine.kind) and move.left >= fire.start)
+    expect Set.of(sent.map(move => move.engine)).size == sent.size
     in_time = sent.filter_map(move => move.arrived).filter(time => time < fire.end).sorted()
     expect history.joined[fire.index] == in_time.first_items(fire.need.count)
     released =
@@ -274,7 +285,8 @@ fn check_fires(plan: Plan, history: History) {
 }
 
 // A center may have stale news of others' engines, but not of its own. So when it asks for an
-// engine for a fire, any nearer one of its own that would do is going to a fire too.
+// engine for a fire, any nearer one of its own that would do is going to a fire too, or has been
+// turned back by this one.
 fn check_nearest(plan: Plan, history: History) {
   drives = all_drives(plan)
   for move in history.moves {
@@ -283,6 +295,7 @@ fn check_nearest(plan: Plan, history: History) {
     to_fire = drives[fire.near.index]
     for engine in plan.engines {
       station = left_by_fires(plan, history, engine, asked(move)) else continue
+      if was_turned_back(history, engine, index, asked(move)) { continue }
       if station.center == fire.near.center and fire.need.kinds.has(engine.kind) {
         expect to_fire[station.index] >= to_fire[from.index]
       }

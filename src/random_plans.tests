@@ -364,6 +364,24 @@ pub fn ranked_plan(edit rng: random.Rng) -> Plan {
   plan
 }
 
+// Several centers, whose links fail just after a fire's requests have got through, so that their
+// promises go unheard. The fires burn until minute 500, and some links are down for as long.
+pub fn cut_off_plan(edit rng: random.Rng) -> Plan {
+  var plan = grid_plan(edit rng)
+  for edit fire in plan.fires {
+    fire.end = 500
+    fire.need.count += rng.below(2)
+    for other in 0..plan.names.centers.size {
+      if other == fire.near.center or rng.chance(0.3) { continue }
+      start = fire.start + one_of(edit rng, [1, 1, 1, 14, 15])
+      end = one_of(edit rng, [start + 100, 500])
+      plan.outages.push(Outage { center: fire.near.center, other, start, end })
+    }
+  }
+
+  plan
+}
+
 pub fn book(edit plan: Plan, engine: Engine, due: Minutes, minutes: Minutes) {
   plan.services.push(Service { index: plan.services.size, engine, due, minutes })
 }

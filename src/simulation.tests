@@ -311,6 +311,15 @@ test "over perfect links, the only messages lost are those that an outage cuts" 
   expect history.traffic.lost == audit.bulletins_cut(parsed, history.minutes)
 }
 
+test "while outages hide promises, no engine goes twice to one fire, and the rules hold" {
+  set_time_limit(120s)
+  faults = each(Faults {}, Faults { loss: 20, repeats: 10, delay: 2 })
+  for seed in 0..200 {
+    var rng = random.new(seed)
+    _ = audited_run(random_plans.cut_off_plan(edit rng), faults, seed)
+  }
+}
+
 test "while no message is lost, no fire or gap is sent more engines than it needs" {
   spare_kind = each("light", "pumper")
   for seed in 0..200 {
