@@ -48,6 +48,8 @@
 - After a fire, a crew drives back to the station that it left, even if it was only borrowed there.
 - A fire ends at its stated minute, however many engines came. One that finds it out or fully
   attended turns back, as can happen when a promise is lost and a second engine is asked for.
+- No engine is sent again to a fire that has turned it back. Its crew says so, wherever it stands.
+  It's still used for cover and for other fires, and another engine may still be sent to that one.
 - A tie between engines takes no account of the lower districts that they'd leave. A crew is only
   lent on if it's a better choice than every engine that's at home.
 - A borrowed crew isn't given a relief so that it can be lent on, so it's always the first of its

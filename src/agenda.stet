@@ -181,7 +181,7 @@ fn Agenda.renew_for_fires(edit self, situation: Situation) {
   }
 }
 
-// Asks for the nearest engines of the right types.
+// Asks for the nearest engines of the right types, but for none that this fire has turned back.
 fn Agenda.ask_for_fire(edit self, situation: Situation, fire: Fire) {
   var missing = @missing_at(situation, fire.index)
   job = Job.fire(fire.index)
@@ -190,6 +190,7 @@ fn Agenda.ask_for_fire(edit self, situation: Situation, fire: Fire) {
       if missing <= 0 { return }
       engine = offer.stay.engine
       if fire.need.kinds.has(engine.kind)
+          and not offer.stay.turned_back_by.has(fire.index)
           and not @has_asked_for(engine)
           and not situation.has_ended(offer.stay) {
         @requests.push(Request { stay: offer.stay, job, asked: situation.now })

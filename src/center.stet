@@ -118,6 +118,10 @@ pub fn Center.next_order(edit self, now: Int, orders: Orders = :all) -> Promise?
     keeps_cover(old @roster, @roster, lowest_rank)
   }
 
+  claim if result is some(promise) and promise.job is :fire(fire) {
+    not promise.stay.turned_back_by.has(fire)
+  }
+
   // A crew only gives cover within reach of its home, and is only lent on if it can't be spared.
   claim if result is some(promise) and promise.job is :cover(cover) {
     @times.is_in_reach(promise.stay.engine, cover.station)
@@ -233,7 +237,7 @@ fn Center.next_return(self, now: Int) -> Promise? {
 
 fn Center.may_send(self, stay: Stay, job: Job, now: Int) -> Bool {
   match job {
-    :fire(_) => @roster.holds(stay)
+    :fire(fire) => @roster.holds(stay) and not stay.turned_back_by.has(fire)
     :cover(cover) =>
       @roster.can_lend(stay, cover.rank) and @times.is_in_reach(stay.engine, cover.station)
     :go_home => @roster.can_spare(stay)

@@ -15,6 +15,7 @@ pub type Crew {
   pub readonly engine: Engine,
   pub readonly stops: List<Station>,  // where each trip has ended, by the trip's number
   pub readonly services: Size = 0,    // how many it has finished
+  pub readonly turned_back_by: List<Size> = [],
   pub readonly activity: Activity = :parked,
 }
 
@@ -24,13 +25,21 @@ pub fn Crew.new(engine: Engine) -> Crew { Crew { engine, stops: [engine.home] } 
 pub fn Crew.stay(self) -> Stay? {
   if @activity is not :parked { return none }
   station = try @stops.last()
-  Stay { engine: @engine, station, trip: @stops.size - 1, services: @services }
+  Stay {
+    engine: @engine,
+    station,
+    trip: @stops.size - 1,
+    services: @services,
+    turned_back_by: @turned_back_by,
+  }
 }
 
 // Whether this is the crew's current stay or an earlier one.
 pub fn Crew.has_made(self, stay: Stay) -> Bool {
   @stops.get(stay.trip) == stay.station
-    and (stay.trip < @stops.size - 1 or stay.services == @services)
+    and (stay.trip < @stops.size - 1
+      or (stay.services == @services
+        and (@activity is not :parked or stay.turned_back_by == @turned_back_by)))
 }
 
 pub spec fn Crew.is_carrying_out(self, promise: Promise) -> Bool {
@@ -43,7 +52,14 @@ pub spec fn Crew.is_carrying_out(self, promise: Promise) -> Bool {
 }
 
 pub fn Crew.inbound(self) -> Inbound? {
-  next = Stay { engine: @engine, station: @engine.home, trip: @stops.size, services: @services }
+  next = Stay {
+    engine: @engine,
+    station: @engine.home,
+    trip: @stops.size,
+    services: @services,
+    turned_back_by: @turned_back_by,
+  }
+
   match @activity {
     :to_station(station, due, is_cover) => Inbound { stay: Stay { ..next, station }, due, is_cover }
     :in_service(due) => Inbound {
@@ -107,6 +123,14 @@ pub fn Crew.advance(
     @services == old @services and @activity is not :in_service(_)
   }
 
+  // It remembers each fire that has turned it back.
+  claim @turned_back_by
+    == if result is some(:turned_back(fire)) {
+      old @turned_back_by + [fire]
+    } else {
+      old @turned_back_by
+    }
+
   match @activity {
     :to_station(station, due, _) if now >= due => {
       @stops.push(station)
@@ -125,6 +149,7 @@ pub fn Crew.advance(
         return :joined(fire)
       }
 
+      @turned_back_by.push(fire)
       @leave_fire(fires[fire], times, now)
       :turned_back(fire)
     }

@@ -65,7 +65,7 @@ pub fn Promise.station(self) -> Station? {
 
 pub fn Promise.inbound(self) -> Inbound? {
   stay = Stay {
-    engine: @stay.engine,
+    ..@stay,
     station: try @station(),
     trip: @stay.trip + 1,
     services: if @job is :service(_) { @stay.services + 1 } else { @stay.services },

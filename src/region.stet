@@ -91,6 +91,11 @@ pub fn Region.next_order(edit self, center: Size, now: Int, orders: Orders) -> P
       and every each in @centers { not each.roster.standing.has(promise.stay.engine) }
   }
 
+  // No engine is sent to a fire that has turned it back.
+  claim if result is some(promise) and promise.job is :fire(fire) {
+    @crews.get(promise.stay.engine) is some(crew) and not crew.turned_back_by.has(fire)
+  }
+
   // No loan leaves short a district of the plan that's required or ranks as high as the move, in
   // any center, or takes an engine from one that's short already. No ordinary return does that to
   // a district of any rank.

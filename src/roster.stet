@@ -4,8 +4,14 @@ import ./plan { District, Engine, Rank, Station, lowest_rank }
 
 // An engine's time in a station. Its trips are numbered, and `trip` is the one that brought it
 // there, or 0 for where it began. Its crew also says how many `services` it has had, so that any
-// center can tell when the next is due.
-pub data Stay { engine: Engine, station: Station, trip: Size, services: Size = 0 }
+// center can tell when the next is due, and which fires have turned it back.
+pub data Stay {
+  engine: Engine,
+  station: Station,
+  trip: Size,
+  services: Size = 0,
+  turned_back_by: List<Size> = [],
+}
 
 pub fn Stay.is_at_home(self) -> Bool { @station == @engine.home }
 
