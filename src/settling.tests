@@ -1,0 +1,136 @@
+// Plans that make it hard for the crews to come to rest.
+import ./audit
+import ./deadlock_audit
+import ./network { Faults }
+import ./plan { Plan }
+import ./plan_file
+import ./simulation { History }
+
+const perfect: Faults = Faults {}
+const usual: Faults = Faults { loss: 10, repeats: 5, delay: 2 }  // the command's defaults
+
+fn audited_run(plan: Plan, faults: Faults, seed: Int) -> History {
+  history = simulation.run(plan, faults, seed)
+  expect history.is_settled
+  audit.check_history(plan, history)
+  deadlock_audit.check_forced_returns(plan, history)
+  history
+}
+
+// One run over perfect links, and twenty over the usual ones.
+fn runs(lines: [Str]) -> List<History> {
+  plan = plan_file.parse(lines.join("\n"))
+  [audited_run(plan, perfect, 1)] + List.filled_by(20, seed => audited_run(plan, usual, seed + 1))
+}
+
+// Once F1 and F3 are out, A1 and A2 are deadlocked at B, but BC needs one of them until C1 is back.
+// H1 waits for them, and K1, in the other center, waits for H1.
+const two_centers: Str = """
+  type pumper
+  center Valley
+  center Hills
+  longest-move 10
+  station A in Valley
+  station B in Valley
+  station C in Valley
+  station D in Valley
+  station R in Valley
+  station H in Hills
+  station K in Hills
+  station M in Valley
+  station N in Hills
+  road A to B takes 10
+  road R to A takes 10
+  road H to D takes 10
+  road K to H takes 10
+  road M to N takes 4
+  engine A1 pumper at A
+  engine A2 pumper at A
+  engine C1 pumper at C
+  engine C2 pumper at C
+  engine D1 pumper at D
+  engine R1 pumper at R
+  engine H1 pumper at H
+  engine K1 pumper at K
+  engine M1 pumper at M
+  engine M2 pumper at M
+  engine N1 pumper at N
+  engine K2 pumper at K
+  engine K3 pumper at K
+  district AB needs 2 pumper at A,B
+  district BC needs 2 pumper at B,C
+  district AD needs 2 pumper at A,D
+  district Hton needs 1 pumper at H
+  district BRM needs 3 pumper at B,R,M
+  district HKN needs 4 pumper at H,K,N
+  fire F1 needs 1 pumper at 5 past D from 100 to 300
+  fire F2 needs 1 pumper at 5 past C from 110 to 500
+  fire F3 needs 1 pumper at 5 past C from 200 to 400
+  """
+
+test "every crew gets home from a deadlock that spans two centers" {
+  expect runs([two_centers]).all(history => history.minutes - 1 <= 620)
+}
+
+test "a service is done, though its crew was in that deadlock" {
+  histories = runs([two_centers, "service A1 at 600 takes 60"])
+  expect histories.all(history => history.moves.count(audit.is_service) == 1)
+}
+
+// The crews of A and B end up in each other's stations, and so do two of C's and D's. Wide relies
+// on all of them while any is on the road.
+const two_swaps: Str = """
+  type pumper
+  center Valley
+  station A in Valley
+  station B in Valley
+  station C in Valley
+  station D in Valley
+  road A to B takes 10
+  road B to C takes 40
+  road C to D takes 10
+  engine A1 pumper at A
+  engine B1 pumper at B
+  engine C1 pumper at C
+  engine C2 pumper at C
+  engine D1 pumper at D
+  engine D2 pumper at D
+  district Aton wants 1 pumper at A rank 1
+  district Bton needs 1 pumper at B
+  district Cton wants 2 pumper at C rank 1
+  district Dton needs 2 pumper at D
+  district Wide needs 4 pumper at B,C,D
+  fire F needs 1 pumper at 5 past D from 10 to 70
+  """
+
+test "with ranks, every crew gets home from two deadlocks that share a district" {
+  expect runs([two_swaps]).all(history => history.minutes - 1 <= 190)
+}
+
+// A crew from each center ends up in the next one's station, and only East hears both of the
+// others.
+const one_link_down: Str = """
+  type pumper
+  center West
+  center Mid
+  center East
+  station A in West
+  station B in Mid
+  station C in East
+  road A to B takes 10
+  road B to C takes 10
+  engine A1 pumper at A
+  engine A2 pumper at A
+  engine B1 pumper at B
+  engine B2 pumper at B
+  engine C1 pumper at C
+  district Aton needs 2 pumper at A
+  district Bton wants 2 pumper at B rank 1
+  district Cton wants 1 pumper at C rank 1
+  fire F needs 1 pumper at 5 past A from 10 to 60
+  outage West Mid from 20 to 900
+  """
+
+test "a deadlock that only one of its centers can see is ended once" {
+  expect runs([one_link_down]).all(history => history.moves.all(move => move.left < 200))
+}
