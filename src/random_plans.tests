@@ -403,6 +403,63 @@ pub fn serviced_plan(edit rng: random.Rng) -> Plan {
   plan
 }
 
+// A plan that's much like this one. Plans that are drawn from nothing seldom reach a rare state,
+// but the neighbors of one that does often reach others like it. Its fires, services and outages
+// are over by minute 540, or else last from before then until 1000 or later.
+pub fn neighbor_of(text: Str, edit rng: random.Rng) -> Plan {
+  original = plan_file.parse(text)
+  loop {
+    var lines = List<Text>()
+    for line in text.lines() {
+      lines.push(if rng.chance(0.12) { altered(line, original, edit rng) } else { line })
+    }
+
+    var plan = plan_file.parse(lines.join("\n")) catch _ { continue }
+    for edit fire in plan.fires {
+      if fire.end > 540 { fire.end = 1000 }
+    }
+
+    for edit outage in plan.outages {
+      if outage.end > 540 { outage.end = 1000 }
+    }
+
+    if rng.chance(0.3) {
+      engine = plan.engines[rng.below(plan.engines.size)]
+      book(edit plan, engine, rng.below(250), rng.between(1, 80))
+    }
+
+    if rng.chance(0.2) {
+      (center, other) = (rng.below(plan.names.centers.size), rng.below(plan.names.centers.size))
+      start = rng.below(300)
+      end = one_of(edit rng, [start + 30, 1000])
+      if center != other { plan.outages.push(Outage { center, other, start, end }) }
+    }
+
+    return plan
+  }
+}
+
+// The result may not be a valid line of the plan.
+fn altered(line: Str, plan: Plan, edit rng: random.Rng) -> Text {
+  center = plan.names.centers[rng.below(plan.names.centers.size)]
+  match line.words().list() {
+    ["station", name, ..] => "station {name} in {center}"
+    ["road", from, _, to, ..] => "road {from} to {to} takes {rng.between(2, 20)}"
+    ["engine", name, kind, _, home] => "{line}\nengine {name}-twin {kind} at {home}"
+    ["district", name, _, count, kinds, _, stations, ..] => {
+      rank = rng.below(4)
+      need = "{count} {kinds} at {stations}"
+      if rank == 0 { "district {name} needs {need}" } else { "district {name} wants {need} rank {rank}" }
+    }
+    ["fire", ..] => {
+      start = rng.below(250)
+      end = one_of(edit rng, [start + rng.between(1, 200), 1000])
+      "{line.cut_text(" from ").0} from {start} to {end}"
+    }
+    else => line
+  }
+}
+
 fn listed(prefix: Str, numbers: [Int]) -> Text {
   numbers.map(number => "{prefix}{number}").join(",")
 }

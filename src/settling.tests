@@ -1,9 +1,12 @@
 // Plans that make it hard for the crews to come to rest.
+import random
 import ./audit
 import ./deadlock_audit
+import ./lull
 import ./network { Faults }
 import ./plan { Plan }
 import ./plan_file
+import ./random_plans
 import ./simulation { History }
 
 const perfect: Faults = Faults {}
@@ -21,6 +24,20 @@ fn audited_run(plan: Plan, faults: Faults, seed: Int) -> History {
 fn runs(lines: [Str]) -> List<History> {
   plan = plan_file.parse(lines.join("\n"))
   [audited_run(plan, perfect, 1)] + List.filled_by(20, seed => audited_run(plan, usual, seed + 1))
+}
+
+// Every crew gets home in the end. While nothing changes, nobody moves, and unless a link is down,
+// no gap is left that a chain could fill.
+fn check_neighbors(text: Str) {
+  for seed in 0..150 {
+    var rng = random.new(seed)
+    plan = random_plans.neighbor_of(text, edit rng)
+    history = audited_run(plan, if seed % 3 == 0 { usual } else { perfect }, seed)
+    expect not history.moves.any(move => 850 <= move.left < 1000 or move.left > 1400)
+    if plan.outages.all(outage => outage.end < 850) {
+      lull.check_lull(plan, history, 850, 1000, most_moves: 4)
+    }
+  }
 }
 
 // Once F1 and F3 are out, A1 and A2 are deadlocked at B, but BC needs one of them until C1 is back.
@@ -133,4 +150,9 @@ const one_link_down: Str = """
 
 test "a deadlock that only one of its centers can see is ended once" {
   expect runs([one_link_down]).all(history => history.moves.all(move => move.left < 200))
+}
+
+test "crews come to rest, and get home, in plans that are like those with deadlocks" {
+  set_time_limit(120s)
+  check_neighbors(each(two_centers, two_swaps, one_link_down))
 }
