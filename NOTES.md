@@ -73,7 +73,8 @@
   and counts the gaps that they leave. A crew stays if another's forced return has just left it
   covering for an engine that's out. One that its center is forcing home isn't out.
 - Deadlocked crews also stay while a district needs one or another of them, in place of
-  an engine that's out. If only some went home, they'd be borrowed again at once.
+  an engine that's out. If only some went home, they'd be borrowed again at once. So does any crew
+  that waits for them, in whichever center.
 - A center forces a crew home once the bulletins show a minute at which it was deadlocked, if
   nothing in its own stations has ended that since. So a fire or a service in another center of the
   deadlock can go unheard for as long as a bulletin takes. Each of those centers must be in touch.

@@ -4,7 +4,7 @@
 import ./agenda { Agenda }
 import ./bookings { Bookings }
 import ./deadlock
-import ./messages { Borrowed, Bulletin, Job, Message, Offers, Promise, Request }
+import ./messages { Borrowed, Bulletin, Job, Message, Offers, Promise, Request, Share }
 import ./news { News }
 import ./plan { District, Engine, Plan, Rank, lowest_rank }
 import ./roster { Roster, Stay, keeps_cover }
@@ -253,7 +253,7 @@ fn Center.is_deadlocked(self, stay: Stay, now: Int) -> Bool {
   // we've already sent it home from one.
   claim if result {
     @roster.holds(stay)
-      and deadlock.find(@news, stay.engine, now) is some(crews)
+      and deadlock.find(@news, stay.engine, now, @index) is some(crews)
       and deadlock.is_deadlock(crews)
       and every district in @roster.districts {
         every engine in @plan.engines {
@@ -268,7 +268,7 @@ fn Center.is_deadlocked(self, stay: Stay, now: Int) -> Bool {
       }
   }
 
-  crews = deadlock.find(@news, stay.engine, now) else return false
+  crews = deadlock.find(@news, stay.engine, now, @index) else return false
   ours = crews.values().map(seen => seen.crew.stay).filter(other => other.station.center == @index)
   if @are_covering_together(ours, now) { return false }
   ours.has(stay) and @roster.holds(stay) and ours.all(other => if @roster.holds(other) {
@@ -301,6 +301,25 @@ fn Center.waits_for(self, stay: Stay) -> List<Engine> {
   @away_from(@roster.districts.filter(district => @roster.relies_on(stay, district)))
 }
 
+// The districts in which this crew gives cover together with others of these.
+fn Center.shares(self, stay: Stay, borrowed: [Stay]) -> List<Share> {
+  @roster.districts_at(stay.station).filter_map(district => {
+    crews = borrowed.filter_map(other => if district.is_served_by(other.engine, other.station) {
+      other.engine
+    } else {
+      none
+    })
+
+    if crews.size < 2 or not crews.has(stay.engine) { return none }
+    spare = @roster.engines_for(district) - district.need.count
+    if 0 < spare < crews.size {
+      Share { crews, spare, waits_for: @away_from([district]) }
+    } else {
+      none
+    }
+  })
+}
+
 fn Center.away_from(self, districts: [District]) -> List<Engine> {
   @engines.filter(
     engine => districts.any(district => district.is_served_by(engine, engine.home))
@@ -311,9 +330,16 @@ fn Center.away_from(self, districts: [District]) -> List<Engine> {
 // By the time that we publish, any borrowed crew that could be spared has gone.
 fn Center.borrowed_crews(self, now: Int) -> Map<Engine, Borrowed> {
   var crews = Map<Engine, Borrowed>()
-  for engine, stay in @roster.standing {
-    if stay.is_at_home() { continue }
-    var crew = Borrowed { stay, waits_for: @waits_for(stay), since: now }
+  borrowed = @roster.standing.filter_map((_, stay) => if stay.is_at_home() { none } else { stay })
+  for stay in borrowed {
+    engine = stay.engine
+    var crew = Borrowed {
+      stay,
+      waits_for: @waits_for(stay),
+      since: now,
+      shares: @shares(stay, borrowed),
+    }
+
     if @news.current(@index, now)?.borrowed.get(engine) is some(before)
         and before.stay == stay
         and before.waits_for == crew.waits_for {

@@ -18,8 +18,8 @@ pub spec fn is_deadlock(crews: Sightings) -> Bool {
 
 // This crew and all that it waits for, directly or along a chain, if the bulletins show that
 // they're deadlocked. An engine that's at a fire or on the road is in no bulletin, which ends the
-// search.
-pub fn find(news: News, engine: Engine, now: Int) -> Sightings? {
+// search. A center that's `judging` its own crews knows better than its bulletin what they share.
+pub fn find(news: News, engine: Engine, now: Int, judging: Size? = none) -> Sightings? {
   claim if result is some(crews) { crews.has(engine) and is_deadlock(crews) }
 
   var crews = Sightings(), pending: List<Engine> = [engine]
@@ -33,11 +33,22 @@ pub fn find(news: News, engine: Engine, now: Int) -> Sightings? {
     seen = try latest_sighting(news, next, now)
     pending.extend(seen.crew.waits_for)
     crews[next] = seen
+    if seen.crew.stay.station.center != judging {
+      pending.append(awaited_together(crews, seen.crew))
+    }
   }
 
   // Bulletins of different ages can show a ring that never was.
   were_together = crews.all((_, one) => crews.all((_, other) => one.crew.since <= other.sent))
   if were_together { crews } else { none }
+}
+
+// The engines that this crew covers for along with others of these, though for none by itself.
+// Every center must allow for those, or some would send their crews home while the rest stayed.
+fn awaited_together(crews: Sightings, crew: Borrowed) -> List<Engine> {
+  crew.shares
+    .filter(share => share.crews.count(other => crews.has(other)) > share.spare)
+    .flat_map(share => share.waits_for)
 }
 
 // A center that's out of touch may have sent its engines to a fire since, so it doesn't count.

@@ -79,7 +79,11 @@ pub data Inbound { stay: Stay, due: Int, is_cover: Bool }
 
 // A borrowed crew that can't be spared. The districts that rely on it have lacked just
 // these of their own engines since this minute.
-pub data Borrowed { stay: Stay, waits_for: List<Engine>, since: Int }
+pub data Borrowed { stay: Stay, waits_for: List<Engine>, since: Int, shares: List<Share> = [] }
+
+// A district that could spare any one of these borrowed crews, but no more than `spare` of them,
+// while it waits for these of its own engines.
+pub data Share { crews: List<Engine>, spare: Int, waits_for: List<Engine> }
 
 pub data Bulletin {
   center: Size,

@@ -449,7 +449,11 @@ fn altered(line: Str, plan: Plan, edit rng: random.Rng) -> Text {
     ["district", name, _, count, kinds, _, stations, ..] => {
       rank = rng.below(4)
       need = "{count} {kinds} at {stations}"
-      if rank == 0 { "district {name} needs {need}" } else { "district {name} wants {need} rank {rank}" }
+      if rank == 0 {
+        "district {name} needs {need}"
+      } else {
+        "district {name} wants {need} rank {rank}"
+      }
     }
     ["fire", ..] => {
       start = rng.below(250)

@@ -89,6 +89,11 @@ test "every crew gets home from a deadlock that spans two centers" {
   expect runs([two_centers]).all(history => history.minutes - 1 <= 620)
 }
 
+test "a crew stays while those that it waits for, in another center, have to stay" {
+  history = audited_run(plan_file.parse(two_centers), perfect, 1)
+  expect not history.moves.any(move => 400 < move.left < 500)
+}
+
 test "a service is done, though its crew was in that deadlock" {
   histories = runs([two_centers, "service A1 at 600 takes 60"])
   expect histories.all(history => history.moves.count(audit.is_service) == 1)
