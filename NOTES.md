@@ -77,7 +77,11 @@
   that waits for them, in whichever center.
 - A center forces a crew home once the bulletins show a minute at which it was deadlocked, if
   nothing in its own stations has ended that since. So a fire or a service in another center of the
-  deadlock can go unheard for as long as a bulletin takes. Each of those centers must be in touch.
+  deadlock can go unheard for as long as a bulletin takes. Each of those centers must be in touch,
+  unless one that sees them all has begun to end the deadlock. It then passes on what it sees.
+- A district that a forced return leaves short doesn't borrow, but waits for its own engines. It
+  stops waiting if one of them is at a fire or in for a service, or is covering for one that is,
+  directly or along a chain, or was last sent to a center that's out of touch.
 - A center doesn't borrow for a gap that an engine already on its way will fill within
   `longest-move` minutes, or that a crew is being lent on to fill, however long its drive.
 - In each minute, a center first begins the services that are due, the longest due first and on a

@@ -4,7 +4,7 @@
 import ./agenda { Agenda }
 import ./bookings { Bookings }
 import ./deadlock
-import ./messages { Borrowed, Bulletin, Job, Message, Offers, Promise, Request, Share }
+import ./messages { Borrowed, Bulletin, Job, Message, Offers, Promise, Request, Share, Sightings }
 import ./news { News }
 import ./plan { District, Engine, Plan, Rank, lowest_rank }
 import ./roster { Roster, Stay, keeps_cover }
@@ -21,6 +21,8 @@ pub type Center {
   pub readonly roster: Roster,
   news: News,
   agenda: Agenda = Agenda.empty(),
+  // The districts that a forced return has left short, and the crews that each still waits for.
+  unwinding: Map<Size, Sightings> = Map(),
   last_arrival: Int = -1,
   last_departure: Int = -1,
   offered_on: List<Int?>? = none,          // the news behind our last offers, if we were idle
@@ -94,11 +96,30 @@ pub fn Center.decide(edit self, now: Int) {
 
   // Without ranks, no crew is ever lent on.
   if @ranks.size > 1 { @news.list_lendable(@roster.standing.values(), now) }
+  if not @unwinding.is_empty() { @unwinding = @still_unwinding(now) }
   @agenda = Agenda.new(@situation(now), @ranks)
 }
 
+// A district that a forced return has left short waits for its own engines, unless they turn out to
+// be covering for one that's out. A crew that it borrowed would only be deadlocked in its turn, and
+// its drive could keep the rest of the deadlock from being seen.
+fn Center.still_unwinding(self, now: Int) -> Map<Size, Sightings> {
+  Map.of_pairs(@unwinding.filter_map((index, _) => {
+    district = @plan.districts[index]
+    if @roster.is_covered(district) { return none }
+    (index, try deadlock.unwinding(@news, @away_from([district]), now))
+  }))
+}
+
 fn Center.situation(self, now: Int) -> Situation {
-  Situation { plan: @plan.value, times: @times.value, roster: @roster, news: @news, now }
+  Situation {
+    plan: @plan.value,
+    times: @times.value,
+    roster: @roster,
+    news: @news,
+    unwinding: @unwinding,
+    now,
+  }
 }
 
 // Services are seen to before we decide anything, so that we borrow for their gaps in that minute.
@@ -172,6 +193,12 @@ pub fn Center.next_order(edit self, now: Int, orders: Orders = :all) -> Promise?
   }
 
   if orders is :for_services { @news.note_own_promise(promise) }
+  if promise.job is :stand_down {
+    for district in @roster.relying_on(promise.stay, lowest_rank, []) {
+      @unwinding[district.index] = Sightings()
+    }
+  }
+
   @roster.release(promise.stay)
   @last_departure = now
   @agenda.leave_out(@roster, promise.stay)
@@ -409,6 +436,9 @@ pub fn Center.publish(edit self, now: Int) -> Frozen<Bulletin> {
     offers_since,
     relieving: @agenda.relieving(),
     borrowed: @borrowed_crews(now),
+    passed_on: Map.of_pairs(
+      @unwinding.values().flat_map(crews => crews.map((engine, seen) => (engine, seen)))
+    ),
     requests: @agenda.requests,
     promises: @promises.values(),
   })

@@ -35,6 +35,7 @@ fn finds_deadlock(words: [Word]) -> Bool {
       offers,
       offers_since: sent,
       relieving: [],
+      passed_on: Map(),
       borrowed,
       requests: [],
       promises: [],

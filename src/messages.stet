@@ -85,6 +85,11 @@ pub data Borrowed { stay: Stay, waits_for: List<Engine>, since: Int, shares: Lis
 // while it waits for these of its own engines.
 pub data Share { crews: List<Engine>, spare: Int, waits_for: List<Engine> }
 
+// A borrowed crew, as a bulletin that was sent at this minute shows it.
+pub data Sighting { crew: Borrowed, sent: Int }
+
+pub type Sightings = Map<Engine, Sighting>
+
 pub data Bulletin {
   center: Size,
   sent: Int,
@@ -92,6 +97,7 @@ pub data Bulletin {
   offers_since: Int,        // each bulletin from this minute on has had the same ones
   relieving: List<Engine>,  // those that we've agreed to send a relief for
   borrowed: Map<Engine, Borrowed>,
+  passed_on: Sightings,  // the crews that are left of a deadlock that we've begun to end
   requests: List<Request>,
   promises: List<Promise>,
 }

@@ -118,6 +118,17 @@ pub fn News.is_relief_held_for(self, engine: Engine, now: Int) -> Bool {
   false
 }
 
+// The last trip that any center in touch is known to have sent this engine on.
+pub fn News.latest_promise(self, engine: Engine, now: Int) -> Promise? {
+  var promises = List<Promise>()
+  for center in 0..@latest.size {
+    bulletin = @current(center, now) else continue
+    promises.append(bulletin.promises.filter(promise => promise.stay.engine == engine))
+  }
+
+  promises.max_by(promise => promise.stay.trip)
+}
+
 pub fn News.own_requests(self) -> [Request] {
   heard = @latest[@center] else return []
   heard.bulletin.requests

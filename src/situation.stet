@@ -1,6 +1,6 @@
 // All that a center knows in one minute, and the questions that it asks of that.
 import ./chains { Demand }
-import ./messages { Chain, Inbound, Offer, Request }
+import ./messages { Chain, Inbound, Offer, Request, Sightings }
 import ./news { News }
 import ./plan { Plan, Rank }
 import ./roster { Roster, Stay }
@@ -11,6 +11,7 @@ pub data Situation {
   times: read TravelTimes,
   roster: read Roster,
   news: read News,
+  unwinding: read Map<Size, Sightings>,
   now: Int,
 }
 
