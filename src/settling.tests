@@ -2,6 +2,7 @@
 import random
 import ./audit
 import ./deadlock_audit
+import ./gaps { Period }
 import ./lull
 import ./network { Faults }
 import ./plan { Plan }
@@ -160,4 +161,102 @@ test "a deadlock that only one of its centers can see is ended once" {
 test "crews come to rest, and get home, in plans that are like those with deadlocks" {
   set_time_limit(120s)
   check_neighbors(each(two_centers, two_swaps, one_link_down))
+}
+
+// B1 would need two reliefs, a brush and a tanker, and whichever came first would be sent home.
+const two_reliefs: Str = """
+  type pumper
+  type brush
+  type tanker
+  center Valley
+  station A in Valley
+  station B in Valley
+  station C in Valley
+  station D in Valley
+  road A to B takes 10
+  road C to B takes 20
+  road D to B takes 20
+  engine A1 pumper at A
+  engine B1 pumper at B
+  engine B2 brush at B
+  engine B3 tanker at B
+  engine C1 brush at C
+  engine C2 brush at C
+  engine D1 tanker at D
+  engine D2 tanker at D
+  district Aton needs 1 pumper at A
+  district Grass needs 2 pumper,brush at B
+  district Water needs 2 pumper,tanker at B
+  fire F needs 1 pumper at 5 past A from 10 to 2000
+  service B2 at 100 takes 60
+  """
+
+fn is_at_rest(history: History, start: Int, end: Int) -> Bool {
+  not history.moves.any(move => start <= move.left < end)
+}
+
+test "no relief is sent for an engine that would need two" {
+  fire_instead = two_reliefs.replace(
+    "service B2 at 100 takes 60",
+    "fire G needs 1 brush at 10 past B from 100 to 160",
+  )
+  expect runs([each(two_reliefs, fire_instead)]).all(history => is_at_rest(history, 300, 2000))
+}
+
+test "a gap doesn't wait for that engine, once another is free" {
+  spare = """
+    station E in Valley
+    road E to A takes 10
+    engine E1 pumper at E
+    service E1 at 0 takes 600
+    """
+  expect runs([two_reliefs, spare])[0].gaps[0].periods == [Period { start: 10, end: 612 }]
+}
+
+// Aton's chain is P1, N1, T1 and S1. RU's would be the same, but for where S1 ends up.
+const rival_chains: Str = """
+  type pumper
+  type brush
+  type tanker
+  center West
+  center East
+  longest-move 20
+  longest-chain 4
+  station A in West
+  station N in West
+  station P in West
+  station Q in West
+  station R in East
+  station S in East
+  station T in East
+  station U in East
+  road N to A takes 8
+  road A to T takes 12
+  road T to S takes 7
+  road U to T takes 4
+  road R to P takes 6
+  road Q to R takes 6
+  engine N1 brush at N
+  engine A1 pumper at A
+  engine A2 pumper at A
+  engine R1 pumper at R
+  engine P1 brush at P
+  engine S1 pumper at S
+  engine U1 pumper at U
+  engine T1 brush at T
+  engine Q1 brush at Q
+  engine U2 tanker at U
+  engine S2 pumper at S
+  district RU wants 2 pumper at U,R rank 3
+  district SU needs 3 pumper,brush,tanker at S,U
+  district NQ needs 2 brush at N,Q
+  district NPQ needs 2 brush at Q,P,N
+  district ST needs 3 pumper,brush at S,T
+  district Aton needs 2 pumper at A
+  fire F needs 2 pumper at 5 past A from 208 to 2000
+  service T1 at 214 takes 10
+  """
+
+test "a chain isn't begun again and again, when a lower gap wants the same engines" {
+  expect runs([rival_chains]).all(history => is_at_rest(history, 400, 2000))
 }
