@@ -260,3 +260,8 @@ const rival_chains: Str = """
 test "a chain isn't begun again and again, when a lower gap wants the same engines" {
   expect runs([rival_chains]).all(history => is_at_rest(history, 400, 2000))
 }
+
+test "crews come to rest, and gaps are filled, in plans that are like those with wasted reliefs" {
+  set_time_limit(120s)
+  check_neighbors(each(two_reliefs, rival_chains))
+}
