@@ -41,3 +41,15 @@ fn Outlook.count(edit self, roster: Roster, stay: Stay, change: Int) {
     if not stay.is_at_home() { tally.borrowed += change }
   }
 }
+
+// Whether a crew that's borrowed for this district would be spare, and so would be sent home.
+pub fn Outlook.has_spare_crew(self, roster: Roster, district: District) -> Bool {
+  @stays.any(
+    stay => not stay.is_at_home()
+      and district.is_served_by(stay.engine, stay.station)
+      and roster.districts_at(stay.station).all(
+        other => not other.is_served_by(stay.engine, stay.station)
+          or @tally(other).engines > other.need.count
+      )
+  )
+}
