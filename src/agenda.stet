@@ -96,11 +96,6 @@ pub fn Agenda.awaits_relief(self, engine: Engine) -> Bool {
   @requests.any(request => request.job is :cover(cover) and cover.relieves == engine)
 }
 
-// The engines that we've agreed to send a relief for.
-pub fn Agenda.relieving(self) -> List<Engine> {
-  @accepted.filter_map(request => if request.job is :cover(cover) { cover.relieves } else { none })
-}
-
 // Whether the district would be short even if every request were granted. An engine that's held
 // doesn't leave until its chain has made up for it.
 //

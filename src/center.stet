@@ -434,7 +434,6 @@ pub fn Center.publish(edit self, now: Int) -> Frozen<Bulletin> {
     sent: now,
     offers,
     offers_since,
-    relieving: @agenda.relieving(),
     borrowed: @borrowed_crews(now),
     passed_on: Map.of_pairs(
       @unwinding.values().flat_map(crews => crews.map((engine, seen) => (engine, seen)))

@@ -34,7 +34,6 @@ fn finds_deadlock(words: [Word]) -> Bool {
       sent,
       offers,
       offers_since: sent,
-      relieving: [],
       passed_on: Map(),
       borrowed,
       requests: [],

@@ -110,14 +110,6 @@ pub fn News.offers_at(self, station: Station, rank: Rank, now: Int) -> [Offer] {
   bulletin.offers[rank].get(station) else []
 }
 
-pub fn News.is_relief_held_for(self, engine: Engine, now: Int) -> Bool {
-  for center in 0..@latest.size {
-    if @current(center, now) is some(bulletin) and bulletin.relieving.has(engine) { return true }
-  }
-
-  false
-}
-
 // The last trip that any center in touch is known to have sent this engine on.
 pub fn News.latest_promise(self, engine: Engine, now: Int) -> Promise? {
   var promises = List<Promise>()

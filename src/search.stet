@@ -24,6 +24,7 @@ pub data Search {
   most_moves: Int,
   // For how many links in turn we may look past the chains on offer, if those don't suit.
   depth: Int,
+  is_trial: Bool = false,  // whether we're doing that, for an engine that we haven't chosen yet
 }
 
 pub fn Search.for_gap(
@@ -106,12 +107,9 @@ pub fn Search.best(self) -> Choice? {
 }
 
 // Whether one move is left, and no engine could do all that's demanded of it. In a city, nearly
-// every search is of this kind. An engine that's held as a relief is taken on trust, though.
+// every trial is of this kind.
 fn Search.is_hopeless(self) -> Bool {
-  @most_moves == 1
-    and not @ahead.could_be_met_by_one(@situation.plan.districts)
-    and @held is some(held)
-    and not @situation.news.is_relief_held_for(held, @situation.now)
+  @is_trial and @most_moves == 1 and not @ahead.could_be_met_by_one(@situation.plan.districts)
 }
 
 // The best of our earlier requests that can stand.
@@ -279,9 +277,11 @@ fn Search.keeps_relief(self, offer: Offer, chain: Chain, station: Station) -> Bo
 }
 
 // A held engine's chain isn't on offer, so we only count on it for what it was chosen to do, or
-// where it would finish our chain by itself.
+// where it would finish our chain by itself. What it was chosen for says nothing of a chain that
+// we're only trying out, whose links ahead may need more.
 fn Search.can_trust(self, shift: Shift, cover: Cover) -> Bool {
-  cover.relieves == @held or @ahead.is_met_by([shift], @situation.plan.districts)
+  (cover.relieves == @held and not @is_trial)
+    or @ahead.is_met_by([shift], @situation.plan.districts)
 }
 
 // The soonest wins. On a tie, a relief comes to the held engine's own station.
@@ -303,5 +303,6 @@ fn Search.suitable(self, chain: Chain, offer: Offer, ahead: Ahead) -> Chain? {
   most_moves = min(@most_moves - 1, @depth)
   if not (1 <= chain.reliefs.size <= most_moves) { return none }
   search = Search.for_relief(@situation, @agenda, offer.stay, @rank, demands, ahead, most_moves)
-  Search { ..search, depth: most_moves - 1 }.best().map(relief => relief.as_relief())
+  Search { ..search, depth: most_moves - 1, is_trial: true }.best()
+    .map(relief => relief.as_relief())
 }
