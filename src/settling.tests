@@ -265,3 +265,13 @@ test "crews come to rest, and gaps are filled, in plans that are like those with
   set_time_limit(120s)
   check_neighbors(each(two_reliefs, rival_chains))
 }
+
+// Once B2 is back, at minute 36, only Water relies on B1.
+test "a relief isn't sent so early that it would be spare" {
+  plan = two_reliefs
+    .replace("road D to B takes 20", "road D to B takes 2")
+    .replace("Grass needs 2", "Grass needs 1")
+    .replace("at 100 takes 60", "at 5 takes 30")
+  history = runs([plan])[0]
+  expect history.moves.filter(audit.is_loan).map(move => move.left) == [33, 36]
+}
