@@ -62,6 +62,9 @@
 - One relief serves every such district whenever that relief can be had. Otherwise it may add to
   just some, if a link behind it makes up for the held engine in the rest. A district with a
   borrowed crew isn't left to a link behind, since that crew could be sent home too soon.
+- An engine that needs a relief can count on another that's on its way, in the districts that the
+  relief doesn't serve, unless that one's arrival would leave a borrowed crew spare. The relief is
+  then asked for late enough not to come first, unless it will fill a gap meanwhile.
 - A spare crew is never kept waiting so that a chain can be finished. So a relief must add to a
   district that relies on its engine when the chain begins, and a gap stays open if only a relief
   for a spare engine would fill it.

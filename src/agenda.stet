@@ -315,7 +315,14 @@ fn Agenda.consider_loan(edit self, situation: Situation, request: Request) {
     none
   }
 
-  if needs_relief and found is none { return }
+  if needs_relief {
+    choice = found else return
+    if choice.asked is none
+        and situation.is_too_early(choice.shift, choice.minutes, stay, demands) {
+      return
+    }
+  }
+
   @accept(situation, request)
   relief = found else return
   district = (dependents(demands) + demands.map(demand => demand.district)).first_where(

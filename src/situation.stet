@@ -1,5 +1,5 @@
 // All that a center knows in one minute, and the questions that it asks of that.
-import ./chains { Demand }
+import ./chains { Demand, Shift }
 import ./messages { Chain, Inbound, Offer, Request, Sightings }
 import ./news { News }
 import ./plan { Plan, Rank }
@@ -55,6 +55,33 @@ pub fn Situation.needs_several_arrivals(self, stay: Stay, rank: Rank, demands: [
       index => @plan.districts[index].is_served_by(inbound.stay.engine, inbound.stay.station)
     )
   )
+}
+
+// Whether the engine is counting on another that's due in a district, and its relief would be there
+// sooner without helping that district. The relief would then be sent home as spare, unless it
+// filled a gap.
+pub fn Situation.is_too_early(
+  self,
+  relief: Shift,
+  minutes: Int,
+  stay: Stay,
+  demands: [Demand],
+) -> Bool {
+  if @roster.districts_at(relief.to)
+      .any(district => relief.enters(district) and not @roster.is_covered(district)) {
+    return false
+  }
+
+  demands.any(demand => {
+    district = @plan.districts[demand.district]
+    demand.gain <= 0
+      and not relief.enters(district)
+      and @roster.relies_on(stay, district)
+      and not @due_soon().any(
+        inbound => inbound.due - @now <= minutes
+          and district.is_served_by(inbound.stay.engine, inbound.stay.station)
+      )
+  })
 }
 
 // Whether the engine has since been confirmed in one of our stations, whatever an old bulletin
