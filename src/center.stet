@@ -319,7 +319,10 @@ fn Center.are_covering_together(self, crews: [Stay], now: Int) -> Bool {
       crews.count(stay => @roster.holds(stay) and district.is_served_by(stay.engine, stay.station))
     among > 1
       and @roster.engines_for(district) - among < district.need.count
-      and @away_from([district]).any(engine => deadlock.find(@news, engine, now) is none)
+      and @away_from([district]).any(
+        engine => not crews.any(stay => stay.engine == engine)
+          and deadlock.find(@news, engine, now) is none
+      )
   })
 }
 

@@ -52,6 +52,7 @@ pub fn News.note_own_promise(edit self, promise: Promise) {
   @note_promise(promise)
   edit heard = @latest[@center] else return
   heard.bulletin.edit_value(bulletin => {
+    bulletin.promises.push(promise)
     for edit offers in bulletin.offers {
       if edit offers.get(promise.stay.station) is some(here) {
         here.retain(offer => offer.stay != promise.stay)
