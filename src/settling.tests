@@ -263,7 +263,7 @@ test "a chain isn't begun again and again, when a lower gap wants the same engin
 
 test "crews come to rest, and gaps are filled, in plans that are like those with wasted reliefs" {
   set_time_limit(120s)
-  check_neighbors(each(two_reliefs, rival_chains))
+  check_neighbors(each(two_reliefs, rival_chains, racing_chains))
 }
 
 // Once B2 is back, at minute 36, only Water relies on B1.
@@ -274,4 +274,44 @@ test "a relief isn't sent so early that it would be spare" {
     .replace("at 100 takes 60", "at 5 takes 30")
   history = runs([plan])[0]
   expect history.moves.filter(audit.is_loan).map(move => move.left) == [33, 36]
+}
+
+// Aton and Uton can each be filled by a chain that ends with U2 and T1, but not both at once. They
+// begin together, and U2 sets off for Uton's just as Aton's takes its other engines.
+const racing_chains: Str = """
+  type pumper
+  type brush
+  type tanker
+  center West
+  center East
+  longest-move 20
+  longest-chain 4
+  station A in West
+  station N in West
+  station S in East
+  station T in East
+  station U in East
+  road N to A takes 8
+  road A to T takes 12
+  road T to S takes 7
+  road U to T takes 4
+  road S to N takes 15
+  engine N1 brush at N
+  engine A1 pumper at A
+  engine S1 pumper at S
+  engine U1 pumper at U
+  engine T1 brush at T
+  engine U2 tanker at U
+  engine S2 pumper at S
+  district Ston needs 2 pumper,brush at S
+  district Nton needs 1 brush at N
+  district Uton wants 1 pumper at U rank 2
+  district ST needs 3 pumper,brush,tanker at S,T
+  district Aton needs 1 pumper at A
+  fire F needs 2 pumper at 5 past A from 208 to 2000
+  """
+
+test "two chains that spoil each other don't begin together again and again" {
+  plan = plan_file.parse(racing_chains)
+  for history in runs([racing_chains]) { lull.check_lull(plan, history, 500, 2000) }
 }
