@@ -70,6 +70,10 @@
   for a spare engine would fill it.
 - Where two chains need the same district to do without an engine, the higher one goes ahead, and
   within a rank the older one.
+- A gap pauses once one engine has twice been sent as a relief for it, and has gone home twice, with
+  the gap still open. Until 30 to 60 minutes after that engine is home, the gap only takes an engine
+  that needs no relief. Its second pause is twice as long, its third three times, and so on, until
+  it's covered. That lets a rival chain finish, if the two have been spoiling each other.
 - A center can send an engine out again in the minute that it confirms it. But a borrowed crew that
   can then be spared goes home before that engine is lent.
 - A deadlock is seen a minute after it forms, at the soonest. The report marks the forced returns,

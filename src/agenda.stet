@@ -196,10 +196,20 @@ fn Agenda.ask_for_fire(edit self, situation: Situation, fire: Fire) {
   }
 }
 
+// A gap that's pausing between chains still takes an engine that needs no relief.
+fn Agenda.moves_for(self, situation: Situation, gap: District) -> Int {
+  claim result <= @longest_chain
+
+  if situation.news.setbacks.is_paused(gap.index, situation.now) {
+    min(1, @longest_chain)
+  } else {
+    @longest_chain
+  }
+}
+
 // The oldest requests come first. A newer one that would serve the same district may need an engine
 // from the older one's chain, and if it could displace it, the two would take turns for ever.
 fn Agenda.renew_for_gaps(edit self, situation: Situation, rank: Rank) {
-  moves = @longest_chain
   for request in situation.news.own_requests() {
     :cover(cover) = request.job else continue
     district = situation.plan.districts[cover.district]
@@ -207,19 +217,21 @@ fn Agenda.renew_for_gaps(edit self, situation: Situation, rank: Rank) {
 
     begun: Rank? = if situation.was_holding(request) { rank } else { none }
     if not @is_short(situation, district, begun) { continue }
-    choice = Search.for_gap(situation, self, district, rank).renew(request) else continue
+    moves = @moves_for(situation, district)
+    choice = Search.for_gap(situation, self, district, rank, moves).renew(request) else continue
     @ask(situation, choice, Cover { ..cover, moves })
   }
 }
 
 fn Agenda.ask_for_cover(edit self, situation: Situation, district: District, rank: Rank) {
-  moves = @longest_chain
+  moves = @moves_for(situation, district)
   while @is_short(situation, district) {
-    choice = Search.for_gap(situation, self, district, rank).best() else return
+    choice = Search.for_gap(situation, self, district, rank, moves).best() else return
     cover = Cover {
       station: choice.shift.to,
       district: district.index,
       relieves: none,
+      gap: district.index,
       rank,
       moves,
     }
@@ -332,6 +344,7 @@ fn Agenda.consider_loan(edit self, situation: Situation, request: Request) {
     station: relief.shift.to,
     district,
     relieves: stay.engine,
+    gap: cover.gap,
     rank: cover.rank,
     moves,
   })

@@ -96,6 +96,9 @@ pub fn Center.decide(edit self, now: Int) {
 
   // Without ranks, no crew is ever lent on.
   if @ranks.size > 1 { @news.list_lendable(@roster.standing.values(), now) }
+  @news.setbacks.retain(
+    gap => @plan.districts[gap].center == @index and not @roster.is_covered(@plan.districts[gap])
+  )
   if not @unwinding.is_empty() { @unwinding = @still_unwinding(now) }
   @agenda = Agenda.new(@situation(now), @ranks)
 }

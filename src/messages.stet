@@ -12,7 +12,8 @@ pub data Cover {
   station: Station,
   district: Size,
   relieves: Engine?,
-  rank: Rank,  // that of the gap at the head of the chain
+  gap: Size,   // the district at the head of the chain
+  rank: Rank,  // that district's
   moves: Int,  // the most moves that this may take, counting those of any reliefs behind it
 }
 

@@ -2,6 +2,7 @@
 import ./messages { Bulletin, Inbound, Offer, Promise, Request }
 import ./plan { Engine, Rank, Station, required_rank }
 import ./roster { Stay }
+import ./setbacks { Setbacks }
 
 // A center that has been silent for more minutes than this is out of touch. Its offers and requests
 // lapse, so that others are tried.
@@ -18,6 +19,7 @@ pub type News {
   pub readonly inbound: Map<Engine, Inbound> = Map(),
   // the crews that could be lent on, by their homes, since those decide where they can go
   pub readonly lendable: Map<Station, List<Stay>> = Map(),
+  pub setbacks: Setbacks = Setbacks.new(),
 }
 
 pub fn News.new(center: Size, center_count: Size) -> News {
@@ -31,8 +33,11 @@ pub fn News.fire_started(edit self, fire: Size) { @fires[fire] = Set() }
 pub fn News.fire_ended(edit self, ended: Size) { @fires.retain((fire, _) => fire != ended) }
 
 pub fn News.hear(edit self, bulletin: Frozen<Bulletin>, now: Int) {
-  if @latest[bulletin.center] is some(heard) and heard.bulletin.sent >= bulletin.sent { return }
+  last_sent = @latest[bulletin.center]?.bulletin.sent else Int.min_value()
+  if last_sent >= bulletin.sent { return }
   for promise in bulletin.promises {
+    if promise.left <= last_sent { continue }  // it was in that one too
+    @setbacks.note(promise)
     engine = promise.stay.engine
     if promise.job is :fire(fire) and edit @fires.get(fire) is some(engines) { engines.add(engine) }
     @note_promise(promise)

@@ -32,6 +32,7 @@ pub fn Search.for_gap(
   agenda: Agenda,
   district: District,
   rank: Rank,
+  most_moves: Int,
 ) -> Search {
   Search {
     situation,
@@ -40,7 +41,7 @@ pub fn Search.for_gap(
     held: none,
     rank,
     ahead: Ahead { demands: [Demand { district: district.index, gain: 1, has_borrowed: false }] },
-    most_moves: agenda.longest_chain,
+    most_moves,
     depth: sure_moves - 1,
   }
 }
