@@ -289,15 +289,13 @@ fn Agenda.demands(
   if demands.all(demand => demand.gain <= 0) { return demands }
 
   // An engine that needs a relief can't also count on an arrival that would make a borrowed crew
-  // spare. That crew would go home before the relief had come, and the relief before the next one.
+  // spare, unless the relief comes to that district too. Whichever came first would be sent home.
   for edit demand in demands {
     district = situation.plan.districts[demand.district]
-    if demand.gain <= 0
-        and demand.has_borrowed
-        and situation.roster.relies_on(stay, district)
-        and @outlook.has_spare_crew(situation.roster, district) {
-      demand.gain = 1
-    }
+    demand.needs_next = demand.gain <= 0
+      and demand.has_borrowed
+      and situation.roster.relies_on(stay, district)
+      and @outlook.has_spare_crew(situation.roster, district)
   }
 
   demands

@@ -16,7 +16,13 @@ pub fn Shift.adds_to(self, district: District) -> Bool {
 
 // A district must gain this many engines before a link can move. If that's negative, it can afford
 // to lose some.
-pub data Demand { district: Size, gain: Int, has_borrowed: Bool, next: Arrival = :just_in_time }
+pub data Demand {
+  district: Size,
+  gain: Int,
+  has_borrowed: Bool,
+  next: Arrival = :just_in_time,
+  needs_next: Bool = false,  // whether the next link must come to it, even if it needn't gain
+}
 
 // When the next link would arrive, for the one that makes a demand.
 pub type Arrival =
@@ -42,12 +48,13 @@ fn Demand.before(self, shift: Shift, district: District) -> Demand {
   }
 
   gain = @gain - @gains_from(shift, district)
-  Demand { ..self, gain: if leaves { gain + 1 } else { gain }, next }
+  Demand { ..self, gain: if leaves { gain + 1 } else { gain }, next, needs_next: false }
 }
 
 // A district with a borrowed crew can't keep an engine in hand while this shift is made elsewhere,
 // since that crew would be sent home.
 fn Demand.allows(self, shift: Shift, district: District) -> Bool {
+  if @needs_next and not shift.enters(district) { return false }
   not @has_borrowed or @gain <= @gains_from(shift, district)
 }
 

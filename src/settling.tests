@@ -315,3 +315,14 @@ test "two chains that spoil each other don't begin together again and again" {
   plan = plan_file.parse(racing_chains)
   for history in runs([racing_chains]) { lull.check_lull(plan, history, 500, 2000) }
 }
+
+// The chain is U3, T1, N1 and S2. While U3 is on the road, it looks like a crew that ST could
+// spare.
+test "a chain can count on its own first link's arrival" {
+  plan = racing_chains
+    .replace("engine U1 pumper", "engine U3 tanker")
+    .replace("district Uton wants 1 pumper at U rank 2", "")
+    .replace("Ston needs 2", "Ston needs 1")
+    .replace("ST needs 3", "ST needs 2")
+  expect runs([plan])[0].moves.count(audit.is_loan) == 4
+}
