@@ -79,8 +79,11 @@ pub fn Center.receive(edit self, message: Message, now: Int) {
     :arrived(stay) => if @roster.confirm(stay) {
       _ = @promises.swap_remove(stay.engine)
       @last_arrival = now
+      @news.note_arrival(stay)
     }
-    :on_the_way(inbound) => @news.note_inbound(inbound)
+    :on_the_way(inbound) => if not @roster.has_confirmed(inbound.stay.engine, inbound.stay.trip) {
+      @news.note_inbound(inbound)
+    }
     :fire_started(fire) => @news.fire_started(fire)
     :fire_ended(fire) => @news.fire_ended(fire)
   }
@@ -362,6 +365,10 @@ fn Center.away_from(self, districts: [District]) -> List<Engine> {
 
 // By the time that we publish, any borrowed crew that could be spared has gone.
 fn Center.borrowed_crews(self, now: Int) -> Map<Engine, Borrowed> {
+  if not @has_roster_changed(now) and @news.current(@index, now) is some(last) {
+    return last.borrowed
+  }
+
   var crews = Map<Engine, Borrowed>()
   borrowed = @roster.standing.filter_map((_, stay) => if stay.is_at_home() { none } else { stay })
   for stay in borrowed {
@@ -399,10 +406,12 @@ fn Center.minutes_to(self, stay: Stay, job: Job) -> Int {
   }
 }
 
+fn Center.has_roster_changed(self, now: Int) -> Bool { max(@last_arrival, @last_departure) >= now }
+
 // An idle center's offers depend only on its roster, which hasn't changed, and on the offers that
 // it has heard.
 fn Center.is_idle(self, now: Int) -> Bool {
-  max(@last_arrival, @last_departure) < now
+  not @has_roster_changed(now)
     and @agenda.requests.is_empty()
     and @agenda.accepted.is_empty()
     and @news.own_requests().is_empty()

@@ -99,6 +99,10 @@ pub fn News.note_inbound(edit self, inbound: Inbound) {
   @inbound[inbound.stay.engine] = inbound
 }
 
+pub fn News.note_arrival(edit self, stay: Stay) {
+  if @inbound.get(stay.engine)?.stay.trip == stay.trip { _ = @inbound.swap_remove(stay.engine) }
+}
+
 // The center's latest bulletin, unless it's out of touch.
 pub fn News.current(self, center: Size, now: Int) -> read Bulletin? {
   heard = try @latest[center]
