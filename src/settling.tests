@@ -158,9 +158,43 @@ test "a deadlock that only one of its centers can see is ended once" {
   expect runs([one_link_down]).all(history => history.moves.all(move => move.left < 200))
 }
 
+// A2 and B1 swap places as their centers lose touch. C1 waits for them, and X1 for C1, so sending
+// X1 home frees nobody.
+const cut_off_swap: Str = """
+  type pumper
+  type brush
+  center West
+  center Mid
+  center East
+  longest-move 10
+  station A in West
+  station Z in West
+  station B in Mid
+  station C in East
+  station X in East
+  road A to B takes 10
+  road Z to C takes 10
+  road C to X takes 10
+  engine A1 brush at A
+  engine A2 brush at A
+  engine B1 pumper at B
+  engine C1 brush at C
+  engine X1 pumper at X
+  district Aton needs 2 pumper,brush at A
+  district Wide needs 2 brush at A,Z
+  district Bton wants 1 pumper,brush at B rank 1
+  district Cton wants 1 pumper,brush at C rank 1
+  fire F needs 1 brush at 5 past A from 10 to 60
+  outage West Mid from 67 to 900
+  """
+
+test "centers that are cut off from each other end their deadlock, once a third has begun to" {
+  expect runs([cut_off_swap])[0].gaps[3].periods.last() == Period { start: 78, end: 91 }
+}
+
 test "crews come to rest, and get home, in plans that are like those with deadlocks" {
   set_time_limit(120s)
-  check_neighbors(each(two_centers, two_swaps, one_link_down))
+  check_neighbors(each(two_centers, two_swaps, one_link_down, cut_off_swap))
 }
 
 // B1 would need two reliefs, a brush and a tanker, and whichever came first would be sent home.
