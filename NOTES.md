@@ -1,12 +1,7 @@
 # Notes
 
 ## Open questions about the spec
-- **May a service call a crew home from a district that relies on it?** The ticket calls a crew on
-  loan home for its service, but rule 6 says that no such return leaves a district uncovered, and
-  the ticket doesn't lift that rule. So the rule wins, and the crew only leaves once it can be
-  spared, or is deadlocked. Spare crews go home anyway, so a service seldom shortens a loan, and it
-  can be as late as the fire is long. To have it sooner, either rule 6 needs an exception, or the
-  district has to borrow another crew first.
+None.
 
 ## Rules that must always hold
 1. An engine is promised to only one station or incident at a time.
@@ -71,9 +66,9 @@
 - Where two chains need the same district to do without an engine, the higher one goes ahead, and
   within a rank the older one.
 - A gap pauses once one engine has twice been sent as a relief for it, and has gone home twice, with
-  the gap still open. Until 30 to 60 minutes after that engine is home, the gap only takes an engine
-  that needs no relief. Its second pause is twice as long, its third three times, and so on, until
-  it's covered. That lets a rival chain finish, if the two have been spoiling each other.
+  the gap still open. It drops its chains, and until 30 to 60 minutes after that engine is home, it
+  only takes an engine that needs no relief. Its second pause is twice as long, its third three
+  times, and so on, until it's covered. That lets a rival chain finish.
 - A center can send an engine out again in the minute that it confirms it. But a borrowed crew that
   can then be spared goes home before that engine is lent.
 - A deadlock is seen a minute after it forms, at the soonest. The report marks the forced returns,
@@ -94,6 +89,8 @@
 - In each minute, a center first begins the services that are due, the longest due first and on a
   tie in the plan's order. It then sends home the crews that are due and can still be spared, even
   if a fire is waiting for them. Their rows read as ordinary returns.
+- A crew that's due stays on loan until it can be spared or is deadlocked, and no other is borrowed
+  to free it. So its service can be as late as the fire is long.
 - A crew that's due but can't be spared is used like any other borrowed crew. It answers fires,
   since that's what it's kept for, and it may be lent on.
 - A crew knows when its own services are due, so calling it home takes no message between centers.

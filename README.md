@@ -33,10 +33,12 @@ one station, and later go home in the opposite order. Every time is a minute of 
 With no file, it reads standard input. It exits with 0 if every crew got home, 1 if some weren't
 confirmed home a week after the last fire, service and outage, 2 for a bad plan or option, and 3 if
 the report couldn't be written. Three days of a state with 36 centers and 1,200 engines take a few
-seconds, or about three times as long if its districts overlap throughout. With that and a
+seconds, or about twice as long if its districts overlap throughout. With that and a
 `longest-move` that is 45 minutes or more, a run can take over a minute. Each rank that a plan uses
-adds to the time, and with all three it's about three times as long again. Every minute up to the
-end of the last service is simulated, so one that's booked months ahead makes a state's run long.
+adds to the time, and with all three it's about three times as long again. Three days of a city
+with 64 stations close together take under a second with one fire, and a few seconds with a new one
+every hour. Every minute up to the end of the last service is simulated, so one that's booked months
+ahead makes a state's run long.
 
 ## Writing a plan
 Each line is one statement, and `#` begins a comment. A name is one word, and is declared before
@@ -65,7 +67,8 @@ requests and promises, so the next bulletin makes up for a lost one.
 1. A fire's center requests the nearest engines. Its waiting fires choose in the order that they
    began, and those that began together in the plan's order, but a request that already stands is
    kept. Each fire takes the nearest engine that will do, even the only one of a type that the next
-   needs. A center with a gap requests the engine that could fill it soonest.
+   needs, but never one that it has turned back. A center with a gap requests the engine that could
+   fill it soonest.
 2. A center that can spare the engine promises it, and it leaves at once. If it can't, it holds the
    engine and requests a relief for it in the same way. That makes a chain. The relief may go to any
    station where it adds to the cover of every district that's holding that engine back.
@@ -76,9 +79,9 @@ requests and promises, so the next bulletin makes up for a lost one.
    district relies on it. That unwinds the chain.
 5. Borrowed crews are deadlocked when none of them can be spared, and every required or ranked
    district that relies on one of them has all of its own engines standing at home, apart from those
-   crews. They go home once the centers can tell, though that leaves gaps. A crew that's still
-   covering for an engine at a fire or in for a service, directly or along a chain, isn't
-   deadlocked.
+   crews. They go home once the centers can tell, though that leaves gaps. Those districts wait for
+   their own engines, and don't borrow again. A crew that's still covering for an engine at a fire
+   or in for a service, directly or along a chain, isn't deadlocked.
 
 **Ranks.** Required districts rank highest, then come 1, 2 and 3, and last those with no rank. Every
 move of a chain has the rank of the gap at its head.
@@ -109,12 +112,14 @@ ahead need, so centers pass over a chain that can't be finished, as in examples/
 nothing else is changing and messages get through, a gap is filled if a chain of **up to four
 moves** could fill it, within the plan's limits and with one relief at most for each engine. Longer
 chains are used too, but where districts overlap, one of those may be missed, or be begun again and
-again. NOTES.md says what counts as a relief.
+again, though less and less often. NOTES.md says what counts as a relief. Two chains that begin
+together can spoil each other. Once a relief has made two wasted trips, its gap pauses for a while
+so that the other chain can finish, and meanwhile only takes an engine that needs no relief.
 
 src/center.stet has one center's rules, with its roster in src/roster.stet and its requests in
-src/agenda.stet. src/search.stet chooses chains, src/deadlock.stet finds deadlocks, and
-src/bookings.stet says which service is due. src/simulation.stet runs the centers over
-src/network.stet. NOTES.md has the finer rules.
+src/agenda.stet. src/search.stet chooses chains, src/setbacks.stet pauses them, src/deadlock.stet
+finds deadlocks, and src/bookings.stet says which service is due. src/simulation.stet runs the
+centers over src/network.stet. NOTES.md has the finer rules.
 
 ## What's proved, and what's tested
 These are proved for any plan, however messages are lost, repeated or reordered:
@@ -126,6 +131,7 @@ These are proved for any plan, however messages are lost, repeated or reordered:
   move. No ordinary return takes one from a required or ranked district. That includes a crew's
   return for a service. Going to a fire may, and so may a service itself, or a return that ends a
   deadlock.
+- No engine is sent again to a fire that has turned it back.
 - A relief is asked for at the rank of the request that it serves. That a chain's first request has
   the rank of its gap is only tested.
 - No center counts or promises an engine while it's being serviced.
@@ -154,23 +160,32 @@ The proofs rely on each report of an arrival having been true when it was sent, 
 every delivery. They don't cover reading the plan, or printing the report and adding up its
 districts. Nor do they show that the centers get anything done, or that a run can't crash.
 
-**That every crew gets home, that every service is done and that nobody drives to and fro aren't
-proved, and aren't always true.** REVIEWS.md has plans with ranks or outages that break them.
+**That every crew gets home, that every service is done, that nobody drives to and fro and that gaps
+are filled aren't proved.** No plan is known in which a crew stays away, a service is left undone or
+anyone keeps driving to and fro. Two kinds of plan are known to leave a gap that a chain could fill:
+- Where chains spoil each other, a relief can make a few wasted trips before its gap pauses. The gap
+  then waits out the pause.
+- A district with a borrowed crew only lets an engine go for a relief that comes to it directly. So
+  a gap can stay open for a whole fire, if its only chain would need a later link to do that.
 
 The rest is only tested:
 - **Runs of random plans,** with and without ranks and services, over bad links are audited by
   separate code. It replays the moves, and checks their driving times, each crew's distance from
   home, each chain's length, that each loan meets a gap or frees an engine, which engines each fire
-  keeps, that no fire passes over a nearer engine of its own center's, which messages an outage
-  cuts, that a crew that's forced home was deadlocked, that every service is done once and in the
-  first minute that it can be, and that every crew gets home. With one center, it checks that older
-  fires are served first. It recounts each uncovered minute, and compares the printed report with
-  what it found, row by row.
+  keeps, that none goes to one fire twice, that no fire passes over a nearer engine of its own
+  center's, which messages an outage cuts, that a crew that's forced home was deadlocked, that every
+  service is done once and in the first minute that it can be, and that every crew gets home. With
+  one center, it checks that older fires are served first. It recounts each uncovered minute, and
+  compares the printed report with what it found, row by row.
 - **Other random plans** check that the centers get things done. While fires burn on, nobody drives
   to and fro, and no gap is left that a chain could fill, within the limit above. While no
   message is lost, no fire gets too many engines. Over perfect links, deadlocked crews leave in
   the next minute, and the same fires get the same moves whenever they begin. Nothing is borrowed
   for short services.
+- **Small changes to plans that once failed to settle** check that every crew gets home, that
+  nobody moves while nothing changes, and that no gap is left that a chain could fill.
+- **Cities and states** are run through the built program. A center reuses its last offers while
+  nothing changes, and random plans check that this changes no move.
 - **Worked examples** cover reading the plan, which engine a center chooses, who gets one that
   several want, who gives way to a higher rank, when a request stands or lapses, when a crew is
   called home, and when a run ends.

@@ -1,4 +1,6 @@
 # Reviews
+Bugs 1 to 7 below have since been fixed. Their plans are in src/settling.tests,
+src/whole_reports.tests and test/city.sh.
 
 ## 2027-01-09, second review, of baa155d
 Four more bugs, numbered on from the three below, which are still open. None needs an outage or a
