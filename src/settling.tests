@@ -192,9 +192,37 @@ test "centers that are cut off from each other end their deadlock, once a third 
   expect runs([cut_off_swap])[0].gaps[3].periods.last() == Period { start: 78, end: 91 }
 }
 
+// A2 and B1 swap places. If West misses the bulletin that shows it, only A2 is forced home, and
+// Cton would like whichever engine that leaves Aton with to spare.
+const lopsided_swap: Str = """
+  type pumper
+  type brush
+  center West
+  center East
+  longest-move 10
+  station A in West
+  station B in East
+  station C in West
+  road A to B takes 10
+  road A to C takes 10
+  engine A1 pumper at A
+  engine A2 pumper at A
+  engine B1 pumper at B
+  engine C1 brush at C
+  district Aton needs 2 pumper at A
+  district Bton wants 1 pumper at B rank 1
+  district Cton wants 1 pumper,brush at C rank 2
+  fire F needs 1 pumper at 5 past A from 10 to 60
+  fire G needs 1 brush at 5 past C from 10 to 2000
+  """
+
+test "a crew's forced return frees the one that covered for it, and no engine for a new loan" {
+  expect runs([lopsided_swap]).all(history => history.moves.count(deadlock_audit.is_forced) <= 2)
+}
+
 test "crews come to rest, and get home, in plans that are like those with deadlocks" {
   set_time_limit(120s)
-  check_neighbors(each(two_centers, two_swaps, one_link_down, cut_off_swap))
+  check_neighbors(each(two_centers, two_swaps, one_link_down, cut_off_swap, lopsided_swap))
 }
 
 // B1 would need two reliefs, a brush and a tanker, and whichever came first would be sent home.
