@@ -84,6 +84,8 @@ None.
 - A district that a forced return leaves short doesn't borrow, but waits for its own engines. It
   stops waiting if one of them is at a fire or in for a service, or is covering for one that is,
   directly or along a chain, or was last sent to a center that's out of touch.
+- A district with a borrowed crew lends no engine on the strength of one that's being forced home to
+  it. The borrowed crew goes home instead.
 - A center doesn't borrow for a gap that an engine already on its way will fill within
   `longest-move` minutes, or that a crew is being lent on to fill, however long its drive.
 - In each minute, a center first begins the services that are due, the longest due first and on a

@@ -278,10 +278,14 @@ fn Agenda.demands(
         and (brings(request, district)
           or (request.is_for_rank(rank) and not request.ahead.is_older_than(ahead)))
     )
+
+    // A crew that's forced home frees the one that covered for it. If it freed another engine for a
+    // loan, the deadlock could form again around that one.
+    forced = if staying.borrowed > 0 { situation.forced_returns_to(district) } else { 0 }
     demands.push(Demand {
       district: district.index,
       // A district that's short already asks for the rest itself.
-      gain: min(1, district.need.count + 1 - staying.engines - held),
+      gain: min(1, district.need.count + 1 + forced - staying.engines - held),
       has_borrowed: staying.borrowed > 0,
     })
   }

@@ -1,12 +1,12 @@
 // Where an engine really is, which a center only learns when the crew reports.
-import ./messages { Inbound, Promise }
+import ./messages { Errand, Inbound, Promise }
 import ./plan { Engine, Fire, Station }
 import ./roster { Stay }
 import ./travel { TravelTimes }
 
 pub type Activity =
   | parked
-  | to_station(station: Station, due: Int, is_cover: Bool)
+  | to_station(station: Station, due: Int, errand: Errand)
   | to_fire(fire: Size, due: Int)
   | at_fire(fire: Size)
   | in_service(until: Int)
@@ -61,11 +61,11 @@ pub fn Crew.inbound(self) -> Inbound? {
   }
 
   match @activity {
-    :to_station(station, due, is_cover) => Inbound { stay: Stay { ..next, station }, due, is_cover }
+    :to_station(station, due, errand) => Inbound { stay: Stay { ..next, station }, due, errand }
     :in_service(due) => Inbound {
       stay: Stay { ..next, services: @services + 1 },
       due,
-      is_cover: false,
+      errand: :other,
     }
     :parked | :to_fire(_, _) | :at_fire(_) => none
   }
@@ -76,8 +76,8 @@ pub fn Crew.set_off(edit self, promise: Promise) {
 
   @activity = match promise.job {
     :fire(fire) => :to_fire(fire, promise.due)
-    :cover(cover) => :to_station(cover.station, promise.due, is_cover: true)
-    :go_home | :stand_down => :to_station(@engine.home, promise.due, is_cover: false)
+    :cover(cover) => :to_station(cover.station, promise.due, :cover)
+    :go_home | :stand_down => :to_station(@engine.home, promise.due, promise.job.errand())
     :service(_) => :in_service(promise.due)
   }
 }
@@ -163,5 +163,5 @@ pub fn Crew.advance(
 
 fn Crew.leave_fire(edit self, fire: Fire, times: TravelTimes, now: Int) {
   base = @base()
-  @activity = :to_station(base, now + times.to_fire(fire)[base], is_cover: false)
+  @activity = :to_station(base, now + times.to_fire(fire)[base], :other)
 }

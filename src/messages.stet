@@ -72,11 +72,22 @@ pub fn Promise.inbound(self) -> Inbound? {
     services: if @job is :service(_) { @stay.services + 1 } else { @stay.services },
   }
 
-  Inbound { stay, due: @due, is_cover: @job is :cover(_) }
+  Inbound { stay, due: @due, errand: @job.errand() }
+}
+
+// Why an engine is coming to a station.
+pub type Errand = cover | forced_return | other
+
+pub fn Job.errand(self) -> Errand {
+  match self {
+    :cover(_) => :cover
+    :stand_down => :forced_return
+    :fire(_) | :go_home | :service(_) => :other
+  }
 }
 
 // A stay that will begin when an engine on the road arrives, or its service ends.
-pub data Inbound { stay: Stay, due: Int, is_cover: Bool }
+pub data Inbound { stay: Stay, due: Int, errand: Errand }
 
 // A borrowed crew that can't be spared. The districts that rely on it have lacked just
 // these of their own engines since this minute.

@@ -2,7 +2,7 @@
 import ./chains { Demand, Shift }
 import ./messages { Chain, Inbound, Offer, Request, Sightings }
 import ./news { News }
-import ./plan { Plan, Rank }
+import ./plan { District, Plan, Rank }
 import ./roster { Roster, Stay }
 import ./travel { TravelTimes }
 
@@ -19,8 +19,15 @@ pub data Situation {
 // that were asked for, however far they've been lent on.
 pub fn Situation.due_soon(self) -> List<Inbound> {
   @news.inbound.values().filter(
-    inbound => (inbound.is_cover or inbound.due - @now <= @plan.longest_move)
+    inbound => (inbound.errand is :cover or inbound.due - @now <= @plan.longest_move)
       and not @roster.has_confirmed(inbound.stay.engine, inbound.stay.trip)
+  )
+}
+
+pub fn Situation.forced_returns_to(self, district: District) -> Int {
+  @due_soon().count(
+    inbound => inbound.errand is :forced_return
+      and district.is_served_by(inbound.stay.engine, inbound.stay.station)
   )
 }
 
