@@ -325,7 +325,7 @@ test "a chain isn't begun again and again, when a lower gap wants the same engin
 
 test "crews come to rest, and gaps are filled, in plans that are like those with wasted reliefs" {
   set_time_limit(120s)
-  check_neighbors(each(two_reliefs, rival_chains, racing_chains))
+  check_neighbors(each(two_reliefs, rival_chains, racing_chains, shared_district))
 }
 
 // Once B2 is back, at minute 36, only Water relies on B1.
@@ -387,4 +387,37 @@ test "a chain can count on its own first link's arrival" {
     .replace("Ston needs 2", "Ston needs 1")
     .replace("ST needs 3", "ST needs 2")
   expect runs([plan])[0].moves.count(audit.is_loan) == 4
+}
+
+// C1 leaves Cton to relieve B1, and Cton would like D1. Towers can only do without both B1 and D1
+// with E1, but E1 would be spare until B1 had gone.
+const shared_district: Str = """
+  type pumper
+  type brush
+  center Valley
+  longest-move 20
+  longest-chain 2
+  station A in Valley
+  station B in Valley
+  station C in Valley
+  station D in Valley
+  station E in Valley
+  road A to B takes 15
+  road B to C takes 20
+  road C to D takes 15
+  road D to E takes 10
+  engine A1 pumper at A
+  engine B1 pumper at B
+  engine C1 brush at C
+  engine D1 pumper at D
+  engine E1 pumper at E
+  district Aton needs 1 pumper at A
+  district Bton needs 1 pumper,brush at B
+  district Cton wants 1 pumper,brush at C rank 1
+  district Towers needs 1 pumper at B,D
+  fire F needs 1 pumper at 5 past A from 10 to 2000
+  """
+
+test "an engine isn't lent from under another that's still waiting for its relief" {
+  expect runs([shared_district]).all(history => history.moves.count(audit.is_loan) == 4)
 }
