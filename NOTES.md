@@ -54,6 +54,8 @@ None.
 - An engine needs a relief if a district that ranks as high as the move would rely on it, once the
   engines that its center has already agreed to send have gone. Those that are held for lower gaps
   count as staying. It doesn't leave before that relief has been promised.
+- Nor is it lent at all, if it only needs a relief because of another engine that's still held for a
+  higher gap. It waits until that one has gone.
 - One relief serves every such district whenever that relief can be had. Otherwise it may add to
   just some, if a link behind it makes up for the held engine in the rest. A district with a
   borrowed crew isn't left to a link behind, since that crew could be sent home too soon.

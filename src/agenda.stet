@@ -332,7 +332,8 @@ fn Agenda.consider_loan(edit self, situation: Situation, request: Request) {
   if needs_relief {
     choice = found else return
     if choice.asked is none
-        and situation.is_too_early(choice.shift, choice.minutes, stay, demands) {
+        and (situation.is_too_early(choice.shift, choice.minutes, stay, demands)
+          or @would_strand(situation, stay, cover.rank, demands)) {
       return
     }
   }
@@ -349,6 +350,28 @@ fn Agenda.consider_loan(edit self, situation: Situation, request: Request) {
     gap: cover.gap,
     rank: cover.rank,
     moves,
+  })
+}
+
+// Whether a district only needs this engine's relief once another has gone to a higher gap, and
+// that one is still waiting for its own. Whichever relief came first would be spare. The higher
+// chain may be what made the lower gap, so it would be spoiled each time that it was begun.
+fn Agenda.would_strand(
+  self,
+  situation: Situation,
+  stay: Stay,
+  rank: Rank,
+  demands: [Demand],
+) -> Bool {
+  dependents(demands).any(index => {
+    district = situation.plan.districts[index]
+    not situation.roster.relies_on(stay, district)
+      and @accepted.any(
+        held => held.job is :cover(cover)
+          and cover.rank < rank
+          and district.is_served_by(held.stay.engine, held.stay.station)
+          and not situation.roster.can_spare_for(held.stay, cover.rank)
+      )
   })
 }
 
