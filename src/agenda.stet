@@ -102,7 +102,7 @@ pub fn Agenda.awaits_relief(self, engine: Engine) -> Bool {
 // A chain that has begun isn't dropped because a higher gap's engine would come here too. That
 // engine may depend on this chain's reliefs, and then the two would take turns for ever.
 fn Agenda.is_short(self, situation: Situation, district: District, begun: Rank? = none) -> Bool {
-  if situation.unwinding.has(district.index) { return false }
+  if situation.unwinding.has(district.index) { return false }  // its own engines are coming
   asked_for = @requests.count(
     request => holds(request, district)
       or (brings(request, district) and (begun is not some(rank) or request.is_for_rank(rank)))
@@ -329,6 +329,7 @@ fn Agenda.consider_loan(edit self, situation: Situation, request: Request) {
     none
   }
 
+  // If a relief would be wasted now, the request is left for a later minute.
   if needs_relief {
     choice = found else return
     if choice.asked is none

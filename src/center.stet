@@ -99,6 +99,8 @@ pub fn Center.decide(edit self, now: Int) {
 
   // Without ranks, no crew is ever lent on.
   if @ranks.size > 1 { @news.list_lendable(@roster.standing.values(), now) }
+
+  // Setbacks are only kept for our own gaps, and only while they're open.
   @news.setbacks.retain(
     gap => @plan.districts[gap].center == @index and not @roster.is_covered(@plan.districts[gap])
   )
@@ -419,10 +421,11 @@ fn Center.is_idle(self, now: Int) -> Bool {
 }
 
 // Returns our offers, and the minute since which they've been the same. In a city they take a long
-// search, so it's only made again if something that it depends on has changed.
-fn Center.offers(self, now: Int, news: List<Int?>?) -> ([Offers; 4], Int) {
-  last = if news is none { none } else { @news.current(@index, now) }
-  if last is some(bulletin) and news == @offered_on {
+// search, so it's only made again if something that it depends on has changed. `heard` says which
+// offers we've heard, and is none unless we're idle.
+fn Center.offers(self, now: Int, heard: List<Int?>?) -> ([Offers; 4], Int) {
+  last = if heard is none { none } else { @news.current(@index, now) }
+  if last is some(bulletin) and heard == @offered_on {
     return (bulletin.offers, bulletin.offers_since)
   }
 
@@ -441,9 +444,9 @@ fn Center.offers(self, now: Int, news: List<Int?>?) -> ([Offers; 4], Int) {
 pub fn Center.publish(edit self, now: Int) -> Frozen<Bulletin> {
   claim result.promises == @promises.values()
 
-  news: List<Int?>? = if @is_idle(now) { @news.offers_since(now) } else { none }
-  (offers, offers_since) = @offers(now, news)
-  @offered_on = news
+  heard: List<Int?>? = if @is_idle(now) { @news.offers_since(now) } else { none }
+  (offers, offers_since) = @offers(now, heard)
+  @offered_on = heard
   bulletin = Frozen.of(Bulletin {
     center: @index,
     sent: now,

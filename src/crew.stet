@@ -73,6 +73,7 @@ pub fn Crew.inbound(self) -> Inbound? {
 
 pub fn Crew.set_off(edit self, promise: Promise) {
   proved require @stay() == promise.stay
+  claim @turned_back_by == old @turned_back_by
 
   @activity = match promise.job {
     :fire(fire) => :to_fire(fire, promise.due)

@@ -27,6 +27,10 @@ fn runs(lines: [Str]) -> List<History> {
   [audited_run(plan, perfect, 1)] + List.filled_by(20, seed => audited_run(plan, usual, seed + 1))
 }
 
+fn is_at_rest(history: History, start: Int, end: Int) -> Bool {
+  not history.moves.any(move => start <= move.left < end)
+}
+
 // Every crew gets home in the end. While nothing changes, nobody moves, and unless a link is down,
 // no gap is left that a chain could fill.
 fn check_neighbors(text: Str) {
@@ -252,10 +256,6 @@ const two_reliefs: Str = """
   fire F needs 1 pumper at 5 past A from 10 to 2000
   service B2 at 100 takes 60
   """
-
-fn is_at_rest(history: History, start: Int, end: Int) -> Bool {
-  not history.moves.any(move => start <= move.left < end)
-}
 
 test "no relief is sent for an engine that would need two" {
   fire_instead = two_reliefs.replace(

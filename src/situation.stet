@@ -11,7 +11,7 @@ pub data Situation {
   times: read TravelTimes,
   roster: read Roster,
   news: read News,
-  unwinding: read Map<Size, Sightings>,
+  unwinding: read Map<Size, Sightings>,  // the districts that are waiting out a deadlock's end
   now: Int,
 }
 
