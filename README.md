@@ -161,10 +161,13 @@ every delivery. They don't cover reading the plan, or printing the report and ad
 districts. Nor do they show that the centers get anything done, or that a run can't crash.
 
 **That every crew gets home, that every service is done, that nobody drives to and fro and that gaps
-are filled aren't proved.** No plan is known in which a crew stays away, a service is left undone or
-anyone keeps driving to and fro. Two kinds of plan are known to leave a gap that a chain could fill:
+are filled aren't proved.** No plan is known in which a crew stays away, a service is left undone,
+or crews drive to and fro for as long as a fire burns. These kinds are known to fall short:
 - Where chains spoil each other, a relief can make a few wasted trips before its gap pauses. The gap
-  then waits out the pause.
+  then waits out the pause, though a chain could fill it.
+- With several ranks and overlapping districts, over links that lose or delay messages, one center
+  can miss a deadlock that another ends. It can then form again, each time until both see it
+  together. In the worst plans found, crews went round three times, for about six hours.
 - A district with a borrowed crew only lets an engine go for a relief that comes to it directly. So
   a gap can stay open for a whole fire, if its only chain would need a later link to do that.
 
