@@ -423,7 +423,7 @@ fn Center.is_idle(self, now: Int) -> Bool {
 // Returns our offers, and the minute since which they've been the same. In a city they take a long
 // search, so it's only made again if something that it depends on has changed. `heard` says which
 // offers we've heard, and is none unless we're idle.
-fn Center.offers(self, now: Int, heard: List<Int?>?) -> ([Offers; 4], Int) {
+fn Center.offers(self, now: Int, heard: List<Int?>?) -> (Frozen<[Offers; 4]>, Int) {
   last = if heard is none { none } else { @news.current(@index, now) }
   if last is some(bulletin) and heard == @offered_on {
     return (bulletin.offers, bulletin.offers_since)
@@ -431,13 +431,11 @@ fn Center.offers(self, now: Int, heard: List<Int?>?) -> ([Offers; 4], Int) {
 
   var offers = [Offers(), Offers(), Offers(), Offers()]
   for rank in @ranks { offers[rank] = @agenda.offers(@situation(now), rank) }
-  since = if last is some(bulletin) and bulletin.offers == offers {
-    bulletin.offers_since
-  } else {
-    now
+  if last is some(bulletin) and bulletin.offers.value == offers {
+    return (bulletin.offers, bulletin.offers_since)
   }
 
-  (offers, since)
+  (Frozen.of(offers), now)
 }
 
 // Returns this minute's bulletin for the other centers.

@@ -28,7 +28,7 @@ fn finds_deadlock(words: [Word]) -> Bool {
     stay = Stay { engine: plan.engines[word.engine], station: plan.stations[center], trip: 1 }
     crew = Borrowed { stay, waits_for: [plan.engines[word.waits_for]], since }
     borrowed = Map.of_pairs([(stay.engine, crew)])
-    offers = [Offers(), Offers(), Offers(), Offers()]
+    offers = Frozen.of([Offers(), Offers(), Offers(), Offers()])
     bulletin = Bulletin {
       center,
       sent,

@@ -105,8 +105,8 @@ pub type Sightings = Map<Engine, Sighting>
 pub data Bulletin {
   center: Size,
   sent: Int,
-  offers: [Offers; 4],  // by rank, for each that the plan uses
-  offers_since: Int,    // each bulletin from this minute on has had the same ones
+  offers: Frozen<[Offers; 4]>,  // by rank, for each that the plan uses
+  offers_since: Int,            // each bulletin from this minute on has had the same ones
   borrowed: Map<Engine, Borrowed>,
   passed_on: Sightings,  // the crews that are left of a deadlock that we've begun to end
   requests: List<Request>,

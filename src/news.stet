@@ -58,11 +58,13 @@ pub fn News.note_own_promise(edit self, promise: Promise) {
   edit heard = @latest[@center] else return
   heard.bulletin.edit_value(bulletin => {
     bulletin.promises.push(promise)
-    for edit offers in bulletin.offers {
-      if edit offers.get(promise.stay.station) is some(here) {
-        here.retain(offer => offer.stay != promise.stay)
+    bulletin.offers.edit_value(by_rank => {
+      for edit offers in by_rank {
+        if edit offers.get(promise.stay.station) is some(here) {
+          here.retain(offer => offer.stay != promise.stay)
+        }
       }
-    }
+    })
   })
 }
 
@@ -70,7 +72,9 @@ pub fn News.note_own_promise(edit self, promise: Promise) {
 pub fn News.add_own_offer(edit self, offer: Offer, rank: Rank) {
   edit heard = @latest[@center] else return
   heard.bulletin.edit_value(
-    bulletin => bulletin.offers[rank].get_or_insert(offer.stay.station, []).push(offer)
+    bulletin => bulletin.offers.edit_value(
+      by_rank => by_rank[rank].get_or_insert(offer.stay.station, []).push(offer)
+    )
   )
 }
 
@@ -117,7 +121,7 @@ pub fn News.offers_since(self, now: Int) -> List<Int?> {
 
 pub fn News.offers_at(self, station: Station, rank: Rank, now: Int) -> [Offer] {
   bulletin = @current(station.center, now) else return []
-  bulletin.offers[rank].get(station) else []
+  bulletin.offers.value[rank].get(station) else []
 }
 
 // The last trip that any center in touch is known to have sent this engine on.
