@@ -106,8 +106,12 @@ test "a service is done, though its crew was in that deadlock" {
 
 // The crews of A and B end up in each other's stations, and so do two of C's and D's. Wide relies
 // on all of them while any is on the road.
+//
+// Here and in the next three plans, a swap needs a borrowed crew that can't be spared just as the
+// engine beside it is lent. So a district such as Yard relies on that crew during a service.
 const two_swaps: Str = """
   type pumper
+  type brush
   center Valley
   station A in Valley
   station B in Valley
@@ -116,18 +120,26 @@ const two_swaps: Str = """
   road A to B takes 10
   road B to C takes 40
   road C to D takes 10
-  engine A1 pumper at A
+  engine A1 brush at A
   engine B1 pumper at B
-  engine C1 pumper at C
+  engine C1 brush at C
   engine C2 pumper at C
   engine D1 pumper at D
   engine D2 pumper at D
-  district Aton wants 1 pumper at A rank 1
-  district Bton needs 1 pumper at B
-  district Cton wants 2 pumper at C rank 1
-  district Dton needs 2 pumper at D
-  district Wide needs 4 pumper at B,C,D
+  district Aton wants 1 pumper,brush at A rank 1
+  district Bton needs 1 pumper,brush at B
+  district Cton wants 2 pumper,brush at C rank 1
+  district Dton needs 2 pumper,brush at D
+  district Wide needs 4 pumper,brush at B,C,D
   fire F needs 1 pumper at 5 past D from 10 to 70
+  station X in Valley
+  engine X1 brush at X
+  district Scrub needs 1 brush at B,X
+  service X1 at 28 takes 12
+  station Y in Valley
+  engine Y1 brush at Y
+  district Yard needs 1 brush at D,Y
+  service Y1 at 40 takes 44
   """
 
 test "with ranks, every crew gets home from two deadlocks that share a district" {
@@ -138,6 +150,7 @@ test "with ranks, every crew gets home from two deadlocks that share a district"
 // others.
 const one_link_down: Str = """
   type pumper
+  type brush
   center West
   center Mid
   center East
@@ -148,14 +161,18 @@ const one_link_down: Str = """
   road B to C takes 10
   engine A1 pumper at A
   engine A2 pumper at A
-  engine B1 pumper at B
+  engine B1 brush at B
   engine B2 pumper at B
   engine C1 pumper at C
-  district Aton needs 2 pumper at A
-  district Bton wants 2 pumper at B rank 1
-  district Cton wants 1 pumper at C rank 1
+  district Aton needs 2 pumper,brush at A
+  district Bton wants 2 pumper,brush at B rank 1
+  district Cton wants 1 pumper,brush at C rank 1
   fire F needs 1 pumper at 5 past A from 10 to 60
   outage West Mid from 20 to 900
+  station Y in West
+  engine Y1 brush at Y
+  district Yard needs 1 brush at A,Y
+  service Y1 at 30 takes 90
   """
 
 test "a deadlock that only one of its centers can see is ended once" {
@@ -190,6 +207,10 @@ const cut_off_swap: Str = """
   district Cton wants 1 pumper,brush at C rank 1
   fire F needs 1 brush at 5 past A from 10 to 60
   outage West Mid from 67 to 900
+  station Y in West
+  engine Y1 pumper at Y
+  district Yard needs 1 pumper at A,Y
+  service Y1 at 30 takes 40
   """
 
 test "centers that are cut off from each other end their deadlock, once a third has begun to" {
@@ -201,6 +222,7 @@ test "centers that are cut off from each other end their deadlock, once a third 
 const lopsided_swap: Str = """
   type pumper
   type brush
+  type tanker
   center West
   center East
   longest-move 10
@@ -211,17 +233,33 @@ const lopsided_swap: Str = """
   road A to C takes 10
   engine A1 pumper at A
   engine A2 pumper at A
-  engine B1 pumper at B
+  engine B1 tanker at B
   engine C1 brush at C
-  district Aton needs 2 pumper at A
-  district Bton wants 1 pumper at B rank 1
+  district Aton needs 2 pumper,tanker at A
+  district Bton wants 1 pumper,tanker at B rank 1
   district Cton wants 1 pumper,brush at C rank 2
   fire F needs 1 pumper at 5 past A from 10 to 60
   fire G needs 1 brush at 5 past C from 10 to 2000
+  station Y in West
+  engine Y1 tanker at Y
+  district Yard needs 1 tanker at A,Y
+  service Y1 at 30 takes 44
   """
 
 test "a crew's forced return frees the one that covered for it, and no engine for a new loan" {
   expect runs([lopsided_swap]).all(history => history.moves.count(deadlock_audit.is_forced) <= 2)
+}
+
+test "each of those plans has its deadlock" {
+  (text, forced) = each(
+    (two_centers, 3),
+    (two_swaps, 3),
+    (one_link_down, 1),
+    (cut_off_swap, 4),
+    (lopsided_swap, 2),
+  )
+  expect audited_run(plan_file.parse(text), perfect, 1).moves.count(deadlock_audit.is_forced)
+    == forced
 }
 
 test "crews come to rest, and get home, in plans that are like those with deadlocks" {

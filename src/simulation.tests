@@ -470,9 +470,9 @@ test "over perfect links, crews are forced home a minute after they're deadlocke
   for seed in 0..2000 { _ = check_deadlocks(seed) }
 }
 
-// In the first two they stand in one center, and in the rest in two or three.
+// In the first two they stand in one center, and in the rest in two.
 test "crews that wait for each other all go home" {
-  expect check_deadlocks(each(1306, 10590, 635, 1028, 3895, 5276, 33952)) >= 2
+  expect check_deadlocks(each(1306, 10590, 1028, 2414, 3895, 6756, 46793)) >= 2
 }
 
 fn check_long_fires(seed: Int) {
