@@ -217,6 +217,36 @@ test "centers that are cut off from each other end their deadlock, once a third 
   expect runs([cut_off_swap])[0].gaps[3].periods.last() == Period { start: 78, end: 91 }
 }
 
+// X1 is forced home from C at minute 78, but C1 isn't on its way there until 80. S1 is free by
+// then. Returns the minutes at which it's sent to Cton.
+fn loans_of_s1(line: Str) -> List<Int> {
+  spare = """
+    station S in East
+    road S to C takes 5
+    engine S1 pumper at S
+    service S1 at 0 takes 70
+    """
+  plan = plan_file.parse([cut_off_swap, spare, line].join("\n"))
+  loans = audited_run(plan, perfect, 1).moves.filter(audit.is_loan)
+  loans.filter(move => plan.names.engines[move.engine.index] == "S1").map(move => move.left)
+}
+
+test "a district that a forced return leaves short waits for its own engine, and doesn't borrow" {
+  expect loans_of_s1("") == []
+}
+
+test "it stops waiting once it hears that its engine has gone to a fire" {
+  expect loans_of_s1("fire G needs 1 brush at 5 past Z from 79 to 300") == [80]
+}
+
+test "it stops waiting once its engine has gone in for a service" {
+  expect loans_of_s1("service C1 at 85 takes 200") == [91]
+}
+
+test "it stops waiting once the center that has its engine is out of touch" {
+  expect loans_of_s1("outage West East from 78 to 900") == [89]
+}
+
 // A2 and B1 swap places. If West misses the bulletin that shows it, only A2 is forced home, and
 // Cton would like whichever engine that leaves Aton with to spare.
 const lopsided_swap: Str = """
