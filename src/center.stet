@@ -157,6 +157,18 @@ pub fn Center.next_order(edit self, now: Int, orders: Orders = :all) -> Promise?
       and (promise.stay.is_at_home() or not keeps_cover(old @roster, @roster, lowest_rank))
   }
 
+  // No loan keeps a borrowed crew that could have been spared, and whose home is in the gap.
+  claim if result is some(promise) and promise.job is :cover(cover) {
+    every _, crew in @roster.standing {
+      if @plan.districts.get(cover.gap) is some(gap)
+          and gap.is_served_by(crew.engine, crew.engine.home)
+          and not gap.is_served_by(crew.engine, crew.station)
+          and (old @roster).can_spare(crew) {
+        @roster.can_spare(crew)
+      }
+    }
+  }
+
   // A return is only forced in a deadlock, and only if it couldn't have been an ordinary one.
   claim if result is some(promise) and promise.job is :stand_down {
     (old self).is_deadlocked(promise.stay, now)

@@ -311,6 +311,58 @@ pub fn tangled_plan(edit rng: random.Rng) -> Plan {
   plan_file.parse(lines.join("\n"))
 }
 
+// A row of stations, many with two or three engines and few to spare, so that one often stands
+// beside a borrowed crew. Its fires begin by minute 150, and are out by 270 or else burn until 800.
+pub fn garage_plan(edit rng: random.Rng) -> Plan {
+  center_count = one_of(edit rng, [1, 1, 2, 3, 4])
+  centers = List.filled_by(rng.between(3, 10), _ => rng.below(center_count))
+  var lines: List<Text> = ["type t0", "type t1", "longest-move {rng.between(10, 25)}"]
+  lines.push("longest-chain {rng.between(2, 4)}")
+  for center in 0..center_count { lines.push("center c{center}") }
+
+  kind_count = one_of(edit rng, [1, 1, 2])
+  var garages = List<List<Int>>()
+  for station, center in centers {
+    lines.push("station s{station} in c{center}")
+    kinds = List.filled_by(one_of(edit rng, [1, 1, 1, 2, 2, 2, 3]), _ => rng.below(kind_count))
+    for at, kind in kinds { lines.push("engine e{station}-{at} t{kind} at s{station}") }
+    garages.push(kinds)
+    if station == 0 { continue }
+    other = max(0, station - rng.between(1, 2))
+    lines.push("road s{station} to s{other} takes {rng.between(3, 12)}")
+  }
+
+  for district in 0..centers.size + one_of(edit rng, [0, 0, 1, 2, 4]) {
+    is_wide = district >= centers.size
+    first = if is_wide { rng.below(centers.size) } else { district }
+    stations = List
+      .filled_by(centers.size, station => Int(station))
+      .filter(
+        other => other == first
+          or (is_wide and centers[other] == centers[first] and rng.chance(0.4))
+      )
+    kinds: List<Int> = if rng.chance(0.7) { [0, 1] } else { [garages[first][0]] }
+    at_home = stations.sum(station => garages[station].count(kind => kinds.has(kind)))
+    need = max(1, at_home - rng.below(4) / 3)
+    lines.push("district d{district} needs {need} {listed("t", kinds)} at {listed("s", stations)}")
+  }
+
+  for fire in 0..rng.between(1, 6) {
+    start = rng.below(150)
+    end = if rng.chance(0.3) { 800 } else { start + rng.between(10, 120) }
+    place = "{rng.between(3, 20)} past s{rng.below(centers.size)}"
+    need = one_of(edit rng, [1, 1, 1, 2, 3])
+    lines.push("fire f{fire} needs {need} t0,t1 at {place} from {start} to {end}")
+  }
+
+  var plan = plan_file.parse(lines.join("\n"))
+  if rng.chance(0.7) {
+    for edit district in plan.districts { district.rank = Rank.of(rng.below(4)) }
+  }
+
+  plan
+}
+
 // A grid of one-station districts with few spare engines, so that gaps of many ranks compete. Its
 // fires begin by minute 120, and burn for up to two hours.
 fn grid_plan(edit rng: random.Rng) -> Plan {

@@ -8,6 +8,7 @@ import ./network { Faults }
 import ./plan { Plan }
 import ./plan_file
 import ./random_plans
+import ./return_audit
 import ./simulation { History }
 
 const perfect: Faults = Faults {}
@@ -18,6 +19,7 @@ fn audited_run(plan: Plan, faults: Faults, seed: Int) -> History {
   expect history.is_settled
   audit.check_history(plan, history)
   deadlock_audit.check_forced_returns(plan, history)
+  return_audit.check_loans(plan, history, faults)
   history
 }
 

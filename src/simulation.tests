@@ -6,6 +6,7 @@ import ./plan_file
 import ./random_plans
 import ./report
 import ./report_audit
+import ./return_audit
 
 // Three stations in a row, ten minutes apart, each with a center and an engine of its own.
 const row: Str = """
@@ -42,6 +43,7 @@ fn audited_run(parsed: Plan, faults: Faults, seed: Int) -> History {
   expect history.is_settled
   audit.check_history(parsed, history)
   deadlock_audit.check_forced_returns(parsed, history)
+  return_audit.check_loans(parsed, history, faults)
   report_audit.check_report(parsed, history, report.render(parsed, history))
   history
 }
@@ -721,4 +723,21 @@ test "nothing is borrowed for services that are no longer than the longest move,
 
     expect audited_run(parsed, random_plans.faults(edit rng), seed).moves.all(audit.is_service)
   }
+}
+
+// Returns how many crews were forced home.
+fn check_garages(seed: Int, is_perfect: Bool) -> Int {
+  var rng = random.new(seed)
+  parsed = random_plans.garage_plan(edit rng)
+  faults = if is_perfect { Faults {} } else { Faults { loss: 20, repeats: 10, delay: 3 } }
+  history = audited_run(parsed, faults, seed)
+  lull.check_lull(parsed, history, 700, 800, most_moves: 4)
+  if is_perfect { deadlock_audit.check_timing(parsed, history) }
+  history.moves.count(deadlock_audit.is_forced)
+}
+
+test "where stations have several engines, none is lent in place of a return, and gaps are filled" {
+  set_time_limit(120s)
+  is_perfect = each(false, true)
+  for seed in 0..400 { _ = check_garages(seed, is_perfect) }
 }
