@@ -1,7 +1,10 @@
 # Notes
 
 ## Open questions about the spec
-None.
+- Should a loan that keeps no crew be made, if a spare crew's return will do its job anyway? That
+  can happen when two engines come back together, or while a chain of returns is under way. It's
+  made, since the rule only bars a loan that keeps the crew, and lets a district borrow any other
+  engine meanwhile. But that engine can come too late to be of use, and is then sent straight home.
 
 ## Rules that must always hold
 1. An engine is promised to only one station or incident at a time.
@@ -14,12 +17,14 @@ None.
 6. A crew is only forced home when it's deadlocked, and doesn't wait for fires that have nothing to
    do with it. No other return leaves a required or ranked district uncovered.
 7. No required or ranked district stays uncovered while a chain of up to four moves could fill it,
-   once nothing else is changing and messages get through.
+   once nothing else is changing and messages get through. A return may take the place of a move.
 8. No crew gives cover more than `longest-move` from its home.
 9. Nobody drives to and fro, apart from the limit that README.md gives for chains of five or more.
 10. No engine counts as cover, or is promised to anything, while it's being serviced.
 11. Once the fires are out and messages get through, every service is done: once, in full, at the
     engine's home, and never before it's due.
+12. No engine is lent if that would keep a spare crew whose return would do the loan's job, as far as
+    its center has heard.
 
 ## Other rules
 - A chain runs one link at a time, from its far end. It keeps crews near home, but it's no quicker
@@ -73,6 +78,14 @@ None.
   times, and so on, until it's covered. That lets a rival chain finish.
 - A center can send an engine out again in the minute that it confirms it. But a borrowed crew that
   can then be spared goes home before that engine is lent.
+- Whether a return replaces a loan is decided as the engine would leave. So a chain may bring a
+  relief "to free" an engine that then stays, while a crew beside it goes home. An engine that can
+  leave before the crew is spare, as from a lower district, is lent without waiting for it.
+- A loan keeps a crew if one of their districts can't do without both, once the other spare crews
+  and the minute's other loans have gone. Of several whose returns would do, the quickest goes, ahead
+  of any other crew that could have been spared in its place.
+- A return does a relief's job if it would fill the gap at the head of the chain, or free any engine
+  that the chain is holding. Engines that are on the road and due soon count as having come.
 - A deadlock is seen a minute after it forms, at the soonest. The report marks the forced returns,
   and counts the gaps that they leave. A crew stays if another's forced return has just left it
   covering for an engine that's out. One that its center is forcing home isn't out.

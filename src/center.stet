@@ -7,6 +7,7 @@ import ./deadlock
 import ./messages { Borrowed, Bulletin, Job, Message, Offers, Promise, Request, Share, Sightings }
 import ./news { News }
 import ./plan { District, Engine, Plan, Rank, lowest_rank }
+import ./returns
 import ./roster { Roster, Stay, keeps_cover }
 import ./situation { Situation }
 import ./travel { TravelTimes }
@@ -126,6 +127,7 @@ fn Center.situation(self, now: Int) -> Situation {
     roster: @roster,
     news: @news,
     unwinding: @unwinding,
+    promises: @promises,
     now,
   }
 }
@@ -223,7 +225,18 @@ pub fn Center.next_order(edit self, now: Int, orders: Orders = :all) -> Promise?
   @last_departure = now
   @agenda.leave_out(@roster, promise.stay)
   @promises[promise.stay.engine] = promise
+  if promise.instead_of is not none { @decide_again(now) }
   promise
+}
+
+// The rest of the agenda counted on a loan that a return has replaced. A lower district may have
+// asked for cover because of it.
+fn Center.decide_again(edit self, now: Int) {
+  for _, promise in @promises {
+    if promise.left == now { @news.note_own_promise(promise) }
+  }
+
+  @agenda = Agenda.new(@situation(now), @ranks)
 }
 
 // A crew that's due is called home, unless a district relies on it. That's judged once our own
@@ -262,11 +275,51 @@ fn Center.next_for_service(self, now: Int) -> Promise? {
 
 // The roster may be able to spare an engine only because another, which is held, hasn't left yet.
 fn Center.next_grant(self, now: Int) -> Promise? {
+  claim if result is some(promise) {
+    promise.job is :fire(_) | :cover(_) | :go_home and @may_send(promise.stay, promise.job, now)
+  }
+
+  claim if result is some(promise) and promise.job is :cover(cover) {
+    not @keeps_crew_from(cover.gap, promise.stay)
+  }
+
   request = try @agenda.accepted.first_where(
     request => @may_send(request.stay, request.job, now)
       and not @agenda.awaits_relief(request.stay.engine)
   )
-  @promise(request.stay, request.job, request.asked, now)
+  @return_instead(request, now) else @promise(request.stay, request.job, request.asked, now)
+}
+
+// Whether lending this engine would keep a spare crew from going home to this gap.
+spec fn Center.keeps_crew_from(self, gap: Size, lent: Stay) -> Bool {
+  any _, crew in @roster.standing {
+    @plan.districts.get(gap) is some(district)
+      and district.is_served_by(crew.engine, crew.engine.home)
+      and not district.is_served_by(crew.engine, crew.station)
+      and @roster.can_spare(crew)
+      and @roster.is_kept_by(crew, lent)
+  }
+}
+
+// A loan that would keep a spare crew isn't made, if that crew's return would do its job. This is
+// only decided as the engine would leave, so a chain goes on as usual until then, and it's that
+// crew which goes home, and not another that could have been spared in its place.
+fn Center.return_instead(self, request: Request, now: Int) -> Promise? {
+  claim if result is some(promise) { promise.job is :go_home and @roster.can_spare(promise.stay) }
+  claim if request.job is :cover(cover) and @keeps_crew_from(cover.gap, request.stay) {
+    result is not none
+  }
+
+  purpose = try request.purpose()
+  spare = @roster.spare_crews()
+  leaving = spare + @agenda.accepted
+    .map(other => other.stay)
+    .filter(
+      stay => @roster.holds(stay) and not spare.has(stay) and not @agenda.awaits_relief(stay.engine)
+    )
+  kept = spare.filter(crew => @roster.would_keep(request.stay, crew, leaving))
+  found = try returns.find(@situation(now), kept, spare, purpose)
+  Promise { ..@promise(found.crew, :go_home, none, now), instead_of: Frozen.of(request) }
 }
 
 // A borrowed engine goes home as soon as it can be spared, which may free the one that relieved it.
@@ -468,6 +521,7 @@ pub fn Center.publish(edit self, now: Int) -> Frozen<Bulletin> {
     ),
     requests: @agenda.requests,
     promises: @promises.values(),
+    due_soon: @situation(now).due_soon(),
   })
 
   @news.hear(bulletin, now)

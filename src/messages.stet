@@ -52,8 +52,32 @@ pub fn Request.is_for_rank(self, rank: Rank) -> Bool {
   @job is :cover(cover) and cover.rank == rank
 }
 
+// What a loan is for: to add an engine to this gap, or to free one that its chain is holding.
+pub data Purpose { gap: Size, rank: Rank, held: List<Engine> = [] }
+
+pub fn Request.purpose(self) -> Purpose? {
+  :cover(cover) = @job else return none
+  held = @ahead.engines.filter(engine => engine != @stay.engine)
+  Purpose { gap: cover.gap, rank: cover.rank, held }
+}
+
 // A center's word that it has sent an engine, and that crew's order. It's never taken back.
-pub data Promise { stay: Stay, job: Job, asked: Int?, left: Int, due: Int }
+pub data Promise {
+  stay: Stay,
+  job: Job,
+  asked: Int?,
+  left: Int,
+  due: Int,
+  instead_of: Frozen<Request>? = none,  // the loan whose job this return does
+}
+
+// Whether this return was sent in place of the loan. A request's details change as it's renewed.
+pub fn Promise.replaces(self, request: Request) -> Bool {
+  @instead_of is some(loan)
+    and loan.stay == request.stay
+    and loan.asked == request.asked
+    and loan.value.purpose()?.gap == request.purpose()?.gap
+}
 
 // The station where the promised trip ends, unless it's to a fire.
 pub fn Promise.station(self) -> Station? {
@@ -111,6 +135,15 @@ pub data Bulletin {
   passed_on: Sightings,  // the crews that are left of a deadlock that we've begun to end
   requests: List<Request>,
   promises: List<Promise>,
+  due_soon: List<Inbound> = [],  // the engines on the road that we're counting on
+}
+
+pub fn Bulletin.drop_offers_of(edit self, stay: Stay) {
+  @offers.edit_value(by_rank => {
+    for edit offers in by_rank {
+      if edit offers.get(stay.station) is some(here) { here.retain(offer => offer.stay != stay) }
+    }
+  })
 }
 
 // Everything that can reach a center.

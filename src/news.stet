@@ -11,7 +11,7 @@ const patience = 10
 data Heard { bulletin: Frozen<Bulletin>, minute: Int }
 
 pub type News {
-  center: Size,
+  pub readonly center: Size,
   latest: List<Heard?>,
   // our burning fires, oldest first, and who's promised to each
   pub readonly fires: Map<Size, Set<Engine>> = Map(),
@@ -38,8 +38,6 @@ pub fn News.hear(edit self, bulletin: Frozen<Bulletin>, now: Int) {
   for promise in bulletin.promises {
     if promise.left <= last_sent { continue }  // it was in that one too
     @setbacks.note(promise)
-    engine = promise.stay.engine
-    if promise.job is :fire(fire) and edit @fires.get(fire) is some(engines) { engines.add(engine) }
     @note_promise(promise)
   }
 
@@ -47,24 +45,29 @@ pub fn News.hear(edit self, bulletin: Frozen<Bulletin>, now: Int) {
 }
 
 fn News.note_promise(edit self, promise: Promise) {
+  engine = promise.stay.engine
+  if promise.job is :fire(fire) and edit @fires.get(fire) is some(engines) { engines.add(engine) }
   if promise.station()?.center == @center and promise.inbound() is some(inbound) {
     @note_inbound(inbound)
   }
+
+  // A request that has been answered by a return isn't renewed.
+  if promise.instead_of is not none and edit @latest[@center] is some(ours) {
+    ours.bulletin.edit_value(
+      bulletin => bulletin.requests.retain(request => not promise.replaces(request))
+    )
+  }
 }
 
-// Brings our copy of our last bulletin up to date with a promise that we've made since.
+// Brings our copy of our last bulletin up to date with a promise that we've made since. If it
+// replaces a loan, that engine's offer is out of date too.
 pub fn News.note_own_promise(edit self, promise: Promise) {
   @note_promise(promise)
   edit heard = @latest[@center] else return
   heard.bulletin.edit_value(bulletin => {
     bulletin.promises.push(promise)
-    bulletin.offers.edit_value(by_rank => {
-      for edit offers in by_rank {
-        if edit offers.get(promise.stay.station) is some(here) {
-          here.retain(offer => offer.stay != promise.stay)
-        }
-      }
-    })
+    bulletin.drop_offers_of(promise.stay)
+    if promise.instead_of is some(loan) { bulletin.drop_offers_of(loan.stay) }
   })
 }
 
@@ -145,13 +148,17 @@ pub fn News.request_for(self, stay: Stay) -> read Request? {
   @own_requests().first_where(request => request.stay == stay)
 }
 
-// What the other centers are asking of ours.
+// What the other centers are asking of ours, apart from what we've answered by a return.
 pub fn News.requests_from_others(self, now: Int) -> List<Request> {
   var requests = List<Request>()
   for center in 0..@latest.size {
     if center != @center and @current(center, now) is some(bulletin) {
       requests.append(bulletin.requests.filter(request => request.stay.station.center == @center))
     }
+  }
+
+  if @current(@center, now) is some(ours) {
+    requests.retain(request => not ours.promises.any(promise => promise.replaces(request)))
   }
 
   requests

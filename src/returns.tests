@@ -51,3 +51,86 @@ test "no engine is lent as a relief, if a spare crew's return would free the hel
     """
   expect shifts([any_row(), plan]) == ["B1 A>B 66", "B2 B>C 77"]
 }
+
+// Bton is uncovered while B1 is away, and C1 can't leave to cover it.
+const bton_waits: Str = """
+  district Bton wants 1 pumper at B rank 1
+  district Cton needs 1 pumper at C
+  """
+
+// C1 covers Bton, and is home at minute 88 if B1 leaves at 66.
+const ring: Str = """
+  district Bton wants 1 pumper at B rank 1
+  district Cton wants 1 pumper at C rank 2
+  """
+
+// S1 is this many minutes from a station, and is in the workshop until some minute.
+fn spare_near(station: Str, minutes: Int, until: Int) -> Text {
+  """
+    station S in West
+    road S to {station} takes {minutes}
+    engine S1 pumper at S
+    service S1 at 0 takes {until}
+    """
+}
+
+// A2 is of no use to Bton, so it's asked to free C1.
+test "no engine is lent as a relief, if a spare crew's return would fill the chain's gap" {
+  plan = any_row().replace("A2 pumper", "A2 brush").replace("2 pumper", "2 pumper,brush")
+  expect shifts([plan, bton_waits.replace("needs 1 pumper", "needs 1 pumper,brush")])
+    == ["B1 A>B 66"]
+}
+
+test "of two crews that could be spared, the one whose return does the job goes home" {
+  plan = """
+    engine A3 pumper at A
+    station X in West
+    road X to A takes {each(5, 15)}
+    engine X1 pumper at X
+    fire G needs 1 pumper at 5 past A from 10 to 200
+    """
+  expect shifts([any_row().replace("needs 2", "needs 3"), bton_waits, plan]) == ["B1 A>B 66"]
+}
+
+// Either could go with A3, but not both. It takes both to free C1.
+test "no engine is lent if that would keep one of two spare crews" {
+  plan = """
+    engine A3 pumper at A
+    engine B2 pumper at B
+    fire G needs 1 pumper at 5 past A from 10 to 60
+    """
+  expect shifts([
+    any_row().replace("needs 2", "needs 3"),
+    ring.replace("1 pumper at B", "2 pumper at B"),
+    plan,
+  ]) == ["B1 A>B 66", "B2 A>B 66", "C1 B>C 77"]
+}
+
+test "a loan that keeps no crew is made, though a return will do its job too" {
+  plan = "engine A3 pumper at A\nservice A3 at 0 takes 65\nlongest-chain 1"
+  expect shifts([row("West", "West"), ring, plan])[..2] == ["A2 A>C 66", "B1 A>B 66"]
+}
+
+// A1 stays at its fire. Bton's chain is S1 and then A2, and S1 is as spare as B1 when it comes.
+test "a chain ends with a return, if its relief leaves that crew spare" {
+  plan = row("West", "West").replace("to 60", "to 200")
+  expect shifts([plan, bton_waits, spare_near("A", 10, 60), "longest-move 10"])
+    == ["S1 S>A 62", "B1 A>B 73"]
+}
+
+// East's request for A2 is still in the post as B1 leaves.
+test "no relief is sent for an engine whose loan a return has replaced" {
+  expect shifts([row("East", "East"), bton_waits, spare_near("A", 10, 64), "longest-move 10"])
+    == ["B1 A>B 66"]
+}
+
+test "a district borrows as usual, if a fire or a service spoils the return" {
+  spoiler = each("fire G needs 1 pumper at 5 past B from 77 to 200", "service B1 at 70 takes 200")
+  expect shifts([row("West", "West"), ring, spare_near("C", 25, 78), spoiler])
+    == ["B1 A>B 66", "S1 S>C 79"]
+}
+
+test "a ring can form if a center hasn't heard of one of its crews, and is then forced home" {
+  expect shifts([row("East", "West"), ring, "outage West East from 15 to 70"])
+    == ["A2 A>C 66", "B1 A>B 88", "A2 C>A 88", "C1 B>C 88"]
+}

@@ -41,6 +41,15 @@ pub spec fn keeps_cover(before: Roster, after: Roster, rank: Rank) -> Bool {
   }
 }
 
+// The crew shares a district with the lent engine, which can't do without both.
+pub spec fn Roster.is_kept_by(self, crew: Stay, lent: Stay) -> Bool {
+  crew != lent and any district in @districts {
+    district.is_served_by(lent.engine, lent.station)
+      and district.is_served_by(crew.engine, crew.station)
+      and @strength(district) - 1 <= district.need.count
+  }
+}
+
 pub fn Roster.new(districts: [District], center: Size) -> Roster {
   claim result.standing.is_empty() and result.latest_trips.is_empty()
   claim every district in districts {
@@ -127,6 +136,37 @@ pub fn Roster.can_spare_for(self, stay: Stay, rank: Rank) -> Bool {
 
 pub fn Roster.can_spare(self, stay: Stay) -> Bool { @can_spare_for(stay, lowest_rank) }
 
+// The borrowed crews that could be spared, though perhaps not all together.
+pub fn Roster.spare_crews(self) -> List<Stay> {
+  claim every crew in result { @can_spare(crew) }
+  claim every _, stay in @standing {
+    if not stay.is_at_home() and @can_spare(stay) { result.has(stay) }
+  }
+
+  @standing.filter_map((_, stay) => if not stay.is_at_home() and @can_spare(stay) {
+    stay
+  } else {
+    none
+  })
+}
+
+// Whether lending this engine would leave one of its districts relying on the crew, once the others
+// that are leaving had gone too.
+pub fn Roster.would_keep(self, lent: Stay, crew: Stay, leaving: [Stay]) -> Bool {
+  claim if @is_kept_by(crew, lent) { result }
+
+  crew != lent and @districts.any(district => {
+    others = leaving.count(
+      other => other != lent
+        and other != crew
+        and district.is_served_by(other.engine, other.station)
+    )
+    district.is_served_by(lent.engine, lent.station)
+      and district.is_served_by(crew.engine, crew.station)
+      and @engines_for(district) - 1 - others <= district.need.count
+  })
+}
+
 // A borrowed crew that can be spared altogether isn't lent on, since it goes home first.
 pub fn Roster.can_lend(self, stay: Stay, rank: Rank) -> Bool {
   @can_spare_for(stay, rank) and (stay.is_at_home() or not @can_spare(stay))
@@ -140,6 +180,10 @@ pub fn Roster.release(edit self, stay: Stay) {
   // `can_spare_for` is exact: it allows every departure that keeps the cover, and no other.
   claim every rank: Rank {
     (old self).can_spare_for(stay, rank) == keeps_cover(old self, self, rank)
+  }
+
+  claim every _, crew in @standing {
+    if (old self).can_spare(crew) and not (old self).is_kept_by(crew, stay) { @can_spare(crew) }
   }
 
   _ = @standing.swap_remove(stay.engine)

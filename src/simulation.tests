@@ -741,3 +741,15 @@ test "where stations have several engines, none is lent in place of a return, an
   is_perfect = each(false, true)
   for seed in 0..400 { _ = check_garages(seed, is_perfect) }
 }
+
+test "a lower district doesn't borrow in place of an engine whose loan a return has replaced" {
+  _ = check_garages(5638, true)
+}
+
+test "a return is found, though the crew that it frees could also have gone without it" {
+  _ = check_garages(each(31934, 120956), true)
+}
+
+test "crews that wait for each other in three or four centers all go home" {
+  expect check_garages(each(3808, 3849, 8768), true) >= 3
+}

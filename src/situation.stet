@@ -1,8 +1,8 @@
 // All that a center knows in one minute, and the questions that it asks of that.
 import ./chains { Demand, Shift }
-import ./messages { Chain, Inbound, Offer, Request, Sightings }
+import ./messages { Chain, Inbound, Offer, Promise, Request, Sightings }
 import ./news { News }
-import ./plan { District, Plan, Rank }
+import ./plan { District, Engine, Plan, Rank, required_rank }
 import ./roster { Roster, Stay }
 import ./travel { TravelTimes }
 
@@ -12,6 +12,7 @@ pub data Situation {
   roster: read Roster,
   news: read News,
   unwinding: read Map<Size, Sightings>,  // the districts that are waiting out a deadlock's end
+  promises: read Map<Engine, Promise>,   // the last that we made of each engine
   now: Int,
 }
 
@@ -122,4 +123,38 @@ pub fn Situation.was_holding(self, request: Request) -> Bool {
   request.job is :cover(cover)
     and @offer_of(request.stay, cover.rank)?.terms is some(:held_for(held))
     and held.station == cover.station
+}
+
+// The required and ranked districts that count this engine, in whichever center.
+pub fn Situation.districts_of(self, stay: Stay) -> List<District> {
+  @plan.districts.filter(
+    district => district.center == stay.station.center
+      and district.rank is not none
+      and district.is_served_by(stay.engine, stay.station)
+  )
+}
+
+// The engines that count for a district. Another center's are those of its last bulletin.
+pub fn Situation.standing_in(self, district: District) -> List<Stay> {
+  if district.center == @news.center {
+    return @roster.standing.filter_map(
+      (_, stay) => if district.is_served_by(stay.engine, stay.station) { stay } else { none }
+    )
+  }
+
+  Set.of(district.stations)
+    .keys()
+    .flat_map(station => @news.offers_at(station, required_rank, @now).map(offer => offer.stay))
+    .filter(stay => district.is_served_by(stay.engine, stay.station) and not @has_ended(stay))
+}
+
+// Likewise, those that are due there soon.
+pub fn Situation.due_in(self, district: District) -> List<Inbound> {
+  all: List<Inbound> = if district.center == @news.center {
+    @due_soon()
+  } else {
+    @news.current(district.center, @now)?.due_soon else []
+  }
+
+  all.filter(inbound => district.is_served_by(inbound.stay.engine, inbound.stay.station))
 }

@@ -1,0 +1,123 @@
+// Finds the spare crew whose return would do a loan's job. If the loan were made and kept that crew
+// away, two crews could end up in each other's stations, or several in a ring.
+import ./chains { Shift }
+import ./messages { Purpose }
+import ./plan { District, Engine, Rank, lowest_rank }
+import ./roster { Stay }
+import ./situation { Situation }
+
+// The job is done this many minutes after the crew sets off for home.
+pub data Return { crew: Stay, minutes: Int }
+
+// Of these crews, the one whose return would do the job soonest. The other `spare` ones go home
+// too, if they still can.
+pub fn find(situation: Situation, crews: [Stay], spare: [Stay], purpose: Purpose) -> Return? {
+  claim if result is some(found) { crews.has(found.crew) }
+  claim every crew in crews {
+    if situation.plan.districts.get(purpose.gap) is some(gap) and way_home(crew).adds_to(gap) {
+      result is not none
+    }
+  }
+
+  if crews.is_empty() { return none }
+  forecast = Forecast.new(situation)
+  crews
+    .filter_map(crew => {
+      // It may take the other spare crews too, though they could also go in place of one it frees.
+      var tried = Set<Engine>(), tried_with_others = Set<Engine>()
+      minutes = try (forecast.minutes_to_do(purpose, crew, [], edit tried)
+        else forecast.minutes_to_do(purpose, crew, spare, edit tried_with_others))
+      Return { crew, minutes }
+    })
+    .min_by(found => found.minutes)
+}
+
+// Where the engines will stand once those on the road have come, as far as we've heard. Those that
+// we've `moved`, really or in thought, may be somewhere else in the bulletins.
+data Forecast { situation: Situation, moved: Map<Engine, Stay> }
+
+fn Forecast.new(situation: Situation) -> Forecast {
+  moved = situation.promises.filter_map((engine, promise) => {
+    if promise.due < situation.now or promise.job is :service(_) { return none }
+    (engine, try promise.inbound()?.stay)
+  })
+
+  Forecast { situation, moved: Map.of_pairs(moved) }
+}
+
+// How long the job takes, by this crew's return and any that follow from it. No crew is `tried`
+// twice, since overlapping districts could free the same ones in a great many orders.
+fn Forecast.minutes_to_do(
+  self,
+  purpose: Purpose,
+  crew: Stay,
+  spare: [Stay],
+  edit tried: Set<Engine>,
+) -> Int? {
+  claim if @situation.plan.districts.get(purpose.gap) is some(gap) and way_home(crew).adds_to(gap) {
+    result is not none
+  }
+
+  tried.add(crew.engine)
+  home = way_home(crew)
+  drive = @situation.times.between(home.from, home.to)
+  if home.adds_to(@situation.plan.districts[purpose.gap]) { return drive }
+
+  next = @after_returns(crew, spare)
+  gaining = @situation.districts_of(at_home(crew)).filter(district => home.adds_to(district))
+  if gaining.any(district => next.frees_held(purpose, district)) { return drive }
+
+  freed = next.spare_crews(gaining)
+  rests = freed.filter_map(other => {
+    if tried.has(other.engine) { return none }
+    next.minutes_to_do(purpose, other, freed, edit tried)
+  })
+
+  drive + 1 + try rests.min()  // an arrival takes a minute to confirm
+}
+
+fn way_home(crew: Stay) -> Shift {
+  Shift { engine: crew.engine, from: crew.station, to: crew.engine.home }
+}
+
+fn at_home(crew: Stay) -> Stay { Stay { ..crew, station: crew.engine.home } }
+
+// Sends the first crew home, and then each of the others that can still be spared.
+fn Forecast.after_returns(self, first: Stay, others: [Stay]) -> Forecast {
+  var leaving: List<Stay> = [first]
+  for crew in others {
+    if not leaving.has(crew) and @can_spare(crew, lowest_rank, leaving) { leaving.push(crew) }
+  }
+
+  var next = copy self
+  for crew in leaving { next.moved[crew.engine] = at_home(crew) }
+  next
+}
+
+// Whether an engine that this district has been holding for the chain can now go.
+fn Forecast.frees_held(self, purpose: Purpose, district: District) -> Bool {
+  district.ranks_as_high_as(purpose.rank)
+    and @serving(district)
+      .any(stay => purpose.held.has(stay.engine) and @can_spare(stay, purpose.rank))
+}
+
+fn Forecast.spare_crews(self, districts: [District]) -> List<Stay> {
+  districts
+    .flat_map(district => @serving(district))
+    .filter(stay => not stay.is_at_home() and @can_spare(stay, lowest_rank))
+}
+
+// Whether no district of this rank or higher would rely on the engine, once some others had gone.
+fn Forecast.can_spare(self, stay: Stay, rank: Rank, gone: [Stay] = []) -> Bool {
+  @situation.districts_of(stay).all(
+    district => not district.ranks_as_high_as(rank)
+      or @serving(district).count(other => not gone.has(other)) > district.need.count
+  )
+}
+
+fn Forecast.serving(self, district: District) -> List<Stay> {
+  heard =
+    @situation.standing_in(district) + @situation.due_in(district).map(inbound => inbound.stay)
+  heard.filter(stay => not @moved.has(stay.engine))
+    + @moved.values().filter(stay => district.is_served_by(stay.engine, stay.station))
+}
