@@ -86,6 +86,8 @@
   of any other crew that could have been spared in its place.
 - A return does a relief's job if it would fill the gap at the head of the chain, or free any engine
   that the chain is holding. Engines that are on the road and due soon count as having come.
+- A chain of returns that has replaced a loan keeps that loan's rank while its gap is open. As each
+  crew gets home, the next goes ahead of other spare crews, and of any loan that ranks no higher.
 - A deadlock is seen a minute after it forms, at the soonest. The report marks the forced returns,
   and counts the gaps that they leave. A crew stays if another's forced return has just left it
   covering for an engine that's out. One that its center is forcing home isn't out.

@@ -24,6 +24,8 @@ pub type Center {
   agenda: Agenda = Agenda.empty(),
   // The districts that a forced return has left short, and the crews that each still waits for.
   unwinding: Map<Size, Sightings> = Map(),
+  // The loans that this minute's arrivals were sent home in place of.
+  handed_on: List<Frozen<Request>> = [],
   last_arrival: Int = -1,
   last_departure: Int = -1,
   offered_on: List<Int?>? = none,          // the news behind our last offers, if we were idle
@@ -81,6 +83,11 @@ pub fn Center.receive(edit self, message: Message, now: Int) {
       _ = @promises.swap_remove(stay.engine)
       @last_arrival = now
       @news.note_arrival(stay)
+      if @news.latest_promise(stay.engine, now) is some(promise)
+          and promise.stay.trip + 1 == stay.trip
+          and promise.instead_of is some(loan) {
+        @handed_on.push(loan)
+      }
     }
     :on_the_way(inbound) => if not @roster.has_confirmed(inbound.stay.engine, inbound.stay.trip) {
       @news.note_inbound(inbound)
@@ -225,7 +232,11 @@ pub fn Center.next_order(edit self, now: Int, orders: Orders = :all) -> Promise?
   @last_departure = now
   @agenda.leave_out(@roster, promise.stay)
   @promises[promise.stay.engine] = promise
-  if promise.instead_of is not none { @decide_again(now) }
+  if promise.instead_of is some(loan) {
+    @handed_on.retain(other => other != loan)
+    @decide_again(now)
+  }
+
   promise
 }
 
@@ -283,10 +294,12 @@ fn Center.next_grant(self, now: Int) -> Promise? {
     not @keeps_crew_from(cover.gap, promise.stay)
   }
 
-  request = try @agenda.accepted.first_where(
+  next = @agenda.accepted.first_where(
     request => @may_send(request.stay, request.job, now)
       and not @agenda.awaits_relief(request.stay.engine)
   )
+  if @next_in_chain(next?.job, now) is some(promise) { return promise }
+  request = try next
   @return_instead(request, now) else @promise(request.stay, request.job, request.asked, now)
 }
 
@@ -320,6 +333,23 @@ fn Center.return_instead(self, request: Request, now: Int) -> Promise? {
   kept = spare.filter(crew => @roster.would_keep(request.stay, crew, leaving))
   found = try returns.find(@situation(now), kept, spare, purpose)
   Promise { ..@promise(found.crew, :go_home, none, now), instead_of: Frozen.of(request) }
+}
+
+// A chain of returns that has begun goes on, by the crew that will finish its job. That one leaves
+// before any other, unless the `rival` order is for a fire or a higher gap.
+fn Center.next_in_chain(self, rival: Job?, now: Int) -> Promise? {
+  claim if result is some(promise) { promise.job is :go_home and @roster.can_spare(promise.stay) }
+
+  for loan in @handed_on.sorted_by(loan => loan.value.purpose()?.rank else lowest_rank) {
+    purpose = loan.value.purpose() else panic("a return only replaces a loan")
+    if rival is some(job) and not (job is :cover(cover) and cover.rank >= purpose.rank) { continue }
+    if not returns.is_still_wanted(@situation(now), purpose) { continue }
+    spare = @roster.spare_crews()
+    found = returns.find(@situation(now), spare, spare, purpose) else continue
+    return Promise { ..@promise(found.crew, :go_home, none, now), instead_of: loan }
+  }
+
+  none
 }
 
 // A borrowed engine goes home as soon as it can be spared, which may free the one that relieved it.
@@ -524,6 +554,7 @@ pub fn Center.publish(edit self, now: Int) -> Frozen<Bulletin> {
     due_soon: @situation(now).due_soon(),
   })
 
+  @handed_on.clear()
   @news.hear(bulletin, now)
   bulletin
 }

@@ -32,6 +32,12 @@ pub fn find(situation: Situation, crews: [Stay], spare: [Stay], purpose: Purpose
     .min_by(found => found.minutes)
 }
 
+// Whether the gap will still be short once the engines on the road have come.
+pub fn is_still_wanted(situation: Situation, purpose: Purpose) -> Bool {
+  gap = situation.plan.districts[purpose.gap]
+  Forecast.new(situation).serving(gap).size < gap.need.count
+}
+
 // Where the engines will stand once those on the road have come, as far as we've heard. Those that
 // we've `moved`, really or in thought, may be somewhere else in the bulletins.
 data Forecast { situation: Situation, moved: Map<Engine, Stay> }

@@ -134,3 +134,42 @@ test "a ring can form if a center hasn't heard of one of its crews, and is then 
   expect shifts([row("East", "West"), ring, "outage West East from 15 to 70"])
     == ["A2 A>C 66", "B1 A>B 88", "A2 C>A 88", "C1 B>C 88"]
 }
+
+// X1 and C1 both cover Bton, so B1's return frees either. Only C1's would fill Cton.
+test "a chain of returns goes on by the crew that will finish its job" {
+  plan = """
+    station X in West
+    road X to B takes 5
+    engine X1 pumper at X
+    engine B2 brush at B
+    district Bton wants 2 pumper,brush at B rank 1
+    district Cton wants 1 pumper at C rank 2
+    fire G needs 1 brush at 5 past B from {each(0, 30)} to 200
+    """
+  expect shifts([any_row(), plan]) == ["B1 A>B 66", "C1 B>C 77"]
+}
+
+// Once B1 is back, Bton can do without either C1 or B2, and only B2 is of use to Dton.
+fn rival_gap(rank: Int) -> Text {
+  """
+    station D in West
+    road B to D takes 25
+    engine B2 brush at B
+    engine D1 brush at D
+    district Bton wants 2 pumper,brush at B rank 1
+    district Cton wants 1 pumper at C rank 2
+    district Dton wants 1 brush at D rank {rank}
+    fire G needs 1 brush at 5 past D from 70 to 200
+    """
+}
+
+test "a chain of returns gives way to a higher gap's loan, and to no other" {
+  rank = each(1, 2, 3)
+  next = if rank == 1 { "B2 B>D 77" } else { "C1 B>C 77" }
+  expect shifts([any_row(), rival_gap(rank)]) == ["B1 A>B 66", next]
+}
+
+test "it gives way to any loan, once its own gap has been filled" {
+  expect shifts([row("West", "West"), rival_gap(3), spare_near("C", 5, 68)])
+    == ["B1 A>B 66", "S1 S>C 69", "B2 B>D 77"]
+}
