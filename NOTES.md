@@ -88,6 +88,8 @@
   that the chain is holding. Engines that are on the road and due soon count as having come.
 - A chain of returns that has replaced a loan keeps that loan's rank while its gap is open. As each
   crew gets home, the next goes ahead of other spare crews, and of any loan that ranks no higher.
+- To a gap, an engine whose loan will be replaced is as far away as the returns that replace it. That
+  request, unlike others, gives way to an engine that would come sooner and needs no relief.
 - A deadlock is seen a minute after it forms, at the soonest. The report marks the forced returns,
   and counts the gaps that they leave. A crew stays if another's forced return has just left it
   covering for an engine that's out. One that its center is forcing home isn't out.

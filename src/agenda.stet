@@ -219,7 +219,7 @@ fn Agenda.renew_for_gaps(edit self, situation: Situation, rank: Rank) {
     if not @is_short(situation, district, begun) { continue }
     moves = @moves_for(situation, district)
     choice = Search.for_gap(situation, self, district, rank, moves).renew(request) else continue
-    @ask(situation, choice, Cover { ..cover, moves })
+    @ask(situation, choice, Cover { ..cover, station: choice.shift.to, moves })
   }
 }
 

@@ -32,6 +32,24 @@ pub fn find(situation: Situation, crews: [Stay], spare: [Stay], purpose: Purpose
     .min_by(found => found.minutes)
 }
 
+// In how many minutes the job would be done, if a return will take the place of this engine's loan
+// once those on the road have come.
+pub fn foresee(situation: Situation, lent: Stay, purpose: Purpose) -> Int? {
+  if not situation.has_borrowed(lent.station.center) { return none }
+  forecast = Forecast.new(situation)
+  spare = forecast.spare_crews(situation.districts_of(lent))
+  gone: List<Stay> = [lent]
+  kept = spare.filter(crew => crew != lent and not forecast.can_spare(crew, lowest_rank, gone))
+  found = try find(situation, kept, spare, purpose)
+
+  // An engine that can be lent before the crew is spare doesn't wait for it.
+  holding_crew = situation.relying_on(found.crew, lowest_rank)
+  holding_lent = situation.relying_on(lent, purpose.rank)
+  if holding_lent.is_empty() and not holding_crew.is_empty() { return none }
+  arrivals = (holding_crew + holding_lent).flat_map(district => situation.due_in(district))
+  max(0, arrivals.map(inbound => inbound.due - situation.now).max() else 0) + found.minutes
+}
+
 // Whether the gap will still be short once the engines on the road have come.
 pub fn is_still_wanted(situation: Situation, purpose: Purpose) -> Bool {
   gap = situation.plan.districts[purpose.gap]

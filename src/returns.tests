@@ -173,3 +173,27 @@ test "it gives way to any loan, once its own gap has been filled" {
   expect shifts([row("West", "West"), rival_gap(3), spare_near("C", 5, 68)])
     == ["B1 A>B 66", "S1 S>C 69", "B2 B>D 77"]
 }
+
+// Cton asks for A2 at minute 62, and S1 is on offer from 63. The returns would bring C1 at about
+// 87, so it's only once they've begun that Cton turns to an S1 that's slower.
+test "a district that's waiting for a return takes any engine that would come sooner" {
+  (minutes, left) = each((5, 63), (21, 63), (23, 66))
+  expect shifts([row("West", "West"), ring, spare_near("C", minutes, 62)]).has("S1 S>C {left}")
+}
+
+test "it doesn't take one that would come later" {
+  expect shifts([any_row(), bton_waits, spare_near("B", 15, 62), "longest-move 15"])
+    == ["B1 A>B 66"]
+}
+
+// Cton's gap opens at minute 64. A2 could be there in 13 minutes, but the returns would take 22.
+test "an engine that would be replaced is as far away as the return that replaces it" {
+  plan = """
+    engine C2 brush at C
+    district Bton wants 1 pumper at B rank 1
+    district Cton wants 1 pumper,brush at C rank 2
+    road A to C takes 12
+    fire G needs 1 brush at 5 past C from 64 to 200
+    """
+  expect shifts([row("West", "West"), plan, spare_near("C", 18, 55)])[0] == "S1 S>C 64"
+}

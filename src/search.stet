@@ -1,8 +1,9 @@
 // Chooses the engine to ask for, for a gap or as a relief, from what the centers have offered.
 import ./agenda { Agenda }
 import ./chains { Ahead, Demand, Shift, dependents }
-import ./messages { Chain, Cover, Offer, Request, Terms }
+import ./messages { Chain, Cover, Offer, Purpose, Request, Terms }
 import ./plan { District, Engine, Rank, Station, lowest_rank }
+import ./returns
 import ./roster { Stay }
 import ./situation { Situation }
 import ./travel { Approach }
@@ -75,7 +76,8 @@ pub data Choice {
   minutes: Int,
   reliefs: List<Shift>,
   asked: Int?,
-  ahead: Ahead,  // what its reliefs must do
+  ahead: Ahead,        // what its reliefs must do
+  is_by_return: Bool,  // whether a crew will be sent home in its place, and take those minutes
 }
 
 pub fn Choice.moves(self) -> Int { @reliefs.size + 1 }
@@ -122,11 +124,20 @@ pub fn Search.standing(self) -> Choice? {
   best
 }
 
+// A gap's earlier request, if it can stand. One that will be met by a return gives way to any
+// engine that would be there sooner. That can't be by a chain, or two chains could take turns for
+// ever.
 pub fn Search.renew(self, request: Request) -> Choice? {
   claim if result is some(choice) { choice.reliefs.size < @most_moves }
 
   var best: Choice? = none
   @consider_again(edit best, request)
+  if best is some(choice) and choice.is_by_return {
+    direct = Search { ..self, most_moves: 1 }
+    direct.consider_new(edit best, @districts[0], :full)
+    direct.consider_borrowed(edit best, @districts[0])
+  }
+
   best
 }
 
@@ -256,11 +267,19 @@ fn Search.consider(
 
     ahead = @ahead.past(shift, districts)
     found = @suitable(chain, offer, ahead) else continue
-    if @would_win(best, found, station, drive) {
-      minutes = found.wait + drive
-      best = Choice { stay, shift, minutes, reliefs: found.reliefs, asked, ahead }
+    by_return = @minutes_by_return(stay, found)
+    minutes = by_return else (found.wait + drive)
+    if @would_win(best, found, station, minutes - found.wait) {
+      is_by_return = by_return is not none
+      best = Choice { stay, shift, minutes, reliefs: found.reliefs, asked, ahead, is_by_return }
     }
   }
+}
+
+// How soon the gap would be filled, if asking for this engine would send a crew home in its place.
+fn Search.minutes_by_return(self, stay: Stay, chain: Chain) -> Int? {
+  if @held is not none or not chain.reliefs.is_empty() { return none }
+  returns.foresee(@situation, stay, Purpose { gap: @districts[0], rank: @rank })
 }
 
 // Whether the engine's own relief will still be needed once it has come to this station. That's so

@@ -158,3 +158,17 @@ pub fn Situation.due_in(self, district: District) -> List<Inbound> {
 
   all.filter(inbound => district.is_served_by(inbound.stay.engine, inbound.stay.station))
 }
+
+// The districts of this rank or higher, in whichever center, that would be short without the
+// engine.
+pub fn Situation.relying_on(self, stay: Stay, rank: Rank) -> List<District> {
+  @districts_of(stay).filter(
+    district => district.ranks_as_high_as(rank)
+      and @standing_in(district).count(other => other != stay) < district.need.count
+  )
+}
+
+// Whether the center had any borrowed crew when we last heard.
+pub fn Situation.has_borrowed(self, center: Size) -> Bool {
+  @news.current(center, @now) is some(bulletin) and not bulletin.borrowed.is_empty()
+}
