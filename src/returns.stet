@@ -35,12 +35,18 @@ pub fn find(situation: Situation, crews: [Stay], spare: [Stay], purpose: Purpose
 // In how many minutes the job would be done, if a return will take the place of this engine's loan
 // once those on the road have come.
 pub fn foresee(situation: Situation, lent: Stay, purpose: Purpose) -> Int? {
-  if not situation.has_borrowed(lent.station.center) { return none }
+  bulletin = try situation.news.current(lent.station.center, situation.now)
+  if bulletin.due_soon.is_empty() { return none }
+
+  // The loan would keep a crew in a district that will have just one engine to spare.
   forecast = Forecast.new(situation)
-  spare = forecast.spare_crews(situation.districts_of(lent))
-  gone: List<Stay> = [lent]
-  kept = spare.filter(crew => crew != lent and not forecast.can_spare(crew, lowest_rank, gone))
-  found = try find(situation, kept, spare, purpose)
+  tight = situation.districts_of(lent).filter(
+    district => bulletin.borrowed.any(
+      (_, crew) => district.is_served_by(crew.stay.engine, crew.stay.station)
+    ) and forecast.serving(district).size == district.need.count + 1
+  )
+  kept = forecast.spare_crews(tight).filter(crew => crew != lent)
+  found = try find(situation, kept, kept, purpose)
 
   // An engine that can be lent before the crew is spare doesn't wait for it.
   holding_crew = situation.relying_on(found.crew, lowest_rank)

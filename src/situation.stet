@@ -19,10 +19,10 @@ pub data Situation {
 // The engines on the road that will be here about as soon as a borrowed one could, and those
 // that were asked for, however far they've been lent on.
 pub fn Situation.due_soon(self) -> List<Inbound> {
-  @news.inbound.values().filter(
-    inbound => (inbound.errand is :cover or inbound.due - @now <= @plan.longest_move)
-      and not @roster.has_confirmed(inbound.stay.engine, inbound.stay.trip)
-  )
+  @news.inbound.filter_map((engine, inbound) => {
+    is_soon = inbound.errand is :cover or inbound.due - @now <= @plan.longest_move
+    if is_soon and not @roster.has_confirmed(engine, inbound.stay.trip) { inbound } else { none }
+  })
 }
 
 pub fn Situation.forced_returns_to(self, district: District) -> Int {
@@ -166,9 +166,4 @@ pub fn Situation.relying_on(self, stay: Stay, rank: Rank) -> List<District> {
     district => district.ranks_as_high_as(rank)
       and @standing_in(district).count(other => other != stay) < district.need.count
   )
-}
-
-// Whether the center had any borrowed crew when we last heard.
-pub fn Situation.has_borrowed(self, center: Size) -> Bool {
-  @news.current(center, @now) is some(bulletin) and not bulletin.borrowed.is_empty()
 }
