@@ -106,6 +106,35 @@ test "no engine is lent if that would keep one of two spare crews" {
   ]) == ["B1 A>B 66", "B2 A>B 66", "C1 B>C 77"]
 }
 
+// Aton can do without two engines. If Bton and Dton each had one of its own, B1 would have to stay.
+test "nor if it would keep a crew together with another loan" {
+  plan = """
+    station D in West
+    road A to D takes 10
+    engine A3 pumper at A
+    engine A4 pumper at A
+    engine D1 brush at D
+    district Dton wants 1 pumper,brush at D rank 2
+    longest-chain 1
+    service A4 at 0 takes 65
+    fire G needs 1 brush at 5 past D from 30 to 200
+    """
+  moves = shifts([row("West", "West").replace("needs 2", "needs 3"), bton_waits, plan])
+  expect moves.size == 2 and moves[0] == "B1 A>B 66" and moves[1].ends_with(" A>D 66")
+}
+
+// Bton's gap opens two minutes before B1 is spare.
+test "an engine that can leave before the crew is spare doesn't wait for it" {
+  plan = """
+    engine B2 brush at B
+    district Bton needs 1 pumper,brush at B
+    district Cton needs 1 pumper at C
+    fire G needs 1 brush at 5 past B from 64 to 200
+    """
+  lower = row("West", "West").replace("needs 2 pumper at A", "wants 2 pumper at A rank 1")
+  expect shifts([lower, plan])[0] == "A2 A>B 64"
+}
+
 test "a loan that keeps no crew is made, though a return will do its job too" {
   plan = "engine A3 pumper at A\nservice A3 at 0 takes 65\nlongest-chain 1"
   expect shifts([row("West", "West"), ring, plan])[..2] == ["A2 A>C 66", "B1 A>B 66"]
@@ -128,6 +157,11 @@ test "a district borrows as usual, if a fire or a service spoils the return" {
   spoiler = each("fire G needs 1 pumper at 5 past B from 77 to 200", "service B1 at 70 takes 200")
   expect shifts([row("West", "West"), ring, spare_near("C", 25, 78), spoiler])
     == ["B1 A>B 66", "S1 S>C 79"]
+}
+
+test "it can then ask again for the engine that stayed, with a relief" {
+  lines = [row("East", "East"), ring, spare_near("A", 25, 64), "service B1 at 70 takes 200"]
+  expect shifts(lines) == ["B1 A>B 66", "S1 S>A 68", "A2 A>C 94"]
 }
 
 test "a ring can form if a center hasn't heard of one of its crews, and is then forced home" {

@@ -685,6 +685,7 @@ test "a chain that has begun isn't dropped for a higher one that would also fill
 // If one stayed behind, its district would borrow in a ring again, and so on for ever.
 test "with ranks, a crew doesn't stay behind to cover for another that's being forced home" {
   check_ranked_run(469049, true)
+  expect check_garages(12903, true) >= 2
 }
 
 test "a chain keeps its relief, when the engines that could replace it would come at different times" {
@@ -752,4 +753,8 @@ test "a return is found, though the crew that it frees could also have gone with
 
 test "crews that wait for each other in three or four centers all go home" {
   expect check_garages(each(3808, 3849, 8768), true) >= 3
+}
+
+test "no deadlock forms where it takes several crews' returns together to do a loan's job" {
+  expect check_garages(each(3754, 8297), true) == 0
 }
