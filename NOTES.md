@@ -23,8 +23,8 @@
 10. No engine counts as cover, or is promised to anything, while it's being serviced.
 11. Once the fires are out and messages get through, every service is done: once, in full, at the
     engine's home, and never before it's due.
-12. No engine is lent if that would keep a spare crew whose return would do the loan's job, as far as
-    its center has heard.
+12. No engine is lent if that would keep a spare crew whose return would do the loan's job, as far
+    as its center has heard.
 
 ## Other rules
 - A chain runs one link at a time, from its far end. It keeps crews near home, but it's no quicker
@@ -82,14 +82,14 @@
   relief "to free" an engine that then stays, while a crew beside it goes home. An engine that can
   leave before the crew is spare, as from a lower district, is lent without waiting for it.
 - A loan keeps a crew if one of their districts can't do without both, once the other spare crews
-  and the minute's other loans have gone. Of several whose returns would do, the quickest goes, ahead
-  of any other crew that could have been spared in its place.
+  and the minute's other loans have gone. Of several whose returns would do, the quickest goes,
+  ahead of any other crew that could have been spared in its place.
 - A return does a relief's job if it would fill the gap at the head of the chain, or free any engine
   that the chain is holding. Engines that are on the road and due soon count as having come.
 - A chain of returns that has replaced a loan keeps that loan's rank while its gap is open. As each
   crew gets home, the next goes ahead of other spare crews, and of any loan that ranks no higher.
-- To a gap, an engine whose loan will be replaced is as far away as the returns that replace it. That
-  request, unlike others, gives way to an engine that would come sooner and needs no relief.
+- To a gap, an engine whose loan will be replaced is as far away as the returns that replace it.
+  That request, unlike others, gives way to an engine that would come sooner and needs no relief.
 - A deadlock is seen a minute after it forms, at the soonest. The report marks the forced returns,
   and counts the gaps that they leave. A crew stays if another's forced return has just left it
   covering for an engine that's out. One that its center is forcing home isn't out.

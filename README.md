@@ -76,7 +76,11 @@ requests and promises, so the next bulletin makes up for a lost one.
 3. A crew radios its arrival until it's heard. Only then does its engine count, and only then can it
    be promised again.
 4. A borrowed crew is sent home as soon as it can be spared, which is when no required or ranked
-   district relies on it. That unwinds the chain.
+   district relies on it. That unwinds the chain. No engine is lent if that would keep such a crew,
+   and the crew's return would do the loan's job: fill the gap, or free the held engine. It may do
+   so directly, or by freeing the crew that covers for it, and so on along a chain. The crew goes
+   home even if the loan would have come sooner, and the district may borrow any other engine
+   meanwhile. A loan that no return could replace is made, though it keeps a spare crew.
 5. Borrowed crews are deadlocked when none of them can be spared, and every required or ranked
    district that relies on one of them has all of its own engines standing at home, apart from those
    crews. They go home once the centers can tell, though that leaves gaps. Those districts wait for
@@ -110,16 +114,18 @@ move of a chain has the rank of the gap at its head.
 **Which chains are found.** Offers name the engines of their chains, and requests say what the links
 ahead need, so centers pass over a chain that can't be finished, as in examples/unfilled.plan. Once
 nothing else is changing and messages get through, a gap is filled if a chain of **up to four
-moves** could fill it, within the plan's limits and with one relief at most for each engine. Longer
-chains are used too, but where districts overlap, one of those may be missed, or be begun again and
-again, though less and less often. NOTES.md says what counts as a relief. Two chains that begin
-together can spoil each other. Once a relief has made two wasted trips, its gap pauses for a while
-so that the other chain can finish, and meanwhile only takes an engine that needs no relief.
+moves** could fill it, within the plan's limits and with one relief at most for each engine. A spare
+crew's return may do part of that chain's work. Longer chains are used too, but where districts
+overlap, one of those may be missed, or be begun again and again, though less and less often.
+NOTES.md says what counts as a relief. Two chains that begin together can spoil each other. Once a
+relief has made two wasted trips, its gap pauses for a while so that the other chain can finish, and
+meanwhile only takes an engine that needs no relief.
 
 src/center.stet has one center's rules, with its roster in src/roster.stet and its requests in
-src/agenda.stet. src/search.stet chooses chains, src/setbacks.stet pauses them, src/deadlock.stet
-finds deadlocks, and src/bookings.stet says which service is due. src/simulation.stet runs the
-centers over src/network.stet. NOTES.md has the finer rules.
+src/agenda.stet. src/search.stet chooses chains, src/setbacks.stet pauses them, src/returns.stet
+finds the returns that replace loans, src/deadlock.stet finds deadlocks, and src/bookings.stet says
+which service is due. src/simulation.stet runs the centers over src/network.stet. NOTES.md has the
+finer rules.
 
 ## What's proved, and what's tested
 These are proved for any plan, however messages are lost, repeated or reordered:
@@ -142,6 +148,9 @@ These are proved for any plan, however messages are lost, repeated or reordered:
 - A center serves no fire or gap while it could spare a borrowed crew that it has found to be due
   for a service. Finding which borrowed crews are due is only tested.
 - A borrowed crew is only lent on if it can't be spared.
+- No loan keeps a borrowed crew that could have been spared, and whose own return would add to the
+  gap that the loan is for. That holds for one loan at a time. Returns that would free a held engine
+  or work along a chain, and loans that keep a crew between them, are only tested.
 - When a center has no more orders to give, it has kept no borrowed crew that it could spare.
 - No crew gives cover more than `longest-move` from its home. What's proved is that every move for
   cover passes a check of its distance. That the check is right, and the driving times behind it,
@@ -171,6 +180,11 @@ or crews drive to and fro for as long as a fire burns. These kinds are known to 
 - A district with a borrowed crew only lets an engine go for a relief that comes to it directly. So
   a gap can stay open for a whole fire, if its only chain would need a later link to do that.
 
+**Crews can still swap stations.** A center goes by what it has heard, so old or lost news of
+another center can hide a chain of returns, and the loan is then made. A swap can also form when the
+borrowed crew couldn't be spared as the engine left, as when it was at a fire. Either way, the crews
+are forced home once they're deadlocked.
+
 The rest is only tested:
 - **Runs of random plans,** with and without ranks and services, over bad links are audited by
   separate code. It replays the moves, and checks their driving times, each crew's distance from
@@ -179,7 +193,9 @@ The rest is only tested:
   center's, which messages an outage cuts, that a crew that's forced home was deadlocked, that every
   service is done once and in the first minute that it can be, and that every crew gets home. With
   one center, it checks that older fires are served first. It recounts each uncovered minute, and
-  compares the printed report with what it found, row by row.
+  compares the printed report with what it found, row by row. It checks that no loan keeps a crew
+  whose return would do its job: within the lender's own stations over any links, and through every
+  center's over perfect ones.
 - **Other random plans** check that the centers get things done. While fires burn on, nobody drives
   to and fro, and no gap is left that a chain could fill, within the limit above. While no
   message is lost, no fire gets too many engines. Over perfect links, deadlocked crews leave in
@@ -191,4 +207,5 @@ The rest is only tested:
   nothing changes, and random plans check that this changes no move.
 - **Worked examples** cover reading the plan, which engine a center chooses, who gets one that
   several want, who gives way to a higher rank, when a request stands or lapses, when a crew is
-  called home, and when a run ends.
+  called home, when a return replaces a loan, when a district waits after a forced return, and when
+  a run ends.
