@@ -299,6 +299,42 @@ test "crews come to rest, and get home, in plans that are like those with deadlo
   check_neighbors(each(two_centers, two_swaps, one_link_down, cut_off_swap, lopsided_swap))
 }
 
+// Once A1 is back, B1 could go home and free C1. Only Mid hears enough to tell.
+const hidden_returns: Str = """
+  type pumper
+  center West
+  center Mid
+  center East
+  station A in West
+  station B in East
+  station C in East
+  station M in Mid
+  road A to B takes 10
+  road B to C takes 10
+  road A to M takes 5
+  road M to C takes 15
+  engine A1 pumper at A
+  engine A2 pumper at A
+  engine B1 pumper at B
+  engine C1 pumper at C
+  engine M1 pumper at M
+  district Aton needs 2 pumper at A
+  district Mton needs 1 pumper at M
+  district Bton wants 1 pumper at B rank 1
+  district Cton wants 1 pumper at C rank 2
+  fire F needs 1 pumper at 5 past A from 10 to 60
+  outage West East from 30 to 1000
+  """
+
+test "a relief isn't lent and sent back again and again, by centers that have heard different news" {
+  expect runs([hidden_returns]).all(history => is_at_rest(history, 200, 2000))
+}
+
+test "crews come to rest in plans that are like that one" {
+  set_time_limit(120s)
+  check_neighbors(hidden_returns)
+}
+
 // B1 would need two reliefs, a brush and a tanker, and whichever came first would be sent home.
 const two_reliefs: Str = """
   type pumper
