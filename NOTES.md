@@ -88,6 +88,7 @@
   that the chain is holding. Engines that are on the road and due soon count as having come.
 - A chain of returns that has replaced a loan keeps that loan's rank while its gap is open. As each
   crew gets home, the next goes ahead of other spare crews, and of any loan that ranks no higher.
+  The center that began the chain chooses them all, and the others take its word.
 - To a gap, an engine whose loan will be replaced is as far away as the returns that replace it.
   That request, unlike others, gives way to an engine that would come sooner and needs no relief.
 - A deadlock is seen a minute after it forms, at the soonest. The report marks the forced returns,

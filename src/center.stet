@@ -24,8 +24,8 @@ pub type Center {
   agenda: Agenda = Agenda.empty(),
   // The districts that a forced return has left short, and the crews that each still waits for.
   unwinding: Map<Size, Sightings> = Map(),
-  // The loans that this minute's arrivals were sent home in place of.
-  handed_on: List<Frozen<Request>> = [],
+  // the returns that ended this minute, and are to free another crew
+  handed_on: List<Promise> = [],
   last_arrival: Int = -1,
   last_departure: Int = -1,
   offered_on: List<Int?>? = none,          // the news behind our last offers, if we were idle
@@ -85,8 +85,8 @@ pub fn Center.receive(edit self, message: Message, now: Int) {
       @news.note_arrival(stay)
       if @news.latest_promise(stay.engine, now) is some(promise)
           and promise.stay.trip + 1 == stay.trip
-          and promise.instead_of is some(loan) {
-        @handed_on.push(loan)
+          and not promise.frees.is_empty() {
+        @handed_on.push(promise)
       }
     }
     :on_the_way(inbound) => if not @roster.has_confirmed(inbound.stay.engine, inbound.stay.trip) {
@@ -232,11 +232,7 @@ pub fn Center.next_order(edit self, now: Int, orders: Orders = :all) -> Promise?
   @last_departure = now
   @agenda.leave_out(@roster, promise.stay)
   @promises[promise.stay.engine] = promise
-  if promise.instead_of is some(loan) {
-    @handed_on.retain(other => other != loan)
-    @decide_again(now)
-  }
-
+  if promise.instead_of is not none { @decide_again(now) }
   promise
 }
 
@@ -332,24 +328,39 @@ fn Center.return_instead(self, request: Request, now: Int) -> Promise? {
     )
   kept = spare.filter(crew => @roster.would_keep(request.stay, crew, leaving))
   found = try returns.find(@situation(now), kept, spare, purpose)
-  Promise { ..@promise(found.crew, :go_home, none, now), instead_of: Frozen.of(request) }
+  Promise {
+    ..@promise(found.crew, :go_home, none, now),
+    instead_of: Frozen.of(request),
+    frees: found.frees,
+  }
 }
 
-// A chain of returns that has begun goes on, by the crew that will finish its job. That one leaves
-// before any other, unless the `rival` order is for a fire or a higher gap.
+// A chain of returns that has begun goes on, by the crew that was chosen for it. That one leaves
+// before any other, unless the `rival` order is for a fire or a higher gap. We take the chain on
+// trust, since we may have heard less, and would then lend again the relief that was sent back.
 fn Center.next_in_chain(self, rival: Job?, now: Int) -> Promise? {
   claim if result is some(promise) { promise.job is :go_home and @roster.can_spare(promise.stay) }
 
-  for loan in @handed_on.sorted_by(loan => loan.value.purpose()?.rank else lowest_rank) {
-    purpose = loan.value.purpose() else panic("a return only replaces a loan")
-    if rival is some(job) and not (job is :cover(cover) and cover.rank >= purpose.rank) { continue }
-    if not returns.is_still_wanted(@situation(now), purpose) { continue }
-    spare = @roster.spare_crews()
-    found = returns.find(@situation(now), spare, spare, purpose) else continue
-    return Promise { ..@promise(found.crew, :go_home, none, now), instead_of: loan }
+  (ended, crew, _) = try @handed_on
+    .filter_map(ended => {
+      crew = try @roster.standing.get(ended.frees[0])
+      purpose = ended.instead_of?.value.purpose() else panic("such a return replaces a loan")
+      is_first = rival is not some(job) or (job is :cover(cover) and cover.rank >= purpose.rank)
+      if is_first
+          and not crew.is_at_home()
+          and @roster.can_spare(crew)
+          and returns.is_still_wanted(@situation(now), purpose) {
+        (ended, crew, purpose.rank)
+      } else {
+        none
+      }
+    })
+    .min_by(((_, _, rank)) => rank)
+  Promise {
+    ..@promise(crew, :go_home, none, now),
+    instead_of: ended.instead_of,
+    frees: ended.frees[1..],
   }
-
-  none
 }
 
 // A borrowed engine goes home as soon as it can be spared, which may free the one that relieved it.

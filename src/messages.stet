@@ -69,6 +69,7 @@ pub data Promise {
   left: Int,
   due: Int,
   instead_of: Frozen<Request>? = none,  // the loan whose job this return does
+  frees: List<Engine> = [],             // the crews that must then go home in turn, to finish it
 }
 
 // Whether this return was sent in place of the loan. A request's details change as it's renewed.

@@ -6,8 +6,9 @@ import ./plan { District, Engine, Rank, lowest_rank }
 import ./roster { Stay }
 import ./situation { Situation }
 
-// The job is done this many minutes after the crew sets off for home.
-pub data Return { crew: Stay, minutes: Int }
+// The job is done this many minutes after the crew sets off for home, once each of those that it
+// `frees` has gone home in turn.
+pub data Return { crew: Stay, frees: List<Engine> = [], minutes: Int }
 
 // Of these crews, the one whose return would do the job soonest. The other `spare` ones go home
 // too, if they still can.
@@ -25,9 +26,8 @@ pub fn find(situation: Situation, crews: [Stay], spare: [Stay], purpose: Purpose
     .filter_map(crew => {
       // It may take the other spare crews too, though they could also go in place of one it frees.
       var tried = Set<Engine>(), tried_with_others = Set<Engine>()
-      minutes = try (forecast.minutes_to_do(purpose, crew, [], edit tried)
-        else forecast.minutes_to_do(purpose, crew, spare, edit tried_with_others))
-      Return { crew, minutes }
+      forecast.follow(purpose, crew, [], edit tried)
+        else forecast.follow(purpose, crew, spare, edit tried_with_others)
     })
     .min_by(found => found.minutes)
 }
@@ -75,15 +75,16 @@ fn Forecast.new(situation: Situation) -> Forecast {
   Forecast { situation, moved: Map.of_pairs(moved) }
 }
 
-// How long the job takes, by this crew's return and any that follow from it. No crew is `tried`
+// How this crew's return would do the job, with any that follow from it. No crew is `tried`
 // twice, since overlapping districts could free the same ones in a great many orders.
-fn Forecast.minutes_to_do(
+fn Forecast.follow(
   self,
   purpose: Purpose,
   crew: Stay,
   spare: [Stay],
   edit tried: Set<Engine>,
-) -> Int? {
+) -> Return? {
+  claim if result is some(found) { found.crew == crew }
   claim if @situation.plan.districts.get(purpose.gap) is some(gap) and way_home(crew).adds_to(gap) {
     result is not none
   }
@@ -91,19 +92,23 @@ fn Forecast.minutes_to_do(
   tried.add(crew.engine)
   home = way_home(crew)
   drive = @situation.times.between(home.from, home.to)
-  if home.adds_to(@situation.plan.districts[purpose.gap]) { return drive }
+  if home.adds_to(@situation.plan.districts[purpose.gap]) { return Return { crew, minutes: drive } }
 
   next = @after_returns(crew, spare)
   gaining = @situation.districts_of(at_home(crew)).filter(district => home.adds_to(district))
-  if gaining.any(district => next.frees_held(purpose, district)) { return drive }
+  if gaining.any(district => next.frees_held(purpose, district)) {
+    return Return { crew, minutes: drive }
+  }
 
   freed = next.spare_crews(gaining)
   rests = freed.filter_map(other => {
     if tried.has(other.engine) { return none }
-    next.minutes_to_do(purpose, other, freed, edit tried)
+    next.follow(purpose, other, if spare.is_empty() { spare } else { freed }, edit tried)
   })
 
-  drive + 1 + try rests.min()  // an arrival takes a minute to confirm
+  // An arrival takes a minute to confirm.
+  rest = try rests.min_by(rest => rest.minutes)
+  Return { crew, frees: [rest.crew.engine] + rest.frees, minutes: drive + 1 + rest.minutes }
 }
 
 fn way_home(crew: Stay) -> Shift {
