@@ -82,15 +82,17 @@
   relief "to free" an engine that then stays, while a crew beside it goes home. An engine that can
   leave before the crew is spare, as from a lower district, is lent without waiting for it.
 - A loan keeps a crew if one of their districts can't do without both, once the other spare crews
-  and the minute's other loans have gone. Of several whose returns would do, the quickest goes,
-  ahead of any other crew that could have been spared in its place.
+  and the minute's other loans have gone. Of several crews that would do, the one that takes the
+  fewest returns goes, and then the quickest. It goes ahead of any other that could have been spared
+  in its place. Where wide districts could free the same crews in many orders, not every order is
+  tried.
 - A return does a relief's job if it would fill the gap at the head of the chain, or free any engine
   that the chain is holding. Engines that are on the road and due soon count as having come.
 - A chain of returns that has replaced a loan keeps that loan's rank while its gap is open. As each
   crew gets home, the next goes ahead of other spare crews, and of any loan that ranks no higher.
   The center that began the chain chooses them all, and the others take its word.
-- To a gap, an engine whose loan will be replaced is as far away as the returns that replace it.
-  That request, unlike others, gives way to an engine that would come sooner and needs no relief.
+- A gap's request that a return will replace, unlike others, gives way to an engine that would come
+  before that return, if that engine needs no relief and would keep no spare crew.
 - A deadlock is seen a minute after it forms, at the soonest. The report marks the forced returns,
   and counts the gaps that they leave. A crew stays if another's forced return has just left it
   covering for an engine that's out. One that its center is forcing home isn't out.

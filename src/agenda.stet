@@ -218,7 +218,8 @@ fn Agenda.renew_for_gaps(edit self, situation: Situation, rank: Rank) {
     begun: Rank? = if situation.was_holding(request) { rank } else { none }
     if not @is_short(situation, district, begun) { continue }
     moves = @moves_for(situation, district)
-    choice = Search.for_gap(situation, self, district, rank, moves).renew(request) else continue
+    search = Search.for_gap(situation, self, district, rank, moves)
+    choice = search.or_sooner(search.renew(request) else continue)
     @ask(situation, choice, Cover { ..cover, station: choice.shift.to, moves })
   }
 }
@@ -226,7 +227,8 @@ fn Agenda.renew_for_gaps(edit self, situation: Situation, rank: Rank) {
 fn Agenda.ask_for_cover(edit self, situation: Situation, district: District, rank: Rank) {
   moves = @moves_for(situation, district)
   while @is_short(situation, district) {
-    choice = Search.for_gap(situation, self, district, rank, moves).best() else return
+    search = Search.for_gap(situation, self, district, rank, moves)
+    choice = search.or_sooner(search.best() else return)
     cover = Cover {
       station: choice.shift.to,
       district: district.index,

@@ -26,6 +26,7 @@ pub data Search {
   // For how many links in turn we may look past the chains on offer, if those don't suit.
   depth: Int,
   is_trial: Bool = false,  // whether we're doing that, for an engine that we haven't chosen yet
+  may_keep_crews: Bool = true,  // whether an engine will do though it would keep a spare crew
 }
 
 pub fn Search.for_gap(
@@ -76,8 +77,7 @@ pub data Choice {
   minutes: Int,
   reliefs: List<Shift>,
   asked: Int?,
-  ahead: Ahead,        // what its reliefs must do
-  is_by_return: Bool,  // whether a crew will be sent home in its place, and take those minutes
+  ahead: Ahead,  // what its reliefs must do
 }
 
 pub fn Choice.moves(self) -> Int { @reliefs.size + 1 }
@@ -87,6 +87,21 @@ pub fn Choice.as_relief(self) -> Chain { Chain { wait: @minutes, reliefs: [@shif
 
 // Whether an engine must add to all of the districts, or may leave some to the links behind it.
 type Help = full | partial
+
+// If a return will take the place of the engine that's chosen for a gap, this is any other that
+// would come before the return. It mustn't need a relief or keep a crew, or the two could take
+// turns for ever.
+pub fn Search.or_sooner(self, choice: Choice) -> Choice {
+  if not choice.reliefs.is_empty() { return choice }
+  gap = @districts[0]
+  minutes =
+    returns.foresee(@situation, choice.stay, Purpose { gap, rank: @rank }) else return choice
+  var best: Choice? = Choice { ..choice, minutes }
+  direct = Search { ..self, most_moves: 1, may_keep_crews: false }
+  direct.consider_new(edit best, gap, :full)
+  direct.consider_borrowed(edit best, gap)
+  best else choice
+}
 
 // An earlier request stands if it can. Otherwise this is the engine that would be there soonest.
 pub fn Search.best(self) -> Choice? {
@@ -124,20 +139,11 @@ pub fn Search.standing(self) -> Choice? {
   best
 }
 
-// A gap's earlier request, if it can stand. One that will be met by a return gives way to any
-// engine that would be there sooner. That can't be by a chain, or two chains could take turns for
-// ever.
 pub fn Search.renew(self, request: Request) -> Choice? {
   claim if result is some(choice) { choice.reliefs.size < @most_moves }
 
   var best: Choice? = none
   @consider_again(edit best, request)
-  if best is some(choice) and choice.is_by_return {
-    direct = Search { ..self, most_moves: 1 }
-    direct.consider_new(edit best, @districts[0], :full)
-    direct.consider_borrowed(edit best, @districts[0])
-  }
-
   best
 }
 
@@ -258,6 +264,7 @@ fn Search.consider(
   for chain in offered {
     if not @would_win(best, chain, station, drive) { continue }
     if @situation.has_ended(stay) or @agenda.is_spoken_for(stay) { return }
+    if not (@may_keep_crews or returns.kept_by(@situation, stay).is_empty()) { return }
     districts = @situation.plan.districts
     if offer.terms is :available(_, demands, _) {
       if not @ahead.allows(shift, districts) { return }
@@ -267,19 +274,11 @@ fn Search.consider(
 
     ahead = @ahead.past(shift, districts)
     found = @suitable(chain, offer, ahead) else continue
-    by_return = @minutes_by_return(stay, found)
-    minutes = by_return else (found.wait + drive)
-    if @would_win(best, found, station, minutes - found.wait) {
-      is_by_return = by_return is not none
-      best = Choice { stay, shift, minutes, reliefs: found.reliefs, asked, ahead, is_by_return }
+    if @would_win(best, found, station, drive) {
+      minutes = found.wait + drive
+      best = Choice { stay, shift, minutes, reliefs: found.reliefs, asked, ahead }
     }
   }
-}
-
-// How soon the gap would be filled, if asking for this engine would send a crew home in its place.
-fn Search.minutes_by_return(self, stay: Stay, chain: Chain) -> Int? {
-  if @held is not none or not chain.reliefs.is_empty() { return none }
-  returns.foresee(@situation, stay, Purpose { gap: @districts[0], rank: @rank })
 }
 
 // Whether the engine's own relief will still be needed once it has come to this station. That's so

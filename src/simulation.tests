@@ -756,5 +756,33 @@ test "crews that wait for each other in three or four centers all go home" {
 }
 
 test "no deadlock forms where it takes several crews' returns together to do a loan's job" {
-  expect check_garages(each(3754, 8297), true) == 0
+  expect check_garages(each(8297, 9380), true) == 0
+}
+
+// Adds services, and perhaps cuts one link until the fires are out.
+fn check_troubled_garages(seed: Int) {
+  var rng = random.new(seed)
+  var parsed = random_plans.garage_plan(edit rng)
+  for _ in 0..rng.below(4) {
+    engine = parsed.engines[rng.below(parsed.engines.size)]
+    random_plans.book(edit parsed, engine, rng.below(200), rng.between(1, 90))
+  }
+
+  if parsed.names.centers.size > 1 and rng.chance(0.3) {
+    start = rng.below(250)
+    end = if rng.chance(0.5) { 800 } else { 300 }
+    parsed.outages.push(Outage { center: 0, other: 1, start, end })
+  }
+
+  faults = if seed % 3 == 0 { Faults { loss: 20, repeats: 10, delay: 3 } } else { Faults {} }
+  expect not audited_run(parsed, faults, seed).moves.any(move => 700 <= move.left < 800)
+}
+
+test "with services and outages too, no engine is lent in place of a return, and crews come to rest" {
+  set_time_limit(120s)
+  for seed in 0..300 { check_troubled_garages(seed) }
+}
+
+test "a return is found, though wide districts only allow its chain in some orders" {
+  check_troubled_garages(each(603959, 625772, 693816))
 }

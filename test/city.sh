@@ -48,3 +48,26 @@ awk 'BEGIN {
     print "fire small" n, "needs 1 pumper at 4 past s" n * 29 % 64, "from", n * 60, "to", n * 60 + 45
 }' >> plan
 check_city "a city with a new fire every hour"
+
+# Wide districts that overlap let the borrowed crews free each other in a great many orders.
+awk 'BEGIN {
+  print "type pumper\ncenter City"
+  for (i = 0; i < 81; i++) {
+    need = i % 4 == 0 ? 2 : 1
+    print "station s" i " in City"
+    for (n = 0; n < need + (i % 9 == 4); n++) { print "engine e" i "-" n " pumper at s" i; count[i]++ }
+    if (i * 7 % 4 == 1) print "district d" i " needs " need " pumper at s" i
+    else print "district d" i " wants " need " pumper at s" i " rank " 1 + i * 5 % 3
+    if (i % 9) print "road s" i " to s" i - 1 " takes " 6 + i * 7 % 9
+    if (i >= 9) print "road s" i " to s" i - 9 " takes " 6 + i * 5 % 9
+  }
+  for (w = 2; w < 8; w++) {
+    stations = ""; total = 0
+    for (i = 0; i < 81; i++) if ((i * w + int(i / w)) % 3 == 0) { stations = stations ",s" i; total += count[i] }
+    print "district w" w " wants " total - w % 4 " pumper at " substr(stations, 2) " rank " 1 + w % 3
+  }
+  print "fire big needs 22 pumper at 5 past s40 from 10 to 250"
+  for (n = 0; n < 12; n++)
+    print "fire small" n, "needs 3 pumper at 8 past s" n * 29 % 81, "from", n * 25, "to", n * 25 + 90
+}' > plan
+check_city "a county with wide districts"
