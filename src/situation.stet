@@ -19,16 +19,19 @@ pub data Situation {
 // The engines on the road that will be here about as soon as a borrowed one could, and those
 // that were asked for, however far they've been lent on.
 pub fn Situation.due_soon(self) -> List<Inbound> {
-  @news.inbound.filter_map((engine, inbound) => {
-    is_soon = inbound.errand is :cover or inbound.due - @now <= @plan.longest_move
-    if is_soon and not @roster.has_confirmed(engine, inbound.stay.trip) { inbound } else { none }
-  })
+  @news.inbound.filter_map((_, inbound) => if @is_due_soon(inbound) { inbound } else { none })
+}
+
+fn Situation.is_due_soon(self, inbound: Inbound) -> Bool {
+  (inbound.errand is :cover or inbound.due - @now <= @plan.longest_move)
+    and not @roster.has_confirmed(inbound.stay.engine, inbound.stay.trip)
 }
 
 pub fn Situation.forced_returns_to(self, district: District) -> Int {
-  @due_soon().count(
-    inbound => inbound.errand is :forced_return
+  @news.inbound.count(
+    (_, inbound) => inbound.errand is :forced_return
       and district.is_served_by(inbound.stay.engine, inbound.stay.station)
+      and @is_due_soon(inbound)
   )
 }
 
