@@ -123,9 +123,9 @@ meanwhile only takes an engine that needs no relief.
 
 src/center.stet has one center's rules, with its roster in src/roster.stet and its requests in
 src/agenda.stet. src/search.stet chooses chains, src/setbacks.stet pauses them, src/returns.stet
-finds the returns that replace loans, src/deadlock.stet finds deadlocks, and src/bookings.stet says
-which service is due. src/simulation.stet runs the centers over src/network.stet. NOTES.md has the
-finer rules.
+finds the returns that replace loans, by the counts in src/forecast.stet, src/deadlock.stet finds
+deadlocks, and src/bookings.stet says which service is due. src/simulation.stet runs the centers
+over src/network.stet. NOTES.md has the finer rules.
 
 ## What's proved, and what's tested
 These are proved for any plan, however messages are lost, repeated or reordered:
@@ -182,8 +182,9 @@ or crews drive to and fro for as long as a fire burns. These kinds are known to 
 
 **Crews can still swap stations.** A center goes by what it has heard, so old or lost news of
 another center can hide a chain of returns, and the loan is then made. A swap can also form when the
-borrowed crew couldn't be spared as the engine left, as when it was at a fire. Either way, the crews
-are forced home once they're deadlocked.
+borrowed crew couldn't be spared as the engine left, as when it was at a fire. And where wide
+districts overlap, a chain that only works in one order might be missed, though no such plan is
+known. In each case, the crews are forced home once they're deadlocked.
 
 The rest is only tested:
 - **Runs of random plans,** with and without ranks and services, over bad links are audited by
