@@ -23,6 +23,8 @@ one station, and later go home in the opposite order. Every time is a minute of 
     district     center     required  minutes uncovered  when
     Pinecrest    Foothills  yes                      82  10-56, 120-156
 
+A period such as `10-56` includes its first minute and not its last.
+
 | Option | Meaning | Default |
 |-|-|-|
 | `--loss N` | the percentage of messages that are lost | 10 |
@@ -42,7 +44,10 @@ ahead makes a state's run long.
 
 ## Writing a plan
 Each line is one statement, and `#` begins a comment. A name is one word, and is declared before
-it's used. Numbers are whole, and at most 1,000,000. Lists have commas and no spaces.
+it's used. Numbers are whole, and at most 1,000,000. Lists have commas and no spaces. A district's
+stations must all belong to one center. A station may serve several districts, and an engine there
+counts for them all. A plan is refused if a required or ranked district is uncovered with every
+engine at home.
 
 | Statement | Meaning |
 |-|-|
@@ -72,7 +77,8 @@ requests and promises, so the next bulletin makes up for a lost one.
 2. A center that can spare the engine promises it, and it leaves at once. If it can't, it holds the
    engine and requests a relief for it in the same way. That makes a chain. The relief may go to any
    station where it adds to the cover of every district that's holding that engine back.
-   The soonest wins, and on a tie the held engine's own station.
+   The soonest wins, and on a tie the held engine's own station. A chain runs one link at a time,
+   from its far end. It keeps crews near home, but it's no quicker than one long drive.
 3. A crew radios its arrival until it's heard. Only then does its engine count, and only then can it
    be promised again.
 4. A borrowed crew is sent home as soon as it can be spared, which is when no required or ranked
@@ -105,7 +111,8 @@ move of a chain has the rank of the gap at its head.
   done in the order that they're due, and on a tie in the plan's order.
 - A crew that's on the road or at a fire finishes that first. One that's on loan is called home, but
   **only once it can be spared**, so its service waits while a required or ranked district relies on
-  it. NOTES.md says why.
+  it. Calling it home sooner would leave that district uncovered. So a service can be as late as a
+  fire is long.
 - It works like a drive from the engine's home to its home. The engine counts for no district and
   takes no orders until that arrival is confirmed. Its center borrows from the minute that the work
   begins, but not for a service of `longest-move` minutes or less.
