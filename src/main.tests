@@ -96,6 +96,97 @@ test "the example's report is the one that README.md shows" with scenarios {
   })
 }
 
+test "a run over lossy links is the same for the same seed, down to its last row" with scenarios {
+  report = """
+    Moves
+    engine  from        to          asked  left  arrived  confirmed  purpose
+    S1      Summit      Ridge fire     10    10       30          -  fight the fire
+    C1      Canyon      Ridge fire     10    10       36          -  fight the fire
+    K1      Market      Mill           30    37       48         59  cover Milltown, to free M1
+    M1      Mill        Ford           30    59       69         75  cover Riverside, to free F1
+    F1      Ford        Canyon         61    75       87         90  cover Pinecrest
+    F1      Canyon      House fire    120   120      124          -  fight the fire
+    F1      House fire  Canyon          -   150      154        156  return
+    C1      Ridge fire  Canyon          -   300      326        330  return
+    S1      Ridge fire  Summit          -   300      320        325  return
+    F1      Canyon      Ford            -   325      337        340  return
+    M1      Ford        Mill            -   340      350        354  return
+    K1      Mill        Market          -   354      365        375  return
+
+    Borrowed crews
+    engine  home    lent to  left  back  minutes away
+    K1      Market  Mill       37   375           338
+    M1      Mill    Ford       59   354           295
+    F1      Ford    Canyon     75   340           265
+
+    Fires
+    fire   burned   engines  first in  last in
+    Ridge  10-300   2 of 2         30       36
+    House  120-150  1 of 1        124      124
+
+    Districts
+    district     center     required  minutes uncovered  when
+    Docks        Coast      yes                       0  -
+    Downtown     Coast      yes                       0  -
+    Milltown     Valley     yes                       0  -
+    Riverside    Valley     yes                       0  -
+    Pinecrest    Foothills  yes                     116  10-90, 120-156
+    Backcountry  Foothills  no                      315  10-325
+
+    Required districts were uncovered for 116 minutes in all.
+    Messages: 2,414 sent, 1,462 lost, 38 repeated.
+    The run ended at minute 375, with every crew at home.
+
+    """
+  with_tool(() => {
+    scenarios.write_file("wildfire.plan", wildfire)
+    expect run_command("wildfire.plan --loss 60 --delay 8 --seed 2")
+      == CommandResult { stdout: report }
+  })
+}
+
+test "a run that's stopped is still reported in full" with scenarios {
+  plan = """
+    type pumper
+    type brush
+    center Valley
+    station A in Valley
+    station B in Valley
+    road A to B takes 10
+    engine A1 brush at A
+    engine B1 pumper at B
+    district Aton needs 1 pumper,brush at A
+    fire F needs 1 brush at 5 past A from 10 to 60
+    """
+  report = """
+    Moves
+    engine  from    to      asked  left  arrived  confirmed  purpose
+    A1      A       F fire     10    10       15          -  fight the fire
+    B1      B       A          10    10       20          -  cover Aton
+    A1      F fire  A           -    60       65          -  return
+
+    Borrowed crews
+    engine  home  lent to  left  back  minutes away
+    B1      B     A          10     -    still away
+
+    Fires
+    fire  burned  engines  first in  last in
+    F     10-60   1 of 1         15       15
+
+    Districts
+    district  center  required  minutes uncovered  when
+    Aton      Valley  yes                   10131  10-10141
+
+    Required districts were uncovered for 10,131 minutes in all.
+    Messages: 20,211 sent, 20,211 lost, 0 repeated.
+    The run was stopped at minute 10140, before every crew was confirmed at home.
+
+    """
+  with_tool(() => {
+    expect run_command("--loss 100", input: plan) == CommandResult { exit_code: 1, stdout: report }
+  })
+}
+
 test "a crew that isn't home when the run is stopped is still away" with scenarios {
   lent = "\nstation Elm in Valley\nroad Elm to Oak takes 5\ntype light\nengine L light at Elm"
   plan = one_station.replace("district Town needs 1 pumper at Oak", "")
@@ -127,6 +218,22 @@ test "a ranked district that's uncovered with every engine at home is refused" w
   with_tool(() => {
     expect run_command("", input: plan)
       == refusal("line 5: Park is uncovered with every engine at home")
+  })
+}
+
+test "a district with stations in two centers is refused" with scenarios {
+  plan = """
+    type pumper
+    center West
+    center East
+    station A in West
+    station B in East
+    engine A1 pumper at A
+    district Both needs 1 pumper at A,B
+    """
+  with_tool(() => {
+    expect run_command("", input: plan)
+      == refusal("line 7: a district's stations must all be in one center")
   })
 }
 

@@ -1487,3 +1487,265 @@ const home_elsewhere_kept: Str = """
 test "a loan keeps a spare crew whose home is elsewhere" {
   expect report_of([home_elsewhere]) == home_elsewhere_kept
 }
+
+test "with a longest chain of 0, nothing is lent" {
+  plan = """
+    type pumper
+    type brush
+    center Valley
+    station A in Valley
+    station B in Valley
+    road A to B takes 10
+    engine A1 brush at A
+    engine B1 pumper at B
+    district Aton needs 1 pumper,brush at A
+    longest-chain 0
+    fire F needs 1 brush at 20 past A from 10 to 15
+    """
+  report = """
+    Moves
+    engine  from    to      asked  left  arrived  confirmed  purpose
+    A1      A       F fire     10    10       30          -  fight the fire
+    A1      F fire  A           -    30       50         51  return, not needed
+
+    Borrowed crews: none
+
+    Fires
+    fire  burned  engines  first in  last in
+    F     10-15   0 of 1          -        -
+
+    Districts
+    district  center  required  minutes uncovered  when
+    Aton      Valley  yes                      41  10-51
+
+    Required districts were uncovered for 41 minutes in all.
+    Messages: 21 sent, 0 lost, 0 repeated.
+    The run ended at minute 51, with every crew at home.
+
+    """
+  expect report_of([plan]) == report
+}
+
+test "a crew that's due for a service stays on loan until it can be spared" {
+  plan = """
+    type pumper
+    type brush
+    center Valley
+    station A in Valley
+    station B in Valley
+    road A to B takes 10
+    engine A1 brush at A
+    engine B1 pumper at B
+    district Aton needs 1 pumper,brush at A
+    district Bton wants 1 pumper at B
+    fire F needs 1 brush at 5 past A from 10 to 100
+    service B1 at 50 takes 30
+    """
+  report = """
+    Moves
+    engine  from    to      asked  left  arrived  confirmed  purpose
+    A1      A       F fire     10    10       15          -  fight the fire
+    B1      B       A          10    10       20         21  cover Aton
+    A1      F fire  A           -   100      105        106  return
+    B1      A       B           -   106      116        117  return
+    B1      B       B          50   117      147        148  service
+
+    Borrowed crews
+    engine  home  lent to  left  back  minutes away
+    B1      B     A          10   117           107
+
+    Fires
+    fire  burned  engines  first in  last in
+    F     10-100  1 of 1         15       15
+
+    Districts
+    district  center  required  minutes uncovered  when
+    Aton      Valley  yes                      11  10-21
+    Bton      Valley  no                      138  10-148
+
+    Required districts were uncovered for 11 minutes in all.
+    Messages: 56 sent, 0 lost, 0 repeated.
+    The run ended at minute 148, with every crew at home.
+
+    """
+  expect report_of([plan]) == report
+}
+
+test "a ring that forms during an outage is forced home" {
+  plan = """
+    type pumper
+    center West
+    center East
+    station A in West
+    station B in East
+    station C in West
+    road A to B takes 10
+    road B to C takes 10
+    engine A1 pumper at A
+    engine A2 pumper at A
+    engine B1 pumper at B
+    engine C1 pumper at C
+    district Aton needs 2 pumper at A
+    district Bton wants 1 pumper at B rank 1
+    district Cton wants 1 pumper at C rank 2
+    fire F needs 1 pumper at 5 past A from 10 to 60
+    outage West East from 15 to 70
+    """
+  report = """
+    Moves
+    engine  from    to      asked  left  arrived  confirmed  purpose
+    A1      A       F fire     10    10       15          -  fight the fire
+    B1      B       A          10    11       21         22  cover Aton
+    C1      C       B          11    12       22         23  cover Bton
+    A1      F fire  A           -    60       65         66  return
+    A2      A       C          62    66       86         87  cover Cton
+    B1      A       B           -    88       98         99  return, to end a deadlock
+    A2      C       A           -    88      108        109  return, to end a deadlock
+    C1      B       C           -    88       98         99  return, to end a deadlock
+
+    Borrowed crews
+    engine  home  lent to  left  back  minutes away
+    B1      B     A          11    99            88
+    C1      C     B          12    99            87
+    A2      A     C          66   109            43
+
+    Fires
+    fire  burned  engines  first in  last in
+    F     10-60   1 of 1         15       15
+
+    Districts
+    district  center  required  minutes uncovered  when
+    Aton      West    yes                      33  10-22, 88-109
+    Bton      East    rank 1                   23  11-23, 88-99
+    Cton      West    rank 2                   86  12-87, 88-99
+
+    Required districts were uncovered for 33 minutes in all.
+    Rank 1 districts were uncovered for 23 minutes in all.
+    Rank 2 districts were uncovered for 86 minutes in all.
+    Messages: 306 sent, 110 lost, 0 repeated.
+    The run ended at minute 109, with every crew at home.
+
+    """
+  expect report_of([plan]) == report
+}
+
+test "a gap takes an engine that would come sooner than a chain of returns" {
+  plan = """
+    type pumper
+    center West
+    station A in West
+    station B in West
+    station C in West
+    road A to B takes 10
+    road B to C takes 10
+    engine A1 pumper at A
+    engine A2 pumper at A
+    engine B1 pumper at B
+    engine C1 pumper at C
+    district Aton needs 2 pumper at A
+    district Bton wants 1 pumper at B rank 1
+    district Cton wants 1 pumper at C rank 2
+    fire F needs 1 pumper at 5 past A from 10 to 60
+    station S in West
+    road S to C takes 5
+    engine S1 pumper at S
+    service S1 at 0 takes 62
+    """
+  report = """
+    Moves
+    engine  from    to      asked  left  arrived  confirmed  purpose
+    S1      S       S           0     0       62         63  service
+    A1      A       F fire     10    10       15          -  fight the fire
+    B1      B       A          10    10       20         21  cover Aton
+    C1      C       B          10    10       20         21  cover Bton
+    A1      F fire  A           -    60       65         66  return
+    S1      S       C          63    63       68         69  cover Cton
+    B1      A       B           -    66       76         77  return
+    C1      B       C           -    77       87         88  return
+    S1      C       S           -    88       93         94  return
+
+    Borrowed crews
+    engine  home  lent to  left  back  minutes away
+    B1      B     A          10    77            67
+    C1      C     B          10    88            78
+    S1      S     C          63    94            31
+
+    Fires
+    fire  burned  engines  first in  last in
+    F     10-60   1 of 1         15       15
+
+    Districts
+    district  center  required  minutes uncovered  when
+    Aton      West    yes                      11  10-21
+    Bton      West    rank 1                   11  10-21
+    Cton      West    rank 2                   59  10-69
+
+    Required districts were uncovered for 11 minutes in all.
+    Rank 1 districts were uncovered for 11 minutes in all.
+    Rank 2 districts were uncovered for 59 minutes in all.
+    Messages: 118 sent, 0 lost, 0 repeated.
+    The run ended at minute 94, with every crew at home.
+
+    """
+  expect report_of([plan]) == report
+}
+
+test "a loan that keeps no crew is made, though a chain of returns will do its job" {
+  plan = """
+    type pumper
+    center West
+    station A in West
+    station B in West
+    station C in West
+    road A to B takes 10
+    road B to C takes 10
+    engine A1 pumper at A
+    engine A2 pumper at A
+    engine B1 pumper at B
+    engine C1 pumper at C
+    district Aton needs 2 pumper at A
+    district Bton wants 1 pumper at B rank 1
+    district Cton wants 1 pumper at C rank 2
+    fire F needs 1 pumper at 5 past A from 10 to 60
+    engine A3 pumper at A
+    service A3 at 0 takes 65
+    longest-chain 1
+    """
+  report = """
+    Moves
+    engine  from    to      asked  left  arrived  confirmed  purpose
+    A3      A       A           0     0       65         66  service
+    A1      A       F fire     10    10       15          -  fight the fire
+    B1      B       A          10    10       20         21  cover Aton
+    C1      C       B          10    10       20         21  cover Bton
+    A1      F fire  A           -    60       65         66  return
+    A2      A       C          36    66       86         87  cover Cton
+    B1      A       B           -    66       76         77  return
+    C1      B       C           -    77       87         88  return
+    A2      C       A           -    88      108        109  return
+
+    Borrowed crews
+    engine  home  lent to  left  back  minutes away
+    B1      B     A          10    77            67
+    C1      C     B          10    88            78
+    A2      A     C          66   109            43
+
+    Fires
+    fire  burned  engines  first in  last in
+    F     10-60   1 of 1         15       15
+
+    Districts
+    district  center  required  minutes uncovered  when
+    Aton      West    yes                      11  10-21
+    Bton      West    rank 1                   11  10-21
+    Cton      West    rank 2                   77  10-87
+
+    Required districts were uncovered for 11 minutes in all.
+    Rank 1 districts were uncovered for 11 minutes in all.
+    Rank 2 districts were uncovered for 77 minutes in all.
+    Messages: 151 sent, 0 lost, 0 repeated.
+    The run ended at minute 109, with every crew at home.
+
+    """
+  expect report_of([plan]) == report
+}
