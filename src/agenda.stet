@@ -102,7 +102,7 @@ pub fn Agenda.awaits_relief(self, engine: Engine) -> Bool {
 // A chain that has begun isn't dropped because a higher gap's engine would come here too. That
 // engine may depend on this chain's reliefs, and then the two would take turns for ever.
 fn Agenda.is_short(self, situation: Situation, district: District, begun: Rank? = none) -> Bool {
-  if situation.unwinding.has(district.index) { return false }  // its own engines are coming
+  if situation.waiting.has(district) { return false }  // its own engines are coming
   asked_for = @requests.count(
     request => holds(request, district)
       or (brings(request, district) and (begun is not some(rank) or request.is_for_rank(rank)))

@@ -3,7 +3,7 @@
 // orders for services from `next_order`, call `decide`, take the rest of its orders, and `publish`.
 import ./agenda { Agenda }
 import ./bookings { Bookings }
-import ./deadlock
+import ./deadlock { WaitingDistricts }
 import ./messages { Borrowed, Bulletin, Job, Message, Offers, Promise, Request, Share, Sightings }
 import ./news { News }
 import ./plan { District, Engine, Plan, Rank, lowest_rank }
@@ -17,13 +17,11 @@ pub type Center {
   plan: Frozen<Plan>,
   times: Frozen<TravelTimes>,
   pub readonly bookings: Frozen<Bookings>,
-  engines: List<Engine>,  // those whose home is one of our stations
-  ranks: List<Rank>,      // those that the plan uses
+  ranks: List<Rank>,  // those that the plan uses
   pub readonly roster: Roster,
   news: News,
   agenda: Agenda = Agenda.empty(),
-  // The districts that a forced return has left short, and the crews that each still waits for.
-  unwinding: Map<Size, Sightings> = Map(),
+  waiting: WaitingDistricts = WaitingDistricts.empty(),
   // the returns that ended this minute, and are to free another crew
   handed_on: List<Promise> = [],
   last_arrival: Int = -1,
@@ -36,7 +34,7 @@ pub type Center {
   }
 
   claim every engine in @plan.engines {
-    if engine.home.center == @index { @engines.has(engine) }
+    if engine.home.center == @index { @roster.own_engines.has(engine) }
   }
 
   // Nothing else sends an engine away, or makes a promise.
@@ -63,9 +61,8 @@ pub fn Center.new(
     plan,
     times,
     bookings,
-    engines: plan.engines.filter(engine => engine.home.center == index),
     ranks: plan.ranks(),
-    roster: Roster.new(plan.districts, index),
+    roster: Roster.new(plan.value, index),
     news: News.new(index, plan.names.centers.size),
   }
 }
@@ -112,19 +109,8 @@ pub fn Center.decide(edit self, now: Int) {
   @news.setbacks.retain(
     gap => @plan.districts[gap].center == @index and not @roster.is_covered(@plan.districts[gap])
   )
-  if not @unwinding.is_empty() { @unwinding = @still_unwinding(now) }
+  @waiting.update(@plan.value, @roster, @news, now)
   @agenda = Agenda.new(@situation(now), @ranks)
-}
-
-// A district that a forced return has left short waits for its own engines, unless they turn out to
-// be covering for one that's out. A crew that it borrowed would only be deadlocked in its turn, and
-// its drive could keep the rest of the deadlock from being seen.
-fn Center.still_unwinding(self, now: Int) -> Map<Size, Sightings> {
-  Map.of_pairs(@unwinding.filter_map((index, _) => {
-    district = @plan.districts[index]
-    if @roster.is_covered(district) { return none }
-    (index, try deadlock.unwinding(@news, @away_from([district]), now))
-  }))
 }
 
 fn Center.situation(self, now: Int) -> Situation {
@@ -133,8 +119,9 @@ fn Center.situation(self, now: Int) -> Situation {
     times: @times.value,
     roster: @roster,
     news: @news,
-    unwinding: @unwinding,
+    waiting: @waiting,
     promises: @promises,
+    has_roster_changed: max(@last_arrival, @last_departure) >= now,
     now,
   }
 }
@@ -180,7 +167,7 @@ pub fn Center.next_order(edit self, now: Int, orders: Orders = :all) -> Promise?
 
   // A return is only forced in a deadlock, and only if it couldn't have been an ordinary one.
   claim if result is some(promise) and promise.job is :stand_down {
-    (old self).is_deadlocked(promise.stay, now)
+    deadlock.is_deadlocked((old self).situation(now), promise.stay)
       and not promise.stay.is_at_home()
       and not keeps_cover(old @roster, @roster, lowest_rank)
   }
@@ -212,7 +199,8 @@ pub fn Center.next_order(edit self, now: Int, orders: Orders = :all) -> Promise?
   // No borrowed engine is kept that could be spared, or that's seen to be deadlocked.
   claim if result is none and orders is :all {
     every _, stay in @roster.standing {
-      stay.is_at_home() or not (@is_deadlocked(stay, now) or @roster.can_spare(stay))
+      stay.is_at_home()
+        or not (deadlock.is_deadlocked(@situation(now), stay) or @roster.can_spare(stay))
     }
   }
 
@@ -222,12 +210,7 @@ pub fn Center.next_order(edit self, now: Int, orders: Orders = :all) -> Promise?
   }
 
   if orders is :for_services { @news.note_own_promise(promise) }
-  if promise.job is :stand_down {
-    for district in @roster.relying_on(promise.stay, lowest_rank, []) {
-      @unwinding[district.index] = Sightings()
-    }
-  }
-
+  if promise.job is :stand_down { @waiting.note_forced_return(@roster, promise.stay) }
   @roster.release(promise.stay)
   @last_departure = now
   @agenda.leave_out(@roster, promise.stay)
@@ -382,122 +365,9 @@ fn Center.may_send(self, stay: Stay, job: Job, now: Int) -> Bool {
     :cover(cover) =>
       @roster.can_lend(stay, cover.rank) and @times.is_in_reach(stay.engine, cover.station)
     :go_home => @roster.can_spare(stay)
-    :stand_down => @is_deadlocked(stay, now)
+    :stand_down => deadlock.is_deadlocked(@situation(now), stay)
     :service(_) => false  // nobody can ask for one
   }
-}
-
-// The bulletins must show the deadlock, and nothing that has happened here since may have ended it,
-// apart from sending its other crews home. A fire may have taken an engine in this very minute.
-fn Center.is_deadlocked(self, stay: Stay, now: Int) -> Bool {
-  // Each engine that the crew may be covering for stands at home, or is in the deadlock too, or
-  // we've already sent it home from one.
-  claim if result {
-    @roster.holds(stay)
-      and deadlock.find(@news, stay.engine, now, @index) is some(crews)
-      and deadlock.is_deadlock(crews)
-      and every district in @roster.districts {
-        every engine in @plan.engines {
-          if @roster.relies_on(stay, district)
-              and engine.home.center == @index
-              and district.is_served_by(engine, engine.home) {
-            @roster.standing.get(engine)?.station == engine.home
-              or crews.has(engine)
-              or @is_on_forced_return(engine)
-          }
-        }
-      }
-  }
-
-  crews = deadlock.find(@news, stay.engine, now, @index) else return false
-  ours = crews.values().map(seen => seen.crew.stay).filter(other => other.station.center == @index)
-  if @are_covering_together(ours, now) { return false }
-  ours.has(stay) and @roster.holds(stay) and ours.all(other => if @roster.holds(other) {
-    @waits_for(other).all(awaited => crews.has(awaited) or @is_on_forced_return(awaited))
-  } else {
-    @promises.get(other.engine)?.job == :stand_down
-  })
-}
-
-// No crew stays behind to cover for such an engine. That would split its own deadlock, and the gaps
-// of those that had gone could borrow a new one.
-fn Center.is_on_forced_return(self, engine: Engine) -> Bool {
-  @promises.get(engine)?.job == :stand_down
-}
-
-// Whether a district needs one or another of these crews, in place of an engine that's out and in
-// no deadlock. Only some could then go home, and the gaps that they left would borrow them again.
-fn Center.are_covering_together(self, crews: [Stay], now: Int) -> Bool {
-  @roster.districts.any(district => {
-    among =
-      crews.count(stay => @roster.holds(stay) and district.is_served_by(stay.engine, stay.station))
-    among > 1
-      and @roster.engines_for(district) - among < district.need.count
-      and @away_from([district]).any(
-        engine => not crews.any(stay => stay.engine == engine)
-          and deadlock.find(@news, engine, now) is none
-      )
-  })
-}
-
-// The engines that aren't standing at home, though a district of theirs relies on this one.
-fn Center.waits_for(self, stay: Stay) -> List<Engine> {
-  @away_from(@roster.districts.filter(district => @roster.relies_on(stay, district)))
-}
-
-// The districts in which this crew gives cover together with others of these.
-fn Center.shares(self, stay: Stay, borrowed: [Stay]) -> List<Share> {
-  @roster.districts_at(stay.station).filter_map(district => {
-    crews = borrowed.filter_map(other => if district.is_served_by(other.engine, other.station) {
-      other.engine
-    } else {
-      none
-    })
-
-    if crews.size < 2 or not crews.has(stay.engine) { return none }
-    spare = @roster.engines_for(district) - district.need.count
-    if 0 < spare < crews.size {
-      Share { crews, spare, waits_for: @away_from([district]) }
-    } else {
-      none
-    }
-  })
-}
-
-fn Center.away_from(self, districts: [District]) -> List<Engine> {
-  @engines.filter(
-    engine => districts.any(district => district.is_served_by(engine, engine.home))
-      and @roster.standing.get(engine)?.station != engine.home
-  )
-}
-
-// By the time that we publish, any borrowed crew that could be spared has gone.
-fn Center.borrowed_crews(self, now: Int) -> Map<Engine, Borrowed> {
-  if not @has_roster_changed(now) and @news.current(@index, now) is some(last) {
-    return last.borrowed
-  }
-
-  var crews = Map<Engine, Borrowed>()
-  borrowed = @roster.standing.filter_map((_, stay) => if stay.is_at_home() { none } else { stay })
-  for stay in borrowed {
-    engine = stay.engine
-    var crew = Borrowed {
-      stay,
-      waits_for: @waits_for(stay),
-      since: now,
-      shares: @shares(stay, borrowed),
-    }
-
-    if @news.current(@index, now)?.borrowed.get(engine) is some(before)
-        and before.stay == stay
-        and before.waits_for == crew.waits_for {
-      crew.since = before.since
-    }
-
-    crews[engine] = crew
-  }
-
-  crews
 }
 
 fn Center.promise(self, stay: Stay, job: Job, asked: Int?, now: Int) -> Promise {
@@ -514,12 +384,10 @@ fn Center.minutes_to(self, stay: Stay, job: Job) -> Int {
   }
 }
 
-fn Center.has_roster_changed(self, now: Int) -> Bool { max(@last_arrival, @last_departure) >= now }
-
 // An idle center's offers depend only on its roster, which hasn't changed, and on the offers that
 // it has heard.
 fn Center.is_idle(self, now: Int) -> Bool {
-  not @has_roster_changed(now)
+  not @situation(now).has_roster_changed
     and @agenda.requests.is_empty()
     and @agenda.accepted.is_empty()
     and @news.own_requests().is_empty()
@@ -556,10 +424,8 @@ pub fn Center.publish(edit self, now: Int) -> Frozen<Bulletin> {
     sent: now,
     offers,
     offers_since,
-    borrowed: @borrowed_crews(now),
-    passed_on: Map.of_pairs(
-      @unwinding.values().flat_map(crews => crews.map((engine, seen) => (engine, seen)))
-    ),
+    borrowed: deadlock.borrowed_crews(@situation(now)),
+    passed_on: @waiting.sightings(),
     requests: @agenda.requests,
     promises: @promises.values(),
     due_soon: @situation(now).due_soon(),

@@ -1,7 +1,11 @@
-// Finds borrowed crews that are only waiting for each other, and so would wait for ever.
-import ./messages { Borrowed, Promise, Sighting, Sightings }
+// Finds borrowed crews that are only waiting for each other, and so would wait for ever. Each
+// center publishes what its `borrowed_crews` wait for, and forces home any that the bulletins show
+// to be deadlocked. The districts that they leave short then wait for their own engines.
+import ./messages { Borrowed, Promise, Share, Sighting, Sightings }
 import ./news { News }
-import ./plan { Engine }
+import ./plan { District, Engine, Plan, lowest_rank }
+import ./roster { Roster, Stay }
+import ./situation { Situation }
 
 // At some minute, all of these crews stood where they were seen, and waited only for each other.
 pub spec fn is_deadlock(crews: Sightings) -> Bool {
@@ -11,10 +15,140 @@ pub spec fn is_deadlock(crews: Sightings) -> Bool {
   }
 }
 
+// Whether to force this crew home. The bulletins must show the deadlock, and nothing that has
+// happened here since may have ended it, apart from sending its other crews home. A fire may have
+// taken an engine in this very minute.
+pub fn is_deadlocked(situation: Situation, stay: Stay) -> Bool {
+  // Each engine that the crew may be covering for stands at home, or is in the deadlock too, or
+  // we've already sent it home from one.
+  claim if result {
+    situation.roster.holds(stay)
+      and find(situation.news, stay.engine, situation.now, situation.news.center) is some(crews)
+      and is_deadlock(crews)
+      and every district in situation.roster.districts {
+        every engine in situation.roster.own_engines {
+          if situation.roster.relies_on(stay, district)
+              and district.is_served_by(engine, engine.home) {
+            situation.roster.standing.get(engine)?.station == engine.home
+              or crews.has(engine)
+              or is_on_forced_return(situation, engine)
+          }
+        }
+      }
+  }
+
+  Situation { roster, news, now, .. } = situation
+  crews = find(news, stay.engine, now, news.center) else return false
+  ours =
+    crews.values().map(seen => seen.crew.stay).filter(other => other.station.center == news.center)
+  if not (ours.has(stay) and roster.holds(stay)) { return false }
+  if not ours.all(other => is_still_in(situation, other, crews)) { return false }
+  prove is_still_in(situation, stay, crews)
+  not are_covering_together(situation, ours)
+}
+
+// Whether this crew of ours still waits only for the others in its deadlock, or has been sent home
+// from it.
+fn is_still_in(situation: Situation, stay: Stay, crews: Sightings) -> Bool {
+  claim if result and situation.roster.holds(stay) {
+    every engine in waits_for(situation.roster, stay) {
+      crews.has(engine) or is_on_forced_return(situation, engine)
+    }
+  }
+
+  if not situation.roster.holds(stay) { return is_on_forced_return(situation, stay.engine) }
+  waits_for(situation.roster, stay)
+    .all(awaited => crews.has(awaited) or is_on_forced_return(situation, awaited))
+}
+
+// No crew stays behind to cover for such an engine. That would split its own deadlock, and the gaps
+// of those that had gone could borrow a new one.
+fn is_on_forced_return(situation: Situation, engine: Engine) -> Bool {
+  situation.promises.get(engine)?.job == :stand_down
+}
+
+// Whether a district needs one or another of these crews, in place of an engine that's out and in
+// no deadlock. Only some could then go home, and the gaps that they left would borrow them again.
+fn are_covering_together(situation: Situation, crews: [Stay]) -> Bool {
+  Situation { roster, news, now, .. } = situation
+  roster.districts.any(district => {
+    among =
+      crews.count(stay => roster.holds(stay) and district.is_served_by(stay.engine, stay.station))
+    among > 1
+      and roster.engines_for(district) - among < district.need.count
+      and roster.away_from([district]).any(
+        engine => not crews.any(stay => stay.engine == engine) and find(news, engine, now) is none
+      )
+  })
+}
+
+// The engines that aren't standing at home, though a district of theirs relies on this one.
+fn waits_for(roster: Roster, stay: Stay) -> List<Engine> {
+  claim every district in roster.districts {
+    every engine in roster.own_engines {
+      if roster.relies_on(stay, district) and district.is_served_by(engine, engine.home) {
+        roster.standing.get(engine)?.station == engine.home or result.has(engine)
+      }
+    }
+  }
+
+  roster.away_from(roster.districts.filter(district => roster.relies_on(stay, district)))
+}
+
+// The districts in which this crew gives cover together with others of these.
+fn shares(roster: Roster, stay: Stay, borrowed: [Stay]) -> List<Share> {
+  roster.districts_at(stay.station).filter_map(district => {
+    crews = borrowed.filter_map(other => if district.is_served_by(other.engine, other.station) {
+      other.engine
+    } else {
+      none
+    })
+
+    if crews.size < 2 or not crews.has(stay.engine) { return none }
+    spare = roster.engines_for(district) - district.need.count
+    if 0 < spare < crews.size {
+      Share { crews, spare, waits_for: roster.away_from([district]) }
+    } else {
+      none
+    }
+  })
+}
+
+// What our bulletin says of each borrowed crew. By the time that we publish, any that could be
+// spared has gone.
+pub fn borrowed_crews(situation: Situation) -> Map<Engine, Borrowed> {
+  Situation { roster, news, now, .. } = situation
+  if not situation.has_roster_changed and news.current(news.center, now) is some(last) {
+    return last.borrowed
+  }
+
+  var crews = Map<Engine, Borrowed>()
+  borrowed = roster.standing.filter_map((_, stay) => if stay.is_at_home() { none } else { stay })
+  for stay in borrowed {
+    engine = stay.engine
+    var crew = Borrowed {
+      stay,
+      waits_for: waits_for(roster, stay),
+      since: now,
+      shares: shares(roster, stay, borrowed),
+    }
+
+    if news.current(news.center, now)?.borrowed.get(engine) is some(before)
+        and before.stay == stay
+        and before.waits_for == crew.waits_for {
+      crew.since = before.since
+    }
+
+    crews[engine] = crew
+  }
+
+  crews
+}
+
 // This crew and all that it waits for, directly or along a chain, if the bulletins show that
 // they're deadlocked. An engine that's at a fire or on the road is in no bulletin, which ends the
 // search. A center that's `judging` its own crews knows better than its bulletin what they share.
-pub fn find(news: News, engine: Engine, now: Int, judging: Size? = none) -> Sightings? {
+fn find(news: News, engine: Engine, now: Int, judging: Size? = none) -> Sightings? {
   claim if result is some(crews) { crews.has(engine) and is_deadlock(crews) }
 
   var crews = Sightings(), pending: List<Engine> = [engine]
@@ -36,34 +170,6 @@ pub fn find(news: News, engine: Engine, now: Int, judging: Size? = none) -> Sigh
   // Bulletins of different ages can show a ring that never was.
   were_together = crews.all((_, one) => crews.all((_, other) => one.crew.since <= other.sent))
   if were_together { crews } else { none }
-}
-
-// The borrowed crews that these engines are among or wait for, directly or along a chain, if none
-// of that leads to an engine that's out. They'll then all come home with no more help.
-pub fn unwinding(news: News, engines: [Engine], now: Int) -> Sightings? {
-  var crews = Sightings(), pending = copy engines
-  while pending.pop() is some(next) {
-    if crews.has(next) { continue }
-    promise = news.latest_promise(next, now)
-    if latest_sighting(news, next, now) is some(seen)
-        and (promise is not some(sent) or sent.stay.trip < seen.crew.stay.trip) {
-      crews[next] = seen
-      pending.append(seen.crew.waits_for + awaited_together(crews, seen.crew))
-    } else if is_out(news, try promise, now) {
-      return none
-    }
-  }
-
-  crews
-}
-
-// One that was last sent to a center that's out of touch may be anywhere by now.
-fn is_out(news: News, latest: Promise, now: Int) -> Bool {
-  match latest.job {
-    :fire(_) | :service(_) => true
-    :cover(cover) => news.current(cover.station.center, now) is none
-    :go_home | :stand_down => false
-  }
 }
 
 // The engines that this crew covers for along with others of these, though for none by itself.
@@ -96,4 +202,66 @@ fn passed_on(news: News, engine: Engine, now: Int) -> Sighting? {
   }
 
   none
+}
+
+// A district that a forced return has left short waits for its own engines, unless they turn out to
+// be covering for one that's out. A crew that it borrowed would only be deadlocked in its turn, and
+// its drive could keep the rest of the deadlock from being seen.
+pub type WaitingDistricts { crews_awaited: Map<Size, Sightings> }
+
+pub fn WaitingDistricts.empty() -> WaitingDistricts { WaitingDistricts { crews_awaited: Map() } }
+
+pub fn WaitingDistricts.has(self, district: District) -> Bool { @crews_awaited.has(district.index) }
+
+// Call this while the crew is still on the roster.
+pub fn WaitingDistricts.note_forced_return(edit self, roster: Roster, crew: Stay) {
+  for district in roster.relying_on(crew, lowest_rank, []) {
+    @crews_awaited[district.index] = Sightings()
+  }
+}
+
+// Forgets the districts that have stopped waiting, and looks again at the crews that the rest
+// await.
+pub fn WaitingDistricts.update(edit self, plan: Plan, roster: Roster, news: News, now: Int) {
+  if @crews_awaited.is_empty() { return }
+  @crews_awaited = Map.of_pairs(@crews_awaited.filter_map((index, _) => {
+    district = plan.districts[index]
+    if roster.is_covered(district) { return none }
+    (index, try crews_coming_home(news, roster.away_from([district]), now))
+  }))
+}
+
+// The crews that are left of the deadlocks that we've begun to end, to be passed on.
+pub fn WaitingDistricts.sightings(self) -> Sightings {
+  Map.of_pairs(
+    @crews_awaited.values().flat_map(crews => crews.map((engine, seen) => (engine, seen)))
+  )
+}
+
+// The borrowed crews that these engines are among or wait for, directly or along a chain, if none
+// of that leads to an engine that's out. They'll then all come home with no more help.
+fn crews_coming_home(news: News, engines: [Engine], now: Int) -> Sightings? {
+  var crews = Sightings(), pending = copy engines
+  while pending.pop() is some(next) {
+    if crews.has(next) { continue }
+    promise = news.latest_promise(next, now)
+    if latest_sighting(news, next, now) is some(seen)
+        and (promise is not some(sent) or sent.stay.trip < seen.crew.stay.trip) {
+      crews[next] = seen
+      pending.append(seen.crew.waits_for + awaited_together(crews, seen.crew))
+    } else if is_out(news, try promise, now) {
+      return none
+    }
+  }
+
+  crews
+}
+
+// One that was last sent to a center that's out of touch may be anywhere by now.
+fn is_out(news: News, latest: Promise, now: Int) -> Bool {
+  match latest.job {
+    :fire(_) | :service(_) => true
+    :cover(cover) => news.current(cover.station.center, now) is none
+    :go_home | :stand_down => false
+  }
 }

@@ -1,6 +1,6 @@
 // One center's record of the engines that stand in its stations. Only these count as cover, and
 // only these can be given an order.
-import ./plan { District, Engine, Rank, Station, lowest_rank }
+import ./plan { District, Engine, Plan, Rank, Station, lowest_rank }
 
 // An engine's time in a station. Its trips are numbered, and `trip` is the one that brought it
 // there, or 0 for where it began. Its crew also says how many `services` it has had, so that any
@@ -18,6 +18,7 @@ pub fn Stay.is_at_home(self) -> Bool { @station == @engine.home }
 pub type Roster {
   pub readonly districts: List<District>,    // those that are required or ranked
   by_station: Map<Station, List<District>>,  // the same, under each of their stations
+  pub readonly own_engines: List<Engine>,    // those whose home is one of its stations
   pub readonly standing: Map<Engine, Stay> = Map(),
   pub readonly latest_trips: Map<Engine, Size> = Map(),  // remembered after the engine has left
 }
@@ -50,14 +51,18 @@ pub spec fn Roster.is_kept_by(self, crew: Stay, lent: Stay) -> Bool {
   }
 }
 
-pub fn Roster.new(districts: [District], center: Size) -> Roster {
+pub fn Roster.new(plan: Plan, center: Size) -> Roster {
   claim result.standing.is_empty() and result.latest_trips.is_empty()
-  claim every district in districts {
+  claim every district in plan.districts {
     result.districts.has(district) == (district.center == center and district.rank is not none)
   }
 
-  ours = districts.filter(district => district.center == center and district.rank is not none)
-  Roster { by_station: index_by_station(ours), districts: ours }
+  ours = plan.districts.filter(district => district.center == center and district.rank is not none)
+  Roster {
+    by_station: index_by_station(ours),
+    districts: ours,
+    own_engines: plan.engines.filter(engine => engine.home.center == center),
+  }
 }
 
 fn index_by_station(districts: [District]) -> Map<Station, List<District>> {
@@ -90,6 +95,14 @@ pub fn Roster.is_covered(self, district: District) -> Bool {
   }
 
   missing <= 0
+}
+
+// These districts' own engines that aren't standing at home.
+pub fn Roster.away_from(self, districts: [District]) -> List<Engine> {
+  @own_engines.filter(
+    engine => districts.any(district => district.is_served_by(engine, engine.home))
+      and @standing.get(engine)?.station != engine.home
+  )
 }
 
 pub fn Roster.holds(self, stay: Stay) -> Bool { @standing.get(stay.engine) == stay }

@@ -16,7 +16,7 @@ const town: Str = """
 // The town's roster with every engine at home, and those stays.
 fn full_roster() -> (Roster, List<Stay>) {
   parsed = plan_file.parse(town)
-  var roster = Roster.new(parsed.districts, 0)
+  var roster = Roster.new(parsed, 0)
   stays = parsed.engines.map(engine => Stay { engine, station: engine.home, trip: 0 })
   for stay in stays { expect roster.confirm(stay) }
   (roster, stays)

@@ -1,5 +1,6 @@
 // All that a center knows in one minute, and the questions that it asks of that.
 import ./chains { Demand, Shift }
+import ./deadlock { WaitingDistricts }
 import ./messages { Chain, Inbound, Offer, Promise, Request, Sightings }
 import ./news { News }
 import ./plan { District, Engine, Plan, Rank, required_rank }
@@ -11,8 +12,9 @@ pub data Situation {
   times: read TravelTimes,
   roster: read Roster,
   news: read News,
-  unwinding: read Map<Size, Sightings>,  // the districts that are waiting out a deadlock's end
-  promises: read Map<Engine, Promise>,   // the last that we made of each engine
+  waiting: read WaitingDistricts,
+  promises: read Map<Engine, Promise>,  // the last that we made of each engine
+  has_roster_changed: Bool,             // whether an engine has come or gone in this minute
   now: Int,
 }
 
