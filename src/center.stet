@@ -7,7 +7,7 @@ import ./deadlock { WaitingDistricts }
 import ./messages { Borrowed, Bulletin, Job, Message, Offers, Promise, Request, Share, Sightings }
 import ./news { News }
 import ./plan { District, Engine, Plan, Rank, lowest_rank }
-import ./returns
+import ./returns { ReturnChains }
 import ./roster { Roster, Stay, keeps_cover }
 import ./situation { Situation }
 import ./travel { TravelTimes }
@@ -22,8 +22,7 @@ pub type Center {
   news: News,
   agenda: Agenda = Agenda.empty(),
   waiting: WaitingDistricts = WaitingDistricts.empty(),
-  // the returns that ended this minute, and are to free another crew
-  handed_on: List<Promise> = [],
+  return_chains: ReturnChains = ReturnChains.empty(),
   last_arrival: Int = -1,
   last_departure: Int = -1,
   offered_on: List<Int?>? = none,          // the news behind our last offers, if we were idle
@@ -80,11 +79,7 @@ pub fn Center.receive(edit self, message: Message, now: Int) {
       _ = @promises.swap_remove(stay.engine)
       @last_arrival = now
       @news.note_arrival(stay)
-      if @news.latest_promise(stay.engine, now) is some(promise)
-          and promise.stay.trip + 1 == stay.trip
-          and not promise.frees.is_empty() {
-        @handed_on.push(promise)
-      }
+      @return_chains.note_arrival(@news, stay, now)
     }
     :on_the_way(inbound) => if not @roster.has_confirmed(inbound.stay.engine, inbound.stay.trip) {
       @news.note_inbound(inbound)
@@ -110,6 +105,15 @@ pub fn Center.decide(edit self, now: Int) {
     gap => @plan.districts[gap].center == @index and not @roster.is_covered(@plan.districts[gap])
   )
   @waiting.update(@plan.value, @roster, @news, now)
+  @agenda = Agenda.new(@situation(now), @ranks)
+}
+
+// Makes the agenda again, in the light of the orders that we've given in this minute.
+fn Center.decide_again(edit self, now: Int) {
+  for _, promise in @promises {
+    if promise.left == now { @news.note_own_promise(promise) }
+  }
+
   @agenda = Agenda.new(@situation(now), @ranks)
 }
 
@@ -215,18 +219,11 @@ pub fn Center.next_order(edit self, now: Int, orders: Orders = :all) -> Promise?
   @last_departure = now
   @agenda.leave_out(@roster, promise.stay)
   @promises[promise.stay.engine] = promise
+
+  // The agenda counted on the loan that this replaces, and a lower district may have asked for
+  // cover because of it.
   if promise.instead_of is not none { @decide_again(now) }
   promise
-}
-
-// The rest of the agenda counted on a loan that a return has replaced. A lower district may have
-// asked for cover because of it.
-fn Center.decide_again(edit self, now: Int) {
-  for _, promise in @promises {
-    if promise.left == now { @news.note_own_promise(promise) }
-  }
-
-  @agenda = Agenda.new(@situation(now), @ranks)
 }
 
 // A crew that's due is called home, unless a district relies on it. That's judged once our own
@@ -257,9 +254,9 @@ fn Center.next_for_service(self, now: Int) -> Promise? {
     .filter(((stay, _)) => stay.is_at_home() or @roster.can_spare(stay))
     .min_by(((stay, service)) => (not stay.is_at_home(), service.due, service.index))
   if stay.is_at_home() {
-    @promise(stay, :service(service), service.due, now)
+    @situation(now).promise(stay, :service(service), service.due)
   } else {
-    @promise(stay, :go_home, none, now)
+    @situation(now).promise(stay, :go_home)
   }
 }
 
@@ -270,80 +267,18 @@ fn Center.next_grant(self, now: Int) -> Promise? {
   }
 
   claim if result is some(promise) and promise.job is :cover(cover) {
-    not @keeps_crew_from(cover.gap, promise.stay)
+    not returns.keeps_crew_from(@situation(now), cover.gap, promise.stay)
   }
 
   next = @agenda.accepted.first_where(
     request => @may_send(request.stay, request.job, now)
       and not @agenda.awaits_relief(request.stay.engine)
   )
-  if @next_in_chain(next?.job, now) is some(promise) { return promise }
+  situation = @situation(now)
+  if @return_chains.next_return(situation, next?.job) is some(promise) { return promise }
   request = try next
-  @return_instead(request, now) else @promise(request.stay, request.job, request.asked, now)
-}
-
-// Whether lending this engine would keep a spare crew from going home to this gap.
-spec fn Center.keeps_crew_from(self, gap: Size, lent: Stay) -> Bool {
-  any _, crew in @roster.standing {
-    @plan.districts.get(gap) is some(district)
-      and district.is_served_by(crew.engine, crew.engine.home)
-      and not district.is_served_by(crew.engine, crew.station)
-      and @roster.can_spare(crew)
-      and @roster.is_kept_by(crew, lent)
-  }
-}
-
-// A loan that would keep a spare crew isn't made, if that crew's return would do its job. This is
-// only decided as the engine would leave, so a chain goes on as usual until then, and it's that
-// crew which goes home, and not another that could have been spared in its place.
-fn Center.return_instead(self, request: Request, now: Int) -> Promise? {
-  claim if result is some(promise) { promise.job is :go_home and @roster.can_spare(promise.stay) }
-  claim if request.job is :cover(cover) and @keeps_crew_from(cover.gap, request.stay) {
-    result is not none
-  }
-
-  purpose = try request.purpose()
-  spare = @roster.spare_crews()
-  leaving = spare + @agenda.accepted
-    .map(other => other.stay)
-    .filter(
-      stay => @roster.holds(stay) and not spare.has(stay) and not @agenda.awaits_relief(stay.engine)
-    )
-  kept = spare.filter(crew => @roster.would_keep(request.stay, crew, leaving))
-  found = try returns.find(@situation(now), kept, spare, purpose)
-  Promise {
-    ..@promise(found.crew, :go_home, none, now),
-    instead_of: Frozen.of(request),
-    frees: found.frees,
-  }
-}
-
-// A chain of returns that has begun goes on, by the crew that was chosen for it. That one leaves
-// before any other, unless the `rival` order is for a fire or a higher gap. We take the chain on
-// trust, since we may have heard less, and would then lend again the relief that was sent back.
-fn Center.next_in_chain(self, rival: Job?, now: Int) -> Promise? {
-  claim if result is some(promise) { promise.job is :go_home and @roster.can_spare(promise.stay) }
-
-  (ended, crew, _) = try @handed_on
-    .filter_map(ended => {
-      crew = try @roster.standing.get(ended.frees[0])
-      purpose = ended.instead_of?.value.purpose() else panic("such a return replaces a loan")
-      is_first = rival is not some(job) or (job is :cover(cover) and cover.rank >= purpose.rank)
-      if is_first
-          and not crew.is_at_home()
-          and @roster.can_spare(crew)
-          and returns.is_still_wanted(@situation(now), purpose) {
-        (ended, crew, purpose.rank)
-      } else {
-        none
-      }
-    })
-    .min_by(((_, _, rank)) => rank)
-  Promise {
-    ..@promise(crew, :go_home, none, now),
-    instead_of: ended.instead_of,
-    frees: ended.frees[1..],
-  }
+  returns.instead_of(situation, @agenda, request)
+    else situation.promise(request.stay, request.job, request.asked)
 }
 
 // A borrowed engine goes home as soon as it can be spared, which may free the one that relieved it.
@@ -351,7 +286,7 @@ fn Center.next_return(self, now: Int) -> Promise? {
   for job in [Job.go_home, :stand_down] {
     for _, stay in @roster.standing {
       if not stay.is_at_home() and @may_send(stay, job, now) {
-        return @promise(stay, job, none, now)
+        return @situation(now).promise(stay, job)
       }
     }
   }
@@ -367,20 +302,6 @@ fn Center.may_send(self, stay: Stay, job: Job, now: Int) -> Bool {
     :go_home => @roster.can_spare(stay)
     :stand_down => deadlock.is_deadlocked(@situation(now), stay)
     :service(_) => false  // nobody can ask for one
-  }
-}
-
-fn Center.promise(self, stay: Stay, job: Job, asked: Int?, now: Int) -> Promise {
-  Promise { stay, job, asked, left: now, due: now + @minutes_to(stay, job) }
-}
-
-fn Center.minutes_to(self, stay: Stay, job: Job) -> Int {
-  match job {
-    :fire(fire) => @times.to_fire(@plan.fires[fire]).get(stay.station)
-      else panic("an engine is only sent where it can drive")
-    :cover(cover) => @times.between(stay.station, cover.station)
-    :go_home | :stand_down => @times.between(stay.station, stay.engine.home)
-    :service(service) => service.minutes
   }
 }
 
@@ -431,7 +352,7 @@ pub fn Center.publish(edit self, now: Int) -> Frozen<Bulletin> {
     due_soon: @situation(now).due_soon(),
   })
 
-  @handed_on.clear()
+  @return_chains.end_minute()
   @news.hear(bulletin, now)
   bulletin
 }

@@ -1,19 +1,115 @@
-// Finds the spare crew whose return would do a loan's job. If the loan were made and kept that crew
-// away, two crews could end up in each other's stations, or several in a ring.
+// Sends a spare crew home in place of a loan, if its return would do the loan's job. If the loan
+// were made and kept that crew away, two crews could end up in each other's stations, or several in
+// a ring.
+import ./agenda { Agenda }
 import ./chains { Shift }
 import ./forecast { Changes, Forecast }
-import ./messages { Purpose }
+import ./messages { Job, Promise, Purpose, Request }
+import ./news { News }
 import ./plan { Engine, lowest_rank }
 import ./roster { Stay }
 import ./situation { Situation }
 
+// Whether lending this engine would keep a spare crew from going home to this gap.
+pub spec fn keeps_crew_from(situation: Situation, gap: Size, lent: Stay) -> Bool {
+  any _, crew in situation.roster.standing {
+    situation.plan.districts.get(gap) is some(district)
+      and district.is_served_by(crew.engine, crew.engine.home)
+      and not district.is_served_by(crew.engine, crew.station)
+      and situation.roster.can_spare(crew)
+      and situation.roster.is_kept_by(crew, lent)
+  }
+}
+
+// A loan that would keep a spare crew isn't made, if that crew's return would do its job. This is
+// only decided as the engine would leave, so a chain goes on as usual until then, and it's that
+// crew which goes home, and not another that could have been spared in its place.
+pub fn instead_of(situation: Situation, agenda: Agenda, loan: Request) -> Promise? {
+  claim if result is some(promise) {
+    promise.job is :go_home and situation.roster.can_spare(promise.stay)
+  }
+
+  claim if loan.job is :cover(cover) and keeps_crew_from(situation, cover.gap, loan.stay) {
+    result is not none
+  }
+
+  purpose = try loan.purpose()
+  roster = situation.roster
+  spare = roster.spare_crews()
+  leaving = spare + agenda.accepted
+    .map(other => other.stay)
+    .filter(
+      stay => roster.holds(stay) and not spare.has(stay) and not agenda.awaits_relief(stay.engine)
+    )
+  kept = spare.filter(crew => roster.would_keep(loan.stay, crew, leaving))
+  found = try find(situation, kept, spare, purpose)
+  Promise {
+    ..situation.promise(found.crew, :go_home),
+    instead_of: Frozen.of(loan),
+    frees: found.frees,
+  }
+}
+
+// The chains of returns that have reached our stations in this minute, and are to free another
+// crew.
+pub type ReturnChains { just_ended: List<Promise> }
+
+pub fn ReturnChains.empty() -> ReturnChains { ReturnChains { just_ended: [] } }
+
+pub fn ReturnChains.note_arrival(edit self, news: News, stay: Stay, now: Int) {
+  if news.latest_promise(stay.engine, now) is some(promise)
+      and promise.stay.trip + 1 == stay.trip
+      and not promise.frees.is_empty() {
+    @just_ended.push(promise)
+  }
+}
+
+// A chain that can't go on at once is dropped.
+pub fn ReturnChains.end_minute(edit self) { @just_ended.clear() }
+
+// A chain that has begun goes on, by the crew that was chosen for it. That one leaves before any
+// other, unless the `rival` order is for a fire or a higher gap. We take the chain on trust, since
+// we may have heard less, and would then lend again the relief that was sent back.
+pub fn ReturnChains.next_return(self, situation: Situation, rival: Job?) -> Promise? {
+  claim if result is some(promise) {
+    promise.job is :go_home and situation.roster.can_spare(promise.stay)
+  }
+
+  (ended, crew, _) = try @just_ended
+    .filter_map(ended => {
+      crew = try situation.roster.standing.get(ended.frees[0])
+      purpose = ended.instead_of?.value.purpose() else panic("such a return replaces a loan")
+      is_first = rival is not some(job) or (job is :cover(cover) and cover.rank >= purpose.rank)
+      if is_first
+          and not crew.is_at_home()
+          and situation.roster.can_spare(crew)
+          and is_still_wanted(situation, purpose) {
+        (ended, crew, purpose.rank)
+      } else {
+        none
+      }
+    })
+    .min_by(((_, _, rank)) => rank)
+  Promise {
+    ..situation.promise(crew, :go_home),
+    instead_of: ended.instead_of,
+    frees: ended.frees[1..],
+  }
+}
+
+// Whether the gap will still be short once the engines on the road have come.
+fn is_still_wanted(situation: Situation, purpose: Purpose) -> Bool {
+  var forecast = Forecast.new(situation)
+  forecast.surplus(purpose.gap, Changes {}) < 0
+}
+
 // The job is done this many minutes after the crew sets off for home, once each of those that it
 // `frees` has gone home in turn.
-pub data Return { crew: Stay, frees: List<Engine> = [], minutes: Int }
+data Return { crew: Stay, frees: List<Engine> = [], minutes: Int }
 
 // Of these crews, the one that would do the job by the fewest returns, and then the soonest. It may
 // take some of the other `spare` ones too.
-pub fn find(situation: Situation, crews: [Stay], spare: [Stay], purpose: Purpose) -> Return? {
+fn find(situation: Situation, crews: [Stay], spare: [Stay], purpose: Purpose) -> Return? {
   claim if result is some(found) { crews.has(found.crew) }
   claim every crew in crews {
     if situation.plan.districts.get(purpose.gap) is some(gap) and way_home(crew).adds_to(gap) {
@@ -63,12 +159,6 @@ pub fn kept_by(situation: Situation, lent: Stay) -> List<Stay> {
   })
 
   forecast.spare_crews(tight, unchanged).filter(crew => crew != lent)
-}
-
-// Whether the gap will still be short once the engines on the road have come.
-pub fn is_still_wanted(situation: Situation, purpose: Purpose) -> Bool {
-  var forecast = Forecast.new(situation)
-  forecast.surplus(purpose.gap, Changes {}) < 0
 }
 
 // A chain of returns that's being tried out. It begins with the crew at position `first`.

@@ -1,7 +1,7 @@
 // All that a center knows in one minute, and the questions that it asks of that.
 import ./chains { Demand, Shift }
 import ./deadlock { WaitingDistricts }
-import ./messages { Chain, Inbound, Offer, Promise, Request, Sightings }
+import ./messages { Chain, Inbound, Job, Offer, Promise, Request, Sightings }
 import ./news { News }
 import ./plan { District, Engine, Plan, Rank, required_rank }
 import ./roster { Roster, Stay }
@@ -16,6 +16,19 @@ pub data Situation {
   promises: read Map<Engine, Promise>,  // the last that we made of each engine
   has_roster_changed: Bool,             // whether an engine has come or gone in this minute
   now: Int,
+}
+
+// The promise that would send this engine off now. Only `Center.next_order` gives one.
+pub fn Situation.promise(self, stay: Stay, job: Job, asked: Int? = none) -> Promise {
+  minutes = match job {
+    :fire(fire) => @times.to_fire(@plan.fires[fire]).get(stay.station)
+      else panic("an engine is only sent where it can drive")
+    :cover(cover) => @times.between(stay.station, cover.station)
+    :go_home | :stand_down => @times.between(stay.station, stay.engine.home)
+    :service(service) => service.minutes
+  }
+
+  Promise { stay, job, asked, left: @now, due: @now + minutes }
 }
 
 // The engines on the road that will be here about as soon as a borrowed one could, and those
