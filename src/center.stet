@@ -6,6 +6,7 @@ import ./bookings { Bookings }
 import ./deadlock { WaitingDistricts }
 import ./messages { Borrowed, Bulletin, Job, Message, Offers, Promise, Request, Share, Sightings }
 import ./news { News }
+import ./offer_cache { OfferCache }
 import ./plan { District, Engine, Plan, Rank, lowest_rank }
 import ./returns { ReturnChains }
 import ./roster { Roster, Stay, keeps_cover }
@@ -25,7 +26,7 @@ pub type Center {
   return_chains: ReturnChains = ReturnChains.empty(),
   last_arrival: Int = -1,
   last_departure: Int = -1,
-  offered_on: List<Int?>? = none,          // the news behind our last offers, if we were idle
+  offer_cache: OfferCache = OfferCache.empty(),
   promises: Map<Engine, Promise> = Map(),  // the last that we made of each engine, until it's back
 }
   claim every district in @plan.districts {
@@ -305,51 +306,22 @@ fn Center.may_send(self, stay: Stay, job: Job, now: Int) -> Bool {
   }
 }
 
-// An idle center's offers depend only on its roster, which hasn't changed, and on the offers that
-// it has heard.
-fn Center.is_idle(self, now: Int) -> Bool {
-  not @situation(now).has_roster_changed
-    and @agenda.requests.is_empty()
-    and @agenda.accepted.is_empty()
-    and @news.own_requests().is_empty()
-    and @situation(now).due_soon().is_empty()
-}
-
-// Returns our offers, and the minute since which they've been the same. In a city they take a long
-// search, so it's only made again if something that it depends on has changed. `heard` says which
-// offers we've heard, and is none unless we're idle.
-fn Center.offers(self, now: Int, heard: List<Int?>?) -> (Frozen<[Offers; 4]>, Int) {
-  last = if heard is none { none } else { @news.current(@index, now) }
-  if last is some(bulletin) and heard == @offered_on {
-    return (bulletin.offers, bulletin.offers_since)
-  }
-
-  var offers = [Offers(), Offers(), Offers(), Offers()]
-  for rank in @ranks { offers[rank] = @agenda.offers(@situation(now), rank) }
-  if last is some(bulletin) and bulletin.offers.value == offers {
-    return (bulletin.offers, bulletin.offers_since)
-  }
-
-  (Frozen.of(offers), now)
-}
-
 // Returns this minute's bulletin for the other centers.
 pub fn Center.publish(edit self, now: Int) -> Frozen<Bulletin> {
   claim result.promises == @promises.values()
 
-  heard: List<Int?>? = if @is_idle(now) { @news.offers_since(now) } else { none }
-  (offers, offers_since) = @offers(now, heard)
-  @offered_on = heard
+  @offer_cache = @offer_cache.renewed(@situation(now), @agenda, @ranks)
+  situation = @situation(now)
   bulletin = Frozen.of(Bulletin {
     center: @index,
     sent: now,
-    offers,
-    offers_since,
-    borrowed: deadlock.borrowed_crews(@situation(now)),
+    offers: @offer_cache.offers,
+    offers_since: @offer_cache.since,
+    borrowed: deadlock.borrowed_crews(situation),
     passed_on: @waiting.sightings(),
     requests: @agenda.requests,
     promises: @promises.values(),
-    due_soon: @situation(now).due_soon(),
+    due_soon: situation.due_soon(),
   })
 
   @return_chains.end_minute()
