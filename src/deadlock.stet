@@ -23,7 +23,7 @@ pub fn is_deadlocked(situation: Situation, stay: Stay) -> Bool {
   // we've already sent it home from one.
   claim if result {
     situation.roster.holds(stay)
-      and find(situation.news, stay.engine, situation.now, situation.news.center) is some(crews)
+      and find_without_our_shares(situation.news, stay.engine, situation.now) is some(crews)
       and is_deadlock(crews)
       and every district in situation.roster.districts {
         every engine in situation.roster.own_engines {
@@ -38,13 +38,13 @@ pub fn is_deadlocked(situation: Situation, stay: Stay) -> Bool {
   }
 
   Situation { roster, news, now, .. } = situation
-  crews = find(news, stay.engine, now, news.center) else return false
+  crews = find_without_our_shares(news, stay.engine, now) else return false
   ours =
     crews.values().map(seen => seen.crew.stay).filter(other => other.station.center == news.center)
   if not (ours.has(stay) and roster.holds(stay)) { return false }
   if not ours.all(other => is_still_in(situation, other, crews)) { return false }
   prove is_still_in(situation, stay, crews)
-  not are_covering_together(situation, ours)
+  not are_kept_by_share(situation, ours)
 }
 
 // Whether this crew of ours still waits only for the others in its deadlock, or has been sent home
@@ -67,19 +67,31 @@ fn is_on_forced_return(situation: Situation, engine: Engine) -> Bool {
   situation.promises.get(engine)?.job == :stand_down
 }
 
-// Whether a district needs one or another of these crews, in place of an engine that's out and in
-// no deadlock. Only some could then go home, and the gaps that they left would borrow them again.
-fn are_covering_together(situation: Situation, crews: [Stay]) -> Bool {
+// Whether these crews of ours now have a share, in place of an engine that's out and in no
+// deadlock. Only some could then go home, and the gaps that they left would borrow them again.
+fn are_kept_by_share(situation: Situation, crews: [Stay]) -> Bool {
   Situation { roster, news, now, .. } = situation
-  roster.districts.any(district => {
-    among =
-      crews.count(stay => roster.holds(stay) and district.is_served_by(stay.engine, stay.station))
-    among > 1
-      and roster.engines_for(district) - among < district.need.count
-      and roster.away_from([district]).any(
+  standing = crews.filter(stay => roster.holds(stay))
+  roster.districts.any(
+    district => share_of(roster, district, standing) is some(share)
+      and share.waits_for.any(
         engine => not crews.any(stay => stay.engine == engine) and find(news, engine, now) is none
       )
+  )
+}
+
+// The district's share, if it has several of these borrowed crews and can't do without them all.
+fn share_of(roster: Roster, district: District, borrowed: [Stay]) -> Share? {
+  crews = borrowed.filter_map(stay => if district.is_served_by(stay.engine, stay.station) {
+    stay.engine
+  } else {
+    none
   })
+
+  if crews.size < 2 { return none }
+  spare = roster.engines_for(district) - district.need.count
+  if spare >= crews.size { return none }
+  Share { crews, spare, waits_for: roster.away_from([district]) }
 }
 
 // The engines that aren't standing at home, though a district of theirs relies on this one.
@@ -93,25 +105,6 @@ fn waits_for(roster: Roster, stay: Stay) -> List<Engine> {
   }
 
   roster.away_from(roster.districts.filter(district => roster.relies_on(stay, district)))
-}
-
-// The districts in which this crew gives cover together with others of these.
-fn shares(roster: Roster, stay: Stay, borrowed: [Stay]) -> List<Share> {
-  roster.districts_at(stay.station).filter_map(district => {
-    crews = borrowed.filter_map(other => if district.is_served_by(other.engine, other.station) {
-      other.engine
-    } else {
-      none
-    })
-
-    if crews.size < 2 or not crews.has(stay.engine) { return none }
-    spare = roster.engines_for(district) - district.need.count
-    if 0 < spare < crews.size {
-      Share { crews, spare, waits_for: roster.away_from([district]) }
-    } else {
-      none
-    }
-  })
 }
 
 // What our bulletin says of each borrowed crew. By the time that we publish, any that could be
@@ -130,7 +123,7 @@ pub fn borrowed_crews(situation: Situation) -> Map<Engine, Borrowed> {
       stay,
       waits_for: waits_for(roster, stay),
       since: now,
-      shares: shares(roster, stay, borrowed),
+      shares: shares_with(roster, stay, borrowed),
     }
 
     if news.current(news.center, now)?.borrowed.get(engine) is some(before)
@@ -145,10 +138,33 @@ pub fn borrowed_crews(situation: Situation) -> Map<Engine, Borrowed> {
   crews
 }
 
+// The shares that this crew is part of. A district that can spare nobody relies on each of its
+// crews, so their `waits_for` already speaks for it.
+fn shares_with(roster: Roster, stay: Stay, borrowed: [Stay]) -> List<Share> {
+  roster.districts_at(stay.station)
+    .filter_map(district => share_of(roster, district, borrowed))
+    .filter(share => share.spare > 0 and share.crews.has(stay.engine))
+}
+
 // This crew and all that it waits for, directly or along a chain, if the bulletins show that
-// they're deadlocked. An engine that's at a fire or on the road is in no bulletin, which ends the
-// search. A center that's `judging` its own crews knows better than its bulletin what they share.
-fn find(news: News, engine: Engine, now: Int, judging: Size? = none) -> Sightings? {
+// they're deadlocked.
+fn find(news: News, engine: Engine, now: Int) -> Sightings? {
+  gather(engine, next => sighting(news, next, now))
+}
+
+// The shares in our own bulletin are a minute old, so this leaves them for `are_kept_by_share` to
+// work out from the roster.
+fn find_without_our_shares(news: News, engine: Engine, now: Int) -> Sightings? {
+  gather(engine, next => {
+    var seen = try sighting(news, next, now)
+    if seen.crew.stay.station.center == news.center { seen.crew.shares = [] }
+    seen
+  })
+}
+
+// Follows whatever each crew waits for, by itself or by a share. An engine that's at a fire or on
+// the road is in no bulletin, which ends the search.
+fn gather(engine: Engine, look_up: fn(Engine) -> Sighting?) -> Sightings? {
   claim if result is some(crews) { crews.has(engine) and is_deadlock(crews) }
 
   var crews = Sightings(), pending: List<Engine> = [engine]
@@ -159,12 +175,10 @@ fn find(news: News, engine: Engine, now: Int, judging: Size? = none) -> Sighting
     }
 
     if crews.has(next) { continue }
-    seen = try (latest_sighting(news, next, now) else passed_on(news, next, now))
+    seen = try look_up(next)
     pending.extend(seen.crew.waits_for)
     crews[next] = seen
-    if seen.crew.stay.station.center != judging {
-      pending.append(awaited_together(crews, seen.crew))
-    }
+    pending.append(awaited_by_shares(crews, seen.crew))
   }
 
   // Bulletins of different ages can show a ring that never was.
@@ -172,12 +186,17 @@ fn find(news: News, engine: Engine, now: Int, judging: Size? = none) -> Sighting
   if were_together { crews } else { none }
 }
 
-// The engines that this crew covers for along with others of these, though for none by itself.
-// Every center must allow for those, or some would send their crews home while the rest stayed.
-fn awaited_together(crews: Sightings, crew: Borrowed) -> List<Engine> {
+// The engines that this crew's shares wait for, if more of their crews are among these than can be
+// spared. Every center must allow for those, or some would send their crews home while the rest
+// stayed.
+fn awaited_by_shares(crews: Sightings, crew: Borrowed) -> List<Engine> {
   crew.shares
     .filter(share => share.crews.count(other => crews.has(other)) > share.spare)
     .flat_map(share => share.waits_for)
+}
+
+fn sighting(news: News, engine: Engine, now: Int) -> Sighting? {
+  latest_sighting(news, engine, now) else passed_on(news, engine, now)
 }
 
 // A center that's out of touch may have sent its engines to a fire since, so it doesn't count.
@@ -248,7 +267,7 @@ fn crews_coming_home(news: News, engines: [Engine], now: Int) -> Sightings? {
     if latest_sighting(news, next, now) is some(seen)
         and (promise is not some(sent) or sent.stay.trip < seen.crew.stay.trip) {
       crews[next] = seen
-      pending.append(seen.crew.waits_for + awaited_together(crews, seen.crew))
+      pending.append(seen.crew.waits_for + awaited_by_shares(crews, seen.crew))
     } else if is_out(news, try promise, now) {
       return none
     }

@@ -118,8 +118,8 @@ pub data Inbound { stay: Stay, due: Int, errand: Errand }
 // these of their own engines since this minute.
 pub data Borrowed { stay: Stay, waits_for: List<Engine>, since: Int, shares: List<Share> = [] }
 
-// A district that could spare any one of these borrowed crews, but no more than `spare` of them,
-// while it waits for these of its own engines.
+// Several borrowed crews that cover one district together. It could do without no more than `spare`
+// of them, while it waits for these of its own engines.
 pub data Share { crews: List<Engine>, spare: Int, waits_for: List<Engine> }
 
 // A borrowed crew, as a bulletin that was sent at this minute shows it.
