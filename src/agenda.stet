@@ -301,7 +301,7 @@ fn Agenda.demands(
     demand.needs_next = demand.gain <= 0
       and demand.has_borrowed
       and situation.roster.relies_on(stay, district)
-      and @outlook.has_spare_crew(situation.roster, district)
+      and @outlook.will_have_spare_crew(situation.roster, district)
   }
 
   demands

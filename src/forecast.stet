@@ -1,6 +1,7 @@
 // Where the engines will stand, in any center, once those on the road have come. It only looks at
 // the districts that it's asked about, and remembers them, since a search asks over and over.
-import ./plan { Engine, Rank, Station, lowest_rank }
+import ./messages { Inbound }
+import ./plan { District, Engine, Rank, Station, lowest_rank, required_rank }
 import ./roster { Stay }
 import ./situation { Situation }
 
@@ -28,7 +29,7 @@ pub fn Forecast.districts_of(edit self, stay: Stay) -> List<Size> {
   situation = @situation
   @by_place.get_or_insert_by(
     (stay.station, stay.engine.kind),
-    () => situation.districts_of(stay).map(district => district.index),
+    () => districts_counting(situation, stay).map(district => district.index),
   )
 }
 
@@ -43,8 +44,8 @@ fn at_home(crew: Stay) -> Stay { Stay { ..crew, station: crew.engine.home } }
 fn Forecast.look_at(edit self, index: Size) {
   if @by_district.has(index) { return }
   district = @situation.plan.districts[index]
-  heard =
-    @situation.standing_in(district) + @situation.due_in(district).map(inbound => inbound.stay)
+  heard = heard_standing_in(@situation, district)
+    + heard_due_in(@situation, district).map(inbound => inbound.stay)
   @by_district[index] = heard.filter(stay => not @sent.has(stay.engine))
     + @sent.values().filter(stay => district.is_served_by(stay.engine, stay.station))
 }
@@ -62,16 +63,16 @@ pub fn Forecast.surplus(edit self, district: Size, changes: Changes) -> Int {
     - @situation.plan.districts[district].need.count
 }
 
-// Whether no district of this rank or higher would rely on the engine.
-pub fn Forecast.can_spare(edit self, stay: Stay, rank: Rank, changes: Changes) -> Bool {
+// Whether no district of this rank or higher will rely on the engine.
+pub fn Forecast.will_be_spare(edit self, stay: Stay, rank: Rank, changes: Changes) -> Bool {
   @districts_of(stay).all(
     index => not @situation.plan.districts[index].ranks_as_high_as(rank)
       or @surplus(index, changes) > 0
   )
 }
 
-// The borrowed crews in these districts that could be spared, though perhaps not all together.
-pub fn Forecast.spare_crews(edit self, districts: [Size], changes: Changes) -> List<Stay> {
+// The borrowed crews in these districts that will be spare, though perhaps not all together.
+pub fn Forecast.future_spare_crews(edit self, districts: [Size], changes: Changes) -> List<Stay> {
   var crews = List<Stay>()
   for index in districts {
     if @surplus(index, changes) <= 0 { continue }
@@ -80,7 +81,7 @@ pub fn Forecast.spare_crews(edit self, districts: [Size], changes: Changes) -> L
     }
   }
 
-  crews.filter(crew => @can_spare(crew, lowest_rank, changes))
+  crews.filter(crew => @will_be_spare(crew, lowest_rank, changes))
 }
 
 // Supposes that the first crew goes home, and with it each of the others that can still be spared.
@@ -92,7 +93,7 @@ pub fn Forecast.send_home(
 ) -> Changes {
   var leaving = List<Stay>()
   for crew in [first] + others {
-    if leaving.has(crew) or (crew != first and not @can_spare(crew, lowest_rank, changes)) {
+    if leaving.has(crew) or (crew != first and not @will_be_spare(crew, lowest_rank, changes)) {
       continue
     }
 
@@ -106,4 +107,55 @@ pub fn Forecast.send_home(
   }
 
   changes
+}
+
+// The districts of this rank or higher, in any center, that hold the engine back until those on the
+// road have come.
+pub fn holding_meanwhile(situation: Situation, stay: Stay, rank: Rank) -> List<District> {
+  districts_counting(situation, stay).filter(
+    district => district.ranks_as_high_as(rank)
+      and heard_standing_in(situation, district).count(other => other != stay) < district.need.count
+  )
+}
+
+// How long it will be until the engines that are due soon in these districts have all come.
+pub fn minutes_until_arrivals(situation: Situation, districts: [District]) -> Int {
+  arrivals = districts.flat_map(district => heard_due_in(situation, district))
+  max(0, arrivals.map(inbound => inbound.due - situation.now).max() else 0)
+}
+
+fn districts_counting(situation: Situation, stay: Stay) -> List<District> {
+  situation.plan.districts.filter(
+    district => district.center == stay.station.center
+      and district.rank is not none
+      and district.is_served_by(stay.engine, stay.station)
+  )
+}
+
+// The engines that count for a district. Another center's are those of its last bulletin.
+fn heard_standing_in(situation: Situation, district: District) -> List<Stay> {
+  Situation { roster, news, now, .. } = situation
+  if district.center == news.center {
+    return roster.standing.filter_map(
+      (_, stay) => if district.is_served_by(stay.engine, stay.station) { stay } else { none }
+    )
+  }
+
+  Set.of(district.stations)
+    .keys()
+    .flat_map(station => news.offers_at(station, required_rank, now).map(offer => offer.stay))
+    .filter(
+      stay => district.is_served_by(stay.engine, stay.station) and not situation.has_ended(stay)
+    )
+}
+
+// Likewise, those that are due there soon.
+fn heard_due_in(situation: Situation, district: District) -> List<Inbound> {
+  all: List<Inbound> = if district.center == situation.news.center {
+    situation.due_soon()
+  } else {
+    situation.news.current(district.center, situation.now)?.due_soon else []
+  }
+
+  all.filter(inbound => district.is_served_by(inbound.stay.engine, inbound.stay.station))
 }

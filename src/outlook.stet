@@ -42,8 +42,8 @@ fn Outlook.count(edit self, roster: Roster, stay: Stay, change: Int) {
   }
 }
 
-// Whether a crew that's borrowed for this district would be spare, and so would be sent home.
-pub fn Outlook.has_spare_crew(self, roster: Roster, district: District) -> Bool {
+// Whether a crew that's borrowed for this district will be spare, and so will be sent home.
+pub fn Outlook.will_have_spare_crew(self, roster: Roster, district: District) -> Bool {
   @stays.any(
     stay => not stay.is_at_home()
       and district.is_served_by(stay.engine, stay.station)

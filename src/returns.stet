@@ -3,11 +3,11 @@
 // a ring.
 import ./agenda { Agenda }
 import ./chains { Shift }
-import ./forecast { Changes, Forecast }
+import ./forecast { Changes, Forecast, holding_meanwhile, minutes_until_arrivals }
 import ./messages { Job, Promise, Purpose, Request }
 import ./news { News }
 import ./plan { Engine, lowest_rank }
-import ./roster { Stay }
+import ./roster { Roster, Stay }
 import ./situation { Situation }
 
 // Whether lending this engine would keep a spare crew from going home to this gap.
@@ -41,13 +41,59 @@ pub fn instead_of(situation: Situation, agenda: Agenda, loan: Request) -> Promis
     .filter(
       stay => roster.holds(stay) and not spare.has(stay) and not agenda.awaits_relief(stay.engine)
     )
-  kept = spare.filter(crew => roster.would_keep(loan.stay, crew, leaving))
+  kept = spare.filter(crew => is_kept_now(roster, crew, loan.stay, leaving))
   found = try find(situation, kept, spare, purpose)
   Promise {
     ..situation.promise(found.crew, :go_home),
     instead_of: Frozen.of(loan),
     frees: found.frees,
   }
+}
+
+// Whether lending this engine now would leave one of its districts relying on the crew, once the
+// others that are leaving had gone too. This decides an order, so it goes by the roster alone.
+fn is_kept_now(roster: Roster, crew: Stay, lent: Stay, leaving: [Stay]) -> Bool {
+  claim if roster.is_kept_by(crew, lent) { result }
+
+  crew != lent and roster.districts.any(district => {
+    others = leaving.count(
+      other => other != lent
+        and other != crew
+        and district.is_served_by(other.engine, other.station)
+    )
+    district.is_served_by(lent.engine, lent.station)
+      and district.is_served_by(crew.engine, crew.station)
+      and roster.engines_for(district) - 1 - others <= district.need.count
+  })
+}
+
+// The crews that will be spare once those on the road have come, unless this engine is lent.
+// They're in its districts that will have just one engine to spare. This only guides a request,
+// which may be for another center's engine, so it goes by the forecast.
+pub fn kept_after_arrivals(situation: Situation, lent: Stay) -> List<Stay> {
+  bulletin = situation.news.current(lent.station.center, situation.now) else return []
+  if bulletin.due_soon.is_empty() or bulletin.borrowed.is_empty() { return [] }
+  var forecast = Forecast.new(situation)
+  unchanged = Changes {}
+  tight = forecast.districts_of(lent).filter(index => {
+    district = situation.plan.districts[index]
+    bulletin.borrowed.any((_, crew) => district.is_served_by(crew.stay.engine, crew.stay.station))
+      and forecast.surplus(index, unchanged) == 1
+  })
+
+  forecast.future_spare_crews(tight, unchanged).filter(crew => crew != lent)
+}
+
+// In how many minutes the job would be done, if a return will take the place of this engine's loan
+// once those on the road have come.
+pub fn foresee(situation: Situation, lent: Stay, purpose: Purpose) -> Int? {
+  found = try find(situation, kept_after_arrivals(situation, lent), [], purpose)
+
+  // An engine that can be lent before the crew is spare doesn't wait for it.
+  holding_crew = holding_meanwhile(situation, found.crew, lowest_rank)
+  holding_lent = holding_meanwhile(situation, lent, purpose.rank)
+  if holding_lent.is_empty() and not holding_crew.is_empty() { return none }
+  minutes_until_arrivals(situation, holding_crew + holding_lent) + found.minutes
 }
 
 // The chains of returns that have reached our stations in this minute, and are to free another
@@ -131,36 +177,6 @@ fn find(situation: Situation, crews: [Stay], spare: [Stay], purpose: Purpose) ->
   Return { crew: crews[trial.first], frees: trial.frees, minutes: trial.minutes }
 }
 
-// In how many minutes the job would be done, if a return will take the place of this engine's loan
-// once those on the road have come.
-pub fn foresee(situation: Situation, lent: Stay, purpose: Purpose) -> Int? {
-  kept = kept_by(situation, lent)
-  found = try find(situation, kept, [], purpose)
-
-  // An engine that can be lent before the crew is spare doesn't wait for it.
-  holding_crew = situation.relying_on(found.crew, lowest_rank)
-  holding_lent = situation.relying_on(lent, purpose.rank)
-  if holding_lent.is_empty() and not holding_crew.is_empty() { return none }
-  arrivals = (holding_crew + holding_lent).flat_map(district => situation.due_in(district))
-  max(0, arrivals.map(inbound => inbound.due - situation.now).max() else 0) + found.minutes
-}
-
-// The crews that will be spare once those on the road have come, unless this engine is lent.
-// They're in its districts that will have just one engine to spare.
-pub fn kept_by(situation: Situation, lent: Stay) -> List<Stay> {
-  bulletin = situation.news.current(lent.station.center, situation.now) else return []
-  if bulletin.due_soon.is_empty() or bulletin.borrowed.is_empty() { return [] }
-  var forecast = Forecast.new(situation)
-  unchanged = Changes {}
-  tight = forecast.districts_of(lent).filter(index => {
-    district = situation.plan.districts[index]
-    bulletin.borrowed.any((_, crew) => district.is_served_by(crew.stay.engine, crew.stay.station))
-      and forecast.surplus(index, unchanged) == 1
-  })
-
-  forecast.spare_crews(tight, unchanged).filter(crew => crew != lent)
-}
-
 // A chain of returns that's being tried out. It begins with the crew at position `first`.
 data Trial { first: Size, frees: List<Engine>, last: Stay, minutes: Int, changes: Changes }
 
@@ -185,7 +201,7 @@ fn search(edit forecast: Forecast, crews: [Stay], others: [Stay], purpose: Purpo
         return trial
       }
 
-      for crew in forecast.spare_crews(gaining, trial.changes) {
+      for crew in forecast.future_spare_crews(gaining, trial.changes) {
         if tried.has(crew.engine) { continue }
         tried.add(crew.engine)
         longer.push(Trial {
@@ -215,7 +231,7 @@ fn frees_held(
     engine => gaining.any(
       index => forecast.situation.plan.districts[index].ranks_as_high_as(purpose.rank)
         and forecast.stay_in(index, engine) is some(held)
-        and forecast.can_spare(held, purpose.rank, changes)
+        and forecast.will_be_spare(held, purpose.rank, changes)
     )
   )
 }

@@ -163,23 +163,6 @@ pub fn Roster.spare_crews(self) -> List<Stay> {
   })
 }
 
-// Whether lending this engine would leave one of its districts relying on the crew, once the others
-// that are leaving had gone too.
-pub fn Roster.would_keep(self, lent: Stay, crew: Stay, leaving: [Stay]) -> Bool {
-  claim if @is_kept_by(crew, lent) { result }
-
-  crew != lent and @districts.any(district => {
-    others = leaving.count(
-      other => other != lent
-        and other != crew
-        and district.is_served_by(other.engine, other.station)
-    )
-    district.is_served_by(lent.engine, lent.station)
-      and district.is_served_by(crew.engine, crew.station)
-      and @engines_for(district) - 1 - others <= district.need.count
-  })
-}
-
 // A borrowed crew that can be spared altogether isn't lent on, since it goes home first.
 pub fn Roster.can_lend(self, stay: Stay, rank: Rank) -> Bool {
   @can_spare_for(stay, rank) and (stay.is_at_home() or not @can_spare(stay))

@@ -264,7 +264,7 @@ fn Search.consider(
   for chain in offered {
     if not @would_win(best, chain, station, drive) { continue }
     if @situation.has_ended(stay) or @agenda.is_spoken_for(stay) { return }
-    if not (@may_keep_crews or returns.kept_by(@situation, stay).is_empty()) { return }
+    if not (@may_keep_crews or returns.kept_after_arrivals(@situation, stay).is_empty()) { return }
     districts = @situation.plan.districts
     if offer.terms is :available(_, demands, _) {
       if not @ahead.allows(shift, districts) { return }

@@ -1,4 +1,12 @@
 // All that a center knows in one minute, and the questions that it asks of that.
+//
+// Three things count a district's engines, and each has its own use:
+// - Ask the Roster whether an engine may leave now. It has those that are confirmed in our
+//   stations.
+// - Ask the agenda's Outlook what to request or agree to. It adds those that are due here soon, and
+//   leaves out those that we've agreed to send.
+// - Ask a Forecast where a return would lead. It covers every center, by their bulletins, once the
+//   engines on the road have come.
 import ./chains { Demand, Shift }
 import ./deadlock { WaitingDistricts }
 import ./messages { Chain, Inbound, Job, Offer, Promise, Request, Sightings }
@@ -141,47 +149,4 @@ pub fn Situation.was_holding(self, request: Request) -> Bool {
   request.job is :cover(cover)
     and @offer_of(request.stay, cover.rank)?.terms is some(:held_for(held))
     and held.station == cover.station
-}
-
-// The required and ranked districts that count this engine, in whichever center.
-pub fn Situation.districts_of(self, stay: Stay) -> List<District> {
-  @plan.districts.filter(
-    district => district.center == stay.station.center
-      and district.rank is not none
-      and district.is_served_by(stay.engine, stay.station)
-  )
-}
-
-// The engines that count for a district. Another center's are those of its last bulletin.
-pub fn Situation.standing_in(self, district: District) -> List<Stay> {
-  if district.center == @news.center {
-    return @roster.standing.filter_map(
-      (_, stay) => if district.is_served_by(stay.engine, stay.station) { stay } else { none }
-    )
-  }
-
-  Set.of(district.stations)
-    .keys()
-    .flat_map(station => @news.offers_at(station, required_rank, @now).map(offer => offer.stay))
-    .filter(stay => district.is_served_by(stay.engine, stay.station) and not @has_ended(stay))
-}
-
-// Likewise, those that are due there soon.
-pub fn Situation.due_in(self, district: District) -> List<Inbound> {
-  all: List<Inbound> = if district.center == @news.center {
-    @due_soon()
-  } else {
-    @news.current(district.center, @now)?.due_soon else []
-  }
-
-  all.filter(inbound => district.is_served_by(inbound.stay.engine, inbound.stay.station))
-}
-
-// The districts of this rank or higher, in whichever center, that would be short without the
-// engine.
-pub fn Situation.relying_on(self, stay: Stay, rank: Rank) -> List<District> {
-  @districts_of(stay).filter(
-    district => district.ranks_as_high_as(rank)
-      and @standing_in(district).count(other => other != stay) < district.need.count
-  )
 }
