@@ -1,6 +1,7 @@
 // Decides what a center asks for in one minute, and which requests it means to grant. This only
 // proposes: center.stet decides whether an engine may go.
 import ./chains { Ahead, Demand, dependents }
+import ./departure { Departure }
 import ./messages { Chain, Cover, Inbound, Job, Offer, Offers, Request, Terms }
 import ./outlook { Outlook }
 import ./plan { District, Engine, Fire, Rank, lowest_rank, required_rank }
@@ -13,7 +14,7 @@ pub type Agenda {
   pub readonly requests: List<Request> = [],
   // These are in order of urgency, and no two are for one engine.
   pub readonly accepted: List<Request> = [],
-  outlook: Outlook = Outlook.empty(),
+  pub readonly outlook: Outlook = Outlook.empty(),
   pub readonly longest_chain: Size = 0,
 }
   claim every request in @accepted { request.job is :fire(_) | :cover(_) }
@@ -143,6 +144,17 @@ fn Agenda.leaving_later(self, situation: Situation, district: District) -> Int {
   max(0, held - replaced)
 }
 
+// How many of the district's held engines a chain of this rank can still count on. One that's
+// waiting for a relief counts, unless a higher or older chain needs it to go unreplaced. If two
+// chains each gave way to the other, neither would ever move.
+pub fn Agenda.still_counted_in(self, district: District, rank: Rank, ahead: Ahead) -> Int {
+  @requests.count(
+    request => holds(request, district)
+      and (brings(request, district)
+        or (request.is_for_rank(rank) and not request.ahead.is_older_than(ahead)))
+  )
+}
+
 fn brings(request: Request, district: District) -> Bool {
   request.job is :cover(cover) and district.is_served_by(request.stay.engine, cover.station)
 }
@@ -256,57 +268,6 @@ fn Agenda.ask(edit self, situation: Situation, choice: Choice, cover: Cover) {
   @consider_loan(situation, request)
 }
 
-// What each of this engine's districts of this rank or higher must gain before it can go, once the
-// others that we've accepted have gone. An engine that we've only asked for adds nothing here,
-// since it may itself be waiting for this one. One that's waiting for a relief still counts, unless
-// a higher or older chain needs it to go unreplaced. If two chains each gave way to the other,
-// neither would ever move.
-fn Agenda.demands(
-  self,
-  situation: Situation,
-  stay: Stay,
-  rank: Rank,
-  ahead: Ahead,
-) -> List<Demand> {
-  var demands = List<Demand>()
-  for district in situation.roster.districts_at(stay.station) {
-    if not (district.ranks_as_high_as(rank) and district.is_served_by(stay.engine, stay.station)) {
-      continue
-    }
-
-    staying = @outlook.tally(district)
-    held = @requests.count(
-      request => holds(request, district)
-        and (brings(request, district)
-          or (request.is_for_rank(rank) and not request.ahead.is_older_than(ahead)))
-    )
-
-    // A crew that's forced home frees the one that covered for it. If it freed another engine for a
-    // loan, the deadlock could form again around that one.
-    forced = if staying.borrowed > 0 { situation.forced_returns_to(district) } else { 0 }
-    demands.push(Demand {
-      district: district.index,
-      // A district that's short already asks for the rest itself.
-      gain: min(1, district.need.count + 1 + forced - staying.engines - held),
-      has_borrowed: staying.borrowed > 0,
-    })
-  }
-
-  if demands.all(demand => demand.gain <= 0) { return demands }
-
-  // An engine that needs a relief can't also count on an arrival that would make a borrowed crew
-  // spare, unless the relief comes to that district too. Whichever came first would be sent home.
-  for edit demand in demands {
-    district = situation.plan.districts[demand.district]
-    demand.needs_next = demand.gain <= 0
-      and demand.has_borrowed
-      and situation.roster.relies_on(stay, district)
-      and @outlook.will_have_spare_crew(situation.roster, district)
-  }
-
-  demands
-}
-
 // Accepts a request for one of our engines to give cover, if we'll be able to do without it. When
 // that takes a relief, we ask for one, and so the chain grows by a link. Each link may use one move
 // fewer, so requests that chase each other in a ring die out.
@@ -314,73 +275,15 @@ fn Agenda.consider_loan(edit self, situation: Situation, request: Request) {
   :cover(cover) = request.job else return
   stay = request.stay
   if not @is_free(situation, stay) { return }
-  demands = @demands(situation, stay, cover.rank, request.ahead)
-  if not stay.is_at_home() {
-    if can_lend_on(situation, stay, cover.rank, demands) { @accept(situation, request) }
-    return
-  }
-
-  needs_relief = not dependents(demands).is_empty()
   moves = cover.moves - 1
-  search = Search.for_relief(situation, self, stay, cover.rank, demands, request.ahead, moves)
-  found = if needs_relief {
-    search.best()
-  } else if situation.needs_several_arrivals(stay, cover.rank, demands) {
-    search.standing()
-  } else {
-    none
-  }
-
-  // If a relief would be wasted now, the request is left for a later minute.
-  if needs_relief {
-    choice = found else return
-    if choice.asked is none
-        and (situation.is_too_early(choice.shift, choice.minutes, stay, demands)
-          or @would_strand(situation, stay, cover.rank, demands)) {
-      return
-    }
-  }
+  answer = Departure.new(situation, self, stay, cover.rank, request.ahead).answer(moves)
+  if answer is :not_now { return }
 
   @accept(situation, request)
-  relief = found else return
-  district = (dependents(demands) + demands.map(demand => demand.district)).first_where(
-    index => relief.shift.adds_to(situation.plan.districts[index])
-  ) else panic("a relief adds to one of the held engine's districts")
-  @ask(situation, relief, Cover {
-    station: relief.shift.to,
-    district,
-    relieves: stay.engine,
-    gap: cover.gap,
-    rank: cover.rank,
-    moves,
-  })
-}
-
-// Whether a district only needs this engine's relief once another has gone to a higher gap, and
-// that one is still waiting for its own. Whichever relief came first would be spare. The higher
-// chain may be what made the lower gap, so it would be spoiled each time that it was begun.
-fn Agenda.would_strand(
-  self,
-  situation: Situation,
-  stay: Stay,
-  rank: Rank,
-  demands: [Demand],
-) -> Bool {
-  dependents(demands).any(index => {
-    district = situation.plan.districts[index]
-    not situation.roster.relies_on(stay, district)
-      and @accepted.any(
-        held => held.job is :cover(cover)
-          and cover.rank < rank
-          and district.is_served_by(held.stay.engine, held.stay.station)
-          and not situation.roster.can_spare_for(held.stay, cover.rank)
-      )
-  })
-}
-
-// A borrowed crew takes no relief, so it's lent on at once or not at all.
-fn can_lend_on(situation: Situation, stay: Stay, rank: Rank, demands: [Demand]) -> Bool {
-  dependents(demands).is_empty() and situation.roster.can_lend(stay, rank)
+  if answer is :with_relief(relief, district) {
+    station = relief.shift.to
+    @ask(situation, relief, Cover { ..cover, station, district, relieves: stay.engine, moves })
+  }
 }
 
 // What to tell the centers about each engine that's still here.
@@ -426,23 +329,5 @@ fn Agenda.terms(self, situation: Situation, stay: Stay, rank: Rank, arriving: [I
   }
 
   ahead = Ahead { engines: [stay.engine] }
-  demands = @demands(situation, stay, rank, ahead)
-  if not stay.is_at_home() and not can_lend_on(situation, stay, rank, demands) {
-    return :fires_only
-  }
-
-  if dependents(demands).is_empty() {
-    return :available([Chain { wait: situation.minutes_until_spare(stay, rank, arriving) }], [], [])
-  }
-
-  // Whoever wants the engine may have too few moves left for the quickest chain.
-  var search = Search.for_relief(situation, self, stay, rank, demands, ahead, @longest_chain - 1)
-  var chains = List<Chain>()
-  while search.best() is some(relief) {
-    chains.push(relief.as_relief())
-    search.most_moves = relief.moves() - 1
-  }
-
-  if chains.is_empty() { return :fires_only }
-  :available(chains, demands, dependents(@demands(situation, stay, lowest_rank, ahead)))
+  Departure.new(situation, self, stay, rank, ahead).terms(arriving)
 }

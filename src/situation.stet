@@ -7,7 +7,6 @@
 //   leaves out those that we've agreed to send.
 // - Ask a Forecast where a return would lead. It covers every center, by their bulletins, once the
 //   engines on the road have come.
-import ./chains { Demand, Shift }
 import ./deadlock { WaitingDistricts }
 import ./messages { Chain, Inbound, Job, Offer, Promise, Request, Sightings }
 import ./news { News }
@@ -73,49 +72,6 @@ pub fn Situation.minutes_until_spare(self, stay: Stay, rank: Rank, arriving: [In
   }
 
   minutes
-}
-
-// Whether the engine can't go yet, and is counting on several others that don't arrive together.
-// The first might be sent home as spare, so a relief that's under way is still worth having.
-pub fn Situation.needs_several_arrivals(self, stay: Stay, rank: Rank, demands: [Demand]) -> Bool {
-  if @roster.can_spare_for(stay, rank) { return false }
-  unsure = demands
-    .filter(
-      demand => demand.has_borrowed or @roster.relies_on(stay, @plan.districts[demand.district])
-    )
-    .map(demand => demand.district)
-  not @due_soon().any(
-    inbound => unsure.all(
-      index => @plan.districts[index].is_served_by(inbound.stay.engine, inbound.stay.station)
-    )
-  )
-}
-
-// Whether the engine is counting on another that's due in a district, and its relief would be there
-// sooner without helping that district. The relief would then be sent home as spare, unless it
-// filled a gap.
-pub fn Situation.is_too_early(
-  self,
-  relief: Shift,
-  minutes: Int,
-  stay: Stay,
-  demands: [Demand],
-) -> Bool {
-  if @roster.districts_at(relief.to)
-      .any(district => relief.enters(district) and not @roster.is_covered(district)) {
-    return false
-  }
-
-  demands.any(demand => {
-    district = @plan.districts[demand.district]
-    demand.gain <= 0
-      and not relief.enters(district)
-      and @roster.relies_on(stay, district)
-      and not @due_soon().any(
-        inbound => inbound.due - @now <= minutes
-          and district.is_served_by(inbound.stay.engine, inbound.stay.station)
-      )
-  })
 }
 
 // Whether the engine has since been confirmed in one of our stations, whatever an old bulletin
