@@ -2,6 +2,7 @@
 // proposes: center.stet decides whether an engine may go.
 import ./chains { Ahead, Demand, dependents }
 import ./departure { Departure }
+import ./gap_search
 import ./messages { Chain, Cover, Inbound, Job, Offer, Offers, Request, Terms }
 import ./outlook { Outlook }
 import ./plan { District, Engine, Fire, Rank, lowest_rank, required_rank }
@@ -230,8 +231,8 @@ fn Agenda.renew_for_gaps(edit self, situation: Situation, rank: Rank) {
     begun: Rank? = if situation.was_holding(request) { rank } else { none }
     if not @is_short(situation, district, begun) { continue }
     moves = @moves_for(situation, district)
-    search = Search.for_gap(situation, self, district, rank, moves)
-    choice = search.or_sooner(search.renew(request) else continue)
+    choice =
+      gap_search.choose(situation, self, district, rank, moves, renewing: request) else continue
     @ask(situation, choice, Cover { ..cover, station: choice.shift.to, moves })
   }
 }
@@ -239,8 +240,7 @@ fn Agenda.renew_for_gaps(edit self, situation: Situation, rank: Rank) {
 fn Agenda.ask_for_cover(edit self, situation: Situation, district: District, rank: Rank) {
   moves = @moves_for(situation, district)
   while @is_short(situation, district) {
-    search = Search.for_gap(situation, self, district, rank, moves)
-    choice = search.or_sooner(search.best() else return)
+    choice = gap_search.choose(situation, self, district, rank, moves) else return
     cover = Cover {
       station: choice.shift.to,
       district: district.index,

@@ -1,16 +1,16 @@
-// Chooses the engine to ask for, for a gap or as a relief, from what the centers have offered.
+// Finds the engine that could reach a district soonest, from what the centers have offered. For a
+// gap, gap_search.stet sets up the search.
 import ./agenda { Agenda }
 import ./chains { Ahead, Demand, Shift, dependents }
 import ./messages { Chain, Cover, Offer, Purpose, Request, Terms }
 import ./plan { District, Engine, Rank, Station, lowest_rank }
-import ./returns
 import ./roster { Stay }
 import ./situation { Situation }
 import ./travel { Approach }
 
 // Every chain of up to this many moves is found. Each move more would multiply the work by the
 // number of engines within a drive of a station.
-const sure_moves = 4
+pub const sure_moves = 4
 
 const ready: List<Chain> = [Chain { wait: 0 }]
 
@@ -26,26 +26,7 @@ pub data Search {
   // For how many links in turn we may look past the chains on offer, if those don't suit.
   depth: Int,
   is_trial: Bool = false,  // whether we're doing that, for an engine that we haven't chosen yet
-  may_keep_crews: Bool = true,  // whether an engine will do though it would keep a spare crew
-}
-
-pub fn Search.for_gap(
-  situation: Situation,
-  agenda: Agenda,
-  district: District,
-  rank: Rank,
-  most_moves: Int,
-) -> Search {
-  Search {
-    situation,
-    agenda,
-    districts: [district.index],
-    held: none,
-    rank,
-    ahead: Ahead { demands: [Demand { district: district.index, gain: 1, has_borrowed: false }] },
-    most_moves,
-    depth: sure_moves - 1,
-  }
+  ruled_out: List<Stay> = [],
 }
 
 pub fn Search.for_relief(
@@ -88,21 +69,6 @@ pub fn Choice.as_relief(self) -> Chain { Chain { wait: @minutes, reliefs: [@shif
 // Whether an engine must add to all of the districts, or may leave some to the links behind it.
 type Help = full | partial
 
-// If a return will take the place of the engine that's chosen for a gap, this is any other that
-// would come before the return. It mustn't need a relief or keep a crew, or the two could take
-// turns for ever.
-pub fn Search.or_sooner(self, choice: Choice) -> Choice {
-  if not choice.reliefs.is_empty() { return choice }
-  gap = @districts[0]
-  minutes =
-    returns.foresee(@situation, choice.stay, Purpose { gap, rank: @rank }) else return choice
-  var best: Choice? = Choice { ..choice, minutes }
-  direct = Search { ..self, most_moves: 1, may_keep_crews: false }
-  direct.consider_new(edit best, gap, :full)
-  direct.consider_borrowed(edit best, gap)
-  best else choice
-}
-
 // An earlier request stands if it can. Otherwise this is the engine that would be there soonest.
 pub fn Search.best(self) -> Choice? {
   claim if result is some(choice) { choice.reliefs.size < @most_moves }
@@ -111,10 +77,7 @@ pub fn Search.best(self) -> Choice? {
   var best = @standing()
   if best is not none or @is_hopeless() { return best }
 
-  smallest = @districts.min_by(index => @district(index).stations.size)
-    else panic("a search is for a district")
-  @consider_new(edit best, smallest, :full)
-  @consider_borrowed(edit best, smallest)
+  @consider_full_help(edit best)
   if best is none and @districts.size > 1 and @most_moves > 1 {
     for at, district in @districts {
       @consider_new(edit best, district, :partial, @districts[..at])
@@ -122,6 +85,13 @@ pub fn Search.best(self) -> Choice? {
   }
 
   best
+}
+
+// The engine that would be there soonest, if it beats this choice.
+pub fn Search.better_than(self, choice: Choice) -> Choice? {
+  var best: Choice? = choice
+  @consider_full_help(edit best)
+  if best == choice { none } else { best }
 }
 
 // Whether one move is left, and no engine could do all that's demanded of it. In a city, nearly
@@ -181,6 +151,16 @@ fn Search.is_under_way(self, stay: Stay, cover: Cover) -> Bool {
     and cover.relieves == held
     and @situation.offer_of(stay, @rank)?.terms is some(:held_for(agreed))
     and agreed.relieves == held
+}
+
+// Looks at the engines that would add to all of the districts, and so to the smallest.
+fn Search.consider_full_help(self, edit best: Choice?) {
+  claim best == old best or (best is some(choice) and choice.reliefs.size < @most_moves)
+
+  smallest = @districts.min_by(index => @district(index).stations.size)
+    else panic("a search is for a district")
+  @consider_new(edit best, smallest, :full)
+  @consider_borrowed(edit best, smallest)
 }
 
 // One drive can lead into several districts, so this skips those into any that we've `tried`.
@@ -264,7 +244,6 @@ fn Search.consider(
   for chain in offered {
     if not @would_win(best, chain, station, drive) { continue }
     if @situation.has_ended(stay) or @agenda.is_spoken_for(stay) { return }
-    if not (@may_keep_crews or returns.kept_after_arrivals(@situation, stay).is_empty()) { return }
     districts = @situation.plan.districts
     if offer.terms is :available(_, demands, _) {
       if not @ahead.allows(shift, districts) { return }
@@ -274,7 +253,7 @@ fn Search.consider(
 
     ahead = @ahead.past(shift, districts)
     found = @suitable(chain, offer, ahead) else continue
-    if @would_win(best, found, station, drive) {
+    if @would_win(best, found, station, drive) and not @ruled_out.has(stay) {
       minutes = found.wait + drive
       best = Choice { stay, shift, minutes, reliefs: found.reliefs, asked, ahead }
     }
