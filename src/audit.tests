@@ -141,7 +141,7 @@ fn must_keep_cover(move: Move, district: District) -> Bool {
   match promise.job {
     :cover(cover) => rank_of(district) <= cover.rank
     :go_home => rank_of(district) < 4
-    :fire(_) | :stand_down | :service(_) => false
+    :fire(_) | :forced_return | :service(_) => false
   }
 }
 

@@ -171,7 +171,7 @@ pub fn Center.next_order(edit self, now: Int, orders: Orders = :all) -> Promise?
   }
 
   // A return is only forced in a deadlock, and only if it couldn't have been an ordinary one.
-  claim if result is some(promise) and promise.job is :stand_down {
+  claim if result is some(promise) and promise.job is :forced_return {
     deadlock.is_deadlocked((old self).situation(now), promise.stay)
       and not promise.stay.is_at_home()
       and not keeps_cover(old @roster, @roster, lowest_rank)
@@ -211,11 +211,11 @@ pub fn Center.next_order(edit self, now: Int, orders: Orders = :all) -> Promise?
 
   promise = try match orders {
     :for_services => @next_for_service(now)
-    :all => @next_for_service(now) else @next_grant(now) else @next_return(now)
+    :all => @next_for_service(now) else @next_for_request(now) else @next_return(now)
   }
 
   if orders is :for_services { @news.note_own_promise(promise) }
-  if promise.job is :stand_down { @waiting.note_forced_return(@roster, promise.stay) }
+  if promise.job is :forced_return { @waiting.note_forced_return(@roster, promise.stay) }
   @roster.release(promise.stay)
   @last_departure = now
   @agenda.leave_out(@roster, promise.stay)
@@ -261,8 +261,9 @@ fn Center.next_for_service(self, now: Int) -> Promise? {
   }
 }
 
-// The roster may be able to spare an engine only because another, which is held, hasn't left yet.
-fn Center.next_grant(self, now: Int) -> Promise? {
+// Meets a request, by the engine that was asked for or by a return that does its job. The roster
+// may be able to spare an engine only because another, which is held, hasn't left yet.
+fn Center.next_for_request(self, now: Int) -> Promise? {
   claim if result is some(promise) {
     promise.job is :fire(_) | :cover(_) | :go_home and @may_send(promise.stay, promise.job, now)
   }
@@ -284,7 +285,7 @@ fn Center.next_grant(self, now: Int) -> Promise? {
 
 // A borrowed engine goes home as soon as it can be spared, which may free the one that relieved it.
 fn Center.next_return(self, now: Int) -> Promise? {
-  for job in [Job.go_home, :stand_down] {
+  for job in [Job.go_home, :forced_return] {
     for _, stay in @roster.standing {
       if not stay.is_at_home() and @may_send(stay, job, now) {
         return @situation(now).promise(stay, job)
@@ -301,7 +302,7 @@ fn Center.may_send(self, stay: Stay, job: Job, now: Int) -> Bool {
     :cover(cover) =>
       @roster.can_lend(stay, cover.rank) and @times.is_in_reach(stay.engine, cover.station)
     :go_home => @roster.can_spare(stay)
-    :stand_down => deadlock.is_deadlocked(@situation(now), stay)
+    :forced_return => deadlock.is_deadlocked(@situation(now), stay)
     :service(_) => false  // nobody can ask for one
   }
 }

@@ -78,7 +78,7 @@ pub fn Crew.set_off(edit self, promise: Promise) {
   @activity = match promise.job {
     :fire(fire) => :to_fire(fire, promise.due)
     :cover(cover) => :to_station(cover.station, promise.due, :cover)
-    :go_home | :stand_down => :to_station(@engine.home, promise.due, promise.job.errand())
+    :go_home | :forced_return => :to_station(@engine.home, promise.due, promise.job.errand())
     :service(_) => :in_service(promise.due)
   }
 }

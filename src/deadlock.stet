@@ -64,7 +64,7 @@ fn is_still_in(situation: Situation, stay: Stay, crews: Sightings) -> Bool {
 // No crew stays behind to cover for such an engine. That would split its own deadlock, and the gaps
 // of those that had gone could borrow a new one.
 fn is_on_forced_return(situation: Situation, engine: Engine) -> Bool {
-  situation.promises.get(engine)?.job == :stand_down
+  situation.promises.get(engine)?.job == :forced_return
 }
 
 // Whether these crews of ours now have a share, in place of an engine that's out and in no
@@ -281,6 +281,6 @@ fn is_out(news: News, latest: Promise, now: Int) -> Bool {
   match latest.job {
     :fire(_) | :service(_) => true
     :cover(cover) => news.current(cover.station.center, now) is none
-    :go_home | :stand_down => false
+    :go_home | :forced_return => false
   }
 }

@@ -5,7 +5,9 @@ import ./messages { Promise }
 import ./plan { District, Engine, Plan }
 import ./simulation { History, Move, Place }
 
-pub fn is_forced(move: Move) -> Bool { move.reason is :ordered(Promise { job: :stand_down, .. }) }
+pub fn is_forced(move: Move) -> Bool {
+  move.reason is :ordered(Promise { job: :forced_return, .. })
+}
 
 // News of other centers is never fresh, so all that can be asked over any links is that the crew
 // was deadlocked at some minute of its stay.
@@ -13,7 +15,7 @@ pub fn check_forced_returns(plan: Plan, history: History) {
   for move in history.moves.filter(is_forced) {
     since = history.moves.last_where(
       other => other.engine == move.engine and other.left < move.left
-    )?.confirmed else panic("a crew that stands down has come from somewhere")
+    )?.confirmed else panic("a crew that's forced home has come from somewhere")
     expect deadlocks(plan, history)[since..move.left].any(crews => crews.has(move.engine))
   }
 }

@@ -150,7 +150,7 @@ fn Departure.relief_worth_keeping(self, most_moves: Int) -> Choice? {
       demand => @district(demand.district).is_served_by(inbound.stay.engine, inbound.stay.station)
     )
   )
-  if is_one_enough { none } else { @search(@demands, most_moves).standing() }
+  if is_one_enough { none } else { @search(@demands, most_moves).best_renewal() }
 }
 
 // If a new relief would be wasted now, the request is left for a later minute.

@@ -21,7 +21,7 @@ pub type Job =
   | fire(Size)
   | cover(Cover)
   | go_home
-  | stand_down  // go home even though it leaves a gap, to end a deadlock
+  | forced_return  // go home even though it leaves a gap, to end a deadlock
   | service(Service)
 
 // A way to free an engine, so that it could leave in `wait` minutes. Its own relief is listed
@@ -85,7 +85,7 @@ pub fn Promise.station(self) -> Station? {
   match @job {
     :fire(_) => none
     :cover(cover) => cover.station
-    :go_home | :stand_down | :service(_) => @stay.engine.home
+    :go_home | :forced_return | :service(_) => @stay.engine.home
   }
 }
 
@@ -106,7 +106,7 @@ pub type Errand = cover | forced_return | other
 pub fn Job.errand(self) -> Errand {
   match self {
     :cover(_) => :cover
-    :stand_down => :forced_return
+    :forced_return => :forced_return
     :fire(_) | :go_home | :service(_) => :other
   }
 }

@@ -73,7 +73,7 @@ pub data Plan {
   fires: List<Fire> = [],
   services: List<Service> = [],
   outages: List<Outage> = [],
-  longest_move: Minutes = 30,  // the longest drive that an engine makes to give cover
+  longest_move: Minutes = 30,  // the furthest from its home that a crew gives cover
   longest_chain: Size = 3,     // the most engines that shift to fill one gap
 }
 

@@ -47,7 +47,7 @@ fn purpose(plan: Plan, move: Move) -> Text {
       :fire(_) => "fight the fire"
       :cover(cover) => cover_purpose(plan, cover)
       :go_home => "return"
-      :stand_down => "return, to end a deadlock"
+      :forced_return => "return, to end a deadlock"
       :service(_) => "service"
     }
     :released => "return"

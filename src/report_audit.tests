@@ -65,7 +65,7 @@ fn move_row(plan: Plan, move: Move) -> Text {
     :cover(cover) => "cover {plan.names.districts[cover.district]}"
       + (cover.relieves.map(engine => ", to free {plan.names.engines[engine.index]}") else "")
     :go_home => "return"
-    :stand_down => "return, to end a deadlock"
+    :forced_return => "return, to end a deadlock"
     :service(_) => "service"
   }
 

@@ -74,7 +74,7 @@ pub fn Search.best(self) -> Choice? {
   claim if result is some(choice) { choice.reliefs.size < @most_moves }
 
   if @most_moves < 1 { return none }
-  var best = @standing()
+  var best = @best_renewal()
   if best is not none or @is_hopeless() { return best }
 
   @consider_full_help(edit best)
@@ -100,8 +100,8 @@ fn Search.is_hopeless(self) -> Bool {
   @is_trial and @most_moves == 1 and not @ahead.could_be_met_by_one(@situation.plan.districts)
 }
 
-// The best of our earlier requests that can stand.
-pub fn Search.standing(self) -> Choice? {
+// The best of our earlier requests that can be renewed.
+pub fn Search.best_renewal(self) -> Choice? {
   claim if result is some(choice) { choice.reliefs.size < @most_moves }
 
   var best: Choice? = none

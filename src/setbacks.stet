@@ -29,7 +29,7 @@ pub fn Setbacks.note(edit self, promise: Promise) {
     @by_gap.get_or_insert(cover.gap, Setback {}).trips.increment(engine)
   }
 
-  if promise.job is not :go_home | :stand_down { return }
+  if promise.job is not :go_home | :forced_return { return }
   for gap, edit setback in @by_gap {
     if (setback.trips.get(engine) else 0) < 2 { continue }
 

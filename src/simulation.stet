@@ -177,10 +177,15 @@ fn Simulation.record_move(edit self, move: Move) {
 fn Simulation.give_orders(edit self, center: Size, now: Int, orders: Orders) {
   while @region.next_order(center, now, orders) is some(promise) {
     if promise.job is :service(_) { @last_job = max(@last_job, promise.due) }
+    to: Place = match promise.job {
+      :fire(fire) => :fire(fire)
+      else => :station(promise.station() else panic("any other job ends in a station"))
+    }
+
     @record_move(Move {
       engine: promise.stay.engine,
       from: :station(promise.stay.station),
-      to: destination(promise),
+      to,
       reason: :ordered(promise),
       left: now,
     })
@@ -198,14 +203,6 @@ fn Simulation.run_center(edit self, center: Size, now: Int) {
     if to == center { continue }
     is_link_down = outages.any(outage => cuts(outage, center, to) or cuts(outage, to, center))
     @network.send(Envelope { to, message: :bulletin(bulletin) }, now, is_link_down)
-  }
-}
-
-fn destination(promise: Promise) -> Place {
-  match promise.job {
-    :fire(fire) => :fire(fire)
-    :cover(cover) => :station(cover.station)
-    :go_home | :stand_down | :service(_) => :station(promise.stay.engine.home)
   }
 }
 

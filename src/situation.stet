@@ -31,7 +31,7 @@ pub fn Situation.promise(self, stay: Stay, job: Job, asked: Int? = none) -> Prom
     :fire(fire) => @times.to_fire(@plan.fires[fire]).get(stay.station)
       else panic("an engine is only sent where it can drive")
     :cover(cover) => @times.between(stay.station, cover.station)
-    :go_home | :stand_down => @times.between(stay.station, stay.engine.home)
+    :go_home | :forced_return => @times.between(stay.station, stay.engine.home)
     :service(service) => service.minutes
   }
 
