@@ -265,7 +265,9 @@ fn Center.next_for_service(self, now: Int) -> Promise? {
 // may be able to spare an engine only because another, which is held, hasn't left yet.
 fn Center.next_for_request(self, now: Int) -> Promise? {
   claim if result is some(promise) {
-    promise.job is :fire(_) | :cover(_) | :go_home and @may_send(promise.stay, promise.job, now)
+    @roster.holds(promise.stay)
+      and promise.job is :fire(_) | :cover(_) | :go_home
+      and @may_send(promise.stay, promise.job, now)
   }
 
   claim if result is some(promise) and promise.job is :cover(cover) {
@@ -285,6 +287,8 @@ fn Center.next_for_request(self, now: Int) -> Promise? {
 
 // A borrowed engine goes home as soon as it can be spared, which may free the one that relieved it.
 fn Center.next_return(self, now: Int) -> Promise? {
+  claim if result is some(promise) { @roster.holds(promise.stay) }
+
   for job in [Job.go_home, :forced_return] {
     for _, stay in @roster.standing {
       if not stay.is_at_home() and @may_send(stay, job, now) {

@@ -30,9 +30,11 @@ pub type Arrival =
   | earlier
   | gone_again  // it will have been sent home by then
 
+pub fn Demand.must_gain(self) -> Bool { @gain > 0 }
+
 // The districts that won't let an engine go without a relief.
 pub fn dependents(demands: [Demand]) -> List<Size> {
-  demands.filter_map(demand => if demand.gain > 0 { demand.district } else { none })
+  demands.filter_map(demand => if demand.must_gain() { demand.district } else { none })
 }
 
 fn Demand.gains_from(self, shift: Shift, district: District) -> Int {

@@ -178,7 +178,7 @@ fn gather(engine: Engine, look_up: fn(Engine) -> Sighting?) -> Sightings? {
     seen = try look_up(next)
     pending.extend(seen.crew.waits_for)
     crews[next] = seen
-    pending.append(awaited_by_shares(crews, seen.crew))
+    pending.append(awaited_by_shares(crews, crews[next].crew))
   }
 
   // Bulletins of different ages can show a ring that never was.

@@ -101,7 +101,7 @@ pub fn Departure.terms(self, arriving: [Inbound]) -> Terms {
   :available(chains, demands, dependents(for_any_rank.demands))
 }
 
-fn Departure.needs_relief(self) -> Bool { @demands.any(demand => demand.gain > 0) }
+fn Departure.needs_relief(self) -> Bool { @demands.any(demand => demand.must_gain()) }
 
 // A borrowed crew takes no relief, so it's lent on at once or not at all.
 fn Departure.can_lend_on(self) -> Bool {
@@ -130,7 +130,7 @@ fn Departure.demands_on_relief(self) -> List<Demand> {
   roster = @situation.roster
   @demands.map(demand => Demand {
     ..demand,
-    needs_next: demand.gain <= 0
+    needs_next: not demand.must_gain()
       and demand.has_borrowed
       and roster.relies_on(@stay, @district(demand.district))
       and @agenda.outlook.will_have_spare_crew(roster, @district(demand.district)),
@@ -170,7 +170,7 @@ fn Departure.is_too_early(self, relief: Choice) -> Bool {
 
   @demands.any(demand => {
     district = @district(demand.district)
-    demand.gain <= 0
+    not demand.must_gain()
       and not shift.enters(district)
       and roster.relies_on(@stay, district)
       and not @situation.due_soon().any(

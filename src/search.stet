@@ -247,8 +247,9 @@ fn Search.consider(
     districts = @situation.plan.districts
     if offer.terms is :available(_, demands, _) {
       if not @ahead.allows(shift, districts) { return }
-      shift.frees_relief = dependents(demands).all(index => shift.enters(districts[index]))
-        and not @keeps_relief(offer, chain, station)
+      shift.frees_relief = demands.all(
+        demand => not demand.must_gain() or shift.enters(districts[demand.district])
+      ) and not @keeps_relief(offer, chain, station)
     }
 
     ahead = @ahead.past(shift, districts)
