@@ -1,36 +1,14 @@
 // Plans that make it hard for the crews to come to rest.
 import random
 import ./audit
-import ./deadlock_audit
 import ./gaps { Period }
-import ./lull
-import ./network { Faults }
-import ./plan { Plan }
-import ./plan_file
 import ./random_plans
-import ./return_audit
-import ./simulation { History }
-
-const perfect: Faults = Faults {}
-const usual: Faults = Faults { loss: 10, repeats: 5, delay: 2 }  // the command's defaults
-
-fn audited_run(plan: Plan, faults: Faults, seed: Int) -> History {
-  history = simulation.run(plan, faults, seed)
-  expect history.is_settled
-  audit.check_history(plan, history)
-  deadlock_audit.check_forced_returns(plan, history)
-  return_audit.check_loans(plan, history, faults)
-  history
-}
+import ./runs { Run, audited_run, example, perfect, plan_of, usual }
 
 // One run over perfect links, and twenty over the usual ones.
-fn runs(lines: [Str]) -> List<History> {
-  plan = plan_file.parse(lines.join("\n"))
-  [audited_run(plan, perfect, 1)] + List.filled_by(20, seed => audited_run(plan, usual, seed + 1))
-}
-
-fn is_at_rest(history: History, start: Int, end: Int) -> Bool {
-  not history.moves.any(move => start <= move.left < end)
+fn many_runs(lines: [Str]) -> List<Run> {
+  plan = plan_of(lines)
+  [audited_run(plan)] + List.filled_by(20, seed => audited_run(plan, usual, seed + 1))
 }
 
 // Every crew gets home in the end. While nothing changes, nobody moves, and unless a link is down,
@@ -39,11 +17,9 @@ fn check_neighbors(text: Str) {
   for seed in 0..150 {
     var rng = random.new(seed)
     plan = random_plans.neighbor_of(text, edit rng)
-    history = audited_run(plan, if seed % 3 == 0 { usual } else { perfect }, seed)
-    expect not history.moves.any(move => 850 <= move.left < 1000 or move.left > 1400)
-    if plan.outages.all(outage => outage.end < 850) {
-      lull.check_lull(plan, history, 850, 1000, most_moves: 4)
-    }
+    run = audited_run(plan, if seed % 3 == 0 { usual } else { perfect }, seed)
+    expect not run.history.moves.any(move => 850 <= move.left < 1000 or move.left > 1400)
+    if plan.outages.all(outage => outage.end < 850) { run.check_lull(850, 1000, most_moves: 4) }
   }
 }
 
@@ -93,17 +69,16 @@ const two_centers: Str = """
   """
 
 test "every crew gets home from a deadlock that spans two centers" {
-  expect runs([two_centers]).all(history => history.minutes - 1 <= 620)
+  expect many_runs([two_centers]).all(run => run.history.minutes - 1 <= 620)
 }
 
 test "a crew stays while those that it waits for, in another center, have to stay" {
-  history = audited_run(plan_file.parse(two_centers), perfect, 1)
-  expect not history.moves.any(move => 400 < move.left < 500)
+  expect example([two_centers]).is_at_rest(401, 500)
 }
 
 test "a service is done, though its crew was in that deadlock" {
-  histories = runs([two_centers, "service A1 at 600 takes 60"])
-  expect histories.all(history => history.moves.count(audit.is_service) == 1)
+  all_runs = many_runs([two_centers, "service A1 at 600 takes 60"])
+  expect all_runs.all(run => run.history.moves.count(audit.is_service) == 1)
 }
 
 // The crews of A and B end up in each other's stations, and so do two of C's and D's. Wide relies
@@ -145,7 +120,7 @@ const two_swaps: Str = """
   """
 
 test "with ranks, every crew gets home from two deadlocks that share a district" {
-  expect runs([two_swaps]).all(history => history.minutes - 1 <= 190)
+  expect many_runs([two_swaps]).all(run => run.history.minutes - 1 <= 190)
 }
 
 // A crew from each center ends up in the next one's station, and only East hears both of the
@@ -178,7 +153,7 @@ const one_link_down: Str = """
   """
 
 test "a deadlock that only one of its centers can see is ended once" {
-  expect runs([one_link_down]).all(history => history.moves.all(move => move.left < 200))
+  expect many_runs([one_link_down]).all(run => run.history.moves.all(move => move.left < 200))
 }
 
 // A2 and B1 swap places as their centers lose touch. C1 waits for them, and X1 for C1, so sending
@@ -216,7 +191,8 @@ const cut_off_swap: Str = """
   """
 
 test "centers that are cut off from each other end their deadlock, once a third has begun to" {
-  expect runs([cut_off_swap])[0].gaps[3].periods.last() == Period { start: 78, end: 91 }
+  expect many_runs([cut_off_swap])[0].history.gaps[3].periods.last()
+    == Period { start: 78, end: 91 }
 }
 
 // X1 is forced home from C at minute 78, but C1 isn't on its way there until 80. S1 is free by
@@ -228,8 +204,8 @@ fn loans_of_s1(line: Str) -> List<Int> {
     engine S1 pumper at S
     service S1 at 0 takes 70
     """
-  plan = plan_file.parse([cut_off_swap, spare, line].join("\n"))
-  loans = audited_run(plan, perfect, 1).moves.filter(audit.is_loan)
+  Run { plan, history } = example([cut_off_swap, spare, line])
+  loans = history.moves.filter(audit.is_loan)
   loans.filter(move => plan.names.engines[move.engine.index] == "S1").map(move => move.left)
 }
 
@@ -279,7 +255,7 @@ const lopsided_swap: Str = """
   """
 
 test "a crew's forced return frees the one that covered for it, and no engine for a new loan" {
-  expect runs([lopsided_swap]).all(history => history.moves.count(deadlock_audit.is_forced) <= 2)
+  expect many_runs([lopsided_swap]).all(run => run.forced_returns() <= 2)
 }
 
 test "each of those plans has its deadlock" {
@@ -290,8 +266,7 @@ test "each of those plans has its deadlock" {
     (cut_off_swap, 4),
     (lopsided_swap, 2),
   )
-  expect audited_run(plan_file.parse(text), perfect, 1).moves.count(deadlock_audit.is_forced)
-    == forced
+  expect example([text]).forced_returns() == forced
 }
 
 test "crews come to rest, and get home, in plans that are like those with deadlocks" {
@@ -327,7 +302,7 @@ const hidden_returns: Str = """
   """
 
 test "a relief isn't lent and sent back again and again, by centers that have heard different news" {
-  expect runs([hidden_returns]).all(history => is_at_rest(history, 200, 2000))
+  expect many_runs([hidden_returns]).all(run => run.is_at_rest(200, 2000))
 }
 
 test "crews come to rest in plans that are like that one" {
@@ -368,7 +343,7 @@ test "no relief is sent for an engine that would need two" {
     "service B2 at 100 takes 60",
     "fire G needs 1 brush at 10 past B from 100 to 160",
   )
-  expect runs([each(two_reliefs, fire_instead)]).all(history => is_at_rest(history, 300, 2000))
+  expect many_runs([each(two_reliefs, fire_instead)]).all(run => run.is_at_rest(300, 2000))
 }
 
 test "a gap doesn't wait for that engine, once another is free" {
@@ -378,7 +353,8 @@ test "a gap doesn't wait for that engine, once another is free" {
     engine E1 pumper at E
     service E1 at 0 takes 600
     """
-  expect runs([two_reliefs, spare])[0].gaps[0].periods == [Period { start: 10, end: 612 }]
+  expect many_runs([two_reliefs, spare])[0].history.gaps[0].periods
+    == [Period { start: 10, end: 612 }]
 }
 
 // Aton's chain is P1, N1, T1 and S1. RU's would be the same, but for where S1 ends up.
@@ -426,7 +402,7 @@ const rival_chains: Str = """
   """
 
 test "a chain isn't begun again and again, when a lower gap wants the same engines" {
-  expect runs([rival_chains]).all(history => is_at_rest(history, 400, 2000))
+  expect many_runs([rival_chains]).all(run => run.is_at_rest(400, 2000))
 }
 
 test "crews come to rest, and gaps are filled, in plans that are like those with wasted reliefs" {
@@ -440,7 +416,7 @@ test "a relief isn't sent so early that it would be spare" {
     .replace("road D to B takes 20", "road D to B takes 2")
     .replace("Grass needs 2", "Grass needs 1")
     .replace("at 100 takes 60", "at 5 takes 30")
-  history = runs([plan])[0]
+  history = many_runs([plan])[0].history
   expect history.moves.filter(audit.is_loan).map(move => move.left) == [33, 36]
 }
 
@@ -480,8 +456,7 @@ const racing_chains: Str = """
   """
 
 test "two chains that spoil each other don't begin together again and again" {
-  plan = plan_file.parse(racing_chains)
-  for history in runs([racing_chains]) { lull.check_lull(plan, history, 500, 2000) }
+  for run in many_runs([racing_chains]) { run.check_lull(500, 2000) }
 }
 
 // The chain is U3, T1, N1 and S2. While U3 is on the road, it looks like a crew that ST could
@@ -492,7 +467,7 @@ test "a chain can count on its own first link's arrival" {
     .replace("district Uton wants 1 pumper at U rank 2", "")
     .replace("Ston needs 2", "Ston needs 1")
     .replace("ST needs 3", "ST needs 2")
-  expect runs([plan])[0].moves.count(audit.is_loan) == 4
+  expect many_runs([plan])[0].history.moves.count(audit.is_loan) == 4
 }
 
 // C1 leaves Cton to relieve B1, and Cton would like D1. Towers can only do without both B1 and D1
@@ -525,5 +500,5 @@ const shared_district: Str = """
   """
 
 test "an engine isn't lent from under another that's still waiting for its relief" {
-  expect runs([shared_district]).all(history => history.moves.count(audit.is_loan) == 4)
+  expect many_runs([shared_district]).all(run => run.history.moves.count(audit.is_loan) == 4)
 }
