@@ -1,36 +1,9 @@
 // Who gets an engine when several want it, and when a center would rather wait than borrow.
-import ./network { Faults }
-import ./plan_file
-import ./simulation
+import ./runs { example, shifts }
+import ./sample_plans { hub }
 
-// The run's moves from one station to another, as "engine from>to left".
-fn shifts(lines: [Str]) -> List<Text> {
-  parsed = plan_file.parse(lines.join("\n"))
-  names = parsed.names
-  simulation.run(parsed, Faults {}, 1).moves.filter_map(move => {
-    (:station(from), :station(to)) = (move.from, move.to) else return none
-    route = "{names.stations[from.index]}>{names.stations[to.index]}"
-    "{names.engines[move.engine.index]} {route} {move.left}"
-  })
-}
-
-// One spare engine, at S, between two stations that each have a district and an engine.
-fn hub(a_center: Str, b_center: Str, spare_center: Str) -> Text {
-  """
-    type pumper
-    type brush
-    center North
-    center South
-    station A in {a_center}
-    station B in {b_center}
-    station S in {spare_center}
-    road S to A takes 10
-    road S to B takes 5
-    engine A1 brush at A
-    engine B1 brush at B
-    engine S1 pumper at S
-    """
-}
+// In these tests the hub's B is nearer than its A, and an engine can come from further.
+const nearer_b: Str = "road S to B takes 5\nlongest-move 30"
 
 const aton: Str = "district Aton needs 1 pumper,brush at A"
 const bton: Str = "district Bton needs 1 pumper,brush at B"
@@ -41,14 +14,14 @@ const two_fires: Str = """
 
 test "a center sees to its own gaps in the plan's order, whichever is nearer" {
   stations = hub("North", "North", "North")
-  expect shifts([stations, aton, bton, two_fires])[0] == "S1 S>A 10"
-  expect shifts([stations, bton, aton, two_fires])[0] == "S1 S>B 10"
+  expect shifts([stations, nearer_b, aton, bton, two_fires])[0] == "S1 S>A 10"
+  expect shifts([stations, nearer_b, bton, aton, two_fires])[0] == "S1 S>B 10"
 }
 
 test "it asks another center for them in that order too" {
   stations = hub("North", "North", "South")
-  expect shifts([stations, aton, bton, two_fires])[0] == "S1 S>A 11"
-  expect shifts([stations, bton, aton, two_fires])[0] == "S1 S>B 11"
+  expect shifts([stations, nearer_b, aton, bton, two_fires])[0] == "S1 S>A 11"
+  expect shifts([stations, nearer_b, bton, aton, two_fires])[0] == "S1 S>B 11"
 }
 
 // North asks for S1 at minute 10, and hasn't heard the answer when it needs another engine at 11.
@@ -60,13 +33,13 @@ const second_spare: Str = """
 
 test "a new gap doesn't take over the engine that has been asked for another" {
   fires = two_fires.replace("past A from 10", "past A from 11")
-  expect shifts([hub("North", "North", "South"), second_spare, aton, bton, fires])[..2]
+  expect shifts([hub("North", "North", "South"), nearer_b, second_spare, aton, bton, fires])[..2]
     == ["S1 S>B 11", "T1 T>A 12"]
 }
 
 test "a center sees to its own gap before another center's" {
   fires = two_fires.replace("past A from 10", "past A from 11")
-  expect shifts([hub("North", "South", "North"), bton, aton, fires])[0] == "S1 S>A 11"
+  expect shifts([hub("North", "South", "North"), nearer_b, bton, aton, fires])[0] == "S1 S>A 11"
 }
 
 test "another center's fire comes before a center's own gap" {
@@ -74,13 +47,14 @@ test "another center's fire comes before a center's own gap" {
     fire F needs 1 brush at 5 past A from 11 to 100
     fire G needs 1 pumper at 5 past B from 10 to 200
     """
-  expect shifts([hub("North", "South", "North"), aton, bton, fires]) == []
+  expect shifts([hub("North", "South", "North"), nearer_b, aton, bton, fires]) == []
 }
 
 // Nothing is on offer until minute 101, when A1 is this many minutes from home.
 fn shifts_with_crew_away(minutes: Int) -> List<Text> {
   shifts([
     hub("North", "North", "South"),
+    nearer_b,
     aton,
     bton,
     "longest-move 15",
@@ -180,9 +154,7 @@ const ring: Str = """
   """
 
 test "requests that chase each other die out, however long a chain may be" {
-  parsed = plan_file.parse("{ring}\nlongest-chain {each(7, 1000, 1_000_000)}")
-  history = simulation.run(parsed, Faults {}, 1)
-  expect history.is_settled and history.minutes == 342
+  expect example([ring, "longest-chain {each(7, 1000, 1_000_000)}"]).history.minutes == 342
 }
 
 // Five stations in a row, each within reach of the next. Only E1 is spare.
@@ -200,7 +172,7 @@ fn row(centers: [Str]) -> Text {
   lines.join("\n")
 }
 
-fn routes(lines: [Str]) -> List<Text> { shifts(lines).map(shift => copy shift.cut_last(' ').0) }
+fn routes(lines: [Str]) -> List<Text> { example(lines).shifts().routes() }
 
 const along_and_back: List<Text> = [
   "E1 E>D", "D1 D>C", "C1 C>B", "B1 B>A", "B1 A>B", "C1 B>C", "D1 C>D", "E1 D>E",

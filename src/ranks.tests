@@ -1,50 +1,20 @@
 // Who gets an engine when districts are ranked.
-import ./audit
 import ./deadlock_audit
-import ./network { Faults }
-import ./plan_file
-import ./report
-import ./report_audit
-import ./simulation
-
-// The moves from one station to another, as "engine from>to left", in an audited run.
-fn shifts(lines: [Str]) -> List<Text> {
-  plan = plan_file.parse(lines.join("\n"))
-  history = simulation.run(plan, Faults {}, 1)
-  audit.check_history(plan, history)
-  deadlock_audit.check_timing(plan, history)
-  report_audit.check_report(plan, history, report.render(plan, history))
-  history.moves.filter_map(move => {
-    (:station(from), :station(to)) = (move.from, move.to) else return none
-    route = "{plan.names.stations[from.index]}>{plan.names.stations[to.index]}"
-    "{plan.names.engines[move.engine.index]} {route} {move.left}"
-  })
-}
-
-// A pumper at S, between two stations whose own engines are the only ones that fires can use.
-fn hub(a_center: Str, b_center: Str, s_center: Str) -> Text {
-  """
-    type pumper
-    type brush
-    center North
-    center South
-    station A in {a_center}
-    station B in {b_center}
-    station S in {s_center}
-    road S to A takes 10
-    road S to B takes 10
-    engine A1 brush at A
-    engine B1 brush at B
-    engine S1 pumper at S
-    longest-move 15
-    """
-}
+import ./runs { example, shifts }
+import ./sample_plans { hub }
 
 // A district of this rank, where 0 is required and 4 is none, that's named after its station.
 fn district(station: Str, rank: Int) -> Text {
   verb = if rank == 0 { "needs" } else { "wants" }
   ending = if 1 <= rank <= 3 { " rank {rank}" } else { "" }
   "district {station}ton {verb} 1 pumper,brush at {station}{ending}"
+}
+
+// Other runs with an outage are spared the audit of when deadlocks end, but these can meet it.
+fn shifts_in_outage(lines: [Str]) -> List<Text> {
+  run = example(lines)
+  deadlock_audit.check_timing(run.plan, run.history)
+  run.shifts().departures()
 }
 
 fn fire(station: Str, start: Int, end: Int) -> Text {
@@ -77,7 +47,7 @@ test "another center's gap comes before a center's own only if it's higher" {
 
 // South doesn't hear North's requests until minute 15.
 test "an engine that's only asked for is given up to a higher gap" {
-  moves = shifts([
+  moves = shifts_in_outage([
     hub("North", "North", "South"),
     district("A", 2),
     district("B", 1),
@@ -276,7 +246,7 @@ test "nothing is borrowed in place of a crew that's lent on, though its promise 
     engine E1 pumper at E
     outage South from 51 to 150
     """
-  moves = shifts([
+  moves = shifts_in_outage([
     hub("South", "North", "South").replace("takes 10", "takes 15"),
     row,
     district("A", 2),

@@ -1,21 +1,9 @@
 // When a spare crew goes home in place of a loan, and when the loan is made.
-import ./audit
-import ./network { Faults }
-import ./plan_file
-import ./simulation
+import ./runs { example }
 
-// The moves from one station to another in minutes 50 to 199, as "engine from>to left".
-fn shifts(lines: [Str]) -> List<Text> {
-  plan = plan_file.parse(lines.join("\n"))
-  history = simulation.run(plan, Faults {}, 1)
-  expect history.is_settled
-  audit.check_history(plan, history)
-  history.moves.filter_map(move => {
-    (:station(from), :station(to)) = (move.from, move.to) else return none
-    if from == to or not (50 <= move.left < 200) { return none }
-    route = "{plan.names.stations[from.index]}>{plan.names.stations[to.index]}"
-    "{plan.names.engines[move.engine.index]} {route} {move.left}"
-  })
+// These plans have made their first loans by minute 50, and their long fires burn until 200.
+fn later_shifts(lines: [Str]) -> List<Text> {
+  example(lines).between(50, 200).shifts().departures()
 }
 
 // B1 covers Aton until A1 is confirmed back, at minute 66.
@@ -49,7 +37,7 @@ test "no engine is lent as a relief, if a spare crew's return would free the hel
     longest-move 10
     fire G needs 1 pumper at 5 past C from 30 to 200
     """
-  expect shifts([any_row(), plan]) == ["B1 A>B 66", "B2 B>C 77"]
+  expect later_shifts([any_row(), plan]) == ["B1 A>B 66", "B2 B>C 77"]
 }
 
 // Bton is uncovered while B1 is away, and C1 can't leave to cover it.
@@ -77,7 +65,7 @@ fn spare_near(station: Str, minutes: Int, until: Int) -> Text {
 // A2 is of no use to Bton, so it's asked to free C1.
 test "no engine is lent as a relief, if a spare crew's return would fill the chain's gap" {
   plan = any_row().replace("A2 pumper", "A2 brush").replace("2 pumper", "2 pumper,brush")
-  expect shifts([plan, bton_waits.replace("needs 1 pumper", "needs 1 pumper,brush")])
+  expect later_shifts([plan, bton_waits.replace("needs 1 pumper", "needs 1 pumper,brush")])
     == ["B1 A>B 66"]
 }
 
@@ -89,7 +77,7 @@ test "of two crews that could be spared, the one whose return does the job goes 
     engine X1 pumper at X
     fire G needs 1 pumper at 5 past A from 10 to 200
     """
-  expect shifts([any_row().replace("needs 2", "needs 3"), bton_waits, plan]) == ["B1 A>B 66"]
+  expect later_shifts([any_row().replace("needs 2", "needs 3"), bton_waits, plan]) == ["B1 A>B 66"]
 }
 
 // Either could go with A3, but not both. It takes both to free C1.
@@ -99,7 +87,7 @@ test "no engine is lent if that would keep one of two spare crews" {
     engine B2 pumper at B
     fire G needs 1 pumper at 5 past A from 10 to 60
     """
-  expect shifts([
+  expect later_shifts([
     any_row().replace("needs 2", "needs 3"),
     ring.replace("1 pumper at B", "2 pumper at B"),
     plan,
@@ -119,7 +107,7 @@ test "nor if it would keep a crew together with another loan" {
     service A4 at 0 takes 65
     fire G needs 1 brush at 5 past D from 30 to 200
     """
-  moves = shifts([row("West", "West").replace("needs 2", "needs 3"), bton_waits, plan])
+  moves = later_shifts([row("West", "West").replace("needs 2", "needs 3"), bton_waits, plan])
   expect moves.size == 2 and moves[0] == "B1 A>B 66" and moves[1].ends_with(" A>D 66")
 }
 
@@ -132,40 +120,40 @@ test "an engine that can leave before the crew is spare doesn't wait for it" {
     fire G needs 1 brush at 5 past B from 64 to 200
     """
   lower = row("West", "West").replace("needs 2 pumper at A", "wants 2 pumper at A rank 1")
-  expect shifts([lower, plan])[0] == "A2 A>B 64"
+  expect later_shifts([lower, plan])[0] == "A2 A>B 64"
 }
 
 test "a loan that keeps no crew is made, though a return will do its job too" {
   plan = "engine A3 pumper at A\nservice A3 at 0 takes 65\nlongest-chain 1"
-  expect shifts([row("West", "West"), ring, plan])[..2] == ["A2 A>C 66", "B1 A>B 66"]
+  expect later_shifts([row("West", "West"), ring, plan])[..2] == ["A2 A>C 66", "B1 A>B 66"]
 }
 
 // A1 stays at its fire. Bton's chain is S1 and then A2, and S1 is as spare as B1 when it comes.
 test "a chain ends with a return, if its relief leaves that crew spare" {
   plan = row("West", "West").replace("to 60", "to 200")
-  expect shifts([plan, bton_waits, spare_near("A", 10, 60), "longest-move 10"])
+  expect later_shifts([plan, bton_waits, spare_near("A", 10, 60), "longest-move 10"])
     == ["S1 S>A 62", "B1 A>B 73"]
 }
 
 // East's request for A2 is still in the post as B1 leaves.
 test "no relief is sent for an engine whose loan a return has replaced" {
-  expect shifts([row("East", "East"), bton_waits, spare_near("A", 10, 64), "longest-move 10"])
+  expect later_shifts([row("East", "East"), bton_waits, spare_near("A", 10, 64), "longest-move 10"])
     == ["B1 A>B 66"]
 }
 
 test "a district borrows as usual, if a fire or a service spoils the return" {
   spoiler = each("fire G needs 1 pumper at 5 past B from 77 to 200", "service B1 at 70 takes 200")
-  expect shifts([row("West", "West"), ring, spare_near("C", 25, 78), spoiler])
+  expect later_shifts([row("West", "West"), ring, spare_near("C", 25, 78), spoiler])
     == ["B1 A>B 66", "S1 S>C 79"]
 }
 
 test "it can then ask again for the engine that stayed, with a relief" {
   lines = [row("East", "East"), ring, spare_near("A", 25, 64), "service B1 at 70 takes 200"]
-  expect shifts(lines) == ["B1 A>B 66", "S1 S>A 68", "A2 A>C 94"]
+  expect later_shifts(lines) == ["B1 A>B 66", "S1 S>A 68", "A2 A>C 94"]
 }
 
 test "a ring can form if a center hasn't heard of one of its crews, and is then forced home" {
-  expect shifts([row("East", "West"), ring, "outage West East from 15 to 70"])
+  expect later_shifts([row("East", "West"), ring, "outage West East from 15 to 70"])
     == ["A2 A>C 66", "B1 A>B 88", "A2 C>A 88", "C1 B>C 88"]
 }
 
@@ -180,7 +168,7 @@ test "a chain of returns goes on by the crew that will finish its job" {
     district Cton wants 1 pumper at C rank 2
     fire G needs 1 brush at 5 past B from {each(0, 30)} to 200
     """
-  expect shifts([any_row(), plan]) == ["B1 A>B 66", "C1 B>C 77"]
+  expect later_shifts([any_row(), plan]) == ["B1 A>B 66", "C1 B>C 77"]
 }
 
 // Once B1 is back, Bton can do without either C1 or B2, and only B2 is of use to Dton.
@@ -200,11 +188,11 @@ fn rival_gap(rank: Int) -> Text {
 test "a chain of returns gives way to a higher gap's loan, and to no other" {
   rank = each(1, 2, 3)
   next = if rank == 1 { "B2 B>D 77" } else { "C1 B>C 77" }
-  expect shifts([any_row(), rival_gap(rank)]) == ["B1 A>B 66", next]
+  expect later_shifts([any_row(), rival_gap(rank)]) == ["B1 A>B 66", next]
 }
 
 test "it gives way to any loan, once its own gap has been filled" {
-  expect shifts([row("West", "West"), rival_gap(3), spare_near("C", 5, 68)])
+  expect later_shifts([row("West", "West"), rival_gap(3), spare_near("C", 5, 68)])
     == ["B1 A>B 66", "S1 S>C 69", "B2 B>D 77"]
 }
 
@@ -212,11 +200,12 @@ test "it gives way to any loan, once its own gap has been filled" {
 // 87, so it's only once they've begun that Cton turns to an S1 that's slower.
 test "a district that's waiting for a return takes any engine that would come sooner" {
   (minutes, left) = each((5, 63), (21, 63), (23, 66))
-  expect shifts([row("West", "West"), ring, spare_near("C", minutes, 62)]).has("S1 S>C {left}")
+  expect later_shifts([row("West", "West"), ring, spare_near("C", minutes, 62)])
+    .has("S1 S>C {left}")
 }
 
 test "it doesn't take one that would come later" {
-  expect shifts([any_row(), bton_waits, spare_near("B", 15, 62), "longest-move 15"])
+  expect later_shifts([any_row(), bton_waits, spare_near("B", 15, 62), "longest-move 15"])
     == ["B1 A>B 66"]
 }
 
@@ -229,5 +218,5 @@ test "an engine that would be replaced is as far away as the return that replace
     road A to C takes 12
     fire G needs 1 brush at 5 past C from 64 to 200
     """
-  expect shifts([row("West", "West"), plan, spare_near("C", 18, 55)])[0] == "S1 S>C 64"
+  expect later_shifts([row("West", "West"), plan, spare_near("C", 18, 55)])[0] == "S1 S>C 64"
 }

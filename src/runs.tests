@@ -49,6 +49,9 @@ pub fn plan_of(lines: [Str]) -> Plan { plan_file.parse(lines.join("\n")) }
 // An audited run of a plan that's written out, over perfect links.
 pub fn example(lines: [Str]) -> Run { audited_run(plan_of(lines)) }
 
+// The departures of an example's shifts, which is what most tests compare.
+pub fn shifts(lines: [Str]) -> List<Text> { example(lines).shifts().departures() }
+
 // Nobody moves from `start` until `end`, and no gap is left that a chain could fill. Only the test
 // knows when its plan has such a lull, and how long a chain is sure to be found in it.
 pub fn Run.check_lull(self, start: Int, end: Int, most_moves: Int = 99) {
@@ -60,8 +63,15 @@ pub fn Run.between(self, start: Int, end: Int = Int.max_value()) -> Run {
   @only(move => start <= move.left < end)
 }
 
-pub fn Run.only(self, is_wanted: fn(Move) -> Bool) -> Run {
+fn Run.only(self, is_wanted: fn(Move) -> Bool) -> Run {
   Run { plan: @plan, history: History { ..@history, moves: @history.moves.filter(is_wanted) } }
+}
+
+pub fn Run.loans(self) -> Run { @only(audit.is_loan) }
+
+// A shift is a drive from one station to another, whether it's a loan or a return.
+pub fn Run.shifts(self) -> Run {
+  @only(move => move.from is :station(_) and move.to is :station(_) and not audit.is_service(move))
 }
 
 pub fn Run.is_at_rest(self, start: Int, end: Int) -> Bool {

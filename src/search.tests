@@ -1,20 +1,11 @@
 // Chains whose links share a district. In each plan, a fire takes A1 and leaves Aton uncovered.
-import ./audit
-import ./lull
-import ./network { Faults }
-import ./plan_file
-import ./simulation
+import ./runs { example }
 
-// The loans, as "engine>station". No gap that a chain could fill may be left at minute 200.
-fn loans(lines: [Str]) -> List<Text> {
-  plan = plan_file.parse(lines.join("\n"))
-  history = simulation.run(plan, Faults {}, 1)
-  audit.check_history(plan, history)
-  lull.check_lull(plan, history, 200, 300)
-  history.moves.filter(audit.is_loan).map(move => {
-    :station(to) = move.to else panic("a loan is to a station")
-    "{plan.names.engines[move.engine.index]}>{plan.names.stations[to.index]}"
-  })
+// The loans that are made. No gap that a chain could fill may be left at minute 200.
+fn chain(lines: [Str]) -> List<Text> {
+  run = example(lines)
+  run.check_lull(200, 300)
+  run.loans().routes()
 }
 
 // Each station only reaches the next. B and D are in one center, and the others may be anywhere.
@@ -58,7 +49,7 @@ test "a link takes a slower relief, if its quickest would take an engine that's 
     district Towers needs 1 pumper at B,X
     engine E1 pumper at E
     """
-  expect loans([row(), brush_at_c, plan]) == ["E1>C", "C1>B", "B1>A"]
+  expect chain([row(), brush_at_c, plan]) == ["E1 E>C", "C1 C>B", "B1 B>A"]
 }
 
 // The same, but it's the third link whose relief would spoil the first.
@@ -74,7 +65,7 @@ test "a chain of four moves is found, though the quickest differs only in its la
     district Dton needs 1 pumper,brush at D
     district Towers needs 1 pumper at B,X
     """
-  expect loans([row(), brush_at_c, plan]) == ["E1>D", "D1>C", "C1>B", "B1>A"]
+  expect chain([row(), brush_at_c, plan]) == ["E1 E>D", "D1 D>C", "C1 C>B", "B1 B>A"]
 }
 
 // S1 could be at Annex in 8 minutes, and so could C1 at B, once P1 has relieved it.
@@ -93,7 +84,7 @@ test "on a tie, the held engine's own station wins even if its chain is longer" 
     district Bton needs 1 pumper,brush at Annex,B
     """
   stations = row().replace("district Bton needs 1 pumper,brush at B", "")
-  expect loans([stations, plan]) == ["P1>C", "C1>B", "B1>A"]
+  expect chain([stations, plan]) == ["P1 P>C", "C1 C>B", "B1 B>A"]
 }
 
 test "a relief can come from within a district, if it's relieved there in turn" {
@@ -105,7 +96,7 @@ test "a relief can come from within a district, if it's relieved there in turn" 
     engine D1 pumper at D
     district Wide needs 2 pumper at B,Annex
     """
-  expect loans([row(), plan]) == ["D1>Annex", "X1>B", "B1>A"]
+  expect chain([row(), plan]) == ["D1 D>Annex", "X1 Annex>B", "B1 B>A"]
 }
 
 // C1 is no use to Towers, but the pumper that relieves D1 stands in it.
@@ -118,7 +109,7 @@ test "a link behind the relief can make up for the held engine in another distri
     district Dton needs 1 pumper,brush at D
     district Towers needs 1 pumper at B,D
     """
-  expect loans([row(), brush_at_c, plan]) == ["E1>D", "D1>C", "C1>B", "B1>A"]
+  expect chain([row(), brush_at_c, plan]) == ["E1 E>D", "D1 D>C", "C1 C>B", "B1 B>A"]
 }
 
 // Z1 covers Towers for G1. It would be sent home once E1 stood there, and then B1 couldn't leave.
@@ -137,7 +128,7 @@ test "a chain isn't begun if its first link would send home a crew that its last
     district Towers needs 2 pumper at B,D,G
     fire Early needs 1 pumper at 5 past G from 0 to 300
     """
-  expect loans([row(), brush_at_c, plan]) == ["Z1>G"]
+  expect chain([row(), brush_at_c, plan]) == ["Z1 Z>G"]
 }
 
 // Only Towers relies on E1. Once E1 stood at D, its relief R1 would be spare, and would go home
@@ -155,7 +146,7 @@ test "a chain isn't begun if a link would send home its own relief, which a late
     district Towers needs 2 pumper at B,D,E
     longest-chain 5
     """
-  expect loans([row(), brush_at_c, plan]) == []
+  expect chain([row(), brush_at_c, plan]) == []
 }
 
 // E1 is back in Towers before B1 leaves it.
@@ -168,7 +159,7 @@ test "an engine can move within a district while another of its engines is held"
     district Dton needs 1 pumper,brush at D
     district Towers needs 1 pumper at B,D,E
     """
-  expect loans([row(), brush_at_c, plan]) == ["E1>D", "D1>C", "C1>B", "B1>A"]
+  expect chain([row(), brush_at_c, plan]) == ["E1 E>D", "D1 D>C", "C1 C>B", "B1 B>A"]
 }
 
 // If the spare R1 stood in for D1, it would be sent home before C1 had reached B.
@@ -180,7 +171,7 @@ test "a chain isn't begun if it needs a spare crew to be kept waiting" {
     road R to D takes 10
     engine R1 pumper at R
     """
-  expect loans([row(), brush_at_c, plan]) == []
+  expect chain([row(), brush_at_c, plan]) == []
 }
 
 // Aton's chain is Y1 to B and B1 to A, and Zton's is X1 to W and W1 to Z. Each takes the engine
@@ -204,7 +195,7 @@ test "of two chains that would spoil each other, one is finished" {
     district Zton needs 1 ladder,brush at Z
     fire G needs 1 ladder at 5 past Z from {each(9, 10, 11)} to 300
     """
-  expect loans([row(), "center North", plan]).map(loan => copy loan.cut('>').0).sorted() is [
+  expect chain([row(), "center North", plan]).map(loan => copy loan.cut(' ').0).sorted() is [
     "B1", "Y1",
   ] | ["W1", "X1"]
 }
@@ -240,7 +231,7 @@ test "a chain isn't dropped when its first link lets a district do without its l
     longest-chain 4
     fire F needs 1 pumper at 5 past A from 10 to 300
     """
-  expect loans([plan]) == ["E1>D", "D1>C", "C1>B", "B1>A"]
+  expect chain([plan]) == ["E1 E>D", "D1 D>C", "C1 C>B", "B1 B>A"]
 }
 
 // C1 is no use to Towers, so E1 has to make up for B1 there. D1 only moves within Towers.
@@ -256,9 +247,9 @@ const along_towers: Str = """
 
 test "a chain can count on a relief that only a lower district keeps from going home" {
   stations = row().replace("station C in East", "station C in West")
-  expect loans([stations, along_towers, "district Dton wants 1 pumper at D rank 3"])
-    == ["E1>D", "D1>C", "C1>B", "B1>A"]
-  expect loans([stations, along_towers, "district Dton wants 1 pumper at D"]) == []
+  expect chain([stations, along_towers, "district Dton wants 1 pumper at D rank 3"])
+    == ["E1 E>D", "D1 D>C", "C1 C>B", "B1 B>A"]
+  expect chain([stations, along_towers, "district Dton wants 1 pumper at D"]) == []
 }
 
 // E1 comes to B, which lets D1 move along Towers. C1 leaves Towers as D1 arrives, so E1 stays. It's
@@ -292,5 +283,5 @@ test "a chain can count on a relief that its next link keeps from going home" {
     longest-chain 4
     fire F needs 1 pumper at 5 past A from 10 to 300
     """
-  expect loans([plan]) == ["E1>B", "D1>C", "C1>X", "B1>A"]
+  expect chain([plan]) == ["E1 E>B", "D1 D>C", "C1 C>X", "B1 B>A"]
 }

@@ -196,17 +196,15 @@ test "centers that are cut off from each other end their deadlock, once a third 
 }
 
 // X1 is forced home from C at minute 78, but C1 isn't on its way there until 80. S1 is free by
-// then. Returns the minutes at which it's sent to Cton.
-fn loans_of_s1(line: Str) -> List<Int> {
+// then. Returns its loans.
+fn loans_of_s1(line: Str) -> List<Text> {
   spare = """
     station S in East
     road S to C takes 5
     engine S1 pumper at S
     service S1 at 0 takes 70
     """
-  Run { plan, history } = example([cut_off_swap, spare, line])
-  loans = history.moves.filter(audit.is_loan)
-  loans.filter(move => plan.names.engines[move.engine.index] == "S1").map(move => move.left)
+  example([cut_off_swap, spare, line]).loans().departures().filter(loan => loan.starts_with("S1 "))
 }
 
 test "a district that a forced return leaves short waits for its own engine, and doesn't borrow" {
@@ -214,15 +212,15 @@ test "a district that a forced return leaves short waits for its own engine, and
 }
 
 test "it stops waiting once it hears that its engine has gone to a fire" {
-  expect loans_of_s1("fire G needs 1 brush at 5 past Z from 79 to 300") == [80]
+  expect loans_of_s1("fire G needs 1 brush at 5 past Z from 79 to 300") == ["S1 S>C 80"]
 }
 
 test "it stops waiting once its engine has gone in for a service" {
-  expect loans_of_s1("service C1 at 85 takes 200") == [91]
+  expect loans_of_s1("service C1 at 85 takes 200") == ["S1 S>C 91"]
 }
 
 test "it stops waiting once the center that has its engine is out of touch" {
-  expect loans_of_s1("outage West East from 78 to 900") == [89]
+  expect loans_of_s1("outage West East from 78 to 900") == ["S1 S>C 89"]
 }
 
 // A2 and B1 swap places. If West misses the bulletin that shows it, only A2 is forced home, and

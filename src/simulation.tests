@@ -3,31 +3,7 @@ import ./audit
 import ./plan_file
 import ./random_plans
 import ./runs { Run, audited_run, example, perfect, plan_of, poor, stopped_run }
-
-// Three stations in a row, ten minutes apart, each with a center and an engine of its own.
-const row: Str = """
-  type pumper
-  center West
-  center Middle
-  center East
-  station A in West
-  station B in Middle
-  station C in East
-  road A to B takes 10
-  road B to C takes 10
-  engine A1 pumper at A
-  engine B1 pumper at B
-  engine C1 pumper at C
-  district Aton needs 1 pumper at A
-  district Bton needs 1 pumper at B
-  district Cton needs 1 pumper at C
-
-  """
-
-// Runs the row with these lines added.
-fn on_row(lines: [Str], faults: Faults = perfect) -> Run { audited_run(row_with(lines), faults) }
-
-fn row_with(lines: [Str]) -> Plan { plan_of([row, lines.join("\n")]) }
+import ./sample_plans { on_row, row_with }
 
 test "with no fire, nothing moves" {
   quiet = on_row([])
