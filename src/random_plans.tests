@@ -56,7 +56,7 @@ pub fn plan_text(edit rng: random.Rng) -> Text {
   lines.join("\n")
 }
 
-// Adds what `plan_text` never makes. That can't change, since some tests name its seeds.
+// Adds what `plan_text` never makes: districts with no rank, and single links that are down.
 pub fn varied_plan(edit rng: random.Rng) -> Plan {
   var plan = plan_file.parse(plan_text(edit rng))
   for edit district in plan.districts {

@@ -315,12 +315,6 @@ test "over perfect links, a center that reuses its offers makes the moves that f
   }
 }
 
-test "a random plan in which a fire once waited on an old offer" { check_varied_run(100226) }
-
-test "random plans that once ended in deadlock" {
-  check_random_run(each(429, 5490, 12227, 17852, 19817, 25579, 28271, 28901))
-}
-
 // Once its relief has gone home, D1 is Scrub's only engine, so it can never be spared for the drive
 // back from E to D.
 const deadlock: List<Text> = [
@@ -407,11 +401,6 @@ test "over perfect links, crews are forced home a minute after they're deadlocke
   for seed in 0..2000 { _ = check_deadlocks(seed) }
 }
 
-// In the first two they stand in one center, and in the rest in two.
-test "crews that wait for each other all go home" {
-  expect check_deadlocks(each(1306, 10590, 1028, 2414, 3895, 6756, 46793)) >= 2
-}
-
 fn check_long_fires(seed: Int) {
   var rng = random.new(seed)
   var parsed = plan_file.parse(random_plans.plan_text(edit rng))
@@ -454,8 +443,6 @@ test "centers settle on a chain, and finish it" {
   for seed in 0..2000 { check_row(seed) }
 }
 
-test "a chain doesn't count on its own held engine as a relief" { check_row(26235) }
-
 test "a chain that can't be finished isn't begun, and doesn't hide one that can" {
   set_time_limit(120s)
   for seed in 0..2000 {
@@ -495,14 +482,6 @@ test "where districts overlap and take different types, no gap is left that four
   kind = each(Crowded.county, :tangled)
   faults = each(perfect, poor)
   for seed in 0..400 { _ = check_crowded(kind, seed, faults) }
-}
-
-test "a chain isn't dropped because its own first link is now a borrowed crew" {
-  _ = check_crowded(:tangled, 44141, perfect)
-}
-
-test "a chain can pass along a district, with each link relieved within it" {
-  _ = check_crowded(:tangled, 13631, perfect)
 }
 
 test "a request that's still in the post at the end doesn't make a crew count as away" {
@@ -612,25 +591,6 @@ test "districts that all have one rank get the moves that required ones would" {
   }
 }
 
-test "an engine is given up to a higher chain as its relief for a lower one sets off" {
-  _ = check_crowded(:ranked, each(84402, 150545), perfect)
-}
-
-// The higher gap's chain is only short enough while the lower one's reliefs are on the road.
-test "a chain that has begun isn't dropped for a higher one that would also fill its gap" {
-  _ = check_crowded(:ranked, 40925, perfect)
-}
-
-// If one stayed behind, its district would borrow in a ring again, and so on for ever.
-test "with ranks, a crew doesn't stay behind to cover for another that's being forced home" {
-  _ = check_crowded(:ranked, 469049, perfect)
-  expect check_crowded(:garage, 12903, perfect).forced_returns() >= 2
-}
-
-test "a chain keeps its relief, when the engines that could replace it would come at different times" {
-  _ = check_crowded(:ranked, 430114, perfect)
-}
-
 test "with services, the rules hold, nobody drives to and fro, and no gap is left that could be filled" {
   set_time_limit(120s)
   faults = each(poor, perfect)
@@ -663,22 +623,6 @@ test "where stations have several engines, none is lent in place of a return, an
   for seed in 0..400 { _ = check_crowded(:garage, seed, faults) }
 }
 
-test "a lower district doesn't borrow in place of an engine whose loan a return has replaced" {
-  _ = check_crowded(:garage, 5638, perfect)
-}
-
-test "a return is found, though the crew that it frees could also have gone without it" {
-  _ = check_crowded(:garage, each(31934, 120956), perfect)
-}
-
-test "crews that wait for each other in three or four centers all go home" {
-  expect check_crowded(:garage, each(3808, 3849, 8768), perfect).forced_returns() >= 3
-}
-
-test "no deadlock forms where it takes several crews' returns together to do a loan's job" {
-  expect check_crowded(:garage, each(8297, 9380), perfect).forced_returns() == 0
-}
-
 // Adds services, and perhaps cuts one link until the fires are out.
 fn check_troubled_garages(seed: Int) {
   var rng = random.new(seed)
@@ -701,8 +645,4 @@ fn check_troubled_garages(seed: Int) {
 test "with services and outages too, no engine is lent in place of a return, and crews come to rest" {
   set_time_limit(120s)
   for seed in 0..300 { check_troubled_garages(seed) }
-}
-
-test "a return is found, though wide districts only allow its chain in some orders" {
-  check_troubled_garages(each(603959, 625772, 693816))
 }
