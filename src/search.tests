@@ -285,3 +285,11 @@ test "a chain can count on a relief that its next link keeps from going home" {
     """
   expect chain([plan]) == ["E1 E>B", "D1 D>C", "C1 C>X", "B1 B>A"]
 }
+
+const unfilled: Str = embed "../examples/unfilled.plan"
+
+test "a gap is filled though its quickest chain can't be finished" {
+  history = example([unfilled]).history
+  [gap] = history.gaps[0].periods else panic("Aton is uncovered once")
+  expect gap.start == 20 and gap.end <= 90
+}

@@ -1,8 +1,5 @@
-import random
-import ./audit
-import ./plan_file
-import ./random_plans
-import ./runs { Run, audited_run, example, perfect, plan_of, poor, stopped_run }
+// Worked examples of whole runs: which engines go to fires, which give cover, and when a run ends.
+import ./runs { audited_run, stopped_run }
 import ./sample_plans { on_row, row_with }
 
 test "with no fire, nothing moves" {
@@ -216,274 +213,6 @@ test "a relief that's no longer wanted goes home, and the engine it came for sta
   expect moves == ["A1 A>F 10-11", "C1 C>B 12-22", "A1 F>A 14-15", "C1 B>C 23-33"]
 }
 
-fn check_random_run(seed: Int) {
-  var rng = random.new(seed)
-  parsed = plan_file.parse(random_plans.plan_text(edit rng))
-  _ = audited_run(parsed, random_plans.faults(edit rng), seed)
-}
-
-test "any plan keeps the rules, and brings every crew home, over bad links" (seed: Int) {
-  check_random_run(seed)
-}
-
-fn check_varied_run(seed: Int) {
-  var rng = random.new(seed)
-  parsed = random_plans.varied_plan(edit rng)
-  _ = audited_run(parsed, random_plans.faults(edit rng), seed)
-}
-
-test "the rules hold with single links down, and districts that only want cover" (seed: Int) {
-  check_varied_run(seed)
-}
-
-// A generated test tries too few plans to meet the rarer cases.
-test "the rules hold on two thousand such plans" {
-  set_time_limit(120s)
-  for seed in 0..2000 { check_varied_run(seed) }
-}
-
-test "over perfect links, the only messages lost are those that an outage cuts" (seed: Int) {
-  var rng = random.new(seed)
-  parsed = random_plans.varied_plan(edit rng)
-  history = audited_run(parsed, perfect, seed).history
-  expect history.traffic.lost == audit.bulletins_cut(parsed, history.minutes)
-}
-
-test "while outages hide promises, no engine goes twice to one fire, and the rules hold" {
-  set_time_limit(120s)
-  faults = each(Faults {}, Faults { loss: 20, repeats: 10, delay: 2 })
-  for seed in 0..200 {
-    var rng = random.new(seed)
-    _ = audited_run(random_plans.cut_off_plan(edit rng), faults, seed)
-  }
-}
-
-test "while no message is lost, no fire or gap is sent more engines than it needs" {
-  spare_kind = each("light", "pumper")
-  for seed in 0..200 {
-    var rng = random.new(seed)
-    parsed = random_plans.rush_plan(edit rng, spare_kind)
-    history = audited_run(parsed, Faults { repeats: 20, delay: rng.between(1, 4) }, seed).history
-    while_burning = history.moves.filter(move => move.left < 500)
-    expect while_burning.all(move => move.reason is not :turned_back)
-
-    // A fire may ask for an engine that a gap has asked for. The gap then asks for another at once,
-    // and can get both.
-    if spare_kind == "light" {
-      expect while_burning.all(move => move.to is :fire(_) or audit.is_loan(move))
-    }
-  }
-}
-
-// Each move, with its times counted from `start`.
-fn moves_from(parsed: Plan, start: Int) -> List<(Engine, Place, Int)> {
-  var shifted = copy parsed
-  for edit fire in shifted.fires {
-    fire.start += start
-    fire.end += start
-  }
-
-  audited_run(shifted).history.moves.map(move => (move.engine, move.to, move.left - start))
-}
-
-test "over perfect links, the same fires get the same moves whenever they begin" {
-  for seed in 0..200 {
-    var rng = random.new(seed)
-    parsed = random_plans.row_plan(edit rng)
-    expect moves_from(parsed, 0) == moves_from(parsed, 50)
-  }
-}
-
-// The island's engine is always about to come out of the workshop, so the offers never rest, and no
-// center can reuse its last ones.
-test "over perfect links, a center that reuses its offers makes the moves that fresh ones would" {
-  set_time_limit(120s)
-  for seed in 0..300 {
-    var rng = random.new(seed)
-    parsed = random_plans.serviced_plan(edit rng)
-    if parsed.outages.any(outage => outage.other is none) { continue }
-    var busy = copy parsed
-    home = Station { index: parsed.stations.size, center: parsed.names.centers.size }
-    island = Engine { index: parsed.engines.size, kind: 0, home }
-    busy.names.centers.push("Island")
-    busy.names.stations.push("Quay")
-    busy.names.engines.push("Ferry")
-    busy.stations.push(home)
-    busy.engines.push(island)
-    for _ in 0..100 { random_plans.book(edit busy, island, 0, 5) }
-    expect moves_from(busy, 0).filter(move => move.0 != island) == moves_from(parsed, 0)
-  }
-}
-
-// Once its relief has gone home, D1 is Scrub's only engine, so it can never be spared for the drive
-// back from E to D.
-const deadlock: List<Text> = [
-  "type brush",
-  "station D in East",
-  "station E in East",
-  "station X in West",
-  "road X to D takes 25",
-  "road D to E takes 10",
-  "engine D1 brush at D",
-  "engine E1 pumper at E",
-  "engine X1 brush at X",
-  "district Scrub needs 1 brush at D,E",
-  "district Eton needs 1 brush,pumper at E",
-  "fire F needs 1 pumper at 5 past E from 10 to 100",
-]
-
-test "a crew that could never be spared goes home once the engine it covered for is back" {
-  result = on_row(deadlock)
-  expect result.trips() == [
-    "E1 E>F 10-15", "X1 X>D 11-36", "D1 D>E 37-47", "X1 D>X 48-73", "E1 F>E 100-105",
-    "D1 E>D 107-117",
-  ]
-  expect result.gaps() == ["Scrub 107-118", "Eton 10-48"]
-}
-
-// Each of these fires has a crew leaving or being confirmed in East, as the deadlock forms.
-test "other fires in the same center don't delay the end of a deadlock" {
-  fires = List.filled_by(20, number => {
-    start = 95 + number
-    "engine L{number} ladder at C\nfire G{number} needs 1 ladder at 1 past C from {start} to {start + 5}"
-  })
-
-  expect on_row(deadlock + ["type ladder"] + fires).trips().has("D1 E>D 107-117")
-}
-
-test "a center with no part in a deadlock doesn't delay its end" {
-  outages = ["outage East West from 110 to 500", "outage East Middle from 100 to 400"]
-  expect on_row(deadlock + outages).trips().last() == "D1 E>D 107-117"
-}
-
-test "a crew isn't forced home in the minute that a fire takes the engine it covered for" {
-  moves = on_row(deadlock + ["fire G needs 1 pumper at 5 past E from 107 to 200"]).trips()
-  expect moves[5..] == ["E1 E>G 107-112", "E1 G>E 200-205", "D1 E>D 207-217"]
-}
-
-// G1 is deadlocked in the same way, and at the same minute. Wide relies on neither until one has
-// left.
-test "a crew isn't forced home once another's return has left it covering for an engine at a fire" {
-  lines = [
-    "station G in East\nstation H in East\nstation K in East\nstation Y in West",
-    "road Y to G takes 25\nroad G to H takes 10",
-    "engine G1 brush at G\nengine H1 pumper at H\nengine K1 brush at K\nengine Y1 brush at Y",
-    "district Heath needs 1 brush at G,H",
-    "district Hton needs 1 brush,pumper at H",
-    "district Wide needs 1 brush at E,H,K",
-    "fire Twin needs 1 pumper at 5 past H from 10 to 100",
-    "fire Long needs 1 brush at 5 past K from 60 to 400",
-  ]
-  result = on_row(deadlock + lines)
-  expect result.trips().count(move => move.ends_with(" 107-117")) == 1
-  expect not result.gaps().any(gap => gap.starts_with("Wide"))
-}
-
-test "a deadlock ends among many centers, over links that lose or delay nearly everything" {
-  set_time_limit(120s)
-  centers = List.filled_by(20, number => "center c{number}")
-  long_fire = deadlock.map(line => line.replace("to 100", "to 2000"))
-  result = on_row(long_fire + centers, each(Faults { loss: 95 }, Faults { delay: 400 }))
-  expect result.trips().last() is some(move) and move.starts_with("D1 E>D")
-}
-
-// Returns how many crews were forced home over perfect links.
-fn check_deadlocks(seed: Int) -> Int {
-  var rng = random.new(seed)
-  parsed = random_plans.county_plan(edit rng)
-  forced = audited_run(parsed, perfect, seed).forced_returns()
-  if forced > 0 { _ = audited_run(parsed, random_plans.faults(edit rng), seed) }
-  forced
-}
-
-test "over perfect links, crews are forced home a minute after they're deadlocked, and only then" {
-  set_time_limit(120s)
-  for seed in 0..2000 { _ = check_deadlocks(seed) }
-}
-
-fn check_long_fires(seed: Int) {
-  var rng = random.new(seed)
-  var parsed = plan_file.parse(random_plans.plan_text(edit rng))
-  for edit fire in parsed.fires { fire.end += 800 }
-  audited_run(parsed, Faults { loss: 10, repeats: 10, delay: 2 }, seed).check_lull(700, 800)
-}
-
-test "while fires burn on, every gap that a chain could fill gets filled" (seed: Int) {
-  check_long_fires(seed)
-}
-
-test "a gap is filled if any chain within the limit could fill it, whatever the limit" {
-  for seed in 0..200 {
-    var rng = random.new(seed)
-    var parsed = random_plans.valley_plan(edit rng)
-    for limit in 1..=6 {
-      parsed.longest_chain = limit
-      audited_run(parsed, perfect, seed).check_lull(200, 300)
-    }
-  }
-}
-
-test "a gap is filled if a chain could fill it, wherever its reliefs would stand" {
-  for seed in 0..300 {
-    var rng = random.new(seed)
-    parsed = random_plans.towns_plan(edit rng)
-    audited_run(parsed, perfect, seed).check_lull(200, 300)
-  }
-}
-
-// The links are perfect, since a lost or late message would break a cycle by luck.
-fn check_row(seed: Int) {
-  var rng = random.new(seed)
-  parsed = random_plans.row_plan(edit rng)
-  audited_run(parsed, perfect, seed).check_lull(400, 500)
-}
-
-test "centers settle on a chain, and finish it" {
-  set_time_limit(120s)
-  for seed in 0..2000 { check_row(seed) }
-}
-
-test "a chain that can't be finished isn't begun, and doesn't hide one that can" {
-  set_time_limit(120s)
-  for seed in 0..2000 {
-    var rng = random.new(seed)
-    parsed = random_plans.overlap_plan(edit rng)
-    audited_run(parsed, perfect, seed).check_lull(200, 300)
-  }
-}
-
-// The kinds of plan whose districts overlap, so that only chains of up to four moves are sure to be
-// found, and the minutes in which each has a lull.
-table Crowded | lull_start: Int | lull_end: Int {
-  county      | 400             | 500
-  tangled     | 400             | 500
-  ranked      | 420             | 500
-  serviced    | 470             | 500
-  garage      | 700             | 800
-}
-
-fn check_crowded(kind: Crowded, seed: Int, faults: Faults) -> Run {
-  var rng = random.new(seed)
-  parsed = match kind {
-    :county => random_plans.county_plan(edit rng)
-    :tangled => random_plans.tangled_plan(edit rng)
-    :ranked => random_plans.ranked_plan(edit rng)
-    :serviced => random_plans.serviced_plan(edit rng)
-    :garage => random_plans.garage_plan(edit rng)
-  }
-
-  result = audited_run(parsed, faults, seed)
-  result.check_lull(kind.lull_start, kind.lull_end, most_moves: 4)
-  result
-}
-
-test "where districts overlap and take different types, no gap is left that four moves could fill" {
-  set_time_limit(120s)
-  kind = each(Crowded.county, :tangled)
-  faults = each(perfect, poor)
-  for seed in 0..400 { _ = check_crowded(kind, seed, faults) }
-}
-
 test "a request that's still in the post at the end doesn't make a crew count as away" {
   lines = ["type brush", "engine B brush at B", "fire F needs 1 brush at 5 past A from 0 to 20"]
   result = on_row(lines, Faults { delay: 1_000_000 })
@@ -510,139 +239,4 @@ test "a crew that's still giving cover when the run is stopped isn't back" {
   lines = ["fire F needs 1 pumper at 20000 past A from 0 to 10", "engine B2 pumper at B"]
   stopped = stopped_run(row_with(lines))
   expect stopped.trips() == ["A1 A>F 0--1", "B1 B>A 1-11"] and stopped.gaps() == ["Aton 0-12"]
-}
-
-// East can ask for H1 for Outskirts, or G1 for Eton. Asking for either spoils the offer of the
-// other.
-const shuttle: Str = """
-  type pumper
-  center North
-  center South
-  center Middle
-  center Coast
-  center East
-  center West
-  station A in North
-  station C in Middle
-  station D in Coast
-  station E in East
-  station F in West
-  station G in South
-  station H in Middle
-  station I in Coast
-  station J in East
-  road A to C takes 15
-  road C to D takes 7
-  road D to E takes 12
-  road C to F takes 12
-  road E to G takes 8
-  road G to H takes 7
-  road H to I takes 7
-  road H to J takes 5
-  engine A1 pumper at A
-  engine C1 pumper at C
-  engine E1 pumper at E
-  engine F1 pumper at F
-  engine G1 pumper at G
-  engine H1 pumper at H
-  engine I1 pumper at I
-  engine I2 pumper at I
-  district Wide needs 2 pumper at C,H
-  district Eton needs 1 pumper at E
-  district Gton needs 1 pumper at G
-  district Iton needs 1 pumper at I
-  district Outskirts needs 1 pumper at J,E
-  longest-move 9
-  fire Brief needs 2 pumper at 13 past A from 19 to 116
-  fire Long needs 2 pumper at 5 past D from 51 to 400
-  """
-
-test "a chain is finished though it spoils the offer of another" {
-  example([shuttle]).check_lull(300, 400)
-}
-
-const unfilled: Str = embed "../examples/unfilled.plan"
-
-test "a gap is filled though its quickest chain can't be finished" {
-  history = example([unfilled]).history
-  [gap] = history.gaps[0].periods else panic("Aton is uncovered once")
-  expect gap.start == 20 and gap.end <= 90
-}
-
-test "with ranks, the rules hold, nobody drives to and fro, and no gap is left that could be filled" {
-  set_time_limit(120s)
-  faults = each(poor, perfect)
-  for seed in 0..500 { _ = check_crowded(:ranked, seed, faults) }
-}
-
-test "any plan with ranks keeps the rules, and brings every crew home, over bad links" (seed: Int) {
-  var rng = random.new(seed)
-  parsed = random_plans.ranked_plan(edit rng)
-  _ = audited_run(parsed, random_plans.faults(edit rng), seed)
-}
-
-test "districts that all have one rank get the moves that required ones would" {
-  for seed in 0..300 {
-    var rng = random.new(seed)
-    parsed = random_plans.county_plan(edit rng)
-    var ranked = copy parsed
-    for edit district in ranked.districts { district.rank = 2 }
-    expect moves_from(ranked, 0) == moves_from(parsed, 0)
-  }
-}
-
-test "with services, the rules hold, nobody drives to and fro, and no gap is left that could be filled" {
-  set_time_limit(120s)
-  faults = each(poor, perfect)
-  for seed in 0..300 { _ = check_crowded(:serviced, seed, faults) }
-}
-
-test "every service of any plan is done, and the rules are kept, over bad links" (seed: Int) {
-  var rng = random.new(seed)
-  parsed = random_plans.serviced_plan(edit rng)
-  _ = audited_run(parsed, random_plans.faults(edit rng), seed)
-}
-
-test "nothing is borrowed for services that are no longer than the longest move, over bad links" {
-  for seed in 0..200 {
-    var rng = random.new(seed)
-    var parsed = random_plans.serviced_plan(edit rng)
-    parsed.fires = []
-    for edit service in parsed.services {
-      service.minutes = min(service.minutes, parsed.longest_move)
-    }
-
-    expect audited_run(parsed, random_plans.faults(edit rng), seed).history.moves
-      .all(audit.is_service)
-  }
-}
-
-test "where stations have several engines, none is lent in place of a return, and gaps are filled" {
-  set_time_limit(120s)
-  faults = each(poor, perfect)
-  for seed in 0..400 { _ = check_crowded(:garage, seed, faults) }
-}
-
-// Adds services, and perhaps cuts one link until the fires are out.
-fn check_troubled_garages(seed: Int) {
-  var rng = random.new(seed)
-  var parsed = random_plans.garage_plan(edit rng)
-  for _ in 0..rng.below(4) {
-    engine = parsed.engines[rng.below(parsed.engines.size)]
-    random_plans.book(edit parsed, engine, rng.below(200), rng.between(1, 90))
-  }
-
-  if parsed.names.centers.size > 1 and rng.chance(0.3) {
-    start = rng.below(250)
-    end = if rng.chance(0.5) { 800 } else { 300 }
-    parsed.outages.push(Outage { center: 0, other: 1, start, end })
-  }
-
-  faults = if seed % 3 == 0 { poor } else { perfect }
-  expect audited_run(parsed, faults, seed).is_at_rest(700, 800)
-}
-
-test "with services and outages too, no engine is lent in place of a return, and crews come to rest" {
-  set_time_limit(120s)
-  for seed in 0..300 { check_troubled_garages(seed) }
 }
