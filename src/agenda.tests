@@ -18,7 +18,7 @@ test "a center sees to its own gaps in the plan's order, whichever is nearer" {
   expect shifts([stations, nearer_b, bton, aton, two_fires])[0] == "S1 S>B 10"
 }
 
-test "it asks another center for them in that order too" {
+test "a center asks another for its gaps' engines in the plan's order" {
   stations = hub("North", "North", "South")
   expect shifts([stations, nearer_b, aton, bton, two_fires])[0] == "S1 S>A 11"
   expect shifts([stations, nearer_b, bton, aton, two_fires])[0] == "S1 S>B 11"

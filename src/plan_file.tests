@@ -68,7 +68,7 @@ test "a district that wants cover may have a rank" {
   expect plan.districts[0].rank == Rank.of(rank)
 }
 
-test "any other rank is refused" {
+test "a rank other than 1, 2 or 3 is refused" {
   rank = each("0", "4", "-1", "first", "1.0", "", "1 2", "1 rank 1")
   expect problem_with("district Park wants 1 brush at Pine rank {rank}")
     == "9: expected 'rank 1', 'rank 2' or 'rank 3'"

@@ -246,7 +246,7 @@ test "where stations have several engines, none is lent in place of a return, an
 }
 
 // This adds services, and perhaps cuts one link until the fires are out.
-test "with services and outages too, no engine is lent in place of a return, and crews come to rest" {
+test "with services and outages, no engine is lent in place of a return, and crews come to rest" {
   set_time_limit(120s)
   for seed in 0..300 {
     var rng = random.new(seed)

@@ -95,7 +95,7 @@ test "no engine is lent if that would keep one of two spare crews" {
 }
 
 // Aton can do without two engines. If Bton and Dton each had one of its own, B1 would have to stay.
-test "nor if it would keep a crew together with another loan" {
+test "no engine is lent if it and another loan would keep a spare crew between them" {
   plan = """
     station D in West
     road A to D takes 10
@@ -147,7 +147,7 @@ test "a district borrows as usual, if a fire or a service spoils the return" {
     == ["B1 A>B 66", "S1 S>C 79"]
 }
 
-test "it can then ask again for the engine that stayed, with a relief" {
+test "a district whose return is spoiled can ask again for the engine that stayed, with a relief" {
   lines = [row("East", "East"), ring, spare_near("A", 25, 64), "service B1 at 70 takes 200"]
   expect later_shifts(lines) == ["B1 A>B 66", "S1 S>A 68", "A2 A>C 94"]
 }
@@ -191,7 +191,7 @@ test "a chain of returns gives way to a higher gap's loan, and to no other" {
   expect later_shifts([any_row(), rival_gap(rank)]) == ["B1 A>B 66", next]
 }
 
-test "it gives way to any loan, once its own gap has been filled" {
+test "a chain of returns gives way to any loan, once its own gap has been filled" {
   expect later_shifts([row("West", "West"), rival_gap(3), spare_near("C", 5, 68)])
     == ["B1 A>B 66", "S1 S>C 69", "B2 B>D 77"]
 }
@@ -204,7 +204,7 @@ test "a district that's waiting for a return takes any engine that would come so
     .has("S1 S>C {left}")
 }
 
-test "it doesn't take one that would come later" {
+test "a district that's waiting for a return takes no engine that would come later" {
   expect later_shifts([any_row(), bton_waits, spare_near("B", 15, 62), "longest-move 15"])
     == ["B1 A>B 66"]
 }

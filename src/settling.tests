@@ -76,7 +76,7 @@ test "a crew stays while those that it waits for, in another center, have to sta
   expect example([two_centers]).is_at_rest(401, 500)
 }
 
-test "a service is done, though its crew was in that deadlock" {
+test "a service is done, though its crew was in a deadlock that spans two centers" {
   all_runs = many_runs([two_centers, "service A1 at 600 takes 60"])
   expect all_runs.all(run => run.history.moves.count(audit.is_service) == 1)
 }
@@ -211,15 +211,15 @@ test "a district that a forced return leaves short waits for its own engine, and
   expect loans_of_s1("") == []
 }
 
-test "it stops waiting once it hears that its engine has gone to a fire" {
+test "after a forced return, a district stops waiting once it hears that its engine has gone to a fire" {
   expect loans_of_s1("fire G needs 1 brush at 5 past Z from 79 to 300") == ["S1 S>C 80"]
 }
 
-test "it stops waiting once its engine has gone in for a service" {
+test "after a forced return, a district stops waiting once its engine has gone in for a service" {
   expect loans_of_s1("service C1 at 85 takes 200") == ["S1 S>C 91"]
 }
 
-test "it stops waiting once the center that has its engine is out of touch" {
+test "after a forced return, a district stops waiting once its engine's center is out of touch" {
   expect loans_of_s1("outage West East from 78 to 900") == ["S1 S>C 89"]
 }
 
@@ -256,7 +256,7 @@ test "a crew's forced return frees the one that covered for it, and no engine fo
   expect many_runs([lopsided_swap]).all(run => run.forced_returns() <= 2)
 }
 
-test "each of those plans has its deadlock" {
+test "each plan that's meant to deadlock still does" {
   (text, forced) = each(
     (two_centers, 3),
     (two_swaps, 3),
@@ -267,7 +267,7 @@ test "each of those plans has its deadlock" {
   expect example([text]).forced_returns() == forced
 }
 
-test "crews come to rest, and get home, in plans that are like those with deadlocks" {
+test "crews come to rest, and get home, after small changes to the plans that deadlock" {
   set_time_limit(120s)
   check_neighbors(each(two_centers, two_swaps, one_link_down, cut_off_swap, lopsided_swap))
 }
@@ -303,7 +303,7 @@ test "a relief isn't lent and sent back again and again, by centers that have he
   expect many_runs([hidden_returns]).all(run => run.is_at_rest(200, 2000))
 }
 
-test "crews come to rest in plans that are like that one" {
+test "crews come to rest after small changes to a plan whose centers hear different news" {
   set_time_limit(120s)
   check_neighbors(hidden_returns)
 }
@@ -344,7 +344,7 @@ test "no relief is sent for an engine that would need two" {
   expect many_runs([each(two_reliefs, fire_instead)]).all(run => run.is_at_rest(300, 2000))
 }
 
-test "a gap doesn't wait for that engine, once another is free" {
+test "a gap doesn't wait for an engine that would need two reliefs, once another is free" {
   spare = """
     station E in Valley
     road E to A takes 10
@@ -403,7 +403,7 @@ test "a chain isn't begun again and again, when a lower gap wants the same engin
   expect many_runs([rival_chains]).all(run => run.is_at_rest(400, 2000))
 }
 
-test "crews come to rest, and gaps are filled, in plans that are like those with wasted reliefs" {
+test "crews come to rest, and gaps are filled, after small changes to the plans that waste reliefs" {
   set_time_limit(120s)
   check_neighbors(each(two_reliefs, rival_chains, racing_chains, shared_district))
 }
