@@ -4,6 +4,7 @@ import ./network { Faults }
 import ./plan { Plan }
 import ./plan_file
 import ./runs { Run, audited_run, perfect, poor }
+import ./simulation
 
 const files = embed "found_plans/"
 
@@ -51,6 +52,20 @@ test "a chain that has begun isn't dropped for a higher one that would also fill
 
 test "a chain keeps its relief, when the engines that could replace it would come at different times" {
   _ = settled("staggered-arrivals", 420, 500)
+}
+
+// README.md lists this as a known limit. The run isn't audited, since the audit would count these
+// rows as one chain.
+test "a relief can end up freeing its engine for another gap, so that five moves are linked" {
+  plan = found("five-linked-moves")
+  run = Run { plan, history: simulation.run(plan, perfect, 1) }
+  expect plan.longest_chain == 4 and run.history.is_settled
+  rows = run.report().lines().map(line => line.words().list().join(" "))
+  expect rows.has("e8-0 s8 s7 98 98 104 105 cover d13, to free e7-1")
+  expect rows.has("e7-1 s7 s3 98 105 116 117 cover d3, to free e3-1")
+  expect rows.has("e3-1 s3 s4 98 117 133 134 cover d4, to free e4-0")
+  expect rows.has("e4-0 s4 s5 98 134 157 158 cover d5, to free e5-0")
+  expect rows.has("e5-0 s5 s7 145 145 149 150 cover d13")
 }
 
 // Returns in place of loans

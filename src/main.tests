@@ -73,6 +73,23 @@ test "an option that's out of range is refused" with scenarios {
   })
 }
 
+const readme: Str = embed "../README.md"
+const short_plan: Str = embed "../examples/short.plan"
+
+// The text as a whole block of code in README.md.
+fn as_block(text: Str) -> Text {
+  lines: List<Text> = text.lines().map(line => if line.is_empty() { "" } else { "    {line}" })
+  "\n\n{lines.join("\n")}\n\n"
+}
+
+test "README.md's first plan runs as shown" with scenarios {
+  with_tool(() => {
+    run = run_command("", input: short_plan)
+    expect run.exit_code == 0 and run.stdout.starts_with("Moves")
+    expect readme.contains(as_block(short_plan)) and readme.contains(as_block(run.stdout))
+  })
+}
+
 const wildfire: [u8] = embed "../examples/wildfire.plan"
 
 test "the report lists each loan from its start until the crew is confirmed home" with scenarios {
@@ -87,10 +104,10 @@ test "the report lists each loan from its start until the crew is confirmed home
   })
 }
 
-// README.md quotes this report. Pinecrest has two gaps, and Backcountry's isn't in the total.
+// Pinecrest has two gaps, and Backcountry's isn't in the total.
 const wildfire_report: Str = embed "../examples/wildfire.report"
 
-test "the example's report is the one that README.md shows" with scenarios {
+test "the wildfire example prints the report that's kept beside it" with scenarios {
   with_tool(() => {
     expect run_command("", input: wildfire) == CommandResult { stdout: wildfire_report }
   })
