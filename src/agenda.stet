@@ -1,13 +1,13 @@
 // Decides what a center asks for in one minute, and which requests it means to grant. This only
 // proposes: center.stet decides whether an engine may go.
-import ./chains { Ahead, Demand, dependents }
+import ./chains { Ahead }
 import ./departure { Departure }
 import ./gap_search
-import ./messages { Chain, Cover, Inbound, Job, Offer, Offers, Request, Terms }
+import ./messages { Cover, Inbound, Job, Offer, Offers, Request, Terms }
 import ./outlook { Outlook }
-import ./plan { District, Engine, Fire, Rank, lowest_rank, required_rank }
+import ./plan { District, Engine, Fire, Rank, required_rank }
 import ./roster { Roster, Stay }
-import ./search { Choice, Search }
+import ./search { Choice }
 import ./situation { Situation }
 
 pub type Agenda {

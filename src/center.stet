@@ -4,10 +4,10 @@
 import ./agenda { Agenda }
 import ./bookings { Bookings }
 import ./deadlock { WaitingDistricts }
-import ./messages { Borrowed, Bulletin, Job, Message, Offers, Promise, Request, Share, Sightings }
+import ./messages { Bulletin, Job, Message, Promise }
 import ./news { News }
 import ./offer_cache { OfferCache }
-import ./plan { District, Engine, Plan, Rank, lowest_rank }
+import ./plan { Engine, Plan, Rank, lowest_rank }
 import ./returns { ReturnChains }
 import ./roster { Roster, Stay, keeps_cover }
 import ./situation { Situation }

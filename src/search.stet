@@ -2,7 +2,7 @@
 // gap, gap_search.stet sets up the search.
 import ./agenda { Agenda }
 import ./chains { Ahead, Demand, Shift, dependents }
-import ./messages { Chain, Cover, Offer, Purpose, Request, Terms }
+import ./messages { Chain, Cover, Offer, Request, Terms }
 import ./plan { District, Engine, Rank, Station, lowest_rank }
 import ./roster { Stay }
 import ./situation { Situation }

@@ -8,9 +8,9 @@
 // - Ask a Forecast where a return would lead. It covers every center, by their bulletins, once the
 //   engines on the road have come.
 import ./deadlock { WaitingDistricts }
-import ./messages { Chain, Inbound, Job, Offer, Promise, Request, Sightings }
+import ./messages { Chain, Inbound, Job, Offer, Promise, Request }
 import ./news { News }
-import ./plan { District, Engine, Plan, Rank, required_rank }
+import ./plan { District, Engine, Plan, Rank }
 import ./roster { Roster, Stay }
 import ./travel { TravelTimes }
 
