@@ -78,6 +78,10 @@ test "a return is found, though the crew that it frees could also have gone with
   _ = settled(each("freed-crew-already-spare-1", "freed-crew-already-spare-2"), 700, 800)
 }
 
+test "a gap that's waiting for a return looks past an engine that would keep a crew" {
+  expect settled("second-choice", 700, 800).loans().departures().has("e3-1 s3>s1 240")
+}
+
 test "no deadlock forms where it takes several crews' returns together to do a loan's job" {
   expect settled(each("returns-together-1", "returns-together-2"), 700, 800).forced_returns() == 0
 }

@@ -403,6 +403,12 @@ test "a chain isn't begun again and again, when a lower gap wants the same engin
   expect many_runs([rival_chains]).all(run => run.is_at_rest(400, 2000))
 }
 
+// T1's relief is nearly there when U1 is due back. Without it, the chain would be begun again.
+test "a held engine keeps its relief, while it's counting on engines that don't arrive together" {
+  lines = [rival_chains, "engine R2 pumper at R", "service U1 at 208 takes 68"]
+  expect example(lines).loans().departures().has("T1 T>S 275")
+}
+
 test "crews come to rest, and gaps are filled, after small changes to the plans that waste reliefs" {
   set_time_limit(120s)
   check_neighbors(each(two_reliefs, rival_chains, racing_chains, shared_district))
